@@ -1,0 +1,51 @@
+// The ways in which a system can get rid of the digits that it has no room for.
+
+// When two modes fit the same evidence, the earlier and more common one is proposed.
+pub table Mode | verb: Str                 | adjective: Str {
+  half_up      | "rounds half up"          | "rounded half up"
+  truncate     | "truncates"               | "truncated"
+  half_even    | "rounds half to even"     | "rounded half to even"
+  half_down    | "rounds half down"        | "rounded half down"
+  half_ceiling | "rounds half toward plus" | "rounded half toward plus"
+  floor        | "rounds toward minus"     | "rounded toward minus"
+  up           | "rounds away from zero"   | "rounded away from zero"
+  ceiling      | "rounds toward plus"      | "rounded toward plus"
+}
+
+// Returns `top / bottom` as a whole number. The claims are each mode's textbook definition.
+pub fn divide(top: i128, bottom: i128, mode: Mode) -> i128 {
+  require bottom > 0
+  spec error = result * bottom - top
+  spec outward = if top < 0 { -error } else { error }
+  claim -bottom < error < bottom
+  claim match mode {
+    :truncate => outward <= 0
+    :up => outward >= 0
+    :floor => error <= 0
+    :ceiling => error >= 0
+    :half_up => -bottom < 2 * outward <= bottom
+    :half_down => -bottom <= 2 * outward < bottom
+    :half_ceiling => -bottom < 2 * error <= bottom
+    :half_even => -bottom < 2 * error < bottom
+      or ((2 * error == bottom or 2 * error == -bottom) and result % 2 == 0)
+  }
+
+  below = top.floor_div(bottom)
+  behind = top.floor_mod(bottom)
+  if behind == 0 { return below }
+
+  ahead = bottom - behind
+  goes_above = match mode {
+    :truncate => top < 0
+    :up => top > 0
+    :floor => false
+    :ceiling => true
+    _ if behind != ahead => behind > ahead
+    :half_up => top > 0
+    :half_down => top < 0
+    :half_ceiling => true
+    :half_even => below % 2 != 0
+  }
+
+  if goes_above { below + 1 } else { below }
+}
