@@ -1,0 +1,129 @@
+// Reads numbers and dates in the ways that mainframes, and their replacements, print them.
+import time
+import ../rules/amount { Amount, Places }
+import ../rules/value { Value }
+
+pub table Kind | label: Str | notations: List<Notation> {
+  number       | "Number"   | [:decimal_point, :decimal_comma]
+  date         | "Date"     | [:month_first, :day_first]
+  text         | "Text"     | [:verbatim]
+}
+
+// One system writes a whole column in one notation, which settles what 1,234 or 03/04/2027 means.
+pub table Notation | label: Str {
+  decimal_point    | "decimal point"
+  decimal_comma    | "decimal comma"
+  month_first      | "month first"
+  day_first        | "day first"
+  verbatim         | "as written"
+}
+
+// A cell that doesn't fit the notation is kept as text, so it's still compared.
+pub fn Notation.read(self, cell: Str) -> Value {
+  if cell.is_empty() { return :blank }
+  @parse(cell) else :text(cell)
+}
+
+pub fn Notation.parse(self, cell: Str) -> Value? {
+  match self {
+    :decimal_point | :decimal_comma => :number((try @parse_number(cell)).0)
+    :month_first | :day_first => :date(try parse_date(cell, self == :day_first))
+    :verbatim => none
+  }
+}
+
+// Returns the number, and how many decimal places it was printed with.
+pub fn Notation.parse_number(self, cell: Str) -> (Amount, Places)? {
+  (is_negative, unsigned) = split_sign(cell)
+  digits = unsigned.strip_prefix("$") else unsigned
+  (whole, after_point) = if self == :decimal_comma { digits.cut(',') } else { digits.cut('.') }
+  fraction = after_point else ""
+  ungrouped = try without_groups(whole, if self == :decimal_comma { "." } else { "," })
+  places = try Places.of(fraction.size)
+  if ungrouped.is_empty() and fraction.is_empty() { return none }
+  if not fraction.bytes.all(byte => byte.is_digit()) { return none }
+
+  units = try small_number(ungrouped, amount.max_whole_digits)
+  decimals = try small_number(fraction, amount.max_places)
+  magnitude = Amount.of(i128(units) * amount.ten_to(places) + decimals, places)
+  (if is_negative { magnitude.negated() } else { magnitude }, places)
+}
+
+// A negative amount may be written -5, 5-, 5CR or (5).
+fn split_sign(cell: Str) -> (Bool, Str) {
+  if cell.strip_prefix("(")?.strip_suffix(")") is some(inner) { return (true, inner.trim()) }
+  for minus in ["-", "−"] {
+    if cell.strip_prefix(minus) is some(rest) { return (true, rest.trim()) }
+  }
+
+  for minus in ["-", "CR"] {
+    if cell.strip_suffix(minus) is some(rest) { return (true, rest.trim()) }
+  }
+
+  (false, cell.strip_prefix("+") else cell.strip_suffix("+") else cell)
+}
+
+// Groups have to be of three digits, so that 12,34 isn't taken for 1234.
+fn without_groups(whole: Str, mark: Str) -> Text? {
+  if not whole.contains(mark) { return whole }
+  groups = whole.split_text(mark).list()
+  is_grouped = 1 <= groups[0].size <= 3 and groups[0] != "0" and groups[1..].all(it => it.size == 3)
+  if is_grouped { groups.join("") } else { none }
+}
+
+// Zeros in front don't count toward `max_digits`, which is at most 18.
+fn small_number(digits: Str, max_digits: Int) -> Int? {
+  var number = 0, significant = 0
+  for byte in digits.bytes {
+    digit = try byte.to_digit(10)
+    if number > 0 or digit > 0 { significant += 1 }
+    if significant > max_digits { return none }
+    number = number * 10 + digit
+  }
+
+  number
+}
+
+// A year that's printed with two digits stays from 0 to 99, since its century is anyone's guess.
+fn parse_date(cell: Str, is_day_first: Bool) -> time.Date? {
+  if cell.size == 8 and cell.bytes.all(byte => byte.is_digit()) {
+    date = try date_of(cell[..4], cell[4..6], cell[6..])
+    return if 1800 <= date.year <= 2299 or date.year == 9999 { date } else { none }
+  }
+
+  mark = try ["-", "/", "."].first_where(it => cell.contains(it))
+  parts = cell.split_text(mark).list()
+  [first, second, third] = parts else return none
+  if first.size == 4 or (mark == "-" and third.size == 2) { return date_of(first, second, third) }
+  if is_day_first { date_of(third, second, first) } else { date_of(third, first, second) }
+}
+
+fn date_of(year: Str, month: Str, day: Str) -> time.Date? {
+  if (year.size != 2 and year.size != 4) or month.size > 2 or day.size > 2 { return none }
+  time.Date.of(try small_number(year, 4), try small_number(month, 2), try small_number(day, 2))
+}
+
+// The kind that most of a column's cells are. Dates go first, since 20270108 is also a number.
+pub fn guess_kind(cells: [Text]) -> Kind {
+  filled = cells.count(cell => not cell.is_empty())
+  if filled == 0 { return :text }
+  readable =
+    Kind.all.map(kind => cells.count(cell => kind.notations.any(it => it.parse(cell) is not none)))
+  if readable[Int(Kind.date)] * 10 >= filled * 7 { return :date }
+  if readable[Int(Kind.number)] * 10 >= filled * 7 { :number } else { :text }
+}
+
+// The notation that reads the most cells. Where either would do, a European file gets its own.
+pub fn guess_notation(kind: Kind, cells: [Text], is_european: Bool) -> Notation {
+  choices = if is_european { kind.notations.reversed() } else { kind.notations }
+  choices.min_by(choice => cells.count(cell => choice.parse(cell) is none))
+    else panic("every kind has a notation")
+}
+
+// How many decimal places a column is printed with. The longest tenth of its numbers are passed
+// over, so that a stray 0.30000000000000004 doesn't count.
+pub fn Notation.usual_places(self, cells: [Text]) -> Places {
+  if not Kind.number.notations.has(self) { return 0 }
+  places = cells.filter_map(cell => @parse_number(cell)?.1).sorted()
+  if places.is_empty() { 0 } else { places[places.size * 9 / 10] }
+}

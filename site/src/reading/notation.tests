@@ -1,0 +1,63 @@
+fn number(cell: Str, notation: Notation = :decimal_point) -> Text? {
+  notation.parse(cell)?.as_number()?.plain()
+}
+
+fn date(cell: Str, notation: Notation = :month_first) -> Text? { notation.parse(cell)?.pretty() }
+
+test "a negative amount is read however a report prints it" {
+  for cell in ["-1234.5", "1,234.50-", "0001234.50CR", "(1,234.50)", "-$1,234.50", "−1234.5"] {
+    expect number(cell) == "-1234.5"
+  }
+}
+
+test "what isn't quite a number isn't read as one" {
+  for cell in [
+    "12,34", "0,123", "1.2.3", "-", ".", "--5", "-5-", "1e5", "12A", "1 2", "1.-2", "$",
+  ] {
+    expect number(cell) is none
+  }
+}
+
+test "a number is read with all of its digits, or not at all" {
+  expect number("999999999999999.999999999999999999") == "999999999999999.999999999999999999"
+  expect number("0000000000000000000012") == "12"
+  expect number("1000000000000000") is none
+  expect number("0.0000000000000000001") is none
+}
+
+test "an amount reads back as it was printed" (digits: i32, places: Places) {
+  original = Amount.of(digits, places)
+  expect Notation.decimal_point.parse_number(original.plain(places)) == (original, places)
+  expect Notation.decimal_point.read(original.pretty()) == :number(original)
+}
+
+expect number("1.234,5", notation: :decimal_comma) == "1234.5"
+expect number("+.5") == "0.5"
+expect number("-0.00") == "0"
+
+test "dates are read in the usual orders" {
+  for cell in ["2027-03-04", "20270304", "2027/3/4", "03/04/2027"] {
+    expect date(cell) == "2027-03-04"
+  }
+
+  expect date("04.03.2027", notation: :day_first) == "2027-03-04"
+  expect date("03/04/27") == "27-03-04"
+  expect date("27-03-04") == "27-03-04"
+  for cell in ["2027-02-30", "10010101", "3/4", "2027--04", "1.5"] { expect date(cell) is none }
+}
+
+expect Notation.decimal_point.read("N/A") == :text("N/A")
+expect Notation.decimal_point.read("") == :blank
+
+test "a column's kind and notation come from most of its cells" {
+  expect guess_kind(["20270108", "20270109", ""]) == :date
+  expect guess_kind(["1.50", "2", "3", "N/A"]) == :number
+  expect guess_kind(["A1", "7"]) == :text
+  expect guess_notation(:number, ["1,234", "5,5"], false) == :decimal_comma
+  expect guess_notation(:number, ["1,234"], false) == :decimal_point
+  expect guess_notation(:number, ["1,234"], true) == :decimal_comma
+  expect guess_notation(:date, ["01/02/2027", "13/02/2027"], false) == :day_first
+}
+
+expect Notation.decimal_point.usual_places(List<Text>.filled(20, "1.50") + ["0.30000000000000004"])
+  == 2

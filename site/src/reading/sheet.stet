@@ -1,0 +1,86 @@
+// One system's output, split into cells.
+import csv
+import unicode
+
+pub const max_rows = 50_000
+pub const max_columns = 100
+
+pub type Sheet {
+  pub readonly names: List<Text>,
+  pub readonly rows: List<List<Text>>,
+  // Semicolons between cells hint at decimal commas, and at dates that begin with the day.
+  pub readonly is_european: Bool,
+}
+
+// The message is a sentence for whoever pasted the text.
+pub data Unreadable { message: Text }
+
+// The first row names the columns. The padding round a cell is dropped.
+pub fn Sheet.read(text: Str) -> Sheet {
+  separator = csv.guess_separator(text)
+  repaired = csv.repair(text, separator, csv.Leniency { quotes: :allow_bare })
+  var reader = csv.reader(repaired, separator)
+  names = next_row(edit reader) else fail Unreadable { message: "Nothing has been pasted yet." }
+  check_names(names)
+
+  var rows = List<List<Text>>()
+  while next_row(edit reader) is some(row) {
+    if row.size != names.size {
+      cells = row.size.with_noun("cell", "cells")
+      fail Unreadable {
+        message: "Line {reader.line} has {cells}, but the header has {names.size}.",
+      }
+    }
+
+    if rows.size == max_rows {
+      fail Unreadable { message: "There are more than {max_rows.with_commas()} records." }
+    }
+
+    rows.push(row)
+  }
+
+  if rows.is_empty() {
+    fail Unreadable { message: "There's a header, but no records under it." }
+  }
+
+  Sheet { names, rows, is_european: separator == ';' }
+}
+
+fn next_row(edit reader: csv.Reader) -> List<Text>? {
+  loop {
+    has_row = reader.next() catch problem {
+      fail Unreadable { message: "Line {problem.line} can't be read: {problem.kind.message()}." }
+    }
+
+    if not has_row { return none }
+    cells: List<Text> = reader.row.map(cell => cell.trim())
+    if cells.any(cell => not cell.is_empty()) { return cells }
+  }
+}
+
+fn check_names(names: [Text]) {
+  if names.size > max_columns {
+    fail Unreadable { message: "There are more than {max_columns} columns." }
+  }
+
+  for i, name in names {
+    if name.is_empty() {
+      fail Unreadable { message: "Column {i + 1} has no name in the header." }
+    }
+
+    if names[..i].any(earlier => name_key(earlier) == name_key(name)) {
+      fail Unreadable { message: "Two columns are called “{name}”." }
+    }
+  }
+}
+
+// COBOL's LATE-FEE, Java's lateFee and SQL's late_fee are one column.
+pub fn name_key(name: Str) -> Text {
+  unicode.lower(name).replace("-", "").replace("_", "").replace(" ", "")
+}
+
+pub fn Sheet.position_of(self, name: Str) -> Size? {
+  @names.find_where(own => name_key(own) == name_key(name))
+}
+
+pub fn Sheet.cells(self, position: Size) -> List<Text> { @rows.map(row => row[position]) }

@@ -1,0 +1,31 @@
+fn problem(text: Str) -> Text {
+  _ = Sheet.read(text) catch e { return e.message }
+  "none"
+}
+
+test "commas, tabs, semicolons and bars all separate cells" {
+  separator = each(",", "\t", ";", "|")
+  sheet = Sheet.read("id{separator} fee \r\n1{separator}  2.50\r\n  \r\n2{separator}\r\n")
+  expect sheet.names == ["id", "fee"]
+  expect sheet.rows == [["1", "2.50"], ["2", ""]]
+}
+
+test "a text that can't be read says why" {
+  expect problem(" \n") == "Nothing has been pasted yet."
+  expect problem("id,fee") == "There's a header, but no records under it."
+  expect problem("id,fee\n1,2\n2,1,000.00") == "Line 3 has 3 cells, but the header has 2."
+  expect problem("id,fee\n1,2\n2") == "Line 3 has 1 cell, but the header has 2."
+  expect problem("id,,fee\n1,2,3") == "Column 2 has no name in the header."
+  expect problem("late_fee,LATE-FEE\n1,2") == "Two columns are called “LATE-FEE”."
+  expect problem("id,name\n1,\"Ann") == "Line 2 can't be read: a quote isn't closed."
+}
+
+test "the limit on records is exact" {
+  expect problem("id\n" + "1\n".repeat(max_rows)) == "none"
+  expect problem("id\n" + "1\n".repeat(max_rows + 1)) == "There are more than 50,000 records."
+}
+
+test "any text is either read or refused" (text: Text) {
+  sheet = Sheet.read(text) catch _ { return }
+  expect sheet.rows.all(row => row.size == sheet.names.size)
+}

@@ -1,0 +1,37 @@
+// What a cell means, however it was written. Two cells agree exactly when their values are `==`.
+import time
+import ./amount { Amount, Places }
+
+pub type Value = blank | number(Amount) | date(time.Date) | text(Text)
+
+pub fn Value.as_number(self) -> Amount? {
+  if self is :number(number) { number } else { none }
+}
+
+pub fn Value.as_date(self) -> time.Date? {
+  if self is :date(date) { date } else { none }
+}
+
+pub fn Value.as_text(self) -> Text? {
+  if self is :text(text) { text } else { none }
+}
+
+// Only two numbers or two dates have an order.
+pub fn Value.is_below(self, other: Value) -> Bool? {
+  match (self, other) {
+    (:number(own), :number(limit)) => own < limit
+    (:date(own), :date(limit)) => own < limit
+    else => none
+  }
+}
+
+pub fn Value.pretty(self, places: Places = 0) -> Text {
+  match self {
+    :blank => "blank"
+    :number(number) => number.pretty(places)
+    // A date whose century was never printed is kept as one in the years 0 to 99.
+    :date(date) if date.year < 100 => "{date}"[2..]
+    :date(date) => "{date}"
+    :text(text) => text
+  }
+}
