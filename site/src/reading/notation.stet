@@ -1,22 +1,19 @@
 // Reads numbers and dates in the ways that mainframes, and their replacements, print them.
 import time
 import ../rules/amount { Amount, Places }
+import ../rules/run { Kind }
 import ../rules/value { Value }
 
-pub table Kind | label: Str | notations: List<Notation> {
-  number       | "Number"   | [:decimal_point, :decimal_comma]
-  date         | "Date"     | [:month_first, :day_first]
-  text         | "Text"     | [:verbatim]
+// One system writes a whole column in one notation, which settles what 1,234 or 03/04/2027 means.
+pub table Notation | kind: Kind {
+  decimal_point    | :number
+  decimal_comma    | :number
+  month_first      | :date
+  day_first        | :date
+  verbatim         | :text
 }
 
-// One system writes a whole column in one notation, which settles what 1,234 or 03/04/2027 means.
-pub table Notation | label: Str {
-  decimal_point    | "decimal point"
-  decimal_comma    | "decimal comma"
-  month_first      | "month first"
-  day_first        | "day first"
-  verbatim         | "as written"
-}
+fn notations_for(kind: Kind) -> List<Notation> { Notation.all.filter(it => it.kind == kind) }
 
 // A cell that doesn't fit the notation is kept as text, so it's still compared.
 pub fn Notation.read(self, cell: Str) -> Value {
@@ -106,16 +103,18 @@ fn date_of(year: Str, month: Str, day: Str) -> time.Date? {
 // The kind that most of a column's cells are. Dates go first, since 20270108 is also a number.
 pub fn guess_kind(cells: [Text]) -> Kind {
   filled = cells.count(cell => not cell.is_empty())
-  if filled == 0 { return :text }
-  readable =
-    Kind.all.map(kind => cells.count(cell => kind.notations.any(it => it.parse(cell) is not none)))
-  if readable[Int(Kind.date)] * 10 >= filled * 7 { return :date }
-  if readable[Int(Kind.number)] * 10 >= filled * 7 { :number } else { :text }
+  for kind in [Kind.date, :number] {
+    notations = notations_for(kind)
+    readable = cells.count(cell => notations.any(it => it.parse(cell) is not none))
+    if readable > 0 and readable * 10 >= filled * 7 { return kind }
+  }
+
+  :text
 }
 
 // The notation that reads the most cells. Where either would do, a European file gets its own.
 pub fn guess_notation(kind: Kind, cells: [Text], is_european: Bool) -> Notation {
-  choices = if is_european { kind.notations.reversed() } else { kind.notations }
+  choices = if is_european { notations_for(kind).reversed() } else { notations_for(kind) }
   choices.min_by(choice => cells.count(cell => choice.parse(cell) is none))
     else panic("every kind has a notation")
 }
@@ -123,7 +122,7 @@ pub fn guess_notation(kind: Kind, cells: [Text], is_european: Bool) -> Notation 
 // How many decimal places a column is printed with. The longest tenth of its numbers are passed
 // over, so that a stray 0.30000000000000004 doesn't count.
 pub fn Notation.usual_places(self, cells: [Text]) -> Places {
-  if not Kind.number.notations.has(self) { return 0 }
+  if @kind != :number { return 0 }
   places = cells.filter_map(cell => @parse_number(cell)?.1).sorted()
   if places.is_empty() { 0 } else { places[places.size * 9 / 10] }
 }

@@ -83,4 +83,7 @@ pub fn Sheet.position_of(self, name: Str) -> Size? {
   @names.find_where(own => name_key(own) == name_key(name))
 }
 
-pub fn Sheet.cells(self, position: Size) -> List<Text> { @rows.map(row => row[position]) }
+pub fn Sheet.cells(self, name: Str) -> List<Text>? {
+  position = try @position_of(name)
+  @rows.map(row => row[position])
+}
