@@ -1,0 +1,81 @@
+// Reads a formula that the analyst types, such as `(charge + fee) * rate / 100`.
+import ../rules/formula { Formula, Operator }
+import ../rules/run { Column }
+import ./notation { Notation }
+import ./sheet { Unreadable }
+
+// This also keeps the brackets from nesting too deeply.
+const max_bytes = 400
+
+const spellings: List<(Text, Operator)> = [
+  ("+", :add), ("-", :subtract), ("−", :subtract), ("*", :multiply), ("×", :multiply),
+  ("/", :divide), ("÷", :divide),
+]
+
+type Parser { rest: Str, columns: [Column] }
+
+pub fn parse(text: Str, columns: [Column]) -> Formula {
+  if text.size > max_bytes { fail Unreadable { message: "That formula is too long." } }
+  var parser = Parser { rest: text.trim(), columns }
+  parsed = parser.chain(1)
+  if not parser.rest.is_empty() { fail parser.expected("+, -, * or /") }
+  parsed
+}
+
+// Reads operands for as long as the operators between them bind at least this tightly.
+fn Parser.chain(edit self, binding: Int) -> Formula {
+  var left = @operand()
+  while spellings.first_where(it => it.1.binding >= binding and @rest.starts_with(it.0))
+      is some((symbol, operator)) {
+    @skip(symbol.size)
+    left = left.then(operator, @chain(operator.binding + 1))
+  }
+
+  left
+}
+
+fn Parser.operand(edit self) -> Formula {
+  if @rest.starts_with("(") {
+    @skip(1)
+    inner = @chain(1)
+    if not @rest.starts_with(")") { fail @expected("a closing bracket") }
+    @skip(1)
+    return inner
+  }
+
+  if @column_ahead() is some(position) {
+    column = @columns[position]
+    if column.kind != :number {
+      fail Unreadable { message: "“{column.name}” isn't a column of numbers." }
+    }
+
+    @skip(column.name.size)
+    return :column(position)
+  }
+
+  size = @rest.bytes.find_where(byte => not byte.is_digit() and byte != '.') else @rest.size
+  (constant, _) = Notation.decimal_point.parse_number(@rest[..size])
+    else fail @expected("a column's name or a number")
+  @skip(size)
+  :constant(constant)
+}
+
+// A name can have spaces and hyphens in it, so the longest one that's next is meant.
+fn Parser.column_ahead(self) -> Size? {
+  List
+    .filled_by(@columns.size, i => i)
+    .filter(i => starts_with_name(@rest, @columns[i].name))
+    .max_by(i => @columns[i].name.size)
+}
+
+fn starts_with_name(text: Str, name: Str) -> Bool {
+  if not text.first_bytes(name.size).equals_no_case_ascii(name) { return false }
+  text.size == name.size or text[name.size] is not ('a'..='z' | 'A'..='Z' | '0'..='9' | '_')
+}
+
+fn Parser.skip(edit self, size: Size) { @rest = @rest[size..].trim() }
+
+fn Parser.expected(self, what: Str) -> Unreadable {
+  place = if @rest.is_empty() { "the end" } else { "“{@rest.first_bytes(24)}”" }
+  Unreadable { message: "Expected {what} at {place}." }
+}

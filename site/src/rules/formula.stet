@@ -1,0 +1,72 @@
+// How one column is calculated from the others in its record.
+import ./amount { Amount, Rounding }
+import ./fraction { Fraction }
+import ./value { Value }
+
+pub table Operator | symbol: Str | binding: Int {
+  add              | "+"         | 1
+  subtract         | "−"         | 1
+  multiply         | "×"         | 2
+  divide           | "÷"         | 2
+}
+
+pub type Formula = column(Size) | constant(Amount) | apply(Formula, Operator, Formula)
+
+pub fn Formula.then(self, operator: Operator, other: Formula) -> Formula {
+  :apply(self, operator, other)
+}
+
+// It's none if an input isn't a number, or on a division by zero.
+pub fn Formula.evaluate(self, values: [Value]) -> Fraction? {
+  match self {
+    :column(column) => Fraction.of(try values[column].as_number())
+    :constant(constant) => Fraction.of(constant)
+    :apply(left, operator, right) =>
+      operator.apply(try left.evaluate(values), try right.evaluate(values))
+  }
+}
+
+fn Operator.apply(self, left: Fraction, right: Fraction) -> Fraction? {
+  match self {
+    :add => left.plus(right)
+    :subtract => left.plus(try right.negated())
+    :multiply => left.times(right)
+    :divide => left.times(try right.inverted())
+  }
+}
+
+pub fn Formula.result(self, values: [Value], how: Rounding) -> Value? {
+  :number(try (try @evaluate(values)).rounded(how))
+}
+
+// The columns that it reads, from left to right.
+pub fn Formula.inputs(self) -> List<Size> {
+  match self {
+    :column(column) => [column]
+    :constant(_) => []
+    :apply(left, _, right) => {
+      first = left.inputs()
+      first + right.inputs().filter(column => not first.has(column))
+    }
+  }
+}
+
+// `words` has what to write for each column, such as its name or its value in one record.
+pub fn Formula.write(self, words: [Text]) -> Text {
+  match self {
+    :column(column) => words[column]
+    :constant(constant) => constant.plain()
+    :apply(left, operator, right) => {
+      first = left.write_within(operator.binding, words)
+      "{first} {operator.symbol} {right.write_within(operator.binding + 1, words)}"
+    }
+  }
+}
+
+fn Formula.write_within(self, binding: Int, words: [Text]) -> Text {
+  if self is :apply(_, operator, _) and operator.binding < binding {
+    "({@write(words)})"
+  } else {
+    @write(words)
+  }
+}
