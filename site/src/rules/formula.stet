@@ -39,6 +39,14 @@ pub fn Formula.result(self, values: [Value], how: Rounding) -> Value? {
   :number(try (try @evaluate(values)).rounded(how))
 }
 
+pub fn Formula.reads(self, column: Size) -> Bool {
+  match self {
+    :column(own) => own == column
+    :constant(_) => false
+    :apply(left, _, right) => left.reads(column) or right.reads(column)
+  }
+}
+
 // The columns that it reads, from left to right.
 pub fn Formula.inputs(self) -> List<Size> {
   match self {
