@@ -36,9 +36,11 @@ pub fn Habit.judge(self, record: Record, column: Size) -> Verdict {
   spec is_exact = @predict(record, column) == record.values.on(@target())[column]
   claim (result == :reproduces) == (differs and is_exact)
 
+  start = record.value(@source(), column)
+  actual = record.value(@target(), column)
   predicted = @predict(record, column) else return :silent
-  if predicted == record.value(@source(), column) { return :silent }
-  if predicted == record.value(@target(), column) { :reproduces } else { :contradicts(predicted) }
+  if predicted == start { return :silent }
+  if predicted == actual { :reproduces } else { :contradicts(predicted) }
 }
 
 // What the target should have in this column, or none if the habit has nothing to say.

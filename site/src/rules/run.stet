@@ -44,29 +44,28 @@ pub type Run {
   pub readonly strays: List<Stray>,
   pub readonly mismatches: List<Mismatch>,
 }
-  claim lists_every_difference(@columns, @records, @mismatches)
+  claim every record in @records { record.has_width(@columns.size) }
+  // Each compared cell whose two values differ is listed just once, and nothing else is. No total
+  // comes into it, so errors that cancel each other are listed like any others.
+  claim every cell: Mismatch {
+    @mismatches.has(cell) == is_difference(@columns, @records, cell)
+  }
+  claim has_no_repeats(@mismatches)
 
-spec fn is_difference(columns: [Column], records: [Record], record: Int, column: Int) -> Bool {
-  0 <= record < records.size
-    and 0 <= column < columns.size
-    and columns[column].role == :compared
-    and records[record].values.legacy[column] != records[record].values.replacement[column]
+fn Record.has_width(self, width: Int) -> Bool {
+  @values.legacy.size == width and @values.replacement.size == width
 }
 
-// Each compared cell whose two values differ is listed just once, and nothing else is. No total
-// comes into it, so errors that cancel each other are listed like any others.
-spec fn lists_every_difference(columns: [Column], records: [Record], listed: [Mismatch]) -> Bool {
-  (every it in listed { is_difference(columns, records, it.record, it.column) })
-    and (every record in 0..records.size {
-      every column in 0..columns.size {
-        if is_difference(columns, records, record, column) {
-          listed.has(Mismatch { record, column })
-        }
-      }
-    })
-    and (every later in 0..listed.size {
-      every earlier in 0..later { listed[earlier] != listed[later] }
-    })
+spec fn is_difference(columns: [Column], records: [Record], cell: Mismatch) -> Bool {
+  column = columns.get(cell.column) else return false
+  values = records.get(cell.record)?.values else return false
+  column.role == :compared and values.legacy.get(cell.column) != values.replacement.get(cell.column)
+}
+
+pub spec fn has_no_repeats(cells: [Mismatch]) -> Bool {
+  every later in 0..cells.size {
+    every earlier in 0..later { cells[earlier] != cells[later] }
+  }
 }
 
 pub fn Run.new(
@@ -74,14 +73,25 @@ pub fn Run.new(
   take records: List<Record>,
   take strays: List<Stray>,
 ) -> Run {
+  require records.all(record => record.has_width(columns.size))
   claim result.columns == old columns and result.records == old records
 
   var mismatches = List<Mismatch>()
-  for record in 0..records.size {
-    for column in 0..columns.size {
-      values = records[record].values
-      if columns[column].role == :compared and values.legacy[column] != values.replacement[column] {
-        mismatches.push(Mismatch { record, column })
+  for at, record in records {
+    invariant has_no_repeats(mismatches)
+    invariant every cell: Mismatch {
+      mismatches.has(cell) == (cell.record < at and is_difference(columns, records, cell))
+    }
+
+    for i, column in columns {
+      invariant has_no_repeats(mismatches)
+      invariant every cell: Mismatch {
+        is_passed = cell.record < at or (cell.record == at and cell.column < i)
+        mismatches.has(cell) == (is_passed and is_difference(columns, records, cell))
+      }
+
+      if column.role == :compared and record.value(:legacy, i) != record.value(:replacement, i) {
+        mismatches.push(Mismatch { record: at, column: i })
       }
     }
   }

@@ -1,0 +1,49 @@
+// A short description of some records, such as "plan is BUSINESS and usage ≥ 5,000".
+import ./run { Column }
+import ./value { Value }
+
+pub table Order | symbol: Str {
+  below         | "<"
+  at_most       | "≤"
+  at_least      | "≥"
+  above         | ">"
+}
+
+pub type Check = among(List<Value>) | outside(List<Value>) | compared(Order, Value)
+pub data Clause { column: Size, check: Check }
+
+// Every clause has to hold, so with none, it describes every record.
+pub data Condition { clauses: List<Clause> = [] }
+
+pub fn Condition.holds(self, values: [Value]) -> Bool {
+  @clauses.all(clause => clause.check.passes(values[clause.column]))
+}
+
+// A blank, or text in a column of numbers, is neither above nor below anything.
+pub fn Check.passes(self, value: Value) -> Bool {
+  match self {
+    :among(choices) => choices.has(value)
+    :outside(choices) => not choices.has(value)
+    :compared(:below, limit) => value.is_below(limit) == true
+    :compared(:at_most, limit) => limit.is_below(value) == false
+    :compared(:at_least, limit) => value.is_below(limit) == false
+    :compared(:above, limit) => limit.is_below(value) == true
+  }
+}
+
+pub fn Condition.narrowed(self, clause: Clause) -> Condition {
+  Condition { clauses: @clauses + [clause] }
+}
+
+pub fn Condition.write(self, columns: [Column]) -> Text {
+  if @clauses.is_empty() { return "any record" }
+  @clauses.map(clause => "{columns[clause.column].name} {clause.check.write()}").join(" and ")
+}
+
+fn Check.write(self) -> Text {
+  match self {
+    :among(choices) => "is {choices.map(it => it.pretty()).join(" or ")}"
+    :outside(choices) => "isn’t {choices.map(it => it.pretty()).join(" or ")}"
+    :compared(order, limit) => "{order.symbol} {limit.pretty()}"
+  }
+}

@@ -1,0 +1,44 @@
+// An explanation says that a habit is at work in one column, in the records that meet a condition.
+import ./condition { Condition }
+import ./habit { Habit }
+import ./run { Mismatch, Record, Run }
+
+pub data Explanation { column: Size, habit: Habit, condition: Condition = Condition {} }
+
+// The condition reads the side that the habit starts from, since the other may be spoiled.
+pub fn Explanation.applies_to(self, record: Record) -> Bool {
+  @condition.holds(record.values.on(@habit.source()))
+}
+
+pub fn Explanation.covers(self, run: Run, mismatch: Mismatch) -> Bool {
+  spec record = run.records[mismatch.record]
+  spec other_value = record.values.on(@habit.target())[mismatch.column]
+  claim if result { @habit.predict(record, mismatch.column) == other_value }
+
+  mismatch.column == @column
+    and @applies_to(run.records[mismatch.record])
+    and @habit.judge(run.records[mismatch.record], @column) == :reproduces
+}
+
+// The records that bear on a habit, by their places in the run. It's silent about the rest.
+pub data Evidence { reproduced: List<Size> = [], counterexamples: List<Size> = [] }
+
+pub fn Explanation.evidence(self, run: Run) -> Evidence {
+  claim every at in result.reproduced { @covers(run, Mismatch { record: at, column: @column }) }
+  claim every at, record in run.records {
+    result.counterexamples.has(at)
+      == (@applies_to(record) and @habit.judge(record, @column) is :contradicts(_))
+  }
+
+  var evidence = Evidence {}
+  for at, record in run.records {
+    if not @applies_to(record) { continue }
+    match @habit.judge(record, @column) {
+      :silent => {}
+      :reproduces => evidence.reproduced.push(at)
+      :contradicts(_) => evidence.counterexamples.push(at)
+    }
+  }
+
+  evidence
+}

@@ -1,0 +1,78 @@
+// Counts each mismatch under the first approved explanation that covers it, or else as unexplained.
+import ./explanation { Explanation }
+import ./run { Mismatch, Run }
+
+// `counted` has a list for each explanation, in the order that they were approved.
+pub data Ledger { counted: List<List<Mismatch>>, unexplained: List<Mismatch> }
+
+pub fn tally(run: Run, approved: [Explanation]) -> Ledger {
+  claim result.counted.size == approved.size and is_fair(run, approved, result.counted)
+  claim every mismatch: Mismatch {
+    result.unexplained.has(mismatch) == is_open(run, approved, approved.size, mismatch)
+  }
+
+  // No mismatch is under two explanations, or both explained and unexplained.
+  claim every i, counted in result.counted {
+    every mismatch in counted {
+      not result.unexplained.has(mismatch)
+        and every earlier in 0..i { not result.counted[earlier].has(mismatch) }
+    }
+  }
+
+  claim result.counted.sum(it => it.size) + result.unexplained.size == run.mismatches.size
+
+  var counted = List<List<Mismatch>>(), unexplained = copy run.mismatches
+  for done, explanation in approved {
+    invariant counted.size == done and is_fair(run, approved, counted)
+    invariant every it: Mismatch { unexplained.has(it) == is_open(run, approved, done, it) }
+    invariant counted.sum(it => it.size) + unexplained.size == run.mismatches.size
+
+    counted.push(take_covered(run, explanation, edit unexplained))
+  }
+
+  Ledger { counted, unexplained }
+}
+
+// Whether this is a mismatch that none of the first `count` explanations covers.
+spec fn is_open(run: Run, approved: [Explanation], count: Int, mismatch: Mismatch) -> Bool {
+  run.mismatches.has(mismatch) and every i in 0..count { not approved[i].covers(run, mismatch) }
+}
+
+// Each explanation gets just the mismatches that it covers, and that no earlier one does.
+spec fn is_fair(run: Run, approved: [Explanation], counted: [List<Mismatch>]) -> Bool {
+  every i, own in counted {
+    every it: Mismatch {
+      own.has(it) == (is_open(run, approved, i, it) and approved[i].covers(run, it))
+    }
+  }
+}
+
+fn take_covered(run: Run, explanation: Explanation, edit pile: List<Mismatch>) -> List<Mismatch> {
+  claim every it: Mismatch {
+    result.has(it) == ((old pile).has(it) and explanation.covers(run, it))
+  }
+
+  claim every it: Mismatch {
+    pile.has(it) == ((old pile).has(it) and not explanation.covers(run, it))
+  }
+
+  claim result.size + pile.size == (old pile).size
+
+  var covered = List<Mismatch>(), left = List<Mismatch>()
+  for mismatch in pile {
+    if explanation.covers(run, mismatch) { covered.push(mismatch) } else { left.push(mismatch) }
+  }
+
+  pile = left
+  covered
+}
+
+// Which explanation each explained mismatch is counted under.
+pub fn Ledger.owners(self) -> Map<Mismatch, Size> {
+  var owners = Map<Mismatch, Size>()
+  for i, counted in @counted {
+    for mismatch in counted { owners[mismatch] = i }
+  }
+
+  owners
+}
