@@ -32,6 +32,10 @@ pub data Record { label: Text, values: Both<List<Value>>, printed: Both<List<Tex
 
 pub fn Record.value(self, side: Side, column: Size) -> read Value { @values.on(side)[column] }
 
+pub fn Record.differs(self, column: Size) -> Bool {
+  @value(:legacy, column) != @value(:replacement, column)
+}
+
 // A record that only one system put out.
 pub data Stray { side: Side, label: Text, printed: List<Text> }
 
@@ -90,7 +94,7 @@ pub fn Run.new(
         mismatches.has(cell) == (is_passed and is_difference(columns, records, cell))
       }
 
-      if column.role == :compared and record.value(:legacy, i) != record.value(:replacement, i) {
+      if column.role == :compared and record.differs(i) {
         mismatches.push(Mismatch { record: at, column: i })
       }
     }

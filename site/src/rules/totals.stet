@@ -1,0 +1,71 @@
+// A column's totals, with the errors in each direction kept apart so that they can't hide each
+// other.
+import ./amount { Amount }
+import ./formula { Formula }
+import ./run { Both, Record, Run, Side }
+
+// The records in which the new value is off in one direction, and by how much in all.
+pub data Drift { count: Int = 0, sum: Amount = amount.zero }
+
+pub data Total {
+  sums: Both<Amount> = Both { legacy: amount.zero, replacement: amount.zero },
+  higher: Drift = Drift {},
+  lower: Drift = Drift {},
+}
+
+// A cell that isn't a number adds nothing to a total.
+fn units_in(record: Record, side: Side, column: Size) -> i128 {
+  if record.value(side, column) is :number(number) { number.units } else { 0 }
+}
+
+fn error_in(record: Record, column: Size) -> i128 {
+  units_in(record, :replacement, column) - units_in(record, :legacy, column)
+}
+
+pub fn add_up(records: [Record], column: Size) -> Total {
+  claim result.sums.legacy.units == records.sum(it => units_in(it, :legacy, column))
+  claim result.sums.replacement.units == records.sum(it => units_in(it, :replacement, column))
+  claim result.higher.count == records.count(it => error_in(it, column) > 0)
+  claim result.lower.count == records.count(it => error_in(it, column) < 0)
+
+  // The two directions account for the whole gap, and no error shrinks another.
+  claim result.is_balanced()
+
+  var total = Total {}
+  for record in records {
+    total.add(units_in(record, :legacy, column), units_in(record, :replacement, column))
+  }
+
+  total
+}
+
+spec fn Total.is_balanced(self) -> Bool {
+  @sums.replacement.units - @sums.legacy.units == @higher.sum.units + @lower.sum.units
+    and @higher.sum.units >= @higher.count >= 0
+    and @lower.sum.units <= -@lower.count <= 0
+}
+
+fn Total.add(edit self, legacy: i128, replacement: i128) {
+  @sums.legacy.units += legacy
+  @sums.replacement.units += replacement
+  if replacement == legacy { return }
+  edit drift = if replacement > legacy { @higher } else { @lower }
+  drift.count += 1
+  drift.sum.units += replacement - legacy
+}
+
+pub fn Total.net(self) -> Amount { @sums.replacement.minus(@sums.legacy) }
+pub fn Total.gross(self) -> Amount { @higher.sum.minus(@lower.sum) }
+
+// The records in which a calculated column agrees, though several of its inputs don't.
+pub fn right_by_accident(run: Run, column: Size, formula: Formula) -> List<Size> {
+  inputs = formula.inputs()
+  var found = List<Size>()
+  for at, record in run.records {
+    if not record.differs(column) and inputs.count(input => record.differs(input)) >= 2 {
+      found.push(at)
+    }
+  }
+
+  found
+}
