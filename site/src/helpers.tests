@@ -1,6 +1,7 @@
 import ./reading/pairing { Treatment }
 import ./reading/sheet { Sheet }
 import ./rules/run { Both, Run }
+import ./sample/sample
 
 // In these outputs, a space ends a line and a comma ends a cell.
 pub fn run_of(legacy: Str, replacement: Str, treatments: [(Text, Treatment)] = []) -> Run {
@@ -9,3 +10,9 @@ pub fn run_of(legacy: Str, replacement: Str, treatments: [(Text, Treatment)] = [
 }
 
 pub fn lines(words: Str) -> Text { words.replace(" ", "\n") }
+
+pub fn sample_run() -> Run {
+  outputs = sample.outputs()
+  sheets = Both { legacy: Sheet.read(outputs.legacy), replacement: Sheet.read(outputs.replacement) }
+  pairing.pair(sheets, Map())
+}

@@ -22,6 +22,8 @@ data Source { column: Column, cells: Both<Cells?> }
 
 // `treatments` goes by each column's `name_key`.
 pub fn pair(sheets: Both<Sheet>, treatments: Map<Text, Treatment>) -> Run {
+  // A shared column takes the new system's spelling, which is less likely to be all in capitals.
+  kept = sheets.legacy.names.map(name => sheets.replacement.spelling_of(name) else name)
   added = sheets.replacement.names.filter(name => sheets.legacy.position_of(name) is none)
   if added.size == sheets.replacement.names.size {
     fail Unreadable {
@@ -29,9 +31,8 @@ pub fn pair(sheets: Both<Sheet>, treatments: Map<Text, Treatment>) -> Run {
     }
   }
 
-  var sources = (sheets.legacy.names + added).map(
-    name => read_column(sheets, name, treatments.get(sheet.name_key(name)))
-  )
+  var sources =
+    (kept + added).map(name => read_column(sheets, name, treatments.get(sheet.name_key(name))))
   if not treatments.any((_, it) => it == :identifier)
       and guess_identifier(sources, treatments) is some(at) {
     sources[at].column.role = :identifier

@@ -10,7 +10,7 @@ fn differences(paired: Run) -> List<Text> {
 test "records are paired by identifier, and columns by name, in any order" {
   paired =
     run_of("ACCT-NO,LATE-FEE,PLAN 001,1.50,A 002,2.00-,B", "plan,lateFee,acctNo C,-2,2 A,1.51,1")
-  expect differences(paired) == ["001 LATE-FEE: 1.50 1.51", "002 PLAN: B C"]
+  expect differences(paired) == ["001 lateFee: 1.50 1.51", "002 plan: B C"]
 }
 
 test "errors that cancel in the total are each a mismatch" {

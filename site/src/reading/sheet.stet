@@ -83,6 +83,8 @@ pub fn Sheet.position_of(self, name: Str) -> Size? {
   @names.find_where(own => name_key(own) == name_key(name))
 }
 
+pub fn Sheet.spelling_of(self, name: Str) -> Text? { @names[try @position_of(name)] }
+
 pub fn Sheet.cells(self, name: Str) -> List<Text>? {
   position = try @position_of(name)
   @rows.map(row => row[position])
