@@ -31,8 +31,9 @@ pub fn Check.passes(self, value: Value) -> Bool {
   }
 }
 
+// The clauses are kept in the order of their columns, so that one condition always reads the same.
 pub fn Condition.narrowed(self, clause: Clause) -> Condition {
-  Condition { clauses: @clauses + [clause] }
+  Condition { clauses: (@clauses + [clause]).sorted_by(it => it.column) }
 }
 
 pub fn Condition.write(self, columns: [Column]) -> Text {

@@ -1,0 +1,88 @@
+// Searches for short conditions that describe one group of records and not another.
+import ../rules/condition { Clause, Condition }
+import ./clauses { Counts, Groups }
+import ./index { Index }
+
+const max_clauses = 3
+const max_results = 3
+
+// How many of the best conditions of one length are tried with a further clause.
+const beam_width = 4
+
+// Something always fits a little by chance, so a clause has to beat its own cost by this much.
+const margin = 1.5
+
+// `inside` counts the records that meet the condition.
+pub data Lead { condition: Condition, inside: Counts }
+
+// `worth` is what the condition tells about the hits, less the cost of all of its clauses.
+data Attempt { lead: Lead, cost: F64, worth: F64 }
+
+// Returns the best first, and nothing if no condition does better than chance.
+pub fn search(index: Index, groups: Groups) -> List<Lead> {
+  var beam = [
+    Attempt {
+      lead: Lead { condition: Condition {}, inside: groups.counts() },
+      cost: 0.0,
+      worth: 0.0,
+    },
+  ].list()
+  var found = List<Attempt>()
+  for _ in 0..max_clauses {
+    beam = best_of(beam.flat_map(attempt => refinements(index, groups, attempt)), beam_width)
+    found.extend(beam)
+  }
+
+  best = best_of(found, max_results)
+  best.filter(attempt => attempt.worth * 2.0 >= best[0].worth).map(attempt => attempt.lead)
+}
+
+fn refinements(index: Index, groups: Groups, attempt: Attempt) -> List<Attempt> {
+  if attempt.lead.inside.others == 0 { return [] }
+  within = meeting(index, groups, attempt.lead.condition)
+  var longer = List<Attempt>()
+  for ranked in index {
+    for offer in clauses.offers(ranked, within, groups.counts()) {
+      cost = attempt.cost + offer.cost + F64(index.size).ln() + margin
+      worth = clauses.information(offer.inside, groups.counts()) - cost
+      if worth <= attempt.worth { continue }
+      lead = Lead { condition: attempt.lead.condition.narrowed(offer.clause), inside: offer.inside }
+      longer.push(Attempt { lead, cost, worth })
+    }
+  }
+
+  longer
+}
+
+// Conditions that let in the same numbers of records are taken for one, said in different ways.
+fn best_of(take attempts: List<Attempt>, count: Size) -> List<Attempt> {
+  attempts.sort_with((a, b) => a.worth > b.worth)
+  var best = List<Attempt>()
+  for attempt in take attempts {
+    if best.size < count and best.all(it => it.lead.inside != attempt.lead.inside) {
+      best.push(attempt)
+    }
+  }
+
+  best
+}
+
+fn meeting(index: Index, take groups: Groups, condition: Condition) -> Groups {
+  for clause in condition.clauses {
+    ranked = index.first_where(it => it.column == clause.column)
+      else panic("a clause comes from the index")
+    passes = ranked.values.map(value => clause.check.passes(value))
+    groups.hits.retain(record => passes[ranked.ranks[record]])
+    groups.others.retain(record => passes[ranked.ranks[record]])
+  }
+
+  groups
+}
+
+// What sets these records apart from all the rest of a run's.
+pub fn profile(index: Index, records: [Size], run_size: Size) -> List<Lead> {
+  var is_hit = List.filled(run_size, false)
+  for record in records { is_hit[record] = true }
+  others = List<Size>.filled_by(run_size, at => at).filter(at => not is_hit[at])
+  search(index, Groups { hits: records, others })
+}
