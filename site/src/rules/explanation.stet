@@ -12,8 +12,9 @@ pub fn Explanation.applies_to(self, record: Record) -> Bool {
 
 pub fn Explanation.covers(self, run: Run, mismatch: Mismatch) -> Bool {
   spec record = run.records[mismatch.record]
-  spec other_value = record.values.on(@habit.target())[mismatch.column]
-  claim if result { @habit.predict(record, mismatch.column) == other_value }
+  claim if result {
+    @habit.predict(record, mismatch.column) == record.cell(mismatch.column)
+  }
 
   mismatch.column == @column
     and @applies_to(run.records[mismatch.record])
@@ -27,7 +28,7 @@ pub fn Explanation.evidence(self, run: Run) -> Evidence {
   claim every at in result.reproduced { @covers(run, Mismatch { record: at, column: @column }) }
   claim every at, record in run.records {
     result.counterexamples.has(at)
-      == (@applies_to(record) and @habit.judge(record, @column) is :contradicts(_))
+      == (@applies_to(record) and @habit.judge(record, @column) == :contradicts)
   }
 
   var evidence = Evidence {}
@@ -36,7 +37,7 @@ pub fn Explanation.evidence(self, run: Run) -> Evidence {
     match @habit.judge(record, @column) {
       :silent => {}
       :reproduces => evidence.reproduced.push(at)
-      :contradicts(_) => evidence.counterexamples.push(at)
+      :contradicts => evidence.counterexamples.push(at)
     }
   }
 

@@ -1,4 +1,4 @@
-// A habit says what one system would print, given what the other did.
+// A habit says what the two systems would print in one cell, if they differed in just that way.
 import ./amount { Rounding }
 import ./formula { Formula }
 import ./run { Both, Record, Side }
@@ -19,56 +19,60 @@ pub type Habit =
   // Both do just the same calculation, on inputs that already differ.
   | knock_on(Formula, Method)
 
-// A habit is `silent` about a record in which it would make no difference. A record that
-// `contradicts` it is a counterexample, and comes with the value that the habit called for.
-pub type Verdict = silent | reproduces | contradicts(Value)
+// A habit is `silent` about a record in which it would make no difference. A record that it
+// `contradicts` is a counterexample.
+pub type Verdict = silent | reproduces | contradicts
 
-// The side whose value is to be reproduced.
-pub fn Habit.target(self) -> Side {
-  if self is :slip(side, _) { side } else { :replacement }
+// The side that's unspoiled by the habit. For a calculation, that's taken to be the old one.
+pub fn Habit.source(self) -> Side {
+  if self is :slip(side, _) { side.other() } else { :legacy }
 }
-
-// The side that it starts from.
-pub fn Habit.source(self) -> Side { @target().other() }
 
 pub fn Habit.judge(self, record: Record, column: Size) -> Verdict {
-  spec differs = record.values.legacy[column] != record.values.replacement[column]
-  spec is_exact = @predict(record, column) == record.values.on(@target())[column]
-  claim (result == :reproduces) == (differs and is_exact)
+  spec old_value = record.values.legacy[column]
+  spec new_value = record.values.replacement[column]
+  spec is_exact = @predict(record, column) == Both { legacy: old_value, replacement: new_value }
+  claim (result == :reproduces) == (is_exact and old_value != new_value)
 
-  start = record.value(@source(), column)
-  actual = record.value(@target(), column)
+  actual = record.cell(column)
   predicted = @predict(record, column) else return :silent
-  if predicted == start { return :silent }
-  if predicted == actual { :reproduces } else { :contradicts(predicted) }
+  if predicted.legacy == predicted.replacement { return :silent }
+  if predicted == actual { :reproduces } else { :contradicts }
 }
 
-// What the target should have in this column, or none if the habit has nothing to say.
-pub fn Habit.predict(self, record: Record, column: Size) -> Value? {
+// What each system should have in this column, or none if the habit has nothing to say.
+pub fn Habit.predict(self, record: Record, column: Size) -> Both<Value>? {
   match self {
-    :slip(side, slip) => slip.apply(record.value(side.other(), column))
-    :knock_on(formula, method) => {
-      if not method.reproduces_legacy(formula, record, column) { return none }
-      method.result(formula, record.values.replacement)
+    :slip(side, slip) => {
+      start = record.value(side.other(), column)
+      spoiled = try slip.apply(start)
+      if side == :legacy { return Both { legacy: spoiled, replacement: start } }
+      Both { legacy: start, replacement: spoiled }
     }
+    :knock_on(formula, method) =>
+      calculate(formula, Both { legacy: method, replacement: method }, record, column)
     :calculation(formula, methods) => {
-      if not methods.legacy.reproduces_legacy(formula, record, column) { return none }
-      predicted = try methods.replacement.result(formula, record.values.replacement)
+      predicted = try calculate(formula, methods, record, column)
 
       // If the old method would give the same, any difference comes from the inputs.
-      if methods.legacy.result(formula, record.values.replacement) == predicted {
-        none
-      } else {
-        predicted
-      }
+      by_old_method = methods.legacy.result(formula, record.values.replacement)
+      if by_old_method == predicted.replacement { none } else { predicted }
     }
   }
 }
 
 // A formula that reads its own column would reproduce anything, so it never counts.
-fn Method.reproduces_legacy(self, formula: Formula, record: Record, column: Size) -> Bool {
-  not formula.reads(column)
-    and @result(formula, record.values.legacy) == record.value(:legacy, column)
+fn calculate(
+  formula: Formula,
+  methods: Both<Method>,
+  record: Record,
+  column: Size,
+) -> Both<Value>? {
+  if formula.reads(column) { return none }
+  Both {
+    legacy: try methods.legacy.result(formula, record.values.legacy),
+    replacement: try methods.replacement.result(formula, record.values.replacement),
+  }
 }
 
 pub fn Method.result(self, formula: Formula, values: [Value]) -> Value? {

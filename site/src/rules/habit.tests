@@ -8,11 +8,11 @@ fn cents(mode: Mode) -> Method { Method { rounding: Rounding { places: 2, mode }
 // Each output is one record's usage, rate and charge.
 fn verdict(habit: Habit, legacy: Str, replacement: Str) -> Text {
   header = "id,usage,rate,charge"
-  match habit.judge(run_of("{header} 1,{legacy}", "{header} 1,{replacement}").records[0], 3) {
-    :silent => "silent"
-    :reproduces => "reproduces"
-    :contradicts(predicted) => "expected {predicted.pretty()}"
-  }
+  record = run_of("{header} 1,{legacy}", "{header} 1,{replacement}").records[0]
+  judged = habit.judge(record, 3)
+  if judged != :contradicts { return judged.name }
+  predicted = habit.predict(record, 3) else panic("a counterexample has a prediction")
+  "expected {predicted.legacy.pretty(2)} and {predicted.replacement.pretty(2)}"
 }
 
 test "a slip goes in one direction, and close isn't good enough" {
@@ -20,8 +20,8 @@ test "a slip goes in one direction, and close isn't good enough" {
   expect verdict(habit, "1,1,-5.25", "1,1,5.25") == "reproduces"
   expect verdict(habit, "1,1,5.25", "1,1,-5.25") == "silent"
   expect verdict(habit, "1,1,5.25", "1,1,5.25") == "silent"
-  expect verdict(habit, "1,1,-5.25", "1,1,-5.25") == "expected 5.25"
-  expect verdict(habit, "1,1,-5.25", "1,1,5.250000000000000001") == "expected 5.25"
+  expect verdict(habit, "1,1,-5.25", "1,1,-5.25") == "expected −5.25 and 5.25"
+  expect verdict(habit, "1,1,-5.25", "1,1,5.250000000000000001") == "expected −5.25 and 5.25"
 }
 
 test "a calculation has to reproduce both values" {
@@ -31,8 +31,17 @@ test "a calculation has to reproduce both values" {
   })
 
   expect verdict(habit, "7,0.1437,1.01", "7,0.1437,1.00") == "reproduces"
-  expect verdict(habit, "7,0.1437,1.01", "7,0.1437,1.01") == "expected 1"
-  expect verdict(habit, "7,0.1437,1.02", "7,0.1437,1.00") == "silent"
+  expect verdict(habit, "7,0.1437,1.01", "7,0.1437,1.01") == "expected 1.01 and 1.00"
+  expect verdict(habit, "7,0.1437,1.02", "7,0.1437,1.00") == "expected 1.01 and 1.00"
+}
+
+test "a record that the old system rounded is a counterexample to its truncating" {
+  habit = Habit.calculation(usage_times_rate, Both {
+    legacy: cents(:truncate),
+    replacement: cents(:half_up),
+  })
+
+  expect verdict(habit, "7,0.1437,1.01", "7,0.1437,1.01") == "expected 1.00 and 1.01"
 }
 
 test "rounding isn't blamed for a difference that comes from the inputs" {

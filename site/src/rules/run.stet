@@ -32,6 +32,10 @@ pub data Record { label: Text, values: Both<List<Value>>, printed: Both<List<Tex
 
 pub fn Record.value(self, side: Side, column: Size) -> read Value { @values.on(side)[column] }
 
+pub fn Record.cell(self, column: Size) -> Both<Value> {
+  Both { legacy: @value(:legacy, column), replacement: @value(:replacement, column) }
+}
+
 pub fn Record.differs(self, column: Size) -> Bool {
   @value(:legacy, column) != @value(:replacement, column)
 }
