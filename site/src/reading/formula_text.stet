@@ -28,7 +28,7 @@ fn Parser.chain(edit self, binding: Int) -> Formula {
   while spellings.first_where(it => it.1.binding >= binding and @rest.starts_with(it.0))
       is some((symbol, operator)) {
     @skip(symbol.size)
-    left = left.then(operator, @chain(operator.binding + 1))
+    left = :apply(left, operator, @chain(operator.binding + 1))
   }
 
   left

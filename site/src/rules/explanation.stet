@@ -5,6 +5,10 @@ import ./run { Mismatch, Record, Run }
 
 pub data Explanation { column: Size, habit: Habit, condition: Condition = Condition {} }
 
+pub fn Explanation.is_about_same(self, other: Explanation) -> Bool {
+  @column == other.column and @habit == other.habit
+}
+
 // The condition reads the side that the habit starts from, since the other may be spoiled.
 pub fn Explanation.applies_to(self, record: Record) -> Bool {
   @condition.holds(record.values.on(@habit.source()))

@@ -12,7 +12,7 @@ pub table Operator | symbol: Str | binding: Int {
 
 pub type Formula = column(Size) | constant(Amount) | apply(Formula, Operator, Formula)
 
-pub fn Formula.then(take self, operator: Operator, take other: Formula) -> Formula {
+pub fn Formula.then(self, operator: Operator, other: Formula) -> Formula {
   :apply(self, operator, other)
 }
 

@@ -16,8 +16,8 @@ pub type Habit =
   | slip(Side, Slip)
   // Both use one formula, but each has its own method.
   | calculation(Formula, Both<Method>)
-  // Both do just the same calculation, on inputs that already differ.
-  | knock_on(Formula, Method)
+  // The methods make no difference, but the formula's inputs already differ.
+  | knock_on(Formula, Both<Method>)
 
 // A habit is `silent` about a record in which it would make no difference. A record that it
 // `contradicts` is a counterexample.
@@ -49,14 +49,13 @@ pub fn Habit.predict(self, record: Record, column: Size) -> Both<Value>? {
       if side == :legacy { return Both { legacy: spoiled, replacement: start } }
       Both { legacy: start, replacement: spoiled }
     }
-    :knock_on(formula, method) =>
-      calculate(formula, Both { legacy: method, replacement: method }, record, column)
-    :calculation(formula, methods) => {
+    :calculation(formula, methods) | :knock_on(formula, methods) => {
       predicted = try calculate(formula, methods, record, column)
 
-      // If the old method would give the same, any difference comes from the inputs.
+      // If the old method would give the new value too, any difference comes from the inputs.
       by_old_method = methods.legacy.result(formula, record.values.replacement)
-      if by_old_method == predicted.replacement { none } else { predicted }
+      is_from_inputs = by_old_method == predicted.replacement
+      if is_from_inputs == @is_knock_on() { predicted } else { none }
     }
   }
 }

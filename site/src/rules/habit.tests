@@ -5,6 +5,8 @@ const usage_times_rate = Formula.apply(:column(1), :multiply, :column(2))
 
 fn cents(mode: Mode) -> Method { Method { rounding: Rounding { places: 2, mode } } }
 
+const half_up_and_truncated = Both { legacy: cents(:half_up), replacement: cents(:truncate) }
+
 // Each output is one record's usage, rate and charge.
 fn verdict(habit: Habit, legacy: Str, replacement: Str) -> Text {
   header = "id,usage,rate,charge"
@@ -50,7 +52,7 @@ test "rounding isn't blamed for a difference that comes from the inputs" {
     replacement: cents(:truncate),
   })
 
-  knock_on = Habit.knock_on(usage_times_rate, cents(:half_up))
+  knock_on = Habit.knock_on(usage_times_rate, half_up_and_truncated)
   expect verdict(rounding, "7,0.1437,1.01", "10,0.1431,1.43") == "silent"
   expect verdict(knock_on, "7,0.1437,1.01", "10,0.1431,1.43") == "reproduces"
   expect verdict(knock_on, "7,0.1437,1.01", "7,0.1437,1.00") == "silent"
@@ -67,5 +69,5 @@ test "an input can be shortened before it's used" {
 }
 
 test "a column can't be explained by itself" {
-  expect verdict(:knock_on(:column(3), cents(:half_up)), "1,1,5.25", "1,1,9.99") == "silent"
+  expect verdict(:knock_on(:column(3), half_up_and_truncated), "1,1,5.25", "1,1,9.99") == "silent"
 }

@@ -1,15 +1,15 @@
 // The ways in which a system can get rid of the digits that it has no room for.
 
 // When two modes fit the same evidence, the earlier and more common one is proposed.
-pub table Mode | verb: Str                 | adjective: Str {
-  half_up      | "rounds half up"          | "rounded half up"
-  truncate     | "truncates"               | "truncated"
-  half_even    | "rounds half to even"     | "rounded half to even"
-  half_down    | "rounds half down"        | "rounded half down"
-  half_ceiling | "rounds half toward plus" | "rounded half toward plus"
-  floor        | "rounds toward minus"     | "rounded toward minus"
-  up           | "rounds away from zero"   | "rounded away from zero"
-  ceiling      | "rounds toward plus"      | "rounded toward plus"
+pub table Mode | verb: Str {
+  half_up      | "rounds half up"
+  truncate     | "truncates"
+  half_even    | "rounds half-even"
+  half_down    | "rounds half down"
+  half_ceiling | "rounds halves toward +∞"
+  floor        | "rounds toward −∞"
+  up           | "rounds away from zero"
+  ceiling      | "rounds toward +∞"
 }
 
 // Returns `top / bottom` as a whole number. The claims are each mode's textbook definition.

@@ -58,10 +58,13 @@ fn by_name(ranked: Ranked, counts: [Counts], within: Counts) -> List<Offer> {
   var places = ranked.nameable.filter(place => counts[place].size() > 0)
   places.sort_with((a, b) => counts[a].hit_rate() > counts[b].hit_rate())
 
+  // Where a word and a number pick out the same records, the word is likelier to be the reason.
+  cost_of_name = F64(ranked.nameable.size).ln() + (if ranked.ordered > 0 { 1.0 } else { 0.0 })
+
   var found = List<Offer>()
   for size in 1..=min(max_named_values, places.size) {
     (best, worst) = (places[..size].sorted(), places[places.size - size..].sorted())
-    cost = F64(size) * F64(ranked.nameable.size).ln()
+    cost = F64(size) * cost_of_name
     among = Clause { column: ranked.column, check: :among(best.map(place => ranked.values[place])) }
     outside = Clause {
       column: ranked.column,

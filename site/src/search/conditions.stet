@@ -18,8 +18,9 @@ pub data Lead { condition: Condition, inside: Counts }
 // `worth` is what the condition tells about the hits, less the cost of all of its clauses.
 data Attempt { lead: Lead, cost: F64, worth: F64 }
 
-// Returns the best first, and nothing if no condition does better than chance.
-pub fn search(index: Index, groups: Groups) -> List<Lead> {
+// Returns the best first, and nothing if no condition does better than chance. No clause is about
+// the column `without`.
+pub fn search(index: Index, groups: Groups, without: Size? = none) -> List<Lead> {
   var beam = [
     Attempt {
       lead: Lead { condition: Condition {}, inside: groups.counts() },
@@ -29,7 +30,8 @@ pub fn search(index: Index, groups: Groups) -> List<Lead> {
   ].list()
   var found = List<Attempt>()
   for _ in 0..max_clauses {
-    beam = best_of(beam.flat_map(attempt => refinements(index, groups, attempt)), beam_width)
+    beam =
+      best_of(beam.flat_map(attempt => refinements(index, groups, attempt, without)), beam_width)
     found.extend(beam)
   }
 
@@ -37,11 +39,12 @@ pub fn search(index: Index, groups: Groups) -> List<Lead> {
   best.filter(attempt => attempt.worth * 2.0 >= best[0].worth).map(attempt => attempt.lead)
 }
 
-fn refinements(index: Index, groups: Groups, attempt: Attempt) -> List<Attempt> {
+fn refinements(index: Index, groups: Groups, attempt: Attempt, without: Size?) -> List<Attempt> {
   if attempt.lead.inside.others == 0 { return [] }
   within = meeting(index, groups, attempt.lead.condition)
   var longer = List<Attempt>()
   for ranked in index {
+    if without == ranked.column { continue }
     for offer in clauses.offers(ranked, within, groups.counts()) {
       cost = attempt.cost + offer.cost + F64(index.size).ln() + margin
       worth = clauses.information(offer.inside, groups.counts()) - cost

@@ -116,7 +116,7 @@ fn completed(formula: Formula, inputs: [Size], rows: [Row], trials: [Trial]) -> 
   for input in inputs {
     for operator in [Operator.add, :subtract] {
       if most == trials.size or best.reads(input) { continue }
-      longer = (copy best).then(operator, :column(input))
+      longer = best.then(operator, :column(input))
       fits = count_fits(longer, rows, trials)
       if fits > most { (best, most) = (longer, fits) }
     }

@@ -1,0 +1,122 @@
+// The habits that are worth testing on a column, with the likelier ones first.
+import ../rules/amount { Places, Rounding }
+import ../rules/formula { Formula }
+import ../rules/habit { Habit, Method, Shortcut }
+import ../rules/rounding { Mode }
+import ../rules/run { Both, Mismatch, Run, Side }
+import ../rules/slip { Digits, Pivot, Shift, Slip }
+
+// These are the pivots of SQL Server, Excel, DB2 and POSIX, and of always writing 19 or 20.
+const usual_pivots: List<Pivot> = [0, 100, 50, 30, 40, 69]
+
+// Returns just the habits that reproduce at least one of the column's mismatches.
+pub fn habits_for(run: Run, column: Size, formula: Formula?) -> List<Habit> {
+  mismatches = run.mismatches_in(column)
+  if mismatches.is_empty() { return [] }
+
+  var habits = if formula is some(found) { calculations(run, column, found) } else { [] }
+  for side in [Side.replacement, :legacy] {
+    slips = match run.columns[column].kind {
+      :number =>
+        number_slips(run.columns[column].places.on(side)) + year_slips(run, mismatches, side)
+      :date => year_slips(run, mismatches, side) + [:day_month_swapped]
+      :text => text_slips(run, mismatches, side)
+    }
+
+    for slip in slips { habits.push(:slip(side, slip)) }
+  }
+
+  // These two fit whenever the other side loses a sign or drops a century, which is likelier.
+  habits.sort_by(habit => habit is :slip(_, :sign_flipped) | :slip(_, :century_guessed(_)))
+  habits.filter(
+    habit => mismatches.any(it => habit.judge(run.records[it.record], column) == :reproduces)
+  )
+}
+
+fn number_slips(printed_places: Places) -> List<Slip> {
+  var slips: List<Slip> = [:sign_lost, :sign_flipped, :negative_as_zero, :blank_as_zero]
+  for places in reverse 0..=printed_places {
+    for mode in Mode.all { slips.push(:rounded(Rounding { places, mode })) }
+  }
+
+  for digits in reverse 1..=amount.max_whole_digits { slips.push(:overflowed(digits)) }
+  for by in 1..=6 { slips.extend([:point_shifted(by), :point_shifted(-by)]) }
+  slips
+}
+
+// Besides the usual pivots, this tries the ones that just take in every year that was changed.
+fn year_slips(run: Run, mismatches: [Mismatch], side: Side) -> List<Slip> {
+  years = mismatches.filter_map(it => slip.year_in(run.value(it, side)))
+  var pivots = Set.of(usual_pivots)
+  if years.filter(year => year / 100 == 19).min() is some(year) { pivots.add(year % 100) }
+  if years.filter(year => year / 100 == 20).max() is some(year) { pivots.add(year % 100 + 1) }
+
+  var slips: List<Slip> = [:century_dropped]
+  for pivot in pivots { slips.push(:century_guessed(pivot)) }
+  slips
+}
+
+// A field is at least as wide as the longest text that's in it.
+fn text_slips(run: Run, mismatches: [Mismatch], side: Side) -> List<Slip> {
+  var slips: List<Slip> = [:upper_cased, :zeros_dropped], widths = Set<Size>()
+  for mismatch in mismatches {
+    short = run.value(mismatch, side).as_text() else continue
+    long = run.value(mismatch, side.other()).as_text() else continue
+    if long.starts_with(short) { widths.add(short.char_count()) }
+  }
+
+  for width in widths.keys().sorted().reversed() { slips.push(:cut_short(width)) }
+  slips
+}
+
+// One of the systems is taken to keep to its usual method, and every method is tried for the other.
+fn calculations(run: Run, column: Size, formula: Formula) -> List<Habit> {
+  methods = Both {
+    legacy: methods_for(run, column, formula, :legacy),
+    replacement: methods_for(run, column, formula, :replacement),
+  }
+
+  legacy = usual_method(run, column, formula, :legacy, methods.legacy)
+  replacement = usual_method(run, column, formula, :replacement, methods.replacement)
+
+  pairs = methods.replacement.map(it => Both { legacy, replacement: it })
+    + methods.legacy.filter(it => it != legacy).map(it => Both { legacy: it, replacement })
+  var habits: List<Habit> = [:knock_on(formula, Both { legacy, replacement })]
+  for pair in pairs {
+    if pair.legacy != pair.replacement { habits.push(:calculation(formula, pair)) }
+  }
+
+  habits
+}
+
+// Only an input with more decimal places than the result, such as a rate, is tried shortened.
+fn methods_for(run: Run, column: Size, formula: Formula, side: Side) -> List<Method> {
+  places = run.columns[column].places.on(side)
+  var methods = Mode.all.map(mode => Method { rounding: Rounding { places, mode } })
+  for input in formula.inputs().filter(input => run.columns[input].most_places() > places) {
+    for kept in reverse places..run.columns[input].most_places() {
+      for (early, late) in [
+        (Mode.truncate, Mode.half_up),
+        (:half_up, :half_up),
+        (:truncate, :truncate),
+      ] {
+        shortcut = Shortcut { input, rounding: Rounding { places: kept, mode: early } }
+        methods.push(Method { rounding: Rounding { places, mode: late }, shortcut })
+      }
+    }
+  }
+
+  methods
+}
+
+fn usual_method(run: Run, column: Size, formula: Formula, side: Side, methods: [Method]) -> Method {
+  var misses = List.filled(methods.size, 0)
+  for at in 0..run.records.size by 1 + run.records.size / 500 {
+    values = run.records[at].values.on(side)
+    for i, method in methods {
+      if method.result(formula, values) != values[column] { misses[i] += 1 }
+    }
+  }
+
+  methods[misses.find(misses.min() else 0) else panic("there's a method for each mode")]
+}

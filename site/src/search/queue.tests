@@ -1,0 +1,113 @@
+import ../helpers { run_of, sample_run }
+import ../rules/ledger
+import ../rules/run { Run }
+import ../sample/billing
+import ../sample/sample
+import ../words
+import ./analysis { Analysis }
+
+fn queue_of(found: Analysis, review: Review) -> List<Proposal> {
+  proposals(found.findings, review, ledger.tally(found.run, review.approved).unexplained)
+}
+
+fn headlines(found: Analysis, review: Review = Review {}) -> List<Text> {
+  queue_of(found, review).map(it => {
+    finding = found.findings[it.finding]
+    scope = finding.explanation.condition.write(found.run.columns)
+    "{words.title(finding.explanation, found.run.columns)}: {scope}, {strength_of(finding.counts()).name}"
+  })
+}
+
+// The first proposal for a run, in words.
+fn leading(paired: Run) -> Text {
+  found = analysis.analyze(paired, Map())
+  first = queue_of(found, Review {}).first() else return "nothing"
+  "{first.gain}: {words.sentence(found.findings[first.finding].explanation.habit, paired.columns)}"
+}
+
+fn leading_for(legacy: Str, replacement: Str) -> Text {
+  leading(run_of("id,x 1,{legacy}", "id,x 1,{replacement}"))
+}
+
+test "the sample's planted defects are proposed, and its coincidences are doubted" {
+  expect headlines(analysis.analyze(sample_run(), Map())) == [
+    "Truncation in charge: tariff is FARM or BUSINESS, airtight",
+    "Two-digit year in contract_end: any record, airtight",
+    "Lost sign in adjustment: tariff is SOLAR and channel is PAPER, airtight",
+    "Text cut short in customer: any record, airtight",
+    "Different rounding in tax: any record, airtight",
+    "Overflow in billed_to_date: any record, airtight",
+    "Knock-on effect in total: any record, airtight",
+    "Knock-on effect in tax: any record, airtight",
+    "Extra rounding in adjustment: tariff is FARM and region is EAST, doubtful",
+    "Extra rounding in service_fee: tariff is FARM and region is EAST, doubtful",
+    "Extra rounding in service_fee: tariff is FARM and region is EAST, doubtful",
+  ]
+}
+
+test "approving the airtight ones leaves just the defects that no habit explains" {
+  found = analysis.analyze(sample_run(), Map())
+  var review = Review {}
+  for proposal in queue_of(found, review) {
+    finding = found.findings[proposal.finding]
+    if strength_of(finding.counts()) == :airtight { review.approve(finding.explanation) }
+  }
+
+  accounts = billing.invent_accounts(sample.size + 3)[2..]
+  is_levied = accounts.map(it => it.tariff == :farm and it.region == :east)
+  planted = found.run.mismatches.filter(it => match found.run.columns[it.column].name {
+    "paid" => true
+    "adjustment" | "service_fee" => is_levied[it.record]
+    else => false
+  })
+
+  expect ledger.tally(found.run, review.approved).unexplained == planted
+}
+
+test "each kind of slip is recognized, on the side that has it" {
+  expect leading_for("12.349", "12.34") == "1: The new system truncates to 2 places."
+  expect leading_for("12.35", "12.345") == "1: The old system rounds half up to 2 places."
+  expect leading_for("0.30", "0.30000000000000004")
+    == "1: The old system rounds half up to 2 places."
+  expect leading_for("5.25", "-5.25") == "1: The old system drops the minus sign."
+  expect leading_for("-5.25", "0") == "1: The new system writes zero for a negative amount."
+  expect leading_for("0.00", "") == "1: The old system writes zero for a blank."
+  expect leading_for("2345.67", "12345.67")
+    == "1: The old system keeps only 4 digits before the point."
+  expect leading_for("12.34", "1234") == "1: The new system moves the point 2 places to the right."
+  expect leading_for("2027-03-04", "2027-04-03") == "1: The new system swaps the day and the month."
+  expect leading_for("03/04/27", "2027-03-04")
+    == "1: The old system prints only two digits of the year."
+  expect leading_for("ADA", "Ada") == "1: The old system writes in capitals."
+  expect leading_for("00A1", "A1") == "1: The new system drops the zeros in front."
+  expect leading_for("12.34", "56.78") == "nothing"
+}
+
+test "an unusual pivot is worked out from the years" {
+  paired = run_of(
+    "id,ends 1,2036-01-01 2,2037-01-01 3,2045-01-01",
+    "id,ends 1,2036-01-01 2,1937-01-01 3,1945-01-01",
+  )
+  expect leading(paired)
+    == "2: The new system keeps two digits of the year, and reads them as 1937 to 2036."
+}
+
+test "a rate that's shortened before it's used is recognized" {
+  header = "id,usage,rate,charge"
+  paired = run_of(
+    "{header} 1,1000,0.1437,143.00 2,207,0.2219,45.75 3,50,0.1100,5.50",
+    "{header} 1,1000,0.1437,143.70 2,207,0.2219,45.93 3,50,0.1100,5.50",
+  )
+
+  expect leading(paired)
+    == "2: In working out usage × rate, the old system first truncates rate to 3 places, and then rounds half up to 2 places, and the new one rounds half up to 2 places."
+}
+
+test "a rival comes forward when a better explanation is rejected" {
+  found = analysis.analyze(run_of("id,fee 1,-1.37 2,2.48", "id,fee 1,1.37 2,-2.48"), Map())
+  expect headlines(found) == ["Flipped sign in fee: any record, airtight"]
+  var review = Review {}
+  review.reject(found.findings[queue_of(found, review)[0].finding].explanation)
+  expect headlines(found, review: review)
+    == List<Text>.filled(2, "Lost sign in fee: any record, airtight")
+}

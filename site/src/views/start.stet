@@ -1,0 +1,113 @@
+// The first screen, where the two outputs are pasted.
+import icons { Icon }
+import uploads
+import ../rules/run { Both, Side }
+import ../sample/sample
+import ../session
+
+const placeholders = Both {
+  legacy: "ACCOUNT|USAGE|RATE  |CHARGE  |ADJUSTMENT\n0410003|01287|0.1437|00184.94|00012.50-\n0410011|00007|0.1437|00001.01|00000.00",
+  replacement: "account,usage,rate,charge,adjustment\n410003,1287,0.1437,184.94,12.50\n410011,7,0.1437,1.00,0.00",
+}
+
+pub view Start() {
+  var legacy = session.case.outputs.legacy
+  var replacement = session.case.outputs.replacement
+
+  <main class="start">
+    <section class="pitch">
+      <div>
+        <h1>"Thousands of records differ. " <em>"Only a few things are wrong."</em></h1>
+        <p>
+          "Paste what the old system printed and what its replacement did. This page finds the "
+          "arithmetic habits that reproduce each difference to the last digit, and the kinds of "
+          "records that they strike. You decide which ones are defects."
+        </p>
+        <button disabled={session.compare.running} on.click={session.compare(sample.outputs())}>
+          <Icon name={icons.flask_conical}/>
+          "Try a sample of {sample.size.with_commas()} bills"
+        </button>
+      </div>
+      <Specimens/>
+    </section>
+    <form on.submit={session.compare(Both { legacy: @legacy, replacement: @replacement })}>
+      <div class="outputs">
+        <Output side={:legacy} text={edit @legacy}/>
+        <Output side={:replacement} text={edit @replacement}/>
+      </div>
+      <Problems side={none}/>
+      <div class="go">
+        <button class="primary" disabled={session.compare.running}>"Compare"</button>
+        if session.compare.running {
+          <p role="status" class="row"><span class="spinner"></span>"Testing explanations…"</p>
+        } else {
+          <p class="muted">
+            "Each output needs a header row, and commas, tabs, semicolons or bars between its "
+            "cells. Nothing leaves this browser."
+          </p>
+        }
+      </div>
+    </form>
+  </main>
+}
+
+view Specimens() {
+  <ul class="specimens" aria-label="Examples of habits">
+    <li><code>"184.5" <mark>"2"</mark></code><code>"184.5" <mark>"1"</mark></code>"Truncation"</li>
+    <li>
+      <code>"7.2" <mark>"2"</mark></code><code>"7.2" <mark>"3"</mark></code>"Half-even rounding"
+    </li>
+    <li><code><mark>"−"</mark> "42.10"</code><code>"42.10"</code>"Lost sign"</li>
+    <li>
+      <code><mark>"20"</mark> "51-06-30"</code>
+      <code><mark>"19"</mark> "51-06-30"</code>
+      "Two-digit year"
+    </li>
+    <li><code>"4,310.88"</code><code><mark>"10"</mark> "4,310.88"</code>"Overflow"</li>
+  </ul>
+}
+
+view Output(side: Side, edit text: Text) {
+  var is_file_unreadable = false
+
+  action open(file: File) {
+    restart if running
+
+    contents = await Files.read_text(file)
+    @is_file_unreadable = contents is none
+    if contents is some(found) { @text = found }
+  }
+
+  <uploads.DropZone class="output" on.files={if value.first() is some(file) { open(file) }}>
+    <div class="caption">
+      <label for="output-{side.name}">"{side.label} system’s output"</label>
+      <uploads.FileButton
+        class="ghost small"
+        aria-label="Open a file from {side.phrase}"
+        multiple={false}
+        on.files={if value.first() is some(file) { open(file) }}
+      >
+        <Icon name={icons.folder_open}/>"Open a file"
+      </uploads.FileButton>
+    </div>
+    <textarea
+      id="output-{side.name}"
+      class={side.name}
+      wrap="off"
+      spellcheck="false"
+      placeholder={placeholders.on(side)}
+      value={edit @text}
+      on.input={@is_file_unreadable = false}
+    ></textarea>
+    if @is_file_unreadable {
+      <p class="alert danger" role="alert">"That file isn’t UTF-8 text."</p>
+    }
+    <Problems side={side}/>
+  </uploads.DropZone>
+}
+
+view Problems(side: Side?) {
+  for i, problem in session.problems key i {
+    if problem.side == side { <p class="alert danger" role="alert">{problem.message}</p> }
+  }
+}

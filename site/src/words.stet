@@ -1,0 +1,92 @@
+// Puts habits into words.
+import ./rules/amount { Places, Rounding }
+import ./rules/explanation { Explanation }
+import ./rules/habit { Habit, Method }
+import ./rules/run { Both, Column }
+import ./rules/slip { Slip }
+
+// Such as "Lost sign in adjustment".
+pub fn title(explanation: Explanation, columns: [Column]) -> Text {
+  "{name(explanation.habit)} in {columns[explanation.column].name}"
+}
+
+fn name(habit: Habit) -> Text {
+  match habit {
+    :slip(_, slip) => slip_name(slip)
+    :knock_on(_, _) => "Knock-on effect"
+    :calculation(_, methods) if methods.legacy.shortcut != methods.replacement.shortcut =>
+      "Shortened input"
+    :calculation(_, methods)
+      if methods.legacy.rounding.places != methods.replacement.rounding.places =>
+        "Different precision"
+    :calculation(_, methods)
+      if [methods.legacy.rounding.mode, methods.replacement.rounding.mode].has(:truncate) =>
+        "Truncation"
+    :calculation(_, _) => "Different rounding"
+  }
+}
+
+fn slip_name(slip: Slip) -> Str {
+  match slip {
+    :rounded(how) if how.mode == :truncate => "Dropped decimals"
+    :rounded(_) => "Extra rounding"
+    :sign_lost => "Lost sign"
+    :sign_flipped => "Flipped sign"
+    :negative_as_zero => "Negative set to zero"
+    :blank_as_zero => "Blank set to zero"
+    :overflowed(_) => "Overflow"
+    :point_shifted(_) => "Shifted decimal point"
+    :century_guessed(_) => "Two-digit year"
+    :century_dropped => "Dropped century"
+    :day_month_swapped => "Swapped day and month"
+    :cut_short(_) => "Text cut short"
+    :upper_cased => "Capitals"
+    :zeros_dropped => "Dropped leading zeros"
+  }
+}
+
+// What the habit is, in a sentence.
+pub fn sentence(habit: Habit, columns: [Column]) -> Text {
+  names = columns.map(column => column.name)
+  match habit {
+    :slip(side, slip) => "The {side.label.lower_ascii()} system {slip_action(slip)}."
+    :knock_on(formula, _) => "The inputs to {formula.write(names)} already differ, and each system works it out from its own."
+    :calculation(formula, methods) => {
+      (old_way, new_way) =
+        (method_action(methods.legacy, names), method_action(methods.replacement, names))
+      "In working out {formula.write(names)}, the old system {old_way}, and the new one {new_way}."
+    }
+  }
+}
+
+pub fn slip_action(slip: Slip) -> Text {
+  match slip {
+    :rounded(how) => rounding_action(how)
+    :sign_lost => "drops the minus sign"
+    :sign_flipped => "reverses the sign"
+    :negative_as_zero => "writes zero for a negative amount"
+    :blank_as_zero => "writes zero for a blank"
+    :overflowed(digits) => "keeps only {digits.with_noun("digit", "digits")} before the point"
+    :point_shifted(by) => "moves the point {by.abs().with_noun("place", "places")} to the {if by > 0 { "right" } else { "left" }}"
+    :century_guessed(0) => "keeps two digits of the year, and puts them all in the 1900s"
+    :century_guessed(100) => "keeps two digits of the year, and puts them all in the 2000s"
+    :century_guessed(pivot) =>
+      "keeps two digits of the year, and reads them as {1900 + pivot} to {1999 + pivot}"
+    :century_dropped => "prints only two digits of the year"
+    :day_month_swapped => "swaps the day and the month"
+    :cut_short(size) => "keeps only the first {size.with_noun("character", "characters")}"
+    :upper_cased => "writes in capitals"
+    :zeros_dropped => "drops the zeros in front"
+  }
+}
+
+pub fn method_action(method: Method, names: [Text]) -> Text {
+  shortcut = method.shortcut else return rounding_action(method.rounding)
+  "first {rounding_action(shortcut.rounding, of: names[shortcut.input])}, and then {rounding_action(method.rounding)}"
+}
+
+fn rounding_action(how: Rounding, of: Str? = none) -> Text {
+  (verb, manner) = how.mode.verb.cut(' ')
+  size = if how.places == 0 { "a whole number" } else { how.places.with_noun("place", "places") }
+  [some(verb), of, manner].filter_map(it => it).join(" ") + " to {size}"
+}
