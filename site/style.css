@@ -27,3 +27,13 @@ h1, h2, h3, h4, p, ul, ol, dl, dd { margin: 0 }
 }
 
 mark { background: var(--highlight-soft); border-radius: 2px; color: inherit; font-weight: 700; padding: 0 }
+
+/* Each defect has a color, in the pile and wherever it's named. */
+.defect-0 { --tone: var(--chart-1) }
+.defect-1 { --tone: var(--chart-2) }
+.defect-2 { --tone: var(--chart-3) }
+.defect-3 { --tone: var(--chart-4) }
+.defect-4 { --tone: var(--chart-5) }
+.defect-5 { --tone: var(--chart-6) }
+.defect-6 { --tone: var(--chart-7) }
+.defect-7 { --tone: var(--chart-8) }

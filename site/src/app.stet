@@ -1,6 +1,7 @@
 import icons { Icon }
 import ./session
 import ./views/start { Start }
+import ./views/workspace { Workspace }
 
 view Page() {
   <header class="top">
@@ -11,9 +12,5 @@ view Page() {
       </button>
     }
   </header>
-  if session.is_editing {
-    <Start/>
-  } else {
-    <main><h1>"{session.ledger.unexplained.size.with_commas()} mismatches"</h1></main>
-  }
+  if session.is_editing { <Start/> } else { <Workspace/> }
 }

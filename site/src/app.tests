@@ -1,9 +1,33 @@
-import test_tabs { becomes_true, css, open_tab, role }
+import test_tabs { css, open_tab, role }
+import ./scenes { compare, grains, headline, open_bills, open_with }
 
 with test_tabs
 
-test "the sample opens" {
+test "the pile has a heap for each column that differs, and a grain for each mismatch" {
+  tab = open_bills()
+  expect headline(tab) == "8 unexplained"
+  expect tab.is_visible("of 8 mismatches in 7 records")
+  expect tab.texts(css(".heaps .name")) == ["charge", "credit", "total", "paid"]
+  expect tab.texts(css(".heaps .left")) == ["2 of 2", "1 of 1", "3 of 3", "2 of 2"]
+  expect grains(tab, "unexplained") + grains(tab, "proposed") == 8
+}
+
+test "an output that can't be read is kept, with the reason" {
+  tab = open_with("", "id,fee 1,2,3")
+  expect tab.texts(role(:alert))
+    == ["Nothing has been pasted yet.", "Line 2 has 3 cells, but the header has 2."]
+  expect tab.value("New system’s output") == "id,fee\n1,2,3"
+  compare(tab, "a 1", "b 1")
+  expect tab.texts(role(:alert))
+    == ["The outputs have no column in common. Each needs a header row, with the same names."]
+}
+
+test "a file can be opened in place of pasting" {
   tab = open_tab("/")
-  tab.click("Try a sample of 4,000 bills")
-  expect becomes_true(60s, () => tab.is_visible("2,112 mismatches"))
+  tab.add_file("old.csv", "text/csv", "id,fee\n1,2.50".bytes)
+  tab.add_file("ebcdic.dat", "text/plain", [0xc9, 0xc4, 0x6b])
+  tab.drop_files("Old system’s output", ["ebcdic.dat"])
+  expect tab.texts(role(:alert)) == ["That file isn’t UTF-8 text."]
+  tab.drop_files("Old system’s output", ["old.csv"])
+  expect tab.value("Old system’s output") == "id,fee\n1,2.50" and tab.count(role(:alert)) == 0
 }

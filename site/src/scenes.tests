@@ -1,0 +1,75 @@
+// What the page tests share.
+import test_tabs { BrowserTab, becomes_true, css, open_tab }
+import ./helpers { lines }
+
+// Worked by hand. The exact charges are 1.0059, 2.8740, 4.7421, 12.9330, 1.8681, 3.0177 and 0.8622.
+// - The new system truncates the charge in 1 and 5, and that carries into their totals. It doesn't
+//   in 6, which is the counterexample.
+// - It loses the sign of the credit in 2, and that carries into the total too.
+// - The payments in 3 and 4 are swapped, which cancels out and which no habit explains.
+// - Only the old system has 8.
+pub const old_bills = """
+  ID|PLAN|USAGE|RATE|CHARGE|CREDIT|TOTAL|PAID
+  01|B|7|0.1437|1.01|0.00|1.01|1.17
+  02|A|20|0.1437|2.87|0.50-|2.37|9.41
+  03|A|33|0.1437|4.74|0.00|4.74|7.39
+  04|A|90|0.1437|12.93|0.00|12.93|3.26
+  05|B|13|0.1437|1.87|0.00|1.87|5.83
+  06|A|21|0.1437|3.02|0.35|3.37|8.08
+  07|B|6|0.1437|0.86|0.00|0.86|6.62
+  08|A|1|0.1437|0.14|0.00|0.14|0.55
+  """
+
+pub const new_bills = """
+  id,plan,usage,rate,charge,credit,total,paid
+  1,B,7,0.1437,1.00,0.00,1.00,1.17
+  2,A,20,0.1437,2.87,0.50,3.37,9.41
+  3,A,33,0.1437,4.74,0.00,4.74,3.26
+  4,A,90,0.1437,12.93,0.00,12.93,7.39
+  5,B,13,0.1437,1.86,0.00,1.86,5.83
+  6,A,21,0.1437,3.02,0.35,3.37,8.08
+  7,B,6,0.1437,0.86,0.00,0.86,6.62
+  """
+
+pub fn compare(tab: BrowserTab, legacy: Str, replacement: Str) {
+  tab.type("Old system’s output", lines(legacy))
+  tab.type("New system’s output", lines(replacement))
+  tab.click("Compare")
+  settle(tab)
+}
+
+// Waits for the worker to finish.
+pub fn settle(tab: BrowserTab) {
+  expect becomes_true(60s, () => tab.count(css(".spinner")) == 0)
+}
+
+pub fn open_with(legacy: Str, replacement: Str) -> BrowserTab {
+  tab = open_tab("/")
+  compare(tab, legacy, replacement)
+  tab
+}
+
+pub fn open_bills() -> BrowserTab { open_with(old_bills, new_bills) }
+
+pub fn open_sample() -> BrowserTab {
+  tab = open_tab("/")
+  tab.click("Try a sample of 4,000 bills")
+  settle(tab)
+  tab
+}
+
+pub fn headline(tab: BrowserTab) -> Text { tab.texts(css("h1")).join("") }
+
+// How many grains are drawn in one tone.
+pub fn grains(tab: BrowserTab, tone: Str) -> Int {
+  var count = 0
+  for heap in 1..=tab.count(css(".heaps li")) {
+    for layer in 1..=tab.count(css(".heaps li:nth-child({heap}) path")) {
+      path = ".heaps li:nth-child({heap}) path:nth-child({layer}).{tone}"
+      if tab.count(css(path)) == 0 { continue }
+      count += (tab.attribute(css(path), "d") else "").bytes.count(byte => byte == 'M')
+    }
+  }
+
+  count
+}

@@ -1,0 +1,32 @@
+.pile { align-items: end; display: flex; gap: 1rem 2rem; justify-content: space-between }
+
+.count { flex: none }
+h1 { font-size: 1.2rem; font-weight: 500; line-height: 1.1 }
+h1 strong { font-size: 3.4rem; font-variant-numeric: lining-nums; font-weight: 600; letter-spacing: -0.02em }
+.whole { color: var(--muted-foreground) }
+
+.legend { color: var(--muted-foreground); font-size: 0.78rem; line-height: 1.5; list-style: none; margin-top: 0.75rem; padding: 0 }
+.legend li { margin: 0 }
+.legend li::before { background: var(--tone); border-radius: 50%; content: ""; display: inline-block; height: 0.55rem; margin-right: 0.45rem; width: 0.55rem }
+.legend .explained::before { background: linear-gradient(90deg, var(--chart-1) 50%, var(--chart-2) 50%); opacity: 0.4 }
+
+.unexplained { --tone: var(--grain) }
+.proposed { --tone: var(--highlight) }
+
+.heaps { align-items: end; display: flex; list-style: none; min-width: 0; overflow-x: auto; padding: 0 }
+.heaps li { display: grid; flex: none; font-size: 0.78rem; justify-items: center; line-height: 1.35; margin: 0 }
+.heaps svg { margin: 0 0.4rem 2px; max-width: none }
+.heaps path { fill: none; stroke: var(--tone); stroke-linecap: round; stroke-width: 1.7 }
+.heaps path.explained { animation: settle 0.9s ease-out; opacity: 0.3 }
+.name { border-top: 1px solid var(--input); font-weight: 600; justify-self: stretch; padding: 0.35rem 0.5rem 0; text-align: center }
+.left { color: var(--muted-foreground); padding: 0 0.5rem }
+.left b { color: var(--foreground) }
+.cleared .left b { color: var(--success) }
+
+@keyframes settle { from { opacity: 1; stroke: var(--highlight) } }
+
+@media (prefers-reduced-motion: reduce) { .heaps path.explained { animation: none } }
+@media (max-width: 60rem) {
+  .pile { align-items: stretch; flex-direction: column }
+  .legend { column-gap: 1rem; display: flex; flex-wrap: wrap }
+}

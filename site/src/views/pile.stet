@@ -1,0 +1,58 @@
+// The band across the top, with what's left to explain.
+import ../drawing/heaps { Heap }
+import ../session
+
+pub view Pile() {
+  live run = session.analysis.run
+  live left = session.ledger.unexplained.size
+  live drawn = heaps.lay_out(@run, session.ledger, [])
+  live grain = heaps.grain_size(@run)
+
+  <section class="pile" aria-label="The pile">
+    <div class="count">
+      <h1><strong>{@left.with_commas()}</strong> " unexplained"</h1>
+      <p class="whole">
+        "of {@run.mismatches.size.with_noun("mismatch", "mismatches")} in "
+        {@run.records.size.with_noun("record", "records")}
+      </p>
+      if not @drawn.is_empty() {
+        <ul class="legend">
+          <li class="unexplained">
+            if @grain == 1 { "A grain is one mismatch" } else { "A grain is {@grain} mismatches" }
+          </li>
+          <li class="proposed">"The explanation below would take it"</li>
+          <li class="explained">"Explained"</li>
+        </ul>
+      }
+    </div>
+    <ul class="heaps">
+      for heap in @drawn { <HeapFigure heap={heap} scale={heaps.scale(@drawn)}/> }
+    </ul>
+  </section>
+}
+
+view HeapFigure(heap: Heap, scale: F64) {
+  live name = session.analysis.run.columns[heap.column].name
+  live height = heaps.height_of(heap.rows) + 0.3
+
+  <li class.cleared={heap.unexplained == 0}>
+    <svg
+      aria-hidden="true"
+      viewBox="{-heap.rows} {1.0 - @height} {2 * heap.rows} {@height}"
+      width={F64(2 * heap.rows) * scale}
+      height={@height * scale}
+    >
+      for layer in heap.layers key layer.tone {
+        match layer.tone {
+          :unexplained => <path class="unexplained" d={layer.path}/>
+          :proposed => <path class="proposed" d={layer.path}/>
+          :defect(at) => <path class="explained defect-{at % 8}" d={layer.path}/>
+        }
+      }
+    </svg>
+    <span class="name">{@name}</span>
+    <span class="left">
+      <b>{heap.unexplained.with_commas()}</b> " of {heap.total.with_commas()}"
+    </span>
+  </li>
+}
