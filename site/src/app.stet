@@ -1,10 +1,11 @@
 import icons { Icon }
+import widgets/toasts
 import ./session
 import ./views/start { Start }
 import ./views/workspace { Workspace }
 
 view Page() {
-  <header class="top">
+  <header class="top" id="top">
     <span class="brand"><Icon name={icons.equal_not}/>"Mismatch Explainer"</span>
     if not session.is_editing {
       <button class="ghost" on.click={session.edit_outputs()}>
@@ -13,4 +14,5 @@ view Page() {
     }
   </header>
   if session.is_editing { <Start/> } else { <Workspace/> }
+  <toasts.ToastList/>
 }

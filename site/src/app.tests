@@ -23,6 +23,7 @@ test "an output that can't be read is kept, with the reason" {
 }
 
 test "a file can be opened in place of pasting" {
+  set_time_limit(120s)  // This one needs Chromium, which is slow to start.
   tab = open_tab("/")
   tab.add_file("old.csv", "text/csv", "id,fee\n1,2.50".bytes)
   tab.add_file("ebcdic.dat", "text/plain", [0xc9, 0xc4, 0x6b])

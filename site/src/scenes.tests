@@ -1,5 +1,5 @@
 // What the page tests share.
-import test_tabs { BrowserTab, becomes_true, css, open_tab }
+import test_tabs { BrowserTab, becomes_true, css, open_tab, wait }
 import ./helpers { lines }
 
 // Worked by hand. The exact charges are 1.0059, 2.8740, 4.7421, 12.9330, 1.8681, 3.0177 and 0.8622.
@@ -72,4 +72,17 @@ pub fn grains(tab: BrowserTab, tone: Str) -> Int {
   }
 
   count
+}
+
+// Presses a button that decides, and waits until the next can be pressed.
+pub fn decide(tab: BrowserTab, button: Str) {
+  tab.click(button)
+  wait(700ms)
+}
+
+// Each row of the table that's inside `within`, with bars between its cells.
+pub fn rows(tab: BrowserTab, within: Str) -> List<Text> {
+  width = tab.count(css("{within} thead th"))
+  if width == 0 { return [] }
+  tab.texts(css("{within} tbody td")).chunks(width).map(cells => cells.join(" | "))
 }

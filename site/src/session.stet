@@ -1,10 +1,13 @@
 // The case that's open, and what has been found in it.
 import worker
 import ./casefile { Case, Problem }
+import ./desk
+import ./rules/explanation { Explanation }
 import ./rules/ledger as ledgers
 import ./rules/review { Review }
-import ./rules/run { Both }
+import ./rules/run { Both, Mismatch }
 import ./search/analysis { Analysis }
+import ./words
 
 pub var case = Case {}
 pub var analysis = Frozen.of(Analysis.empty())
@@ -13,6 +16,7 @@ pub var is_editing = true
 pub var problems = List<Problem>()
 
 pub live ledger = ledgers.tally(@analysis.run, @review.approved)
+pub live owners = @ledger.owners()
 
 pub action compare(outputs: Both<Text>) {
   restart if running
@@ -25,9 +29,22 @@ pub action compare(outputs: Both<Text>) {
     :analyzed(found) => {
       @case = next
       @analysis = Frozen.of(found)
+      @review = Review {}
+      desk.clear()
       @is_editing = false
     }
   }
 }
 
 pub fn edit_outputs() { @is_editing = true }
+
+pub fn approve(explanation: Explanation) { @review.approve(explanation) }
+pub fn reject(explanation: Explanation) { @review.reject(explanation) }
+pub fn reopen(explanation: Explanation) { @review.reopen(explanation) }
+
+// What has become of one cell, in a few words.
+pub fn status_of(cell: Mismatch) -> Text {
+  if not @analysis.run.records[cell.record].differs(cell.column) { return "The systems agree" }
+  owner = @owners.get(cell) else return "Unexplained"
+  "Counted under {words.defect_name(owner)}"
+}

@@ -2,8 +2,10 @@
 import ./rules/amount { Places, Rounding }
 import ./rules/explanation { Explanation }
 import ./rules/habit { Habit, Method }
-import ./rules/run { Both, Column }
+import ./rules/run { Column, Mismatch, Run }
 import ./rules/slip { Slip }
+import ./search/clauses { Counts }
+import ./search/queue
 
 // Such as "Lost sign in adjustment".
 pub fn title(explanation: Explanation, columns: [Column]) -> Text {
@@ -89,4 +91,28 @@ fn rounding_action(how: Rounding, of: Str? = none) -> Text {
   (verb, manner) = how.mode.verb.cut(' ')
   size = if how.places == 0 { "a whole number" } else { how.places.with_noun("place", "places") }
   [some(verb), of, manner].filter_map(it => it).join(" ") + " to {size}"
+}
+
+// Defects are numbered in the order that they were approved.
+pub fn defect_name(position: Size) -> Text { "D{position + 1}" }
+
+pub fn doubts(counts: Counts) -> Text {
+  against = counts.others.with_noun("counterexample", "counterexamples")
+  match queue.strength_of(counts) {
+    :airtight => "No counterexamples"
+    :strong => against
+    :doubtful => "Doubtful: {against}"
+  }
+}
+
+// The new value less the old one, or nothing if they aren't both numbers.
+pub fn difference(run: Run, cell: Mismatch) -> Text {
+  run.gap(cell)?.signed(run.columns[cell.column].most_places()) else ""
+}
+
+// The old and the new value that a habit calls for.
+pub fn prediction(run: Run, cell: Mismatch, habit: Habit) -> Text {
+  predicted = habit.predict(run.records[cell.record], cell.column) else return ""
+  places = run.columns[cell.column].places
+  "{predicted.legacy.pretty(places.legacy)} → {predicted.replacement.pretty(places.replacement)}"
 }

@@ -25,6 +25,10 @@ pub fn Explanation.covers(self, run: Run, mismatch: Mismatch) -> Bool {
     and @habit.judge(run.records[mismatch.record], @column) == :reproduces
 }
 
+pub fn Explanation.cells(self, records: [Size]) -> List<Mismatch> {
+  records.map(record => Mismatch { record, column: @column })
+}
+
 // The records that bear on a habit, by their places in the run. It's silent about the rest.
 pub data Evidence { reproduced: List<Size> = [], counterexamples: List<Size> = [] }
 

@@ -1,5 +1,5 @@
 // A parallel run: the records that both systems put out, and every cell in which they differ.
-import ./amount { Places }
+import ./amount { Amount, Places }
 import ./value { Value }
 
 pub table Side | label: Str | phrase: Str {
@@ -118,4 +118,9 @@ pub fn Run.pretty(self, cell: Mismatch, side: Side) -> Text {
 
 pub fn Run.mismatches_in(self, column: Size) -> List<Mismatch> {
   @mismatches.filter(mismatch => mismatch.column == column)
+}
+
+// The new value less the old one, if both are numbers.
+pub fn Run.gap(self, cell: Mismatch) -> Amount? {
+  (try @value(cell, :replacement).as_number()).minus(try @value(cell, :legacy).as_number())
 }

@@ -78,8 +78,6 @@ fn locate(run: Run, source: Index, column: Size, tested: Tested) -> Finding {
 
 pub fn Finding.counts(self) -> Counts { @scopes[0].inside }
 
-pub fn Finding.cells(self) -> List<Mismatch> {
-  @reproduced.map(record => Mismatch { record, column: @explanation.column })
-}
+pub fn Finding.cells(self) -> List<Mismatch> { @explanation.cells(@reproduced) }
 
 pub fn Analysis.empty() -> Analysis { analyze(Run([], [], []), Map()) }

@@ -4,11 +4,7 @@ import ../rules/run { Mismatch }
 import ./analysis { Finding }
 import ./clauses { Counts }
 
-pub table Strength | label: Str {
-  airtight         | "No counterexamples"
-  strong           | "Few counterexamples"
-  doubtful         | "Doubtful"
-}
+pub type Strength = airtight | strong | doubtful
 
 pub fn strength_of(counts: Counts) -> Strength {
   if counts.others == 0 {

@@ -1,11 +1,13 @@
 // The band across the top, with what's left to explain.
+import ../desk
 import ../drawing/heaps { Heap }
 import ../session
 
 pub view Pile() {
   live run = session.analysis.run
   live left = session.ledger.unexplained.size
-  live drawn = heaps.lay_out(@run, session.ledger, [])
+  live proposed = if desk.tab == :review { desk.hearing?.gain else [] } else { [] }
+  live drawn = heaps.lay_out(@run, session.ledger, @proposed)
   live grain = heaps.grain_size(@run)
 
   <section class="pile" aria-label="The pile">

@@ -1,8 +1,34 @@
 // The screen on which a run is worked through.
+import widgets/tabs
+import ../desk { Tab }
 import ./pile { Pile }
+import ./review { ReviewPanel }
 
 pub view Workspace() {
   <main class="workspace">
     <Pile/>
+    <tabs.Tabs
+      id="work"
+      aria-label="Views of the run"
+      items={Tab.all}
+      selected={desk.tab}
+      on.select={desk.show(value)}
+    >
+      view label(tab) {
+        {tab.label}
+        if count_for(tab) is some(count) { " " <span class="badge">{count.with_commas()}</span> }
+      }
+    </tabs.Tabs>
+    <tabs.Panel id="work" class="panel">
+      match desk.tab {
+        :review => <ReviewPanel/>
+      }
+    </tabs.Panel>
   </main>
+}
+
+fn count_for(tab: Tab) -> Int? {
+  match tab {
+    :review => desk.proposals.size
+  }
 }

@@ -1,0 +1,64 @@
+// What the analyst is looking at.
+import ./rules/condition { Condition }
+import ./rules/explanation { Evidence, Explanation }
+import ./rules/run { Mismatch }
+import ./search/clauses { Counts }
+import ./search/queue
+import ./session
+
+pub table Tab | label: Str {
+  review      | "Review"
+}
+
+// A finding that she has picked from the queue, and the condition that she's trying it with.
+data Choice { finding: Size, condition: Condition }
+
+// The explanation that's up for a decision. `gain` has the unexplained mismatches that it covers.
+pub data Hearing {
+  finding: Size,
+  explanation: Explanation,
+  evidence: Evidence,
+  gain: List<Mismatch>,
+}
+
+pub var tab = Tab.review
+var choice: Choice? = none
+
+pub live proposals =
+  queue.proposals(session.analysis.findings, session.review, session.ledger.unexplained)
+
+pub live hearing: Hearing? = @current.map(hear)
+
+live current: Choice? = match @choice {
+  some(chosen) if @proposals.any(it => it.finding == chosen.finding) => chosen
+  else => @proposals.first().map(first => as_proposed(first.finding))
+}
+
+fn as_proposed(finding: Size) -> Choice {
+  Choice { finding, condition: session.analysis.findings[finding].explanation.condition }
+}
+
+fn hear(chosen: Choice) -> Hearing {
+  run = session.analysis.run
+  explanation = Explanation {
+    ..session.analysis.findings[chosen.finding].explanation,
+    condition: chosen.condition,
+  }
+
+  gain = session.ledger.unexplained.filter(mismatch => explanation.covers(run, mismatch))
+  Hearing { finding: chosen.finding, explanation, evidence: explanation.evidence(run), gain }
+}
+
+pub fn show(next: Tab) { @tab = next }
+pub fn pick(finding: Size) { @choice = as_proposed(finding) }
+
+pub fn try_condition(finding: Size, condition: Condition) {
+  @choice = Choice { finding, condition }
+}
+
+// A new analysis numbers its findings afresh.
+pub fn clear() { @choice = none }
+
+pub fn Hearing.counts(self) -> Counts {
+  Counts { hits: @evidence.reproduced.size, others: @evidence.counterexamples.size }
+}

@@ -1,0 +1,1 @@
+.cells { display: grid; gap: 0.6rem; grid-template-columns: minmax(0, 1fr) }

@@ -1,0 +1,114 @@
+// One explanation, with the case for it and against it, and the buttons that decide.
+import icons { Icon }
+import widgets/toasts
+import ../desk { Hearing }
+import ../rules/explanation { Explanation }
+import ../session
+import ../words
+import ./cells { CellTable }
+import ./scopes { Scopes }
+
+// The next explanation appears under the pointer, so a double click mustn't decide that one too.
+action pause() {
+  restart if running
+
+  await sleep(600ms)
+}
+
+fn decide(explanation: Explanation, is_approved: Bool) {
+  if pause.running { return }
+  pause()
+  offer_undo(explanation, if is_approved { "Approved" } else { "Rejected" })
+  if is_approved { session.approve(explanation) } else { session.reject(explanation) }
+  Window.focus("hearing")
+  Window.scroll_to("top")
+}
+
+action offer_undo(explanation: Explanation, verb: Text) {
+  restart if running
+
+  title = words.title(explanation, session.analysis.run.columns)
+  if await toasts.show_with_button("{verb}: {title}", "Undo") { session.reopen(explanation) }
+}
+
+pub view HearingCard(hearing: Hearing) {
+  live columns = session.analysis.run.columns
+  live explanation = hearing.explanation
+
+  <article class="hearing card">
+    <header>
+      <h2 id="hearing" tabindex="-1">{words.title(@explanation, @columns)}</h2>
+      <p class="claim">{words.sentence(@explanation.habit, @columns)}</p>
+    </header>
+    <div class="case">
+      <Scopes hearing={hearing}/>
+    </div>
+    <Counterexamples hearing={hearing}/>
+    <Decision hearing={hearing}/>
+    if not hearing.evidence.reproduced.is_empty() {
+      <details>
+        <summary>
+          "The {hearing.evidence.reproduced.size.with_noun("record", "records")} that it reproduces"
+        </summary>
+        <CellTable
+          key={@explanation.condition}
+          cells={@explanation.cells(hearing.evidence.reproduced)}
+          label="Reproduced records"
+        />
+      </details>
+    }
+  </article>
+}
+
+view Counterexamples(hearing: Hearing) {
+  live cells = hearing.explanation.cells(hearing.evidence.counterexamples)
+
+  <section class="against">
+    if @cells.is_empty() {
+      <p class="clean">
+        <Icon name={icons.circle_check}/>
+        <span>
+          <b>"No counterexamples."</b>
+          " Wherever it would make a difference under this condition, it does."
+        </span>
+      </p>
+    } else {
+      <h3>{@cells.size.with_noun("counterexample", "counterexamples")}</h3>
+      <p class="muted">
+        "The habit would show in these records, but they don’t have the values that it calls for."
+      </p>
+      <CellTable
+        key={hearing.explanation.condition}
+        cells={@cells}
+        label="Counterexamples"
+        contradicted={hearing.explanation.habit}
+        page_size={5}
+      />
+    }
+  </section>
+}
+
+view Decision(hearing: Hearing) {
+  live against = hearing.evidence.counterexamples.size
+  live taken = hearing.evidence.reproduced.size - hearing.gain.size
+
+  <div class="decision">
+    <button
+      class="primary"
+      disabled={pause.running or hearing.gain.is_empty()}
+      on.click={decide(hearing.explanation, true)}
+    >
+      <Icon name={icons.check}/>
+      if @against == 0 { "Approve" } else { "Approve anyway" }
+    </button>
+    <button disabled={pause.running} on.click={decide(hearing.explanation, false)}>
+      <Icon name={icons.x}/>"Reject"
+    </button>
+    <p class="effect">
+      "Approving takes " <b>{hearing.gain.size.with_commas()}</b> " off the pile."
+      if @taken > 0 {
+        " It also fits {@taken.with_commas()} that an approved defect keeps."
+      }
+    </p>
+  </div>
+}

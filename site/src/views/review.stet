@@ -1,0 +1,61 @@
+// The queue of proposed explanations, beside the one that's up for a decision.
+import ../desk { Hearing }
+import ../search/queue { Proposal }
+import ../session
+import ../words
+import ./hearing { HearingCard }
+
+pub view ReviewPanel() {
+  if desk.hearing is some(open) {
+    <div class="review">
+      <ul class="queue" aria-label="Proposed explanations">
+        for proposal in desk.proposals { <QueueItem proposal={proposal} open={open}/> }
+      </ul>
+      <HearingCard key={open.finding} hearing={open}/>
+    </div>
+  } else {
+    <NothingToReview/>
+  }
+}
+
+// The open item's figures follow the condition that's being tried.
+view QueueItem(proposal: Proposal, open: Hearing) {
+  live finding = session.analysis.findings[proposal.finding]
+  live is_open = open.finding == proposal.finding
+  live gain = if @is_open { open.gain.size } else { proposal.gain }
+  live counts = if @is_open { open.counts() } else { @finding.counts() }
+
+  <li>
+    <button
+      class="plain"
+      aria-current={if @is_open { "true" } else { "false" }}
+      on.click={desk.pick(proposal.finding)}
+    >
+      <span class="title">{words.title(@finding.explanation, session.analysis.run.columns)}</span>
+      <span class="gain">{@gain.with_commas()}</span>
+      <span class="strength {queue.strength_of(@counts).name}">
+        if @finding.explanation.habit is :slip(side, _) {
+          <span class="muted">"{side.label} system · "</span>
+        }
+        {words.doubts(@counts)}
+      </span>
+    </button>
+  </li>
+}
+
+view NothingToReview() {
+  live left = session.ledger.unexplained.size
+
+  <div class="done card">
+    if session.analysis.run.mismatches.is_empty() {
+      <h2>"No compared value differs"</h2>
+      <p>"Every record that was paired has the same values in both outputs."</p>
+    } else if @left == 0 {
+      <h2>"Every mismatch is explained"</h2>
+      <p>"Each one is reproduced exactly by an explanation that you approved."</p>
+    } else {
+      <h2>"Nothing more to propose"</h2>
+      <p>"{@left.with_noun("mismatch is", "mismatches are")} still unexplained."</p>
+    }
+  </div>
+}

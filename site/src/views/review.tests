@@ -1,0 +1,79 @@
+import test_tabs { css, wait }
+import ../scenes { decide, grains, headline, open_bills, open_with, rows }
+
+with test_tabs
+
+test "the queue has causes first, each with what it would take off the pile" {
+  tab = open_bills()
+  expect tab.texts(css(".queue .title"))
+    == ["Lost sign in credit", "Knock-on effect in total", "Truncation in charge"]
+  expect tab.texts(css(".queue .gain")) == ["1", "3", "2"]
+  expect tab.texts(css(".queue .strength"))
+    == ["New system · No counterexamples", "No counterexamples", "Doubtful: 1 counterexample"]
+}
+
+test "an explanation's counterexamples are shown, and approving it shrinks the pile" {
+  tab = open_bills()
+  tab.click(css(".queue .title", text: "Truncation in charge"))
+  expect rows(tab, ".against") == ["06 | 3.02 → 3.01 | 3.02 | 3.02 | The systems agree"]
+  expect tab.texts(css(".tally")) == ["2 for, 1 against"]
+  expect tab.texts(css(".effect")) == ["Approving takes 2 off the pile."]
+  expect (grains(tab, "proposed"), grains(tab, "unexplained")) == (2, 6)
+  tab.click("The 2 records that it reproduces")
+  expect rows(tab, ".hearing > details") == ["01 | 1.01 | 1.00 | −0.01", "05 | 1.87 | 1.86 | −0.01"]
+
+  decide(tab, "Approve anyway")
+  expect headline(tab) == "6 unexplained"
+  expect tab.texts(css(".heaps .left")) == ["0 of 2", "1 of 1", "3 of 3", "2 of 2"]
+  expect grains(tab, "defect-0") == 2
+}
+
+test "rejecting leaves the pile as it was, and can be undone" {
+  tab = open_bills()
+  decide(tab, "Reject")
+  expect headline(tab) == "8 unexplained"
+    and tab.texts(css("#hearing")) == ["Knock-on effect in total"]
+  tab.click("Undo")
+  expect tab.texts(css("#hearing")) == ["Lost sign in credit"]
+}
+
+test "a double click doesn't approve the next explanation unseen" {
+  set_time_limit(120s)  // This one needs Chromium, which is slow to start.
+  tab = open_bills()
+  tab.double_click("Approve")
+  wait(1s)
+  expect headline(tab) == "7 unexplained"
+}
+
+test "a mismatch that two explanations fit is counted under the first" {
+  agreed = "2,5.11 4,6.22 6,7.33"
+  tab = open_with("id,fee 1,-1.37 3,-4.19 5,2.48 {agreed}", "id,fee 1,1.37 3,4.19 5,-2.48 {agreed}")
+  expect tab.texts(css(".queue .title")) == ["Lost sign in fee", "Flipped sign in fee"]
+  decide(tab, "Approve")
+  expect headline(tab) == "1 unexplained"
+  expect tab.texts(css(".claim")) == ["The old system drops the minus sign."]
+  decide(tab, "Reject")
+  expect tab.texts(css("#hearing")) == ["Flipped sign in fee"]
+  expect tab.texts(css(".effect"))
+    == ["Approving takes 1 off the pile. It also fits 2 that an approved defect keeps."]
+  decide(tab, "Approve anyway")
+  expect (grains(tab, "defect-0"), grains(tab, "defect-1")) == (2, 1)
+  expect tab.is_visible("Every mismatch is explained")
+}
+
+test "choosing a wider condition brings up its counterexamples" {
+  legacy = List.filled_by(20, i => "{i},{if i % 2 == 0 { "A" } else { "B" }},-{i + 1}.37")
+  replacement = legacy.map(line => line.replace("A,-", "A,"))
+  tab = open_with("id,plan,fee {legacy.join(" ")}", "id,plan,fee {replacement.join(" ")}")
+  expect tab.is_checked("plan is A") and tab.is_visible("No counterexamples.")
+  expect tab.texts(css(".tally")) == ["10 for, 0 against", "10 for, 10 against"]
+  tab.click("any record")
+  expect tab.is_visible("10 counterexamples")
+    and tab.is_visible("New system · Doubtful: 10 counterexamples")
+  expect rows(tab, ".against")[0] == "1 | −2.37 → 2.37 | −2.37 | −2.37 | The systems agree"
+}
+
+test "outputs that agree have nothing to review" {
+  tab = open_with("id,fee 1,1.50", "id,fee 1,1.5")
+  expect headline(tab) == "0 unexplained" and tab.is_visible("No compared value differs")
+}
