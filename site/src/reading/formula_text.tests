@@ -17,7 +17,7 @@ test "formulas follow the usual order of operations, exactly" {
   expect worked("usage - (tax - tax)") == "usage − (tax − tax) = 1,284"
   expect worked("0.1 + 0.2") == "0.1 + 0.2 = 0.3"
   expect worked("1 / 3 * 3") == "1 ÷ 3 × 3 = 1"
-  expect worked("tax / tax-rate") == "tax ÷ TAX-RATE = −33.33333333…"
+  expect worked("tax / tax-rate") == "tax ÷ TAX-RATE = −33.333333…"
 }
 
 test "a division by zero, or a result too large to hold, has no value" {

@@ -1,6 +1,6 @@
 // A calculation's result before it's rounded. Nothing here loses a digit: a step whose numbers are
 // too large to hold gives none, and then no explanation is built on it.
-import ./amount { Amount, Rounding }
+import ./amount { Amount, Places, Rounding }
 import ./rounding
 
 pub data Fraction { top: i128, bottom: i128 } where bottom > 0
@@ -57,12 +57,14 @@ pub fn Fraction.rounded(self, how: Rounding) -> Amount? {
   Amount { units: try digits.checked_mul(amount.step(how.places)) }
 }
 
-// A result that runs on past eight decimal places ends in an ellipsis.
-pub fn Fraction.pretty(self) -> Text {
-  shown = @rounded(Rounding { places: 8, mode: :truncate }) else return "a very long number"
-  if @rounded(Rounding { places: 8, mode: :up }) == shown {
-    shown.pretty()
-  } else {
-    "{shown.pretty(8)}…"
-  }
+// Whether it can be written in this many decimal places with nothing lost.
+pub fn Fraction.fits(self, places: Places) -> Bool {
+  @rounded(Rounding { places, mode: :floor }) == @rounded(Rounding { places, mode: :ceiling })
+}
+
+// Pads to `places`. A result that runs on for six more than that ends in an ellipsis.
+pub fn Fraction.pretty(self, places: Places = 0) -> Text {
+  most: Places = min(places + 6, amount.max_places)
+  shown = @rounded(Rounding { places: most, mode: :truncate }) else return "a very long number"
+  if @fits(most) { shown.pretty(places) } else { "{shown.pretty(most)}…" }
 }

@@ -6,6 +6,7 @@ import ../rules/habit { Habit }
 import ../rules/run { Mismatch, Side }
 import ../session
 import ../words
+import ./record { RecordLink }
 
 // Values are only put into words for the rows that are drawn. `size` is for sorting by.
 data Row { record: Size, column: Size, label: Text, name: Text, size: F64? }
@@ -34,7 +35,7 @@ pub view CellTable(
       view cell(row, field) {
         cell = Mismatch { record: row.record, column: row.column }
         match field {
-          "label" => <span class="figures">{row.label}</span>
+          "label" => <RecordLink record={row.record}/>
           "name" => "{row.name}"
           "legacy" => <Figure cell={cell} side={:legacy}/>
           "replacement" => <Figure cell={cell} side={:replacement}/>

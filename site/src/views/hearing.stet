@@ -6,6 +6,7 @@ import ../rules/explanation { Explanation }
 import ../session
 import ../words
 import ./cells { CellTable }
+import ./example { Example }
 import ./scopes { Scopes }
 
 // The next explanation appears under the pointer, so a double click mustn't decide that one too.
@@ -41,6 +42,7 @@ pub view HearingCard(hearing: Hearing) {
       <p class="claim">{words.sentence(@explanation.habit, @columns)}</p>
     </header>
     <div class="case">
+      <Example hearing={hearing}/>
       <Scopes hearing={hearing}/>
     </div>
     <Counterexamples hearing={hearing}/>

@@ -77,3 +77,33 @@ test "outputs that agree have nothing to review" {
   tab = open_with("id,fee 1,1.50", "id,fee 1,1.5")
   expect headline(tab) == "0 unexplained" and tab.is_visible("No compared value differs")
 }
+
+test "a habit is worked through in figures that can be checked by hand" {
+  tab = open_bills()
+  expect tab.texts(css(".working .figures")) == ["−0.50"]
+    and tab.texts(css(".result")) == ["−0.50", "0.50"]
+  tab.click(css(".queue .title", text: "Truncation in charge"))
+  expect tab.texts(css(".working .figures")) == ["7 × 0.1437 = 1.0059", "7 × 0.1437 = 1.0059"]
+  expect tab.texts(css(".working small")) == ["rounds half up to 2 places", "truncates to 2 places"]
+  expect tab.texts(css(".result")) == ["1.01", "1.00"]
+    and tab.texts(css(".result mark")) == ["1", "0"]
+  tab.click("Another")
+  expect tab.texts(css(".result")) == ["1.87", "1.86"]
+  tab.click(css(".queue .title", text: "Knock-on effect in total"))
+  expect tab.texts(css(".working")) == ["1.01 + 0.00 = 1.01", "1.00 + 0.00 = 1.00"]
+}
+
+test "a record opens as it was printed, with what has become of each mismatch" {
+  tab = open_bills()
+  decide(tab, "Approve")
+  tab.click("Another")
+  tab.click(css(".example .link"))
+  expect rows(tab, "dialog")[4..7] == [
+    "charge | 2.87 | 2.87 | ",
+    "credit | 0.50- | 0.50 | Counted under D1",
+    "total | 2.37 | 3.37 | Unexplained",
+  ]
+
+  tab.click("Close")
+  expect rows(tab, "dialog").is_empty()
+}

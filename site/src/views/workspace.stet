@@ -2,6 +2,7 @@
 import widgets/tabs
 import ../desk { Tab }
 import ./pile { Pile }
+import ./record { RecordDialog }
 import ./review { ReviewPanel }
 
 pub view Workspace() {
@@ -24,6 +25,7 @@ pub view Workspace() {
         :review => <ReviewPanel/>
       }
     </tabs.Panel>
+    <RecordDialog/>
   </main>
 }
 
