@@ -19,6 +19,8 @@ h1, h2, h3, h4, p, ul, ol, dl, dd { margin: 0 }
 
 .figures { font-family: var(--font-figures); font-variant-numeric: tabular-nums }
 
+.caption { align-items: center; display: flex; gap: 0.5rem; justify-content: space-between }
+
 .eyebrow {
   color: var(--muted-foreground);
   font: 600 0.72rem/1.4 var(--font-sans);

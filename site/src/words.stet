@@ -116,3 +116,7 @@ pub fn prediction(run: Run, cell: Mismatch, habit: Habit) -> Text {
   places = run.columns[cell.column].places
   "{predicted.legacy.pretty(places.legacy)} → {predicted.replacement.pretty(places.replacement)}"
 }
+
+pub fn count_or_none(count: Int) -> Text {
+  if count == 0 { "none" } else { count.with_commas() }
+}

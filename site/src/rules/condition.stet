@@ -33,13 +33,19 @@ pub fn Check.passes(self, value: Value) -> Bool {
 
 // The clauses are kept in the order of their columns, so that one condition always reads the same.
 pub fn Condition.narrowed(self, clause: Clause) -> Condition {
-  Condition { clauses: (@clauses + [clause]).sorted_by(it => it.column) }
+  Condition { clauses: (@without(clause).clauses + [clause]).sorted_by(it => it.column) }
+}
+
+pub fn Condition.without(self, clause: Clause) -> Condition {
+  Condition { clauses: @clauses.filter(it => it != clause) }
 }
 
 pub fn Condition.write(self, columns: [Column]) -> Text {
   if @clauses.is_empty() { return "any record" }
-  @clauses.map(clause => "{columns[clause.column].name} {clause.check.write()}").join(" and ")
+  @clauses.map(clause => clause.write(columns)).join(" and ")
 }
+
+pub fn Clause.write(self, columns: [Column]) -> Text { "{columns[@column].name} {@check.write()}" }
 
 fn Check.write(self) -> Text {
   match self {

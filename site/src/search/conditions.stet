@@ -36,7 +36,16 @@ pub fn search(index: Index, groups: Groups, without: Size? = none) -> List<Lead>
   }
 
   best = best_of(found, max_results)
-  best.filter(attempt => attempt.worth * 2.0 >= best[0].worth).map(attempt => attempt.lead)
+  leads = best.filter(attempt => attempt.worth * 2.0 >= best[0].worth).map(attempt => attempt.lead)
+  leads.filter(lead => not leads.any(other => other.beats(lead)))
+}
+
+// A condition that's no shorter than another, and fits worse in every way, isn't worth offering.
+fn Lead.beats(self, other: Lead) -> Bool {
+  @inside != other.inside
+    and @condition.clauses.size <= other.condition.clauses.size
+    and @inside.hits >= other.inside.hits
+    and @inside.others <= other.inside.others
 }
 
 fn refinements(index: Index, groups: Groups, attempt: Attempt, without: Size?) -> List<Attempt> {

@@ -1,5 +1,4 @@
 .example { display: grid; gap: 0.3rem }
-.caption { align-items: center; display: flex; height: 1.2rem; justify-content: space-between; margin-bottom: 0.15rem }
 
 .line { align-items: center; background: var(--muted); border-radius: var(--radius); display: grid; gap: 0.75rem; grid-template-columns: 2rem 1fr auto; min-height: 3.2rem; padding: 0.4rem 0.8rem }
 .line:nth-of-type(2) { background: var(--greenbar) }

@@ -15,4 +15,6 @@ h2 { font-family: var(--font-heading); font-size: 1.6rem; outline: none; overflo
 .effect { color: var(--muted-foreground); margin-left: 0.4rem }
 .effect b { color: var(--foreground) }
 
+details + details { margin-top: -1.1rem }
+
 @media (max-width: 40rem) { .hearing { padding: 1rem } }

@@ -3,22 +3,14 @@ import icons { Icon }
 import widgets/toasts
 import ../desk { Hearing }
 import ../rules/explanation { Explanation }
+import ../rules/habit { Habit }
 import ../session
 import ../words
 import ./cells { CellTable }
 import ./example { Example }
 import ./scopes { Scopes }
 
-// The next explanation appears under the pointer, so a double click mustn't decide that one too.
-action pause() {
-  restart if running
-
-  await sleep(600ms)
-}
-
 fn decide(explanation: Explanation, is_approved: Bool) {
-  if pause.running { return }
-  pause()
   offer_undo(explanation, if is_approved { "Approved" } else { "Rejected" })
   if is_approved { session.approve(explanation) } else { session.reject(explanation) }
   Window.focus("hearing")
@@ -46,7 +38,9 @@ pub view HearingCard(hearing: Hearing) {
       <Scopes hearing={hearing}/>
     </div>
     <Counterexamples hearing={hearing}/>
+    <Caution hearing={hearing}/>
     <Decision hearing={hearing}/>
+    <Lookalikes habits={session.analysis.findings[hearing.finding].lookalikes}/>
     if not hearing.evidence.reproduced.is_empty() {
       <details>
         <summary>
@@ -66,7 +60,9 @@ view Counterexamples(hearing: Hearing) {
   live cells = hearing.explanation.cells(hearing.evidence.counterexamples)
 
   <section class="against">
-    if @cells.is_empty() {
+    if @cells.is_empty() and hearing.evidence.reproduced.is_empty() {
+      <p class="muted">"No record bears on it under this condition."</p>
+    } else if @cells.is_empty() {
       <p class="clean">
         <Icon name={icons.circle_check}/>
         <span>
@@ -90,6 +86,35 @@ view Counterexamples(hearing: Hearing) {
   </section>
 }
 
+// Many records with the same two values are no more proof of a habit than one of them is.
+view Caution(hearing: Hearing) {
+  live run = session.analysis.run
+  live cells = hearing.explanation.cells(hearing.evidence.reproduced)
+  live pairs = Set.of(@cells.map(cell => @run.records[cell.record].cell(cell.column)))
+
+  if @pairs.size == 1 {
+    <p class="alert warning">
+      "This rests on just one pair of values, {@run.pretty(@cells[0], :legacy)} and "
+      "{@run.pretty(@cells[0], :replacement)}, so it may be a coincidence."
+    </p>
+  }
+}
+
+view Lookalikes(habits: List<Habit>) {
+  if not habits.is_empty() {
+    <details class="lookalikes">
+      <summary>
+        "{habits.size.with_noun("other habit fits", "other habits fit")} these outputs just as well"
+      </summary>
+      <ul>
+        for habit in habits key habit {
+          <li>{words.sentence(habit, session.analysis.run.columns)}</li>
+        }
+      </ul>
+    </details>
+  }
+}
+
 view Decision(hearing: Hearing) {
   live against = hearing.evidence.counterexamples.size
   live taken = hearing.evidence.reproduced.size - hearing.gain.size
@@ -97,13 +122,13 @@ view Decision(hearing: Hearing) {
   <div class="decision">
     <button
       class="primary"
-      disabled={pause.running or hearing.gain.is_empty()}
+      disabled={hearing.gain.is_empty()}
       on.click={decide(hearing.explanation, true)}
     >
       <Icon name={icons.check}/>
       if @against == 0 { "Approve" } else { "Approve anyway" }
     </button>
-    <button disabled={pause.running} on.click={decide(hearing.explanation, false)}>
+    <button on.click={decide(hearing.explanation, false)}>
       <Icon name={icons.x}/>"Reject"
     </button>
     <p class="effect">

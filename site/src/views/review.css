@@ -21,7 +21,7 @@
 .strong { color: var(--warning) }
 .doubtful { color: var(--destructive) }
 
-.done { display: grid; gap: 0.6rem; justify-items: center; padding: 3.5rem 1.5rem; text-align: center }
+.done { display: grid; gap: 0.6rem; justify-items: center; outline: none; padding: 3.5rem 1.5rem; text-align: center }
 .done h2 { font-family: var(--font-heading); font-size: 1.6rem }
 .done p { color: var(--muted-foreground); max-width: 34rem }
 

@@ -46,7 +46,7 @@ view QueueItem(proposal: Proposal, open: Hearing) {
 view NothingToReview() {
   live left = session.ledger.unexplained.size
 
-  <div class="done card">
+  <div class="done card" id="hearing" tabindex="-1">
     if session.analysis.run.mismatches.is_empty() {
       <h2>"No compared value differs"</h2>
       <p>"Every record that was paired has the same values in both outputs."</p>

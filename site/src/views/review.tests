@@ -61,18 +61,6 @@ test "a mismatch that two explanations fit is counted under the first" {
   expect tab.is_visible("Every mismatch is explained")
 }
 
-test "choosing a wider condition brings up its counterexamples" {
-  legacy = List.filled_by(20, i => "{i},{if i % 2 == 0 { "A" } else { "B" }},-{i + 1}.37")
-  replacement = legacy.map(line => line.replace("A,-", "A,"))
-  tab = open_with("id,plan,fee {legacy.join(" ")}", "id,plan,fee {replacement.join(" ")}")
-  expect tab.is_checked("plan is A") and tab.is_visible("No counterexamples.")
-  expect tab.texts(css(".tally")) == ["10 for, 0 against", "10 for, 10 against"]
-  tab.click("any record")
-  expect tab.is_visible("10 counterexamples")
-    and tab.is_visible("New system · Doubtful: 10 counterexamples")
-  expect rows(tab, ".against")[0] == "1 | −2.37 → 2.37 | −2.37 | −2.37 | The systems agree"
-}
-
 test "outputs that agree have nothing to review" {
   tab = open_with("id,fee 1,1.50", "id,fee 1,1.5")
   expect headline(tab) == "0 unexplained" and tab.is_visible("No compared value differs")

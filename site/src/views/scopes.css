@@ -1,5 +1,4 @@
-.scopes { border: 0; display: grid; gap: 0.5rem; margin: 0; min-width: 0; padding: 0 }
-legend { margin-bottom: 0.4rem; padding: 0 }
+.where, .scopes { display: grid; gap: 0.55rem }
 
 .scope { align-items: center; cursor: pointer; display: grid; font-weight: 400; gap: 0.15rem 0.55rem; grid-template-columns: auto 1fr auto; width: 100% }
 .scope:has(:checked) .wording { font-weight: 600 }

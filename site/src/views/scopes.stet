@@ -1,18 +1,45 @@
 // The conditions that an explanation can be given.
+import icons { Icon }
 import ../desk { Hearing }
 import ../search/conditions { Lead }
 import ../session
+import ./condition_form { ConditionForm }
+import ./profile { Profile }
 
 pub view Scopes(hearing: Hearing) {
-  live finding = session.analysis.findings[hearing.finding]
-  live widest = @finding.scopes.map(it => it.inside.size()).max() else 0
+  var is_editing = false
+  live condition = hearing.explanation.condition
+  live found = session.analysis.findings[hearing.finding].scopes
+  live is_own = @found.all(it => it.condition != @condition)
+  live scopes = if @is_own {
+    @found + [Lead { condition: @condition, inside: hearing.counts() }]
+  } else {
+    @found
+  }
 
-  <fieldset class="scopes">
-    <legend class="eyebrow">"Where it happens"</legend>
-    for i, scope in @finding.scopes key i {
-      <Scope hearing={hearing} scope={scope} widest={@widest}/>
+  live widest = @scopes.map(it => it.inside.size()).max() else 0
+
+  <section class="where">
+    <div class="caption">
+      <h3 class="eyebrow" id="where">"Where it happens"</h3>
+      <button
+        class="ghost small"
+        aria-expanded={@is_editing}
+        on.click={@is_editing = not @is_editing}
+      >
+        <Icon name={icons.sliders_horizontal}/>"Adjust"
+      </button>
+    </div>
+    <div class="scopes" role="radiogroup" aria-labelledby="where">
+      for i, scope in @scopes key i {
+        <Scope hearing={hearing} scope={scope} widest={@widest}/>
+      }
+    </div>
+    if @is_editing {
+      <ConditionForm condition={@condition} on.change={desk.try_condition(hearing.finding, value)}/>
     }
-  </fieldset>
+    <Profile records={hearing.evidence.reproduced} side={hearing.explanation.habit.source()}/>
+  </section>
 }
 
 view Scope(hearing: Hearing, scope: Lead, widest: Int) {

@@ -25,7 +25,6 @@ h1 em { color: var(--primary-text); display: block }
 form { display: grid; gap: 1rem; max-width: none }
 .outputs { align-items: start; display: grid; gap: 1.25rem; grid-template-columns: repeat(auto-fit, minmax(min(20rem, 100%), 1fr)) }
 .output { display: grid; gap: 0.4rem; min-width: 0 }
-.caption { align-items: center; display: flex; justify-content: space-between }
 .caption label { font-weight: 600 }
 
 textarea {

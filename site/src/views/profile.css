@@ -1,0 +1,2 @@
+.profile { color: var(--muted-foreground) }
+.profile b { color: var(--foreground); font-weight: 600 }

@@ -1,0 +1,66 @@
+import test_tabs { BrowserTab, css, role }
+import ../scenes { decide, headline, open_bills, open_with, rows }
+
+with test_tabs
+
+// Twenty negative fees, from -1.37 down. The ten on plan A, which have even ids, lose their sign.
+fn open_fees() -> BrowserTab {
+  legacy = List.filled_by(20, i => "{i},{if i % 2 == 0 { "A" } else { "B" }},-{i + 1}.37")
+  replacement = legacy.map(line => line.replace("A,-", "A,"))
+  open_with("id,plan,fee {legacy.join(" ")}", "id,plan,fee {replacement.join(" ")}")
+}
+
+fn add_clause(tab: BrowserTab, column: Str, relation: Str, value: Str) {
+  tab.type("Column", column)
+  tab.type("Relation", relation)
+  tab.type("Value", value)
+  tab.click("Add")
+}
+
+test "choosing a wider condition brings up its counterexamples" {
+  tab = open_fees()
+  expect tab.is_checked("plan is A") and tab.is_visible("No counterexamples.")
+  expect tab.texts(css(".tally")) == ["10 for, 0 against", "10 for, 10 against"]
+  expect tab.texts(css(".profile"))
+    == ["Most common where plan is A: 10 of those 10 records, and none of the other 10."]
+  tab.click("any record")
+  expect tab.is_visible("10 counterexamples")
+    and tab.is_visible("New system · Doubtful: 10 counterexamples")
+  expect rows(tab, ".against")[0] == "1 | −2.37 → 2.37 | −2.37 | −2.37 | The systems agree"
+}
+
+test "the condition that's showing is the one that's approved" {
+  tab = open_fees()
+  tab.click("Adjust")
+  add_clause(tab, "fee", "≥", "-5.37")
+  expect tab.is_checked("plan is A and fee ≥ −5.37")
+    and tab.texts(css(".tally"))[2] == "3 for, 0 against"
+  tab.click("Remove plan is A")
+  expect tab.is_checked("fee ≥ −5.37") and tab.texts(css(".tally"))[2] == "3 for, 2 against"
+  decide(tab, "Approve anyway")
+  expect headline(tab) == "7 unexplained"
+}
+
+test "a clause that makes no sense is refused, and one that leaves nothing can't be approved" {
+  tab = open_fees()
+  tab.click("Adjust")
+  add_clause(tab, "fee", "is", "lots")
+  expect tab.texts(role(:alert)) == ["“lots” isn’t a number."]
+  add_clause(tab, "plan", "<", "B")
+  expect tab.texts(role(:alert)) == ["Only numbers and dates can be compared with <."]
+  add_clause(tab, "plan", "isn’t", "A or blank")
+  expect tab.count(role(:alert)) == 0 and tab.is_disabled("Approve")
+  expect not tab.has_text(css(".against"), "No counterexamples")
+}
+
+test "thin evidence is pointed out, and so are habits that fit just as well" {
+  tab = open_bills()
+  expect tab.texts(css(".alert"))
+    == ["This rests on just one pair of values, −0.50 and 0.50, so it may be a coincidence."]
+  tab.click(css(".queue .title", text: "Truncation in charge"))
+  expect tab.count(css(".alert")) == 0
+
+  // No charge is negative or a tie, so one more mode fits the new system, and three the old.
+  tab.click("4 other habits fit these outputs just as well")
+  expect tab.has_text(css(".lookalikes li"), "the new one rounds toward −∞ to 2 places")
+}
