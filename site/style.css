@@ -39,3 +39,5 @@ mark { background: var(--highlight-soft); border-radius: 2px; color: inherit; fo
 .defect-5 { --tone: var(--chart-6) }
 .defect-6 { --tone: var(--chart-7) }
 .defect-7 { --tone: var(--chart-8) }
+
+.blank-slate { border: 1px dashed var(--input); border-radius: var(--radius); color: var(--muted-foreground); padding: 2.5rem 1rem; text-align: center }

@@ -8,6 +8,7 @@ import ./session
 
 pub table Tab | label: Str {
   review      | "Review"
+  defects     | "Defects"
 }
 
 // A finding that she has picked from the queue, and the condition that she's trying it with.

@@ -86,3 +86,11 @@ pub fn rows(tab: BrowserTab, within: Str) -> List<Text> {
   if width == 0 { return [] }
   tab.texts(css("{within} tbody td")).chunks(width).map(cells => cells.join(" | "))
 }
+
+pub fn show(tab: BrowserTab, name: Str) { tab.click(css("[role=tab]", showing: name)) }
+
+pub fn approve(tab: BrowserTab, title: Str) {
+  show(tab, "Review")
+  tab.click(css(".queue .title", text: title))
+  decide(tab, css(".decision .primary"))
+}

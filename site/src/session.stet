@@ -2,6 +2,7 @@
 import worker
 import ./casefile { Case, Problem }
 import ./desk
+import ./results/defects as defect_list
 import ./rules/explanation { Explanation }
 import ./rules/ledger as ledgers
 import ./rules/review { Review }
@@ -16,6 +17,7 @@ pub var is_editing = true
 pub var problems = List<Problem>()
 
 pub live ledger = ledgers.tally(@analysis.run, @review.approved)
+pub live defects = defect_list.list(@analysis.run, @review.approved, @ledger)
 pub live owners = @ledger.owners()
 
 pub action compare(outputs: Both<Text>) {

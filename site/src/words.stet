@@ -120,3 +120,10 @@ pub fn prediction(run: Run, cell: Mismatch, habit: Habit) -> Text {
 pub fn count_or_none(count: Int) -> Text {
   if count == 0 { "none" } else { count.with_commas() }
 }
+
+// Such as "D1, D3 and differences that aren’t explained".
+pub fn causes(owners: [Size?]) -> Text {
+  names = owners.map(owner => owner.map(defect_name) else "differences that aren’t explained")
+  last = names.last() else return ""
+  if names.size == 1 { last } else { "{names[..names.size - 1].join(", ")} and {last}" }
+}

@@ -1,6 +1,8 @@
 // The screen on which a run is worked through.
 import widgets/tabs
 import ../desk { Tab }
+import ../session
+import ./defects { DefectsPanel }
 import ./pile { Pile }
 import ./record { RecordDialog }
 import ./review { ReviewPanel }
@@ -23,6 +25,7 @@ pub view Workspace() {
     <tabs.Panel id="work" class="panel">
       match desk.tab {
         :review => <ReviewPanel/>
+        :defects => <DefectsPanel/>
       }
     </tabs.Panel>
     <RecordDialog/>
@@ -32,5 +35,6 @@ pub view Workspace() {
 fn count_for(tab: Tab) -> Int? {
   match tab {
     :review => desk.proposals.size
+    :defects => session.review.approved.size
   }
 }

@@ -1,0 +1,56 @@
+// The defect list: each approved explanation, with what's counted under it.
+import ../rules/explanation { Explanation }
+import ../rules/ledger { Ledger }
+import ../rules/run { Mismatch, Run }
+import ../rules/totals { Total }
+
+pub data Defect {
+  key position: Size,
+  explanation: Explanation,
+  cells: List<Mismatch>,
+  counterexamples: List<Mismatch>,
+  // What its own mismatches add up to, if it's in a column of numbers.
+  total: Total?,
+  // For a knock-on effect, the defects that its differing inputs are counted under. None stands
+  // for inputs that are unexplained.
+  causes: List<Size?>,
+}
+
+pub fn list(run: Run, approved: [Explanation], ledger: Ledger) -> List<Defect> {
+  owners = ledger.owners()
+  List.filled_by(approved.size, position => {
+    (explanation, cells) = (approved[position], ledger.counted[position])
+    Defect {
+      position,
+      explanation,
+      cells,
+      counterexamples: explanation.cells(explanation.evidence(run).counterexamples),
+      total: total_of(run, explanation.column, cells),
+      causes: causes_of(run, explanation, cells, owners),
+    }
+  })
+}
+
+pub fn total_of(run: Run, column: Size, cells: [Mismatch]) -> Total? {
+  if run.columns[column].kind != :number { return none }
+  totals.add_up(cells.map(cell => run.records[cell.record]), column)
+}
+
+fn causes_of(
+  run: Run,
+  explanation: Explanation,
+  cells: [Mismatch],
+  owners: Map<Mismatch, Size>,
+) -> List<Size?> {
+  :knock_on(formula, _) = explanation.habit else return []
+  var causes = Set<Size?>()
+  for input in formula.inputs() {
+    for cell in cells {
+      if run.records[cell.record].differs(input) {
+        causes.add(owners.get(Mismatch { record: cell.record, column: input }))
+      }
+    }
+  }
+
+  causes.keys().sorted_by(cause => (cause is none, cause else 0))
+}
