@@ -9,6 +9,8 @@ import ./session
 pub table Tab | label: Str {
   review      | "Review"
   defects     | "Defects"
+  unexplained | "Unexplained"
+  strays      | "Unpaired"
 }
 
 // A finding that she has picked from the queue, and the condition that she's trying it with.
@@ -23,6 +25,10 @@ pub data Hearing {
 }
 
 pub var tab = Tab.review
+
+// The one column whose unexplained mismatches are listed, if she has chosen one.
+pub var column: Size? = none
+
 var choice: Choice? = none
 
 pub live proposals =
@@ -51,6 +57,9 @@ fn hear(chosen: Choice) -> Hearing {
 }
 
 pub fn show(next: Tab) { @tab = next }
+
+pub fn show_unexplained(only: Size?) { (@tab, @column) = (:unexplained, only) }
+
 pub fn pick(finding: Size) { @choice = as_proposed(finding) }
 
 pub fn try_condition(finding: Size, condition: Condition) {
@@ -58,7 +67,7 @@ pub fn try_condition(finding: Size, condition: Condition) {
 }
 
 // A new analysis numbers its findings afresh.
-pub fn clear() { @choice = none }
+pub fn clear() { (@choice, @column) = (none, none) }
 
 pub fn Hearing.counts(self) -> Counts {
   Counts { hits: @evidence.reproduced.size, others: @evidence.counterexamples.size }

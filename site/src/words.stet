@@ -1,4 +1,5 @@
 // Puts habits into words.
+import ./results/clues { Clue }
 import ./rules/amount { Places, Rounding }
 import ./rules/explanation { Explanation }
 import ./rules/habit { Habit, Method }
@@ -126,4 +127,13 @@ pub fn causes(owners: [Size?]) -> Text {
   names = owners.map(owner => owner.map(defect_name) else "differences that aren’t explained")
   last = names.last() else return ""
   if names.size == 1 { last } else { "{names[..names.size - 1].join(", ")} and {last}" }
+}
+
+pub fn clue(found: Clue, column: Column, columns: [Column]) -> Text {
+  match found {
+    :same_gap(gap, count) =>
+      "{count.with_commas()} differ by exactly {gap.signed(column.most_places())}."
+    :shuffled => "Both outputs have these same values, but in different records."
+    :together_with(other) => "They go with unexplained differences in {columns[other].name}."
+  }
 }

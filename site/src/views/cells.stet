@@ -18,6 +18,7 @@ pub view CellTable(
   label: Str,
   contradicted: Habit? = none,
   page_size: Int = 10,
+  is_searchable: Bool = false,
 ) {
   var query = Query { page_size }
   live rows = cells.map(row_of)
@@ -31,6 +32,7 @@ pub view CellTable(
   )
 
   <div class="cells">
+    if is_searchable { <data_table.Search table={@table} label="Find a record"/> }
     <data_table.Table table={@table} label={label} cards={false}>
       view cell(row, field) {
         cell = Mismatch { record: row.record, column: row.column }

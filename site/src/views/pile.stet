@@ -17,6 +17,11 @@ pub view Pile() {
         "of {@run.mismatches.size.with_noun("mismatch", "mismatches")} in "
         {@run.records.size.with_noun("record", "records")}
       </p>
+      if not @run.strays.is_empty() {
+        <button class="link" on.click={desk.show(:strays)}>
+          "and {@run.strays.size.with_noun("record", "records")} with no partner"
+        </button>
+      }
       if not @drawn.is_empty() {
         <ul class="legend">
           <li class="unexplained">
@@ -38,23 +43,29 @@ view HeapFigure(heap: Heap, scale: F64) {
   live height = heaps.height_of(heap.rows) + 0.3
 
   <li class.cleared={heap.unexplained == 0}>
-    <svg
-      aria-hidden="true"
-      viewBox="{-heap.rows} {1.0 - @height} {2 * heap.rows} {@height}"
-      width={F64(2 * heap.rows) * scale}
-      height={@height * scale}
+    <button
+      class="plain"
+      disabled={heap.unexplained == 0}
+      on.click={desk.show_unexplained(heap.column)}
     >
-      for layer in heap.layers key layer.tone {
-        match layer.tone {
-          :unexplained => <path class="unexplained" d={layer.path}/>
-          :proposed => <path class="proposed" d={layer.path}/>
-          :defect(at) => <path class="explained defect-{at % 8}" d={layer.path}/>
+      <svg
+        aria-hidden="true"
+        viewBox="{-heap.rows} {1.0 - @height} {2 * heap.rows} {@height}"
+        width={F64(2 * heap.rows) * scale}
+        height={@height * scale}
+      >
+        for layer in heap.layers key layer.tone {
+          match layer.tone {
+            :unexplained => <path class="unexplained" d={layer.path}/>
+            :proposed => <path class="proposed" d={layer.path}/>
+            :defect(at) => <path class="explained defect-{at % 8}" d={layer.path}/>
+          }
         }
-      }
-    </svg>
-    <span class="name">{@name}</span>
-    <span class="left">
-      <b>{heap.unexplained.with_commas()}</b> " of {heap.total.with_commas()}"
-    </span>
+      </svg>
+      <span class="name">{@name}</span>
+      <span class="left">
+        <b>{heap.unexplained.with_commas()}</b> " of {heap.total.with_commas()}"
+      </span>
+    </button>
   </li>
 }

@@ -6,6 +6,8 @@ import ./defects { DefectsPanel }
 import ./pile { Pile }
 import ./record { RecordDialog }
 import ./review { ReviewPanel }
+import ./strays { StraysPanel }
+import ./unexplained { UnexplainedPanel }
 
 pub view Workspace() {
   <main class="workspace">
@@ -26,6 +28,8 @@ pub view Workspace() {
       match desk.tab {
         :review => <ReviewPanel/>
         :defects => <DefectsPanel/>
+        :unexplained => <UnexplainedPanel/>
+        :strays => <StraysPanel/>
       }
     </tabs.Panel>
     <RecordDialog/>
@@ -36,5 +40,7 @@ fn count_for(tab: Tab) -> Int? {
   match tab {
     :review => desk.proposals.size
     :defects => session.review.approved.size
+    :unexplained => session.ledger.unexplained.size
+    :strays => session.analysis.run.strays.size
   }
 }
