@@ -10,6 +10,7 @@ pub table Tab | label: Str {
   review      | "Review"
   defects     | "Defects"
   unexplained | "Unexplained"
+  totals      | "Totals"
   strays      | "Unpaired"
 }
 

@@ -2,6 +2,7 @@
 import fields
 import extra/data_table
 import widgets/dialog
+import ../reading/sheet
 import ../rules/run { Mismatch }
 import ../session
 
@@ -40,7 +41,9 @@ view RecordTable(at: Size) {
     data_table.column("replacement", "New, as printed", sortable: false, cell_class: "figures"),
     data_table.column("status", "Status", sortable: false),
   ]
-  live table = data_table.table(@rows, row => row.name, @columns, is_paged: false)
+  live table = data_table.table(@rows, row => row.name, @columns, data_table.Query {
+    page_size: sheet.max_columns,
+  })
 
   <data_table.Table
     table={@table}

@@ -7,6 +7,7 @@ import ./pile { Pile }
 import ./record { RecordDialog }
 import ./review { ReviewPanel }
 import ./strays { StraysPanel }
+import ./totals { TotalsPanel }
 import ./unexplained { UnexplainedPanel }
 
 pub view Workspace() {
@@ -30,6 +31,7 @@ pub view Workspace() {
         :defects => <DefectsPanel/>
         :unexplained => <UnexplainedPanel/>
         :strays => <StraysPanel/>
+        :totals => <TotalsPanel/>
       }
     </tabs.Panel>
     <RecordDialog/>
@@ -42,5 +44,6 @@ fn count_for(tab: Tab) -> Int? {
     :defects => session.review.approved.size
     :unexplained => session.ledger.unexplained.size
     :strays => session.analysis.run.strays.size
+    :totals => none
   }
 }
