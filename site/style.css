@@ -30,14 +30,14 @@ h1, h2, h3, h4, p, ul, ol, dl, dd { margin: 0 }
 
 mark { background: var(--highlight-soft); border-radius: 2px; color: inherit; font-weight: 700; padding: 0 }
 
-/* Each defect has a color, in the pile and wherever it's named. */
-.defect-0 { --tone: var(--chart-1) }
-.defect-1 { --tone: var(--chart-2) }
-.defect-2 { --tone: var(--chart-3) }
-.defect-3 { --tone: var(--chart-4) }
-.defect-4 { --tone: var(--chart-5) }
-.defect-5 { --tone: var(--chart-6) }
-.defect-6 { --tone: var(--chart-7) }
-.defect-7 { --tone: var(--chart-8) }
+/* Each defect has a color, in the pile and wherever it's named. None is the highlight's orange. */
+.defect-0 { --tone: light-dark(oklch(0.56 0.15 160), oklch(0.76 0.13 160)) }
+.defect-1 { --tone: light-dark(oklch(0.56 0.15 255), oklch(0.76 0.13 255)) }
+.defect-2 { --tone: light-dark(oklch(0.56 0.15 310), oklch(0.76 0.13 310)) }
+.defect-3 { --tone: light-dark(oklch(0.56 0.15 200), oklch(0.76 0.13 200)) }
+.defect-4 { --tone: light-dark(oklch(0.56 0.15 10), oklch(0.76 0.13 10)) }
+.defect-5 { --tone: light-dark(oklch(0.56 0.15 120), oklch(0.76 0.13 120)) }
+.defect-6 { --tone: light-dark(oklch(0.56 0.15 280), oklch(0.76 0.13 280)) }
+.defect-7 { --tone: light-dark(oklch(0.56 0.15 230), oklch(0.76 0.13 230)) }
 
 .blank-slate { border: 1px dashed var(--input); border-radius: var(--radius); color: var(--muted-foreground); padding: 2.5rem 1rem; text-align: center }

@@ -3,7 +3,7 @@ import ./results/clues { Clue }
 import ./rules/amount { Places, Rounding }
 import ./rules/explanation { Explanation }
 import ./rules/habit { Habit, Method }
-import ./rules/run { Column, Mismatch, Run }
+import ./rules/run { Both, Column, Mismatch, Run }
 import ./rules/slip { Slip }
 import ./search/clauses { Counts }
 import ./search/queue
@@ -53,13 +53,29 @@ pub fn sentence(habit: Habit, columns: [Column]) -> Text {
   names = columns.map(column => column.name)
   match habit {
     :slip(side, slip) => "The {side.label.lower_ascii()} system {slip_action(slip)}."
-    :knock_on(formula, _) => "The inputs to {formula.write(names)} already differ, and each system works it out from its own."
-    :calculation(formula, methods) => {
-      (old_way, new_way) =
-        (method_action(methods.legacy, names), method_action(methods.replacement, names))
-      "In working out {formula.write(names)}, the old system {old_way}, and the new one {new_way}."
-    }
+    :knock_on(formula, _) =>
+      "Both systems work out {formula.write(names)}, but from inputs that already differ."
+    :calculation(formula, methods) =>
+      "In working out {formula.write(names)}{contrast(methods, names)}."
   }
+}
+
+// If only the mode of rounding differs, the number of places is said just once.
+fn contrast(methods: Both<Method>, names: [Text]) -> Text {
+  Both { legacy, replacement } = methods
+  if legacy.shortcut is none
+      and replacement.shortcut is none
+      and legacy.rounding.places == replacement.rounding.places {
+    modes =
+      "the old system {legacy.rounding.mode.verb} and the new one {replacement.rounding.mode.verb}"
+    return " to {precision(legacy.rounding.places)}, {modes}"
+  }
+
+  ", the old system {method_action(legacy, names)}, while the new one {method_action(replacement, names)}"
+}
+
+fn precision(places: Places) -> Text {
+  if places == 0 { "a whole number" } else { places.with_noun("place", "places") }
 }
 
 pub fn slip_action(slip: Slip) -> Text {
@@ -90,8 +106,7 @@ pub fn method_action(method: Method, names: [Text]) -> Text {
 
 fn rounding_action(how: Rounding, of: Str? = none) -> Text {
   (verb, manner) = how.mode.verb.cut(' ')
-  size = if how.places == 0 { "a whole number" } else { how.places.with_noun("place", "places") }
-  [some(verb), of, manner].filter_map(it => it).join(" ") + " to {size}"
+  [some(verb), of, manner].filter_map(it => it).join(" ") + " to {precision(how.places)}"
 }
 
 // Defects are numbered in the order that they were approved.
@@ -118,8 +133,9 @@ pub fn prediction(run: Run, cell: Mismatch, habit: Habit) -> Text {
   "{predicted.legacy.pretty(places.legacy)} → {predicted.replacement.pretty(places.replacement)}"
 }
 
-pub fn count_or_none(count: Int) -> Text {
-  if count == 0 { "none" } else { count.with_commas() }
+pub fn share(part: Int, whole: Int) -> Text {
+  if part == whole { return "all {whole.with_commas()}" }
+  "{if part == 0 { "none" } else { part.with_commas() }} of {whole.with_commas()}"
 }
 
 // Such as "D1, D3 and differences that aren’t explained".

@@ -100,7 +100,7 @@ test "a rate that's shortened before it's used is recognized" {
   )
 
   expect leading(paired)
-    == "2: In working out usage × rate, the old system first truncates rate to 3 places, and then rounds half up to 2 places, and the new one rounds half up to 2 places."
+    == "2: In working out usage × rate, the old system first truncates rate to 3 places, and then rounds half up to 2 places, while the new one rounds half up to 2 places."
 }
 
 test "a rival comes forward when a better explanation is rejected" {

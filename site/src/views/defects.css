@@ -1,6 +1,6 @@
 .defects { display: grid; gap: 0.6rem; grid-template-columns: minmax(0, 1fr); outline: none }
 
-.defect { align-items: center; display: grid; gap: 0.5rem 1.25rem; grid-template-columns: auto minmax(0, 1fr) 25rem auto; padding: 0.8rem 1rem }
+.defect { align-items: center; display: grid; gap: 0.5rem 1.25rem; grid-template-columns: auto minmax(0, 1fr) 28rem auto; padding: 0.8rem 1rem }
 .number {
   align-self: start;
   background: color-mix(in oklab, var(--tone) 22%, transparent);
@@ -17,7 +17,7 @@
 .about p { color: var(--muted-foreground) }
 .about b { color: var(--foreground); font-weight: 600 }
 
-.facts { display: grid; gap: 0.25rem 1rem; grid-template-columns: 4.6rem 3.2rem 1fr 1fr; text-align: right }
+.facts { display: grid; gap: 0.25rem 1rem; grid-template-columns: 4.6rem 6.2rem 1fr 1fr; text-align: right }
 .facts dt { color: var(--muted-foreground); font-size: 0.75rem; font-weight: 400 }
 .facts dd { font-variant-numeric: tabular-nums; font-weight: 600; overflow-wrap: anywhere }
 .buttons { display: grid; justify-items: start }

@@ -51,7 +51,7 @@ view DefectCard(defect: Defect) {
     </div>
     <dl class="facts">
       <div><dt>"Mismatches"</dt><dd>{defect.cells.size.with_commas()}</dd></div>
-      <div><dt>"Against"</dt><dd>{defect.counterexamples.size.with_commas()}</dd></div>
+      <div><dt>"Counterexamples"</dt><dd>{defect.counterexamples.size.with_commas()}</dd></div>
       if defect.total is some(total) {
         <div><dt>"Net"</dt><dd>{total.net().signed(@places)}</dd></div>
         <div><dt>"Gross"</dt><dd>{total.gross().pretty(@places)}</dd></div>

@@ -37,11 +37,11 @@ view Line(habit: Habit, cell: Mismatch, side: Side) {
     <b>{side.label}</b>
     <div class="working">
       match habit {
-        :slip(spoiled, slip) => if spoiled == side {
-          <span class="figures">{session.analysis.run.pretty(cell, side.other())}</span>
-          <small>{words.slip_action(slip)}</small>
-        } else {
-          <small>"prints"</small>
+        :slip(spoiled, slip) => {
+          <span class="figures">{session.analysis.run.pretty(cell, habit.source())}</span>
+          <small>
+            if spoiled == side { "{words.slip_action(slip)}" } else { "leaves it as it is" }
+          </small>
         }
         :calculation(formula, methods) | :knock_on(formula, methods) => {
           <Working formula={formula} method={methods.on(side)} record={cell.record} side={side}/>

@@ -10,6 +10,8 @@ h1 strong { font-size: 3.4rem; font-variant-numeric: lining-nums; font-weight: 6
 .legend li::before { background: var(--tone); border-radius: 50%; content: ""; display: inline-block; height: 0.55rem; margin-right: 0.45rem; width: 0.55rem }
 .legend .explained::before { background: linear-gradient(90deg, var(--chart-1) 50%, var(--chart-2) 50%); opacity: 0.4 }
 
+.legend .unused { visibility: hidden }
+
 .unexplained { --tone: var(--grain) }
 .proposed { --tone: var(--highlight) }
 

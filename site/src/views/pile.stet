@@ -27,8 +27,10 @@ pub view Pile() {
           <li class="unexplained">
             if @grain == 1 { "A grain is one mismatch" } else { "A grain is {@grain} mismatches" }
           </li>
-          <li class="proposed">"The explanation below would take it"</li>
           <li class="explained">"Explained"</li>
+          <li class="proposed" class.unused={@proposed.is_empty()}>
+            "The explanation below would take it"
+          </li>
         </ul>
       }
     </div>

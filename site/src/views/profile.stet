@@ -10,11 +10,12 @@ pub view Profile(records: List<Size>, side: Side) {
   live leads = conditions.profile(session.analysis.indexes.on(side), records, @run.records.size)
 
   if @leads.first() is some(lead) {
-    elsewhere = records.size - lead.inside.hits
+    inside = words.share(lead.inside.hits, lead.inside.size())
+    outside = words.share(records.size - lead.inside.hits, @run.records.size - lead.inside.size())
     <p class="profile">
-      "Most common where " <b>{lead.condition.write(@run.columns)}</b>
-      ": {lead.inside.hits.with_commas()} of those {lead.inside.size().with_commas()} records, and "
-      "{words.count_or_none(elsewhere)} of the other {(@run.records.size - lead.inside.size()).with_commas()}."
+      "Most common where "
+      <b>{lead.condition.write(@run.columns)}</b>
+      ": {inside} such records, and {outside} others."
     </p>
   }
 }

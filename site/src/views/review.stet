@@ -57,5 +57,13 @@ view NothingToReview() {
       <h2>"Nothing more to propose"</h2>
       <p>"{@left.with_noun("mismatch is", "mismatches are")} still unexplained."</p>
     }
+    <div class="row">
+      if not session.review.approved.is_empty() {
+        <button class="primary" on.click={desk.show(:defects)}>"See the defect list"</button>
+      }
+      if @left > 0 {
+        <button on.click={desk.show_unexplained(none)}>"Look for clues in what’s left"</button>
+      }
+    </div>
   </div>
 }

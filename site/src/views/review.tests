@@ -68,7 +68,7 @@ test "outputs that agree have nothing to review" {
 
 test "a habit is worked through in figures that can be checked by hand" {
   tab = open_bills()
-  expect tab.texts(css(".working .figures")) == ["−0.50"]
+  expect tab.texts(css(".working .figures")) == ["−0.50", "−0.50"]
     and tab.texts(css(".result")) == ["−0.50", "0.50"]
   tab.click(css(".queue .title", text: "Truncation in charge"))
   expect tab.texts(css(".working .figures")) == ["7 × 0.1437 = 1.0059", "7 × 0.1437 = 1.0059"]

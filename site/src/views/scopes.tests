@@ -22,7 +22,7 @@ test "choosing a wider condition brings up its counterexamples" {
   expect tab.is_checked("plan is A") and tab.is_visible("No counterexamples.")
   expect tab.texts(css(".tally")) == ["10 for, 0 against", "10 for, 10 against"]
   expect tab.texts(css(".profile"))
-    == ["Most common where plan is A: 10 of those 10 records, and none of the other 10."]
+    == ["Most common where plan is A: all 10 such records, and none of 10 others."]
   tab.click("any record")
   expect tab.is_visible("10 counterexamples")
     and tab.is_visible("New system · Doubtful: 10 counterexamples")
@@ -62,5 +62,5 @@ test "thin evidence is pointed out, and so are habits that fit just as well" {
 
   // No charge is negative or a tie, so one more mode fits the new system, and three the old.
   tab.click("4 other habits fit these outputs just as well")
-  expect tab.has_text(css(".lookalikes li"), "the new one rounds toward −∞ to 2 places")
+  expect tab.has_text(css(".lookalikes li"), "the new one rounds toward −∞.")
 }

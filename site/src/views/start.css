@@ -42,4 +42,5 @@ textarea {
 textarea.legacy { background-attachment: local; background-image: repeating-linear-gradient(var(--greenbar) 0 1.5rem, transparent 1.5rem 3rem) }
 
 .go { align-items: center; display: flex; flex-wrap: wrap; gap: 0.75rem 1rem }
+.pitch button { background: var(--card); border: 1px solid var(--primary); color: var(--primary-text); font-weight: 600; min-height: 2.5rem; padding-inline: 1rem }
 .go .primary { padding-inline: 2rem }
