@@ -1,12 +1,18 @@
 // All that the analyst has given the page. Everything else is worked out from it.
+import ./reading/formula_text
 import ./reading/pairing { Treatment }
 import ./reading/sheet { Sheet, Unreadable }
-import ./rules/run { Both, Side }
+import ./rules/formula { Formula }
+import ./rules/run { Both, Column, Side }
 import ./search/analysis { Analysis }
+import ./search/formulas
+
+// What she has said about the columns, by each one's `name_key`. A formula is as she typed it.
+pub data Setup { treatments: Map<Text, Treatment> = Map(), formulas: Map<Text, Text> = Map() }
 
 pub data Case {
   outputs: Both<Text> = Both { legacy: "", replacement: "" },
-  treatments: Map<Text, Treatment> = Map(),
+  setup: Setup = Setup {},
 }
 
 // `side` is none if the trouble is with the two outputs together.
@@ -23,9 +29,40 @@ pub fn Case.examine(self) -> Outcome {
   }
 
   [legacy, replacement] = sheets else return :refused(problems)
-  paired = pairing.pair(Both { legacy, replacement }, @treatments) catch unreadable {
+  paired = pairing.pair(Both { legacy, replacement }, @setup.treatments) catch unreadable {
     return :refused([Problem { side: none, message: unreadable.message }])
   }
 
-  :analyzed(analysis.analyze(paired, Map()))
+  // A formula that was typed for earlier outputs may name a column that these don't have.
+  given = @setup.read_formulas(paired.columns).understood
+  :analyzed(analysis.analyze(paired, given))
+}
+
+// The word "none" is understood as a column that isn't calculated. A mistake is a sentence.
+pub data Reading { understood: Map<Size, Formula?> = Map(), mistakes: List<Text> = [] }
+
+pub fn Setup.read_formulas(self, columns: [Column]) -> Reading {
+  var reading = Reading {}, known = List<Formula?>.filled(columns.size, none)
+  for at, column in columns {
+    typed = @formulas.get(sheet.name_key(column.name)) else continue
+    known[at] = read_formula(typed, columns, at, known) catch unreadable {
+      reading.mistakes.push("{column.name}: {unreadable.message}")
+      continue
+    }
+
+    reading.understood[at] = known[at]
+  }
+
+  reading
+}
+
+// Two columns that were calculated from each other would explain each other's mismatches away.
+fn read_formula(typed: Str, columns: [Column], at: Size, known: [Formula?]) -> Formula? {
+  if typed.equals_no_case_ascii("none") { return none }
+  parsed = formula_text.parse(typed, columns)
+  if parsed.inputs().any(input => formulas.depends_on(known, input, at)) {
+    fail Unreadable { message: "A column can’t be calculated from itself." }
+  }
+
+  parsed
 }

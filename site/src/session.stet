@@ -10,21 +10,24 @@ import ./rules/run { Both, Mismatch }
 import ./search/analysis { Analysis }
 import ./words
 
+pub type Stage = pasting | working
+
 pub var case = Case {}
 pub var analysis = Frozen.of(Analysis.empty())
 pub var review = Review {}
-pub var is_editing = true
+pub var stage = Stage.pasting
 pub var problems = List<Problem>()
 
 pub live ledger = ledgers.tally(@analysis.run, @review.approved)
 pub live defects = defect_list.list(@analysis.run, @review.approved, @ledger)
 pub live owners = @ledger.owners()
 
-pub action compare(outputs: Both<Text>) {
+pub fn compare(outputs: Both<Text>) { open(Case { ..@case, outputs }) }
+
+pub action open(next: Case) {
   restart if running
 
   @problems = []
-  next = Case { ..@case, outputs }
   outcome = (await worker.run(() => next.examine())) else next.examine()
   match take outcome {
     :refused(found) => @problems = found
@@ -33,12 +36,12 @@ pub action compare(outputs: Both<Text>) {
       @analysis = Frozen.of(found)
       @review = Review {}
       desk.clear()
-      @is_editing = false
+      @stage = :working
     }
   }
 }
 
-pub fn edit_outputs() { @is_editing = true }
+pub fn edit_outputs() { @stage = :pasting }
 
 pub fn approve(explanation: Explanation) { @review.approve(explanation) }
 pub fn reject(explanation: Explanation) { @review.reject(explanation) }

@@ -33,7 +33,7 @@ pub fn pair(sheets: Both<Sheet>, treatments: Map<Text, Treatment>) -> Run {
 
   var sources =
     (kept + added).map(name => read_column(sheets, name, treatments.get(sheet.name_key(name))))
-  if not treatments.any((_, it) => it == :identifier)
+  if sources.all(source => source.column.role != :identifier)
       and guess_identifier(sources, treatments) is some(at) {
     sources[at].column.role = :identifier
   }
@@ -169,4 +169,14 @@ fn Source.lender(self, side: Side) -> Side {
 
 fn Source.cells_on(self, side: Side) -> read Cells {
   @cells.on(@lender(side)) else panic("a column is in at least one output")
+}
+
+// The treatment that would give this column the role and the kind that it has.
+pub fn treatment_of(column: Column) -> Treatment? {
+  match column.role {
+    :only_in(_) => none
+    :identifier => :identifier
+    :ignored => :ignored
+    :compared => Treatment.all.first_where(it => it.kind == column.kind)
+  }
 }

@@ -23,7 +23,7 @@ pub view Start() {
           "arithmetic habits that reproduce each difference to the last digit, and the kinds of "
           "records that they strike. You decide which ones are defects."
         </p>
-        <button disabled={session.compare.running} on.click={session.compare(sample.outputs())}>
+        <button disabled={session.open.running} on.click={session.compare(sample.outputs())}>
           <Icon name={icons.flask_conical}/>
           "Try a sample of {sample.size.with_commas()} bills"
         </button>
@@ -37,8 +37,8 @@ pub view Start() {
       </div>
       <Problems side={none}/>
       <div class="go">
-        <button class="primary" disabled={session.compare.running}>"Compare"</button>
-        if session.compare.running {
+        <button class="primary" disabled={session.open.running}>"Compare"</button>
+        if session.open.running {
           <p role="status" class="row"><span class="spinner"></span>"Testing explanations…"</p>
         } else {
           <p class="muted">

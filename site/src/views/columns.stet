@@ -1,0 +1,114 @@
+// Where the analyst corrects the page's guesses about the columns.
+import fields
+import extra/data_table
+import widgets/dialog
+import ../casefile { Case, Setup }
+import ../reading/pairing { Treatment }
+import ../reading/sheet
+import ../rules/run { Column }
+import ../session
+
+data Row { position: Size, name: Text }
+Row is fields.Fields
+
+// One column's fields. A column that only one output has gets no treatment.
+data Draft { treatment: Treatment?, formula: Text }
+
+pub view ColumnsDialog(on.close) {
+  var drafts = session.analysis.run.columns.map(draft_of)
+  var mistakes = List<Text>()
+  live columns = session.analysis.run.columns
+  live rows =
+    List.filled_by(@columns.size, position => Row { position, name: @columns[position].name })
+  live headings = [
+    data_table.column("name", "Column", sortable: false),
+    data_table.column("treatment", "Use", has_data: false),
+    data_table.column("formula", "Calculated as", has_data: false),
+  ]
+  live table = data_table.table(@rows, row => row.name, @headings, data_table.Query {
+    page_size: 2 * sheet.max_columns,
+  })
+
+  fn apply() {
+    setup = setup_of(@columns, @drafts)
+    @mistakes = setup.read_formulas(as_drafted(@columns, @drafts)).mistakes
+    if not @mistakes.is_empty() { return }
+    session.open(Case { ..session.case, setup })
+    on.close()
+  }
+
+  <dialog.AlertDialog class="setup" aria-label="Columns" on.close={on.close()}>
+    <form on.submit={apply()}>
+      <h2>"Columns"</h2>
+      <p class="muted">
+        "These were guessed from the outputs, and the formulas in gray were found in them. Type "
+        "your own, such as (price + fee) * rate / 100, or “none”. If no column identifies the "
+        "records, they’re paired in order."
+      </p>
+      <data_table.Table table={@table} label="Columns" style.max-height="55dvh">
+        view cell(row, field) {
+          match field {
+            "name" => <b>{row.name}</b>
+            "treatment" => <TreatmentField
+              column={@columns[row.position]}
+              treatment={edit @drafts[row.position].treatment}
+            />
+            else => if @drafts[row.position].is_number(@columns[row.position]) {
+              <input
+                aria-label="Formula for {row.name}"
+                placeholder={found_formula(row.position)}
+                value={edit @drafts[row.position].formula}
+              />
+            }
+          }
+        }
+      </data_table.Table>
+      for mistake in @mistakes { <p class="alert danger" role="alert">{mistake}</p> }
+      <footer>
+        <button type="button" on.click={on.close()}>"Cancel"</button>
+        <button class="primary">"Compare again"</button>
+      </footer>
+    </form>
+  </dialog.AlertDialog>
+}
+
+view TreatmentField(column: Column, edit treatment: Treatment?) {
+  if column.role is :only_in(side) {
+    <span class="muted">"Only in {side.phrase}"</span>
+  } else {
+    <select aria-label="Use of {column.name}" value={edit @treatment}>
+      for choice in Treatment.all { <option value={choice.name}>{choice.label}</option> }
+    </select>
+  }
+}
+
+fn found_formula(column: Size) -> Text {
+  session.analysis.formulas[column]?.write(session.analysis.run.columns.map(it => it.name)) else ""
+}
+
+fn draft_of(column: Column) -> Draft {
+  formula = session.case.setup.formulas.get(sheet.name_key(column.name)) else ""
+  Draft { treatment: pairing.treatment_of(column), formula }
+}
+
+fn Draft.is_number(self, column: Column) -> Bool {
+  if @treatment is some(chosen) { chosen == :number } else { column.kind == :number }
+}
+
+fn as_drafted(take columns: List<Column>, drafts: [Draft]) -> List<Column> {
+  for i, draft in drafts { columns[i].kind = draft.treatment?.kind else columns[i].kind }
+  columns
+}
+
+fn setup_of(columns: [Column], drafts: [Draft]) -> Setup {
+  var setup = Setup {}
+  for i, draft in drafts {
+    name = sheet.name_key(columns[i].name)
+    if draft.treatment is some(chosen) { setup.treatments[name] = chosen }
+    if draft.is_number(columns[i]) and not draft.formula.is_blank() {
+      setup.formulas[name] = draft.formula.trim()
+    }
+  }
+
+  setup
+}

@@ -1,0 +1,58 @@
+import test_tabs { css, role }
+import ../scenes { headline, open_bills, open_with, settle }
+
+with test_tabs
+
+test "the guesses are shown, and a column can be left out" {
+  tab = open_bills()
+  tab.click("Columns")
+  expect tab.value("Use of id") == "identifier" and tab.value("Use of plan") == "text"
+  expect tab.attribute("Formula for total", "placeholder") == "charge + credit"
+  tab.type("Use of paid", "Leave out")
+  tab.click("Compare again")
+  settle(tab)
+  expect headline(tab) == "6 unexplained"
+  expect tab.texts(css(".heaps .name")) == ["charge", "credit", "total"]
+}
+
+test "a canceled change is forgotten" {
+  tab = open_bills()
+  tab.click("Columns")
+  tab.type("Use of paid", "Leave out")
+  tab.click("Cancel")
+  tab.click("Columns")
+  expect tab.value("Use of paid") == "number" and headline(tab) == "8 unexplained"
+}
+
+test "a typed formula explains what no guess could" {
+  // (100.00 + 2.50) × 0.07 ÷ 4 is 1.79375, and (310.00 + 5.00) × 0.09 ÷ 4 is 7.0875.
+  first = "id,price,fee,rate,due 1,100.00,2.50,0.07,1.79"
+  tab = open_with("{first} 2,310.00,5.00,0.09,7.09", "{first} 2,310.00,5.00,0.09,7.08")
+  expect tab.is_visible("Nothing more to propose")
+  tab.click("Columns")
+  tab.type("Formula for due", "(price + fee) * rate / 4")
+  tab.click("Compare again")
+  settle(tab)
+  expect tab.texts(css("#hearing")) == ["Truncation in due"]
+  expect tab.texts(css(".working .figures"))[0] == "(310.00 + 5.00) × 0.09 ÷ 4 = 7.0875"
+}
+
+test "a wrong or circular formula is refused, and none turns a guess off" {
+  tab = open_bills()
+  tab.click("Columns")
+  tab.type("Formula for usage", "rate *")
+  tab.type("Formula for charge", "total - credit")
+  tab.type("Formula for total", "charge + credit")
+  tab.click("Compare again")
+  expect tab.texts(role(:alert)) == [
+    "usage: Expected a column's name or a number at the end.",
+    "total: A column can’t be calculated from itself.",
+  ]
+
+  tab.type("Formula for usage", "")
+  tab.type("Formula for charge", "")
+  tab.type("Formula for total", "none")
+  tab.click("Compare again")
+  settle(tab)
+  expect not tab.texts(css(".queue .title")).has("Knock-on effect in total")
+}
