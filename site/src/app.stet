@@ -1,9 +1,13 @@
 import icons { Icon }
+import widgets/dialog
 import widgets/toasts
 import ./session
 import ./views/columns { ColumnsDialog }
 import ./views/start { Start }
 import ./views/workspace { Workspace }
+
+// Nothing is erased unless the analyst has just agreed to it.
+claim before session.forget() { dialog.confirm returned true }
 
 view Page() {
   <header class="top" id="top">
@@ -11,13 +15,17 @@ view Page() {
     if session.stage == :working and not session.open.running { <Toolbar/> }
   </header>
   match session.stage {
-    :pasting => <Start/>
-    :working if not session.open.running => <Workspace/>
-    else => <p class="waiting" role="status">
-      <span class="spinner"></span>"Testing explanations…"
-    </p>
+    :loading => {}
+    :restoring | :working if session.open.running => <Waiting/>
+    :restoring | :pasting => <Start/>
+    :working => <Workspace/>
   }
   <toasts.ToastList/>
+  <dialog.ConfirmDialog/>
+}
+
+view Waiting() {
+  <p class="waiting" role="status"><span class="spinner"></span>"Testing explanations…"</p>
 }
 
 view Toolbar() {
@@ -29,5 +37,17 @@ view Toolbar() {
   <button class="ghost" aria-label="Columns" on.click={@is_setting_up = true}>
     <Icon name={icons.columns_3}/><span class="wide-only">"Columns"</span>
   </button>
+  <button class="ghost" aria-label="Start over" on.click={start_over()}>
+    <Icon name={icons.rotate_ccw}/><span class="wide-only">"Start over"</span>
+  </button>
   if @is_setting_up { <ColumnsDialog on.close={@is_setting_up = false}/> }
+}
+
+action start_over() {
+  skip if running
+
+  detail = "Both outputs and all of your decisions will be erased from this browser."
+  if await dialog.confirm("Start over?", detail: detail, accept: "Erase", is_destructive: true) {
+    session.forget()
+  }
 }

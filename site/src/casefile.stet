@@ -1,8 +1,10 @@
 // All that the analyst has given the page. Everything else is worked out from it.
+import json { Json }
 import ./reading/formula_text
 import ./reading/pairing { Treatment }
 import ./reading/sheet { Sheet, Unreadable }
 import ./rules/formula { Formula }
+import ./rules/review { Review }
 import ./rules/run { Both, Column, Side }
 import ./search/analysis { Analysis }
 import ./search/formulas
@@ -13,6 +15,26 @@ pub data Setup { treatments: Map<Text, Treatment> = Map(), formulas: Map<Text, T
 pub data Case {
   outputs: Both<Text> = Both { legacy: "", replacement: "" },
   setup: Setup = Setup {},
+}
+
+pub Case is Json
+
+// The names of a run's columns, in order.
+pub type Layout = List<Text>
+
+// An explanation knows its columns by their places, so it only makes sense for one layout. It
+// carries over to any later run that has the same one, such as a rerun after a fix.
+pub data Decisions { reviews: Map<Layout, Review> = Map() }
+pub Decisions is Json
+
+pub fn write_decisions(decisions: Decisions) -> Text {
+  json.encode_deep(decisions) catch _ { panic("no formula is long enough to nest too deeply") }
+}
+
+pub fn layout_of(columns: [Column]) -> Layout { columns.map(column => sheet.name_key(column.name)) }
+
+pub fn Decisions.review_of(edit self, layout: Layout) -> edit Review {
+  @reviews.get_or_insert(layout, Review {})
 }
 
 // `side` is none if the trouble is with the two outputs together.

@@ -68,7 +68,7 @@ pub fn try_condition(finding: Size, condition: Condition) {
 }
 
 // A new analysis numbers its findings afresh.
-pub fn clear() { (@choice, @column) = (none, none) }
+pub fn clear() { (@tab, @choice, @column) = (:review, none, none) }
 
 pub fn Hearing.counts(self) -> Counts {
   Counts { hits: @evidence.reproduced.size, others: @evidence.counterexamples.size }

@@ -1,6 +1,8 @@
-// The case that's open, and what has been found in it.
+// The case that's open, and what has been found and decided in it. The case and the decisions are
+// saved in the browser, and the rest is worked out again after a reload.
+import storage
 import worker
-import ./casefile { Case, Problem }
+import ./casefile { Case, Decisions, Problem }
 import ./desk
 import ./results/defects as defect_list
 import ./rules/explanation { Explanation }
@@ -10,17 +12,36 @@ import ./rules/run { Both, Mismatch }
 import ./search/analysis { Analysis }
 import ./words
 
-pub type Stage = pasting | working
+pub type Stage = loading | restoring | pasting | working
 
+const latest = "latest"
+
+// Outputs can run to many megabytes, which is too much for a slot.
+live saved_cases = storage.records<Case>("cases")
+live decisions = storage.slot("decisions", Decisions {}, to_text: casefile.write_decisions)
+
+pub var stage = Stage.loading
 pub var case = Case {}
 pub var analysis = Frozen.of(Analysis.empty())
-pub var review = Review {}
-pub var stage = Stage.pasting
 pub var problems = List<Problem>()
 
+pub live has_run = not @analysis.run.columns.is_empty()
+live layout = casefile.layout_of(@analysis.run.columns)
+pub live review = @decisions.value.reviews.get(@layout) else Review {}
 pub live ledger = ledgers.tally(@analysis.run, @review.approved)
 pub live defects = defect_list.list(@analysis.run, @review.approved, @ledger)
 pub live owners = @ledger.owners()
+
+task restore {
+  run while @stage == :loading and not @saved_cases.is_loading
+
+  if @saved_cases.all.get(latest) is some(saved) {
+    (@stage, @case) = (:restoring, saved)
+    open(saved)
+  } else {
+    @stage = :pasting
+  }
+}
 
 pub fn compare(outputs: Both<Text>) { open(Case { ..@case, outputs }) }
 
@@ -32,20 +53,43 @@ pub action open(next: Case) {
   match take outcome {
     :refused(found) => @problems = found
     :analyzed(found) => {
-      @case = next
-      @analysis = Frozen.of(found)
-      @review = Review {}
+      if next != @case { @saved_cases.set(latest, next) }
+      (@case, @analysis, @stage) = (next, Frozen.of(found), :working)
       desk.clear()
-      @stage = :working
     }
   }
 }
 
 pub fn edit_outputs() { @stage = :pasting }
 
-pub fn approve(explanation: Explanation) { @review.approve(explanation) }
-pub fn reject(explanation: Explanation) { @review.reject(explanation) }
-pub fn reopen(explanation: Explanation) { @review.reopen(explanation) }
+pub fn stop_editing() {
+  open.stop()
+  (@problems, @stage) = ([], :working)
+}
+
+// Leaves nothing of the outputs or the decisions in this browser.
+pub fn forget() {
+  open.stop()
+  @saved_cases.remove(latest)
+  @decisions.set(Decisions {})
+  (@case, @analysis, @problems, @stage) = (Case {}, Frozen.of(Analysis.empty()), [], :pasting)
+  desk.clear()
+}
+
+pub fn approve(explanation: Explanation) {
+  columns = @layout
+  @decisions.change(it => it.review_of(columns).approve(explanation))
+}
+
+pub fn reject(explanation: Explanation) {
+  columns = @layout
+  @decisions.change(it => it.review_of(columns).reject(explanation))
+}
+
+pub fn reopen(explanation: Explanation) {
+  columns = @layout
+  @decisions.change(it => it.review_of(columns).reopen(explanation))
+}
 
 // What has become of one cell, in a few words.
 pub fn status_of(cell: Mismatch) -> Text {

@@ -15,21 +15,18 @@ pub view Start() {
   var replacement = session.case.outputs.replacement
 
   <main class="start">
-    <section class="pitch">
-      <div>
-        <h1>"Thousands of records differ. " <em>"Only a few things are wrong."</em></h1>
-        <p>
-          "Paste what the old system printed and what its replacement did. This page finds the "
-          "arithmetic habits that reproduce each difference to the last digit, and the kinds of "
-          "records that they strike. You decide which ones are defects."
-        </p>
-        <button disabled={session.open.running} on.click={session.compare(sample.outputs())}>
-          <Icon name={icons.flask_conical}/>
-          "Try a sample of {sample.size.with_commas()} bills"
-        </button>
-      </div>
-      <Specimens/>
-    </section>
+    if session.has_run {
+      <section class="pitch">
+        <div>
+          <h1>"Compare another run"</h1>
+          <p>
+            "If it has the same columns, your decisions carry over, so the defect list shows what a fix has cleared."
+          </p>
+        </div>
+      </section>
+    } else {
+      <Pitch/>
+    }
     <form on.submit={session.compare(Both { legacy: @legacy, replacement: @replacement })}>
       <div class="outputs">
         <Output side={:legacy} text={edit @legacy}/>
@@ -38,17 +35,38 @@ pub view Start() {
       <Problems side={none}/>
       <div class="go">
         <button class="primary" disabled={session.open.running}>"Compare"</button>
+        if session.has_run {
+          <button type="button" on.click={session.stop_editing()}>"Cancel"</button>
+        }
         if session.open.running {
           <p role="status" class="row"><span class="spinner"></span>"Testing explanations…"</p>
         } else {
           <p class="muted">
             "Each output needs a header row, and commas, tabs, semicolons or bars between its "
-            "cells. Nothing leaves this browser."
+            "cells. Your work is saved in this browser, and never leaves it."
           </p>
         }
       </div>
     </form>
   </main>
+}
+
+view Pitch() {
+  <section class="pitch">
+    <div>
+      <h1>"Thousands of records differ. " <em>"Only a few things are wrong."</em></h1>
+      <p>
+        "Paste what the old system printed and what its replacement did. This page finds the "
+        "arithmetic habits that reproduce each difference to the last digit, and the kinds of "
+        "records that they strike. You decide which ones are defects."
+      </p>
+      <button disabled={session.open.running} on.click={session.compare(sample.outputs())}>
+        <Icon name={icons.flask_conical}/>
+        "Try a sample of {sample.size.with_commas()} bills"
+      </button>
+    </div>
+    <Specimens/>
+  </section>
 }
 
 view Specimens() {
@@ -93,6 +111,7 @@ view Output(side: Side, edit text: Text) {
     <textarea
       id="output-{side.name}"
       class={side.name}
+      readonly={session.open.running}
       wrap="off"
       spellcheck="false"
       placeholder={placeholders.on(side)}

@@ -1,0 +1,98 @@
+import test_tabs { css, open_tab, wait }
+import ./scenes {
+  approve, compare, decide, headline, new_bills, old_bills, open_bills, settle, show,
+}
+
+with test_tabs
+
+test "a reload brings back the outputs, the setup and the decisions" {
+  tab = open_bills()
+  tab.click("Columns")
+  tab.type("Use of paid", "Leave out")
+  tab.click("Compare again")
+  settle(tab)
+  decide(tab, "Reject")
+  approve(tab, "Truncation in charge")
+  tab.reload()
+  settle(tab)
+  expect headline(tab) == "4 unexplained"
+  expect tab.texts(css(".queue .title")) == ["Knock-on effect in total"]
+}
+
+test "decisions carry over to a rerun, which shows what a fix has cleared" {
+  tab = open_bills()
+  approve(tab, "Lost sign in credit")
+  approve(tab, "Truncation in charge")
+  tab.click("Outputs")
+  compare(tab, old_bills, new_bills.replace("0.50,3.37", "-0.50,2.37"))
+  expect headline(tab) == "4 unexplained"
+  show(tab, "Defects")
+  expect tab.texts(css(".facts div:first-child dd")) == ["0", "2"]
+}
+
+test "decisions aren't applied to other columns, and aren't lost either" {
+  tab = open_bills()
+  approve(tab, "Truncation in charge")
+  tab.click("Outputs")
+  compare(tab, "id,fee 1,1.50", "id,fee 1,9.75")
+  expect tab.is_visible("Defects 0")
+  tab.click("Outputs")
+  compare(tab, old_bills, new_bills)
+  expect tab.is_visible("Defects 1")
+}
+
+test "a paste that fails leaves the open run as it was" {
+  tab = open_bills()
+  tab.click("Outputs")
+  compare(tab, "", "")
+  tab.click("Cancel")
+  expect headline(tab) == "8 unexplained"
+  tab.click("Outputs")
+  expect tab.value("Old system’s output") == old_bills and tab.count(css(".alert")) == 0
+}
+
+test "starting over asks first, and then leaves nothing behind" {
+  tab = open_bills()
+  approve(tab, "Truncation in charge")
+  tab.click("Start over")
+  tab.click("Cancel")
+  expect headline(tab) == "6 unexplained"
+  tab.click("Start over")
+  tab.click("Erase")
+  wait(1s)
+  tab.reload()
+  expect tab.value("Old system’s output") == ""
+  compare(tab, old_bills, new_bills)
+  expect headline(tab) == "8 unexplained"
+}
+
+test "two tabs share their decisions" {
+  first = open_bills()
+  wait(1s)
+  second = open_tab("/")
+  settle(second)
+  approve(first, "Truncation in charge")
+  approve(second, "Lost sign in credit")
+  expect headline(first) == "5 unexplained" and headline(second) == "5 unexplained"
+}
+
+test "the page still works when nothing can be saved" {
+  tab = open_tab("/")
+  tab.set_storage_full(true)
+  compare(tab, old_bills, new_bills)
+  approve(tab, "Truncation in charge")
+  approve(tab, "Lost sign in credit")
+  expect headline(tab) == "5 unexplained"
+}
+
+test "a decision about the longest formula that can be typed is saved" {
+  tab = scenes.open_with("id,a,b 1,1.11,5.55", "id,a,b 1,1.12,5.56")
+  tab.click("Columns")
+  tab.type("Formula for b", "a+4.44" + "+0".repeat(197))
+  tab.click("Compare again")
+  settle(tab)
+  approve(tab, "Knock-on effect in b")
+  tab.reload()
+  settle(tab)
+  expect headline(tab) == "1 unexplained"
+}
