@@ -3,6 +3,7 @@ import widgets/dialog
 import widgets/toasts
 import ./session
 import ./views/columns { ColumnsDialog }
+import ./views/downloads { Downloads }
 import ./views/start { Start }
 import ./views/workspace { Workspace }
 
@@ -40,6 +41,7 @@ view Toolbar() {
   <button class="ghost" aria-label="Start over" on.click={start_over()}>
     <Icon name={icons.rotate_ccw}/><span class="wide-only">"Start over"</span>
   </button>
+  <Downloads/>
   if @is_setting_up { <ColumnsDialog on.close={@is_setting_up = false}/> }
 }
 

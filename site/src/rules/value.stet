@@ -8,10 +8,6 @@ pub fn Value.as_number(self) -> Amount? {
   if self is :number(number) { number } else { none }
 }
 
-pub fn Value.as_date(self) -> time.Date? {
-  if self is :date(date) { date } else { none }
-}
-
 pub fn Value.as_text(self) -> Text? {
   if self is :text(text) { text } else { none }
 }
@@ -33,5 +29,14 @@ pub fn Value.pretty(self, places: Places = 0) -> Text {
     :date(date) if date.year < 100 => "{date}"[2..]
     :date(date) => "{date}"
     :text(text) => text
+  }
+}
+
+// As a program would want it, with no commas in a number and nothing for a blank.
+pub fn Value.plain(self, places: Places) -> Text {
+  match self {
+    :blank => ""
+    :number(number) => number.plain(places)
+    :date(_) | :text(_) => @pretty()
   }
 }

@@ -16,7 +16,7 @@ Row is fields.Fields { writes_null = true }
 pub view CellTable(
   cells: List<Mismatch>,
   label: Str,
-  contradicted: Habit? = none,
+  contradicted: read Habit? = none,
   page_size: Int = 10,
   is_searchable: Bool = false,
 ) {

@@ -12,7 +12,7 @@ data Row { position: Size, name: Text }
 Row is fields.Fields
 
 // One column's fields. A column that only one output has gets no treatment.
-data Draft { treatment: Treatment?, formula: Text }
+data Draft { key name: Text, treatment: Treatment?, formula: Text }
 
 pub view ColumnsDialog(on.close) {
   var drafts = session.analysis.run.columns.map(draft_of)
@@ -88,7 +88,7 @@ fn found_formula(column: Size) -> Text {
 
 fn draft_of(column: Column) -> Draft {
   formula = session.case.setup.formulas.get(sheet.name_key(column.name)) else ""
-  Draft { treatment: pairing.treatment_of(column), formula }
+  Draft { name: column.name, treatment: pairing.treatment_of(column), formula }
 }
 
 fn Draft.is_number(self, column: Column) -> Bool {

@@ -1,0 +1,95 @@
+// The files that the analyst can hand on.
+import csv
+import ../rules/ledger { Ledger }
+import ../rules/run { Mismatch, Run }
+import ../words
+import ./balances
+import ./clues
+import ./defects { Defect }
+
+const max_examples = 3
+
+// One row for each mismatch, and one for each record that has no partner.
+pub fn spreadsheet(run: Run, listed: [Defect], ledger: Ledger) -> Text {
+  var out = csv.Writer.for_people(',')
+  out.write_row(["record", "column", "old", "new", "difference", "defect", "explanation"])
+  owners = ledger.owners()
+  for cell in run.mismatches {
+    (record, column) = (run.records[cell.record], run.columns[cell.column])
+    owner = owners.get(cell)
+    out.write_row([
+      record.label,
+      column.name,
+      record.value(:legacy, cell.column).plain(column.places.legacy),
+      record.value(:replacement, cell.column).plain(column.places.replacement),
+      run.gap(cell)?.plain(column.most_places()) else "",
+      owner.map(words.defect_name) else "",
+      owner.map(at => words.title(listed[at].explanation, run.columns)) else "Unexplained",
+    ])
+  }
+
+  for stray in run.strays {
+    out.write_row([stray.label, "", "", "", "", "", "Only in {stray.side.phrase}"])
+  }
+
+  // Excel needs this mark to read the file as UTF-8.
+  "\u{feff}{out.take_text()}"
+}
+
+// The defect list in Markdown, followed by all that's still open.
+pub fn report(run: Run, listed: [Defect], ledger: Ledger) -> Text {
+  left = ledger.unexplained.size
+  summary = [
+    "- Records compared: {run.records.size.with_commas()}",
+    "- Records with no partner: {run.strays.size.with_commas()}",
+    "- Mismatches: {run.mismatches.size.with_commas()}",
+    "- Explained: {(run.mismatches.size - left).with_commas()}",
+    "- Unexplained: {left.with_commas()}",
+  ]
+
+  var parts: List<Text> = ["# Parallel run: defect list", summary.join("\n")]
+  for defect in listed { parts.extend(about_defect(run, defect)) }
+  for remainder in clues.remainders(run, ledger.unexplained) {
+    column = run.columns[remainder.column]
+    parts.push("## Unexplained in {column.name}")
+    parts.extend(remainder.clues.map(clue => words.clue(clue, column, run.columns)))
+    parts.push(facts(run, remainder.column, remainder.cells).join("\n"))
+  }
+
+  for balance in balances.of_columns(run).filter(it => it.is_hidden()) {
+    parts.push("## Errors that cancel in the total of {run.columns[balance.column].name}")
+    parts.push(facts(run, balance.column, balance.cells).join("\n"))
+  }
+
+  "{parts.join("\n\n")}\n"
+}
+
+fn about_defect(run: Run, defect: Defect) -> List<Text> {
+  explanation = defect.explanation
+  var lines: List<Text> = [
+    "- Where: {explanation.condition.write(run.columns)}",
+    "- Counterexamples: {defect.counterexamples.size.with_commas()}",
+  ]
+
+  if not defect.causes.is_empty() { lines.push("- Follows from: {words.causes(defect.causes)}") }
+  [
+    "## {words.defect_name(defect.position)}. {words.title(explanation, run.columns)}",
+    words.sentence(explanation.habit, run.columns),
+    (lines + facts(run, explanation.column, defect.cells)).join("\n"),
+  ]
+}
+
+fn facts(run: Run, column: Size, cells: [Mismatch]) -> List<Text> {
+  var lines: List<Text> = ["- Mismatches: {cells.size.with_commas()}"]
+  if defects.total_of(run, column, cells) is some(total) {
+    places = run.columns[column].most_places()
+    lines.push("- Net {total.net().signed(places)}, gross {total.gross().pretty(places)}")
+  }
+
+  for cell in cells[..min(cells.size, max_examples)] {
+    values = "old {run.pretty(cell, :legacy)}, new {run.pretty(cell, :replacement)}"
+    lines.push("- Example: record {run.records[cell.record].label}, {values}")
+  }
+
+  lines
+}

@@ -1,0 +1,25 @@
+import browser
+import icons { Icon }
+import widgets/menus
+import ../results/exports
+import ../session
+
+pub view Downloads() {
+  <menus.Menu aria-label="Download">
+    view label() {
+      <Icon name={icons.download}/><span class="wide-only">"Download"</span>
+    }
+    <menus.MenuItem on.click={download_report()}>"Defect list (Markdown)"</menus.MenuItem>
+    <menus.MenuItem on.click={download_spreadsheet()}>"Every mismatch (CSV)"</menus.MenuItem>
+  </menus.Menu>
+}
+
+fn download_report() {
+  text = exports.report(session.analysis.run, session.defects, session.ledger)
+  Files.download(File([text], "defects.md"))
+}
+
+fn download_spreadsheet() {
+  text = exports.spreadsheet(session.analysis.run, session.defects, session.ledger)
+  Files.download(File([text], "mismatches.csv"))
+}
