@@ -112,12 +112,23 @@ pub fn guess_kind(cells: [Text]) -> Kind {
   :text
 }
 
-// The notation that reads the most cells. Where either would do, a European file gets its own.
-pub fn guess_notation(kind: Kind, cells: [Text], is_european: Bool) -> Notation {
+// The notation that reads the most cells. Where either would do, it's the one that reads the most
+// `hints`, and failing that, a European file gets its own.
+pub fn guess_notation(
+  kind: Kind,
+  cells: [Text],
+  is_european: Bool,
+  hints: [Text] = [],
+) -> Notation {
   choices = if is_european { notations_for(kind).reversed() } else { notations_for(kind) }
-  choices.min_by(choice => cells.count(cell => choice.parse(cell) is none))
-    else panic("every kind has a notation")
+  misses = choices.map(choice => choice.misses(cells))
+  tied =
+    List.filled_by(choices.size, i => i).filter(i => misses.min() == misses[i]).map(i => choices[i])
+  if tied.size == 1 { return tied[0] }
+  tied.min_by(choice => choice.misses(hints)) else panic("every kind has a notation")
 }
+
+fn Notation.misses(self, cells: [Text]) -> Int { cells.count(cell => @parse(cell) is none) }
 
 // How many decimal places a column is printed with. The longest tenth of its numbers are passed
 // over, so that a stray 0.30000000000000004 doesn't count.

@@ -49,9 +49,13 @@ fn read_column(sheets: Both<Sheet>, name: Str, treatment: Treatment?) -> Source 
   replacement = sheets.replacement.cells(name)
   kind =
     treatment?.kind else notation.guess_kind(spread(legacy else []) + spread(replacement else []))
+
+  // If one output leaves its notation in doubt, the other can settle it, as long as they're alike.
+  are_alike = sheets.legacy.is_european == sheets.replacement.is_european
+  hints = if are_alike { (legacy else []) + (replacement else []) } else { [] }
   cells = Both {
-    legacy: legacy.map(it => read_cells(it, kind, sheets.legacy.is_european)),
-    replacement: replacement.map(it => read_cells(it, kind, sheets.replacement.is_european)),
+    legacy: legacy.map(it => read_cells(it, kind, sheets.legacy.is_european, hints)),
+    replacement: replacement.map(it => read_cells(it, kind, sheets.replacement.is_european, hints)),
   }
 
   role: Role = match treatment {
@@ -78,8 +82,8 @@ fn spread(cells: [Text]) -> List<Text> {
   chosen
 }
 
-fn read_cells(printed: [Text], kind: Kind, is_european: Bool) -> Cells {
-  written_in = notation.guess_notation(kind, printed, is_european)
+fn read_cells(printed: [Text], kind: Kind, is_european: Bool, hints: [Text]) -> Cells {
+  written_in = notation.guess_notation(kind, printed, is_european, hints: hints)
   Cells {
     printed,
     values: printed.map(cell => written_in.read(cell)),

@@ -22,6 +22,11 @@ test "a difference in the eighteenth place is a mismatch" {
   expect run_of("id,fee 1,0.3", "id,fee 1,0.300000000000000001").mismatches.size == 1
 }
 
+test "dates that are written alike are read alike, though only one output shows their order" {
+  paired = run_of("id,due 1,03/04/2027 2,12/04/2027", "id,due 1,03/04/2027 2,13/04/2027")
+  expect differences(paired) == ["2 due: 2027-04-12 2027-04-13"]
+}
+
 test "a blank isn't a zero" {
   expect differences(run_of("id,fee 1,0.00 2,1.00", "id,fee 1, 2,1.00")) == ["1 fee: 0.00 blank"]
 }
