@@ -95,7 +95,7 @@ pub view Figure(cell: Mismatch, side: Side) {
   live other = if @run.records[cell.record].differs(cell.column) { side.other() } else { side }
   live marked = marks.mark(@run.pretty(cell, side), @run.pretty(cell, @other))
 
-  <span class="figures">
+  <span class="figures value">
     {@marked.before}
     if not @marked.changed.is_empty() { <mark>{@marked.changed}</mark> }
     {@marked.after}

@@ -5,6 +5,7 @@ import widgets/dialog
 import ../casefile { Case, Setup }
 import ../reading/pairing { Treatment }
 import ../reading/sheet
+import ../results/pairing_notes
 import ../rules/run { Column }
 import ../session
 
@@ -23,6 +24,7 @@ pub view ColumnsDialog(on.close) {
   live headings = [
     data_table.column("name", "Column", sortable: false),
     data_table.column("treatment", "Use", has_data: false),
+    data_table.column("respelled", "Taken as the same", has_data: false),
     data_table.column("formula", "Calculated as", has_data: false),
   ]
   live table = data_table.table(@rows, row => row.name, @headings, data_table.Query {
@@ -53,6 +55,7 @@ pub view ColumnsDialog(on.close) {
               column={@columns[row.position]}
               treatment={edit @drafts[row.position].treatment}
             />
+            "respelled" => <Respelling column={row.position}/>
             else => if @drafts[row.position].is_number(@columns[row.position]) {
               <input
                 aria-label="Formula for {row.name}"
@@ -70,6 +73,14 @@ pub view ColumnsDialog(on.close) {
       </footer>
     </form>
   </dialog.AlertDialog>
+}
+
+view Respelling(column: Size) {
+  if pairing_notes.respelled(session.analysis.run, column) is some(record) {
+    <small class="respelled figures muted">
+      "{record.printed.legacy[column]} = {record.printed.replacement[column]}"
+    </small>
+  }
 }
 
 view TreatmentField(column: Column, edit treatment: Treatment?) {

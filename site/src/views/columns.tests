@@ -56,3 +56,37 @@ test "a wrong or circular formula is refused, and none turns a guess off" {
   settle(tab)
   expect not tab.texts(css(".queue .title")).has("Knock-on effect in total")
 }
+
+test "values that agree only as numbers are shown, and can be compared as text" {
+  tab = open_with("id,zip 1,00501", "id,zip 1,501")
+  tab.click("Columns")
+  expect tab.texts(css(".respelled")) == ["00501 = 501"]
+  tab.type("Use of zip", "Compare as text")
+  tab.click("Compare again")
+  settle(tab)
+  expect tab.texts(css("#hearing")) == ["Dropped leading zeros in zip"]
+}
+
+test "a repeated identifier is pointed out, until a second column tells the records apart" {
+  rest = "2,JAN,3.10 3,JAN,4.20"
+  tab = open_with(
+    "id,month,fee 1,JAN,1.50 1,FEB,2.70 {rest}",
+    "id,month,fee 1,FEB,2.70 1,JAN,1.50 {rest}",
+  )
+  expect tab.has_text(css(".ambiguous"), "2 records share") and headline(tab) == "4 unexplained"
+  tab.click("Columns")
+  tab.type("Use of month", "Identifies the record")
+  tab.click("Compare again")
+  settle(tab)
+  expect tab.is_visible("of 0 mismatches in 4 records, paired by id and month")
+  expect tab.count(css(".ambiguous")) == 0
+}
+
+test "a run in which nothing pairs doesn't pass for a clean one" {
+  tab = open_with("id,fee 1,1.50", "id,fee 2,1.50")
+  tab.click("Columns")
+  tab.type("Use of id", "Identifies the record")
+  tab.click("Compare again")
+  settle(tab)
+  expect tab.is_visible("No records could be paired")
+}

@@ -1,9 +1,10 @@
 .pile { align-items: end; display: flex; gap: 1rem 2rem; justify-content: space-between }
 
-.count { flex: none }
+.count { flex: 0 0 auto; max-width: 21.5rem }
 h1 { font-size: 1.2rem; font-weight: 500; line-height: 1.1 }
 h1 strong { font-size: 3.4rem; font-variant-numeric: lining-nums; font-weight: 600; letter-spacing: -0.02em }
 .whole { color: var(--muted-foreground) }
+.whole, .link { font-size: 0.82rem }
 
 .legend { color: var(--muted-foreground); font-size: 0.78rem; line-height: 1.5; list-style: none; margin-top: 0.75rem; padding: 0 }
 .legend li { margin: 0 }

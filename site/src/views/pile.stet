@@ -1,6 +1,7 @@
 // The band across the top, with what's left to explain.
 import ../desk
 import ../drawing/heaps { Heap }
+import ../results/pairing_notes
 import ../session
 
 pub view Pile() {
@@ -15,11 +16,11 @@ pub view Pile() {
       <h1><strong>{@left.with_commas()}</strong> " unexplained"</h1>
       <p class="whole">
         "of {@run.mismatches.size.with_noun("mismatch", "mismatches")} in "
-        {@run.records.size.with_noun("record", "records")}
+        "{@run.records.size.with_noun("record", "records")}, {pairing_notes.basis(@run)}"
       </p>
       if not @run.strays.is_empty() {
         <button class="link" on.click={desk.show(:strays)}>
-          "and {@run.strays.size.with_noun("record", "records")} with no partner"
+          "{@run.strays.size.with_noun("more record has", "more records have")} no partner"
         </button>
       }
       if not @drawn.is_empty() {

@@ -47,7 +47,10 @@ view NothingToReview() {
   live left = session.ledger.unexplained.size
 
   <div class="done card" id="hearing" tabindex="-1">
-    if session.analysis.run.mismatches.is_empty() {
+    if session.analysis.run.records.is_empty() {
+      <h2>"No records could be paired"</h2>
+      <p>"Under Columns, check which ones identify a record."</p>
+    } else if session.analysis.run.mismatches.is_empty() {
       <h2>"No compared value differs"</h2>
       <p>"Every record that was paired has the same values in both outputs."</p>
     } else if @left == 0 {

@@ -45,7 +45,7 @@ test "a common difference, and a column that goes with it, are clues" {
 
 test "a record that one system lacks is listed" {
   tab = open_bills()
-  tab.click("and 1 record with no partner")
+  tab.click("1 more record has no partner")
   expect rows(tab, ".strays")
     == ["08 | Old system | 08 | A | 1 | 0.1437 | 0.14 | 0.00 | 0.14 | 0.55"]
 }

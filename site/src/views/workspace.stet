@@ -1,6 +1,7 @@
 // The screen on which a run is worked through.
 import widgets/tabs
 import ../desk { Tab }
+import ../results/pairing_notes
 import ../session
 import ./defects { DefectsPanel }
 import ./pile { Pile }
@@ -11,8 +12,16 @@ import ./totals { TotalsPanel }
 import ./unexplained { UnexplainedPanel }
 
 pub view Workspace() {
+  live ambiguous = pairing_notes.count_ambiguous(session.analysis.run)
+
   <main class="workspace">
     <Pile/>
+    if @ambiguous > 0 {
+      <p class="alert warning ambiguous">
+        "{@ambiguous.with_commas()} records share an identifier with another, so they were paired in "
+        "order. If that’s wrong, choose a second identifying column under Columns."
+      </p>
+    }
     <tabs.Tabs
       id="work"
       aria-label="Views of the run"
