@@ -19,7 +19,7 @@ h1, h2, h3, h4, p, ul, ol, dl, dd { margin: 0 }
 
 .figures { font-family: var(--font-figures); font-variant-numeric: tabular-nums }
 
-.caption { align-items: center; display: flex; gap: 0.5rem; justify-content: space-between }
+.caption { align-items: center; display: flex; gap: 0.5rem; justify-content: space-between; min-height: 1.75rem }
 
 .eyebrow {
   color: var(--muted-foreground);

@@ -4,4 +4,8 @@
 
 .waiting { align-items: center; color: var(--muted-foreground); display: flex; gap: 0.6rem; justify-content: center; padding: 30vh 1rem }
 
-@media (max-width: 40rem) { .top { padding: 0 0.5rem 0 1rem } }
+@media (max-width: 40rem) {
+  .top { gap: 0; padding: 0 0.5rem 0 1rem }
+  .brand { min-width: 0 }
+  .brand span { overflow: hidden; text-overflow: ellipsis }
+}

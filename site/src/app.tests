@@ -32,3 +32,17 @@ test "a file can be opened in place of pasting" {
   tab.drop_files("Old system’s output", ["old.csv"])
   expect tab.value("Old system’s output") == "id,fee\n1,2.50" and tab.count(role(:alert)) == 0
 }
+
+test "every screen fits a phone" {
+  set_time_limit(120s)  // This one needs Chromium, which is slow to start.
+  tab = open_tab("/")
+  tab.resize(360, 740)
+  expect not tab.overflows_horizontally(css("html"))
+  compare(tab, scenes.old_bills, scenes.new_bills)
+  scenes.approve(tab, "Knock-on effect in total")
+  tab.click(css(".queue .title", text: "Truncation in charge"))
+  for name in ["Review", "Defects", "Unexplained", "Totals", "Unpaired"] {
+    scenes.show(tab, name)
+    expect not tab.overflows_horizontally(css("html"))
+  }
+}

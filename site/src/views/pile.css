@@ -16,9 +16,9 @@ h1 strong { font-size: 3.4rem; font-variant-numeric: lining-nums; font-weight: 6
 .unexplained { --tone: var(--grain) }
 .proposed { --tone: var(--highlight) }
 
-.heaps { align-items: end; display: flex; list-style: none; min-width: 0; overflow-x: auto; padding: 0 }
-.heaps li { flex: none; margin: 0 }
-.heaps button { border-radius: var(--radius); display: grid; font-size: 0.78rem; gap: 0; justify-items: center; line-height: 1.35; opacity: 1; outline-offset: -2px; padding: 0.3rem 0 }
+.heaps { align-items: end; display: flex; flex: 1; list-style: none; min-width: 0; overflow-x: auto; padding: 0 }
+.heaps li { flex: 1 0 auto; margin: 0 }
+.heaps button { border-radius: var(--radius); display: grid; font-size: 0.78rem; gap: 0; justify-items: center; line-height: 1.35; opacity: 1; outline-offset: -2px; padding: 0.3rem 0; width: 100% }
 .heaps button:enabled:hover { background: var(--accent) }
 .heaps svg { margin: 0 0.4rem 2px; max-width: none }
 .heaps path { fill: none; stroke: var(--tone); stroke-linecap: round; stroke-width: 1.7 }

@@ -28,5 +28,5 @@
 @media (max-width: 60rem) {
   .review { grid-template-columns: minmax(0, 1fr) }
   .queue { display: flex; overflow-x: auto; padding: 2px }
-  .queue li { flex: 0 0 15rem }
+  .queue li { flex: none }
 }

@@ -56,8 +56,8 @@ view Pitch() {
     <div>
       <h1>"Thousands of records differ. " <em>"Only a few things are wrong."</em></h1>
       <p>
-        "Paste what the old system printed and what its replacement did. This page finds the "
-        "arithmetic habits that reproduce each difference to the last digit, and the kinds of "
+        "Paste what the old system printed and what its replacement did. This page looks for "
+        "arithmetic habits that reproduce the differences to the last digit, and the kinds of "
         "records that they strike. You decide which ones are defects."
       </p>
       <button disabled={session.open.running} on.click={session.compare(sample.outputs())}>
