@@ -46,3 +46,28 @@ test "every screen fits a phone" {
     expect not tab.overflows_horizontally(css("html"))
   }
 }
+
+test "the sample can be worked through to the defects that no habit explains" {
+  set_time_limit(240s)
+  tab = scenes.open_sample()
+  expect headline(tab) == "2,112 unexplained"
+  while tab.texts(css(".decision .primary")) == ["Approve"] { scenes.decide(tab, "Approve") }
+  while tab.count(css(".decision")) > 0 { scenes.decide(tab, "Reject") }
+  expect headline(tab) == "286 unexplained" and grains(tab, "unexplained") == 286
+
+  scenes.show(tab, "Defects")
+  counts = tab.texts(css(".facts div:first-child dd")).filter_map(count => count.to_int())
+  expect counts.size == 8 and counts.sum() + 286 == 2112
+
+  scenes.show(tab, "Unexplained")
+  expect tab.texts(css(".profile b")) == [
+    "tariff is FARM and region is EAST",
+    "tariff is FARM and region is EAST",
+    "region is NORTH and channel is BRANCH",
+  ]
+}
+
+test "a session of random clicks and keys doesn't break the page" {
+  set_time_limit(240s)
+  open_bills().run_random_steps(80)
+}

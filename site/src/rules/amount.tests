@@ -31,3 +31,7 @@ expect Amount.of(100).plain() == "100"
 expect Amount.of(-123456789, 2).pretty(2) == "−1,234,567.89"
 expect Amount.of(123456, 3).signed() == "+123.456"
 expect zero.signed(2) == "0.00"
+
+test "the powers of ten are right" {
+  for n in 0..=max_places + max_whole_digits { expect "{ten_to(n)}" == "1" + "0".repeat(n) }
+}

@@ -1,7 +1,7 @@
 // An explanation says that a habit is at work in one column, in the records that meet a condition.
 import ./condition { Condition }
 import ./habit { Habit }
-import ./run { Mismatch, Record, Run }
+import ./run { Both, Mismatch, Record, Run }
 
 pub data Explanation { column: Size, habit: Habit, condition: Condition = Condition {} }
 
@@ -16,8 +16,19 @@ pub fn Explanation.applies_to(self, record: Record) -> Bool {
 
 pub fn Explanation.covers(self, run: Run, mismatch: Mismatch) -> Bool {
   spec record = run.records[mismatch.record]
-  claim if result {
-    @habit.predict(record, mismatch.column) == record.cell(mismatch.column)
+  spec printed = Both {
+    legacy: record.values.legacy[@column],
+    replacement: record.values.replacement[@column],
+  }
+
+  // Within its column and its condition, it covers just the differences that it reproduces exactly.
+  claim if mismatch.column != @column {
+    not result
+  } else {
+    result
+      == (@applies_to(record)
+        and printed.legacy != printed.replacement
+        and @habit.predict(record, @column) == printed)
   }
 
   mismatch.column == @column

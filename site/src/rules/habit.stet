@@ -33,6 +33,8 @@ pub fn Habit.judge(self, record: Record, column: Size) -> Verdict {
   spec new_value = record.values.replacement[column]
   spec is_exact = @predict(record, column) == Both { legacy: old_value, replacement: new_value }
   claim (result == :reproduces) == (is_exact and old_value != new_value)
+  claim (result == :contradicts)
+    == (not is_exact and @predict(record, column) is some(both) and both.legacy != both.replacement)
 
   actual = record.cell(column)
   predicted = @predict(record, column) else return :silent

@@ -28,6 +28,8 @@ pub fn add_up(records: [Record], column: Size) -> Total {
   claim result.higher.count == records.count(it => error_in(it, column) > 0)
   claim result.lower.count == records.count(it => error_in(it, column) < 0)
 
+  claim result.higher.sum.units == records.sum(it => max(error_in(it, column), 0))
+
   // The two directions account for the whole gap, and no error shrinks another.
   claim result.is_balanced()
 

@@ -1,0 +1,96 @@
+// Runs generated outputs through the whole search, and checks what's counted against whole cents.
+import ../helpers { run_of }
+import ../rules/amount
+import ../rules/formula
+import ../rules/habit { Habit }
+import ../rules/ledger
+import ../rules/rounding { Mode }
+import ../search/analysis
+
+type Damage = kept | negated | positive | tenfold | cents_dropped | off_by_a_cent | blanked
+data Fee { cents: i32, damage: Damage }
+
+fn Fee.after(self) -> Int? {
+  before = Int(@cents)
+  match @damage {
+    :kept => before
+    :negated => -before
+    :positive => before.abs()
+    :tenfold => before * 10
+    :cents_dropped => before / 100 * 100
+    :off_by_a_cent => before + 1
+    :blanked => none
+  }
+}
+
+fn dollars(cents: Int?) -> Text {
+  known = cents else return ""
+  "{if known < 0 { "-" } else { "" }}{known.abs() / 100}.{(known.abs() % 100).zero_pad(2)}"
+}
+
+fn output(cents: [Int?]) -> Text {
+  "id,fee " + List.filled_by(cents.size, i => "{i},{dollars(cents[i])}").join(" ")
+}
+
+// The standard library has every mode but one.
+fn round_plainly(number: Int, unit: Int, mode: Mode) -> Int {
+  standard = Round.read(if mode == :truncate { "down" } else { mode.name })
+    else return (2 * number + unit).floor_div(2 * unit) * unit
+  (number.mul_div(1, unit, standard) else panic("it fits")) * unit
+}
+
+// Whether a slip turns one number of cents into the other.
+fn turns_into(habit: Habit, legacy: Int?, replacement: Int?) -> Bool {
+  :slip(side, slip) = habit else return false
+  (start, end) = if side == :legacy { (replacement, legacy) } else { (legacy, replacement) }
+  from = start else return slip == :blank_as_zero and end == 0
+  to = end else return false
+  match slip {
+    :sign_lost => to == from.abs()
+    :sign_flipped => to == -from
+    :negative_as_zero => to == max(from, 0)
+    :rounded(how) => to == round_plainly(from, 10.pow(2 - how.places), how.mode)
+    :overflowed(digits) => to == from % 10.pow(digits + 2)
+    :point_shifted(by) => if by > 0 { to == from * 10.pow(by) } else { from == to * 10.pow(-by) }
+    :century_dropped | :century_guessed(_) => from % 100 == 0 and (from - to) % 100_00 == 0
+    else => false
+  }
+}
+
+test "whatever is approved, each mismatch is counted once, and only if it's exact" (
+  fees: List<Fee>,
+  is_reversed: Bool,
+) {
+  if fees.is_empty() { return }
+  legacy: List<Int?> = fees.map(fee => Int(fee.cents))
+  replacement = fees.map(fee => fee.after())
+  paired =
+    run_of(output(legacy), output(replacement), treatments: [("id", :identifier), ("fee", :number)])
+  var approved = analysis.analyze(paired, Map()).findings.map(it => it.explanation)
+  if is_reversed { approved.reverse() }
+
+  tallied = ledger.tally(paired, approved)
+  var times_seen = List.filled(fees.size, 0)
+  for cell in tallied.unexplained { times_seen[cell.record] += 1 }
+  for defect in list(paired, approved, tallied) {
+    for cell in defect.cells {
+      times_seen[cell.record] += 1
+      expect turns_into(defect.explanation.habit, legacy[cell.record], replacement[cell.record])
+    }
+
+    gaps = defect.cells.map(it => (replacement[it.record] else 0) - (legacy[it.record] else 0))
+    expect defect.total?.net().plain(2) == dollars(gaps.sum())
+    expect defect.total?.gross().plain(2) == dollars(gaps.sum(gap => gap.abs()))
+  }
+
+  expect times_seen
+    == List.filled_by(fees.size, i => if legacy[i] == replacement[i] { 0 } else { 1 })
+}
+
+test "a product is rounded as whole numbers would round it" (usage: i16, rate: u16, mode: Mode) {
+  line = "id,usage,rate 1,{usage},{dollars(Int(rate))}"
+  values = run_of(line, line, treatments: [("id", :identifier)]).records[0].values.legacy
+  product = formula.Formula.column(1).then(:multiply, :column(2))
+  expect product.result(values, amount.Rounding { places: 1, mode })?.plain(2)
+    == dollars(round_plainly(Int(usage) * rate, 10, mode))
+}
