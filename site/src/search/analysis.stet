@@ -16,6 +16,8 @@ pub data Finding {
   explanation: Explanation,
   // The records that it reproduces under that condition.
   reproduced: List<Size>,
+  // The records that the habit reproduces with no condition at all.
+  sightings: List<Size>,
   // The conditions to choose from, with the best first and "any record" last. In their counts, a
   // hit is a record that's reproduced, and the others are counterexamples.
   scopes: List<Lead>,
@@ -73,7 +75,7 @@ fn locate(run: Run, source: Index, column: Size, tested: Tested) -> Finding {
   scopes = conditions.search(source, groups, without: column) + [anywhere]
   explanation = Explanation { column, habit: tested.habit, condition: scopes[0].condition }
   reproduced = groups.hits.filter(at => explanation.applies_to(run.records[at]))
-  Finding { explanation, reproduced, scopes, lookalikes: tested.lookalikes }
+  Finding { explanation, reproduced, sightings: groups.hits, scopes, lookalikes: tested.lookalikes }
 }
 
 pub fn Finding.counts(self) -> Counts { @scopes[0].inside }

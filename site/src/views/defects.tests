@@ -15,6 +15,15 @@ test "each defect has its count, its counterexamples and its amounts" {
     == ["01 | 1.01 | 1.00 | −0.01", "02 | 2.37 | 3.37 | +1.00", "05 | 1.87 | 1.86 | −0.01"]
 }
 
+test "a defect that was approved anyway keeps its counterexamples in view" {
+  tab = open_bills()
+  approve(tab, "Truncation in charge")
+  show(tab, "Defects")
+  tab.click("Records of D1")
+  expect rows(tab, ".records > :last-child")
+    == ["06 | 3.02 → 3.01 | 3.02 | 3.02 | The systems agree"]
+}
+
 test "a knock-on effect names its causes as they're approved" {
   tab = open_bills()
   approve(tab, "Knock-on effect in total")

@@ -38,7 +38,10 @@ pub view Scopes(hearing: Hearing) {
     if @is_editing {
       <ConditionForm condition={@condition} on.change={desk.try_condition(hearing.finding, value)}/>
     }
-    <Profile records={hearing.evidence.reproduced} side={hearing.explanation.habit.source()}/>
+    <Profile
+      records={session.analysis.findings[hearing.finding].sightings}
+      side={hearing.explanation.habit.source()}
+    />
   </section>
 }
 

@@ -64,3 +64,15 @@ test "thin evidence is pointed out, and so are habits that fit just as well" {
   tab.click("4 other habits fit these outputs just as well")
   expect tab.has_text(css(".lookalikes li"), "the new one rounds toward −∞.")
 }
+
+test "a condition's bar, and the records that it leaves out, are to scale" {
+  // Twelve fees on plan A lose their sign, and just one of the 28 on plan B.
+  legacy = List.filled_by(40, i => "{i},{if i % 10 < 3 { "A" } else { "B" }},-{i + 1}.37")
+  replacement = legacy.map(line => line.replace("A,-", "A,").replace("25,B,-", "25,B,"))
+  tab = open_with("id,plan,fee {legacy.join(" ")}", "id,plan,fee {replacement.join(" ")}")
+  expect tab.texts(css(".profile"))
+    == ["Most common where plan is A: all 12 such records, and 1 of 28 others."]
+  expect tab.texts(css(".tally")) == ["12 for, 0 against", "13 for, 27 against"]
+  expect (tab.attribute(css(".scope:last-child .hits"), "style") else "").contains("32.5%")
+  expect (tab.attribute(css(".scope:last-child .others"), "style") else "").contains("67.5%")
+}

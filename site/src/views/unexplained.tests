@@ -1,5 +1,5 @@
 import test_tabs { css }
-import ../scenes { approve, open_bills, open_with, rows, show }
+import ../scenes { approve, grains, open_bills, open_with, rows, show }
 
 with test_tabs
 
@@ -17,6 +17,11 @@ test "the list has just what's still unexplained" {
   expect tab.texts(css(".remainder h2")) == ["1 in credit", "2 in paid"]
   expect tab.texts(css(".clue"))
     == ["Both outputs have these same values, but in different records."]
+  expect tab.texts(css("[role=tab]"))
+    == ["Review 1", "Defects 2", "Unexplained 3", "Totals", "Unpaired 1"]
+  expect (grains(tab, "unexplained"), grains(tab, "proposed")) == (3, 0)
+  tab.click("Difference")
+  expect tab.texts(css(".cells .link")) == ["03", "02", "04"]
   tab.type("Find a record", "04")
   expect rows(tab, ".cells") == ["04 | paid | 3.26 | 7.39 | +4.13"]
 }
