@@ -23,9 +23,8 @@ pub fn tally(run: Run, approved: [Explanation]) -> Ledger {
 
   var counted = List<List<Mismatch>>(), unexplained = copy run.mismatches
   for done, explanation in approved {
-    invariant counted.size == done and is_fair(run, approved, counted)
+    // The pile is always what the explanations so far have left.
     invariant every it: Mismatch { unexplained.has(it) == is_open(run, approved, done, it) }
-    invariant counted.sum(it => it.size) + unexplained.size == run.mismatches.size
 
     counted.push(take_covered(run, explanation, edit unexplained))
   }

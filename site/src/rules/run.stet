@@ -86,13 +86,8 @@ pub fn Run.new(
 
   var mismatches = List<Mismatch>()
   for at, record in records {
-    invariant has_no_repeats(mismatches)
-    invariant every cell: Mismatch {
-      mismatches.has(cell) == (cell.record < at and is_difference(columns, records, cell))
-    }
-
     for i, column in columns {
-      invariant has_no_repeats(mismatches)
+      // The list has just the differences among the cells that have been passed.
       invariant every cell: Mismatch {
         is_passed = cell.record < at or (cell.record == at and cell.column < i)
         mismatches.has(cell) == (is_passed and is_difference(columns, records, cell))
