@@ -43,7 +43,11 @@ task restore {
   }
 }
 
-pub fn compare(outputs: Both<Text>) { open(Case { ..@case, outputs }) }
+// The form stays up meanwhile, so that a paste that's refused isn't lost.
+pub fn compare(outputs: Both<Text>) {
+  @stage = :pasting
+  open(Case { ..@case, outputs })
+}
 
 pub action open(next: Case) {
   restart if running
