@@ -43,6 +43,14 @@ test "a double click doesn't approve the next explanation unseen" {
   tab.double_click("Approve")
   wait(1s)
   expect headline(tab) == "7 unexplained"
+
+  // These two explanations are laid out alike, so the second press lands on the next Approve.
+  tab.click("Outputs")
+  scenes.compare(tab, "id,a,b 1,-1.37,-8.21", "id,a,b 1,1.37,8.21")
+  wait(1s)
+  tab.double_click("Approve")
+  wait(1s)
+  expect headline(tab) == "1 unexplained"
 }
 
 test "a mismatch that two explanations fit is counted under the first" {
