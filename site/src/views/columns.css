@@ -1,4 +1,8 @@
 .setup { max-width: calc(100vw - 1rem); width: 60rem }
 form { grid-template-columns: minmax(0, 1fr); max-width: none }
 .setup :global(td) { height: auto; padding-block: 0.25rem }
+
+/* The list scrolls, so that the heading and the buttons stay in view. */
+.list-of-columns { max-height: max(12rem, 100dvh - 18rem) }
+
 input { min-width: min(20rem, 50vw); width: 100% }

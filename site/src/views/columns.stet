@@ -47,7 +47,7 @@ pub view ColumnsDialog(on.close) {
         "your own, such as (price + fee) * rate / 100, or “none”. If no column identifies the "
         "records, they’re paired in order."
       </p>
-      <data_table.Table table={@table} label="Columns">
+      <data_table.Table table={@table} label="Columns" class="list-of-columns">
         view cell(row, field) {
           match field {
             "name" => <b>{row.name}</b>
