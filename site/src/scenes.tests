@@ -31,6 +31,25 @@ pub const new_bills = """
   7,B,6,0.1437,0.86,0.00,0.86,6.62
   """
 
+// Most of these bills have no adjustment.
+pub const old_adjusted = """
+  acct,charge,tax,adj,total
+  1,120.00,9.63,,129.63
+  2,45.50,3.11,,48.61
+  3,310.25,27.90,-12.50,325.65
+  4,78.10,4.05,,82.15
+  5,64.00,7.77,,71.77
+  6,205.40,11.32,-40.00,176.72
+  7,19.99,2.46,,22.45
+  8,150.75,6.18,8.25,165.18
+  9,92.30,10.04,,102.34
+  10,33.33,5.59,,38.92
+  """
+
+// The new system loses the signs of two adjustments, and that carries into their totals.
+pub const new_adjusted =
+  old_adjusted.replace("-12.50,325.65", "12.50,350.65").replace("-40.00,176.72", "40.00,256.72")
+
 pub fn compare(tab: BrowserTab, legacy: Str, replacement: Str) {
   tab.type("Old system’s output", lines(legacy))
   tab.type("New system’s output", lines(replacement))
@@ -57,6 +76,16 @@ pub fn open_sample() -> BrowserTab {
   settle(tab)
   tab
 }
+
+// Fills in some fields under Columns, which are given by their labels.
+pub fn set_columns(tab: BrowserTab, fields: [(Text, Text)]) {
+  tab.click("Columns")
+  for (label, text) in fields { tab.type(label, text) }
+  tab.click("Compare again")
+  settle(tab)
+}
+
+pub fn queued(tab: BrowserTab) -> List<Text> { tab.texts(css(".queue .title")) }
 
 pub fn headline(tab: BrowserTab) -> Text { tab.texts(css("h1")).join("") }
 
