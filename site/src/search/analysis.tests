@@ -1,0 +1,84 @@
+import random
+import ../helpers { run_of }
+import ../results/defects
+import ../rules/amount { Amount }
+import ../rules/ledger
+import ../words
+
+type Percent = Int where 0 <= it <= 100
+
+// A run of bills with two columns that most of them don't use. The total adds `adj`, and adds or
+// subtracts `extra`. The new system loses the sign of `adj`, and that carries into the total.
+data Billing { seed: u16, unused_percent: Percent, is_extra_subtracted: Bool, is_adj_first: Bool }
+
+fn dollars(cents: Int) -> Text { Amount.of(cents, 2).plain(2) }
+
+// `unused` is what each system writes in a cell that has no amount.
+fn Billing.analyzed(self, size: Int, unused: Both<Text>) -> Analysis {
+  var rng = random.new(@seed)
+  header = if @is_adj_first { "acct,adj,charge,tax" } else { "acct,charge,tax,adj" }
+  var outputs = List<Text>.filled(2, "{header},extra,total")
+  for at in 0..size {
+    (charge, tax) = (rng.between(100_00, 900_00), rng.between(1_00, 50_00))
+
+    // The first four bills use both columns, and two of them have a sign to lose.
+    amounts = List.filled_by(2, _ => {
+      is_used = at < 4 or rng.below(100) >= @unused_percent
+      if is_used {
+        rng.between(1_00, 40_00) * (if at % 2 == 0 { -1 } else { 1 })
+      } else {
+        0
+      }
+    })
+
+    for i, empty in [unused.legacy, unused.replacement] {
+      (adj, extra) = (if i == 0 { amounts[0] } else { amounts[0].abs() }, amounts[1])
+      total = charge + tax + adj + (if @is_extra_subtracted { -extra } else { extra })
+      cells = [charge, tax, adj, extra, total].map(it => if it == 0 { empty } else { dollars(it) })
+      order = if @is_adj_first { [2, 0, 1, 3, 4] } else { [0, 1, 2, 3, 4] }
+      outputs[i].add(" {at + 1},{order.map(it => cells[it]).join(",")}")
+    }
+  }
+
+  analyze(run_of(outputs[0], outputs[1]), Map())
+}
+
+// What the defect list says once the lost sign and every knock-on effect are approved. Any blanks
+// that became zeros are left unexplained, so they'd show if they were taken for a cause.
+fn defect_list(found: Analysis) -> List<Text> {
+  approved = found.findings
+    .map(it => it.explanation)
+    .filter(it => it.habit.is_knock_on() or it.habit == :slip(:replacement, :sign_lost))
+  defects.list(found.run, approved, ledger.tally(found.run, approved)).map(defect => {
+    title = words.title(defect.explanation, found.run.columns)
+    "{title}: {defect.cells.size} for, {defect.counterexamples.size} against, from {words.causes(defect.causes)}"
+  })
+}
+
+const zeros: Both<Text> = Both { legacy: "0.00", replacement: "0.00" }
+
+test "blanks in a sum give the formulas and the defects that zeros would" (
+  billing: Billing,
+  is_blank: Both<Bool>,
+) {
+  with_zeros = billing.analyzed(24, zeros)
+  with_blanks = billing.analyzed(24, Both {
+    legacy: if is_blank.legacy { "" } else { "0.00" },
+    replacement: if is_blank.replacement { "" } else { "0.00" },
+  })
+
+  expect with_blanks.formulas == with_zeros.formulas
+  expect defect_list(with_blanks) == defect_list(with_zeros)
+}
+
+test "on 2,000 bills, the lost sign is the cause however many are blank" {
+  for unused_percent in [60, 100] {
+    billing = Billing { seed: 1, unused_percent, is_extra_subtracted: true, is_adj_first: false }
+    found = billing.analyzed(2000, Both { legacy: "", replacement: "" })
+    lost = found.run.records.count(it => it.printed.legacy[3].starts_with("-"))
+    expect defect_list(found) == [
+      "Lost sign in adj: {lost} for, 0 against, from ",
+      "Knock-on effect in total: {lost} for, 0 against, from D1",
+    ]
+  }
+}
