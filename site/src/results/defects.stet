@@ -1,7 +1,8 @@
 // The defect list: each approved explanation, with what's counted under it.
+import ../rules/amount
 import ../rules/explanation { Explanation }
 import ../rules/ledger { Ledger }
-import ../rules/run { Mismatch, Run }
+import ../rules/run { Mismatch, Record, Run }
 import ../rules/totals { Total }
 
 pub data Defect {
@@ -46,11 +47,18 @@ fn causes_of(
   var causes = Set<Size?>()
   for input in formula.inputs() {
     for cell in cells {
-      if run.records[cell.record].differs(input) {
+      if differs_as_input(run.records[cell.record], input) {
         causes.add(owners.get(Mismatch { record: cell.record, column: input }))
       }
     }
   }
 
   causes.keys().sorted_by(cause => (cause is none, cause else 0))
+}
+
+// A knock-on effect only covers a record whose blank inputs count as nothing. So a blank against a
+// zero, though it's a mismatch of its own, isn't what changed the result.
+fn differs_as_input(record: Record, input: Size) -> Bool {
+  (record.value(:legacy, input).as_number() else amount.zero)
+    != (record.value(:replacement, input).as_number() else amount.zero)
 }

@@ -16,14 +16,25 @@ pub fn Formula.then(self, operator: Operator, other: Formula) -> Formula {
   :apply(self, operator, other)
 }
 
-// It's none if an input isn't a number, or on a division by zero.
+// A blank that's added or subtracted counts as nothing. It's none if any other input isn't a
+// number, or on a division by zero.
 pub fn Formula.evaluate(self, values: [Value]) -> Fraction? {
   match self {
     :column(column) => Fraction.of(try values[column].as_number())
     :constant(constant) => Fraction.of(constant)
     :apply(left, operator, right) =>
-      operator.apply(try left.evaluate(values), try right.evaluate(values))
+      operator.apply(try left.operand(operator, values), try right.operand(operator, values))
   }
+}
+
+fn Formula.operand(self, operator: Operator, values: [Value]) -> Fraction? {
+  if operator is :add | :subtract and @is_blank_in(values) { return Fraction.of(amount.zero) }
+  @evaluate(values)
+}
+
+// Whether this is just one cell, and that's blank.
+pub fn Formula.is_blank_in(self, values: [Value]) -> Bool {
+  self is :column(column) and values[column] is :blank
 }
 
 fn Operator.apply(self, left: Fraction, right: Fraction) -> Fraction? {

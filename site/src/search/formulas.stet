@@ -3,6 +3,7 @@
 import ../rules/amount { Amount }
 import ../rules/formula { Formula, Operator }
 import ../rules/run { Run, Side }
+import ../rules/value { Value }
 import ./shapes
 
 // A formula's inputs are looked for among this many of the nearest columns.
@@ -11,8 +12,8 @@ const max_inputs = 12
 // A formula has to fit this share of the values. Defects may have spoiled the others.
 const needed_percent = 40
 
-// One system's numbers in one record, with NaN for any other cell.
-data Row { side: Side, numbers: List<F64> }
+// One system's values in one record. `numbers` has NaN for any that isn't a number.
+data Row { side: Side, values: [Value], numbers: List<F64> }
 
 // One value that a formula has to come within a last digit of.
 data Trial { row: Size, expected: F64, tolerance: F64 }
@@ -61,8 +62,9 @@ fn rows_of(run: Run) -> List<Row> {
   var rows = List<Row>()
   for record in run.records {
     for side in Side.all {
-      numbers = record.values.on(side).map(value => value.as_number()?.approximate() else F64.nan())
-      rows.push(Row { side, numbers })
+      values = record.values.on(side)
+      numbers = values.map(value => value.as_number()?.approximate() else F64.nan())
+      rows.push(Row { side, values, numbers })
     }
   }
 
@@ -135,17 +137,21 @@ fn spread(trials: [Trial], count: Size) -> List<Trial> {
 
 fn count_fits(formula: Formula, rows: [Row], trials: [Trial]) -> Int {
   trials.count(
-    trial => (estimate(formula, rows[trial.row].numbers) - trial.expected).abs() < trial.tolerance
+    trial => (estimate(formula, rows[trial.row]) - trial.expected).abs() < trial.tolerance
   )
 }
 
-fn estimate(formula: Formula, numbers: [F64]) -> F64 {
+fn estimate(formula: Formula, row: Row) -> F64 {
   match formula {
-    :column(column) => numbers[column]
+    :column(column) => row.numbers[column]
     :constant(constant) => constant.approximate()
-    :apply(left, :add, right) => estimate(left, numbers) + estimate(right, numbers)
-    :apply(left, :subtract, right) => estimate(left, numbers) - estimate(right, numbers)
-    :apply(left, :multiply, right) => estimate(left, numbers) * estimate(right, numbers)
-    :apply(left, :divide, right) => estimate(left, numbers) / estimate(right, numbers)
+    :apply(left, :add, right) => term(left, row) + term(right, row)
+    :apply(left, :subtract, right) => term(left, row) - term(right, row)
+    :apply(left, :multiply, right) => estimate(left, row) * estimate(right, row)
+    :apply(left, :divide, right) => estimate(left, row) / estimate(right, row)
   }
+}
+
+fn term(formula: Formula, row: Row) -> F64 {
+  if formula.is_blank_in(row.values) { 0.0 } else { estimate(formula, row) }
 }
