@@ -67,6 +67,12 @@ test "a typed formula explains the bills in which a blank is added" {
   expect tab.texts(css(".facts dd")) == ["3", "0", "−0.03", "0.03"]
 }
 
+test "a typed formula can add a column that's blank in every bill" {
+  tab = open_with("id,charge,adj,tax 1,120.10,,9.61", "id,charge,adj,tax 1,120.10,,9.60")
+  set_columns(tab, [("Formula for tax", "(charge + adj) * 0.08")])
+  expect queued(tab) == ["Truncation in tax"]
+}
+
 test "a blank that's multiplied explains nothing" {
   agreed = "id,qty,rate,fee 1,7,0.25,1.75 2,12,0.40,4.80 3,9,0.35,3.15 4,15,0.22,3.30"
   tab = open_with("{agreed} 5,6,,0.00", "{agreed} 5,6,0.50,3.00")

@@ -45,7 +45,7 @@ fn Parser.operand(edit self) -> Formula {
 
   if @column_ahead() is some(position) {
     column = @columns[position]
-    if column.kind != :number {
+    if column.kind != :number and not column.is_blank {
       fail Unreadable { message: "“{column.name}” isn't a column of numbers." }
     }
 

@@ -47,8 +47,8 @@ pub fn pair(sheets: Both<Sheet>, treatments: Map<Text, Treatment>) -> Run {
 fn read_column(sheets: Both<Sheet>, name: Str, treatment: Treatment?) -> Source {
   legacy = sheets.legacy.cells(name)
   replacement = sheets.replacement.cells(name)
-  kind =
-    treatment?.kind else notation.guess_kind(spread(legacy else []) + spread(replacement else []))
+  filled = spread(legacy else []) + spread(replacement else [])
+  kind = treatment?.kind else notation.guess_kind(filled)
 
   // If one output leaves its notation in doubt, the other can settle it, as long as they're alike.
   are_alike = sheets.legacy.is_european == sheets.replacement.is_european
@@ -71,7 +71,7 @@ fn read_column(sheets: Both<Sheet>, name: Str, treatment: Treatment?) -> Source 
     replacement: cells.replacement?.places else cells.legacy?.places else 0,
   }
 
-  Source { column: Column { name, role, kind, places }, cells }
+  Source { column: Column { name, role, kind, places, is_blank: filled.is_empty() }, cells }
 }
 
 // A few hundred of a column's filled cells are enough to guess from.

@@ -23,7 +23,8 @@ pub type Kind = number | date | text
 // A column that only one output has can't be compared, but conditions and formulas can use it.
 pub type Role = identifier | compared | ignored | only_in(Side)
 
-pub data Column { name: Text, role: Role, kind: Kind, places: Both<Places> }
+// `is_blank` means that neither output has anything in it, so nothing shows what kind it is.
+pub data Column { name: Text, role: Role, kind: Kind, places: Both<Places>, is_blank: Bool }
 
 pub fn Column.most_places(self) -> Places { max(@places.legacy, @places.replacement) }
 
