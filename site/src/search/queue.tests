@@ -103,6 +103,13 @@ test "a rate that's shortened before it's used is recognized" {
     == "2: In working out usage × rate, the old system first truncates rate to 3 places, and then rounds half up to 2 places, while the new one rounds half up to 2 places."
 }
 
+test "the habits that are listed under any but a knock-on effect go with it if it's rejected" {
+  found = analysis.analyze(run_of("id,fee 1,-1.37", "id,fee 1,1.37"), Map())
+  [only] = found.findings else panic("every habit that fits is listed under the first")
+  expect only.lookalikes.has(:slip(:replacement, :sign_flipped))
+  expect headlines(found, review: Review { rejected: [only.explanation] }).is_empty()
+}
+
 test "a rival comes forward when a better explanation is rejected" {
   found = analysis.analyze(run_of("id,fee 1,-1.37 2,2.48", "id,fee 1,1.37 2,-2.48"), Map())
   expect headlines(found) == ["Flipped sign in fee: any record, airtight"]

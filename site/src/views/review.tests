@@ -1,5 +1,5 @@
-import test_tabs { css, wait }
-import ../scenes { decide, grains, headline, open_bills, open_with, rows }
+import test_tabs { BrowserTab, css, wait }
+import ../scenes { decide, grains, headline, open_bills, open_with, queued, rows, show }
 
 with test_tabs
 
@@ -35,6 +35,52 @@ test "rejecting leaves the pile as it was, and can be undone" {
     and tab.texts(css("#hearing")) == ["Knock-on effect in total"]
   tab.click("Undo")
   expect tab.texts(css("#hearing")) == ["Lost sign in credit"]
+}
+
+// The adjustment is said to be worked out from the total, which is the wrong way round.
+fn open_backwards() -> BrowserTab {
+  tab = open_with(scenes.old_adjusted, scenes.new_adjusted)
+  scenes.set_columns(tab, [
+    ("Formula for total", "none"),
+    ("Formula for adj", "total - charge - tax"),
+  ])
+  tab
+}
+
+fn reload(tab: BrowserTab) {
+  tab.reload()
+  scenes.settle(tab)
+}
+
+test "rejecting a knock-on effect brings forward the habit that was listed under it" {
+  tab = open_backwards()
+  expect queued(tab) == ["Knock-on effect in adj"]
+  tab.click("1 other habit fits these outputs just as well")
+  expect tab.texts(css(".lookalikes li")) == ["The new system drops the minus sign."]
+  decide(tab, "Reject")
+  expect queued(tab) == ["Lost sign in adj"]
+  reload(tab)
+  expect queued(tab) == ["Lost sign in adj"]
+  decide(tab, "Approve")
+  expect tab.texts(css(".heaps .left")) == ["0 of 2", "2 of 2"]
+
+  show(tab, "Defects")
+  tab.click("Reopen Knock-on effect in adj")
+  for _ in 0..2 {
+    expect headline(tab) == "2 unexplained" and tab.is_visible("Review 0")
+    expect tab.texts(css(".defect h2")) == ["Lost sign in adj"]
+    expect tab.texts(css(".facts dd"))[0] == "2" and tab.count(css(".rejected")) == 0
+    reload(tab)
+    show(tab, "Defects")
+  }
+}
+
+test "a knock-on effect that's reopened goes back in the queue, in place of that habit" {
+  tab = open_backwards()
+  decide(tab, "Reject")
+  expect queued(tab) == ["Lost sign in adj"]
+  tab.click("Undo")
+  expect queued(tab) == ["Knock-on effect in adj"]
 }
 
 test "a double click doesn't approve the next explanation unseen" {
