@@ -1,4 +1,6 @@
 import ../helpers { run_of, sample_run }
+import ../rules/amount { Amount }
+import ../rules/formula { Formula }
 import ../rules/ledger
 import ../rules/run { Run }
 import ../sample/billing
@@ -117,4 +119,63 @@ test "a rival comes forward when a better explanation is rejected" {
   review.reject(found.findings[queue_of(found, review)[0].finding].explanation)
   expect headlines(found, review: review)
     == List<Text>.filled(2, "Lost sign in fee: any record, airtight")
+}
+
+type Damage = kept | negated | positive | tenfold | cents_dropped | zeroed
+
+// The new system damages the fee, and that may carry into the total.
+data Bill { cents: i16, damage: Damage, is_carried: Bool }
+type Bills = List<Bill> where 1 <= it.size <= 8
+
+fn run_of_bills(bills: Bills) -> Run {
+  var legacy = "id,fee,total", replacement = "id,fee,total"
+  for id, bill in bills {
+    before = Int(bill.cents)
+    after = match bill.damage {
+      :kept => before
+      :negated => -before
+      :positive => before.abs()
+      :tenfold => before * 10
+      :cents_dropped => before / 100 * 100
+      :zeroed => 0
+    }
+
+    (old_fee, new_fee) = (Amount.of(before, 2).plain(2), Amount.of(after, 2).plain(2))
+    legacy.add(" {id},{old_fee},{old_fee}")
+    replacement.add(" {id},{new_fee},{if bill.is_carried { new_fee } else { old_fee }}")
+  }
+
+  run_of(legacy, replacement, treatments: [("id", :identifier)])
+}
+
+fn analyzed_with(paired: Run, fee: Formula?) -> Analysis {
+  var given = Map<Size, Formula?>()
+  given[1] = fee
+  given[2] = none
+  analysis.analyze(paired, given)
+}
+
+fn proposed(found: Analysis, review: Review) -> List<Finding> {
+  queue_of(found, review).map(it => found.findings[it.finding])
+}
+
+test "with the knock-on effect rejected, the review goes as if the column had no formula" (
+  bills: Bills,
+  approvals: List<Bool>,
+) {
+  paired = run_of_bills(bills)
+  (calculated, plain) = (analyzed_with(paired, :column(2)), analyzed_with(paired, none))
+  knock_on = calculated.findings.first_where(it => it.explanation.habit.is_knock_on()) else return
+
+  // Until then, it stands for the habits that are listed under it.
+  in_fee = proposed(calculated, Review {}).filter(it => it.explanation.column == 1)
+  expect in_fee.all(it => not knock_on.lookalikes.has(it.explanation.habit))
+
+  var review = Review { rejected: [knock_on.explanation] }
+  for is_approved in approvals + [true] {
+    expected = proposed(plain, review).map(it => (it.explanation, it.lookalikes))
+    expect proposed(calculated, review).map(it => (it.explanation, it.lookalikes)) == expected
+    (next, _) = expected.first() else return
+    if is_approved { review.approve(next) } else { review.reject(next) }
+  }
 }
