@@ -5,8 +5,11 @@ import ./explanation { Explanation }
 pub data Review { approved: List<Explanation> = [], rejected: List<Explanation> = [] }
 
 pub fn Review.has_decided(self, explanation: Explanation) -> Bool {
-  @approved.any(it => it.is_about_same(explanation))
-    or @rejected.any(it => it.is_about_same(explanation))
+  @approved.any(it => it.is_about_same(explanation)) or @has_rejected(explanation)
+}
+
+pub fn Review.has_rejected(self, explanation: Explanation) -> Bool {
+  @rejected.any(it => it.is_about_same(explanation))
 }
 
 // A new approval goes last, so it never takes a mismatch from a defect that's already listed.

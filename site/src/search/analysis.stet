@@ -23,6 +23,9 @@ pub data Finding {
   scopes: List<Lead>,
   // Other habits that these records can't tell from this one.
   lookalikes: List<Habit>,
+  // A knock-on effect that reproduces the same records at least as well. This finding is only
+  // proposed while that's rejected.
+  waits_behind: Explanation?,
 }
 
 pub data Analysis {
@@ -33,7 +36,12 @@ pub data Analysis {
 }
 
 // A habit, and its evidence over the whole run.
-data Tested { habit: Habit, evidence: Evidence, lookalikes: List<Habit> = [] }
+data Tested {
+  habit: Habit,
+  evidence: Evidence,
+  lookalikes: List<Habit> = [],
+  waits_behind: Explanation? = none,
+}
 
 pub fn analyze(take run: Run, given_formulas: Map<Size, Formula?>) -> Analysis {
   found_formulas = formulas.discover(run, given_formulas)
@@ -49,14 +57,23 @@ pub fn analyze(take run: Run, given_formulas: Map<Size, Formula?>) -> Analysis {
 }
 
 // Leaves out a habit if another reproduces the same records, with no counterexample of its own.
+// A knock-on effect only holds it back, since the formula behind that may be the wrong way round.
 fn test_habits(run: Run, column: Size, habits: [Habit]) -> List<Tested> {
   all = habits.map(habit => Tested { habit, evidence: Explanation { column, habit }.evidence(run) })
   var kept = List<Tested>()
   for tested in all.sorted_by(it => it.evidence.counterexamples.size) {
-    match kept.find_where(it => is_as_good(it.evidence, tested.evidence)) {
-      some(at) => if kept[at].evidence == tested.evidence { kept[at].lookalikes.push(tested.habit) }
-      none => kept.push(tested)
+    var is_left_out = false, waits_behind: Explanation? = none
+    for edit other in kept {
+      if not is_as_good(other.evidence, tested.evidence) { continue }
+      if other.evidence == tested.evidence { other.lookalikes.push(tested.habit) }
+      if other.habit.is_knock_on() {
+        waits_behind = Explanation { column, habit: other.habit }
+      } else {
+        is_left_out = true
+      }
     }
+
+    if not is_left_out { kept.push(Tested { ..tested, waits_behind }) }
   }
 
   kept
@@ -75,7 +92,14 @@ fn locate(run: Run, source: Index, column: Size, tested: Tested) -> Finding {
   scopes = conditions.search(source, groups, without: column) + [anywhere]
   explanation = Explanation { column, habit: tested.habit, condition: scopes[0].condition }
   reproduced = groups.hits.filter(at => explanation.applies_to(run.records[at]))
-  Finding { explanation, reproduced, sightings: groups.hits, scopes, lookalikes: tested.lookalikes }
+  Finding {
+    explanation,
+    reproduced,
+    sightings: groups.hits,
+    scopes,
+    lookalikes: tested.lookalikes,
+    waits_behind: tested.waits_behind,
+  }
 }
 
 pub fn Finding.counts(self) -> Counts { @scopes[0].inside }

@@ -25,6 +25,7 @@ pub fn proposals(findings: [Finding], review: Review, unexplained: [Mismatch]) -
   pile = Set.of(unexplained)
   var open = List<Proposal>()
   for at, finding in findings {
+    if finding.waits_behind is some(knock_on) and not review.has_rejected(knock_on) { continue }
     if not review.has_decided(finding.explanation) {
       open.push(Proposal { finding: at, gain: finding.cells().count(cell => pile.has(cell)) })
     }
