@@ -123,3 +123,10 @@ pub fn approve(tab: BrowserTab, title: Str) {
   tab.click(css(".queue .title", text: title))
   decide(tab, css(".decision .primary"))
 }
+
+pub fn download(tab: BrowserTab, item: Str) -> Text {
+  tab.click("Download")
+  tab.click(item)
+  file = tab.downloads().last() else panic("nothing was downloaded")
+  file.text().replace("\u{feff}", "").replace("\r\n", "\n").trim()
+}

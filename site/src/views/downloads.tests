@@ -1,15 +1,8 @@
 import csv
-import test_tabs { BrowserTab }
-import ../scenes { approve, open_bills, open_with }
+import test_tabs
+import ../scenes { approve, download, open_bills, open_with }
 
 with test_tabs
-
-fn download(tab: BrowserTab, item: Str) -> Text {
-  tab.click("Download")
-  tab.click(item)
-  file = tab.downloads().last() else panic("nothing was downloaded")
-  file.text().replace("\u{feff}", "").replace("\r\n", "\n").trim()
-}
 
 test "the spreadsheet has each mismatch once, under its own defect" {
   tab = open_bills()

@@ -1,0 +1,95 @@
+// What the page and the defect list say about the columns that weren't compared.
+import test_tabs { BrowserTab, css }
+import ./scenes {
+  approve, download, headline, new_adjusted, old_adjusted, open_with, set_columns, show,
+}
+
+with test_tabs
+
+const tabs = ["Review", "Defects", "Unexplained", "Totals", "Unpaired"]
+
+// The bill of account 2 differs, in a column that the two systems call by different names.
+fn open_renamed() -> BrowserTab {
+  open_with(
+    "ACCT,BILL-AMT,TAX 1,10.00,0.80 2,20.00,1.60 3,30.00,2.40",
+    "acct,amount,tax 1,10.00,0.80 2,99.00,1.60 3,30.00,2.40",
+  )
+}
+
+// What shows beside the count of mismatches.
+fn notice(tab: BrowserTab) -> List<Text> { tab.texts(css(".count .uncompared :is(summary, li)")) }
+
+fn summary(tab: BrowserTab) -> Text {
+  download(tab, "Defect list (Markdown)").split_text("\n\n").list()[1]
+}
+
+test "a column that only one output has is named on every tab, and in the defect list" {
+  tab = open_renamed()
+  expect tab.is_visible("of 0 mismatches in 3 records, paired by acct")
+  for name in tabs {
+    show(tab, name)
+    expect notice(tab) == [
+      "2 columns weren’t compared",
+      "Only in the old system: BILL-AMT",
+      "Only in the new system: amount",
+    ]
+  }
+
+  expect summary(tab) == """
+    - Records compared: 3
+    - Records with no partner: 0
+    - Mismatches: 0
+    - Explained: 0
+    - Unexplained: 0
+    - 2 columns weren’t compared:
+      - Only in the old system: BILL-AMT
+      - Only in the new system: amount
+    """
+
+  expect download(tab, "Every mismatch (CSV)")
+    == "record,column,old,new,difference,defect,explanation"
+}
+
+// What the Review, Unexplained and Totals tabs say when they have nothing to list.
+fn all_clears(tab: BrowserTab) -> List<Text> {
+  ["Review", "Unexplained", "Totals"].flat_map(name => {
+    show(tab, name)
+    tab.texts(css(".done p, .blank-slate"))
+  })
+}
+
+test "each all-clear speaks only of the columns that were compared" {
+  expect all_clears(open_renamed()) == [
+    "Every record that was paired has the same values in the columns that were compared.",
+    "Nothing is unexplained in the columns that were compared.",
+    "No column of numbers differs, among those that were compared.",
+  ]
+}
+
+test "a run in which every column was compared has no notice, and a plain all-clear" {
+  tab = open_with(old_adjusted, old_adjusted)
+  expect notice(tab).is_empty() and summary(tab).ends_with("- Unexplained: 0")
+  expect all_clears(tab) == [
+    "Every record that was paired has the same values in both outputs.",
+    "Nothing is unexplained.",
+    "No column of numbers differs.",
+  ]
+}
+
+test "a column that's left out is named until it's compared again, whatever else differs" {
+  tab = open_with(old_adjusted, new_adjusted)
+  set_columns(tab, [("Use of total", "Leave out")])
+  left_out: List<Text> = ["1 column wasn’t compared", "Left out under Columns: total"]
+  in_summary = "- 1 column wasn’t compared:\n  - Left out under Columns: total"
+  expect headline(tab) == "2 unexplained"
+  expect notice(tab) == left_out and summary(tab).ends_with(in_summary)
+
+  approve(tab, "Lost sign in adj")
+  expect headline(tab) == "0 unexplained"
+  expect notice(tab) == left_out and summary(tab).ends_with(in_summary)
+  expect tab.is_visible("Every mismatch is explained")
+    and tab.is_visible("That’s only for the columns that were compared.")
+
+  set_columns(tab, [("Use of total", "Compare as numbers")])
+  expect notice(tab).is_empty() and summary(tab).ends_with("- Unexplained: 2")
+}
