@@ -93,3 +93,45 @@ test "a column that's left out is named until it's compared again, whatever else
   set_columns(tab, [("Use of total", "Compare as numbers")])
   expect notice(tab).is_empty() and summary(tab).ends_with("- Unexplained: 2")
 }
+
+table Fate | reason: Str {
+  compared | ""
+  only_old | "Only in the old system"
+  only_new | "Only in the new system"
+  left_out | "Left out under Columns"
+}
+
+data Drawn { fate: Fate, differs: Bool }
+type Layout = List<Drawn> where it.size <= 9
+
+// The reasons that some lines give for a column's not being compared.
+fn reasons_for(name: Str, lines: [Text]) -> List<Text> {
+  lines.filter_map(line => {
+    (reason, names) = line.replace("  - ", "").cut_text(": ")
+    if (try names).split_text(", ").list().has(name) { Text(reason) } else { none }
+  })
+}
+
+test "every column is either compared, or named with the reason that it wasn't" (layout: Layout) {
+  set_time_limit(240s)
+  var headers = List<Text>.filled(2, "id"), records = List<Text>.filled(2, "1")
+  var left_out = List<(Text, Text)>()
+  for at, column in layout {
+    for side, missing in [Fate.only_new, :only_old] {
+      if column.fate == missing { continue }
+      headers[side].add(",c{at}")
+      records[side].add(if column.differs and side == 1 { ",99.00" } else { ",20.00" })
+    }
+
+    if column.fate == :left_out { left_out.push(("Use of c{at}", "Leave out")) }
+  }
+
+  tab = open_with("{headers[0]} {records[0]}", "{headers[1]} {records[1]}")
+  if not left_out.is_empty() { set_columns(tab, left_out) }
+  expect headline(tab) == "{layout.count(it => it.fate == :compared and it.differs)} unexplained"
+  (on_page, in_summary) = (notice(tab), summary(tab).lines().map(line => Text(line)))
+  for at, column in layout {
+    reasons: List<Text> = if column.fate == :compared { [] } else { [column.fate.reason] }
+    expect reasons_for("c{at}", on_page) == reasons and reasons_for("c{at}", in_summary) == reasons
+  }
+}
