@@ -5,6 +5,7 @@ import worker
 import ./casefile { Case, Decisions, Problem }
 import ./desk
 import ./results/defects as defect_list
+import ./results/pairing_notes
 import ./rules/explanation { Explanation }
 import ./rules/ledger as ledgers
 import ./rules/review { Review }
@@ -26,6 +27,7 @@ pub var analysis = Frozen.of(Analysis.empty())
 pub var problems = List<Problem>()
 
 pub live has_run = not @analysis.run.columns.is_empty()
+pub live uncompared = pairing_notes.uncompared(@analysis.run)
 live layout = casefile.layout_of(@analysis.run.columns)
 pub live review = @decisions.value.reviews.get(@layout) else Review {}
 pub live ledger = ledgers.tally(@analysis.run, @review.approved)

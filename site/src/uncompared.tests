@@ -94,6 +94,15 @@ test "a column that's left out is named until it's compared again, whatever else
   expect notice(tab).is_empty() and summary(tab).ends_with("- Unexplained: 2")
 }
 
+test "a long list is folded behind its count, and the defect list has it whole" {
+  names = List.filled_by(99, i => "c{i}")
+  tab = open_with("id,{names.join(",")} 1{",5".repeat(99)}", "id,other 1,5")
+  line = "Only in the old system: {names.join(", ")}"
+  expect tab.is_visible("100 columns weren’t compared") and not tab.is_visible(line)
+  tab.click("100 columns weren’t compared")
+  expect tab.is_visible(line) and summary(tab).contains("\n  - {line}\n")
+}
+
 table Fate | reason: Str {
   compared | ""
   only_old | "Only in the old system"
@@ -113,7 +122,7 @@ fn reasons_for(name: Str, lines: [Text]) -> List<Text> {
 }
 
 test "every column is either compared, or named with the reason that it wasn't" (layout: Layout) {
-  set_time_limit(240s)
+  set_time_limit(480s)  // Each layout opens a page of its own.
   var headers = List<Text>.filled(2, "id"), records = List<Text>.filled(2, "1")
   var left_out = List<(Text, Text)>()
   for at, column in layout {
@@ -129,6 +138,7 @@ test "every column is either compared, or named with the reason that it wasn't" 
   tab = open_with("{headers[0]} {records[0]}", "{headers[1]} {records[1]}")
   if not left_out.is_empty() { set_columns(tab, left_out) }
   expect headline(tab) == "{layout.count(it => it.fate == :compared and it.differs)} unexplained"
+  if layout.count(it => it.fate != :compared) == 9 { tab.click("9 columns weren’t compared") }
   (on_page, in_summary) = (notice(tab), summary(tab).lines().map(line => Text(line)))
   for at, column in layout {
     reasons: List<Text> = if column.fate == :compared { [] } else { [column.fate.reason] }

@@ -6,6 +6,7 @@ import ../words
 import ./balances
 import ./clues
 import ./defects { Defect }
+import ./pairing_notes
 
 const max_examples = 3
 
@@ -39,13 +40,18 @@ pub fn spreadsheet(run: Run, listed: [Defect], ledger: Ledger) -> Text {
 // The defect list in Markdown, followed by all that's still open.
 pub fn report(run: Run, listed: [Defect], ledger: Ledger) -> Text {
   left = ledger.unexplained.size
-  summary = [
+  var summary: List<Text> = [
     "- Records compared: {run.records.size.with_commas()}",
     "- Records with no partner: {run.strays.size.with_commas()}",
     "- Mismatches: {run.mismatches.size.with_commas()}",
     "- Explained: {(run.mismatches.size - left).with_commas()}",
     "- Unexplained: {left.with_commas()}",
   ]
+
+  if pairing_notes.uncompared(run) is some(uncompared) {
+    summary.push("- {uncompared.heading()}:")
+    summary.extend(uncompared.lines.map(line => "  - {line}"))
+  }
 
   var parts: List<Text> = ["# Parallel run: defect list", summary.join("\n")]
   for defect in listed { parts.extend(about_defect(run, defect)) }

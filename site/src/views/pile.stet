@@ -4,6 +4,9 @@ import ../drawing/heaps { Heap }
 import ../results/pairing_notes
 import ../session
 
+// A longer list of the columns that weren't compared starts folded.
+const max_unfolded = 8
+
 pub view Pile() {
   live run = session.analysis.run
   live left = session.ledger.unexplained.size
@@ -22,6 +25,14 @@ pub view Pile() {
         <button class="link" on.click={desk.show(:strays)}>
           "{@run.strays.size.with_noun("more record has", "more records have")} no partner"
         </button>
+      }
+      if session.uncompared is some(uncompared) {
+        <details class="uncompared" open={uncompared.count <= max_unfolded}>
+          <summary>{uncompared.heading()}</summary>
+          <ul>
+            for line in uncompared.lines { <li>{line}</li> }
+          </ul>
+        </details>
       }
       if not @drawn.is_empty() {
         <ul class="legend">

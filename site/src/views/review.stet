@@ -52,10 +52,15 @@ view NothingToReview() {
       <p>"Under Columns, check which ones identify a record."</p>
     } else if session.analysis.run.mismatches.is_empty() {
       <h2>"No compared value differs"</h2>
-      <p>"Every record that was paired has the same values in both outputs."</p>
+      if session.uncompared is none {
+        <p>"Every record that was paired has the same values in both outputs."</p>
+      } else {
+        <p>"Every record that was paired has the same values in the columns that were compared."</p>
+      }
     } else if @left == 0 {
       <h2>"Every mismatch is explained"</h2>
       <p>"Each one is reproduced exactly by an explanation that you approved."</p>
+      if session.uncompared is not none { <p>"That’s only for the columns that were compared."</p> }
     } else {
       <h2>"Nothing more to propose"</h2>
       <p>"{@left.with_noun("mismatch is", "mismatches are")} still unexplained."</p>

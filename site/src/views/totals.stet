@@ -16,7 +16,8 @@ pub view TotalsPanel() {
   live all = balances.of_columns(@run)
 
   if @all.is_empty() {
-    <p class="blank-slate">"No column of numbers differs."</p>
+    limit = if session.uncompared is none { "" } else { ", among those that were compared" }
+    <p class="blank-slate">"No column of numbers differs{limit}."</p>
   } else {
     <div class="totals">
       <section class="sums card"><TotalsTable all={@all}/></section>

@@ -11,7 +11,8 @@ pub view UnexplainedPanel() {
   live chosen = @remainders.first_where(it => desk.column == it.column)
 
   if @remainders.is_empty() {
-    <p class="blank-slate">"Nothing is unexplained."</p>
+    limit = if session.uncompared is none { "" } else { " in the columns that were compared" }
+    <p class="blank-slate">"Nothing is unexplained{limit}."</p>
   } else {
     <div class="unexplained">
       <div class="remainders">
