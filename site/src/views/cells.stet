@@ -33,7 +33,7 @@ pub view CellTable(
 
   <div class="cells">
     if is_searchable { <data_table.Search table={@table} label="Find a record"/> }
-    <data_table.Table table={@table} label={label} cards={false}>
+    <data_table.Table table={@table} label={label}>
       view cell(row, field) {
         cell = Mismatch { record: row.record, column: row.column }
         match field {

@@ -23,7 +23,7 @@ test "a counterexample's two values fit a phone" {
 // Two old values, and what a habit makes of the first. The second is its counterexample.
 table Wide | first: Str                                     | spoiled: Str                                   | second: Str {
   number   | "-987654321098765.123456789012345678"          | "987654321098765.123456789012345678"           | "-887654321098765.123456789012345678"
-  date     | "2061-03-14"                                   | "1961-03-14"                                   | "2072-11-25"
+  date     | "2061-03-04"                                   | "2061-04-03"                                   | "2072-11-05"
   text     | "Featherstonehaugh_Cholmondeley_and_Daughters" | "FEATHERSTONEHAUGH_CHOLMONDELEY_AND_DAUGHTERS" | "Wolfeschlegelsteinhausenbergerdorff_Holdings"
 }
 
