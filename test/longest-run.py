@@ -1,0 +1,140 @@
+#!/usr/bin/env python3
+"""Takes two outputs of 50,000 bills through the built site, from the paste to both downloads.
+
+The bills are worked out here in whole cents, with defects planted in them, so it's known which
+defect each mismatch belongs to. An argument pads the outputs to that many columns.
+"""
+import collections
+import csv
+import io
+import random
+import sys
+import time
+
+sys.dont_write_bytecode = True
+from support.chromium import open_site, wait_until
+
+RECORDS = 50_000
+NAMES = ["account", "plan", "usage", "rate", "charge", "credit", "total", "paid", "ends"]
+PADDING = int(sys.argv[1]) - len(NAMES) if len(sys.argv) > 1 else 0
+
+# Each column's defect and its condition, in the order that they're approved.
+DEFECTS = {
+    "charge": ("Truncation in charge", "plan is BUSINESS"),
+    "credit": ("Lost sign in credit", "plan is SOLAR"),
+    "ends": ("Two-digit year in ends", "any record"),
+    "total": ("Knock-on effect in total", "any record"),
+}
+
+
+def invent(rng, account):
+    """One account's bill from each system."""
+    plan = rng.choice(["HOME", "HOME", "FARM", "BUSINESS", "SOLAR"])
+    usage, rate = rng.randrange(90, 9000), rng.randrange(1100, 2400)
+    old = {
+        "account": account, "plan": plan, "usage": usage, "rate": rate,
+        "charge": (usage * rate + 50) // 100,
+        "credit": rng.randrange(-9000, 1500) if rng.random() < 0.3 else None,
+        "paid": rng.randrange(1000, 200_000), "ends": rng.randrange(2027, 2053),
+    }
+    new = dict(old)
+    if plan == "BUSINESS":
+        new["charge"] = usage * rate // 100
+    if plan == "SOLAR" and old["credit"]:
+        new["credit"] = abs(old["credit"])
+    if old["ends"] >= 2050:
+        new["ends"] -= 100
+    for bill in old, new:
+        bill["total"] = bill["charge"] + (bill["credit"] or 0)
+    return old, new
+
+
+def show(name, value):
+    if value is None:
+        return ""
+    if name in ("charge", "credit", "total", "paid"):
+        return f"{'-' if value < 0 else ''}{abs(value) // 100}.{abs(value) % 100:02}"
+    return {"rate": f"0.{value}", "ends": f"{value}-06-30"}.get(name, str(value))
+
+
+def output(bills):
+    rows = [NAMES + [f"meter{i}" for i in range(PADDING)]]
+    for bill in bills:
+        rng = random.Random(bill["account"])
+        padding = [show("paid", rng.randrange(100_000)) for _ in range(PADDING)]
+        rows.append([show(name, bill[name]) for name in NAMES] + padding)
+    return "\n".join(",".join(row) for row in rows)
+
+
+def expected_row(old, new, name):
+    gap = "" if name == "ends" else show(name, new[name] - old[name])
+    owner = [f"D{list(DEFECTS).index(name) + 1}", DEFECTS[name][0]] if name in DEFECTS else ["", "Unexplained"]
+    return [str(old["account"]), name, show(name, old[name]), show(name, new[name]), gap, *owner]
+
+
+def expect(found, wanted):
+    assert found == wanted, f"found {found!r}, but expected {wanted!r}"
+
+
+rng = random.Random(1959)
+pairs = [invent(rng, 400_000 + i) for i in range(RECORDS + 1)]
+
+# Some payments go to each other's accounts. No habit explains that, and it cancels in the total.
+for i in range(1, RECORDS - 1, 500):
+    first, second = pairs[i][1], pairs[i + 1][1]
+    first["paid"], second["paid"] = second["paid"], first["paid"]
+
+# Each system lacks one of the other's bills, and the new one prints them in another order.
+old_bills = [old for old, _ in pairs[:-1]]
+new_bills = rng.sample([new for _, new in pairs[1:]], RECORDS)
+rows = [expected_row(old, new, name) for old, new in pairs[1:-1] for name in NAMES if old[name] != new[name]]
+counts = collections.Counter(row[1] for row in rows)
+strays = [
+    [str(pairs[0][0]["account"]), "", "", "", "", "", "Only in the old system"],
+    [str(pairs[-1][1]["account"]), "", "", "", "", "", "Only in the new system"],
+]
+
+with open_site(seconds=540) as tab:
+    tab.paste("#output-legacy", output(old_bills))
+    tab.paste("#output-replacement", output(new_bills))
+    started = time.monotonic()
+    tab.click("button", "Compare")
+    expect(tab.wait_for(".pile h1, [role=alert]:not(:empty)"), [f"{len(rows):,} unexplained"])
+    print(f"Compared {len(NAMES) + PADDING} columns in {time.monotonic() - started:.0f} s.")
+    expect(tab.texts(".whole"), [f"of {len(rows):,} mismatches in 49,999 records, paired by account"])
+
+    left = len(rows)
+    for name, (title, _) in DEFECTS.items():
+        time.sleep(1)  # The page ignores a decision that comes just after another.
+        tab.click(".queue .title", title)
+        wait_until(lambda: tab.texts(".queue [aria-current=true] .title") == [title])
+        tab.click(".decision .primary", "Approve")
+        wait_until(lambda: tab.texts(".pile h1") != [f"{left:,} unexplained"])
+        left -= counts[name]
+        expect(tab.texts(".pile h1"), [f"{left:,} unexplained"])
+
+    tab.click("[role=tab]", "Defects 4")
+    expect(tab.wait_for(".defect h2"), [title for title, _ in DEFECTS.values()])
+    expect(tab.texts(".facts div:first-child dd"), [f"{counts[name]:,}" for name in DEFECTS])
+    tab.click("[role=tab]", "Totals")
+    expect(tab.wait_for(".in-column h2"), ["The totals of paid agree, but 200 records don’t"])
+
+    for item in "Defect list (Markdown)", "Every mismatch (CSV)":
+        tab.click("button", "Download")
+        tab.click("[role=menuitem]", item)
+    report, spreadsheet = tab.downloaded("defects.md"), tab.downloaded("mismatches.csv")
+    print(f"Had both downloads after {time.monotonic() - started:.0f} s.")
+
+written = list(csv.reader(io.StringIO(spreadsheet)))[1:]
+expect(len(written), len(rows + strays))
+for found, wanted in zip(written, rows + strays):
+    expect(found, wanted)
+
+outline = [f"- Mismatches: {len(rows):,}", f"- Explained: {len(rows) - 200:,}", "- Unexplained: 200"]
+for number, (name, (title, where)) in enumerate(DEFECTS.items(), 1):
+    outline += [f"## D{number}. {title}", f"- Where: {where}", "- Counterexamples: 0"]
+    outline.append(f"- Mismatches: {counts[name]:,}")
+for heading in "Unexplained in paid", "Errors that cancel in the total of paid":
+    outline += [f"## {heading}", "- Mismatches: 200"]
+starts = ("## ", "- Mismatches", "- Explained", "- Unexplained", "- Where", "- Counterexamples")
+expect([line for line in report.splitlines() if line.startswith(starts)], outline)
