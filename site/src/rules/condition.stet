@@ -1,4 +1,5 @@
 // A short description of some records, such as "plan is BUSINESS and usage ≥ 5,000".
+import time
 import ./run { Column }
 import ./value { Value }
 
@@ -16,11 +17,45 @@ pub data Clause { column: Size, check: Check }
 pub data Condition { clauses: List<Clause> = [] }
 
 pub fn Condition.holds(self, values: [Value]) -> Bool {
+  claim result == @describes(values)
+
   @clauses.all(clause => clause.check.passes(values[clause.column]))
 }
 
+pub spec fn Condition.describes(self, values: [Value]) -> Bool {
+  every clause in @clauses {
+    values.get(clause.column) is some(value) and clause.check.admits(value)
+  }
+}
+
 // A blank, or text in a column of numbers, is neither above nor below anything.
+spec fn Check.admits(self, value: Value) -> Bool {
+  match self {
+    :among(choices) => any choice in choices { choice == value }
+    :outside(choices) => every choice in choices { choice != value }
+    :compared(order, :number(limit)) =>
+      value is :number(own) and order.relates(own.units, limit.units)
+    :compared(order, :date(limit)) =>
+      value is :date(own) and order.relates(as_digits(own), as_digits(limit))
+    :compared(_, _) => false
+  }
+}
+
+spec fn Order.relates(self, own: Int, limit: Int) -> Bool {
+  match self {
+    :below => own < limit
+    :at_most => own <= limit
+    :at_least => own >= limit
+    :above => own > limit
+  }
+}
+
+// Such as 20270108.
+spec fn as_digits(date: time.Date) -> Int { date.year * 10_000 + date.month * 100 + date.day }
+
 pub fn Check.passes(self, value: Value) -> Bool {
+  claim result == @admits(value)
+
   match self {
     :among(choices) => choices.has(value)
     :outside(choices) => not choices.has(value)

@@ -44,11 +44,16 @@ pub fn Explanation.cells(self, records: [Size]) -> List<Mismatch> {
 pub data Evidence { reproduced: List<Size> = [], counterexamples: List<Size> = [] }
 
 pub fn Explanation.evidence(self, run: Run) -> Evidence {
-  claim every at in result.reproduced { @covers(run, Mismatch { record: at, column: @column }) }
+  claim every at in 0..run.records.size {
+    result.reproduced.has(at) == @covers(run, Mismatch { record: at, column: @column })
+  }
+
   claim every at, record in run.records {
     result.counterexamples.has(at)
       == (@applies_to(record) and @habit.judge(record, @column) == :contradicts)
   }
+
+  claim lists_once(result.reproduced, run) and lists_once(result.counterexamples, run)
 
   var evidence = Evidence {}
   for at, record in run.records {
@@ -61,4 +66,11 @@ pub fn Explanation.evidence(self, run: Run) -> Evidence {
   }
 
   evidence
+}
+
+// Whether these are places in the run, in rising order, so that no record is counted twice.
+spec fn lists_once(places: [Size], run: Run) -> Bool {
+  every later, place in places {
+    place < run.records.size and every earlier in 0..later { places[earlier] < place }
+  }
 }
