@@ -23,6 +23,7 @@ const powers_of_ten: List<i128> = List.filled_by(max_places + max_whole_digits +
 
 pub fn ten_to(exponent: Int) -> i128 {
   claim result > 0
+  claim result == 10.power(exponent)
 
   powers_of_ten[exponent]
 }
@@ -39,7 +40,15 @@ pub fn Amount.minus(self, other: Amount) -> Amount { Amount { units: @units - ot
 pub fn Amount.negated(self) -> Amount { Amount { units: -@units } }
 pub fn Amount.abs(self) -> Amount { Amount { units: @units.abs() } }
 
+// Whether `rounded` has no digits past the last place, and is where the mode sends this amount.
+pub spec fn Amount.rounds_to(self, rounded: Amount, how: Rounding) -> Bool {
+  last_place = 10.power(18 - how.places)
+  rounded.units % last_place == 0 and how.mode.gives(rounded.units / last_place, @units, last_place)
+}
+
 pub fn Amount.rounded(self, how: Rounding) -> Amount {
+  claim @rounds_to(result, how)
+
   Amount.of(rounding.divide(@units, step(how.places), how.mode), how.places)
 }
 

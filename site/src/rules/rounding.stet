@@ -12,13 +12,11 @@ pub table Mode | verb: Str {
   ceiling      | "rounds toward +∞"
 }
 
-// Returns `top / bottom` as a whole number. The claims are each mode's textbook definition.
-pub fn divide(top: i128, bottom: i128, mode: Mode) -> i128 {
-  require bottom > 0
-  spec error = result * bottom - top
-  spec outward = if top < 0 { -error } else { error }
-  claim -bottom < error < bottom
-  claim match mode {
+// Each mode's textbook definition: whether it rounds `top / bottom` to this whole number.
+pub spec fn Mode.gives(self, whole: Int, top: Int, bottom: Int) -> Bool {
+  error = whole * bottom - top
+  outward = if top < 0 { -error } else { error }
+  -bottom < error < bottom and match self {
     :truncate => outward <= 0
     :up => outward >= 0
     :floor => error <= 0
@@ -27,8 +25,14 @@ pub fn divide(top: i128, bottom: i128, mode: Mode) -> i128 {
     :half_down => -bottom <= 2 * outward < bottom
     :half_ceiling => -bottom < 2 * error <= bottom
     :half_even => -bottom < 2 * error < bottom
-      or ((2 * error == bottom or 2 * error == -bottom) and result % 2 == 0)
+      or ((2 * error == bottom or 2 * error == -bottom) and whole % 2 == 0)
   }
+}
+
+// Returns `top / bottom` as a whole number.
+pub fn divide(top: i128, bottom: i128, mode: Mode) -> i128 {
+  require bottom > 0
+  claim mode.gives(result, top, bottom)
 
   below = top.floor_div(bottom)
   behind = top.floor_mod(bottom)

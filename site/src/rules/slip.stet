@@ -2,6 +2,7 @@
 import time
 import unicode
 import ./amount { Amount, Rounding }
+import ./slip_spec
 import ./value { Value }
 
 pub type Digits = Int where 1 <= it <= amount.max_whole_digits
@@ -27,6 +28,9 @@ pub type Slip =
 
 // It's none if the slip can't happen to this kind of value.
 pub fn Slip.apply(self, value: Value) -> Value? {
+  claim (result is not none) == slip_spec.can_strike(self, value)
+  claim if result is some(spoiled) { slip_spec.turns(self, value, spoiled) }
+
   match value {
     :blank => if self == :blank_as_zero { :number(amount.zero) } else { none }
     :number(number) => :number(try @apply_to_number(number))
@@ -72,8 +76,13 @@ fn Slip.apply_to_text(self, text: Str) -> Text? {
 }
 
 fn first_characters(text: Str, count: Size) -> Text {
+  claim slip_spec.is_start_of(text, result, count)
+
   var kept = "", left = count
   for character in text.chars {
+    invariant utf8_chars(kept) + utf8_chars(_rest) == utf8_chars(text)
+    invariant utf8_chars(kept).size + left == count
+
     if left == 0 { break }
     kept.push_char(character)
     left -= 1
