@@ -27,8 +27,17 @@ pub fn Fraction.plus(self, other: Fraction) -> Fraction? {
     return Fraction { top: try @top.checked_add(other.top), bottom: @bottom }
   }
 
-  top = try (try @top.checked_mul(other.bottom)).checked_add(try other.top.checked_mul(@bottom))
-  Fraction { top, bottom: try @bottom.checked_mul(other.bottom) }
+  (own, others) = canceled(@bottom, other.bottom)
+  top = try (try @top.checked_mul(others)).checked_add(try other.top.checked_mul(own))
+  Fraction { top, bottom: try @bottom.checked_mul(others) }
+}
+
+// Two numbers in the same ratio, which are smaller if one divides the other, as powers of ten do.
+// Without this, a sum would gain digits with every term.
+fn canceled(first: i128, second: i128) -> (i128, i128) {
+  if first % second == 0 { return (first / second, 1) }
+  if second % first == 0 { return (1, second / first) }
+  (first, second)
 }
 
 pub fn Fraction.times(self, other: Fraction) -> Fraction? {
@@ -52,8 +61,8 @@ pub fn Fraction.inverted(self) -> Fraction? {
 }
 
 pub fn Fraction.rounded(self, how: Rounding) -> Amount? {
-  scaled = try @top.checked_mul(amount.ten_to(how.places))
-  digits = rounding.divide(scaled, @bottom, how.mode)
+  (scale, divisor) = canceled(amount.ten_to(how.places), @bottom)
+  digits = rounding.divide(try @top.checked_mul(scale), divisor, how.mode)
   Amount { units: try digits.checked_mul(amount.step(how.places)) }
 }
 
