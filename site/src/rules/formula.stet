@@ -1,6 +1,7 @@
 // How one column is calculated from the others in its record.
 import ./amount { Amount, Rounding }
-import ./fraction { Fraction }
+import ./formula_spec
+import ./fraction { Fraction, Ratio }
 import ./value { Value }
 
 pub table Operator | symbol: Str | binding: Int {
@@ -19,6 +20,10 @@ pub fn Formula.then(self, operator: Operator, other: Formula) -> Formula {
 // A blank that's added or subtracted counts as nothing. It's none if any other input isn't a
 // number, or on a division by zero.
 pub fn Formula.evaluate(self, values: [Value]) -> Fraction? {
+  claim if result is some(found) {
+    formula_spec.worth(self, values) is some(exact) and found.is_worth(exact)
+  }
+
   match self {
     :column(column) => Fraction.of(try values[column].as_number())
     :constant(constant) => Fraction.of(constant)
@@ -38,6 +43,14 @@ pub fn Formula.is_blank_in(self, values: [Value]) -> Bool {
 }
 
 fn Operator.apply(self, left: Fraction, right: Fraction) -> Fraction? {
+  claim every a: Ratio {
+    every b: Ratio {
+      if result is some(found) and left.is_worth(a) and right.is_worth(b) {
+        formula_spec.combined(a, self, b) is some(exact) and found.is_worth(exact)
+      }
+    }
+  }
+
   match self {
     :add => left.plus(right)
     :subtract => left.plus(try right.negated())
@@ -47,10 +60,14 @@ fn Operator.apply(self, left: Fraction, right: Fraction) -> Fraction? {
 }
 
 pub fn Formula.result(self, values: [Value], how: Rounding) -> Value? {
+  claim if result is some(value) { formula_spec.gives(self, values, how, value) }
+
   :number(try (try @evaluate(values)).rounded(how))
 }
 
 pub fn Formula.reads(self, column: Size) -> Bool {
+  claim result == formula_spec.mentions(self, column)
+
   match self {
     :column(own) => own == column
     :constant(_) => false

@@ -5,7 +5,27 @@ import ./rounding
 
 pub data Fraction { top: i128, bottom: i128 } where bottom > 0
 
+// A fraction of any size, for claims.
+pub spec data Ratio { top: Int, bottom: Int }
+
+pub spec fn Ratio.of(exact: Amount) -> Ratio {
+  Ratio { top: exact.units, bottom: 1_000_000_000_000_000_000 }
+}
+
+pub spec fn Fraction.is_worth(self, exact: Ratio) -> Bool {
+  exact.bottom > 0 and @top * exact.bottom == exact.top * @bottom
+}
+
+// Whether `rounded` has no digits past the last place, and is where the mode sends this ratio.
+pub spec fn Ratio.rounds_to(self, rounded: Amount, how: Rounding) -> Bool {
+  last_place = 10.power(18 - how.places)
+  rounded.units % last_place == 0
+    and how.mode.gives(rounded.units / last_place, @top * 10.power(how.places), @bottom)
+}
+
 pub fn Fraction.of(exact: Amount) -> Fraction {
+  claim result.is_worth(Ratio.of(exact))
+
   // Dropping the zeros at the end leaves room to multiply.
   var top = exact.units, places = amount.max_places
   for zeros in [16, 8, 4, 2, 1] {
@@ -35,6 +55,9 @@ pub fn Fraction.plus(self, other: Fraction) -> Fraction? {
 // Two numbers in the same ratio, which are smaller if one divides the other, as powers of ten do.
 // Without this, a sum would gain digits with every term.
 fn canceled(first: i128, second: i128) -> (i128, i128) {
+  proved require first > 0 and second > 0
+  claim result.0 > 0 and result.1 > 0 and result.0 * second == first * result.1
+
   if first % second == 0 { return (first / second, 1) }
   if second % first == 0 { return (1, second / first) }
   (first, second)
@@ -61,8 +84,21 @@ pub fn Fraction.inverted(self) -> Fraction? {
 }
 
 pub fn Fraction.rounded(self, how: Rounding) -> Amount? {
+  claim if result is some(rounded) {
+    every exact: Ratio {
+      if @is_worth(exact) { exact.rounds_to(rounded, how) }
+    }
+  }
+
   (scale, divisor) = canceled(amount.ten_to(how.places), @bottom)
   digits = rounding.divide(try @top.checked_mul(scale), divisor, how.mode)
+  spec shift = 10.power(how.places)
+  prove every exact: Ratio {
+    if @is_worth(exact) { how.mode.gives(digits, exact.top * shift, exact.bottom) }
+  } by {
+    rounding.ignores_scale(how.mode, digits, @top * scale, divisor, exact.top * shift, exact.bottom)
+  }
+
   Amount { units: try digits.checked_mul(amount.step(how.places)) }
 }
 

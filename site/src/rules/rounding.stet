@@ -53,3 +53,22 @@ pub fn divide(top: i128, bottom: i128, mode: Mode) -> i128 {
 
   if goes_above { below + 1 } else { below }
 }
+
+// A mode's definition leaves no choice, so a claim that uses it fixes the answer.
+pub proof fn has_one_answer(mode: Mode, one: Int, other: Int, top: Int, bottom: Int) {
+  require mode.gives(one, top, bottom) and mode.gives(other, top, bottom)
+  claim one == other
+}
+
+// Equal fractions round alike.
+pub proof fn ignores_scale(
+  mode: Mode,
+  whole: Int,
+  top: Int,
+  bottom: Int,
+  new_top: Int,
+  new_bottom: Int,
+) {
+  require mode.gives(whole, top, bottom) and new_bottom > 0 and top * new_bottom == new_top * bottom
+  claim mode.gives(whole, new_top, new_bottom)
+}
