@@ -1,6 +1,7 @@
 // An explanation says that a habit is at work in one column, in the records that meet a condition.
 import ./condition { Condition }
 import ./habit { Habit }
+import ./habit_spec
 import ./run { Both, Mismatch, Record, Run }
 
 pub data Explanation { column: Size, habit: Habit, condition: Condition = Condition {} }
@@ -10,7 +11,15 @@ pub fn Explanation.is_about_same(self, other: Explanation) -> Bool {
 }
 
 // The condition reads the side that the habit starts from, since the other may be spoiled.
+spec fn Explanation.is_meant_for(self, record: Record) -> Bool {
+  @condition.describes(
+    if @habit is :slip(:legacy, _) { record.values.replacement } else { record.values.legacy }
+  )
+}
+
 pub fn Explanation.applies_to(self, record: Record) -> Bool {
+  claim result == @is_meant_for(record)
+
   @condition.holds(record.values.on(@habit.source()))
 }
 
@@ -29,6 +38,11 @@ pub fn Explanation.covers(self, run: Run, mismatch: Mismatch) -> Bool {
       == (@applies_to(record)
         and printed.legacy != printed.replacement
         and @habit.predict(record, @column) == printed)
+  }
+
+  // Nothing is explained away that the arithmetic doesn't give, whatever the code predicts.
+  claim if result {
+    @is_meant_for(record) and habit_spec.calls_for(@habit, record, @column, printed)
   }
 
   mismatch.column == @column

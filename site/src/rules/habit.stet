@@ -1,8 +1,10 @@
 // A habit says what the two systems would print in one cell, if they differed in just that way.
 import ./amount { Rounding }
 import ./formula { Formula }
+import ./habit_spec
 import ./run { Both, Record, Side }
 import ./slip { Slip }
+import ./slip_spec
 import ./value { Value }
 
 // An input that's shortened before the calculation, as when a rate's field has too few places.
@@ -44,6 +46,14 @@ pub fn Habit.judge(self, record: Record, column: Size) -> Verdict {
 
 // What each system should have in this column, or none if the habit has nothing to say.
 pub fn Habit.predict(self, record: Record, column: Size) -> Both<Value>? {
+  claim if result is some(printed) { habit_spec.calls_for(self, record, column, printed) }
+
+  // A slip has something to say wherever it can happen.
+  claim if self is :slip(side, slip) {
+    unspoiled = if side == :legacy { record.values.replacement } else { record.values.legacy }
+    (result is not none) == slip_spec.can_strike(slip, unspoiled[column])
+  }
+
   match self {
     :slip(side, slip) => {
       start = record.value(side.other(), column)
@@ -77,12 +87,16 @@ fn calculate(
 }
 
 pub fn Method.result(self, formula: Formula, values: [Value]) -> Value? {
+  claim if result is some(value) { habit_spec.gives(self, formula, values, value) }
+
   if @shortcut is none { return formula.result(values, @rounding) }
   formula.result(@inputs(values), @rounding)
 }
 
 // The values as the calculation sees them.
 pub fn Method.inputs(self, values: [Value]) -> List<Value> {
+  claim habit_spec.sees(self, values, result)
+
   var seen: List<Value> = values
   if @shortcut is some(shortcut) and values[shortcut.input] is :number(number) {
     seen[shortcut.input] = :number(number.rounded(shortcut.rounding))
