@@ -3,6 +3,7 @@ import ../rules/amount { Places }
 import ../rules/run { Both, Column, Kind, Record, Role, Run, Side, Stray }
 import ../rules/value { Value }
 import ./notation
+import ./partners
 import ./sheet { Sheet, Unreadable }
 
 // What the analyst can say about a column that both outputs have, in place of the page's guess.
@@ -109,24 +110,14 @@ fn guess_identifier(sources: [Source], treatments: Map<Text, Treatment>) -> Size
 // a record, all the rows have the same one, and so they're paired by position.
 fn pair_rows(sources: [Source], sizes: Both<Size>) -> Run {
   identifiers = sources.filter(source => source.column.role == :identifier)
-  var waiting = Map<List<Value>, List<Size>>()
-  for row in reverse 0..sizes.replacement {
-    waiting.get_or_insert(identity(identifiers, :replacement, row), []).push(row)
-  }
+  found = partners.find(
+    List.filled_by(sizes.legacy, row => identity(identifiers, :legacy, row)),
+    List.filled_by(sizes.replacement, row => identity(identifiers, :replacement, row)),
+  )
 
-  var records = List<Record>(), strays = List<Stray>()
-  for row in 0..sizes.legacy {
-    match waiting.get_or_insert(identity(identifiers, :legacy, row), []).pop() {
-      some(partner) =>
-        records.push(record_of(sources, identifiers, Both { legacy: row, replacement: partner }))
-      none => strays.push(stray_of(sources, identifiers, :legacy, row))
-    }
-  }
-
-  for row in waiting.values().flat_map(rows => rows).sorted() {
-    strays.push(stray_of(sources, identifiers, :replacement, row))
-  }
-
+  records = found.pairs.map(rows => record_of(sources, identifiers, rows))
+  strays = found.unpaired.legacy.map(row => stray_of(sources, identifiers, :legacy, row))
+    + found.unpaired.replacement.map(row => stray_of(sources, identifiers, :replacement, row))
   Run(sources.map(source => source.column), records, strays)
 }
 
