@@ -19,17 +19,46 @@ pub data Uncompared { count: Int, lines: List<Text> }
 
 // It's none if every column is compared or identifies the records.
 pub fn uncompared(run: Run) -> Uncompared? {
-  var by_reason = Map<Text, List<Text>>()
+  spec missed = run.columns.count(column => column.role is not (:compared | :identifier))
+  claim if result is some(found) { found.count == missed and missed > 0 } else { missed == 0 }
+  claim names_all(result?.lines else [], run)
+
+  var count = 0, lines = List<Text>()
   for column in run.columns {
-    reason = why_uncompared(column.role) else continue
-    by_reason.get_or_insert(reason, []).push(column.name)
+    line = line_about(run, column.role) else continue
+    count += 1
+    if not lines.has(line) { lines.push(line) }
   }
 
-  if by_reason.is_empty() { return none }
-  Uncompared {
-    count: by_reason.values().sum(names => names.size),
-    lines: by_reason.map((reason, names) => "{reason}: {names.join(", ")}"),
+  if count == 0 { none } else { Uncompared { count, lines } }
+}
+
+// Whether each column is compared, identifies the records, or is named in one of these lines.
+pub spec fn names_all(lines: [Text], run: Run) -> Bool {
+  every column in run.columns {
+    column.role is :compared | :identifier
+      or any line in lines { is_line_about(line, run, column.role) }
   }
+}
+
+// The line has the true reason, and then the name of every column that has this role.
+spec fn is_line_about(line: Str, run: Run, role: Role) -> Bool {
+  names = run.columns.filter(column => column.role == role).map(column => column.name).join(", ")
+  match role {
+    :only_in(:legacy) => line == "Only in the old system: {names}"
+    :only_in(:replacement) => line == "Only in the new system: {names}"
+    :ignored => line == "Left out under Columns: {names}"
+    else => false
+  }
+}
+
+fn line_about(run: Run, role: Role) -> Text? {
+  claim (result is none) == (role is :compared | :identifier)
+  claim if result is some(line) { is_line_about(line, run, role) }
+
+  reason = try why_uncompared(role)
+  names = run.columns.filter(column => column.role == role).map(column => column.name)
+  "{reason}: {names.join(", ")}"
 }
 
 fn why_uncompared(role: Role) -> Text? {
