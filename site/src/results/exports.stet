@@ -62,7 +62,7 @@ pub fn report(run: Run, listed: [Defect], ledger: Ledger) -> Text {
     parts.push(facts(run, remainder.column, remainder.cells).join("\n"))
   }
 
-  for balance in balances.of_columns(run).filter(it => it.is_hidden()) {
+  for balance in balances.hidden(run) {
     parts.push("## Errors that cancel in the total of {run.columns[balance.column].name}")
     parts.push(facts(run, balance.column, balance.cells).join("\n"))
   }

@@ -77,6 +77,8 @@ pub fn Formula.reads(self, column: Size) -> Bool {
 
 // The columns that it reads, from left to right.
 pub fn Formula.inputs(self) -> List<Size> {
+  claim every column: Size { result.has(column) == formula_spec.mentions(self, column) }
+
   match self {
     :column(column) => [column]
     :constant(_) => []

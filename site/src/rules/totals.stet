@@ -3,6 +3,7 @@
 import ./amount { Amount }
 import ./formula { Formula }
 import ./run { Both, Record, Run, Side }
+import ./value { Value }
 
 // The records in which the new value is off in one direction, and by how much in all.
 pub data Drift { count: Int = 0, sum: Amount = amount.zero }
@@ -14,7 +15,20 @@ pub data Total {
 }
 
 // A cell that isn't a number adds nothing to a total.
+spec fn worth(values: [Value], column: Size) -> Int {
+  if values.get(column) is some(:number(number)) { number.units } else { 0 }
+}
+
+// Whether a column adds up to the same in both outputs.
+pub spec fn agree(records: [Record], column: Size) -> Bool {
+  records.sum(it => worth(it.values.legacy, column))
+    == records.sum(it => worth(it.values.replacement, column))
+}
+
 fn units_in(record: Record, side: Side, column: Size) -> i128 {
+  claim result
+    == worth(if side == :legacy { record.values.legacy } else { record.values.replacement }, column)
+
   if record.value(side, column) is :number(number) { number.units } else { 0 }
 }
 
@@ -29,6 +43,8 @@ pub fn add_up(records: [Record], column: Size) -> Total {
   claim result.lower.count == records.count(it => error_in(it, column) < 0)
 
   claim result.higher.sum.units == records.sum(it => max(error_in(it, column), 0))
+
+  claim (result.sums.legacy == result.sums.replacement) == agree(records, column)
 
   // The two directions account for the whole gap, and no error shrinks another.
   claim result.is_balanced()
@@ -61,6 +77,10 @@ pub fn Total.gross(self) -> Amount { @higher.sum.minus(@lower.sum) }
 
 // The records in which a calculated column agrees, though several of its inputs don't.
 pub fn right_by_accident(run: Run, column: Size, formula: Formula) -> List<Size> {
+  claim every at, record in run.records {
+    result.has(at) == is_accident(record, column, formula.inputs())
+  }
+
   inputs = formula.inputs()
   var found = List<Size>()
   for at, record in run.records {
@@ -70,4 +90,10 @@ pub fn right_by_accident(run: Run, column: Size, formula: Formula) -> List<Size>
   }
 
   found
+}
+
+pub spec fn is_accident(record: Record, column: Size, inputs: [Size]) -> Bool {
+  Both { legacy, replacement } = record.values
+  legacy.get(column) == replacement.get(column)
+    and inputs.count(input => legacy.get(input) != replacement.get(input)) >= 2
 }
