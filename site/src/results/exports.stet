@@ -12,29 +12,61 @@ const max_examples = 3
 
 // One row for each mismatch, and one for each record that has no partner.
 pub fn spreadsheet(run: Run, listed: [Defect], ledger: Ledger) -> Text {
+  claim csv.Writer.write_row.calls.size == 1 + run.mismatches.size + run.strays.size
+  claim before csv.Writer.write_row(_, row) {
+    belongs_at(row, csv.Writer.write_row.calls.size - 1, run, ledger)
+  }
+
   var out = csv.Writer.for_people(',')
   out.write_row(["record", "column", "old", "new", "difference", "defect", "explanation"])
   owners = ledger.owners()
-  for cell in run.mismatches {
-    (record, column) = (run.records[cell.record], run.columns[cell.column])
-    owner = owners.get(cell)
-    out.write_row([
-      record.label,
-      column.name,
-      record.value(:legacy, cell.column).plain(column.places.legacy),
-      record.value(:replacement, cell.column).plain(column.places.replacement),
-      run.gap(cell)?.plain(column.most_places()) else "",
-      owner.map(words.defect_name) else "",
-      owner.map(at => words.title(listed[at].explanation, run.columns)) else "Unexplained",
-    ])
-  }
-
+  for cell in run.mismatches { out.write_row(row_of(run, listed, cell, owners.get(cell))) }
   for stray in run.strays {
     out.write_row([stray.label, "", "", "", "", "", "Only in {stray.side.phrase}"])
   }
 
   // Excel needs this mark to read the file as UTF-8.
   "\u{feff}{out.take_text()}"
+}
+
+// Whether this is the right row for a place under the header: first each of the run's mismatches,
+// under the defect that the ledger has it under, and then each record that has no partner.
+spec fn belongs_at(row: [Text], at: Int, run: Run, ledger: Ledger) -> Bool {
+  if at < 0 { return true }
+  if run.mismatches.get(at) is some(cell) {
+    return any owner: Size? { ledger.puts(cell, owner) and tells_of(row, run, cell, owner) }
+  }
+
+  run.strays.get(at - run.mismatches.size) is some(stray)
+    and row.size == 7
+    and row[0] == stray.label
+    and row[5] == ""
+}
+
+spec fn tells_of(row: [Text], run: Run, cell: Mismatch, owner: Size?) -> Bool {
+  row.size == 7
+    and run.records.get(cell.record)?.label == row[0]
+    and run.columns.get(cell.column)?.name == row[1]
+    and if owner is some(at) {
+      row[5] == "D{at + 1}"
+    } else {
+      row[5] == "" and row[6] == "Unexplained"
+    }
+}
+
+fn row_of(run: Run, listed: [Defect], cell: Mismatch, owner: Size?) -> List<Text> {
+  claim tells_of(result, run, cell, owner)
+
+  (record, column) = (run.records[cell.record], run.columns[cell.column])
+  [
+    record.label,
+    column.name,
+    record.value(:legacy, cell.column).plain(column.places.legacy),
+    record.value(:replacement, cell.column).plain(column.places.replacement),
+    run.gap(cell)?.plain(column.most_places()) else "",
+    owner.map(words.defect_name) else "",
+    owner.map(at => words.title(listed[at].explanation, run.columns)) else "Unexplained",
+  ]
 }
 
 // The defect list in Markdown, followed by all that's still open.

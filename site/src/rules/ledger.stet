@@ -3,20 +3,22 @@ import ./explanation { Explanation }
 import ./run { Mismatch, Run }
 
 // `counted` has a list for each explanation, in the order that they were approved.
-pub data Ledger { counted: List<List<Mismatch>>, unexplained: List<Mismatch> }
+pub type Ledger {
+  pub readonly counted: List<List<Mismatch>>,
+  pub readonly unexplained: List<Mismatch>,
+}
+  // No mismatch is under two explanations, or both explained and unexplained.
+  claim every i, counted in @counted {
+    every mismatch in counted {
+      not @unexplained.has(mismatch)
+        and every earlier in 0..i { not @counted[earlier].has(mismatch) }
+    }
+  }
 
 pub fn tally(run: Run, approved: [Explanation]) -> Ledger {
   claim result.counted.size == approved.size and is_fair(run, approved, result.counted)
   claim every mismatch: Mismatch {
     result.unexplained.has(mismatch) == is_open(run, approved, approved.size, mismatch)
-  }
-
-  // No mismatch is under two explanations, or both explained and unexplained.
-  claim every i, counted in result.counted {
-    every mismatch in counted {
-      not result.unexplained.has(mismatch)
-        and every earlier in 0..i { not result.counted[earlier].has(mismatch) }
-    }
   }
 
   claim result.counted.sum(it => it.size) + result.unexplained.size == run.mismatches.size
@@ -66,11 +68,30 @@ fn take_covered(run: Run, explanation: Explanation, edit pile: List<Mismatch>) -
   covered
 }
 
+// Whether this is the explanation that the mismatch is counted under. None stands for no
+// explanation.
+pub spec fn Ledger.puts(self, mismatch: Mismatch, owner: Size?) -> Bool {
+  (if owner is some(at) { at < @counted.size } else { true })
+    and every i, counted in @counted { counted.has(mismatch) == (owner == i) }
+}
+
 // Which explanation each explained mismatch is counted under.
 pub fn Ledger.owners(self) -> Map<Mismatch, Size> {
+  claim every mismatch: Mismatch { @puts(mismatch, result.get(mismatch)) }
+
   var owners = Map<Mismatch, Size>()
   for i, counted in @counted {
-    for mismatch in counted { owners[mismatch] = i }
+    for done, mismatch in counted {
+      // The map has each mismatch that's been passed, and only under a list that has it.
+      invariant every it, owner in owners { owner < @counted.size and @counted[owner].has(it) }
+      invariant every earlier in 0..i {
+        every it in @counted[earlier] { owners.has(it) }
+      }
+
+      invariant every it in counted[..done] { owners.has(it) }
+
+      owners[mismatch] = i
+    }
   }
 
   owners
