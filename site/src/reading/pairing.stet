@@ -3,7 +3,7 @@ import ../rules/amount { Places }
 import ../rules/run { Both, Column, Kind, Record, Role, Run, Side, Stray }
 import ../rules/value { Value }
 import ./notation
-import ./partners
+import ./partners { Partners }
 import ./sheet { Sheet, Unreadable }
 
 // What the analyst can say about a column that both outputs have, in place of the page's guess.
@@ -23,6 +23,32 @@ data Source { column: Column, cells: Both<Cells?> }
 
 // `treatments` goes by each column's `name_key`.
 pub fn pair(sheets: Both<Sheet>, treatments: Map<Text, Treatment>) -> Run {
+  claim if succeeds { has_each_row_once(result, sheets) }
+  claim if succeeds {
+    found = result.columns.map(column => column.name)
+    has_each_column(found, sheets.legacy) and has_each_column(found, sheets.replacement)
+  }
+
+  claim if succeeds {
+    every column in result.columns { has_true_role(column, sheets) }
+  }
+
+  names = column_names(sheets)
+  var sources = names.map(name => read_column(sheets, name, treatments.get(sheet.name_key(name))))
+  if sources.all(source => source.column.role != :identifier)
+      and guess_identifier(sources, treatments) is some(at) {
+    sources[at].column.role = :identifier
+  }
+
+  prove sources.map(source => source.column).map(column => column.name) == names
+  pair_rows(sources, sheets)
+}
+
+fn column_names(sheets: Both<Sheet>) -> List<Text> {
+  claim if succeeds {
+    has_each_column(result, sheets.legacy) and has_each_column(result, sheets.replacement)
+  }
+
   // A shared column takes the new system's spelling, which is less likely to be all in capitals.
   kept = sheets.legacy.names.map(name => sheets.replacement.spelling_of(name) else name)
   added = sheets.replacement.names.filter(name => sheets.legacy.position_of(name) is none)
@@ -32,20 +58,89 @@ pub fn pair(sheets: Both<Sheet>, treatments: Map<Text, Treatment>) -> Run {
     }
   }
 
-  var sources =
-    (kept + added).map(name => read_column(sheets, name, treatments.get(sheet.name_key(name))))
-  if sources.all(source => source.column.role != :identifier)
-      and guess_identifier(sources, treatments) is some(at) {
-    sources[at].column.role = :identifier
+  // Respelling a shared column doesn't make it another one.
+  prove every at, name in sheets.legacy.names {
+    sheet.name_key((kept + added)[at]) == sheet.name_key(name)
   }
 
-  pair_rows(sources, Both {
-    legacy: sheets.legacy.rows.size,
-    replacement: sheets.replacement.rows.size,
-  })
+  prove every name in sheets.replacement.names {
+    if sheets.legacy.position_of(name) is some(at) {
+      sheet.name_key((kept + added)[at]) == sheet.name_key(name)
+    } else {
+      (kept + added).has(name)
+    }
+  }
+
+  kept + added
+}
+
+// Each row of each output is, cell for cell, in just one record or else in just one stray.
+spec fn has_each_row_once(run: Run, sheets: Both<Sheet>) -> Bool {
+  any found: Partners {
+    found.use_each_once(Both {
+      legacy: sheets.legacy.rows.size,
+      replacement: sheets.replacement.rows.size,
+    }) and is_laid_out_by(run, found, sheets)
+  }
+}
+
+spec fn is_laid_out_by(run: Run, found: Partners, sheets: Both<Sheet>) -> Bool {
+  old_strays = found.unpaired.legacy.size
+  run.records.size == found.pairs.size
+    and run.strays.size == old_strays + found.unpaired.replacement.size
+    and (every at, rows in found.pairs {
+      is_row(run.records[at].printed.legacy, run.columns, sheets.legacy, rows.legacy)
+        and is_row(
+          run.records[at].printed.replacement,
+          run.columns,
+          sheets.replacement,
+          rows.replacement,
+        )
+    })
+    and (every at, row in found.unpaired.legacy {
+      run.strays[at].side == :legacy
+        and is_row(run.strays[at].printed, run.columns, sheets.legacy, row)
+    })
+    and every at, row in found.unpaired.replacement {
+      stray = run.strays[old_strays + at]
+      stray.side == :replacement and is_row(stray.printed, run.columns, sheets.replacement, row)
+    }
+}
+
+spec fn is_row(printed: [Text], columns: [Column], output: Sheet, row: Size) -> Bool {
+  printed.size == columns.size
+    and every at, column in columns { output.has_cell(column.name, row, printed[at]) }
+}
+
+spec fn has_each_column(names: [Text], output: Sheet) -> Bool {
+  every name in output.names {
+    any own in names { sheet.name_key(own) == sheet.name_key(name) }
+  }
+}
+
+// A column is marked as being in only one output just when the other lacks it.
+spec fn has_true_role(column: Column, sheets: Both<Sheet>) -> Bool {
+  if sheets.legacy.position_of(column.name) is none { return column.role == :only_in(:replacement) }
+  if sheets.replacement.position_of(column.name) is none { return column.role == :only_in(:legacy) }
+  column.role is not :only_in(_)
+}
+
+spec fn Source.is_from(self, sheets: Both<Sheet>) -> Bool {
+  are_from(@cells.legacy, sheets.legacy, @column.name)
+    and are_from(@cells.replacement, sheets.replacement, @column.name)
+}
+
+spec fn are_from(cells: Cells?, output: Sheet, name: Str) -> Bool {
+  found = cells else return output.position_of(name) is none
+  output.position_of(name) is not none
+    and every row, cell in found.printed { output.has_cell(name, row, cell) }
 }
 
 fn read_column(sheets: Both<Sheet>, name: Str, treatment: Treatment?) -> Source {
+  claim result.column.name == name
+    and result.is_from(sheets)
+    and has_true_role(result.column, sheets)
+
   legacy = sheets.legacy.cells(name)
   replacement = sheets.replacement.cells(name)
   filled = spread(legacy else []) + spread(replacement else [])
@@ -95,6 +190,12 @@ fn read_cells(printed: [Text], kind: Kind, is_european: Bool, hints: [Text]) -> 
 // The first shared column in which nearly all of the old output's values are different from each
 // other, and at least half are in the new output too. Amounts with cents and dates don't qualify.
 fn guess_identifier(sources: [Source], treatments: Map<Text, Treatment>) -> Size? {
+  claim if result is some(at) {
+    sources.get(at) is some(source)
+      and source.cells.legacy is not none
+      and source.cells.replacement is not none
+  }
+
   sources.find_where(source => {
     Both { legacy: some(legacy), replacement: some(replacement) } = source.cells else return false
     if treatments.has(sheet.name_key(source.column.name)) { return false }
@@ -108,17 +209,23 @@ fn guess_identifier(sources: [Source], treatments: Map<Text, Treatment>) -> Size
 
 // Rows with the same identifier are paired in the order that they come. If no column identifies
 // a record, all the rows have the same one, and so they're paired by position.
-fn pair_rows(sources: [Source], sizes: Both<Size>) -> Run {
+fn pair_rows(sources: [Source], sheets: Both<Sheet>) -> Run {
+  proved require every source in sources { source.is_from(sheets) }
+  claim has_each_row_once(result, sheets)
+  claim result.columns == sources.map(source => source.column)
+
   identifiers = sources.filter(source => source.column.role == :identifier)
   found = partners.find(
-    List.filled_by(sizes.legacy, row => identity(identifiers, :legacy, row)),
-    List.filled_by(sizes.replacement, row => identity(identifiers, :replacement, row)),
+    List.filled_by(sheets.legacy.rows.size, row => identity(identifiers, :legacy, row)),
+    List.filled_by(sheets.replacement.rows.size, row => identity(identifiers, :replacement, row)),
   )
 
   records = found.pairs.map(rows => record_of(sources, identifiers, rows))
   strays = found.unpaired.legacy.map(row => stray_of(sources, identifiers, :legacy, row))
     + found.unpaired.replacement.map(row => stray_of(sources, identifiers, :replacement, row))
-  Run(sources.map(source => source.column), records, strays)
+  paired = Run(sources.map(source => source.column), records, strays)
+  prove is_laid_out_by(paired, found, sheets)
+  paired
 }
 
 fn identity(identifiers: [Source], side: Side, row: Size) -> List<Value> {
@@ -154,6 +261,14 @@ fn values_in(sources: [Source], side: Side, rows: Both<Size>) -> List<Value> {
 }
 
 fn printed_in(sources: [Source], side: Side, row: Size) -> List<Text> {
+  claim result.size == sources.size and every at, source in sources {
+    if source.cells.on(side) is some(cells) {
+      cells.printed.get(row) == result[at]
+    } else {
+      result[at] == ""
+    }
+  }
+
   sources.map(source => if source.cells.on(side) is some(cells) { cells.printed[row] } else { "" })
 }
 

@@ -89,3 +89,9 @@ pub fn Sheet.cells(self, name: Str) -> List<Text>? {
   position = try @position_of(name)
   @rows.map(row => row[position])
 }
+
+// What a row has in the column of this name, which is nothing if there's no such column.
+pub spec fn Sheet.has_cell(self, name: Str, row: Size, cell: Str) -> Bool {
+  position = @position_of(name) else return cell == ""
+  @rows.get(row) is some(cells) and cells.get(position) is some(own) and own == cell
+}

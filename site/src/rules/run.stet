@@ -84,6 +84,7 @@ pub fn Run.new(
 ) -> Run {
   require records.all(record => record.has_width(columns.size))
   claim result.columns == old columns and result.records == old records
+  claim result.strays == old strays
 
   var mismatches = List<Mismatch>()
   for at, record in records {
