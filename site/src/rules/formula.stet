@@ -24,6 +24,10 @@ pub fn Formula.evaluate(self, values: [Value]) -> Fraction? {
     formula_spec.worth(self, values) is some(exact) and found.is_worth(exact)
   }
 
+  claim if formula_spec.bulk(self, values) is some(units) and units <= fraction.room {
+    result is some(found) and found.is_decimal_within(units)
+  }
+
   match self {
     :column(column) => Fraction.of(try values[column].as_number())
     :constant(constant) => Fraction.of(constant)
@@ -61,6 +65,11 @@ fn Operator.apply(self, left: Fraction, right: Fraction) -> Fraction? {
 
 pub fn Formula.result(self, values: [Value], how: Rounding) -> Value? {
   claim if result is some(value) { formula_spec.gives(self, values, how, value) }
+
+  // A sum is never given up on for having many terms, many decimal places or blanks.
+  claim if formula_spec.bulk(self, values) is some(units) and units <= fraction.room {
+    result is not none
+  }
 
   :number(try (try @evaluate(values)).rounded(how))
 }

@@ -52,6 +52,24 @@ pub spec fn gives(formula: Formula, values: [Value], how: Rounding, value: Value
     and exact.rounds_to(number, how)
 }
 
+// The units in all of a formula's terms, whatever their signs. It's none unless the formula just
+// adds and subtracts numbers and blanks.
+pub spec fn bulk(formula: Formula, values: [Value]) -> Int? {
+  claim if result is some(units) { units >= 0 }
+
+  match formula {
+    :column(column) if values.get(column) is some(:number(number)) =>
+      max(number.units, -number.units)
+    :constant(constant) => max(constant.units, -constant.units)
+    :apply(left, :add | :subtract, right) => {
+      first = if is_blank_term(left, :add, values) { 0 } else { try bulk(left, values) }
+      second = if is_blank_term(right, :add, values) { 0 } else { try bulk(right, values) }
+      first + second
+    }
+    else => none
+  }
+}
+
 pub spec fn mentions(formula: Formula, column: Size) -> Bool {
   :apply(left, _, right) = formula else return formula == :column(column)
   mentions(left, column) or mentions(right, column)

@@ -23,8 +23,21 @@ pub spec fn Ratio.rounds_to(self, rounded: Amount, how: Rounding) -> Bool {
     and how.mode.gives(rounded.units / last_place, @top * 10.power(how.places), @bottom)
 }
 
+// A sum always has room for this many units, which is 100,000 of the largest amount that's read.
+pub const room: i128 = 100_000_000_000_000_000_000_000_000_000_000_000_000
+
+// Whether this is in decimal places as an amount is, and is within `units` of zero.
+pub spec fn Fraction.is_decimal_within(self, units: Int) -> Bool {
+  is_place_value(@bottom) and -units <= @top * (10.power(18) / @bottom) <= units
+}
+
+spec fn is_place_value(number: Int) -> Bool {
+  any places in 0..=18 { number == 10.power(places) }
+}
+
 pub fn Fraction.of(exact: Amount) -> Fraction {
   claim result.is_worth(Ratio.of(exact))
+  claim result.is_decimal_within(max(exact.units, -exact.units))
 
   // Dropping the zeros at the end leaves room to multiply.
   var top = exact.units, places = amount.max_places
@@ -43,13 +56,50 @@ pub fn Fraction.plus(self, other: Fraction) -> Fraction? {
     sum.top * @bottom * other.bottom == (@top * other.bottom + other.top * @bottom) * sum.bottom
   }
 
+  claim every own_units in 0..=room {
+    every other_units in 0..=room - own_units {
+      if @is_decimal_within(own_units) and other.is_decimal_within(other_units) {
+        result is some(sum) and sum.is_decimal_within(own_units + other_units)
+      }
+    }
+  }
+
   if @bottom == other.bottom {
     return Fraction { top: try @top.checked_add(other.top), bottom: @bottom }
   }
 
   (own, others) = canceled(@bottom, other.bottom)
+
+  // Decimals are added in the finer of their two last places, so no number outgrows their units.
+  spec finest = 10.power(18) / (@bottom * others)
+  prove if is_place_value(@bottom) and is_place_value(other.bottom) {
+    is_place_value(@bottom * others)
+      and finest >= 1
+      and @top * (10.power(18) / @bottom) == @top * others * finest
+      and other.top * (10.power(18) / other.bottom) == other.top * own * finest
+  } by {
+    prove is_place_value(@bottom * others)
+    prove @bottom * others * finest == 10.power(18)
+    divides_out(10.power(18), @bottom, others * finest)
+    divides_out(10.power(18), other.bottom, own * finest)
+  }
+
+  proof never_shrinks(@top * others, finest)
+  proof never_shrinks(other.top * own, finest)
+
   top = try (try @top.checked_mul(others)).checked_add(try other.top.checked_mul(own))
   Fraction { top, bottom: try @bottom.checked_mul(others) }
+}
+
+proof fn divides_out(product: Int, factor: Int, rest: Int) {
+  require factor > 0 and factor * rest == product
+  claim product / factor == rest
+}
+
+proof fn never_shrinks(number: Int, factor: Int) {
+  claim if factor >= 1 {
+    if number >= 0 { number * factor >= number } else { number * factor <= number }
+  }
 }
 
 // Two numbers in the same ratio, which are smaller if one divides the other, as powers of ten do.
@@ -90,8 +140,23 @@ pub fn Fraction.rounded(self, how: Rounding) -> Amount? {
     }
   }
 
+  claim if @is_decimal_within(room) { result is not none }
+
   (scale, divisor) = canceled(amount.ten_to(how.places), @bottom)
   digits = rounding.divide(try @top.checked_mul(scale), divisor, how.mode)
+
+  // Rounding a decimal moves it by less than 1.
+  prove if @is_decimal_within(room) {
+    -room - 10.power(18) <= digits * 10.power(18 - how.places) <= room + 10.power(18)
+  } by {
+    prove 10.power(18) % @bottom == 0
+    prove 10.power(18 - how.places) * 10.power(how.places) == 10.power(18)
+    prove -@bottom < digits * @bottom - @top * 10.power(how.places) < @bottom
+    prove -(10.power(18 - how.places))
+      < digits * 10.power(18 - how.places) - @top * (10.power(18) / @bottom)
+      < 10.power(18 - how.places)
+  }
+
   spec shift = 10.power(how.places)
   prove every exact: Ratio {
     if @is_worth(exact) { how.mode.gives(digits, exact.top * shift, exact.bottom) }
