@@ -15,6 +15,18 @@ pub type Clue =
 pub data Remainder { key column: Size, cells: List<Mismatch>, clues: List<Clue> }
 
 pub fn remainders(run: Run, unexplained: [Mismatch]) -> List<Remainder> {
+  // Each unexplained mismatch is in its own column's remainder, and a column has only one.
+  claim every cell in unexplained {
+    if cell.column < run.columns.size {
+      any remainder in result { remainder.column == cell.column }
+    }
+  }
+
+  claim every at, remainder in result {
+    remainder.cells == unexplained.filter(cell => cell.column == remainder.column)
+      and every earlier in 0..at { result[earlier].column < remainder.column }
+  }
+
   pile = Set.of(unexplained)
   var found = List<Remainder>()
   for column in 0..run.columns.size {

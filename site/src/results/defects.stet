@@ -18,6 +18,13 @@ pub data Defect {
 }
 
 pub fn list(run: Run, approved: [Explanation], ledger: Ledger) -> List<Defect> {
+  claim result.size == approved.size
+  claim every at, defect in result {
+    defect.position == at
+      and defect.explanation == approved[at]
+      and ledger.counted.get(at) == defect.cells
+  }
+
   owners = ledger.owners()
   List.filled_by(approved.size, position => {
     (explanation, cells) = (approved[position], ledger.counted[position])

@@ -3,8 +3,8 @@ import csv
 import ../rules/ledger { Ledger }
 import ../rules/run { Mismatch, Run }
 import ../words
-import ./balances
-import ./clues
+import ./balances { Balance }
+import ./clues { Remainder }
 import ./defects { Defect }
 import ./pairing_notes
 
@@ -69,56 +69,124 @@ fn row_of(run: Run, listed: [Defect], cell: Mismatch, owner: Size?) -> List<Text
   ]
 }
 
+// One part of the Markdown. Each of the `facts` is a line of a list.
+data Section { heading: Text, prose: List<Text> = [], facts: List<Text> }
+
 // The defect list in Markdown, followed by all that's still open.
 pub fn report(run: Run, listed: [Defect], ledger: Ledger) -> Text {
-  left = ledger.unexplained.size
-  var summary: List<Text> = [
-    "- Records compared: {run.records.size.with_commas()}",
-    "- Records with no partner: {run.strays.size.with_commas()}",
-    "- Mismatches: {run.mismatches.size.with_commas()}",
-    "- Explained: {(run.mismatches.size - left).with_commas()}",
-    "- Unexplained: {left.with_commas()}",
+  "{sections(run, listed, ledger).map(section => section.write()).join("\n\n")}\n"
+}
+
+fn Section.write(self) -> Text { ([@heading] + @prose + [@facts.join("\n")]).join("\n\n") }
+
+// After the summary, there's one for each defect, each column with something unexplained, and each
+// total that hides errors.
+fn sections(run: Run, listed: [Defect], ledger: Ledger) -> List<Section> {
+  spec open = clues.remainders(run, ledger.unexplained)
+  spec hidden = balances.hidden(run)
+  claim result.size == 1 + listed.size + open.size + hidden.size
+  claim result[0].sums_up(run, ledger)
+  claim every at, defect in listed { result[1 + at].is_about(defect) }
+  claim every at, remainder in open { result[1 + listed.size + at].counts(remainder.cells) }
+  claim every at, balance in hidden {
+    result[1 + listed.size + open.size + at].counts(balance.cells)
+  }
+
+  [summary(run, ledger)]
+    + listed.map(defect => about_defect(run, defect))
+    + clues.remainders(run, ledger.unexplained).map(remainder => about_remainder(run, remainder))
+    + balances.hidden(run).map(balance => about_balance(run, balance))
+}
+
+spec fn Section.states(self, label: Str, count: Int) -> Bool {
+  count >= 0 and any fact in @facts { fact == "- {label}: " + decimal_with_commas(count) }
+}
+
+spec fn Section.counts(self, cells: [Mismatch]) -> Bool { @states("Mismatches", cells.size) }
+
+spec fn Section.is_about(self, defect: Defect) -> Bool {
+  @heading.starts_with("## D{defect.position + 1}. ")
+    and @counts(defect.cells)
+    and @states("Counterexamples", defect.counterexamples.size)
+}
+
+spec fn Section.sums_up(self, run: Run, ledger: Ledger) -> Bool {
+  @states("Records compared", run.records.size)
+    and @states("Records with no partner", run.strays.size)
+    and @counts(run.mismatches)
+    and @states("Explained", ledger.counted.sum(cells => cells.size))
+    and @states("Unexplained", ledger.unexplained.size)
+    and if pairing_notes.uncompared(run) is some(uncompared) {
+      every line in uncompared.lines {
+        any fact in @facts { fact == "  - {line}" }
+      }
+    } else {
+      true
+    }
+}
+
+fn summary(run: Run, ledger: Ledger) -> Section {
+  claim result.sums_up(run, ledger)
+
+  var lines: List<Text> = [
+    figure("Records compared", run.records.size),
+    figure("Records with no partner", run.strays.size),
+    figure("Mismatches", run.mismatches.size),
+    figure("Explained", ledger.counted.sum(cells => cells.size)),
+    figure("Unexplained", ledger.unexplained.size),
   ]
 
   if pairing_notes.uncompared(run) is some(uncompared) {
-    summary.push("- {uncompared.heading()}:")
-    summary.extend(uncompared.lines.map(line => "  - {line}"))
+    lines.push("- {uncompared.heading()}:")
+    for line in uncompared.lines { lines.push("  - {line}") }
   }
 
-  var parts: List<Text> = ["# Parallel run: defect list", summary.join("\n")]
-  for defect in listed { parts.extend(about_defect(run, defect)) }
-  for remainder in clues.remainders(run, ledger.unexplained) {
-    column = run.columns[remainder.column]
-    parts.push("## Unexplained in {column.name}")
-    parts.extend(remainder.clues.map(clue => words.clue(clue, column, run.columns)))
-    parts.push(facts(run, remainder.column, remainder.cells).join("\n"))
-  }
-
-  for balance in balances.hidden(run) {
-    parts.push("## Errors that cancel in the total of {run.columns[balance.column].name}")
-    parts.push(facts(run, balance.column, balance.cells).join("\n"))
-  }
-
-  "{parts.join("\n\n")}\n"
+  Section { heading: "# Parallel run: defect list", facts: lines }
 }
 
-fn about_defect(run: Run, defect: Defect) -> List<Text> {
+fn about_defect(run: Run, defect: Defect) -> Section {
+  claim result.is_about(defect)
+
   explanation = defect.explanation
   var lines: List<Text> = [
     "- Where: {explanation.condition.write(run.columns)}",
-    "- Counterexamples: {defect.counterexamples.size.with_commas()}",
+    figure("Counterexamples", defect.counterexamples.size),
   ]
 
   if not defect.causes.is_empty() { lines.push("- Follows from: {words.causes(defect.causes)}") }
-  [
-    "## {words.defect_name(defect.position)}. {words.title(explanation, run.columns)}",
-    words.sentence(explanation.habit, run.columns),
-    (lines + facts(run, explanation.column, defect.cells)).join("\n"),
-  ]
+  Section {
+    heading: "## {words.defect_name(defect.position)}. {words.title(explanation, run.columns)}",
+    prose: [words.sentence(explanation.habit, run.columns)],
+    facts: lines + facts(run, explanation.column, defect.cells),
+  }
 }
 
+fn about_remainder(run: Run, remainder: Remainder) -> Section {
+  claim result.counts(remainder.cells)
+
+  column = run.columns[remainder.column]
+  Section {
+    heading: "## Unexplained in {column.name}",
+    prose: remainder.clues.map(clue => words.clue(clue, column, run.columns)),
+    facts: facts(run, remainder.column, remainder.cells),
+  }
+}
+
+fn about_balance(run: Run, balance: Balance) -> Section {
+  claim result.counts(balance.cells)
+
+  Section {
+    heading: "## Errors that cancel in the total of {run.columns[balance.column].name}",
+    facts: facts(run, balance.column, balance.cells),
+  }
+}
+
+fn figure(label: Str, count: Int) -> Text { "- {label}: {count.with_commas()}" }
+
 fn facts(run: Run, column: Size, cells: [Mismatch]) -> List<Text> {
-  var lines: List<Text> = ["- Mismatches: {cells.size.with_commas()}"]
+  claim result.size > 0 and result[0] == "- Mismatches: " + decimal_with_commas(cells.size)
+
+  var lines: List<Text> = [figure("Mismatches", cells.size)]
   if defects.total_of(run, column, cells) is some(total) {
     places = run.columns[column].most_places()
     lines.push("- Net {total.net().signed(places)}, gross {total.gross().pretty(places)}")
