@@ -77,7 +77,33 @@ pub fn report(run: Run, listed: [Defect], ledger: Ledger) -> Text {
   "{sections(run, listed, ledger).map(section => section.write()).join("\n\n")}\n"
 }
 
-fn Section.write(self) -> Text { ([@heading] + @prose + [@facts.join("\n")]).join("\n\n") }
+fn Section.write(self) -> Text {
+  paragraphs = ([@heading] + @prose).map(line => escaped(line))
+  (paragraphs + [@facts.map(line => escaped(line)).join("\n")]).join("\n\n")
+}
+
+// A line has pasted text in it, which mustn't start a line of its own, or vanish as markup when
+// the Markdown is shown. Marks that are harmless, as in `late_fee < 5`, are left as they are.
+fn escaped(line: Str) -> Text {
+  var out = List<u8>()
+  for at, byte in line.bytes {
+    is_markup = match byte {
+      '\\' | '`' | '*' | '[' | '~' => true
+      '<' | '&' => line.bytes.get(at + 1) != ' '
+      '_' => not (is_in_word(line, at - 1) and is_in_word(line, at + 1))
+      else => false
+    }
+
+    if is_markup { out.push('\\') }
+    out.push(byte)
+  }
+
+  out.utf8_lossy().replace("\r", "␍").replace("\n", "␊")
+}
+
+fn is_in_word(line: Str, at: Int) -> Bool {
+  line.bytes.get(at) is some('a'..='z' | 'A'..='Z' | '0'..='9')
+}
 
 // After the summary, there's one for each defect, each column with something unexplained, and each
 // total that hides errors.

@@ -1,0 +1,122 @@
+// Takes drawn outputs from the paste to both downloads, and reads those back.
+import ../casefile { Case, Setup }
+import ../rules/run { Both }
+
+data Downloads { rows: List<List<Text>>, markdown: Text }
+
+// Every explanation that's found is approved, so many of them overlap.
+fn download(legacy: Str, replacement: Str) -> Downloads {
+  var setup = Setup {}
+  setup.treatments["id"] = :identifier
+  case = Case { outputs: Both { legacy, replacement }, setup }
+  :analyzed(found) = case.examine() else panic("the outputs were refused")
+  approved = found.findings.map(it => it.explanation)
+  tallied = ledger.tally(found.run, approved)
+  listed = defects.list(found.run, approved, tallied)
+  Downloads {
+    rows: csv.rows(spreadsheet(found.run, listed, tallied), ',')[1..]
+      .map(row => row.map(cell => csv.unescape_formula(cell))),
+    markdown: report(found.run, listed, tallied),
+  }
+}
+
+// The figures that have this label, in the sections whose headings start in this way.
+fn Downloads.figures(self, heading: Str, label: Str) -> List<Int> {
+  var found = List<Int>(), is_inside = false
+  for line in @markdown.lines() {
+    if line.starts_with("#") { is_inside = line.starts_with(heading) }
+    if is_inside and line.strip_prefix("- {label}: ")?.to_int() is some(count) { found.push(count) }
+  }
+
+  found
+}
+
+table Note | pasted: Str {
+  plain    | "paid"
+  capitals | "PAID"
+  quoted   | "said \"no\", twice"
+  formula  | "=A1"
+  forged   | "x\n- Mismatches: 9\n## D1. y"
+}
+
+type Presence = both | only_old | only_new
+type Fee = Int where -2 <= it <= 2
+data Bill { presence: Presence, fee: Both<Fee>, note: Both<Note> }
+type Bills = List<Bill> where it.size <= 30
+
+// The new system prints its bills backward.
+fn output(bills: [Bill], side: run.Side) -> Text {
+  var out = csv.Writer.for_programs(',')
+  out.write_row(["id", "fee", "note"])
+  out.write_row(["1000", "0.00", "same"])
+  for i in 0..bills.size {
+    id = if side == :legacy { i } else { bills.size - 1 - i }
+    bill = bills[id]
+    if (bill.presence, side) is (:only_new, :legacy) | (:only_old, :replacement) { continue }
+    out.write_row(["{id}", "{bill.fee.on(side)}.00", bill.note.on(side).pasted])
+  }
+
+  out.take_text()
+}
+
+test "both downloads have each difference once, and agree on what it's counted under" (
+  bills: Bills,
+) {
+  var differences = List<List<Text>>(), gaps = List<Int>()
+  for id, bill in bills {
+    (fee, note) = (bill.fee, bill.note)
+    if bill.presence != :both {
+      differences.push(["{id}", "", "", "", ""])
+      continue
+    }
+
+    if fee.legacy != fee.replacement {
+      gap = fee.replacement - fee.legacy
+      gaps.push(gap)
+      differences.push(["{id}", "fee", "{fee.legacy}.00", "{fee.replacement}.00", "{gap}.00"])
+    }
+
+    if note.legacy != note.replacement {
+      differences.push(["{id}", "note", note.legacy.pasted, note.replacement.pasted, ""])
+    }
+  }
+
+  files = download(output(bills, :legacy), output(bills, :replacement))
+  written: List<List<Text>> = files.rows.map(row => row[..5])
+  expect written.sorted() == differences.sorted()
+
+  defect_counts = files.figures("## D", "Mismatches")
+  for at, count in defect_counts {
+    expect count == files.rows.count(row => row[5] == "D{at + 1}")
+  }
+
+  left = files.rows.count(row => row[6] == "Unexplained")
+  strays = bills.count(it => it.presence != :both)
+  expect defect_counts.sum() + left + strays == differences.size
+  expect files.figures("# ", "Records with no partner") == [strays]
+  expect files.figures("# ", "Mismatches") == [differences.size - strays]
+  expect files.figures("# ", "Explained") == [defect_counts.sum()]
+  expect files.figures("# ", "Unexplained") == [left]
+  expect files.figures("## Unexplained", "Mismatches").sum() == left
+  expect files.figures("## Errors that cancel", "Mismatches").sum()
+    == (if gaps.sum() == 0 { gaps.size } else { 0 })
+}
+
+test "a line break in a pasted cell can't add a count to the defect list" {
+  files = download("id,note\n1,\"x\n- Mismatches: 9\ny\"", "id,note\n1,z")
+  expect files.figures("## Unexplained", "Mismatches") == [1]
+  expect files.markdown.contains("- Example: record 1, old x␊- Mismatches: 9␊y, new z\n")
+}
+
+test "a name or a value isn't lost by being taken for markup" {
+  markdown = download("id,late_fee,<filler>,_x_\n1,*****,a,b", "id,late_fee\n1,<null>").markdown
+  expect markdown.contains(`  - Only in the old system: \<filler>, \_x\_`)
+  expect markdown.contains("## Unexplained in late_fee\n")
+  expect markdown.contains(`old \*\*\*\*\*, new \<null>`)
+}
+
+test escaped {
+  "late_fee < 5 & up" => "late_fee < 5 & up"
+  "&lt; [é](b) ~c~"   => `\&lt; \[é](b) \~c\~`
+  "a\\`b`\r\n_"       => "a\\\\\\`b\\`␍␊\\_"
+}
