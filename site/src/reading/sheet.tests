@@ -29,3 +29,29 @@ test "any text is either read or refused" (text: Text) {
   sheet = Sheet.read(text) catch _ { return }
   expect sheet.rows.all(row => row.size == sheet.names.size)
 }
+
+table Cell   | pasted: Str {
+  blank      | ""
+  number     | "1,234.50"
+  padded     | "  Zoë "
+  separators | "a;b|c\td"
+  quoted     | "5\" pipe"
+  two_lines  | "1 High St\nLeeds"
+}
+
+test "every row that has anything in it is read, cell for cell" (rows: List<(Cell, Cell, Cell)>) {
+  pasted: List<List<Text>> = rows.map(row => [row.0.pasted, row.1.pasted, row.2.pasted])
+  var out = csv.Writer.for_programs(each(',', '\t', ';', '|'))
+  out.write_row(["a", "b", "c"])
+  out.write_row(["1", "2", "3"])
+  for row in pasted { out.write_row(row) }
+
+  trimmed: List<List<Text>> = pasted.map(row => row.map(cell => cell.trim()))
+  expect Sheet.read(out.take_text()).rows[1..] == trimmed.filter(row => row != ["", "", ""])
+}
+
+test "the limit on columns is exact" {
+  names = List.filled_by(100, i => "c{i}").join(",")
+  expect problem("{names}\n{names}") == "none"
+  expect problem("{names},more\n{names},more") == "There are more than 100 columns."
+}
