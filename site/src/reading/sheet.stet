@@ -11,6 +11,14 @@ pub type Sheet {
   // Semicolons between cells hint at decimal commas, and at dates that begin with the day.
   pub readonly is_european: Bool,
 }
+  // Every cell is under a name that no other column has, so looking columns up by name misses none.
+  claim are_distinct(@names) and every row in @rows { row.size == @names.size }
+
+spec fn are_distinct(names: [Text]) -> Bool {
+  every later, name in names {
+    every earlier in 0..later { name_key(names[earlier]) != name_key(name) }
+  }
+}
 
 // The message is a sentence for whoever pasted the text.
 pub data Unreadable { message: Text }
@@ -59,6 +67,8 @@ fn next_row(edit reader: csv.Reader) -> List<Text>? {
 }
 
 fn check_names(names: [Text]) {
+  claim if succeeds { are_distinct(names) }
+
   if names.size > max_columns {
     fail Unreadable { message: "There are more than {max_columns} columns." }
   }
@@ -80,6 +90,9 @@ pub fn name_key(name: Str) -> Text {
 }
 
 pub fn Sheet.position_of(self, name: Str) -> Size? {
+  claim every at, own in @names { (result == at) == (name_key(own) == name_key(name)) }
+  claim if result is some(at) { at < @names.size }
+
   @names.find_where(own => name_key(own) == name_key(name))
 }
 
