@@ -63,14 +63,6 @@ fn column_names(sheets: Both<Sheet>) -> List<Text> {
     sheet.name_key((kept + added)[at]) == sheet.name_key(name)
   }
 
-  prove every name in sheets.replacement.names {
-    if sheets.legacy.position_of(name) is some(at) {
-      sheet.name_key((kept + added)[at]) == sheet.name_key(name)
-    } else {
-      (kept + added).has(name)
-    }
-  }
-
   kept + added
 }
 

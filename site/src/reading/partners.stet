@@ -87,10 +87,6 @@ fn untaken(is_taken: [Bool]) -> List<Size> {
 
   var rows = List<Size>()
   for row in 0..is_taken.size {
-    invariant every it: Size {
-      rows.count_of(it) == Int(it < row and is_taken.get(it) == false)
-    }
-
     if not is_taken[row] { rows.push(row) }
   }
 

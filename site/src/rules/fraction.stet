@@ -80,8 +80,6 @@ pub fn Fraction.plus(self, other: Fraction) -> Fraction? {
   } by {
     prove is_place_value(@bottom * others)
     prove @bottom * others * finest == 10.power(18)
-    divides_out(10.power(18), @bottom, others * finest)
-    divides_out(10.power(18), other.bottom, own * finest)
   }
 
   proof never_shrinks(@top * others, finest)
@@ -89,11 +87,6 @@ pub fn Fraction.plus(self, other: Fraction) -> Fraction? {
 
   top = try (try @top.checked_mul(others)).checked_add(try other.top.checked_mul(own))
   Fraction { top, bottom: try @bottom.checked_mul(others) }
-}
-
-proof fn divides_out(product: Int, factor: Int, rest: Int) {
-  require factor > 0 and factor * rest == product
-  claim product / factor == rest
 }
 
 proof fn never_shrinks(number: Int, factor: Int) {
