@@ -149,3 +149,19 @@ test "a record opens as it was printed, with what has become of each mismatch" {
   tab.click("Close")
   expect rows(tab, "dialog").is_empty()
 }
+
+test "two columns can't explain each other away, though their formulas are changed in between" {
+  tab = open_with(scenes.old_adjusted, scenes.new_adjusted)
+  scenes.approve(tab, "Knock-on effect in total")
+  scenes.set_columns(tab, [
+    ("Formula for total", "none"),
+    ("Formula for adj", "total - charge - tax"),
+  ])
+  expect queued(tab) == ["Knock-on effect in adj"] and tab.is_disabled("Approve")
+  expect tab.has_text(css(".effect"), "they would explain each other away")
+
+  show(tab, "Defects")
+  tab.click("Reopen Knock-on effect in total")
+  scenes.approve(tab, "Knock-on effect in adj")
+  expect tab.texts(css(".heaps .left")) == ["0 of 2", "2 of 2"]
+}
