@@ -2,7 +2,7 @@ import ./rules/explanation { Explanation }
 
 test "any decision reads back as it was saved" (layout: Layout, explanation: Explanation) {
   var decisions = Decisions {}
-  decisions.review_of(layout).approve(explanation)
+  decisions.review_of(layout).approved.push(explanation)
   expect json.try_decode<Decisions>(write_decisions(decisions)) == decisions
 }
 

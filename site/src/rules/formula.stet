@@ -98,6 +98,18 @@ pub fn Formula.inputs(self) -> List<Size> {
   }
 }
 
+// These columns, and all that they're calculated from, however indirectly.
+pub fn sources(columns: [Size], inputs_of: fn(Size) -> List<Size>) -> Set<Size> {
+  var reached = Set.of(columns), waiting: List<Size> = columns
+  while waiting.pop() is some(next) {
+    for input in inputs_of(next) {
+      if reached.add(input) { waiting.push(input) }
+    }
+  }
+
+  reached
+}
+
 // `words` has what to write for each column, such as its name or its value in one record.
 pub fn Formula.write(self, words: [Text]) -> Text {
   match self {

@@ -105,4 +105,12 @@ pub fn Method.inputs(self, values: [Value]) -> List<Value> {
   seen
 }
 
+// The other columns that it works from.
+pub fn Habit.inputs(self) -> List<Size> {
+  match self {
+    :slip(_, _) => []
+    :calculation(formula, _) | :knock_on(formula, _) => formula.inputs()
+  }
+}
+
 pub fn Habit.is_knock_on(self) -> Bool { self is :knock_on(_, _) }

@@ -1,5 +1,6 @@
 // What the analyst has decided so far.
 import ./explanation { Explanation }
+import ./formula
 
 // A habit in a column has one decision at most, whatever its condition.
 pub data Review { approved: List<Explanation> = [], rejected: List<Explanation> = [] }
@@ -12,13 +13,25 @@ pub fn Review.has_rejected(self, explanation: Explanation) -> Bool {
   @rejected.any(it => it.is_about_same(explanation))
 }
 
+// Whether the approved explanations work out this one's inputs from its own column. Each keeps the
+// formula that it was approved with, so that can happen once a run's formulas have changed.
+pub fn Review.is_circular_with(self, explanation: Explanation) -> Bool {
+  formula
+    .sources(
+      explanation.habit.inputs(),
+      column => @approved.filter(it => it.column == column).flat_map(it => it.habit.inputs()),
+    )
+    .has(explanation.column)
+}
+
 // A new approval goes last, so it never takes a mismatch from a defect that's already listed.
 pub fn Review.approve(edit self, explanation: Explanation) {
-  claim @approved
-    == old @approved + (if old @has_decided(explanation) { [] } else { [explanation] })
+  spec is_refused = old @has_decided(explanation) or old @is_circular_with(explanation)
+  claim @approved == old @approved + (if is_refused { [] } else { [explanation] })
   claim @rejected == old @rejected
 
-  if not @has_decided(explanation) { @approved.push(explanation) }
+  if @has_decided(explanation) or @is_circular_with(explanation) { return }
+  @approved.push(explanation)
 }
 
 pub fn Review.reject(edit self, explanation: Explanation) {

@@ -48,14 +48,7 @@ pub fn discover(run: Run, given: Map<Size, Formula?>) -> List<Formula?> {
 
 // Whether `column` is `other`, or is calculated from it, however indirectly.
 pub fn depends_on(formulas: [Formula?], column: Size, other: Size) -> Bool {
-  var reached = Set.of([column]), waiting: List<Size> = [column]
-  while waiting.pop() is some(next) {
-    for input in formulas[next]?.inputs() else [] {
-      if reached.add(input) { waiting.push(input) }
-    }
-  }
-
-  reached.has(other)
+  formula.sources([column], next => formulas[next]?.inputs() else []).has(other)
 }
 
 fn rows_of(run: Run) -> List<Row> {

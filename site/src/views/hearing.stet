@@ -118,11 +118,12 @@ view Lookalikes(habits: List<Habit>) {
 view Decision(hearing: Hearing) {
   live against = hearing.evidence.counterexamples.size
   live taken = hearing.evidence.reproduced.size - hearing.gain.size
+  live is_circular = session.review.is_circular_with(hearing.explanation)
 
   <div class="decision">
     <button
       class="primary"
-      disabled={hearing.gain.is_empty()}
+      disabled={hearing.gain.is_empty() or @is_circular}
       on.click={decide(hearing.explanation, true)}
     >
       <Icon name={icons.check}/>
@@ -132,9 +133,14 @@ view Decision(hearing: Hearing) {
       <Icon name={icons.x}/>"Reject"
     </button>
     <p class="effect">
-      "Approving takes " <b>{hearing.gain.size.with_commas()}</b> " off the pile."
-      if @taken > 0 {
-        " It also fits {@taken.with_commas()} that an approved defect keeps."
+      if @is_circular {
+        "An approved defect has this calculation the other way round, so they would explain each "
+        "other away. To approve this one, first reopen that under Defects."
+      } else {
+        "Approving takes " <b>{hearing.gain.size.with_commas()}</b> " off the pile."
+        if @taken > 0 {
+          " It also fits {@taken.with_commas()} that an approved defect keeps."
+        }
       }
     </p>
   </div>
