@@ -94,3 +94,34 @@ test "a product is rounded as whole numbers would round it" (usage: i16, rate: u
   expect product.result(values, amount.Rounding { places: 1, mode })?.plain(2)
     == dollars(round_plainly(Int(usage) * rate, 10, mode))
 }
+
+type Usage = Int where -40 <= it <= 40
+data Reading { usage: Usage, is_sign_lost: Bool, is_truncated: Bool }
+type Readings = List<Reading> where 1 <= it.size <= 12
+
+fn bill(id: Int, usage: Int, mode: Mode) -> Text {
+  " {id},{usage},0.1437,{dollars(round_plainly(usage * 1437, 100, mode) / 100)}"
+}
+
+test "a calculated column's defect names a cause just when one of its records has one" (
+  readings: Readings,
+) {
+  var legacy = "id,usage,rate,charge", replacement = "id,usage,rate,charge"
+  for id, it in readings {
+    legacy.add(bill(id, it.usage, :half_up))
+    usage = if it.is_sign_lost { it.usage.abs() } else { it.usage }
+    replacement.add(bill(id, usage, if it.is_truncated { :truncate } else { :half_up }))
+  }
+
+  paired = run_of(legacy, replacement, treatments: [("id", :identifier)])
+  var given = Map<Size, formula.Formula?>()
+  given[3] = formula.Formula.column(1).then(:multiply, :column(2))
+  for finding in analysis.analyze(paired, given).findings {
+    if finding.explanation.column != 3 or finding.explanation.habit is :slip(_, _) { continue }
+    approved = [finding.explanation]
+    defect = list(paired, approved, ledger.tally(paired, approved))[0]
+    has_cause =
+      defect.cells.any(it => readings[it.record].is_sign_lost and readings[it.record].usage < 0)
+    expect defect.causes.is_empty() == not has_cause
+  }
+}
