@@ -138,6 +138,11 @@ pub fn share(part: Int, whole: Int) -> Text {
   "{if part == 0 { "none" } else { part.with_commas() }} of {whole.with_commas()}"
 }
 
+// A calculation makes a difference of its own, on top of any that its inputs bring.
+pub fn follows_from(habit: Habit) -> Str {
+  if habit.is_knock_on() { "Follows from" } else { "Partly follows from" }
+}
+
 // Such as "D1, D3 and differences that aren’t explained".
 pub fn causes(owners: [Size?]) -> Text {
   names = owners.map(owner => owner.map(defect_name) else "differences that aren’t explained")

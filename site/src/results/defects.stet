@@ -12,8 +12,8 @@ pub data Defect {
   counterexamples: List<Mismatch>,
   // What its own mismatches add up to, if it's in a column of numbers.
   total: Total?,
-  // For a knock-on effect, the defects that its differing inputs are counted under. None stands
-  // for inputs that are unexplained.
+  // The defects that its differing inputs are counted under. None stands for inputs that are
+  // unexplained.
   causes: List<Size?>,
 }
 
@@ -50,9 +50,8 @@ fn causes_of(
   cells: [Mismatch],
   owners: Map<Mismatch, Size>,
 ) -> List<Size?> {
-  :knock_on(formula, _) = explanation.habit else return []
   var causes = Set<Size?>()
-  for input in formula.inputs() {
+  for input in explanation.habit.inputs() {
     for cell in cells {
       if differs_as_input(run.records[cell.record], input) {
         causes.add(owners.get(Mismatch { record: cell.record, column: input }))
@@ -63,8 +62,8 @@ fn causes_of(
   causes.keys().sorted_by(cause => (cause is none, cause else 0))
 }
 
-// A knock-on effect only covers a record whose blank inputs count as nothing. So a blank against a
-// zero, though it's a mismatch of its own, isn't what changed the result.
+// A formula only covers a record whose blank inputs count as nothing. So a blank against a zero,
+// though it's a mismatch of its own, isn't what changed the result.
 fn differs_as_input(record: Record, input: Size) -> Bool {
   (record.value(:legacy, input).as_number() else amount.zero)
     != (record.value(:replacement, input).as_number() else amount.zero)

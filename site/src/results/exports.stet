@@ -179,7 +179,10 @@ fn about_defect(run: Run, defect: Defect) -> Section {
     figure("Counterexamples", defect.counterexamples.size),
   ]
 
-  if not defect.causes.is_empty() { lines.push("- Follows from: {words.causes(defect.causes)}") }
+  if not defect.causes.is_empty() {
+    lines.push("- {words.follows_from(explanation.habit)}: {words.causes(defect.causes)}")
+  }
+
   Section {
     heading: "## {words.defect_name(defect.position)}. {words.title(explanation, run.columns)}",
     prose: [words.sentence(explanation.habit, run.columns)],

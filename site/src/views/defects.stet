@@ -46,7 +46,9 @@ view DefectCard(defect: Defect) {
         <p class="where">"Only where " <b>{@explanation.condition.write(@columns)}</b> "."</p>
       }
       if not defect.causes.is_empty() {
-        <p class="causes">"Follows from " <b>{words.causes(defect.causes)}</b> "."</p>
+        <p class="causes">
+          "{words.follows_from(@explanation.habit)} " <b>{words.causes(defect.causes)}</b> "."
+        </p>
       }
     </div>
     <dl class="facts">
