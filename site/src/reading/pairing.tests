@@ -83,3 +83,17 @@ test "no row is lost or used twice" (legacy: List<u8>, replacement: List<u8>) {
 fn numbered(ids: [u8]) -> Text {
   "id,row " + List.filled_by(ids.size, row => "{ids[row] % 4},{row}").join(" ")
 }
+
+test "a rate of three places is read as its output's other amounts are" {
+  pointed = "id,rate,fee 1,4.125,10.50 2,3.250,20.75"
+  expect differences(run_of(pointed.replace(",", ";"), pointed)).is_empty()
+  expect differences(run_of("id|rate|fee 1|4,125|10,50 2|3,250|20,75", pointed)).is_empty()
+}
+
+test "a guess at the notation doesn't hide a lost point, or a swapped day and month" {
+  expect differences(run_of("id;rate;fee 1;4.125;10.50", "id,rate,fee 1,4125,10.50"))
+    == ["1 rate: 4.125 4,125"]
+  expect differences(
+    run_of("id|due|paid 1|03/04/2027|15/03/2027", "id,due,paid 1,2027-03-04,2027-03-15")
+  ) == ["1 due: 2027-04-03 2027-03-04"]
+}
