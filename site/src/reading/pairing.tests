@@ -97,3 +97,49 @@ test "a guess at the notation doesn't hide a lost point, or a swapped day and mo
     run_of("id|due|paid 1|03/04/2027|15/03/2027", "id,due,paid 1,2027-03-04,2027-03-15")
   ) == ["1 due: 2027-04-03 2027-03-04"]
 }
+
+table Separator | mark: Str {
+  comma         | ","
+  tab           | "\t"
+  semicolon     | ";"
+  bar           | "|"
+}
+
+type Thousandths = Int where 0 <= it <= 99_999
+type Twelve = Int where 1 <= it <= 12
+
+// One system's way of printing, and its record. The rate and the due date may be read either way.
+data Printout {
+  separator: Separator,
+  has_decimal_comma: Bool,
+  is_day_first: Bool,
+  rate: Thousandths,
+  day: Twelve,
+  month: Twelve,
+}
+
+fn Printout.date(self, day: Int, month: Int) -> Text {
+  if @is_day_first { "{day}/{month}/2027" } else { "{month}/{day}/2027" }
+}
+
+// Only the fee and the date of payment show which way is meant.
+fn Printout.text(self) -> Text {
+  point = if @has_decimal_comma { "," } else { "." }
+  rate = "{@rate / 1000}{point}{(@rate % 1000).zero_pad(3)}"
+  cells: List<Text> = ["1", rate, @date(@day, @month), "10{point}50", @date(25, 3)]
+  header = "id,rate,due,fee,paid".replace(",", @separator.mark)
+  "{header} {cells.map(cell => "\"{cell}\"").join(@separator.mark)}"
+}
+
+test "each output is read as it was meant, however the two are printed" (printed: Both<Printout>) {
+  paired = run_of(printed.legacy.text(), printed.replacement.text())
+  for side in Side.all {
+    meant = printed.on(side)
+    expect paired.records[0].values.on(side)[1..].map(value => value.pretty(3)) == [
+      "{meant.rate / 1000}.{(meant.rate % 1000).zero_pad(3)}",
+      "2027-{meant.month.zero_pad(2)}-{meant.day.zero_pad(2)}",
+      "10.500",
+      "2027-03-25",
+    ]
+  }
+}
