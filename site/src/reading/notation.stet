@@ -112,20 +112,38 @@ pub fn guess_kind(cells: [Text]) -> Kind {
   :text
 }
 
-// The notation that reads the most cells. Where either would do, it's the one that reads the most
-// `hints`, and failing that, a European file gets its own.
+// The notation that a column is plainly in. It has to read at least a tenth more of the cells than
+// its rival does, so that one garbled cell shows nothing.
+pub fn shown_by(cells: [Text]) -> Notation? {
+  [best, rival] =
+    notations_for(guess_kind(cells)).sorted_by(it => it.misses(cells)) else return none
+  if (rival.misses(cells) - best.misses(cells)) * 10 >= cells.size { best } else { none }
+}
+
+// What there is to go by when a column can be read either way, with the best evidence first.
+pub data Hints {
+  // The notations that the columns of its own output show.
+  own: List<Notation> = [],
+  // The same column in the other output, and the notations that are shown there.
+  other_cells: List<Text> = [],
+  others: List<Notation> = [],
+}
+
+// The notation that reads the most cells. Where either would do, the hints decide, and failing
+// that, a European file gets its own.
 pub fn guess_notation(
   kind: Kind,
   cells: [Text],
   is_european: Bool,
-  hints: [Text] = [],
+  hints: Hints = Hints {},
 ) -> Notation {
   choices = if is_european { notations_for(kind).reversed() } else { notations_for(kind) }
   misses = choices.map(choice => choice.misses(cells))
   tied =
     List.filled_by(choices.size, i => i).filter(i => misses.min() == misses[i]).map(i => choices[i])
   if tied.size == 1 { return tied[0] }
-  tied.min_by(choice => choice.misses(hints)) else panic("every kind has a notation")
+  tied.min_by(it => (not hints.own.has(it), it.misses(hints.other_cells), not hints.others.has(it)))
+    else panic("every kind has a notation")
 }
 
 fn Notation.misses(self, cells: [Text]) -> Int { cells.count(cell => @parse(cell) is none) }

@@ -2,7 +2,7 @@
 import ../rules/amount { Places }
 import ../rules/run { Both, Column, Kind, Record, Role, Run, Side, Stray }
 import ../rules/value { Value }
-import ./notation
+import ./notation { Hints, Notation }
 import ./partners { Partners }
 import ./sheet { Sheet, Unreadable }
 
@@ -34,7 +34,9 @@ pub fn pair(sheets: Both<Sheet>, treatments: Map<Text, Treatment>) -> Run {
   }
 
   names = column_names(sheets)
-  var sources = names.map(name => read_column(sheets, name, treatments.get(sheet.name_key(name))))
+  shown = Both { legacy: shown_in(sheets.legacy), replacement: shown_in(sheets.replacement) }
+  var sources =
+    names.map(name => read_column(sheets, shown, name, treatments.get(sheet.name_key(name))))
   if sources.all(source => source.column.role != :identifier)
       and guess_identifier(sources, treatments) is some(at) {
     sources[at].column.role = :identifier
@@ -128,7 +130,17 @@ spec fn are_from(cells: Cells?, output: Sheet, name: Str) -> Bool {
     and every row, cell in found.printed { output.has_cell(name, row, cell) }
 }
 
-fn read_column(sheets: Both<Sheet>, name: Str, treatment: Treatment?) -> Source {
+// The notations that an output's columns are plainly in.
+fn shown_in(output: Sheet) -> List<Notation> {
+  output.names.filter_map(name => notation.shown_by(spread(try output.cells(name))))
+}
+
+fn read_column(
+  sheets: Both<Sheet>,
+  shown: Both<List<Notation>>,
+  name: Str,
+  treatment: Treatment?,
+) -> Source {
   claim result.column.name == name
     and result.is_from(sheets)
     and has_true_role(result.column, sheets)
@@ -137,13 +149,15 @@ fn read_column(sheets: Both<Sheet>, name: Str, treatment: Treatment?) -> Source 
   replacement = sheets.replacement.cells(name)
   filled = spread(legacy else []) + spread(replacement else [])
   kind = treatment?.kind else notation.guess_kind(filled)
-
-  // If one output leaves its notation in doubt, the other can settle it, as long as they're alike.
-  are_alike = sheets.legacy.is_european == sheets.replacement.is_european
-  hints = if are_alike { (legacy else []) + (replacement else []) } else { [] }
   cells = Both {
-    legacy: legacy.map(it => read_cells(it, kind, sheets.legacy.is_european, hints)),
-    replacement: replacement.map(it => read_cells(it, kind, sheets.replacement.is_european, hints)),
+    legacy: legacy.map(it => {
+      hints = hints_for(:legacy, sheets, shown, replacement else [])
+      read_cells(it, kind, sheets.legacy.is_european, hints)
+    }),
+    replacement: replacement.map(it => {
+      hints = hints_for(:replacement, sheets, shown, legacy else [])
+      read_cells(it, kind, sheets.replacement.is_european, hints)
+    }),
   }
 
   role: Role = match treatment {
@@ -162,6 +176,18 @@ fn read_column(sheets: Both<Sheet>, name: Str, treatment: Treatment?) -> Source 
   Source { column: Column { name, role, kind, places, is_blank: filled.is_empty() }, cells }
 }
 
+// If one output leaves its notation in doubt, the other can settle it, as long as they're alike.
+fn hints_for(
+  side: Side,
+  sheets: Both<Sheet>,
+  shown: Both<List<Notation>>,
+  other_cells: [Text],
+) -> Hints {
+  own = shown.on(side)
+  if sheets.legacy.is_european != sheets.replacement.is_european { return Hints { own } }
+  Hints { own, other_cells, others: shown.on(side.other()) }
+}
+
 // A few hundred of a column's filled cells are enough to guess from.
 fn spread(cells: [Text]) -> List<Text> {
   filled = cells.filter(cell => not cell.is_empty())
@@ -170,7 +196,7 @@ fn spread(cells: [Text]) -> List<Text> {
   chosen
 }
 
-fn read_cells(printed: [Text], kind: Kind, is_european: Bool, hints: [Text]) -> Cells {
+fn read_cells(printed: [Text], kind: Kind, is_european: Bool, hints: Hints) -> Cells {
   written_in = notation.guess_notation(kind, printed, is_european, hints: hints)
   Cells {
     printed,

@@ -143,3 +143,14 @@ test "each output is read as it was meant, however the two are printed" (printed
     ]
   }
 }
+
+test "an output that shows no notation follows the other, and a garbled cell shows none" {
+  expect differences(
+    run_of("id,due,paid 1,03/04/2027,15/03/2027", "id,due,paid 1,03/04/2027,2027-03-15")
+  ).is_empty()
+
+  rows = "id|usage|days " + List.filled_by(20, id => "{id}|1,234|30").join(" ")
+  paired = run_of(rows, rows.replace(" 7|1,234|30", " 7|1,234|3,0"))
+  expect differences(paired) == ["7 days: 30 3"]
+  expect paired.records[0].value(:replacement, 1).pretty() == "1,234"
+}
