@@ -154,3 +154,8 @@ test "an output that shows no notation follows the other, and a garbled cell sho
   expect differences(paired) == ["7 days: 30 3"]
   expect paired.records[0].value(:replacement, 1).pretty() == "1,234"
 }
+
+test "a two-digit year that comes out as the year 27 is a mismatch" {
+  expect differences(run_of("id,due 1,03/24/27", "id,due 1,0027-03-24"))
+    == ["1 due: 27-03-24 0027-03-24"]
+}
