@@ -159,3 +159,31 @@ test "a two-digit year that comes out as the year 27 is a mismatch" {
   expect differences(run_of("id,due 1,03/24/27", "id,due 1,0027-03-24"))
     == ["1 due: 27-03-24 0027-03-24"]
 }
+
+table Year   | digits: Str {
+  no_century | "27"
+  padded     | "0027"
+  last       | "1927"
+  this       | "2027"
+  short_one  | "01"
+  lowest     | "0001"
+}
+
+data Dated { year: Year, is_iso: Bool }
+type Dates = List<Both<Dated>> where 1 <= it.size <= 4
+
+fn dated(all: [Both<Dated>], side: Side) -> Text {
+  "id,due "
+    + List
+      .filled_by(all.size, id => {
+        date = all[id].on(side)
+        if date.is_iso { "{id},{date.year.digits}-03-24" } else { "{id},03/24/{date.year.digits}" }
+      })
+      .join(" ")
+}
+
+test "two dates agree just when their years are printed with the same digits" (all: Dates) {
+  paired = run_of(dated(all, :legacy), dated(all, :replacement))
+  expect paired.records.map(it => it.differs(1))
+    == all.map(it => it.legacy.year != it.replacement.year)
+}
