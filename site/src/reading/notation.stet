@@ -95,6 +95,26 @@ fn parse_date(cell: Str, is_day_first: Bool) -> time.Date? {
   if is_day_first { date_of(third, second, first) } else { date_of(third, first, second) }
 }
 
+pub fn is_date_without_century(cell: Str) -> Bool {
+  not has_four_digits(cell) and (parse_date(cell, false) else parse_date(cell, true)) is not none
+}
+
+// Beside dates that have no century, a year such as 0027 would pass for 27, so it's kept as text.
+pub fn Notation.read_beside_short_years(self, cell: Str) -> Value {
+  value = @read(cell)
+  if value is :date(date) and date.year < 100 and has_four_digits(cell) { return :text("{date}") }
+
+  value
+}
+
+fn has_four_digits(cell: Str) -> Bool {
+  for end in 4..=cell.size {
+    if cell.bytes[end - 4..end].all(byte => byte.is_digit()) { return true }
+  }
+
+  false
+}
+
 fn date_of(year: Str, month: Str, day: Str) -> time.Date? {
   if (year.size != 2 and year.size != 4) or month.size > 2 or day.size > 2 { return none }
   time.Date.of(try small_number(year, 4), try small_number(month, 2), try small_number(day, 2))

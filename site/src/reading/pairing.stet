@@ -149,14 +149,16 @@ fn read_column(
   replacement = sheets.replacement.cells(name)
   filled = spread(legacy else []) + spread(replacement else [])
   kind = treatment?.kind else notation.guess_kind(filled)
+  has_short_years = kind == :date
+    and ((legacy else []) + (replacement else [])).any(notation.is_date_without_century)
   cells = Both {
     legacy: legacy.map(it => {
-      hints = hints_for(:legacy, sheets, shown, replacement else [])
-      read_cells(it, kind, sheets.legacy.is_european, hints)
+      written_in = notation_of(:legacy, sheets, shown, kind, it, replacement else [])
+      read_cells(it, written_in, has_short_years)
     }),
     replacement: replacement.map(it => {
-      hints = hints_for(:replacement, sheets, shown, legacy else [])
-      read_cells(it, kind, sheets.replacement.is_european, hints)
+      written_in = notation_of(:replacement, sheets, shown, kind, it, legacy else [])
+      read_cells(it, written_in, has_short_years)
     }),
   }
 
@@ -177,15 +179,20 @@ fn read_column(
 }
 
 // If one output leaves its notation in doubt, the other can settle it, as long as they're alike.
-fn hints_for(
+fn notation_of(
   side: Side,
   sheets: Both<Sheet>,
   shown: Both<List<Notation>>,
+  kind: Kind,
+  cells: [Text],
   other_cells: [Text],
-) -> Hints {
-  own = shown.on(side)
-  if sheets.legacy.is_european != sheets.replacement.is_european { return Hints { own } }
-  Hints { own, other_cells, others: shown.on(side.other()) }
+) -> Notation {
+  var hints = Hints { own: shown.on(side) }
+  if sheets.legacy.is_european == sheets.replacement.is_european {
+    (hints.other_cells, hints.others) = (other_cells, shown.on(side.other()))
+  }
+
+  notation.guess_notation(kind, cells, sheets.on(side).is_european, hints: hints)
 }
 
 // A few hundred of a column's filled cells are enough to guess from.
@@ -196,11 +203,14 @@ fn spread(cells: [Text]) -> List<Text> {
   chosen
 }
 
-fn read_cells(printed: [Text], kind: Kind, is_european: Bool, hints: Hints) -> Cells {
-  written_in = notation.guess_notation(kind, printed, is_european, hints: hints)
+fn read_cells(printed: [Text], written_in: Notation, has_short_years: Bool) -> Cells {
   Cells {
     printed,
-    values: printed.map(cell => written_in.read(cell)),
+    values: printed.map(cell => if has_short_years {
+      written_in.read_beside_short_years(cell)
+    } else {
+      written_in.read(cell)
+    }),
     places: written_in.usual_places(spread(printed)),
   }
 }
