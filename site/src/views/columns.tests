@@ -90,3 +90,16 @@ test "a run in which nothing pairs doesn't pass for a clean one" {
   settle(tab)
   expect tab.is_visible("No records could be paired")
 }
+
+test "a repeated identifier is pointed out though its twin is unpaired, or spelled another way" {
+  rest = "2,6.20 3,7.30 4,1.10"
+  tab = open_with("id,fee 1,5.10 {rest}", "id,fee 1,9.40 1,5.10 {rest}")
+  expect headline(tab) == "1 unexplained" and tab.count(css(".ambiguous")) == 1
+  expect tab.has_text(css(".ambiguous"), "1 record shares an identifier")
+
+  tab.click("Outputs")
+  scenes.compare(tab, "id,fee 007,5.10 7,9.40 {rest}", "id,fee 7,9.40 007,5.10 {rest}")
+  warning = "2 records share an identifier with another, and may have the wrong partner"
+  expect tab.has_text(css(".ambiguous"), warning)
+  expect scenes.download(tab, "Defect list (Markdown)").contains("\n- {warning}.\n")
+}
