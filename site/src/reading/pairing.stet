@@ -281,7 +281,12 @@ fn record_of(sources: [Source], identifiers: [Source], rows: Both<Size>) -> Reco
 }
 
 fn stray_of(sources: [Source], identifiers: [Source], side: Side, row: Size) -> Stray {
-  Stray { side, label: label_of(identifiers, side, row), printed: printed_in(sources, side, row) }
+  Stray {
+    side,
+    label: label_of(identifiers, side, row),
+    identity: identity(identifiers, side, row),
+    printed: printed_in(sources, side, row),
+  }
 }
 
 fn values_in(sources: [Source], side: Side, rows: Both<Size>) -> List<Value> {

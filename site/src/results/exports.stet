@@ -162,6 +162,7 @@ fn summary(run: Run, ledger: Ledger) -> Section {
     figure("Unexplained", ledger.unexplained.size),
   ]
 
+  if pairing_notes.ambiguity(run) is some(warning) { lines.push("- {warning}") }
   if pairing_notes.uncompared(run) is some(uncompared) {
     lines.push("- {uncompared.heading()}:")
     for line in uncompared.lines { lines.push("  - {line}") }

@@ -1,5 +1,6 @@
 // What the analyst should know about how the outputs were lined up and read.
 import ../rules/run { Record, Role, Run }
+import ../rules/value { Value }
 
 // Such as "paired by account and month".
 pub fn basis(run: Run) -> Text {
@@ -7,11 +8,28 @@ pub fn basis(run: Run) -> Text {
   if names.is_empty() { "paired in order" } else { "paired by {names.join(" and ")}" }
 }
 
-// How many paired records have the same identifier as another, and so may have the wrong partner.
-pub fn count_ambiguous(run: Run) -> Int {
-  var counts = Map<Text, Int>()
-  for record in run.records { counts.get_or_insert(record.label, 0) += 1 }
-  counts.values().filter(count => count > 1).sum()
+// How many paired records have the same identity as another, whether or not that one was paired.
+fn count_ambiguous(run: Run) -> Int {
+  identifiers = List<Size>
+    .filled_by(run.columns.size, at => at)
+    .filter(at => run.columns[at].role == :identifier)
+  if identifiers.is_empty() { return 0 }
+
+  paired: List<List<Value>> = run.records.map(it => identifiers.map(at => it.values.legacy[at]))
+  var counts = Map<List<Value>, Int>()
+  for identity in paired + run.strays.map(it => it.identity) {
+    counts.get_or_insert(identity, 0) += 1
+  }
+
+  paired.count(identity => counts[identity] > 1)
+}
+
+// A sentence, unless the identifiers settle every pair.
+pub fn ambiguity(run: Run) -> Text? {
+  count = count_ambiguous(run)
+  if count == 0 { return none }
+  records = count.with_noun("record shares", "records share")
+  "{records} an identifier with another, and may have the wrong partner."
 }
 
 // The columns that weren't compared. There's a line for each reason, with the names that it's for.

@@ -41,8 +41,8 @@ pub fn Record.differs(self, column: Size) -> Bool {
   @value(:legacy, column) != @value(:replacement, column)
 }
 
-// A record that only one system put out.
-pub data Stray { side: Side, label: Text, printed: List<Text> }
+// A record that only one system put out. `identity` has its values in the identifying columns.
+pub data Stray { side: Side, label: Text, identity: List<Value>, printed: List<Text> }
 
 // One cell that differs, given by its place among the run's records and columns.
 pub data Mismatch { record: Size, column: Size }

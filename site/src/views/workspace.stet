@@ -12,14 +12,14 @@ import ./totals { TotalsPanel }
 import ./unexplained { UnexplainedPanel }
 
 pub view Workspace() {
-  live ambiguous = pairing_notes.count_ambiguous(session.analysis.run)
+  live ambiguity = pairing_notes.ambiguity(session.analysis.run)
 
   <main class="workspace">
     <Pile/>
-    if @ambiguous > 0 {
+    if @ambiguity is some(warning) {
       <p class="alert warning ambiguous">
-        "{@ambiguous.with_commas()} records share an identifier with another, so they were paired in "
-        "order. If that’s wrong, choose a second identifying column under Columns."
+        "{warning} Such records are paired in order. If that’s wrong, choose a second identifying "
+        "column under Columns."
       </p>
     }
     <tabs.Tabs
