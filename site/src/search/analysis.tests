@@ -82,3 +82,34 @@ test "on 2,000 bills, the lost sign is the cause however many are blank" {
     ]
   }
 }
+
+// The new system truncates the interest. `is_trimmed` is whether it prints 25.00 as 25, and 1.50
+// as 1.5. Of the 200 accounts, all but one in `period` have the `usual` balance, in dollars.
+fn interest_run(period: Int, usual: Int, is_trimmed: Bool) -> Analysis {
+  var outputs = List<Text>.filled(2, "id,balance,rate,interest")
+  for id in 1..=200 {
+    balance = if id % period == 0 { 100_07 + 137 * id } else { usual * 100 }
+    rate = if id % period == 0 { 151 + id } else { 200 }
+    inputs = " {id},{dollars(balance)},0.0{rate}"
+    outputs[0].add("{inputs},{dollars((balance * rate + 5000) / 10_000)}")
+    outputs[1].add(
+      "{inputs},{Amount.of(balance * rate / 10_000, 2).plain(if is_trimmed { 0 } else { 2 })}"
+    )
+  }
+
+  var given = Map<Size, Formula?>()
+  given[3] = Formula.column(1).then(:multiply, :column(2))
+  analyze(run_of(outputs[0], outputs[1]), given)
+}
+
+// The finding that reproduces the most, and how much it leaves.
+fn best_finding(found: Analysis) -> Text {
+  best = found.findings.max_by(it => it.reproduced.size) else return "nothing"
+  left = found.run.mismatches.size - best.reproduced.size
+  "{words.sentence(best.explanation.habit, found.run.columns)} {best.counts().others} against, {left} left"
+}
+
+test "truncation is found in a column that's nearly all zeros, printed as 0" {
+  expect best_finding(interest_run(20, 0, true))
+    == "In working out balance × rate to 2 places, the old system rounds half up and the new one truncates. 0 against, 0 left"
+}
