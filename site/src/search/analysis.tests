@@ -113,3 +113,20 @@ test "truncation is found in a column that's nearly all zeros, printed as 0" {
   expect best_finding(interest_run(20, 0, true))
     == "In working out balance × rate to 2 places, the old system rounds half up and the new one truncates. 0 against, 0 left"
 }
+
+type Period = Int where 1 <= it <= 60
+type Tens = Int where 0 <= it <= 50
+
+test "dropping the zeros after the point doesn't change the best explanation" (
+  period: Period,
+  usual: Tens,
+) {
+  expect best_finding(interest_run(period, usual * 10, true))
+    == best_finding(interest_run(period, usual * 10, false))
+}
+
+test "nor does it hide a rounded amount among whole ones" {
+  whole = List.filled_by(20, id => "{id},25").join(" ")
+  found = analyze(run_of("id,fee {whole} 20,12.349", "id,fee {whole} 20,12.34"), Map())
+  expect best_finding(found) == "The new system truncates to 2 places. 0 against, 0 left"
+}
