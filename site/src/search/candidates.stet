@@ -9,6 +9,9 @@ import ../rules/slip { Digits, Pivot, Shift, Slip }
 // These are the pivots of SQL Server, Excel, DB2 and POSIX, and of always writing 19 or 20.
 const usual_pivots: List<Pivot> = [0, 100, 50, 30, 40, 69]
 
+// A value that's longer than this, and than the rest of its column, is taken for a float's noise.
+const max_rare_places = 6
+
 // Returns just the habits that reproduce at least one of the column's mismatches.
 pub fn habits_for(run: Run, column: Size, formula: Formula?) -> List<Habit> {
   mismatches = run.mismatches_in(column)
@@ -18,7 +21,7 @@ pub fn habits_for(run: Run, column: Size, formula: Formula?) -> List<Habit> {
   for side in [Side.replacement, :legacy] {
     slips = match run.columns[column].kind {
       :number =>
-        number_slips(run.columns[column].places.on(side)) + year_slips(run, mismatches, side)
+        number_slips(finest_places(run, column, side)) + year_slips(run, mismatches, side)
       :date => year_slips(run, mismatches, side) + [:day_month_swapped]
       :text => text_slips(run, mismatches, side)
     }
@@ -31,6 +34,18 @@ pub fn habits_for(run: Run, column: Size, formula: Formula?) -> List<Habit> {
   habits.filter(
     habit => mismatches.any(it => habit.judge(run.records[it.record], column) == :reproduces)
   )
+}
+
+// A system that prints 25.00 as 25 may keep more places than it usually shows.
+fn finest_places(run: Run, column: Size, side: Side) -> Places {
+  var places = run.columns[column].places.on(side)
+  for record in run.records {
+    number = record.value(side, column).as_number() else continue
+    if number.units % amount.step(max_rare_places) != 0 { continue }
+    while number.units % amount.step(places) != 0 { places += 1 }
+  }
+
+  places
 }
 
 fn number_slips(printed_places: Places) -> List<Slip> {
@@ -89,9 +104,17 @@ fn calculations(run: Run, column: Size, formula: Formula) -> List<Habit> {
   habits
 }
 
-// Only an input with more decimal places than the result, such as a rate, is tried shortened.
 fn methods_for(run: Run, column: Size, formula: Formula, side: Side) -> List<Method> {
-  places = run.columns[column].places.on(side)
+  var methods = List<Method>()
+  for places in reverse run.columns[column].places.on(side)..=finest_places(run, column, side) {
+    methods.extend(methods_to(places, run, formula))
+  }
+
+  methods
+}
+
+// Only an input with more decimal places than the result, such as a rate, is tried shortened.
+fn methods_to(places: Places, run: Run, formula: Formula) -> List<Method> {
   var methods = Mode.all.map(mode => Method { rounding: Rounding { places, mode } })
   for input in formula.inputs().filter(input => run.columns[input].most_places() > places) {
     for kept in reverse places..run.columns[input].most_places() {
