@@ -1,6 +1,6 @@
-import test_tabs { css, open_tab, wait }
+import test_tabs { BrowserTab, css, open_tab, wait }
 import ./scenes {
-  approve, compare, decide, headline, new_bills, old_bills, open_bills, settle, show,
+  approve, compare, decide, headline, new_bills, old_bills, open_bills, set_columns, settle, show,
 }
 
 with test_tabs
@@ -95,4 +95,44 @@ test "a decision about the longest formula that can be typed is saved" {
   tab.reload()
   settle(tab)
   expect headline(tab) == "1 unexplained"
+}
+
+fn open_with_formula() -> BrowserTab {
+  tab = open_bills()
+  set_columns(tab, [("Formula for total", "credit + charge"), ("Use of paid", "Leave out")])
+  tab
+}
+
+fn expect_formula(tab: BrowserTab) {
+  tab.click("Columns")
+  expect tab.value("Formula for total") == "credit + charge"
+    and tab.value("Use of paid") == "ignored"
+  tab.click("Cancel")
+}
+
+fn rerun(tab: BrowserTab, legacy: Str, replacement: Str) {
+  tab.click("Outputs")
+  compare(tab, legacy, replacement)
+}
+
+test "setting up the columns of another run doesn't erase a typed formula" {
+  tab = open_with_formula()
+  rerun(tab, "no,fee 1,1.50", "no,fee 1,9.75")
+  set_columns(tab, [("Use of fee", "Compare as text")])
+  rerun(tab, old_bills, new_bills)
+  expect_formula(tab)
+}
+
+test "a rerun in a tab that was opened earlier doesn't erase a typed formula" {
+  first = open_bills()
+  wait(1s)
+  second = open_tab("/")
+  settle(second)
+  set_columns(first, [("Formula for total", "credit + charge"), ("Use of paid", "Leave out")])
+  wait(1s)
+  rerun(second, old_bills, new_bills.replace("0.50,3.37", "-0.50,2.37"))
+  wait(1s)
+  first.reload()
+  settle(first)
+  expect_formula(first)
 }
