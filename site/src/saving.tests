@@ -136,3 +136,51 @@ test "a rerun in a tab that was opened earlier doesn't erase a typed formula" {
   settle(first)
   expect_formula(first)
 }
+
+type Detour = reload | other_run | one_sided | left_out | identified | other_tab | erased_elsewhere
+
+// Each ends with the bills open, and none unsays anything that she said about them.
+fn Detour.go(self, tab: BrowserTab, other: BrowserTab) {
+  match self {
+    :reload => {
+      tab.reload()
+      settle(tab)
+    }
+    :other_run | :one_sided => {
+      rerun(tab, if self == :one_sided { "no,total 1,A" } else { "no 1" }, "no,fee 1,9.75")
+      set_columns(tab, [])
+      rerun(tab, old_bills, new_bills)
+    }
+    :left_out | :identified => {
+      use = if self == :left_out { "Leave out" } else { "Identifies the record" }
+      set_columns(tab, [("Use of total", use)])
+      set_columns(tab, [("Use of total", "Compare as numbers")])
+    }
+    :other_tab | :erased_elsewhere => {
+      rerun(other, "no,fee 1,1.50", "no,fee 1,9.75")
+      if self == :erased_elsewhere {
+        other.click("Start over")
+        other.click("Erase")
+      }
+
+      wait(1s)
+      rerun(tab, old_bills, new_bills)
+    }
+  }
+
+  wait(1s)
+}
+
+test "whatever comes in between, the run that was last compared is saved with all of its setup" {
+  set_time_limit(240s)  // Each detour opens two pages of its own.
+  tab = open_bills()
+  wait(1s)
+  other = open_tab("/")
+  settle(other)
+  set_columns(tab, [("Formula for total", "credit + charge"), ("Use of paid", "Leave out")])
+  wait(1s)
+  Detour.all[each(0..Detour.all.size)].go(tab, other)
+  Detour.reload.go(tab, other)
+  expect headline(tab) == "6 unexplained"
+  expect_formula(tab)
+}
