@@ -66,7 +66,11 @@ pub data Reading { understood: Map<Size, Formula?> = Map(), mistakes: List<Text>
 pub fn Setup.read_formulas(self, columns: [Column]) -> Reading {
   var reading = Reading {}, known = List<Formula?>.filled(columns.size, none)
   for at, column in columns {
-    typed = @formulas.get(sheet.name_key(column.name)) else continue
+    name = sheet.name_key(column.name)
+    typed = @formulas.get(name) else continue
+
+    // The formula is kept for when the column is compared as numbers again.
+    if column.kind != :number or @treatments.get(name) is some(:ignored | :identifier) { continue }
     known[at] = read_formula(typed, columns, at, known) catch unreadable {
       reading.mistakes.push("{column.name}: {unreadable.message}")
       continue

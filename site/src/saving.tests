@@ -137,7 +137,7 @@ test "a rerun in a tab that was opened earlier doesn't erase a typed formula" {
   expect_formula(first)
 }
 
-type Detour = reload | other_run | one_sided | left_out | identified | other_tab | erased_elsewhere
+type Detour = reload | other_run | same_name | left_out | identified | other_tab | erased_elsewhere
 
 // Each ends with the bills open, and none unsays anything that she said about them.
 fn Detour.go(self, tab: BrowserTab, other: BrowserTab) {
@@ -146,9 +146,17 @@ fn Detour.go(self, tab: BrowserTab, other: BrowserTab) {
       tab.reload()
       settle(tab)
     }
-    :other_run | :one_sided => {
-      rerun(tab, if self == :one_sided { "no,total 1,A" } else { "no 1" }, "no,fee 1,9.75")
+    :other_run | :same_name => {
+      rerun(tab, if self == :same_name { "no,total 1,5" } else { "no 1" }, "no,fee 1,9.75")
       set_columns(tab, [])
+
+      // The formula doesn't fit this run's total, and it's for her to change it.
+      if self == :same_name {
+        expect tab.texts(css("dialog .alert"))
+          == ["total: Expected a column's name or a number at “credit + charge”."]
+        tab.click("Cancel")
+      }
+
       rerun(tab, old_bills, new_bills)
     }
     :left_out | :identified => {

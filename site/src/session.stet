@@ -26,6 +26,9 @@ pub var case = Case {}
 pub var analysis = Frozen.of(Analysis.empty())
 pub var problems = List<Problem>()
 
+// Another tab may have added to it since this one's case was opened.
+pub live setup = @saved_cases.all.get(latest)?.setup else @case.setup
+
 pub live has_run = not @analysis.run.columns.is_empty()
 pub live uncompared = pairing_notes.uncompared(@analysis.run)
 live layout = casefile.layout_of(@analysis.run.columns)
@@ -48,7 +51,7 @@ task restore {
 // The form stays up meanwhile, so that a paste that's refused isn't lost.
 pub fn compare(outputs: Both<Text>) {
   @stage = :pasting
-  open(Case { ..@case, outputs })
+  open(Case { outputs, setup: @setup })
 }
 
 pub action open(next: Case) {
@@ -59,7 +62,7 @@ pub action open(next: Case) {
   match take outcome {
     :refused(found) => @problems = found
     :analyzed(found) => {
-      if next != @case { @saved_cases.set(latest, next) }
+      if @stage != :restoring { @saved_cases.set(latest, next) }
       (@case, @analysis, @stage) = (next, Frozen.of(found), :working)
       desk.clear()
     }

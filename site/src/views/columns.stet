@@ -32,7 +32,7 @@ pub view ColumnsDialog(on.close) {
   })
 
   fn apply() {
-    setup = setup_of(@columns, @drafts)
+    setup = revised(session.setup, @columns, @drafts)
     @mistakes = setup.read_formulas(as_drafted(@columns, @drafts)).mistakes
     if not @mistakes.is_empty() { return }
     session.open(Case { ..session.case, setup })
@@ -98,8 +98,12 @@ fn found_formula(column: Size) -> Text {
 }
 
 fn draft_of(column: Column) -> Draft {
-  formula = session.case.setup.formulas.get(sheet.name_key(column.name)) else ""
-  Draft { name: column.name, treatment: pairing.treatment_of(column), formula }
+  name = sheet.name_key(column.name)
+  Draft {
+    name: column.name,
+    treatment: pairing.treatment_of(column).map(it => session.setup.treatments.get(name) else it),
+    formula: session.setup.formulas.get(name) else "",
+  }
 }
 
 fn Draft.is_number(self, column: Column) -> Bool {
@@ -111,12 +115,18 @@ fn as_drafted(take columns: List<Column>, drafts: [Draft]) -> List<Column> {
   columns
 }
 
-fn setup_of(columns: [Column], drafts: [Draft]) -> Setup {
-  var setup = Setup {}
+// What was said of any other run's columns is kept.
+fn revised(take setup: Setup, columns: [Column], drafts: [Draft]) -> Setup {
   for i, draft in drafts {
     name = sheet.name_key(columns[i].name)
-    if draft.treatment is some(chosen) { setup.treatments[name] = chosen }
-    if draft.is_number(columns[i]) and not draft.formula.is_blank() {
+    match draft.treatment {
+      some(chosen) => setup.treatments[name] = chosen
+      none => _ = setup.treatments.swap_remove(name)
+    }
+
+    if draft.formula.is_blank() {
+      _ = setup.formulas.swap_remove(name)
+    } else {
       setup.formulas[name] = draft.formula.trim()
     }
   }
