@@ -103,3 +103,26 @@ test "a repeated identifier is pointed out though its twin is unpaired, or spell
   expect tab.has_text(css(".ambiguous"), warning)
   expect scenes.download(tab, "Defect list (Markdown)").contains("\n- {warning}.\n")
 }
+
+test "a column that was blank when Columns was used is compared as numbers once it has some" {
+  tab = open_with("id,adj,fee 1,,5.10 2,,6.20", "id,adj,fee 1,,5.10 2,,6.20")
+  scenes.set_columns(tab, [("Use of fee", "Leave out")])
+  tab.click("Outputs")
+  scenes.compare(
+    tab,
+    "id,adj,fee 1,001.50-,5.10 2,002.00,6.20",
+    "id,adj,fee 1,-1.50,5.10 2,2.00,6.20",
+  )
+  expect headline(tab) == "0 unexplained"
+}
+
+test "a typed formula that a rerun can't use is pointed out" {
+  tab = open_with("id,LATE-FEE,due 1,2.50,0.63", "id,late_fee,due 1,2.50,0.62")
+  scenes.set_columns(tab, [("Formula for due", "late_fee / 4")])
+  expect scenes.queued(tab) == ["Truncation in due"] and tab.count(css(".unused-formula")) == 0
+  tab.click("Outputs")
+  scenes.compare(tab, "id,LATE-FEE,due 1,2.50,0.63", "id,lateFee,due 1,2.50,0.62")
+  expect tab.texts(css(".unused-formula")) == [
+    "A formula that you typed under Columns wasn’t used. due: Expected a column's name or a number at “late_fee / 4”.",
+  ]
+}
