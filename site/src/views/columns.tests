@@ -126,3 +126,27 @@ test "a typed formula that a rerun can't use is pointed out" {
     "A formula that you typed under Columns wasn’t used. due: Expected a column's name or a number at “late_fee / 4”.",
   ]
 }
+
+table Filling | old_cell: Str | new_cell: Str | use: Str {
+  amount      | "001.50-"     | "-1.50"       | "number"
+  date        | "20270108"    | "2027-01-08"  | "date"
+  name        | "ADA"         | "ADA"         | "text"
+}
+
+test "after a rerun, a blank column is what its cells show, and a formula is used or pointed out" {
+  (filling, spelling) = (Filling.all[each(0..Filling.all.size)], each("FEE", "f_e_e", "charge"))
+  tab = open_with("id,extra,fee,due 1,,2.50,0.63", "id,extra,fee,due 1,,2.50,0.62")
+  scenes.set_columns(tab, [("Formula for due", "fee / 4")])
+  tab.click("Outputs")
+  header = "id,extra,{spelling},due"
+  scenes.compare(
+    tab,
+    "{header} 1,{filling.old_cell},2.50,0.63",
+    "{header} 1,{filling.new_cell},2.50,0.62",
+  )
+
+  expect scenes.queued(tab).has("Truncation in due") != (tab.count(css(".unused-formula")) == 1)
+  expect headline(tab) == "1 unexplained"
+  tab.click("Columns")
+  expect tab.value("Use of extra") == filling.use
+}
