@@ -13,6 +13,7 @@ import ./unexplained { UnexplainedPanel }
 
 pub view Workspace() {
   live ambiguity = pairing_notes.ambiguity(session.analysis.run)
+  live mistakes = session.case.setup.read_formulas(session.analysis.run.columns).mistakes
 
   <main class="workspace">
     <Pile/>
@@ -20,6 +21,11 @@ pub view Workspace() {
       <p class="alert warning ambiguous">
         "{warning} Such records are paired in order. If that’s wrong, choose a second identifying "
         "column under Columns."
+      </p>
+    }
+    for mistake in @mistakes {
+      <p class="alert warning unused-formula">
+        "A formula that you typed under Columns wasn’t used. {mistake}"
       </p>
     }
     <tabs.Tabs
