@@ -1,6 +1,7 @@
-import test_tabs { BrowserTab, css, open_tab, wait }
+import test_tabs { BrowserTab, becomes_true, css, open_tab, wait }
 import ./scenes {
-  approve, compare, decide, headline, new_bills, old_bills, open_bills, set_columns, settle, show,
+  approve, compare, decide, headline, new_bills, old_bills, open_bills, open_with, set_columns,
+  settle, show,
 }
 
 with test_tabs
@@ -191,4 +192,14 @@ test "whatever comes in between, the run that was last compared is saved with al
   Detour.reload.go(tab, other)
   expect headline(tab) == "6 unexplained"
   expect_formula(tab)
+}
+
+test "Undo can't take back a decision about another run" {
+  tab = open_with("no,tip 1,-2.25", "no,tip 1,2.25")
+  approve(tab, "Lost sign in tip")
+  rerun(tab, "id,fee 1,-1.37", "id,fee 1,1.37")
+  approve(tab, "Lost sign in fee")
+  rerun(tab, "no,tip 1,-2.25", "no,tip 1,2.25")
+  if tab.is_visible("Undo") { tab.click("Undo") }
+  expect tab.is_visible("Defects 1")
 }
