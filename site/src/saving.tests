@@ -203,3 +203,23 @@ test "Undo can't take back a decision about another run" {
   if tab.is_visible("Undo") { tab.click("Undo") }
   expect tab.is_visible("Defects 1")
 }
+
+test "Undo is offered just until its run is replaced or erased" {
+  tab = open_with("id,fee 1,-1.37", "id,fee 1,1.37")
+  decide(tab, each("Approve", "Reject"))
+  show(tab, "Defects")
+  tab.click("Outputs")
+  tab.click("Cancel")
+  expect tab.is_visible("Undo")
+  match each("Outputs", "Columns", "Start over") {
+    "Outputs" => rerun(tab, "no,tip 1,-2.25", "no,tip 1,2.25")
+    "Columns" => set_columns(tab, [("Use of fee", "Leave out")])
+    else => {
+      tab.click("Start over")
+      tab.click("Erase")
+    }
+  }
+
+  wait(1s)
+  expect not tab.is_visible("Undo")
+}
