@@ -1,10 +1,12 @@
 // What the analyst is looking at.
+import widgets/toasts
 import ./rules/condition { Condition }
 import ./rules/explanation { Evidence, Explanation }
 import ./rules/run { Mismatch }
 import ./search/clauses { Counts }
 import ./search/queue
 import ./session
+import ./words
 
 pub table Tab | label: Str {
   review      | "Review"
@@ -67,8 +69,18 @@ pub fn try_condition(finding: Size, condition: Condition) {
   @choice = Choice { finding, condition }
 }
 
-// A new analysis numbers its findings afresh.
-pub fn clear() { (@tab, @choice, @column) = (:review, none, none) }
+pub action offer_undo(explanation: Explanation, verb: Text) {
+  restart if running
+
+  title = words.title(explanation, session.analysis.run.columns)
+  if await toasts.show_with_button("{verb}: {title}", "Undo") { session.reopen(explanation) }
+}
+
+// A new analysis numbers its findings afresh, and may have other columns for an Undo to strike.
+pub fn clear() {
+  offer_undo.stop()
+  (@tab, @choice, @column) = (:review, none, none)
+}
 
 pub fn Hearing.counts(self) -> Counts {
   Counts { hits: @evidence.reproduced.size, others: @evidence.counterexamples.size }

@@ -1,6 +1,5 @@
 // One explanation, with the case for it and against it, and the buttons that decide.
 import icons { Icon }
-import widgets/toasts
 import ../desk { Hearing }
 import ../rules/explanation { Explanation }
 import ../rules/habit { Habit }
@@ -11,17 +10,10 @@ import ./example { Example }
 import ./scopes { Scopes }
 
 fn decide(explanation: Explanation, is_approved: Bool) {
-  offer_undo(explanation, if is_approved { "Approved" } else { "Rejected" })
+  desk.offer_undo(explanation, if is_approved { "Approved" } else { "Rejected" })
   if is_approved { session.approve(explanation) } else { session.reject(explanation) }
   Window.focus("hearing")
   Window.scroll_to("top")
-}
-
-action offer_undo(explanation: Explanation, verb: Text) {
-  restart if running
-
-  title = words.title(explanation, session.analysis.run.columns)
-  if await toasts.show_with_button("{verb}: {title}", "Undo") { session.reopen(explanation) }
 }
 
 pub view HearingCard(hearing: Hearing) {
