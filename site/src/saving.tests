@@ -223,3 +223,15 @@ test "Undo is offered just until its run is replaced or erased" {
   wait(1s)
   expect not tab.is_visible("Undo")
 }
+
+test "a saved run can be erased without waiting for it to open" {
+  tab = open_bills()
+  wait(1s)
+  tab.reload()
+  expect tab.is_visible("Testing explanations…") and tab.is_visible("Start over")
+  tab.click("Start over")
+  tab.click("Erase")
+  wait(1s)
+  tab.reload()
+  expect tab.value("Old system’s output") == ""
+}
