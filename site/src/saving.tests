@@ -235,3 +235,24 @@ test "a saved run can be erased without waiting for it to open" {
   tab.reload()
   expect tab.value("Old system’s output") == ""
 }
+
+test "wherever the page waits for a saved run, or gives up on it, Start over is at hand" {
+  tab = open_with("id,fee 1,-1.37", "id,fee 1,1.37")
+  wait(1s)
+  match each("reload", "columns", "unreadable") {
+    "reload" => tab.reload()
+    "columns" => {
+      tab.click("Columns")
+      tab.click("Compare again")
+    }
+    else => {
+      saved = tab.stored_file("cases/latest") else panic("the run was saved")
+      tab.store_file("cases/latest", saved.text().replace("1,1.37", "1,1,37").bytes)
+      tab.reload()
+      settle(tab)
+      expect tab.is_visible("Line 2 has 3 cells, but the header has 2.")
+    }
+  }
+
+  expect tab.count(css(".workspace")) == 0 and tab.is_visible("Start over")
+}
