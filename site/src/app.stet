@@ -13,7 +13,12 @@ claim before session.forget() { dialog.confirm returned true }
 view Page() {
   <header class="top" id="top">
     <span class="brand"><Icon name={icons.equal_not}/><span>"Mismatch Explainer"</span></span>
-    if session.stage == :working and not session.open.running { <Toolbar/> }
+    match session.stage {
+      :loading | :pasting => {}
+      :working if not session.open.running => <Toolbar/>
+      // A saved run may take minutes to open, or never do so.
+      :working | :restoring => <StartOver/>
+    }
   </header>
   match session.stage {
     :loading => {}
@@ -38,11 +43,15 @@ view Toolbar() {
   <button class="ghost" aria-label="Columns" on.click={@is_setting_up = true}>
     <Icon name={icons.columns_3}/><span class="wide-only">"Columns"</span>
   </button>
+  <StartOver/>
+  <Downloads/>
+  if @is_setting_up { <ColumnsDialog on.close={@is_setting_up = false}/> }
+}
+
+view StartOver() {
   <button class="ghost" aria-label="Start over" on.click={start_over()}>
     <Icon name={icons.rotate_ccw}/><span class="wide-only">"Start over"</span>
   </button>
-  <Downloads/>
-  if @is_setting_up { <ColumnsDialog on.close={@is_setting_up = false}/> }
 }
 
 action start_over() {
