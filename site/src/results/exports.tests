@@ -120,3 +120,8 @@ test escaped {
   "&lt; [é](b) ~c~"   => `\&lt; \[é](b) \~c\~`
   "a\\`b`\r\n_"       => "a\\\\\\`b\\`␍␊\\_"
 }
+
+test "a name that ends in # keeps it in a heading" {
+  markdown = download("id,Invoice #\n1,A", "id,Invoice #\n1,B").markdown
+  expect markdown.contains("## Unexplained in Invoice \\#\n")
+}
