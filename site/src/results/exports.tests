@@ -125,3 +125,22 @@ test "a name that ends in # keeps it in a heading" {
   markdown = download("id,Invoice #\n1,A", "id,Invoice #\n1,B").markdown
   expect markdown.contains("## Unexplained in Invoice \\#\n")
 }
+
+// What CommonMark shows of a heading: a closing run of # goes, and then each escaping backslash.
+fn shown(heading: Str) -> Text {
+  var words = heading.split(' ').list()[1..].list()
+  if words.last() is some(last) and last.bytes.all(byte => byte == '#') { _ = words.pop() }
+  var text = "", is_escaped = false
+  for character in words.join(" ").chars {
+    is_escaped = character == '\\' and not is_escaped
+    if not is_escaped { text.push_char(character) }
+  }
+
+  text
+}
+
+test "a heading is shown with all of its column's name" (marks: List<u8>) {
+  pieces = ["#", " ", " #", "\\", "*", "a"]
+  name = "x{marks.map(it => pieces[Int(it) % pieces.size]).join("")}".trim()
+  expect shown(escaped("## Unexplained in {name}")) == "Unexplained in {name}"
+}
