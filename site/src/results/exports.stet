@@ -90,6 +90,7 @@ fn escaped(line: Str) -> Text {
     is_markup = match byte {
       '\\' | '`' | '*' | '[' | '~' => true
       '<' | '&' => line.bytes.get(at + 1) != ' '
+      '#' => at + 1 == line.size
       '_' => not (is_in_word(line, at - 1) and is_in_word(line, at + 1))
       else => false
     }
