@@ -76,3 +76,21 @@ test "a condition's bar, and the records that it leaves out, are to scale" {
   expect (tab.attribute(css(".scope:last-child .hits"), "style") else "").contains("32.5%")
   expect (tab.attribute(css(".scope:last-child .others"), "style") else "").contains("67.5%")
 }
+
+// She gives the lost sign a condition of her own, and the truncation is also in the queue.
+fn open_adjusted() -> BrowserTab {
+  tab = open_bills()
+  tab.click("Adjust")
+  add_clause(tab, "usage", "≥", "15")
+  tab
+}
+
+fn pick(tab: BrowserTab, title: Str) { tab.click(css(".queue .title", text: title)) }
+
+test "a condition that she built is still there after a look at another explanation" {
+  tab = open_adjusted()
+  pick(tab, "Truncation in charge")
+  pick(tab, "Lost sign in credit")
+  expect tab.texts(css(".scope .wording")) == ["any record", "usage ≥ 15"]
+    and tab.is_checked("usage ≥ 15")
+}
