@@ -94,3 +94,34 @@ test "a condition that she built is still there after a look at another explanat
   expect tab.texts(css(".scope .wording")) == ["any record", "usage ≥ 15"]
     and tab.is_checked("usage ≥ 15")
 }
+
+type Errand = same_item | other_tab | other_decided | undone | reopened | reopened_after_reload
+
+test "an explanation comes back with the condition that she last gave it" {
+  set_time_limit(120s)  // Each errand opens a page of its own.
+  tab = open_adjusted()
+  errand = Errand.all[each(0..Errand.all.size)]
+  if errand is :undone | :reopened | :reopened_after_reload { decide(tab, "Approve") }
+  match errand {
+    :same_item => {}
+    :other_tab => scenes.show(tab, "Totals")
+    :other_decided => scenes.approve(tab, "Truncation in charge")
+    :undone => {
+      pick(tab, "Truncation in charge")
+      tab.click("Undo")
+    }
+    :reopened | :reopened_after_reload => {
+      if errand == :reopened_after_reload {
+        tab.reload()
+        scenes.settle(tab)
+      }
+
+      scenes.show(tab, "Defects")
+      tab.click("Reopen Lost sign in credit")
+    }
+  }
+
+  scenes.show(tab, "Review")
+  pick(tab, "Lost sign in credit")
+  expect tab.texts(css(".scope .wording")).has("usage ≥ 15") and tab.is_checked("usage ≥ 15")
+}
