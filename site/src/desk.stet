@@ -2,6 +2,7 @@
 import widgets/toasts
 import ./rules/condition { Condition }
 import ./rules/explanation { Evidence, Explanation }
+import ./rules/habit { Habit }
 import ./rules/run { Mismatch }
 import ./search/clauses { Counts }
 import ./search/queue
@@ -16,9 +17,6 @@ pub table Tab | label: Str {
   strays      | "Unpaired"
 }
 
-// A finding that she has picked from the queue, and the condition that she's trying it with.
-data Choice { finding: Size, condition: Condition }
-
 // The explanation that's up for a decision. `gain` has the unexplained mismatches that it covers.
 pub data Hearing {
   finding: Size,
@@ -32,54 +30,60 @@ pub var tab = Tab.review
 // The one column whose unexplained mismatches are listed, if she has chosen one.
 pub var column: Size? = none
 
-var choice: Choice? = none
+// The finding that she has picked from the queue.
+var picked: Size? = none
+
+// The condition that she last gave each habit in each column.
+var conditions = Map<(Size, Habit), Condition>()
 
 pub live proposals =
   queue.proposals(session.analysis.findings, session.review, session.ledger.unexplained)
 
 pub live hearing: Hearing? = @current.map(hear)
 
-live current: Choice? = match @choice {
-  some(chosen) if @proposals.any(it => it.finding == chosen.finding) => chosen
-  else => @proposals.first().map(first => as_proposed(first.finding))
-}
+live current: Size? =
+  (@proposals.first_where(it => @picked == it.finding) else @proposals.first())?.finding
 
-fn as_proposed(finding: Size) -> Choice {
-  Choice { finding, condition: session.analysis.findings[finding].explanation.condition }
-}
-
-fn hear(chosen: Choice) -> Hearing {
+fn hear(finding: Size) -> Hearing {
   run = session.analysis.run
-  explanation = Explanation {
-    ..session.analysis.findings[chosen.finding].explanation,
-    condition: chosen.condition,
-  }
-
+  proposed = session.analysis.findings[finding].explanation
+  condition = @conditions.get((proposed.column, proposed.habit)) else proposed.condition
+  explanation = Explanation { ..proposed, condition }
   gain = session.ledger.unexplained.filter(mismatch => explanation.covers(run, mismatch))
-  Hearing { finding: chosen.finding, explanation, evidence: explanation.evidence(run), gain }
+  Hearing { finding, explanation, evidence: explanation.evidence(run), gain }
 }
 
 pub fn show(next: Tab) { @tab = next }
 
 pub fn show_unexplained(only: Size?) { (@tab, @column) = (:unexplained, only) }
 
-pub fn pick(finding: Size) { @choice = as_proposed(finding) }
+pub fn pick(finding: Size) { @picked = finding }
 
 pub fn try_condition(finding: Size, condition: Condition) {
-  @choice = Choice { finding, condition }
+  @picked = finding
+  keep_condition(Explanation { ..session.analysis.findings[finding].explanation, condition })
+}
+
+pub fn reopen(explanation: Explanation) {
+  keep_condition(explanation)
+  session.reopen(explanation)
+}
+
+fn keep_condition(explanation: Explanation) {
+  @conditions[(explanation.column, explanation.habit)] = explanation.condition
 }
 
 pub action offer_undo(explanation: Explanation, verb: Text) {
   restart if running
 
   title = words.title(explanation, session.analysis.run.columns)
-  if await toasts.show_with_button("{verb}: {title}", "Undo") { session.reopen(explanation) }
+  if await toasts.show_with_button("{verb}: {title}", "Undo") { reopen(explanation) }
 }
 
 // A new analysis numbers its findings afresh, and may have other columns for an Undo to strike.
 pub fn clear() {
   offer_undo.stop()
-  (@tab, @choice, @column) = (:review, none, none)
+  (@tab, @picked, @conditions, @column) = (:review, none, Map(), none)
 }
 
 pub fn Hearing.counts(self) -> Counts {

@@ -1,5 +1,6 @@
 // The defect list, and the explanations that were turned down.
 import icons { Icon }
+import ../desk
 import ../results/defects { Defect }
 import ../rules/explanation { Explanation }
 import ../session
@@ -97,7 +98,7 @@ view Reopen(explanation: Explanation) {
   <button
     class="ghost small"
     aria-label="Reopen {words.title(explanation, session.analysis.run.columns)}"
-    on.click={session.reopen(explanation)}
+    on.click={desk.reopen(explanation)}
   >
     <Icon name={icons.undo_2}/>"Reopen"
   </button>
