@@ -1,5 +1,7 @@
 // Takes drawn outputs from the paste to both downloads, and reads those back.
 import ../casefile { Case, Setup }
+import ../reading/pairing
+import ../rules/formula
 import ../rules/run { Both }
 
 data Downloads { rows: List<List<Text>>, markdown: Text }
@@ -143,4 +145,44 @@ test "a heading is shown with all of its column's name" (marks: List<u8>) {
   pieces = ["#", " ", " #", "\\", "*", "a"]
   name = "x{marks.map(it => pieces[Int(it) % pieces.size]).join("")}".trim()
   expect shown(escaped("## Unexplained in {name}")) == "Unexplained in {name}"
+}
+
+// The ends of each range, and what's just beyond them.
+const extremes: List<Text> = [
+  "", "0", "1", "-1.5", "2027", "999999999999999.999999999999999999", "1000000000000000",
+  "-999999999999999.999999999999999999", "0.000000000000000001", "0.30000000000000004", "1.0E7",
+  "9999-12-31", "0000-02-29", "2000-02-29", "1900-02-28", "02/29/00", "31.12.99", "000", "ß", "é é",
+]
+
+type Extreme = Int where 0 <= it < 20
+type Extremes = List<Both<(Extreme, Extreme, Extreme)>> where 1 <= it.size <= 6
+
+test "no extreme value stops a run short of its downloads" (
+  rows: Extremes,
+  treatment: pairing.Treatment,
+  operator: formula.Operator,
+) {
+  var setup = Setup {}, outputs = List<Text>.filled(2, "id,a,b,c")
+  for id, row in rows {
+    for at, (a, b, c) in [row.legacy, row.replacement] {
+      outputs[at].add("\n{id},{extremes[a]},{extremes[b]},{extremes[c]}")
+    }
+  }
+
+  for name in ["a", "b", "c"] { setup.treatments[name] = treatment }
+  setup.treatments["id"] = :identifier
+  setup.formulas["c"] = "a {operator.symbol} b {operator.symbol} b"
+  case = Case { outputs: Both { legacy: outputs[0], replacement: outputs[1] }, setup }
+  :analyzed(found) = case.examine() else panic("the outputs were refused")
+  approved = found.findings.map(it => it.explanation)
+  tallied = ledger.tally(found.run, approved)
+  listed = defects.list(found.run, approved, tallied)
+  expect report(found.run, listed, tallied).contains("- Mismatches: {found.run.mismatches.size}\n")
+  expect csv.rows(spreadsheet(found.run, listed, tallied), ',').size
+    == 1 + found.run.mismatches.size + found.run.strays.size
+  for defect in listed {
+    for cell in defect.counterexamples {
+      expect words.prediction(found.run, cell, defect.explanation.habit).contains(" → ")
+    }
+  }
 }
