@@ -55,3 +55,9 @@ test "the limit on columns is exact" {
   expect problem("{names}\n{names}") == "none"
   expect problem("{names},more\n{names},more") == "There are more than 100 columns."
 }
+
+test "commas in the cells don't outvote the tabs in the header" {
+  row = "1,234.50\t\"1 High St\nLeeds\"\t1,234.50\n"
+  expect Sheet.read("a\tb\tc\n1\t2\t3\n{row.repeat(3)}").rows[1..]
+    == List<List<Text>>.filled(3, ["1,234.50", "1 High St\nLeeds", "1,234.50"])
+}
