@@ -61,3 +61,14 @@ test "commas in the cells don't outvote the tabs in the header" {
   expect Sheet.read("a\tb\tc\n1\t2\t3\n{row.repeat(3)}").rows[1..]
     == List<List<Text>>.filled(3, ["1,234.50", "1 High St\nLeeds", "1,234.50"])
 }
+
+test "the header settles the separator, whatever every row has in it" (row: (Cell, Cell, Cell)) {
+  var out = csv.Writer.for_programs(each(',', '\t', ';', '|'))
+  out.write_row(["a", "b", "c"])
+  for _ in 0..10 {
+    out.write_row([row.0.pasted, row.1.pasted, "{row.2.pasted}x"])
+  }
+
+  sheet = Sheet.read(out.take_text())
+  expect sheet.names == ["a", "b", "c"] and sheet.rows.size == 10
+}
