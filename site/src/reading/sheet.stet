@@ -25,7 +25,7 @@ pub data Unreadable { message: Text }
 
 // The first row names the columns. The padding round a cell is dropped.
 pub fn Sheet.read(text: Str) -> Sheet {
-  separator = csv.guess_separator(text)
+  separator = separator_of(text)
   repaired = csv.repair(text, separator, csv.Leniency { quotes: :allow_bare })
   var reader = csv.reader(repaired, separator)
   names = next_row(edit reader) else fail Unreadable { message: "Nothing has been pasted yet." }
@@ -52,6 +52,13 @@ pub fn Sheet.read(text: Str) -> Sheet {
   }
 
   Sheet { names, rows, is_european: separator == ';' }
+}
+
+// The library allows for a title above the header, so its guess may be one that the header lacks.
+fn separator_of(text: Str) -> csv.Separator {
+  (guess, header) = (csv.guess_separator(text), text.trim().cut('\n').0)
+  choices: List<csv.Separator> = [guess, '\t', '|', ';', ',']
+  choices.first_where(it => header.has(it)) else guess
 }
 
 fn next_row(edit reader: csv.Reader) -> List<Text>? {
