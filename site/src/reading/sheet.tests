@@ -26,7 +26,7 @@ test "the limit on records is exact" {
 }
 
 test "any text is either read or refused" (text: Text) {
-  sheet = Sheet.read(text) catch _ { return }
+  sheet = Sheet.read("{each("", "id,fee\n1,")}{text}") catch _ { return }
   expect sheet.rows.all(row => row.size == sheet.names.size)
 }
 
