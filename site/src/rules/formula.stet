@@ -84,9 +84,10 @@ pub fn Formula.reads(self, column: Size) -> Bool {
   }
 }
 
-// The columns that it reads, from left to right.
+// The columns that it reads, once each, from left to right.
 pub fn Formula.inputs(self) -> List<Size> {
   claim every column: Size { result.has(column) == formula_spec.mentions(self, column) }
+  claim every column: Size { result.count_of(column) <= 1 }
 
   match self {
     :column(column) => [column]
