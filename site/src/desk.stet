@@ -70,7 +70,7 @@ pub fn reopen(explanation: Explanation) {
 }
 
 fn keep_condition(explanation: Explanation) {
-  @conditions[(explanation.column, explanation.habit)] = explanation.condition
+  @conditions[(explanation.column, copy explanation.habit)] = explanation.condition
 }
 
 pub action offer_undo(explanation: Explanation, verb: Text) {

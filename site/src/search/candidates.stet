@@ -20,8 +20,7 @@ pub fn habits_for(run: Run, column: Size, formula: Formula?) -> List<Habit> {
   var habits = if formula is some(found) { calculations(run, column, found) } else { [] }
   for side in [Side.replacement, :legacy] {
     slips = match run.columns[column].kind {
-      :number =>
-        number_slips(finest_places(run, column, side)) + year_slips(run, mismatches, side)
+      :number => number_slips(finest_places(run, column, side)) + year_slips(run, mismatches, side)
       :date => year_slips(run, mismatches, side) + [:day_month_swapped]
       :text => text_slips(run, mismatches, side)
     }
