@@ -117,6 +117,7 @@ fn rerun(tab: BrowserTab, legacy: Str, replacement: Str) {
 }
 
 test "setting up the columns of another run doesn't erase a typed formula" {
+  set_time_limit(120s)  // It types out the bills twice.
   tab = open_with_formula()
   rerun(tab, "no,fee 1,1.50", "no,fee 1,9.75")
   set_columns(tab, [("Use of fee", "Compare as text")])
@@ -125,6 +126,7 @@ test "setting up the columns of another run doesn't erase a typed formula" {
 }
 
 test "a rerun in a tab that was opened earlier doesn't erase a typed formula" {
+  set_time_limit(120s)  // It types out the bills twice.
   first = open_bills()
   wait(1s)
   second = open_tab("/")
