@@ -2,6 +2,7 @@
 import time
 import ../rules/amount { Amount }
 import ../rules/condition { Check, Clause }
+import ../rules/run { Run }
 import ../rules/value { Value }
 import ./index { Ranked }
 
@@ -43,18 +44,18 @@ fn n_log_n(n: Int) -> F64 {
 }
 
 // `groups` has the records that the earlier clauses let in, and `all` counts every record.
-pub fn offers(ranked: Ranked, groups: Groups, all: Counts) -> List<Offer> {
-  var counts = List.filled(ranked.values.size, Counts {})
+pub fn offers(run: Run, ranked: Ranked, groups: Groups, all: Counts) -> List<Offer> {
+  var counts = List.filled(ranked.holders.size, Counts {})
   for record in groups.hits { counts[ranked.ranks[record]].hits += 1 }
   for record in groups.others { counts[ranked.ranks[record]].others += 1 }
 
-  var found = by_name(ranked, counts, groups.counts())
-  if by_limit(ranked, counts, all) is some(offer) { found.push(offer) }
+  var found = by_name(run, ranked, counts, groups.counts())
+  if by_limit(run, ranked, counts, all) is some(offer) { found.push(offer) }
   found
 }
 
 // Lets in the values that have the most hits, or keeps out those that have the fewest.
-fn by_name(ranked: Ranked, counts: [Counts], within: Counts) -> List<Offer> {
+fn by_name(run: Run, ranked: Ranked, counts: [Counts], within: Counts) -> List<Offer> {
   var places = ranked.nameable.filter(place => counts[place].size() > 0)
   places.sort_with((a, b) => counts[a].hit_rate() > counts[b].hit_rate())
 
@@ -65,10 +66,14 @@ fn by_name(ranked: Ranked, counts: [Counts], within: Counts) -> List<Offer> {
   for size in 1..=min(max_named_values, places.size) {
     (best, worst) = (places[..size].sorted(), places[places.size - size..].sorted())
     cost = F64(size) * cost_of_name
-    among = Clause { column: ranked.column, check: :among(best.map(place => ranked.values[place])) }
+    among = Clause {
+      column: ranked.column,
+      check: :among(best.map(place => ranked.value(run, place))),
+    }
+
     outside = Clause {
       column: ranked.column,
-      check: :outside(worst.map(place => ranked.values[place])),
+      check: :outside(worst.map(place => ranked.value(run, place))),
     }
 
     found.push(Offer { clause: among, inside: count_at(counts, best), cost })
@@ -88,7 +93,7 @@ fn count_at(counts: [Counts], places: [Int]) -> Counts {
 // Two neighboring values to cut between, and which side of the cut is let in.
 data Cut { low: Int, high: Int, keeps_lower: Bool, inside: Counts }
 
-fn by_limit(ranked: Ranked, counts: [Counts], all: Counts) -> Offer? {
+fn by_limit(run: Run, ranked: Ranked, counts: [Counts], all: Counts) -> Offer? {
   present = List.filled_by(ranked.ordered, place => place).filter(place => counts[place].size() > 0)
   ordered = count_at(counts, present)
   var lower = Counts {}, best: Cut? = none, most = 0.0
@@ -109,7 +114,7 @@ fn by_limit(ranked: Ranked, counts: [Counts], all: Counts) -> Offer? {
   }
 
   cut = try best
-  check = limit_check(ranked.values[cut.low], ranked.values[cut.high], cut.keeps_lower)
+  check = limit_check(ranked.value(run, cut.low), ranked.value(run, cut.high), cut.keeps_lower)
   Offer {
     clause: Clause { column: ranked.column, check },
     inside: cut.inside,

@@ -1,5 +1,6 @@
 // Searches for short conditions that describe one group of records and not another.
 import ../rules/condition { Clause, Condition }
+import ../rules/run { Run }
 import ./clauses { Counts, Groups }
 import ./index { Index }
 
@@ -20,7 +21,7 @@ data Attempt { lead: Lead, cost: F64, worth: F64 }
 
 // Returns the best first, and nothing if no condition does better than chance. No clause is about
 // the column `without`.
-pub fn search(index: Index, groups: Groups, without: Size? = none) -> List<Lead> {
+pub fn search(run: Run, index: Index, groups: Groups, without: Size? = none) -> List<Lead> {
   var beam = [
     Attempt {
       lead: Lead { condition: Condition {}, inside: groups.counts() },
@@ -30,8 +31,10 @@ pub fn search(index: Index, groups: Groups, without: Size? = none) -> List<Lead>
   ].list()
   var found = List<Attempt>()
   for _ in 0..max_clauses {
-    beam =
-      best_of(beam.flat_map(attempt => refinements(index, groups, attempt, without)), beam_width)
+    beam = best_of(
+      beam.flat_map(attempt => refinements(run, index, groups, attempt, without)),
+      beam_width,
+    )
     found.extend(beam)
   }
 
@@ -48,13 +51,19 @@ fn Lead.beats(self, other: Lead) -> Bool {
     and @inside.others <= other.inside.others
 }
 
-fn refinements(index: Index, groups: Groups, attempt: Attempt, without: Size?) -> List<Attempt> {
+fn refinements(
+  run: Run,
+  index: Index,
+  groups: Groups,
+  attempt: Attempt,
+  without: Size?,
+) -> List<Attempt> {
   if attempt.lead.inside.others == 0 { return [] }
-  within = meeting(index, groups, attempt.lead.condition)
+  within = meeting(run, index, groups, attempt.lead.condition)
   var longer = List<Attempt>()
   for ranked in index {
     if without == ranked.column { continue }
-    for offer in clauses.offers(ranked, within, groups.counts()) {
+    for offer in clauses.offers(run, ranked, within, groups.counts()) {
       cost = attempt.cost + offer.cost + F64(index.size).ln() + margin
       worth = clauses.information(offer.inside, groups.counts()) - cost
       if worth <= attempt.worth { continue }
@@ -79,11 +88,12 @@ fn best_of(take attempts: List<Attempt>, count: Size) -> List<Attempt> {
   best
 }
 
-fn meeting(index: Index, take groups: Groups, condition: Condition) -> Groups {
+fn meeting(run: Run, index: Index, take groups: Groups, condition: Condition) -> Groups {
   for clause in condition.clauses {
     ranked = index.first_where(it => it.column == clause.column)
       else panic("a clause comes from the index")
-    passes = ranked.values.map(value => clause.check.passes(value))
+    passes =
+      List.filled_by(ranked.holders.size, place => clause.check.passes(ranked.value(run, place)))
     groups.hits.retain(record => passes[ranked.ranks[record]])
     groups.others.retain(record => passes[ranked.ranks[record]])
   }
@@ -92,9 +102,9 @@ fn meeting(index: Index, take groups: Groups, condition: Condition) -> Groups {
 }
 
 // What sets these records apart from all the rest of a run's.
-pub fn profile(index: Index, records: [Size], run_size: Size) -> List<Lead> {
-  var is_hit = List.filled(run_size, false)
+pub fn profile(run: Run, index: Index, records: [Size]) -> List<Lead> {
+  var is_hit = List.filled(run.records.size, false)
   for record in records { is_hit[record] = true }
-  others = List<Size>.filled_by(run_size, at => at).filter(at => not is_hit[at])
-  search(index, Groups { hits: records, others })
+  others = List<Size>.filled_by(run.records.size, at => at).filter(at => not is_hit[at])
+  search(run, index, Groups { hits: records, others })
 }

@@ -23,7 +23,8 @@ fn run_from(all: [Row]) -> Run {
 
 fn leads(all: [Row], is_hit: fn(Row) -> Bool) -> List<Lead> {
   hits = List<Size>.filled_by(all.size, i => i).filter(i => is_hit(all[i]))
-  profile(index.build(run_from(all), :legacy), hits, all.size)
+  paired = run_from(all)
+  profile(paired, index.build(paired, :legacy), hits)
 }
 
 fn best(is_hit: fn(Row) -> Bool) -> Text {

@@ -6,11 +6,13 @@ import ../rules/value { Value }
 const few_values = 40
 
 pub data Ranked {
+  side: Side,
   column: Size,
-  // The different values. The first `ordered` of them are numbers or dates, from low to high.
-  values: List<Value>,
+  // For each different value, a record that has it. The values themselves would be a second copy
+  // of the run. The first `ordered` of them are numbers or dates, from low to high.
+  holders: List<Size>,
   ordered: Size,
-  // For each record, the place of its value in `values`.
+  // For each record, the place of its value in `holders`.
   ranks: List<Int>,
   // The places of the values that are worth naming.
   nameable: List<Int>,
@@ -18,18 +20,22 @@ pub data Ranked {
 
 pub type Index = List<Ranked>
 
+pub fn Ranked.value(self, run: Run, place: Int) -> read Value {
+  run.records[@holders[place]].value(@side, @column)
+}
+
 pub fn build(run: Run, side: Side) -> Index {
   var index = List<Ranked>()
   for at, column in run.columns {
     if column.role != :ignored {
-      index.push(rank(at, run.records.map(record => record.value(side, at))))
+      index.push(rank(side, at, run.records.map(record => record.value(side, at))))
     }
   }
 
   index
 }
 
-fn rank(column: Size, cells: [Value]) -> Ranked {
+fn rank(side: Side, column: Size, cells: [Value]) -> Ranked {
   var counts = Map<Value, Int>()
   for cell in cells { counts.get_or_insert(cell, 0) += 1 }
 
@@ -45,7 +51,10 @@ fn rank(column: Size, cells: [Value]) -> Ranked {
     }
   }
 
-  Ranked { column, values, ordered: ordered.size, ranks: cells.map(cell => places[cell]), nameable }
+  ranks = cells.map(cell => places[cell])
+  var holders = List<Size>.filled(values.size, 0)
+  for record, place in ranks { holders[place] = record }
+  Ranked { side, column, holders, ordered: ordered.size, ranks, nameable }
 }
 
 fn has_order(value: Value) -> Bool { value is :number(_) | :date(_) }

@@ -7,7 +7,7 @@ import ../words
 // Draws nothing if no condition describes the records better than chance would.
 pub view Profile(records: List<Size>, side: Side) {
   live run = session.analysis.run
-  live leads = conditions.profile(session.analysis.indexes.on(side), records, @run.records.size)
+  live leads = conditions.profile(@run, session.analysis.indexes.on(side), records)
 
   if @leads.first() is some(lead) {
     inside = words.share(lead.inside.hits, lead.inside.size())
