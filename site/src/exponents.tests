@@ -1,7 +1,13 @@
 // Amounts that are printed with an exponent, as 1.0E7 is.
 import test_tabs
+import ./casefile { Case }
 import ./helpers { run_of }
+import ./reading/notation { Notation }
 import ./reading/pairing { Treatment }
+import ./results/balances
+import ./rules/amount { Amount }
+import ./rules/run { Both, Side }
+import ./search/analysis { Analysis }
 import ./scenes { headline, open_with, rows, show }
 
 test "amounts with exponents are compared and added up as numbers, unasked" with test_tabs {
@@ -35,4 +41,100 @@ test agree {
   "1E-19", "0", :number                             => false
   "1E999999999", "0", :number                       => false
   "1E2", "100", :text                               => false
+}
+
+type Digit = Int where 0 <= it <= 9
+type Mantissa = List<Digit> where 1 <= it.size <= 24
+type Power = Int where -24 <= it <= 24
+
+// Moves the point by hand, and drops the zeros at the end of the fraction.
+fn written_out(digits: Str, power: Power, mark: Str) -> Text {
+  padded = "0".repeat(24) + digits + "0".repeat(24)
+  point = 25 + power
+  var end = padded.size
+  while end > point and padded[end - 1] == '0' { end -= 1 }
+  "{padded[..point]}{mark}{padded[point..end]}"
+}
+
+test "a cell with an exponent is a number just when it would be written out, and the same one" (
+  mantissa: Mantissa,
+  power: Power,
+) {
+  (written_in, mark) = each((Notation.decimal_point, "."), (Notation.decimal_comma, ","))
+  sign = each("", "+", "-")
+  digits = mantissa.map(digit => "{digit}").join("")
+  fraction = if digits.size == 1 { "" } else { "{mark}{digits[1..]}" }
+  exponent = each("E{power}", "e{if power < 0 { "-" } else { "+" }}{power.abs().zero_pad(3)}")
+  expect written_in.parse("{sign}{digits[..1]}{fraction}{exponent}")
+    == written_in.parse("{sign}{written_out(digits, power, mark)}")
+}
+
+// A system may keep an amount's zeros at the end, drop them, or add more to fill a field.
+type Zeros = kept | dropped | added
+
+// `written` is an amount in full, such as -120.50.
+fn with_exponent(written: Str, zeros: Zeros) -> Text {
+  (whole, fraction) = written.replace("-", "").cut('.')
+  digits = whole + (fraction else "")
+  first = digits.bytes.find_where(byte => byte != '0') else 0
+  rest = digits[first + 1..].pad_end(if zeros == :added { 16 } else { 0 }, '0')
+  sign = if written.starts_with("-") { "-" } else { "" }
+  point = if rest.is_empty() { "" } else { "." }
+  "{sign}{digits[first..first + 1]}{point}{rest}E{whole.size - 1 - first}"
+}
+
+type Usage = Int where 0 <= it <= 999_999_999
+data Bill { usage: Usage, credit: i32, is_truncated: Bool, has_lost_sign: Bool }
+type Bills = List<Bill> where 1 <= it.size <= 6
+
+// `spell` is given each amount in full.
+fn output(bills: [Bill], side: Side, zeros: Zeros, spell: fn(Str) -> Text) -> Text {
+  var text = "id,usage,rate,charge,credit,total"
+  for id, bill in bills {
+    is_new = side == :replacement
+    charge = (bill.usage * 1437 + (if is_new and bill.is_truncated { 0 } else { 50 })) / 100
+    credit = if is_new and bill.has_lost_sign { Int(bill.credit).abs() } else { Int(bill.credit) }
+    amounts: List<(Int, amount.Places)> = [
+      (bill.usage, 0),
+      (1437, 4),
+      (charge, 2),
+      (credit, 2),
+      (charge + credit, 2),
+    ]
+    text.add("\n{id}")
+    for (digits, places) in amounts {
+      text.add(
+        ",{spell(Amount.of(digits, places).plain(if zeros == :dropped { 0 } else { places }))}"
+      )
+    }
+  }
+
+  text
+}
+
+// The output on one side is printed by `spell`, and the other is plain.
+fn examined(bills: [Bill], side: Side, zeros: Zeros, spell: fn(Str) -> Text) -> Analysis {
+  own = output(bills, side, zeros, spell)
+  other = output(bills, side.other(), :kept, written => written)
+  outputs = if side == :legacy {
+    Both { legacy: own, replacement: other }
+  } else {
+    Both { legacy: other, replacement: own }
+  }
+
+  :analyzed(found) = Case { outputs }.examine() else panic("the outputs were refused")
+  found
+}
+
+test "a run is compared, added up and explained alike, with exponents or written out" (
+  bills: Bills,
+  side: Side,
+  zeros: Zeros,
+) {
+  plain = examined(bills, side, zeros, written => written)
+  found = examined(bills, side, zeros, written => with_exponent(written, zeros))
+  expect found.run.mismatches == plain.run.mismatches
+  expect found.run.columns == plain.run.columns
+  expect balances.of_columns(found.run) == balances.of_columns(plain.run)
+  expect found.formulas == plain.formulas and found.findings == plain.findings
 }
