@@ -31,9 +31,16 @@ pub fn Notation.parse(self, cell: Str) -> Value? {
 
 // Returns the number, and how many decimal places it was printed with.
 pub fn Notation.parse_number(self, cell: Str) -> (Amount, Places)? {
+  @parse_in_full(cell) else @parse_with_exponent(cell)
+}
+
+fn Notation.cut_at_point(self, digits: Str) -> (Str, Str?) {
+  if self == :decimal_comma { digits.cut(',') } else { digits.cut('.') }
+}
+
+fn Notation.parse_in_full(self, cell: Str) -> (Amount, Places)? {
   (is_negative, unsigned) = split_sign(cell)
-  digits = unsigned.strip_prefix("$") else unsigned
-  (whole, after_point) = if self == :decimal_comma { digits.cut(',') } else { digits.cut('.') }
+  (whole, after_point) = @cut_at_point(unsigned.strip_prefix("$") else unsigned)
   fraction = after_point else ""
   ungrouped = try without_groups(whole, if self == :decimal_comma { "." } else { "," })
   places = try Places.of(fraction.size)
@@ -44,6 +51,38 @@ pub fn Notation.parse_number(self, cell: Str) -> (Amount, Places)? {
   decimals = try small_number(fraction, amount.max_places)
   magnitude = Amount.of(i128(units) * amount.ten_to(places) + decimals, places)
   (if is_negative { magnitude.negated() } else { magnitude }, places)
+}
+
+// Such as -1.25E+7. There's just one digit before the point, since 12E3 is likelier to be a code.
+fn Notation.parse_with_exponent(self, cell: Str) -> (Amount, Places)? {
+  letter = try cell.bytes.find_where(byte => byte is 'E' | 'e')
+  (sign, mantissa) = split_leading_sign(cell[..letter])
+  (whole, after_point) = @cut_at_point(mantissa)
+  if whole.size != 1 or after_point == "" { return none }
+  digits = whole + (after_point else "")
+
+  (direction, exponent) = split_leading_sign(cell[letter + 1..])
+  if exponent.is_empty() or not exponent.bytes.all(byte => byte.is_digit()) { return none }
+
+  // An exponent that's too long to hold puts every number out of range, except for zero.
+  power = small_number(exponent, 18).map(size => direction * size)
+  var units: i128 = 0
+  for at, byte in digits.bytes {
+    digit = try byte.to_digit(10)
+    if digit == 0 { continue }
+    place = (try power) - at
+    if place >= amount.max_whole_digits or place < -amount.max_places { return none }
+    units += amount.ten_to(amount.max_places + place) * digit
+  }
+
+  printed = digits.size - 1 - (power else 0)
+  (Amount { units: units * sign }, printed.clamp(0, amount.max_places))
+}
+
+// The sign is 1 or -1.
+fn split_leading_sign(text: Str) -> (Int, Str) {
+  if (text.strip_prefix("-") else text.strip_prefix("−")) is some(rest) { return (-1, rest) }
+  (1, text.strip_prefix("+") else text)
 }
 
 // A negative amount may be written -5, 5-, 5CR or (5).
@@ -168,10 +207,27 @@ pub fn guess_notation(
 
 fn Notation.misses(self, cells: [Text]) -> Int { cells.count(cell => @parse(cell) is none) }
 
-// How many decimal places a column is printed with. The longest tenth of its numbers are passed
-// over, so that a stray 0.30000000000000004 doesn't count.
-pub fn Notation.usual_places(self, cells: [Text]) -> Places {
-  if @kind != :number { return 0 }
-  places = cells.filter_map(cell => @parse_number(cell)?.1).sorted()
-  if places.is_empty() { 0 } else { places[places.size * 9 / 10] }
+// How many decimal places a column's system keeps. Only exponents leave that in doubt, since the
+// zeros at the end of 1.500E2 may be places, or may just fill a field.
+pub data Precision { least: Places, most: Places }
+
+// Any doubt is settled by the same column in the other output.
+pub fn Precision.beside(self, other: Precision) -> Places { other.least.clamp(@least, @most) }
+
+pub fn Notation.usual_precision(self, cells: [Text]) -> Precision {
+  found = if @kind == :number { cells.filter_map(cell => @precision_of(cell)) } else { [] }
+  Precision { least: usual(found.map(it => it.least)), most: usual(found.map(it => it.most)) }
+}
+
+fn Notation.precision_of(self, cell: Str) -> Precision? {
+  (number, most) = try @parse_number(cell)
+  Precision {
+    least: if @parse_in_full(cell) is none { number.needed_places() } else { most },
+    most,
+  }
+}
+
+// The longest tenth are passed over, so that a stray 0.30000000000000004 doesn't count.
+fn usual(places: [Places]) -> Places {
+  if places.is_empty() { 0 } else { places.sorted()[places.size * 9 / 10] }
 }

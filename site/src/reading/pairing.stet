@@ -2,7 +2,7 @@
 import ../rules/amount { Places }
 import ../rules/run { Both, Column, Kind, Record, Role, Run, Side, Stray }
 import ../rules/value { Value }
-import ./notation { Hints, Notation }
+import ./notation { Hints, Notation, Precision }
 import ./partners { Partners }
 import ./sheet { Sheet, Unreadable }
 
@@ -16,7 +16,7 @@ pub table Treatment | label: Str              | kind: Kind? {
 }
 
 // One system's cells in one column.
-data Cells { printed: List<Text>, values: List<Value>, places: Places }
+data Cells { printed: List<Text>, values: List<Value>, precision: Precision }
 
 // A column, with its cells in each sheet that has it.
 data Source { column: Column, cells: Both<Cells?> }
@@ -170,12 +170,17 @@ fn read_column(
     else => :compared
   }
 
-  places: Both<Places> = Both {
-    legacy: cells.legacy?.places else cells.replacement?.places else 0,
-    replacement: cells.replacement?.places else cells.legacy?.places else 0,
-  }
-
+  places = places_of(cells)
   Source { column: Column { name, role, kind, places, is_blank: filled.is_empty() }, cells }
+}
+
+// An output that lacks the column takes the other's places.
+fn places_of(cells: Both<Cells?>) -> Both<Places> {
+  legacy = cells.legacy?.precision
+    else cells.replacement?.precision
+    else panic("a column is in at least one output")
+  replacement = cells.replacement?.precision else legacy
+  Both { legacy: legacy.beside(replacement), replacement: replacement.beside(legacy) }
 }
 
 // If one output leaves its notation in doubt, the other can settle it, as long as they're alike.
@@ -211,7 +216,7 @@ fn read_cells(printed: [Text], written_in: Notation, has_short_years: Bool) -> C
     } else {
       written_in.read(cell)
     }),
-    places: written_in.usual_places(spread(printed)),
+    precision: written_in.usual_precision(spread(printed)),
   }
 }
 

@@ -68,6 +68,13 @@ pub fn Amount.whole(self) -> Int? {
   if @units % step(0) == 0 { Int.of(@units / step(0)) } else { none }
 }
 
+// The fewest decimal places that it can be written in.
+pub fn Amount.needed_places(self) -> Places {
+  var places: Places = 0
+  while @units % step(places) != 0 { places += 1 }
+  places
+}
+
 // This is only for guessing and for drawing.
 pub fn Amount.approximate(self) -> F64 { F64(@units) / 1e18 }
 
