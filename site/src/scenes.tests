@@ -116,6 +116,8 @@ pub fn rows(tab: BrowserTab, within: Str) -> List<Text> {
   tab.texts(css("{within} tbody td")).chunks(width).map(cells => cells.join(" | "))
 }
 
+pub const tabs = ["Review", "Defects", "Unexplained", "Totals", "Unpaired"]
+
 pub fn show(tab: BrowserTab, name: Str) { tab.click(css("[role=tab]", showing: name)) }
 
 pub fn approve(tab: BrowserTab, title: Str) {
@@ -129,4 +131,17 @@ pub fn download(tab: BrowserTab, item: Str) -> Text {
   tab.click(item)
   file = tab.downloads().last() else panic("nothing was downloaded")
   file.text().replace("\u{feff}", "").replace("\r\n", "\n").trim()
+}
+
+// The list at the top of the Markdown.
+pub fn summary(tab: BrowserTab) -> Text {
+  download(tab, "Defect list (Markdown)").split_text("\n\n").list()[1]
+}
+
+// What the Review, Unexplained and Totals tabs say when they have nothing to list.
+pub fn all_clears(tab: BrowserTab) -> List<Text> {
+  ["Review", "Unexplained", "Totals"].flat_map(name => {
+    show(tab, name)
+    tab.texts(css(".done p, .blank-slate"))
+  })
 }

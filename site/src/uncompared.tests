@@ -1,12 +1,10 @@
 // What the page and the defect list say about the columns that weren't compared.
 import test_tabs { BrowserTab, css }
 import ./scenes {
-  approve, download, headline, new_adjusted, old_adjusted, open_with, set_columns, show,
+  all_clears, approve, download, headline, new_adjusted, old_adjusted, open_with, set_columns, show, summary, tabs,
 }
 
 with test_tabs
-
-const tabs = ["Review", "Defects", "Unexplained", "Totals", "Unpaired"]
 
 // The bill of account 2 differs, in a column that the two systems call by different names.
 fn open_renamed() -> BrowserTab {
@@ -18,10 +16,6 @@ fn open_renamed() -> BrowserTab {
 
 // What shows beside the count of mismatches.
 fn notice(tab: BrowserTab) -> List<Text> { tab.texts(css(".count .uncompared :is(summary, li)")) }
-
-fn summary(tab: BrowserTab) -> Text {
-  download(tab, "Defect list (Markdown)").split_text("\n\n").list()[1]
-}
 
 test "a column that only one output has is named on every tab, and in the defect list" {
   tab = open_renamed()
@@ -48,14 +42,6 @@ test "a column that only one output has is named on every tab, and in the defect
 
   expect download(tab, "Every mismatch (CSV)")
     == "record,column,old,new,difference,defect,explanation"
-}
-
-// What the Review, Unexplained and Totals tabs say when they have nothing to list.
-fn all_clears(tab: BrowserTab) -> List<Text> {
-  ["Review", "Unexplained", "Totals"].flat_map(name => {
-    show(tab, name)
-    tab.texts(css(".done p, .blank-slate"))
-  })
 }
 
 test "each all-clear speaks only of the columns that were compared" {
