@@ -54,3 +54,73 @@ test "once that column is compared, the records are paired in order" {
   expect count(tab) == "of 2 mismatches in 4 records, paired in order"
   expect summary(tab).starts_with("- Records were paired in order\n")
 }
+
+// What a column has in it. The new system swaps the first two values of any that differ.
+table Content | first: Str | second: Str {
+  whole       | "10"       | "20"
+  cents       | "1.10"     | "2.20"
+  names       | "Ann"      | "Bo"
+  same        | "A"        | "A"
+  blank       | ""         | ""
+}
+
+type Contents = List<Content> where 1 <= it.size <= 3
+type Step = look | cancel | compare_again | choose_last | reload | rerun
+type Steps = List<Step> where it.size <= 3
+
+fn output(contents: [Content], is_swapped: Bool, has_one_record: Bool) -> Text {
+  header = List.filled_by(contents.size, at => "c{at}").join(",")
+  first = "{contents.map(it => it.first).join(",")},0.50"
+  second = "{contents.map(it => it.second).join(",")},0.50"
+  if has_one_record { return "{header},fee {first}" }
+  if is_swapped { "{header},fee {second} {first}" } else { "{header},fee {first} {second}" }
+}
+
+test "the pairing is always named, and is called a guess until she has compared again" (
+  contents: Contents,
+  has_one_record: Bool,
+  steps: Steps,
+) {
+  set_time_limit(480s)  // Each draw opens a page of its own.
+  (legacy, replacement) =
+    (output(contents, false, has_one_record), output(contents, true, has_one_record))
+  tab = open_with(legacy, replacement)
+  for step in steps {
+    match step {
+      :look => scenes.show(tab, "Totals")
+      :cancel => {
+        tab.click("Columns")
+        tab.click("Cancel")
+      }
+      :compare_again => set_columns(tab, [])
+      :choose_last => set_columns(tab, [("Use of c{contents.size - 1}", "Identifies the record")])
+      :reload => {
+        tab.reload()
+        settle(tab)
+      }
+      :rerun => {
+        tab.click("Outputs")
+        scenes.compare(tab, legacy, replacement)
+      }
+    }
+
+    wait(1s)
+  }
+
+  tab.click("Columns")
+  names = List
+    .filled_by(contents.size, at => "c{at}")
+    .filter(name => tab.value("Use of {name}") == "identifier")
+  tab.click("Cancel")
+
+  is_guess = not names.is_empty() and not steps.any(step => step is :compare_again | :choose_last)
+  basis = if names.is_empty() { "in order" } else { "by {names.join(" and ")}" }
+  said = "paired {basis}{if is_guess { " (a guess)" } else { "" }}"
+  expect count(tab).ends_with(said) and summary(tab).contains("{said}\n")
+
+  if headline(tab) == "0 unexplained" {
+    warning = "differences in {names.join("")} wouldn’t show as mismatches"
+    expect (all_clears(tab) + [summary(tab)]).count(it => it.contains(warning))
+      == (if is_guess { 4 } else { 0 })
+  }
+}
