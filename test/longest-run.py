@@ -101,7 +101,7 @@ with open_site(seconds=540) as tab:
     tab.click("button", "Compare")
     expect(tab.wait_for(".pile h1, [role=alert]:not(:empty)"), [f"{len(rows):,} unexplained"])
     print(f"Compared {len(NAMES) + PADDING} columns in {time.monotonic() - started:.0f} s.")
-    expect(tab.texts(".whole"), [f"of {len(rows):,} mismatches in 49,999 records, paired by account"])
+    expect(tab.texts(".whole"), [f"of {len(rows):,} mismatches in 49,999 records, paired by account (a guess)"])
 
     left = len(rows)
     for name, (title, _) in DEFECTS.items():

@@ -6,7 +6,7 @@ with test_tabs
 test "the pile has a heap for each column that differs, and a grain for each mismatch" {
   tab = open_bills()
   expect headline(tab) == "8 unexplained"
-  expect tab.is_visible("of 8 mismatches in 7 records, paired by id")
+  expect tab.is_visible("of 8 mismatches in 7 records, paired by id (a guess)")
   expect tab.texts(css(".heaps .name")) == ["charge", "credit", "total", "paid"]
   expect tab.texts(css(".heaps .left")) == ["2 of 2", "1 of 1", "3 of 3", "2 of 2"]
   expect grains(tab, "unexplained") + grains(tab, "proposed") == 8

@@ -31,6 +31,7 @@ pub live setup = @saved_cases.all.get(latest)?.setup else @case.setup
 
 pub live has_run = not @analysis.run.columns.is_empty()
 pub live uncompared = pairing_notes.uncompared(@analysis.run)
+pub live blind_spot = pairing_notes.blind_spot(@analysis.run)
 live layout = casefile.layout_of(@analysis.run.columns)
 pub live review = @decisions.value.reviews.get(@layout) else Review {}
 pub live ledger = ledgers.tally(@analysis.run, @review.approved)

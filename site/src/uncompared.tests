@@ -1,7 +1,8 @@
 // What the page and the defect list say about the columns that weren't compared.
 import test_tabs { BrowserTab, css }
 import ./scenes {
-  all_clears, approve, download, headline, new_adjusted, old_adjusted, open_with, set_columns, show, summary, tabs,
+  all_clears, approve, download, headline, new_adjusted, old_adjusted, open_with, set_columns, show,
+  summary, tabs,
 }
 
 with test_tabs
@@ -19,7 +20,7 @@ fn notice(tab: BrowserTab) -> List<Text> { tab.texts(css(".count .uncompared :is
 
 test "a column that only one output has is named on every tab, and in the defect list" {
   tab = open_renamed()
-  expect tab.is_visible("of 0 mismatches in 3 records, paired by acct")
+  expect tab.is_visible("of 0 mismatches in 3 records, paired by acct (a guess)")
   for name in tabs {
     show(tab, name)
     expect notice(tab) == [
@@ -30,6 +31,8 @@ test "a column that only one output has is named on every tab, and in the defect
   }
 
   expect summary(tab) == """
+    - Records were paired by acct (a guess)
+      - Pairing by acct is a guess, and differences in acct wouldn’t show as mismatches.
     - Records compared: 3
     - Records with no partner: 0
     - Mismatches: 0
@@ -45,7 +48,9 @@ test "a column that only one output has is named on every tab, and in the defect
 }
 
 test "each all-clear speaks only of the columns that were compared" {
-  expect all_clears(open_renamed()) == [
+  tab = open_renamed()
+  set_columns(tab, [])
+  expect all_clears(tab) == [
     "Every record that was paired has the same values in the columns that were compared.",
     "Nothing is unexplained in the columns that were compared.",
     "No column of numbers differs, among those that were compared.",
@@ -54,6 +59,7 @@ test "each all-clear speaks only of the columns that were compared" {
 
 test "a run in which every column was compared has no notice, and a plain all-clear" {
   tab = open_with(old_adjusted, old_adjusted)
+  set_columns(tab, [])
   expect notice(tab).is_empty() and summary(tab).ends_with("- Unexplained: 0")
   expect all_clears(tab) == [
     "Every record that was paired has the same values in both outputs.",

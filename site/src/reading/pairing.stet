@@ -33,6 +33,12 @@ pub fn pair(sheets: Both<Sheet>, treatments: Map<Text, Treatment>) -> Run {
     every column in result.columns { has_true_role(column, sheets) }
   }
 
+  claim if succeeds {
+    every column in result.columns {
+      admits_guess(column, treatments.get(sheet.name_key(column.name)))
+    }
+  }
+
   names = column_names(sheets)
   shown = Both { legacy: shown_in(sheets.legacy), replacement: shown_in(sheets.replacement) }
   var sources =
@@ -40,6 +46,7 @@ pub fn pair(sheets: Both<Sheet>, treatments: Map<Text, Treatment>) -> Run {
   if sources.all(source => source.column.role != :identifier)
       and guess_identifier(sources, treatments) is some(at) {
     sources[at].column.role = :identifier
+    sources[at].column.is_guessed_identifier = true
   }
 
   prove sources.map(source => source.column).map(column => column.name) == names
@@ -119,6 +126,12 @@ spec fn has_true_role(column: Column, sheets: Both<Sheet>) -> Bool {
   column.role is not :only_in(_)
 }
 
+// An identifier is marked as a guess just when the analyst didn't choose it.
+spec fn admits_guess(column: Column, treatment: Treatment?) -> Bool {
+  column.is_guessed_identifier
+    == (column.role == :identifier and treatment is not some(:identifier))
+}
+
 spec fn Source.is_from(self, sheets: Both<Sheet>) -> Bool {
   are_from(@cells.legacy, sheets.legacy, @column.name)
     and are_from(@cells.replacement, sheets.replacement, @column.name)
@@ -144,6 +157,7 @@ fn read_column(
   claim result.column.name == name
     and result.is_from(sheets)
     and has_true_role(result.column, sheets)
+    and admits_guess(result.column, treatment)
 
   legacy = sheets.legacy.cells(name)
   replacement = sheets.replacement.cells(name)
@@ -227,6 +241,7 @@ fn guess_identifier(sources: [Source], treatments: Map<Text, Treatment>) -> Size
     sources.get(at) is some(source)
       and source.cells.legacy is not none
       and source.cells.replacement is not none
+      and not treatments.has(sheet.name_key(source.column.name))
   }
 
   sources.find_where(source => {

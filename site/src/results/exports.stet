@@ -112,7 +112,7 @@ fn sections(run: Run, listed: [Defect], ledger: Ledger) -> List<Section> {
   spec open = clues.remainders(run, ledger.unexplained)
   spec hidden = balances.hidden(run)
   claim result.size == 1 + listed.size + open.size + hidden.size
-  claim result[0].sums_up(run, ledger)
+  claim result[0].sums_up(run, ledger) and result[0].tells_of_pairing(run, ledger)
   claim every at, defect in listed { result[1 + at].is_about(defect) }
   claim every at, remainder in open { result[1 + listed.size + at].counts(remainder.cells) }
   claim every at, balance in hidden {
@@ -152,8 +152,27 @@ spec fn Section.sums_up(self, run: Run, ledger: Ledger) -> Bool {
     }
 }
 
+// It says how the records were paired, and with nothing left unexplained, what a guess could hide.
+spec fn Section.tells_of_pairing(self, run: Run, ledger: Ledger) -> Bool {
+  (any fact in @facts { fact == "- Records were {pairing_notes.basis(run)}" })
+    and if ledger.unexplained.is_empty() and pairing_notes.blind_spot(run) is some(caution) {
+      any fact in @facts { fact == "  - {caution}" }
+    } else {
+      true
+    }
+}
+
+fn about_pairing(run: Run, ledger: Ledger) -> List<Text> {
+  var lines: List<Text> = ["- Records were {pairing_notes.basis(run)}"]
+  if ledger.unexplained.is_empty() and pairing_notes.blind_spot(run) is some(caution) {
+    lines.push("  - {caution}")
+  }
+
+  lines
+}
+
 fn summary(run: Run, ledger: Ledger) -> Section {
-  claim result.sums_up(run, ledger)
+  claim result.sums_up(run, ledger) and result.tells_of_pairing(run, ledger)
 
   var lines: List<Text> = [
     figure("Records compared", run.records.size),
@@ -169,7 +188,7 @@ fn summary(run: Run, ledger: Ledger) -> Section {
     for line in uncompared.lines { lines.push("  - {line}") }
   }
 
-  Section { heading: "# Parallel run: defect list", facts: lines }
+  Section { heading: "# Parallel run: defect list", facts: about_pairing(run, ledger) + lines }
 }
 
 fn about_defect(run: Run, defect: Defect) -> Section {

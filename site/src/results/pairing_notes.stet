@@ -4,8 +4,24 @@ import ../rules/value { Value }
 
 // Such as "paired by account and month".
 pub fn basis(run: Run) -> Text {
+  claim every column in run.columns {
+    if column.role == :identifier and column.is_guessed_identifier {
+      result.ends_with(" (a guess)")
+    }
+  }
+
   names = run.columns.filter(column => column.role == :identifier).map(column => column.name)
-  if names.is_empty() { "paired in order" } else { "paired by {names.join(" and ")}" }
+  if names.is_empty() { return "paired in order" }
+  is_guess = run.columns.any(column => column.is_guessed_identifier)
+  "paired by {names.join(" and ")}{if is_guess { " (a guess)" } else { "" }}"
+}
+
+// The sentence that an all-clear adds while the identifier is only a guess.
+pub fn blind_spot(run: Run) -> Text? {
+  claim (result is none) == run.columns.all(column => not column.is_guessed_identifier)
+
+  name = (try run.columns.first_where(column => column.is_guessed_identifier)).name
+  "Pairing by {name} is a guess, and differences in {name} wouldn’t show as mismatches."
 }
 
 // How many paired records have the same identity as another, whether or not that one was paired.

@@ -23,8 +23,16 @@ pub type Kind = number | date | text
 // A column that only one output has can't be compared, but conditions and formulas can use it.
 pub type Role = identifier | compared | ignored | only_in(Side)
 
-// `is_blank` means that neither output has anything in it, so nothing shows what kind it is.
-pub data Column { name: Text, role: Role, kind: Kind, places: Both<Places>, is_blank: Bool }
+pub data Column {
+  name: Text,
+  role: Role,
+  kind: Kind,
+  places: Both<Places>,
+  // Neither output has anything in it, so nothing shows what kind it is.
+  is_blank: Bool,
+  // It identifies the records, though the analyst hasn't said so.
+  is_guessed_identifier: Bool = false,
+}
 
 pub fn Column.most_places(self) -> Places { max(@places.legacy, @places.replacement) }
 

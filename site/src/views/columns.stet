@@ -120,6 +120,8 @@ fn revised(take setup: Setup, columns: [Column], drafts: [Draft]) -> Setup {
   for i, draft in drafts {
     name = sheet.name_key(columns[i].name)
     match draft.treatment {
+      // This is what stops an identifier from being a guess, even if it's blank.
+      some(:identifier) => setup.treatments[name] = :identifier
       // The guess for a blank column rests on nothing, so a rerun has to make its own.
       some(chosen) if columns[i].is_blank and draft_of(columns[i]).treatment == chosen => {}
       some(chosen) => setup.treatments[name] = chosen

@@ -65,6 +65,7 @@ view NothingToReview() {
       <h2>"Nothing more to propose"</h2>
       <p>"{@left.with_noun("mismatch is", "mismatches are")} still unexplained."</p>
     }
+    if @left == 0 and session.blind_spot is some(caution) { <p>{caution}</p> }
     <div class="row">
       if not session.review.approved.is_empty() {
         <button class="primary" on.click={desk.show(:defects)}>"See the defect list"</button>

@@ -17,7 +17,10 @@ pub view TotalsPanel() {
 
   if @all.is_empty() {
     limit = if session.uncompared is none { "" } else { ", among those that were compared" }
-    <p class="blank-slate">"No column of numbers differs{limit}."</p>
+    <p class="blank-slate">
+      "No column of numbers differs{limit}."
+      if session.blind_spot is some(caution) { " {caution}" }
+    </p>
   } else {
     <div class="totals">
       <section class="sums card"><TotalsTable all={@all}/></section>

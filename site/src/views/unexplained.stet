@@ -12,7 +12,10 @@ pub view UnexplainedPanel() {
 
   if @remainders.is_empty() {
     limit = if session.uncompared is none { "" } else { " in the columns that were compared" }
-    <p class="blank-slate">"Nothing is unexplained{limit}."</p>
+    <p class="blank-slate">
+      "Nothing is unexplained{limit}."
+      if session.blind_spot is some(caution) { " {caution}" }
+    </p>
   } else {
     <div class="unexplained">
       <div class="remainders">
