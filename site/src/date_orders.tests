@@ -1,5 +1,10 @@
 // What the page and the defect list say about dates that are read in opposite orders.
 import test_tabs { BrowserTab, css }
+import ./helpers { run_of }
+import ./reading/pairing { Treatment }
+import ./results/exports
+import ./rules/ledger
+import ./rules/run { Both, Side }
 import ./scenes { headline, open_with, set_columns, show, summary, tabs }
 
 const old_dues = "id,due 1,03/04/2027 2,25/06/2027 3,01/02/2027"
@@ -28,4 +33,51 @@ test "nothing is said of dates with the year first, left out or compared as text
   expect headline(tab) == "0 unexplained"
   if use is some(chosen) { set_columns(tab, [("Use of due", chosen)]) }
   expect notice(tab).is_empty() and not summary(tab).contains("first")
+}
+
+// Ways to print the 3rd of April and the 25th of June, and the order that each shows.
+table Printing    | april: Str   | june: Str    | order: Str {
+  day_first       | "03/04/2027" | "25/06/2027" | "day first"
+  dotted          | "3.4.27"     | "25.6.27"    | "day first"
+  day_and_iso     | "2027-04-03" | "25-06-2027" | "day first"
+  month_first     | "04/03/2027" | "06/25/2027" | "month first"
+  month_and_blank | ""           | "06/25/27"   | "month first"
+  iso             | "2027-04-03" | "2027/6/25"  | ""
+  bare            | "20270403"   | "20270625"   | ""
+  short_iso       | "27-04-03"   | "27-06-25"   | ""
+  iso_and_text    | "2027-04-03" | "31/31/2027" | ""
+  blank           | ""           | ""           | ""
+}
+
+data Dates { printed: Both<Printing>, treatment: Treatment }
+type Layout = List<Dates> where 1 <= it.size <= 3
+
+fn output(layout: [Dates], side: Side) -> Text {
+  names = List.filled_by(layout.size, at => "c{at}")
+  printed = layout.map(it => it.printed.on(side))
+  "id,{names.join(",")} 1,{printed.map(it => it.april).join(",")} 2,{printed.map(it => it.june).join(",")}"
+}
+
+test "the defect list names just the columns whose dates are matched in opposite orders" (
+  layout: Layout,
+) {
+  var treatments: List<(Text, Treatment)> = [("id", :identifier)], expected = List<Text>()
+  for at, column in layout {
+    treatments.push(("c{at}", column.treatment))
+    (before, after) = (column.printed.legacy.order, column.printed.replacement.order)
+
+    if column.treatment is :date | :identifier
+        and before != after
+        and before != ""
+        and after != "" {
+      expected.push(
+        "- Date order: c{at} is read {before} in the old system and {after} in the new."
+      )
+    }
+  }
+
+  paired = run_of(output(layout, :legacy), output(layout, :replacement), treatments: treatments)
+  markdown = exports.report(paired, [], ledger.tally(paired, []))
+  expect markdown.lines().filter(line => line.contains(" first")).map(line => Text(line))
+    == expected
 }
