@@ -23,7 +23,7 @@ test "a wholly swapped column agrees, and is named on every tab and in the defec
     expect notice(tab) == [line]
   }
 
-  expect summary(tab).ends_with("\n- Date order: {line}")
+  expect summary(tab).contains("\n- Date order: {line}\n")
 }
 
 test "nothing is said of dates with the year first, left out or compared as text" with test_tabs {

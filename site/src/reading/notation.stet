@@ -1,7 +1,7 @@
 // Reads numbers and dates in the ways that mainframes, and their replacements, print them.
 import time
 import ../rules/amount { Amount, Places }
-import ../rules/run { Kind }
+import ../rules/run { DateOrder, Kind }
 import ../rules/value { Value }
 
 // One system writes a whole column in one notation, which settles what 1,234 or 03/04/2027 means.
@@ -24,7 +24,7 @@ pub fn Notation.read(self, cell: Str) -> Value {
 pub fn Notation.parse(self, cell: Str) -> Value? {
   match self {
     :decimal_point | :decimal_comma => :number((try @parse_number(cell)).0)
-    :month_first | :day_first => :date(try parse_date(cell, self == :day_first))
+    :month_first | :day_first => :date((try parse_date(cell, self == :day_first)).date)
     :verbatim => none
   }
 }
@@ -120,18 +120,32 @@ fn small_number(digits: Str, max_digits: Int) -> Int? {
   number
 }
 
+data PrintedDate { date: time.Date, has_year_last: Bool = false }
+
 // A year that's printed with two digits stays from 0 to 99, since its century is anyone's guess.
-fn parse_date(cell: Str, is_day_first: Bool) -> time.Date? {
+fn parse_date(cell: Str, is_day_first: Bool) -> PrintedDate? {
   if cell.size == 8 and cell.bytes.all(byte => byte.is_digit()) {
     date = try date_of(cell[..4], cell[4..6], cell[6..])
-    return if 1800 <= date.year <= 2299 or date.year == 9999 { date } else { none }
+    return if 1800 <= date.year <= 2299 or date.year == 9999 { PrintedDate { date } } else { none }
   }
 
   mark = try ["-", "/", "."].first_where(it => cell.contains(it))
   parts = cell.split_text(mark).list()
   [first, second, third] = parts else return none
-  if first.size == 4 or (mark == "-" and third.size == 2) { return date_of(first, second, third) }
-  if is_day_first { date_of(third, second, first) } else { date_of(third, first, second) }
+  if first.size == 4 or (mark == "-" and third.size == 2) {
+    return PrintedDate { date: try date_of(first, second, third) }
+  }
+
+  (month, day) = if is_day_first { (second, first) } else { (first, second) }
+  PrintedDate { date: try date_of(third, month, day), has_year_last: true }
+}
+
+// The order only comes into it for a date that has its year last.
+pub fn Notation.order_in(self, cells: [Text]) -> DateOrder? {
+  if @kind != :date { return none }
+  is_day_first = self == :day_first
+  if not cells.any(cell => parse_date(cell, is_day_first)?.has_year_last == true) { return none }
+  if is_day_first { :day_first } else { :month_first }
 }
 
 pub fn is_date_without_century(cell: Str) -> Bool {

@@ -1,6 +1,6 @@
 // Lines two sheets up, column with column and record with record.
 import ../rules/amount { Places }
-import ../rules/run { Both, Column, Kind, Record, Role, Run, Side, Stray }
+import ../rules/run { Both, Column, DateOrder, Kind, Record, Role, Run, Side, Stray }
 import ../rules/value { Value }
 import ./notation { Hints, Notation, Precision }
 import ./partners { Partners }
@@ -16,7 +16,12 @@ pub table Treatment | label: Str              | kind: Kind? {
 }
 
 // One system's cells in one column.
-data Cells { printed: List<Text>, values: List<Value>, precision: Precision }
+data Cells {
+  printed: List<Text>,
+  values: List<Value>,
+  precision: Precision,
+  date_order: DateOrder?,
+}
 
 // A column, with its cells in each sheet that has it.
 data Source { column: Column, cells: Both<Cells?> }
@@ -184,8 +189,19 @@ fn read_column(
     else => :compared
   }
 
-  places = places_of(cells)
-  Source { column: Column { name, role, kind, places, is_blank: filled.is_empty() }, cells }
+  column = Column {
+    name,
+    role,
+    kind,
+    places: places_of(cells),
+    date_orders: Both {
+      legacy: cells.legacy?.date_order,
+      replacement: cells.replacement?.date_order,
+    },
+    is_blank: filled.is_empty(),
+  }
+
+  Source { column, cells }
 }
 
 // An output that lacks the column takes the other's places.
@@ -231,6 +247,7 @@ fn read_cells(printed: [Text], written_in: Notation, has_short_years: Bool) -> C
       written_in.read(cell)
     }),
     precision: written_in.usual_precision(spread(printed)),
+    date_order: written_in.order_in(printed),
   }
 }
 

@@ -112,7 +112,7 @@ fn sections(run: Run, listed: [Defect], ledger: Ledger) -> List<Section> {
   spec open = clues.remainders(run, ledger.unexplained)
   spec hidden = balances.hidden(run)
   claim result.size == 1 + listed.size + open.size + hidden.size
-  claim result[0].sums_up(run, ledger) and result[0].tells_of_pairing(run, ledger)
+  claim result[0].sums_up(run, ledger) and result[0].tells_of_guesses(run, ledger)
   claim every at, defect in listed { result[1 + at].is_about(defect) }
   claim every at, remainder in open { result[1 + listed.size + at].counts(remainder.cells) }
   claim every at, balance in hidden {
@@ -152,27 +152,33 @@ spec fn Section.sums_up(self, run: Run, ledger: Ledger) -> Bool {
     }
 }
 
-// It says how the records were paired, and with nothing left unexplained, what a guess could hide.
-spec fn Section.tells_of_pairing(self, run: Run, ledger: Ledger) -> Bool {
-  (any fact in @facts { fact == "- Records were {pairing_notes.basis(run)}" })
+// It says how the records were paired and which dates were read in opposite orders. With nothing
+// left unexplained, it also says what a guessed identifier could hide.
+spec fn Section.tells_of_guesses(self, run: Run, ledger: Ledger) -> Bool {
+  @facts.has("- Records were {pairing_notes.basis(run)}")
+    and (every line in pairing_notes.opposed_dates(run) { @facts.has("- Date order: {line}") })
     and if ledger.unexplained.is_empty() and pairing_notes.blind_spot(run) is some(caution) {
-      any fact in @facts { fact == "  - {caution}" }
+      @facts.has("  - {caution}")
     } else {
       true
     }
 }
 
-fn about_pairing(run: Run, ledger: Ledger) -> List<Text> {
+fn summary(run: Run, ledger: Ledger) -> Section {
+  claim result.sums_up(run, ledger) and result.tells_of_guesses(run, ledger)
+
   var lines: List<Text> = ["- Records were {pairing_notes.basis(run)}"]
   if ledger.unexplained.is_empty() and pairing_notes.blind_spot(run) is some(caution) {
     lines.push("  - {caution}")
   }
 
-  lines
+  // The label keeps a name such as "# of days" from starting an item, where it would be markup.
+  lines.extend(pairing_notes.opposed_dates(run).map(line => "- Date order: {line}"))
+  Section { heading: "# Parallel run: defect list", facts: lines + tallies(run, ledger) }
 }
 
-fn summary(run: Run, ledger: Ledger) -> Section {
-  claim result.sums_up(run, ledger) and result.tells_of_pairing(run, ledger)
+fn tallies(run: Run, ledger: Ledger) -> List<Text> {
+  claim Section { heading: "", facts: result }.sums_up(run, ledger)
 
   var lines: List<Text> = [
     figure("Records compared", run.records.size),
@@ -188,7 +194,7 @@ fn summary(run: Run, ledger: Ledger) -> Section {
     for line in uncompared.lines { lines.push("  - {line}") }
   }
 
-  Section { heading: "# Parallel run: defect list", facts: about_pairing(run, ledger) + lines }
+  lines
 }
 
 fn about_defect(run: Run, defect: Defect) -> Section {

@@ -1,5 +1,5 @@
 // What the analyst should know about how the outputs were lined up and read.
-import ../rules/run { Record, Role, Run }
+import ../rules/run { Both, Column, Record, Role, Run }
 import ../rules/value { Value }
 
 // Such as "paired by account and month".
@@ -46,6 +46,46 @@ pub fn ambiguity(run: Run) -> Text? {
   if count == 0 { return none }
   records = count.with_noun("record shares", "records share")
   "{records} an identifier with another, and may have the wrong partner."
+}
+
+// A sentence for each column in which a swap of every day and month would pass for a notation.
+pub fn opposed_dates(run: Run) -> List<Text> {
+  claim every column in run.columns {
+    if is_opposed(column) {
+      any line in result { gives_orders(line, column) }
+    }
+  }
+
+  claim every line in result {
+    any column in run.columns { is_opposed(column) and gives_orders(line, column) }
+  }
+
+  var lines = List<Text>()
+  for column in run.columns {
+    Both { legacy: some(before), replacement: some(after) } = column.date_orders else continue
+    if before == after or column.role is not (:compared | :identifier) { continue }
+    lines.push(
+      "{column.name} is read {before.phrase} in the old system and {after.phrase} in the new."
+    )
+  }
+
+  lines
+}
+
+spec fn is_opposed(column: Column) -> Bool {
+  column.role is :compared | :identifier
+    and (column.date_orders.legacy, column.date_orders.replacement) is (
+      some(:day_first),
+      some(:month_first),
+    ) | (some(:month_first), some(:day_first))
+}
+
+spec fn gives_orders(line: Str, column: Column) -> Bool {
+  if column.date_orders.legacy is some(:day_first) {
+    line == "{column.name} is read day first in the old system and month first in the new."
+  } else {
+    line == "{column.name} is read month first in the old system and day first in the new."
+  }
 }
 
 // The columns that weren't compared. There's a line for each reason, with the names that it's for.

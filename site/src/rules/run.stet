@@ -20,6 +20,11 @@ pub fn Both.on<T>(self, side: Side) -> read T {
 
 pub type Kind = number | date | text
 
+pub table DateOrder | phrase: Str {
+  day_first         | "day first"
+  month_first       | "month first"
+}
+
 // A column that only one output has can't be compared, but conditions and formulas can use it.
 pub type Role = identifier | compared | ignored | only_in(Side)
 
@@ -28,6 +33,8 @@ pub data Column {
   role: Role,
   kind: Kind,
   places: Both<Places>,
+  // How each output's dates were read. It's none if none of them has its year last.
+  date_orders: Both<DateOrder?>,
   // Neither output has anything in it, so nothing shows what kind it is.
   is_blank: Bool,
   // It identifies the records, though the analyst hasn't said so.

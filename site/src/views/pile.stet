@@ -12,6 +12,7 @@ pub view Pile() {
   live left = session.ledger.unexplained.size
   live proposed = if desk.tab == :review { desk.hearing?.gain else [] } else { [] }
   live drawn = heaps.lay_out(@run, session.ledger, @proposed)
+  live opposed = pairing_notes.opposed_dates(@run)
   live grain = heaps.grain_size(@run)
 
   <section class="pile" aria-label="The pile">
@@ -33,6 +34,11 @@ pub view Pile() {
             for line in uncompared.lines { <li>{line}</li> }
           </ul>
         </details>
+      }
+      if not @opposed.is_empty() {
+        <ul class="date-orders" aria-label="Dates that are read in opposite orders">
+          for line in @opposed { <li>{line}</li> }
+        </ul>
       }
       if not @drawn.is_empty() {
         <ul class="legend">
