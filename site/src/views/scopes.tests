@@ -125,3 +125,35 @@ test "an explanation comes back with the condition that she last gave it" {
   pick(tab, "Lost sign in credit")
   expect tab.texts(css(".scope .wording")).has("usage ≥ 15") and tab.is_checked("usage ≥ 15")
 }
+
+// Eight negative fees, from -1.37 down. The four on plan A, which have odd ids, lose their sign.
+fn open_eight_fees() -> BrowserTab {
+  legacy =
+    "id,plan,fee 1,A,-1.37 2,B,-2.37 3,A,-3.37 4,B,-4.37 5,A,-5.37 6,B,-6.37 7,A,-7.37 8,B,-8.37"
+  open_with(legacy, legacy.replace("A,-", "A,"))
+}
+
+// Each condition that she can choose, with its figures.
+fn choices(tab: BrowserTab) -> List<Text> {
+  tab.texts(css(".scope :is(.wording, .tally)")).chunks(2).map(parts => parts.join(": "))
+}
+
+test "a condition that she built is still a choice after she has chosen another" {
+  tab = open_eight_fees()
+  tab.click("Adjust")
+  add_clause(tab, "fee", "≥", "-3.37")
+  tab.click("any record")
+  listed: List<Text> = [
+    "plan is A: 4 for, 0 against",
+    "any record: 4 for, 4 against",
+    "plan is A and fee ≥ −3.37: 2 for, 0 against",
+  ]
+  expect choices(tab) == listed and tab.is_checked("any record")
+
+  scenes.show(tab, "Totals")
+  scenes.show(tab, "Review")
+  expect choices(tab) == listed
+  tab.click("plan is A and fee ≥ −3.37")
+  decide(tab, "Approve")
+  expect headline(tab) == "2 unexplained"
+}
