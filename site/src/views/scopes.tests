@@ -1,4 +1,4 @@
-import test_tabs { BrowserTab, css, role }
+import test_tabs { BrowserTab, css, role, wait }
 import ../scenes { decide, headline, open_bills, open_with, rows }
 
 with test_tabs
@@ -156,4 +156,90 @@ test "a condition that she built is still a choice after she has chosen another"
   tab.click("plan is A and fee ≥ −3.37")
   decide(tab, "Approve")
   expect headline(tab) == "2 unexplained"
+}
+
+// The conditions that two clauses make. The page offers the two that have no limit.
+table Built | has_plan: Bool | has_limit: Bool | wording: Str                | figures: Str {
+  plan      | true           | false           | "plan is A"                 | "4 for, 0 against"
+  neither   | false          | false           | "any record"                | "4 for, 4 against"
+  limit     | false          | true            | "fee ≥ −3.37"               | "2 for, 1 against"
+  both      | true           | true            | "plan is A and fee ≥ −3.37" | "2 for, 0 against"
+}
+
+fn built_of(has_plan: Bool, has_limit: Bool) -> Built {
+  Built.all.first_where(it => it.has_plan == has_plan and it.has_limit == has_limit)
+    else panic("all four are listed")
+}
+
+type Move =
+  | switch_plan
+  | switch_limit
+  | choose_plan
+  | choose_any
+  | choose_own
+  | look_away
+  | undo
+  | reload
+  | reopen_after_reload
+
+type Moves = List<Move> where it.size <= 7
+
+// Adds the clause, or removes it if it's there.
+fn switch_clause(tab: BrowserTab, column: Str, relation: Str, value: Str) {
+  if not tab.is_visible("Add") { tab.click("Adjust") }
+  remove = "Remove {column} {relation} {value.replace("-", "−")}"
+  if tab.is_visible(remove) { tab.click(remove) } else { add_clause(tab, column, relation, value) }
+}
+
+test "whatever she does, her choices are the page's and the last one that she built, once each" (
+  moves: Moves,
+) {
+  set_time_limit(480s)  // Each draw opens a page of its own.
+  tab = open_eight_fees()
+  var chosen = Built.plan, own = Built.plan
+  for move in [Move.switch_limit] + moves {
+    match move {
+      :switch_plan => {
+        switch_clause(tab, "plan", "is", "A")
+        own = built_of(not chosen.has_plan, chosen.has_limit)
+        chosen = own
+      }
+      :switch_limit => {
+        switch_clause(tab, "fee", "≥", "-3.37")
+        own = built_of(chosen.has_plan, not chosen.has_limit)
+        chosen = own
+      }
+      :choose_plan | :choose_any | :choose_own => {
+        chosen = if move == :choose_own { own } else { built_of(move == :choose_plan, false) }
+        tab.click(chosen.wording)
+      }
+      :look_away => scenes.show(tab, "Totals")
+      :undo => {
+        decide(tab, css(".decision .primary"))
+        tab.click("Undo")
+      }
+      :reload => {
+        reload(tab)
+        (chosen, own) = (:plan, :plan)
+      }
+      :reopen_after_reload => {
+        decide(tab, css(".decision .primary"))
+        reload(tab)
+        scenes.show(tab, "Defects")
+        tab.click("Reopen Lost sign in fee")
+        own = chosen
+      }
+    }
+
+    wait(1s)
+    scenes.show(tab, "Review")
+    listed = Built.all.filter(it => not it.has_limit or it == own)
+    expect choices(tab) == listed.map(it => "{it.wording}: {it.figures}")
+    expect tab.is_checked(chosen.wording)
+  }
+}
+
+fn reload(tab: BrowserTab) {
+  tab.reload()
+  scenes.settle(tab)
 }
