@@ -5,6 +5,7 @@ import ./rules/explanation { Evidence, Explanation }
 import ./rules/habit { Habit }
 import ./rules/run { Mismatch }
 import ./search/clauses { Counts }
+import ./search/conditions { Lead }
 import ./search/queue
 import ./session
 import ./words
@@ -23,6 +24,8 @@ pub data Hearing {
   explanation: Explanation,
   evidence: Evidence,
   gain: List<Mismatch>,
+  // The conditions to choose from: the page's, and then the last one that she built.
+  scopes: List<Lead>,
 }
 
 pub var tab = Tab.review
@@ -34,7 +37,10 @@ pub var column: Size? = none
 var picked: Size? = none
 
 // The condition that she last gave each habit in each column.
-var conditions = Map<(Size, Habit), Condition>()
+var chosen = Map<(Size, Habit), Condition>()
+
+// The one that she last built for each, which stays on offer while she looks at others.
+var built = Map<(Size, Habit), Condition>()
 
 pub live proposals =
   queue.proposals(session.analysis.findings, session.review, session.ledger.unexplained)
@@ -45,13 +51,27 @@ live current: Size? =
   (@proposals.first_where(it => @picked == it.finding) else @proposals.first())?.finding
 
 fn hear(finding: Size) -> Hearing {
-  run = session.analysis.run
-  proposed = session.analysis.findings[finding].explanation
-  condition = @conditions.get((proposed.column, proposed.habit)) else proposed.condition
-  explanation = Explanation { ..proposed, condition }
+  (run, found) = (session.analysis.run, session.analysis.findings[finding])
+  condition = @chosen.get(subject_of(found.explanation)) else found.explanation.condition
+  explanation = Explanation { ..found.explanation, condition }
+  evidence = explanation.evidence(run)
   gain = session.ledger.unexplained.filter(mismatch => explanation.covers(run, mismatch))
-  Hearing { finding, explanation, evidence: explanation.evidence(run), gain }
+
+  var scopes = found.scopes
+  if @built.get(subject_of(explanation)) is some(own) and found.offered(own) is none {
+    inside = if own == condition {
+      counts_of(evidence)
+    } else {
+      counts_of(Explanation { ..explanation, condition: own }.evidence(run))
+    }
+
+    scopes.push(Lead { condition: own, inside })
+  }
+
+  Hearing { finding, explanation, evidence, gain, scopes }
 }
+
+fn subject_of(explanation: Explanation) -> (Size, Habit) { (explanation.column, explanation.habit) }
 
 pub fn show(next: Tab) { @tab = next }
 
@@ -59,18 +79,25 @@ pub fn show_unexplained(only: Size?) { (@tab, @column) = (:unexplained, only) }
 
 pub fn pick(finding: Size) { @picked = finding }
 
-pub fn try_condition(finding: Size, condition: Condition) {
+pub fn choose_condition(finding: Size, condition: Condition) {
+  found = session.analysis.findings[finding]
   @picked = finding
-  keep_condition(Explanation { ..session.analysis.findings[finding].explanation, condition })
+  @chosen[subject_of(found.explanation)] = found.offered(condition) else condition
 }
 
+pub fn build_condition(finding: Size, condition: Condition) {
+  @built[subject_of(session.analysis.findings[finding].explanation)] = condition
+  choose_condition(finding, condition)
+}
+
+// A condition that the page doesn't offer counts as hers, though she built it before a reload.
 pub fn reopen(explanation: Explanation) {
-  keep_condition(explanation)
+  findings = session.analysis.findings
+  finding = findings.find_where(it => it.explanation.is_about_same(explanation))
+  offered = if finding is some(at) { findings[at].offered(explanation.condition) } else { none }
+  if offered is none { @built[subject_of(explanation)] = explanation.condition }
+  @chosen[subject_of(explanation)] = offered else explanation.condition
   session.reopen(explanation)
-}
-
-fn keep_condition(explanation: Explanation) {
-  @conditions[(explanation.column, copy explanation.habit)] = explanation.condition
 }
 
 pub action offer_undo(explanation: Explanation, verb: Text) {
@@ -83,9 +110,11 @@ pub action offer_undo(explanation: Explanation, verb: Text) {
 // A new analysis numbers its findings afresh, and may have other columns for an Undo to strike.
 pub fn clear() {
   offer_undo.stop()
-  (@tab, @picked, @conditions, @column) = (:review, none, Map(), none)
+  (@tab, @picked, @chosen, @built, @column) = (:review, none, Map(), Map(), none)
 }
 
-pub fn Hearing.counts(self) -> Counts {
-  Counts { hits: @evidence.reproduced.size, others: @evidence.counterexamples.size }
+pub fn Hearing.counts(self) -> Counts { counts_of(@evidence) }
+
+fn counts_of(evidence: Evidence) -> Counts {
+  Counts { hits: evidence.reproduced.size, others: evidence.counterexamples.size }
 }

@@ -75,6 +75,29 @@ pub fn Condition.without(self, clause: Clause) -> Condition {
   Condition { clauses: @clauses.filter(it => it != clause) }
 }
 
+// Whether they differ only in the order of their clauses, or of the values in one.
+pub fn Condition.says_same(self, other: Condition) -> Bool {
+  claim every values: List<Value> {
+    if result { @describes(values) == other.describes(values) }
+  }
+
+  @includes(other) and other.includes(self)
+}
+
+fn Condition.includes(self, other: Condition) -> Bool {
+  other.clauses.all(
+    clause => @clauses.any(it => it.column == clause.column and it.check.says_same(clause.check))
+  )
+}
+
+fn Check.says_same(self, other: Check) -> Bool {
+  match (self, other) {
+    (:among(own), :among(theirs)) | (:outside(own), :outside(theirs)) =>
+      own.all(it => theirs.has(it)) and theirs.all(it => own.has(it))
+    else => self == other
+  }
+}
+
 pub fn Condition.write(self, columns: [Column]) -> Text {
   if @clauses.is_empty() { return "any record" }
   @clauses.map(clause => clause.write(columns)).join(" and ")

@@ -27,3 +27,11 @@ test "a condition needs all of its clauses" {
   expect condition.write(paired.columns) == "plan is A or B and usage ≥ 5"
   expect paired.records.map(it => condition.holds(it.values.legacy)) == [true, false, false]
 }
+
+test "the order of two clauses about one column doesn't make another condition" {
+  low = Clause { column: 2, check: :compared(:at_least, five) }
+  high = Clause { column: 2, check: :compared(:at_most, five) }
+  between = Condition {}.narrowed(low).narrowed(high)
+  expect between.says_same(Condition {}.narrowed(high).narrowed(low))
+  expect not between.says_same(between.without(low))
+}

@@ -104,6 +104,11 @@ fn locate(run: Run, source: Index, column: Size, tested: Tested) -> Finding {
 
 pub fn Finding.counts(self) -> Counts { @scopes[0].inside }
 
+// The one of its own conditions that says the same as this.
+pub fn Finding.offered(self, condition: Condition) -> Condition? {
+  @scopes.first_where(it => it.condition.says_same(condition))?.condition
+}
+
 pub fn Finding.cells(self) -> List<Mismatch> { @explanation.cells(@reproduced) }
 
 pub fn Analysis.empty() -> Analysis { analyze(Run([], [], []), Map()) }

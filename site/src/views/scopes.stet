@@ -8,16 +8,7 @@ import ./profile { Profile }
 
 pub view Scopes(hearing: Hearing) {
   var is_editing = false
-  live condition = hearing.explanation.condition
-  live found = session.analysis.findings[hearing.finding].scopes
-  live is_own = @found.all(it => it.condition != @condition)
-  live scopes = if @is_own {
-    @found + [Lead { condition: @condition, inside: hearing.counts() }]
-  } else {
-    @found
-  }
-
-  live widest = @scopes.map(it => it.inside.size()).max() else 0
+  live widest = hearing.scopes.map(it => it.inside.size()).max() else 0
 
   <section class="where">
     <div class="caption">
@@ -31,12 +22,15 @@ pub view Scopes(hearing: Hearing) {
       </button>
     </div>
     <div class="scopes" role="radiogroup" aria-labelledby="where">
-      for i, scope in @scopes key i {
+      for i, scope in hearing.scopes key i {
         <Scope hearing={hearing} scope={scope} widest={@widest}/>
       }
     </div>
     if @is_editing {
-      <ConditionForm condition={@condition} on.change={desk.try_condition(hearing.finding, value)}/>
+      <ConditionForm
+        condition={hearing.explanation.condition}
+        on.change={desk.build_condition(hearing.finding, value)}
+      />
     }
     <Profile
       records={session.analysis.findings[hearing.finding].sightings}
@@ -54,7 +48,7 @@ view Scope(hearing: Hearing, scope: Lead, widest: Int) {
       name="scope"
       aria-label={@wording}
       checked={scope.condition == hearing.explanation.condition}
-      on.change={desk.try_condition(hearing.finding, scope.condition)}
+      on.change={desk.choose_condition(hearing.finding, scope.condition)}
     />
     <span class="wording">{@wording}</span>
     <span class="tally">

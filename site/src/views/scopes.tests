@@ -243,3 +243,26 @@ fn reload(tab: BrowserTab) {
   tab.reload()
   scenes.settle(tab)
 }
+
+test "one of the page's conditions is listed once, though she builds it in another order" {
+  plans = ["A", "B", "C", "D"]
+  legacy = "id,plan,fee " + List.filled_by(40, i => "{i},{plans[i % 4]},-{i + 1}.37").join(" ")
+  tab = open_with(legacy, legacy.replace("A,-", "A,").replace("B,-", "B,"))
+  listed = choices(tab)
+  expect listed[0] == "plan is A or B: 20 for, 0 against"
+  tab.click("any record")
+  tab.click("Adjust")
+  add_clause(tab, "plan", "is", "B or A")
+  expect choices(tab) == listed and tab.is_checked("plan is A or B")
+}
+
+test "each explanation keeps its own built condition, until there's a new comparison" {
+  tab = open_adjusted()
+  tab.click("any record")
+  pick(tab, "Truncation in charge")
+  expect tab.texts(css(".scope .wording")) == ["any record"]
+  pick(tab, "Lost sign in credit")
+  expect tab.texts(css(".scope .wording")) == ["any record", "usage ≥ 15"]
+  scenes.set_columns(tab, [])
+  expect tab.texts(css(".scope .wording")) == ["any record"]
+}
