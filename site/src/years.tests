@@ -1,5 +1,11 @@
 // How many digits a date's year is shown with.
 import test_tabs { css }
+import ./helpers { run_of }
+import ./results/exports
+import ./rules/condition { Clause }
+import ./rules/ledger
+import ./rules/run { Both, Mismatch, Side }
+import ./words
 import ./scenes { approve, download, headline, open_with, rows, show }
 
 test "the year 0001 is shown as it was printed, on the page and in both downloads" with test_tabs {
@@ -19,4 +25,45 @@ test "a year that was printed with two digits is shown with two" with test_tabs 
   tab = open_with("id,closed 1,03/24/27", "id,closed 1,2027-03-24")
   show(tab, "Unexplained")
   expect rows(tab, ".cells") == ["1 | 27-03-24 | 2027-03-24"]
+}
+
+const years = [
+  "00", "01", "27", "99", "0000", "0001", "0027", "0099", "0100", "1927", "2027", "9999",
+]
+
+type Year = Int where 0 <= it < 12
+data Dated { year: Year, is_iso: Bool }
+type Dates = List<Both<Dated>> where 1 <= it.size <= 3
+
+fn Dated.shown(self) -> Text { "{years[@year]}-03-24" }
+
+fn output(all: [Both<Dated>], side: Side) -> Text {
+  var text = "id,due"
+  for id, both in all {
+    date = both.on(side)
+    text.add(if date.is_iso { " {id},{date.shown()}" } else { " {id},03/24/{years[date.year]}" })
+  }
+
+  text
+}
+
+test "wherever a date is shown, its year has the digits that it was printed with" (all: Dates) {
+  paired = run_of(output(all, :legacy), output(all, :replacement))
+  tallied = ledger.tally(paired, [])
+  (markdown, spreadsheet) =
+    (exports.report(paired, [], tallied), exports.spreadsheet(paired, [], tallied))
+  for id, both in all {
+    cell = Mismatch { record: id, column: 1 }
+    for side in Side.all {
+      expect paired.pretty(cell, side) == both.on(side).shown()
+      clause = Clause { column: 1, check: :among([paired.value(cell, side)]) }
+      expect clause.write(paired.columns) == "due is {both.on(side).shown()}"
+    }
+
+    (before, after) = (both.legacy.shown(), both.replacement.shown())
+    called_for = words.prediction(paired, cell, :slip(:replacement, :century_guessed(100)))
+    expect called_for.is_empty() or called_for.starts_with("{before} → 20")
+    expect markdown.contains("record {id}, old {before}, new {after}\n") == (before != after)
+    expect spreadsheet.contains("\n{id},due,{before},{after},") == (before != after)
+  }
 }
