@@ -3,7 +3,7 @@ import ./results/clues { Clue }
 import ./rules/amount { Places, Rounding }
 import ./rules/explanation { Explanation }
 import ./rules/habit { Habit, Method }
-import ./rules/run { Both, Column, Mismatch, Run }
+import ./rules/run { Both, Column, Mismatch, Run, Side }
 import ./rules/slip { Slip }
 import ./search/clauses { Counts }
 import ./search/queue
@@ -129,8 +129,15 @@ pub fn difference(run: Run, cell: Mismatch) -> Text {
 // The old and the new value that a habit calls for.
 pub fn prediction(run: Run, cell: Mismatch, habit: Habit) -> Text {
   predicted = habit.predict(run.records[cell.record], cell.column) else return ""
-  places = run.columns[cell.column].places
-  "{predicted.legacy.pretty(places.legacy)} → {predicted.replacement.pretty(places.replacement)}"
+  column = run.columns[cell.column]
+
+  // A dropped century calls for two digits, even in a rerun that no longer has any such year.
+  has_short_years = column.has_short_years or habit is :slip(_, :century_dropped)
+  Side.all
+    .map(
+      side => predicted.on(side).pretty(column.places.on(side), has_short_years: has_short_years)
+    )
+    .join(" → ")
 }
 
 pub fn share(part: Int, whole: Int) -> Text {

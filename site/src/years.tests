@@ -1,6 +1,7 @@
 // How many digits a date's year is shown with.
 import test_tabs { css }
 import ./helpers { run_of }
+import ./reading/clause_text
 import ./results/exports
 import ./rules/condition { Clause }
 import ./rules/ledger
@@ -25,6 +26,13 @@ test "a year that was printed with two digits is shown with two" with test_tabs 
   tab = open_with("id,closed 1,03/24/27", "id,closed 1,2027-03-24")
   show(tab, "Unexplained")
   expect rows(tab, ".cells") == ["1 | 27-03-24 | 2027-03-24"]
+}
+
+test "a dropped century still calls for two digits in a rerun that has none" {
+  fixed = run_of("id,due 1,2027-03-24", "id,due 1,2027-03-24")
+  cell = Mismatch { record: 0, column: 1 }
+  expect words.prediction(fixed, cell, :slip(:replacement, :century_dropped))
+    == "2027-03-24 → 27-03-24"
 }
 
 const years = [
@@ -58,6 +66,7 @@ test "wherever a date is shown, its year has the digits that it was printed with
       expect paired.pretty(cell, side) == both.on(side).shown()
       clause = Clause { column: 1, check: :among([paired.value(cell, side)]) }
       expect clause.write(paired.columns) == "due is {both.on(side).shown()}"
+      expect clause_text.parse(paired.columns[1], :equal, both.on(side).shown()) == clause.check
     }
 
     (before, after) = (both.legacy.shown(), both.replacement.shown())

@@ -30,8 +30,18 @@ pub fn parse(column: Column, relation: Relation, text: Str) -> Check {
   }
 
   var choices = List<Value>()
-  for word in text.split_text(" or ") { choices.push(read_value(column, word.trim())) }
+  for word in text.split_text(" or ") { choices.push(read_choice(column, word.trim())) }
   if relation == :equal { :among(choices) } else { :outside(choices) }
+}
+
+// It's read as the column's cells are, so that 0001-01-01 doesn't turn into 01-01-01.
+fn read_choice(column: Column, text: Str) -> Value {
+  value = read_value(column, text)
+  if value is :date(_) and column.has_short_years {
+    Notation.month_first.read_beside_short_years(text)
+  } else {
+    value
+  }
 }
 
 fn read_value(column: Column, text: Str) -> Value {

@@ -2,7 +2,9 @@ fn number(cell: Str, notation: Notation = :decimal_point) -> Text? {
   notation.parse(cell)?.as_number()?.plain()
 }
 
-fn date(cell: Str, notation: Notation = :month_first) -> Text? { notation.parse(cell)?.pretty() }
+fn date(cell: Str, notation: Notation = :month_first) -> Text? {
+  notation.parse(cell)?.pretty(has_short_years: true)
+}
 
 test "a negative amount is read however a report prints it" {
   for cell in ["-1234.5", "1,234.50-", "0001234.50CR", "(1,234.50)", "-$1,234.50", "−1234.5"] {

@@ -198,6 +198,7 @@ fn read_column(
       legacy: cells.legacy?.date_order,
       replacement: cells.replacement?.date_order,
     },
+    has_short_years,
     is_blank: filled.is_empty(),
   }
 

@@ -61,8 +61,8 @@ fn row_of(run: Run, listed: [Defect], cell: Mismatch, owner: Size?) -> List<Text
   [
     record.label,
     column.name,
-    record.value(:legacy, cell.column).plain(column.places.legacy),
-    record.value(:replacement, cell.column).plain(column.places.replacement),
+    column.plain(record.value(:legacy, cell.column), :legacy),
+    column.plain(record.value(:replacement, cell.column), :replacement),
     run.gap(cell)?.plain(column.most_places()) else "",
     owner.map(words.defect_name) else "",
     owner.map(at => words.title(listed[at].explanation, run.columns)) else "Unexplained",

@@ -103,12 +103,19 @@ pub fn Condition.write(self, columns: [Column]) -> Text {
   @clauses.map(clause => clause.write(columns)).join(" and ")
 }
 
-pub fn Clause.write(self, columns: [Column]) -> Text { "{columns[@column].name} {@check.write()}" }
+pub fn Clause.write(self, columns: [Column]) -> Text {
+  column = columns[@column]
+  "{column.name} {@check.write(column.has_short_years)}"
+}
 
-fn Check.write(self) -> Text {
+fn Check.write(self, has_short_years: Bool) -> Text {
   match self {
-    :among(choices) => "is {choices.map(it => it.pretty()).join(" or ")}"
-    :outside(choices) => "isn’t {choices.map(it => it.pretty()).join(" or ")}"
-    :compared(order, limit) => "{order.symbol} {limit.pretty()}"
+    :among(choices) => "is {listed(choices, has_short_years)}"
+    :outside(choices) => "isn’t {listed(choices, has_short_years)}"
+    :compared(order, limit) => "{order.symbol} {limit.pretty(has_short_years: has_short_years)}"
   }
+}
+
+fn listed(choices: [Value], has_short_years: Bool) -> Text {
+  choices.map(it => it.pretty(has_short_years: has_short_years)).join(" or ")
 }

@@ -35,6 +35,8 @@ pub data Column {
   places: Both<Places>,
   // How each output's dates were read. It's none if none of them has its year last.
   date_orders: Both<DateOrder?>,
+  // Some date in it was printed with no century, and so was each that's in the years 0 to 99.
+  has_short_years: Bool,
   // Neither output has anything in it, so nothing shows what kind it is.
   is_blank: Bool,
   // It identifies the records, though the analyst hasn't said so.
@@ -42,6 +44,15 @@ pub data Column {
 }
 
 pub fn Column.most_places(self) -> Places { max(@places.legacy, @places.replacement) }
+
+// A value as people read it, with as many decimal places as its system prints in this column.
+pub fn Column.pretty(self, value: Value, side: Side) -> Text {
+  value.pretty(@places.on(side), has_short_years: @has_short_years)
+}
+
+pub fn Column.plain(self, value: Value, side: Side) -> Text {
+  value.plain(@places.on(side), has_short_years: @has_short_years)
+}
 
 // Each list has an item for every column. `printed` has the cells as they were pasted.
 pub data Record { label: Text, values: Both<List<Value>>, printed: Both<List<Text>> }
@@ -123,9 +134,8 @@ pub fn Run.value(self, mismatch: Mismatch, side: Side) -> read Value {
   @records[mismatch.record].value(side, mismatch.column)
 }
 
-// A value as people read it, with as many decimal places as its system prints in that column.
 pub fn Run.pretty(self, cell: Mismatch, side: Side) -> Text {
-  @value(cell, side).pretty(@columns[cell.column].places.on(side))
+  @columns[cell.column].pretty(@value(cell, side), side)
 }
 
 pub fn Run.mismatches_in(self, column: Size) -> List<Mismatch> {

@@ -3,7 +3,7 @@ import ../reading/notation
 // What becomes of a cell, or "-" if the slip can't happen to it.
 fn after(slip: Slip, cell: Str) -> Text {
   written_in = notation.guess_notation(notation.guess_kind([cell]), [cell], false)
-  slip.apply(written_in.read(cell))?.pretty() else "-"
+  slip.apply(written_in.read(cell))?.pretty(has_short_years: true) else "-"
 }
 
 expect after(:rounded(Rounding { places: 2, mode: :truncate }), "-12.349") == "−12.34"

@@ -21,22 +21,23 @@ pub fn Value.is_below(self, other: Value) -> Bool? {
   }
 }
 
-pub fn Value.pretty(self, places: Places = 0) -> Text {
+// A date whose century was never printed is kept as one in the years 0 to 99. Only its column can
+// tell that from one such as 0001-01-01.
+pub fn Value.pretty(self, places: Places = 0, has_short_years: Bool = false) -> Text {
   match self {
     :blank => "blank"
     :number(number) => number.pretty(places)
-    // A date whose century was never printed is kept as one in the years 0 to 99.
-    :date(date) if date.year < 100 => "{date}"[2..]
+    :date(date) if has_short_years and date.year < 100 => "{date}"[2..]
     :date(date) => "{date}"
     :text(text) => text
   }
 }
 
 // As a program would want it, with no commas in a number and nothing for a blank.
-pub fn Value.plain(self, places: Places) -> Text {
+pub fn Value.plain(self, places: Places, has_short_years: Bool = false) -> Text {
   match self {
     :blank => ""
     :number(number) => number.plain(places)
-    :date(_) | :text(_) => @pretty()
+    :date(_) | :text(_) => @pretty(has_short_years: has_short_years)
   }
 }

@@ -55,7 +55,7 @@ view Line(habit: Habit, cell: Mismatch, side: Side) {
 view Working(formula: Formula, method: Method, record: Size, side: Side) {
   live columns = session.analysis.run.columns
   live inputs = method.inputs(session.analysis.run.records[record].values.on(side))
-  live figures = List.filled_by(@inputs.size, i => @inputs[i].pretty(@columns[i].places.on(side)))
+  live figures = List.filled_by(@inputs.size, i => @columns[i].pretty(@inputs[i], side))
   live exact = formula.evaluate(@inputs)
 
   <span class="figures">
