@@ -1,6 +1,7 @@
 #!/bin/sh
-# The largest run that's allowed, 50,000 records of 100 columns. It takes minutes, so the gate
-# leaves it out. Run it from the project's top.
+# The widest run that's allowed, and the widest of those with the most records. Each output has
+# 3,000,000 cells. They take minutes, so the gate leaves them out. Run this from the project's top.
 set -e
 stet build
-SITE=site/tmp/site test/longest-run.py 100
+SITE=site/tmp/site test/longest-run.py 30000 100
+SITE=site/tmp/site test/longest-run.py 50000 60

@@ -2,7 +2,8 @@
 """Takes two outputs of 50,000 bills through the built site, from the paste to both downloads.
 
 The bills are worked out here in whole cents, with defects planted in them, so it's known which
-defect each mismatch belongs to. An argument pads the outputs to that many columns.
+defect each mismatch belongs to. Two arguments give another count of records, and pad the outputs
+to that many columns.
 """
 import collections
 import csv
@@ -14,9 +15,9 @@ import time
 sys.dont_write_bytecode = True
 from support.chromium import open_site, wait_until
 
-RECORDS = 50_000
 NAMES = ["account", "plan", "usage", "rate", "charge", "credit", "total", "paid", "ends"]
-PADDING = int(sys.argv[1]) - len(NAMES) if len(sys.argv) > 1 else 0
+RECORDS, COLUMNS = map(int, sys.argv[1:] or [50_000, len(NAMES)])
+PADDING = COLUMNS - len(NAMES)
 
 # Each column's defect and its condition, in the order that they're approved.
 DEFECTS = {
@@ -89,6 +90,7 @@ old_bills = [old for old, _ in pairs[:-1]]
 new_bills = rng.sample([new for _, new in pairs[1:]], RECORDS)
 rows = [expected_row(old, new, name) for old, new in pairs[1:-1] for name in NAMES if old[name] != new[name]]
 counts = collections.Counter(row[1] for row in rows)
+swapped = 2 * RECORDS // 500
 strays = [
     [str(pairs[0][0]["account"]), "", "", "", "", "", "Only in the old system"],
     [str(pairs[-1][1]["account"]), "", "", "", "", "", "Only in the new system"],
@@ -100,8 +102,8 @@ with open_site(seconds=540) as tab:
     started = time.monotonic()
     tab.click("button", "Compare")
     expect(tab.wait_for(".pile h1, [role=alert]:not(:empty)"), [f"{len(rows):,} unexplained"])
-    print(f"Compared {len(NAMES) + PADDING} columns in {time.monotonic() - started:.0f} s.")
-    expect(tab.texts(".whole"), [f"of {len(rows):,} mismatches in 49,999 records, paired by account (a guess)"])
+    print(f"Compared {RECORDS:,} records of {COLUMNS} columns in {time.monotonic() - started:.0f} s.")
+    expect(tab.texts(".whole"), [f"of {len(rows):,} mismatches in {RECORDS - 1:,} records, paired by account (a guess)"])
 
     left = len(rows)
     for name, (title, _) in DEFECTS.items():
@@ -117,7 +119,7 @@ with open_site(seconds=540) as tab:
     expect(tab.wait_for(".defect h2"), [title for title, _ in DEFECTS.values()])
     expect(tab.texts(".facts div:first-child dd"), [f"{counts[name]:,}" for name in DEFECTS])
     tab.click("[role=tab]", "Totals")
-    expect(tab.wait_for(".in-column h2"), ["The totals of paid agree, but 200 records don’t"])
+    expect(tab.wait_for(".in-column h2"), [f"The totals of paid agree, but {swapped} records don’t"])
 
     for item in "Defect list (Markdown)", "Every mismatch (CSV)":
         tab.click("button", "Download")
@@ -130,11 +132,11 @@ expect(len(written), len(rows + strays))
 for found, wanted in zip(written, rows + strays):
     expect(found, wanted)
 
-outline = [f"- Mismatches: {len(rows):,}", f"- Explained: {len(rows) - 200:,}", "- Unexplained: 200"]
+outline = [f"- Mismatches: {len(rows):,}", f"- Explained: {len(rows) - swapped:,}", f"- Unexplained: {swapped}"]
 for number, (name, (title, where)) in enumerate(DEFECTS.items(), 1):
     outline += [f"## D{number}. {title}", f"- Where: {where}", "- Counterexamples: 0"]
     outline.append(f"- Mismatches: {counts[name]:,}")
 for heading in "Unexplained in paid", "Errors that cancel in the total of paid":
-    outline += [f"## {heading}", "- Mismatches: 200"]
+    outline += [f"## {heading}", f"- Mismatches: {swapped}"]
 starts = ("## ", "- Mismatches", "- Explained", "- Unexplained", "- Where", "- Counterexamples")
 expect([line for line in report.splitlines() if line.startswith(starts)], outline)

@@ -2,7 +2,7 @@
 """Checks how much memory the page keeps for each pasted cell, on a run of 100 columns.
 
 A tab has about 4 GB, which the page shares with the worker that hands it a copy of the run. The
-largest run has ten million cells, so this keeps the page's own copy to about a third of that.
+largest run has six million cells, so this keeps the page's own copy to about a fifth of that.
 """
 import random
 import sys

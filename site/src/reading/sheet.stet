@@ -5,6 +5,9 @@ import unicode
 pub const max_rows = 50_000
 pub const max_columns = 100
 
+// Records times columns. With many more, the tab can crash and take the paste with it.
+const max_cells = 3_000_000
+
 pub type Sheet {
   pub readonly names: List<Text>,
   pub readonly rows: List<List<Text>>,
@@ -13,6 +16,7 @@ pub type Sheet {
 }
   // Every cell is under a name that no other column has, so looking columns up by name misses none.
   claim are_distinct(@names) and every row in @rows { row.size == @names.size }
+  claim @rows.size * @names.size <= 3_000_000
 
 spec fn are_distinct(names: [Text]) -> Bool {
   every later, name in names {
@@ -49,6 +53,14 @@ pub fn Sheet.read(text: Str) -> Sheet {
 
   if rows.is_empty() {
     fail Unreadable { message: "There's a header, but no records under it." }
+  }
+
+  cell_count = rows.size * names.size
+  if cell_count > max_cells {
+    size = "{rows.size.with_commas()} records of {names.size} columns"
+    fail Unreadable {
+      message: "There are {cell_count.with_commas()} cells, in {size}. The limit is {max_cells.with_commas()}.",
+    }
   }
 
   Sheet { names, rows, is_european: separator == ';' }

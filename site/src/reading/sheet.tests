@@ -56,6 +56,26 @@ test "the limit on columns is exact" {
   expect problem("{names},more\n{names},more") == "There are more than 100 columns."
 }
 
+test "the limit on cells is exact" {
+  set_time_limit(240s)  // Each output has three million cells.
+  (records, columns, expected) = each(
+    (30_000, 100, "none"),
+    (50_000, 60, "none"),
+    (
+      30_001,
+      100,
+      "There are 3,000,100 cells, in 30,001 records of 100 columns. The limit is 3,000,000.",
+    ),
+    (
+      49_181,
+      61,
+      "There are 3,000,041 cells, in 49,181 records of 61 columns. The limit is 3,000,000.",
+    ),
+  )
+  header = List.filled_by(columns, i => "c{i}").join(",")
+  expect problem(header + "\n1{",".repeat(columns - 1)}".repeat(records)) == expected
+}
+
 test "commas in the cells don't outvote the tabs in the header" {
   row = "1,234.50\t\"1 High St\nLeeds\"\t1,234.50\n"
   expect Sheet.read("a\tb\tc\n1\t2\t3\n{row.repeat(3)}").rows[1..]
