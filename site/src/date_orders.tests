@@ -77,7 +77,7 @@ test "the defect list names just the columns whose dates are matched in opposite
   }
 
   paired = run_of(output(layout, :legacy), output(layout, :replacement), treatments: treatments)
-  markdown = exports.report(paired, [], ledger.tally(paired, []))
+  markdown = exports.report(paired, [], [], ledger.tally(paired, []))
   expect markdown.lines().filter(line => line.contains(" first")).map(line => Text(line))
     == expected
 }

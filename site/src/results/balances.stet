@@ -64,7 +64,8 @@ spec fn Balance.is_of(self, run: Run) -> Bool {
 }
 
 // The records in which a calculated column agrees, and the cells that cancel out to make it so.
-pub data Accident { key column: Size, records: Int, cells: List<Mismatch> }
+// `parts` has the columns that it's calculated from.
+pub data Accident { key column: Size, parts: List<Size>, records: List<Size>, cells: List<Mismatch> }
 
 pub fn accidents(run: Run, formulas: [Formula?]) -> List<Accident> {
   var found = List<Accident>()
@@ -86,7 +87,12 @@ fn accident_in(run: Run, column: Size, formula: Formula) -> Accident {
         and totals.is_accident(run.records[cell.record], column, formula.inputs()))
   }
 
-  records = Set.of(totals.right_by_accident(run, column, formula))
-  cells = run.mismatches.filter(cell => records.has(cell.record) and formula.reads(cell.column))
-  Accident { column, records: records.size, cells }
+  claim every at, record in run.records {
+    result.records.has(at) == totals.is_accident(record, column, formula.inputs())
+  }
+
+  records = totals.right_by_accident(run, column, formula)
+  lucky = Set.of(records)
+  cells = run.mismatches.filter(cell => lucky.has(cell.record) and formula.reads(cell.column))
+  Accident { column, parts: formula.inputs(), records, cells }
 }

@@ -1,9 +1,10 @@
 // The files that the analyst can hand on.
 import csv
+import ../rules/formula { Formula }
 import ../rules/ledger { Ledger }
 import ../rules/run { Mismatch, Run }
 import ../words
-import ./balances { Balance }
+import ./balances { Accident, Balance }
 import ./clues { Remainder }
 import ./defects { Defect }
 import ./pairing_notes
@@ -73,8 +74,8 @@ fn row_of(run: Run, listed: [Defect], cell: Mismatch, owner: Size?) -> List<Text
 data Section { heading: Text, prose: List<Text> = [], facts: List<Text> }
 
 // The defect list in Markdown, followed by all that's still open.
-pub fn report(run: Run, listed: [Defect], ledger: Ledger) -> Text {
-  "{sections(run, listed, ledger).map(section => section.write()).join("\n\n")}\n"
+pub fn report(run: Run, formulas: [Formula?], listed: [Defect], ledger: Ledger) -> Text {
+  "{sections(run, formulas, listed, ledger).map(section => section.write()).join("\n\n")}\n"
 }
 
 fn Section.write(self) -> Text {
@@ -106,12 +107,13 @@ fn is_in_word(line: Str, at: Int) -> Bool {
   line.bytes.get(at) is some('a'..='z' | 'A'..='Z' | '0'..='9')
 }
 
-// After the summary, there's one for each defect, each column with something unexplained, and each
-// total that hides errors.
-fn sections(run: Run, listed: [Defect], ledger: Ledger) -> List<Section> {
+// After the summary, there's one for each defect, each column with something unexplained, each
+// total that hides errors, and each calculated column that does.
+fn sections(run: Run, formulas: [Formula?], listed: [Defect], ledger: Ledger) -> List<Section> {
   spec open = clues.remainders(run, ledger.unexplained)
   spec hidden = balances.hidden(run)
-  claim result.size == 1 + listed.size + open.size + hidden.size
+  spec accidents = balances.accidents(run, formulas)
+  claim result.size == 1 + listed.size + open.size + hidden.size + accidents.size
   claim result[0].sums_up(run, ledger) and result[0].tells_of_guesses(run, ledger)
   claim every at, defect in listed { result[1 + at].is_about(defect) }
   claim every at, remainder in open { result[1 + listed.size + at].counts(remainder.cells) }
@@ -119,10 +121,15 @@ fn sections(run: Run, listed: [Defect], ledger: Ledger) -> List<Section> {
     result[1 + listed.size + open.size + at].counts(balance.cells)
   }
 
+  claim every at, accident in accidents {
+    result[1 + listed.size + open.size + hidden.size + at].counts_both(accident)
+  }
+
   [summary(run, ledger)]
     + listed.map(defect => about_defect(run, defect))
     + clues.remainders(run, ledger.unexplained).map(remainder => about_remainder(run, remainder))
     + balances.hidden(run).map(balance => about_balance(run, balance))
+    + balances.accidents(run, formulas).map(accident => about_accident(run, accident))
 }
 
 spec fn Section.states(self, label: Str, count: Int) -> Bool {
@@ -130,6 +137,10 @@ spec fn Section.states(self, label: Str, count: Int) -> Bool {
 }
 
 spec fn Section.counts(self, cells: [Mismatch]) -> Bool { @states("Mismatches", cells.size) }
+
+spec fn Section.counts_both(self, accident: Accident) -> Bool {
+  @states("Records", accident.records.size) and @counts(accident.cells)
+}
 
 spec fn Section.is_about(self, defect: Defect) -> Bool {
   @heading.starts_with("## D{defect.position + 1}. ")
@@ -237,6 +248,35 @@ fn about_balance(run: Run, balance: Balance) -> Section {
   }
 }
 
+fn about_accident(run: Run, accident: Accident) -> Section {
+  claim result.counts_both(accident)
+
+  name = run.columns[accident.column].name
+  figures: List<Text> = [
+    figure("Records", accident.records.size),
+    figure("Mismatches", accident.cells.size),
+  ]
+  shown = accident.records[..min(accident.records.size, max_examples)]
+  Section {
+    heading: "## Errors that cancel among the parts of {name}",
+    prose: ["In these records, {name} agrees but its parts don’t."],
+    facts: figures + shown.map(record => example_of_parts(run, record, accident.parts)),
+  }
+}
+
+// A part that's left out under Columns is no mismatch, but it's shown, since it does the
+// cancelling.
+fn example_of_parts(run: Run, record: Size, parts: [Size]) -> Text {
+  differences = parts
+    .filter(column => run.records[record].differs(column))
+    .map(column => "{run.columns[column].name}: {old_and_new(run, Mismatch { record, column })}")
+  "- Example: record {run.records[record].label}; {differences.join("; ")}"
+}
+
+fn old_and_new(run: Run, cell: Mismatch) -> Text {
+  "old {run.pretty(cell, :legacy)}, new {run.pretty(cell, :replacement)}"
+}
+
 fn figure(label: Str, count: Int) -> Text { "- {label}: {count.with_commas()}" }
 
 fn facts(run: Run, column: Size, cells: [Mismatch]) -> List<Text> {
@@ -249,8 +289,7 @@ fn facts(run: Run, column: Size, cells: [Mismatch]) -> List<Text> {
   }
 
   for cell in cells[..min(cells.size, max_examples)] {
-    values = "old {run.pretty(cell, :legacy)}, new {run.pretty(cell, :replacement)}"
-    lines.push("- Example: record {run.records[cell.record].label}, {values}")
+    lines.push("- Example: record {run.records[cell.record].label}, {old_and_new(run, cell)}")
   }
 
   lines

@@ -7,8 +7,8 @@ import ../rules/run { Both }
 data Downloads { rows: List<List<Text>>, markdown: Text }
 
 // Every explanation that's found is approved, so many of them overlap.
-fn download(legacy: Str, replacement: Str) -> Downloads {
-  var setup = Setup {}
+fn download(legacy: Str, replacement: Str, formulas: [(Text, Text)] = []) -> Downloads {
+  var setup = Setup { formulas: Map.of(formulas, it => it) }
   setup.treatments["id"] = :identifier
   case = Case { outputs: Both { legacy, replacement }, setup }
   :analyzed(found) = case.examine() else panic("the outputs were refused")
@@ -18,7 +18,7 @@ fn download(legacy: Str, replacement: Str) -> Downloads {
   Downloads {
     rows: csv.rows(spreadsheet(found.run, listed, tallied), ',')[1..]
       .map(row => row.map(cell => csv.unescape_formula(cell))),
-    markdown: report(found.run, listed, tallied),
+    markdown: report(found.run, found.formulas, listed, tallied),
   }
 }
 
@@ -104,6 +104,41 @@ test "both downloads have each difference once, and agree on what it's counted u
     == (if gaps.sum() == 0 { gaps.size } else { 0 })
 }
 
+type Drift = Int where -1 <= it <= 1
+type Drifts = List<(Drift, Drift, Drift)> where 1 <= it.size <= 20
+
+test "each calculated column's cancelling records are counted, and the first three are shown" (
+  drifts: Drifts,
+) {
+  var legacy = "id,a,b,c,pair,all", replacement = "id,a,b,c,pair,all"
+  for id, (a, b, c) in drifts {
+    legacy.add("\n{id},5,5,5,10,15")
+    replacement.add("\n{id},{5 + a},{5 + b},{5 + c},{10 + a + b},{15 + a + b + c}")
+  }
+
+  files = download(legacy, replacement, formulas: [
+    ("a", "none"), ("b", "none"), ("c", "none"), ("pair", "a + b"), ("all", "a + b + c"),
+  ])
+
+  for (name, size) in [("pair", 2), ("all", 3)] {
+    var examples = List<Text>(), mismatches = 0
+    for id, (a, b, c) in drifts {
+      moved = [("a", a), ("b", b), ("c", c)][..size].filter(it => it.1 != 0)
+      if moved.is_empty() or moved.sum(it => Int(it.1)) != 0 { continue }
+      mismatches += moved.size
+      examples.push(
+        "- Example: record {id}; {moved.map(it => "{it.0}: old 5, new {5 + it.1}").join("; ")}"
+      )
+    }
+
+    section = files.markdown.cut_text("## Errors that cancel among the parts of {name}\n\n").1
+    expect (section is none) == examples.is_empty()
+    facts = (section else continue).split_text("\n\n").list()[1].trim()
+    shown = examples[..min(3, examples.size)].join("\n")
+    expect facts == "- Records: {examples.size}\n- Mismatches: {mismatches}\n{shown}"
+  }
+}
+
 test "a line break in a pasted cell can't add a count to the defect list" {
   files = download("id,note\n1,\"x\n- Mismatches: 9\ny\"", "id,note\n1,z")
   expect files.figures("## Unexplained", "Mismatches") == [1]
@@ -177,7 +212,8 @@ test "no extreme value stops a run short of its downloads" (
   approved = found.findings.map(it => it.explanation)
   tallied = ledger.tally(found.run, approved)
   listed = defects.list(found.run, approved, tallied)
-  expect report(found.run, listed, tallied).contains("- Mismatches: {found.run.mismatches.size}\n")
+  expect report(found.run, found.formulas, listed, tallied)
+    .contains("- Mismatches: {found.run.mismatches.size}\n")
   expect csv.rows(spreadsheet(found.run, listed, tallied), ',').size
     == 1 + found.run.mismatches.size + found.run.strays.size
   for defect in listed {

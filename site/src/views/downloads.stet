@@ -15,7 +15,8 @@ pub view Downloads() {
 }
 
 fn download_report() {
-  text = exports.report(session.analysis.run, session.defects, session.ledger)
+  text =
+    exports.report(session.analysis.run, session.analysis.formulas, session.defects, session.ledger)
   Files.download(File([text], "defects.md"))
 }
 

@@ -53,3 +53,37 @@ test "the report has the defects, what's unexplained and what cancels" {
     == ["Unexplained in credit", "Unexplained in paid", "Errors that cancel in the total of paid"]
   expect sections[5].contains("- Net 0.00, gross 8.26")
 }
+
+const old_parts = "id,fee,tax,total 1,10.00,1.00,11.00 2,20.00,2.50,22.50 3,30.00,3.25,33.25 4,41.10,7.77,48.87 5,12.34,0.66,13.00 6,7.00,0.35,7.35"
+const new_parts = old_parts.replace("10.00,1.00", "10.25,0.75").replace("30.00,3.25", "30.40,2.85")
+
+fn last_section(tab: test_tabs.BrowserTab) -> Text {
+  sections =
+    download(tab, "Defect list (Markdown)").replace("\n\n", "\n").split_text("\n## ").list()
+  sections[sections.size - 1]
+}
+
+test "the report groups the errors that cancel within a record, and counts them once" {
+  tab = open_with(old_parts, new_parts)
+  expect scenes.summary(tab).ends_with("- Mismatches: 4\n- Explained: 0\n- Unexplained: 4")
+  expect last_section(tab) == """
+    Errors that cancel among the parts of total
+    In these records, total agrees but its parts don’t.
+    - Records: 2
+    - Mismatches: 4
+    - Example: record 1; fee: old 10.00, new 10.25; tax: old 1.00, new 0.75
+    - Example: record 3; fee: old 30.00, new 30.40; tax: old 3.25, new 2.85
+    """
+}
+
+test "a part that's left out is shown, though it isn't counted, as on the Totals tab" {
+  tab = open_with(old_parts, new_parts)
+  scenes.set_columns(tab, [("Use of tax", "Leave out")])
+  expect last_section(tab).contains(
+    "- Records: 2\n- Mismatches: 2\n- Example: record 1; fee: old 10.00, new 10.25; tax: old 1.00, new 0.75\n"
+  )
+
+  scenes.show(tab, "Totals")
+  expect tab.is_visible("In 2 records, total agrees but its parts don’t")
+  expect scenes.rows(tab, ".in-records").size == 2
+}

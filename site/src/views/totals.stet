@@ -120,7 +120,7 @@ view HiddenInRecords(accident: Accident) {
 
   <section class="in-records card">
     <h2>
-      "In {accident.records.with_noun("record", "records")}, {@name} agrees but its parts don’t"
+      "In {accident.records.size.with_noun("record", "records")}, {@name} agrees but its parts don’t"
     </h2>
     <p class="muted">"Each part is still a mismatch of its own."</p>
     <CellTable cells={accident.cells} label="Parts of {@name}" page_size={5}/>
