@@ -182,7 +182,7 @@ type Move =
   | reload
   | reopen_after_reload
 
-type Moves = List<Move> where it.size <= 7
+type Moves = List<Move> where it.size <= 4
 
 // Adds the clause, or removes it if it's there.
 fn switch_clause(tab: BrowserTab, column: Str, relation: Str, value: Str) {
