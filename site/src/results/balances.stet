@@ -65,7 +65,12 @@ spec fn Balance.is_of(self, run: Run) -> Bool {
 
 // The records in which a calculated column agrees, and the cells that cancel out to make it so.
 // `parts` has the columns that it's calculated from.
-pub data Accident { key column: Size, parts: List<Size>, records: List<Size>, cells: List<Mismatch> }
+pub data Accident {
+  key column: Size,
+  parts: List<Size>,
+  records: List<Size>,
+  cells: List<Mismatch>,
+}
 
 pub fn accidents(run: Run, formulas: [Formula?]) -> List<Accident> {
   var found = List<Accident>()
