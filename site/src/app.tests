@@ -71,3 +71,12 @@ test "a session of random clicks and keys doesn't break the page" {
   set_time_limit(240s)
   open_bills().run_random_steps(80)
 }
+
+test "all nine of the sample's heaps fit at 1,280 pixels" {
+  set_time_limit(240s)
+  tab = scenes.open_sample()
+  for width in [1280, 1260] {  // A scroll bar may take some of the window.
+    tab.resize(width, 800)
+    expect tab.count(css(".heaps li")) == 9 and not tab.overflows_horizontally(css("html, .heaps"))
+  }
+}

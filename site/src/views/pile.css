@@ -1,6 +1,7 @@
 .pile { align-items: end; display: flex; gap: 1rem 2rem; justify-content: space-between }
 
-.count { flex: 0 0 auto; max-width: 21.5rem }
+/* It gives up its spare width before the heaps have to scroll. */
+.count { flex: 0 10000 auto; max-width: 21.5rem; min-width: 16rem }
 h1 { font-size: 1.2rem; font-weight: 500; line-height: 1.1 }
 h1 strong { font-size: 3.4rem; font-variant-numeric: lining-nums; font-weight: 600; letter-spacing: -0.02em }
 .whole { color: var(--muted-foreground) }
@@ -23,7 +24,7 @@ h1 strong { font-size: 3.4rem; font-variant-numeric: lining-nums; font-weight: 6
 .unexplained { --tone: var(--grain) }
 .proposed { --tone: var(--highlight) }
 
-.heaps { align-items: end; display: flex; flex: 1; list-style: none; min-width: 0; overflow-x: auto; padding: 0 }
+.heaps { align-items: end; display: flex; flex: auto; list-style: none; min-width: 0; overflow-x: auto; padding: 0 }
 .heaps li { flex: 1 0 auto; margin: 0 }
 .heaps button { border-radius: var(--radius); display: grid; font-size: 0.78rem; gap: 0; justify-items: center; line-height: 1.35; opacity: 1; outline-offset: -2px; padding: 0.3rem 0; width: 100% }
 .heaps button:enabled:hover { background: var(--accent) }
