@@ -28,7 +28,7 @@ data Source { column: Column, cells: Both<Cells?> }
 
 // `treatments` goes by each column's `name_key`.
 pub fn pair(sheets: Both<Sheet>, treatments: Map<Text, Treatment>) -> Run {
-  claim if succeeds { has_each_row_once(result, sheets) }
+  claim if succeeds { has_each_row_once(result, sheets) and has_skipped_lines(result, sheets) }
   claim if succeeds {
     found = result.columns.map(column => column.name)
     has_each_column(found, sheets.legacy) and has_each_column(found, sheets.replacement)
@@ -88,6 +88,11 @@ spec fn has_each_row_once(run: Run, sheets: Both<Sheet>) -> Bool {
       replacement: sheets.replacement.rows.size,
     }) and is_laid_out_by(run, found, sheets)
   }
+}
+
+spec fn has_skipped_lines(run: Run, sheets: Both<Sheet>) -> Bool {
+  run.skipped.legacy == sheets.legacy.skipped
+    and run.skipped.replacement == sheets.replacement.skipped
 }
 
 spec fn is_laid_out_by(run: Run, found: Partners, sheets: Both<Sheet>) -> Bool {
@@ -277,7 +282,7 @@ fn guess_identifier(sources: [Source], treatments: Map<Text, Treatment>) -> Size
 // a record, all the rows have the same one, and so they're paired by position.
 fn pair_rows(sources: [Source], sheets: Both<Sheet>) -> Run {
   proved require every source in sources { source.is_from(sheets) }
-  claim has_each_row_once(result, sheets)
+  claim has_each_row_once(result, sheets) and has_skipped_lines(result, sheets)
   claim result.columns == sources.map(source => source.column)
 
   identifiers = sources.filter(source => source.column.role == :identifier)
@@ -289,7 +294,8 @@ fn pair_rows(sources: [Source], sheets: Both<Sheet>) -> Run {
   records = found.pairs.map(rows => record_of(sources, identifiers, rows))
   strays = found.unpaired.legacy.map(row => stray_of(sources, identifiers, :legacy, row))
     + found.unpaired.replacement.map(row => stray_of(sources, identifiers, :replacement, row))
-  paired = Run(sources.map(source => source.column), records, strays)
+  skipped = Both { legacy: sheets.legacy.skipped, replacement: sheets.replacement.skipped }
+  paired = Run(sources.map(source => source.column), records, strays, skipped: skipped)
   prove is_laid_out_by(paired, found, sheets)
   paired
 }

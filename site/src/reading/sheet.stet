@@ -1,6 +1,8 @@
 // One system's output, split into cells.
 import csv
 import unicode
+import ../rules/run { Line }
+import ./lines { Parts, Skip }
 
 pub const max_rows = 50_000
 pub const max_columns = 100
@@ -13,6 +15,7 @@ pub type Sheet {
   pub readonly rows: List<List<Text>>,
   // Semicolons between cells hint at decimal commas, and at dates that begin with the day.
   pub readonly is_european: Bool,
+  pub readonly skipped: List<Line>,
 }
   // Every cell is under a name that no other column has, so looking columns up by name misses none.
   claim are_distinct(@names) and every row in @rows { row.size == @names.size }
@@ -28,19 +31,26 @@ spec fn are_distinct(names: [Text]) -> Bool {
 pub data Unreadable { message: Text }
 
 // The first row names the columns. The padding round a cell is dropped.
-pub fn Sheet.read(text: Str) -> Sheet {
+pub fn Sheet.read(output: Str, skip: Skip = Skip {}) -> Sheet {
+  claim if succeeds {
+    result.skipped == skip.divide(output).top + skip.divide(output).bottom
+  }
+
+  parts = parts_of(output, skip)
+  (text, above) = (parts.middle(output), parts.lines_above())
   separator = separator_of(text)
   repaired = csv.repair(text, separator, csv.Leniency { quotes: :allow_bare })
   var reader = csv.reader(repaired, separator)
-  names = next_row(edit reader) else fail Unreadable { message: "Nothing has been pasted yet." }
+  names = next_row(edit reader, above)
+    else fail Unreadable { message: "Nothing has been pasted yet." }
   check_names(names)
 
   var rows = List<List<Text>>()
-  while next_row(edit reader) is some(row) {
+  while next_row(edit reader, above) is some(row) {
     if row.size != names.size {
       cells = row.size.with_noun("cell", "cells")
       fail Unreadable {
-        message: "Line {reader.line} has {cells}, but the header has {names.size}.",
+        message: "Line {above + reader.line} has {cells}, but the header has {names.size}.",
       }
     }
 
@@ -52,7 +62,13 @@ pub fn Sheet.read(text: Str) -> Sheet {
   }
 
   if rows.is_empty() {
-    fail Unreadable { message: "There's a header, but no records under it." }
+    why = if parts.bottom.is_empty() {
+      "no records under it"
+    } else {
+      "no record is left after skipping"
+    }
+
+    fail Unreadable { message: "There's a header, but {why}." }
   }
 
   cell_count = rows.size * names.size
@@ -63,7 +79,19 @@ pub fn Sheet.read(text: Str) -> Sheet {
     }
   }
 
-  Sheet { names, rows, is_european: separator == ';' }
+  Sheet { names, rows, is_european: separator == ';', skipped: parts.top + parts.bottom }
+}
+
+fn parts_of(output: Str, skip: Skip) -> Parts {
+  parts = skip.divide(output)
+  count = parts.top.size + parts.bottom.size
+  if parts.kept.is_empty() and count > 0 {
+    fail Unreadable {
+      message: "No record is left after skipping {count.with_noun("line", "lines")}.",
+    }
+  }
+
+  parts
 }
 
 // The library allows for a title above the header, so its guess may be one that the header lacks.
@@ -73,10 +101,12 @@ fn separator_of(text: Str) -> csv.Separator {
   choices.first_where(it => header.has(it)) else guess
 }
 
-fn next_row(edit reader: csv.Reader) -> List<Text>? {
+fn next_row(edit reader: csv.Reader, lines_above: Int) -> List<Text>? {
   loop {
     has_row = reader.next() catch problem {
-      fail Unreadable { message: "Line {problem.line} can't be read: {problem.kind.message()}." }
+      fail Unreadable {
+        message: "Line {lines_above + problem.line} can't be read: {problem.kind.message()}.",
+      }
     }
 
     if not has_row { return none }

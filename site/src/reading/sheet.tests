@@ -1,5 +1,5 @@
-fn problem(text: Str) -> Text {
-  _ = Sheet.read(text) catch e { return e.message }
+fn problem(text: Str, skip: Skip = Skip {}) -> Text {
+  _ = Sheet.read(text, skip: skip) catch e { return e.message }
   "none"
 }
 
@@ -91,4 +91,45 @@ test "the header settles the separator, whatever every row has in it" (row: (Cel
 
   sheet = Sheet.read(out.take_text())
   expect sheet.names == ["a", "b", "c"] and sheet.rows.size == 10
+}
+
+test "skipped lines are set aside before the separator is guessed or a quote is read" {
+  text =
+    "\u{feff}\nRUN|\"42\n\nid;fee\n1;1,00\n \nEND \"\n\n".replace("\n", each("\n", "\r\n", "\r"))
+  sheet = Sheet.read(text, skip: Skip { top: 1, bottom: 1 })
+  expect sheet.names == ["id", "fee"] and sheet.rows == [["1", "1,00"]]
+  expect sheet.skipped == [Line { number: 2, text: "RUN|\"42" }, Line { number: 7, text: "END \"" }]
+}
+
+test "skipping changes no cell, and no line's number" {
+  skip = Skip { top: 1 }
+  expect Sheet.read("RUN\nid,note\n1,\"a\r\n\nb\"", skip: skip).rows == [["1", "a\r\n\nb"]]
+  expect problem("\nRUN\n\nid,fee\n1", skip: skip) == "Line 5 has 1 cell, but the header has 2."
+  expect problem("RUN\nid\n\"1", skip: skip) == "Line 3 can't be read: a quote isn't closed."
+}
+
+test "skipping every record is refused" {
+  expect problem("RUN\nid\n1", skip: Skip { top: 1, bottom: 1 })
+    == "There's a header, but no record is left after skipping."
+  expect problem("RUN\nid\n1", skip: Skip { top: each(0, 2, 999), bottom: each(3, 999) })
+    == "No record is left after skipping 3 lines."
+}
+
+type Few = Int where 0 <= it <= 3
+
+test "each line that isn't blank is skipped, the header or a row" (
+  are_blank: List<Bool>,
+  top: Few,
+  bottom: Few,
+) {
+  pasted = List<Text>.filled_by(are_blank.size, at => if are_blank[at] { " " } else { "{at + 1}" })
+  filled = pasted.filter(line => line != " ")
+  sheet = Sheet.read(pasted.join("\n"), skip: Skip { top, bottom }) catch _ {
+    expect filled.size < top + bottom + 2
+    return
+  }
+
+  expect sheet.skipped.size == top + bottom and sheet.skipped.all(it => it.text == "{it.number}")
+  skipped = sheet.skipped.map(line => line.text)
+  expect skipped[..top] + sheet.names + sheet.rows.map(row => row[0]) + skipped[top..] == filled
 }

@@ -70,6 +70,9 @@ pub fn Record.differs(self, column: Size) -> Bool {
 // A record that only one system put out. `identity` has its values in the identifying columns.
 pub data Stray { side: Side, label: Text, identity: List<Value>, printed: List<Text> }
 
+// One line of an output. They're numbered from 1, blank ones and all.
+pub data Line { number: Int, text: Text }
+
 // One cell that differs, given by its place among the run's records and columns.
 pub data Mismatch { record: Size, column: Size }
 
@@ -77,6 +80,7 @@ pub type Run {
   pub readonly columns: List<Column>,
   pub readonly records: List<Record>,
   pub readonly strays: List<Stray>,
+  pub readonly skipped: Both<List<Line>>,
   pub readonly mismatches: List<Mismatch>,
 }
   claim every record in @records { record.has_width(@columns.size) }
@@ -107,10 +111,11 @@ pub fn Run.new(
   take columns: List<Column>,
   take records: List<Record>,
   take strays: List<Stray>,
+  take skipped: Both<List<Line>> = Both { legacy: [], replacement: [] },
 ) -> Run {
   require records.all(record => record.has_width(columns.size))
   claim result.columns == old columns and result.records == old records
-  claim result.strays == old strays
+  claim result.strays == old strays and result.skipped == old skipped
 
   var mismatches = List<Mismatch>()
   for at, record in records {
@@ -127,7 +132,7 @@ pub fn Run.new(
     }
   }
 
-  Run { columns, records, strays, mismatches }
+  Run { columns, records, strays, skipped, mismatches }
 }
 
 pub fn Run.value(self, mismatch: Mismatch, side: Side) -> read Value {
