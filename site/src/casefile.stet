@@ -1,6 +1,7 @@
 // All that the analyst has given the page. Everything else is worked out from it.
 import json { Json }
 import ./reading/formula_text
+import ./reading/lines { Skip }
 import ./reading/pairing { Treatment }
 import ./reading/sheet { Sheet, Unreadable }
 import ./rules/formula { Formula }
@@ -12,8 +13,14 @@ import ./search/formulas
 // What she has said about the columns, by each one's `name_key`. A formula is as she typed it.
 pub data Setup { treatments: Map<Text, Treatment> = Map(), formulas: Map<Text, Text> = Map() }
 
+// How one output is to be read.
+pub data Format { skip: Skip = Skip {} }
+
+pub const plain_formats = Both { legacy: Format {}, replacement: Format {} }
+
 pub data Case {
   outputs: Both<Text> = Both { legacy: "", replacement: "" },
+  formats: Both<Format> = plain_formats,
   setup: Setup = Setup {},
 }
 
@@ -44,7 +51,7 @@ pub type Outcome = analyzed(Analysis) | refused(List<Problem>)
 pub fn Case.examine(self) -> Outcome {
   var sheets = List<Sheet>(), problems = List<Problem>()
   for side in Side.all {
-    sheets.push(Sheet.read(@outputs.on(side)) catch Unreadable(unreadable) {
+    sheets.push(Sheet.read(@outputs.on(side), skip: @formats.on(side).skip) catch Unreadable(unreadable) {
       problems.push(Problem { side, message: unreadable.message })
       continue
     })

@@ -2,7 +2,7 @@
 // saved in the browser, and the rest is worked out again after a reload.
 import storage
 import worker
-import ./casefile { Case, Decisions, Problem }
+import ./casefile { Case, Decisions, Format, Problem }
 import ./desk
 import ./results/defects as defect_list
 import ./results/pairing_notes
@@ -50,9 +50,9 @@ task restore {
 }
 
 // The form stays up meanwhile, so that a paste that's refused isn't lost.
-pub fn compare(outputs: Both<Text>) {
+pub fn compare(outputs: Both<Text>, formats: Both<Format>) {
   @stage = :pasting
-  open(Case { outputs, setup: @setup })
+  open(Case { outputs, formats, setup: @setup })
 }
 
 pub action open(next: Case) {

@@ -2,7 +2,7 @@
 import csv
 import ../rules/formula { Formula }
 import ../rules/ledger { Ledger }
-import ../rules/run { Mismatch, Run }
+import ../rules/run { Mismatch, Run, Side }
 import ../words
 import ./balances { Accident, Balance }
 import ./clues { Remainder }
@@ -115,6 +115,7 @@ fn sections(run: Run, formulas: [Formula?], listed: [Defect], ledger: Ledger) ->
   spec accidents = balances.accidents(run, formulas)
   claim result.size == 1 + listed.size + open.size + hidden.size + accidents.size
   claim result[0].sums_up(run, ledger) and result[0].tells_of_guesses(run, ledger)
+  claim tells_of_setup(result[0].facts, run)
   claim every at, defect in listed { result[1 + at].is_about(defect) }
   claim every at, remainder in open { result[1 + listed.size + at].counts(remainder.cells) }
   claim every at, balance in hidden {
@@ -175,8 +176,16 @@ spec fn Section.tells_of_guesses(self, run: Run, ledger: Ledger) -> Bool {
     }
 }
 
+// They count each output's skipped lines.
+spec fn tells_of_setup(lines: [Text], run: Run) -> Bool {
+  every side: Side {
+    if pairing_notes.skipped(run, side) is some(note) { lines.has("- {note}") } else { true }
+  }
+}
+
 fn summary(run: Run, ledger: Ledger) -> Section {
   claim result.sums_up(run, ledger) and result.tells_of_guesses(run, ledger)
+  claim tells_of_setup(result.facts, run)
 
   var lines: List<Text> = ["- Records were {pairing_notes.basis(run)}"]
   if ledger.unexplained.is_empty() and pairing_notes.blind_spot(run) is some(caution) {
@@ -185,7 +194,13 @@ fn summary(run: Run, ledger: Ledger) -> Section {
 
   // The label keeps a name such as "# of days" from starting an item, where it would be markup.
   lines.extend(pairing_notes.opposed_dates(run).map(line => "- Date order: {line}"))
-  Section { heading: "# Parallel run: defect list", facts: lines + tallies(run, ledger) }
+  Section { heading: "# Parallel run: defect list", facts: lines + setup(run) + tallies(run, ledger) }
+}
+
+fn setup(run: Run) -> List<Text> {
+  claim tells_of_setup(result, run)
+
+  Side.all.filter_map(side => pairing_notes.skipped(run, side)).map(note => "- {note}")
 }
 
 fn tallies(run: Run, ledger: Ledger) -> List<Text> {

@@ -1,5 +1,5 @@
 // What the analyst should know about how the outputs were lined up and read.
-import ../rules/run { Both, Column, Record, Role, Run }
+import ../rules/run { Both, Column, Record, Role, Run, Side }
 import ../rules/value { Value }
 
 // Such as "paired by account and month".
@@ -86,6 +86,21 @@ spec fn gives_orders(line: Str, column: Column) -> Bool {
   } else {
     line == "{column.name} is read month first in the old system and day first in the new."
   }
+}
+
+// A sentence, unless none of this output's lines was skipped.
+pub fn skipped(run: Run, side: Side) -> Text? {
+  spec total = run.skipped.on(side).size
+  claim if result is some(line) {
+    line.starts_with(decimal_with_commas(total) + " line")
+  } else {
+    total == 0
+  }
+
+  count = run.skipped.on(side).size
+  if count == 0 { return none }
+  verb = if count == 1 { "was" } else { "were" }
+  "{count.with_noun("line", "lines")} of the {side.label.lower_ascii()} output {verb} skipped"
 }
 
 // The columns that weren't compared. There's a line for each reason, with the names that it's for.

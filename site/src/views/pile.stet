@@ -2,6 +2,7 @@
 import ../desk
 import ../drawing/heaps { Heap }
 import ../results/pairing_notes
+import ../rules/run { Side }
 import ../session
 
 // A longer list of the columns that weren't compared starts folded.
@@ -27,6 +28,7 @@ pub view Pile() {
           "{@run.strays.size.with_noun("more record has", "more records have")} no partner"
         </button>
       }
+      for side in Side.all { <SkippedLines side={side}/> }
       if session.uncompared is some(uncompared) {
         <details class="uncompared" open={uncompared.count <= max_unfolded}>
           <summary>{uncompared.heading()}</summary>
@@ -56,6 +58,17 @@ pub view Pile() {
       for heap in @drawn { <HeapFigure heap={heap} scale={heaps.scale(@drawn)}/> }
     </ul>
   </section>
+}
+
+view SkippedLines(side: Side) {
+  live lines = session.analysis.run.skipped.on(side)
+
+  if pairing_notes.skipped(session.analysis.run, side) is some(note) {
+    <details class="skipped">
+      <summary>{note}</summary>
+      <pre tabindex="0">{@lines.map(line => "Line {line.number}: {line.text}").join("\n")}</pre>
+    </details>
+  }
 }
 
 view HeapFigure(heap: Heap, scale: F64) {

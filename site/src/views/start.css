@@ -44,3 +44,7 @@ textarea.legacy { background-attachment: local; background-image: repeating-line
 .go { align-items: center; display: flex; flex-wrap: wrap; gap: 0.75rem 1rem }
 .pitch button { background: var(--card); border: 1px solid var(--primary); color: var(--primary-text); font-weight: 600; min-height: 2.5rem; padding-inline: 1rem }
 .go .primary { padding-inline: 2rem }
+
+.skip, .skip label { align-items: center; display: flex; flex-wrap: wrap; font-size: 0.88rem; font-weight: 400; gap: 0.4rem }
+.skip { column-gap: 0.75rem }
+.skip input { text-align: right; width: 3.25rem }

@@ -1,6 +1,7 @@
 // The first screen, where the two outputs are pasted.
 import icons { Icon }
 import uploads
+import ../casefile { Format }
 import ../rules/run { Both, Side }
 import ../sample/sample
 import ../session
@@ -13,6 +14,7 @@ const placeholders = Both {
 pub view Start() {
   var legacy = session.case.outputs.legacy
   var replacement = session.case.outputs.replacement
+  var formats = session.case.formats
 
   <main class="start">
     if session.has_run {
@@ -27,10 +29,10 @@ pub view Start() {
     } else {
       <Pitch/>
     }
-    <form on.submit={session.compare(Both { legacy: @legacy, replacement: @replacement })}>
+    <form on.submit={session.compare(Both { legacy: @legacy, replacement: @replacement }, @formats)}>
       <div class="outputs">
-        <Output side={:legacy} text={edit @legacy}/>
-        <Output side={:replacement} text={edit @replacement}/>
+        <Output side={:legacy} text={edit @legacy} format={edit @formats.legacy}/>
+        <Output side={:replacement} text={edit @replacement} format={edit @formats.replacement}/>
       </div>
       <Problems side={none}/>
       <div class="go">
@@ -60,7 +62,7 @@ view Pitch() {
         "arithmetic habits that reproduce the differences to the last digit, and the kinds of "
         "records that they strike. You decide which ones are defects."
       </p>
-      <button disabled={session.open.running} on.click={session.compare(sample.outputs())}>
+      <button disabled={session.open.running} on.click={session.compare(sample.outputs(), casefile.plain_formats)}>
         <Icon name={icons.flask_conical}/>
         "Try a sample of {sample.size.with_commas()} bills"
       </button>
@@ -85,7 +87,7 @@ view Specimens() {
   </ul>
 }
 
-view Output(side: Side, edit text: Text) {
+view Output(side: Side, edit text: Text, edit format: Format) {
   var is_file_unreadable = false
 
   action open(file: File) {
@@ -122,7 +124,28 @@ view Output(side: Side, edit text: Text) {
       <p class="alert danger" role="alert">"That file isn’t UTF-8 text."</p>
     }
     <Problems side={side}/>
+    <div class="skip">
+      "Skip lines:"
+      <SkipField side={side} end="top" count={edit @format.skip.top}/>
+      <SkipField side={side} end="bottom" count={edit @format.skip.bottom}/>
+    </div>
   </uploads.DropZone>
+}
+
+// A field that's left empty skips nothing.
+view SkipField(side: Side, end: Str, edit count: Size) {
+  var typed: Size? = @count
+
+  <label>
+    <input
+      inputmode="numeric"
+      aria-label="Lines to skip at the {end} of the {side.label.lower_ascii()} output"
+      readonly={session.open.running}
+      value={@typed}
+      on.input={(@typed, @count) = (value, value else 0)}
+    />
+    "at the {end}"
+  </label>
 }
 
 view Problems(side: Side?) {
