@@ -1,5 +1,6 @@
 // All that the analyst has given the page. Everything else is worked out from it.
 import json { Json }
+import ./reading/copybook { Copybook }
 import ./reading/formula_text
 import ./reading/lines { Skip }
 import ./reading/pairing { Treatment }
@@ -13,8 +14,8 @@ import ./search/formulas
 // What she has said about the columns, by each one's `name_key`. A formula is as she typed it.
 pub data Setup { treatments: Map<Text, Treatment> = Map(), formulas: Map<Text, Text> = Map() }
 
-// How one output is to be read.
-pub data Format { skip: Skip = Skip {} }
+// How one output is to be read. If its copybook is blank, it has a header and separators.
+pub data Format { copybook: Text = "", skip: Skip = Skip {} }
 
 pub const plain_formats = Both { legacy: Format {}, replacement: Format {} }
 
@@ -45,14 +46,29 @@ pub fn Decisions.review_of(edit self, layout: Layout) -> edit Review {
 }
 
 // `side` is none if the trouble is with the two outputs together.
-pub data Problem { side: Side?, message: Text }
+pub data Problem { side: Side?, message: Text, is_in_copybook: Bool = false }
 pub type Outcome = analyzed(Analysis) | refused(List<Problem>)
+
+fn Case.sheet_on(self, side: Side) -> Sheet {
+  (output, format) = (@outputs.on(side), @formats.on(side))
+  var book: Copybook? = none
+  if not format.copybook.is_blank() {
+    book = Copybook.read(format.copybook) catch unreadable {
+      fail Problem { side, message: unreadable.message, is_in_copybook: true }
+    }
+  }
+
+  (match book {
+    some(found) => Sheet.read_by(found, output, skip: format.skip)
+    none => Sheet.read(output, skip: format.skip)
+  }) catch unreadable { fail Problem { side, message: unreadable.message } }
+}
 
 pub fn Case.examine(self) -> Outcome {
   var sheets = List<Sheet>(), problems = List<Problem>()
   for side in Side.all {
-    sheets.push(Sheet.read(@outputs.on(side), skip: @formats.on(side).skip) catch Unreadable(unreadable) {
-      problems.push(Problem { side, message: unreadable.message })
+    sheets.push(@sheet_on(side) catch problem {
+      problems.push(problem)
       continue
     })
   }

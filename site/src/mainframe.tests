@@ -15,3 +15,24 @@ pub const copybook = """
   001200                        PICTURE IS S9(3)V99.
   001300     05  BL-ENDS        PIC 9(8).
   """
+
+pub const old_output = """
+  HDR20270108
+  1001F  120414960180120125}20270630
+  1002H  091314370131200000\{00000000
+  1003F  000714370001010033C20281231
+  1004H  250009120228000400P20270131
+  1005H  03332105007010     20290228
+  1006F  185009120168720082520270930
+  TRL000006
+  """
+
+pub const new_output = """
+  account,plan,usage,rate,charge,adj,ends
+  1001,F,1204,0.1496,180.11,12.50,2027-06-30
+  1002,H,913,0.1437,131.19,0.00,
+  1003,F,7,0.1437,1.00,3.33,2028-12-31
+  1004,H,2500,0.0912,228.00,40.07,2027-01-31
+  1005,H,333,0.2105,70.09,,2029-02-28
+  1006,F,1850,0.0912,168.72,8.25,2027-09-30
+  """

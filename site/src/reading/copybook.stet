@@ -27,6 +27,26 @@ pub fn Copybook.read(text: Str) -> Copybook {
   book
 }
 
+// Each field's characters in a record. Where the line is short, they stop with it.
+pub fn Copybook.cut(self, line: Str) -> List<Text> {
+  claim result.size == @fields.size
+
+  var rest = line, position = 0, found = List<Text>()
+  for field in @fields {
+    rest = after(rest, field.start - position)
+    found.push(rest.first_chars(field.picture.width()))
+    position = field.start
+  }
+
+  found
+}
+
+pub fn Copybook.has_room_for(self, line: Str) -> Bool {
+  after(line, @width).bytes.all(byte => byte == ' ')
+}
+
+fn after(text: Str, characters: Int) -> Str { text[text.first_chars(characters).size..] }
+
 data Entry { level: Word, name: Word, picture: Picture? }
 
 fn Copybook.add(edit self, entry: Entry) {

@@ -4,6 +4,7 @@ import ../rules/run { Both, Column, DateOrder, Kind, Record, Role, Run, Side, St
 import ../rules/value { Value }
 import ./notation { Hints, Notation, Precision }
 import ./partners { Partners }
+import ./picture { Numeric }
 import ./sheet { Sheet, Unreadable }
 
 // What the analyst can say about a column that both outputs have, in place of the page's guess.
@@ -18,6 +19,7 @@ pub table Treatment | label: Str              | kind: Kind? {
 // One system's cells in one column.
 data Cells {
   printed: List<Text>,
+  picture: Numeric? = none,
   values: List<Value>,
   precision: Precision,
   date_order: DateOrder?,
@@ -28,7 +30,10 @@ data Source { column: Column, cells: Both<Cells?> }
 
 // `treatments` goes by each column's `name_key`.
 pub fn pair(sheets: Both<Sheet>, treatments: Map<Text, Treatment>) -> Run {
-  claim if succeeds { has_each_row_once(result, sheets) and has_skipped_lines(result, sheets) }
+  claim if succeeds {
+    has_each_row_once(result, sheets) and has_skipped_lines(result, sheets)
+  }
+
   claim if succeeds {
     found = result.columns.map(column => column.name)
     has_each_column(found, sheets.legacy) and has_each_column(found, sheets.replacement)
@@ -155,7 +160,14 @@ spec fn are_from(cells: Cells?, output: Sheet, name: Str) -> Bool {
 
 // The notations that an output's columns are plainly in.
 fn shown_in(output: Sheet) -> List<Notation> {
-  output.names.filter_map(name => notation.shown_by(spread(try output.cells(name))))
+  output.names.filter_map(
+    name => notation.shown_by(written_out(spread(try output.cells(name)), output.picture_of(name)))
+  )
+}
+
+// Every guess goes by these, so that it comes out as it would for the same values with commas.
+fn written_out(cells: [Text], picture: Numeric?) -> List<Text> {
+  if picture is some(numeric) { cells.map(cell => numeric.written_out(cell)) } else { cells }
 }
 
 fn read_column(
@@ -172,17 +184,25 @@ fn read_column(
   legacy = sheets.legacy.cells(name)
   replacement = sheets.replacement.cells(name)
   filled = spread(legacy else []) + spread(replacement else [])
-  kind = treatment?.kind else notation.guess_kind(filled)
+  pictures = Both {
+    legacy: sheets.legacy.picture_of(name),
+    replacement: sheets.replacement.picture_of(name),
+  }
+
+  has_picture = (pictures.legacy else pictures.replacement) is not none
+  kind = treatment?.kind else if has_picture { Kind.number } else { notation.guess_kind(filled) }
   has_short_years = kind == :date
     and ((legacy else []) + (replacement else [])).any(notation.is_date_without_century)
   cells = Both {
     legacy: legacy.map(it => {
-      written_in = notation_of(:legacy, sheets, shown, kind, it, replacement else [])
-      read_cells(it, written_in, has_short_years)
+      if pictures.legacy is some(numeric) { return read_fields(it, numeric, kind) }
+      others = written_out(replacement else [], pictures.replacement)
+      read_cells(it, notation_of(:legacy, sheets, shown, kind, it, others), has_short_years)
     }),
     replacement: replacement.map(it => {
-      written_in = notation_of(:replacement, sheets, shown, kind, it, legacy else [])
-      read_cells(it, written_in, has_short_years)
+      if pictures.replacement is some(numeric) { return read_fields(it, numeric, kind) }
+      others = written_out(legacy else [], pictures.legacy)
+      read_cells(it, notation_of(:replacement, sheets, shown, kind, it, others), has_short_years)
     }),
   }
 
@@ -257,6 +277,20 @@ fn read_cells(printed: [Text], written_in: Notation, has_short_years: Bool) -> C
   }
 }
 
+// A field with S or V is a number, which is only taken for text or a date if the analyst says so.
+fn read_fields(printed: [Text], numeric: Numeric, kind: Kind) -> Cells {
+  values = printed.map(cell => match kind {
+    :text => Notation.verbatim.read(numeric.written_out(cell))
+    :date if numeric.bare_digits(cell) is some(digits) =>
+      Notation.month_first.parse(digits) else numeric.read(cell)
+    else => numeric.read(cell)
+  })
+
+  places = if values.any(value => value is :number(_)) { numeric.places } else { 0 }
+  precision = Precision { least: places, most: places }
+  Cells { printed, picture: numeric, values, precision, date_order: none }
+}
+
 // The first shared column in which nearly all of the old output's values are different from each
 // other, and at least half are in the new output too. Amounts with cents and dates don't qualify.
 fn guess_identifier(sources: [Source], treatments: Map<Text, Treatment>) -> Size? {
@@ -306,9 +340,11 @@ fn identity(identifiers: [Source], side: Side, row: Size) -> List<Value> {
 
 fn label_of(identifiers: [Source], side: Side, row: Size) -> Text {
   if identifiers.is_empty() { return "Record {row + 1}" }
-  label = identifiers.map(source => source.cells_on(side).printed[row]).join(" / ")
+  label = identifiers.map(source => source.cells_on(side).label(row)).join(" / ")
   if label.is_empty() { "(blank)" } else { label }
 }
+
+fn Cells.label(self, row: Size) -> Text { @picture?.written_out(@printed[row]) else @printed[row] }
 
 fn record_of(sources: [Source], identifiers: [Source], rows: Both<Size>) -> Record {
   Record {

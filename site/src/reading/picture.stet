@@ -3,6 +3,8 @@ import ../rules/amount { Amount, Places }
 import ../rules/value { Value }
 import ./picture_spec
 
+const spaces = ascii_set(" ")
+
 // A picture with S or V. `places` of its `digits` are after the V.
 pub data Numeric { digits: Size, places: Size, is_signed: Bool }
   where 0 < digits and places <= digits
@@ -53,12 +55,30 @@ pub fn Picture.as_numeric(self) -> Numeric? {
   if self is :numeric(numeric) { numeric } else { none }
 }
 
+// A field's characters without their padding. A space in front of a number isn't padding.
+pub fn Picture.cell(self, characters: Str) -> Text {
+  if self is :plain(_) { characters.trim() } else { characters.trim_end_chars(spaces) }
+}
+
 // `cell` is the field without the spaces at its end, so a short one had a space for a digit.
 pub fn Numeric.read(self, cell: Str) -> Value {
   claim picture_spec.gives(self, cell, result)
 
   if cell.is_empty() { return :blank }
   if @number_in(cell) is some(number) { :number(number) } else { :text(cell) }
+}
+
+// The cell as an output with commas would have it, such as -12.50 for 0125}.
+pub fn Numeric.written_out(self, cell: Str) -> Text {
+  number = @number_in(cell) else return cell
+  number.plain(@places)
+}
+
+// The digits of a whole number that isn't negative, with any zeros in front, as a date needs them.
+pub fn Numeric.bare_digits(self, cell: Str) -> Text? {
+  number = try @number_in(cell)
+  if @places > 0 or number < amount.zero { return none }
+  number.plain().pad_start(@digits, '0')
 }
 
 fn Numeric.number_in(self, cell: [u8]) -> Amount? {

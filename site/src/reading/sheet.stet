@@ -2,7 +2,9 @@
 import csv
 import unicode
 import ../rules/run { Line }
+import ./copybook { Copybook }
 import ./lines { Parts, Skip }
+import ./picture { Numeric }
 
 pub const max_rows = 50_000
 pub const max_columns = 100
@@ -10,9 +12,13 @@ pub const max_columns = 100
 // Records times columns. With many more, the tab can crash and take the paste with it.
 const max_cells = 3_000_000
 
+const nothing_pasted = "Nothing has been pasted yet."
+
 pub type Sheet {
   pub readonly names: List<Text>,
   pub readonly rows: List<List<Text>>,
+  // For each column, its picture, if it's a field with S or V.
+  pictures: List<Numeric?>,
   // Semicolons between cells hint at decimal commas, and at dates that begin with the day.
   pub readonly is_european: Bool,
   pub readonly skipped: List<Line>,
@@ -41,8 +47,7 @@ pub fn Sheet.read(output: Str, skip: Skip = Skip {}) -> Sheet {
   separator = separator_of(text)
   repaired = csv.repair(text, separator, csv.Leniency { quotes: :allow_bare })
   var reader = csv.reader(repaired, separator)
-  names = next_row(edit reader, above)
-    else fail Unreadable { message: "Nothing has been pasted yet." }
+  names = next_row(edit reader, above) else fail Unreadable { message: nothing_pasted }
   check_names(names)
 
   var rows = List<List<Text>>()
@@ -54,10 +59,7 @@ pub fn Sheet.read(output: Str, skip: Skip = Skip {}) -> Sheet {
       }
     }
 
-    if rows.size == max_rows {
-      fail Unreadable { message: "There are more than {max_rows.with_commas()} records." }
-    }
-
+    check_records(rows.size + 1)
     rows.push(row)
   }
 
@@ -71,15 +73,59 @@ pub fn Sheet.read(output: Str, skip: Skip = Skip {}) -> Sheet {
     fail Unreadable { message: "There's a header, but {why}." }
   }
 
-  cell_count = rows.size * names.size
+  check_cells(rows.size, names.size)
+  pictures = List<Numeric?>.filled(names.size, none)
+  Sheet { names, rows, pictures, is_european: separator == ';', skipped: parts.top + parts.bottom }
+}
+
+// There's no header, and the copybook's fields are the columns.
+pub fn Sheet.read_by(book: Copybook, output: Str, skip: Skip = Skip {}) -> Sheet {
+  claim if succeeds {
+    result.skipped == skip.divide(output).top + skip.divide(output).bottom
+  }
+
+  claim if succeeds {
+    result.rows.size + result.skipped.size == lines.filled(output).size
+  }
+
+  parts = parts_of(output, skip)
+  if parts.kept.is_empty() { fail Unreadable { message: nothing_pasted } }
+  names = book.fields.map(field => field.name)
+  check_names(names)
+  check_records(parts.kept.size)
+  check_cells(parts.kept.size, names.size)
+  if parts.kept.first_where(it => not book.has_room_for(it.text)) is some(line) {
+    fail Unreadable {
+      message: "Line {line.number} has {line.text.char_count()} characters, but the copybook’s record has {book.width}.",
+    }
+  }
+
+  Sheet {
+    names,
+    rows: parts.kept.map(line => {
+      characters = book.cut(line.text)
+      List.filled_by(names.size, at => book.fields[at].picture.cell(characters[at]))
+    }),
+    pictures: book.fields.map(field => field.picture.as_numeric()),
+    is_european: false,
+    skipped: parts.top + parts.bottom,
+  }
+}
+
+fn check_records(records: Int) {
+  if records > max_rows {
+    fail Unreadable { message: "There are more than {max_rows.with_commas()} records." }
+  }
+}
+
+fn check_cells(records: Int, columns: Int) {
+  cell_count = records * columns
   if cell_count > max_cells {
-    size = "{rows.size.with_commas()} records of {names.size} columns"
+    size = "{records.with_commas()} records of {columns} columns"
     fail Unreadable {
       message: "There are {cell_count.with_commas()} cells, in {size}. The limit is {max_cells.with_commas()}.",
     }
   }
-
-  Sheet { names, rows, is_european: separator == ';', skipped: parts.top + parts.bottom }
 }
 
 fn parts_of(output: Str, skip: Skip) -> Parts {
@@ -146,6 +192,8 @@ pub fn Sheet.position_of(self, name: Str) -> Size? {
 }
 
 pub fn Sheet.spelling_of(self, name: Str) -> Text? { @names[try @position_of(name)] }
+
+pub fn Sheet.picture_of(self, name: Str) -> Numeric? { @pictures[try @position_of(name)] }
 
 pub fn Sheet.cells(self, name: Str) -> List<Text>? {
   position = try @position_of(name)
