@@ -1,4 +1,5 @@
 // A mainframe's billing run, as it wrote it, and the replacement's.
+import test_tabs { BrowserTab, open_tab }
 
 pub const copybook = """
   000100 01  BILL-REC.
@@ -36,3 +37,20 @@ pub const new_output = """
   1005,H,333,0.2105,70.09,,2029-02-28
   1006,F,1850,0.0912,168.72,8.25,2027-09-30
   """
+
+pub const copybook_field = "Old output’s copybook"
+
+// Fills in the form, and skips the old output's header and trailer.
+pub fn fill_in() -> BrowserTab {
+  tab = open_tab("/")
+  tab.paste("Old system’s output", old_output)
+  tab.paste("New system’s output", new_output)
+  tab.click("Read the old output by a copybook")
+  tab.paste(copybook_field, copybook)
+  skip(tab, "1")
+  tab
+}
+
+pub fn skip(tab: BrowserTab, count: Str) {
+  for end in ["top", "bottom"] { tab.type("Lines to skip at the {end} of the old output", count) }
+}

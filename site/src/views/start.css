@@ -24,22 +24,10 @@ h1 em { color: var(--primary-text); display: block }
 
 form { display: grid; gap: 1rem; max-width: none }
 .outputs { align-items: start; display: grid; gap: 1.25rem; grid-template-columns: repeat(auto-fit, minmax(min(20rem, 100%), 1fr)) }
-.output { display: grid; gap: 0.4rem; min-width: 0 }
-.caption label { font-weight: 600 }
-
-textarea {
-  background-color: var(--card);
-  field-sizing: fixed;
-  font: 0.82rem/1.5rem var(--font-figures);
-  height: 15rem;
-  max-height: none;
-  padding: 0 0.75rem;
-  white-space: pre;
-  width: 100%;
-}
-
-/* The old system prints on green-bar paper. */
-textarea.legacy { background-attachment: local; background-image: repeating-linear-gradient(var(--greenbar) 0 1.5rem, transparent 1.5rem 3rem) }
+.output { display: grid; gap: 0.4rem; grid-template-columns: minmax(0, 1fr) }
+details { border: 0; margin: 0; padding: 0 }
+summary { font-size: 0.88rem; margin: 0; padding-block: 0.4rem }
+.alert { overflow-wrap: anywhere }
 
 .go { align-items: center; display: flex; flex-wrap: wrap; gap: 0.75rem 1rem }
 .pitch button { background: var(--card); border: 1px solid var(--primary); color: var(--primary-text); font-weight: 600; min-height: 2.5rem; padding-inline: 1rem }

@@ -1,15 +1,18 @@
 // The first screen, where the two outputs are pasted.
 import icons { Icon }
-import uploads
 import ../casefile { Format }
 import ../rules/run { Both, Side }
 import ../sample/sample
 import ../session
+import ./paste_field { PasteField }
+import ./preview { Preview }
 
 const placeholders = Both {
   legacy: "ACCOUNT|USAGE|RATE  |CHARGE  |ADJUSTMENT\n0410003|01287|0.1437|00184.94|00012.50-\n0410011|00007|0.1437|00001.01|00000.00",
   replacement: "account,usage,rate,charge,adjustment\n410003,1287,0.1437,184.94,12.50\n410011,7,0.1437,1.00,0.00",
 }
+
+const copybook_placeholder = "01  BILL-REC.\n    05  BL-ACCT  PIC 9(7).\n    05  FILLER   PIC XX.\n    05  BL-ADJ   PIC S9(5)V99."
 
 pub view Start() {
   var legacy = session.case.outputs.legacy
@@ -44,8 +47,8 @@ pub view Start() {
           <p role="status" class="row"><span class="spinner"></span>"Testing explanations…"</p>
         } else {
           <p class="muted">
-            "Each output needs a header row, and commas, tabs, semicolons or bars between its "
-            "cells. Your work is saved in this browser, and never leaves it."
+            "Each output needs a copybook, or a header row and commas, tabs, semicolons or bars "
+            "between its cells. Your work is saved in this browser, and never leaves it."
           </p>
         }
       </div>
@@ -88,48 +91,39 @@ view Specimens() {
 }
 
 view Output(side: Side, edit text: Text, edit format: Format) {
-  var is_file_unreadable = false
+  var starts_unfolded = not @format.copybook.is_blank()
 
-  action open(file: File) {
-    restart if running
-
-    contents = await Files.read_text(file)
-    @is_file_unreadable = contents is none
-    if contents is some(found) { @text = found }
-  }
-
-  <uploads.DropZone class="output" on.files={if value.first() is some(file) { open(file) }}>
-    <div class="caption">
-      <label for="output-{side.name}">"{side.label} system’s output"</label>
-      <uploads.FileButton
-        class="ghost small"
-        aria-label="Open a file from {side.phrase}"
-        multiple={false}
-        on.files={if value.first() is some(file) { open(file) }}
-      >
-        <Icon name={icons.folder_open}/>"Open a file"
-      </uploads.FileButton>
-    </div>
-    <textarea
+  <div class="output">
+    <PasteField
       id="output-{side.name}"
+      label="{side.label} system’s output"
+      open_label="Open a file from {side.phrase}"
       class={side.name}
-      readonly={session.open.running}
-      wrap="off"
-      spellcheck="false"
       placeholder={placeholders.on(side)}
-      value={edit @text}
-      on.input={@is_file_unreadable = false}
-    ></textarea>
-    if @is_file_unreadable {
-      <p class="alert danger" role="alert">"That file isn’t UTF-8 text."</p>
-    }
-    <Problems side={side}/>
+      text={edit @text}
+    >
+      <Problems side={side}/>
+    </PasteField>
     <div class="skip">
       "Skip lines:"
       <SkipField side={side} end="top" count={edit @format.skip.top}/>
       <SkipField side={side} end="bottom" count={edit @format.skip.bottom}/>
     </div>
-  </uploads.DropZone>
+    <details open={@starts_unfolded}>
+      <summary>"Read the {side.label.lower_ascii()} output by a copybook"</summary>
+      <PasteField
+        id="copybook-{side.name}"
+        label="{side.label} output’s copybook"
+        open_label="Open a file with {side.phrase}’s copybook"
+        placeholder={copybook_placeholder}
+        text={edit @format.copybook}
+      />
+      if not @format.copybook.is_blank() {
+        <Preview format={@format} output={@text} label="The first record from {side.phrase}"/>
+      }
+    </details>
+    <Problems side={side} is_in_copybook={true}/>
+  </div>
 }
 
 // A field that's left empty skips nothing.
@@ -148,8 +142,8 @@ view SkipField(side: Side, end: Str, edit count: Size) {
   </label>
 }
 
-view Problems(side: Side?) {
+view Problems(side: Side?, is_in_copybook: Bool = false) {
   for i, problem in session.problems key i {
-    if problem.side == side { <p class="alert danger" role="alert">{problem.message}</p> }
+    if problem.side == side and problem.is_in_copybook == is_in_copybook { <p class="alert danger" role="alert">{problem.message}</p> }
   }
 }
