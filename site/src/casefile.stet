@@ -3,6 +3,7 @@ import json { Json }
 import ./reading/copybook { Copybook }
 import ./reading/formula_text
 import ./reading/lines { Skip }
+import ./reading/matches { Matches }
 import ./reading/pairing { Treatment }
 import ./reading/sheet { Sheet, Unreadable }
 import ./rules/formula { Formula }
@@ -12,7 +13,7 @@ import ./search/analysis { Analysis }
 import ./search/formulas
 
 // What she has said about the columns, by each one's `name_key`. A formula is as she typed it.
-pub data Setup { treatments: Map<Text, Treatment> = Map(), formulas: Map<Text, Text> = Map() }
+pub data Setup { treatments: Map<Text, Treatment> = Map(), formulas: Map<Text, Text> = Map(), matches: Matches = Map() }
 
 // How one output is to be read. If its copybook is blank, it has a header and separators.
 pub data Format { copybook: Text = "", skip: Skip = Skip {} }
@@ -74,7 +75,9 @@ pub fn Case.examine(self) -> Outcome {
   }
 
   [legacy, replacement] = sheets else return :refused(problems)
-  paired = pairing.pair(Both { legacy, replacement }, @setup.treatments) catch unreadable {
+  var both = Both { legacy, replacement }
+  matches.apply(@setup.matches, edit both.legacy, both.replacement)
+  paired = pairing.pair(both, @setup.treatments) catch unreadable {
     return :refused([Problem { side: none, message: unreadable.message }])
   }
 

@@ -43,13 +43,13 @@ fn Parser.operand(edit self) -> Formula {
     return inner
   }
 
-  if @column_ahead() is some(position) {
+  if @column_ahead() is some((position, name_size)) {
     column = @columns[position]
     if column.kind != :number and not column.is_blank {
       fail Unreadable { message: "“{column.name}” isn't a column of numbers." }
     }
 
-    @skip(column.name.size)
+    @skip(name_size)
     return :column(position)
   }
 
@@ -60,12 +60,17 @@ fn Parser.operand(edit self) -> Formula {
   :constant(constant)
 }
 
-// A name can have spaces and hyphens in it, so the longest one that's next is meant.
-fn Parser.column_ahead(self) -> Size? {
-  List
-    .filled_by(@columns.size, i => i)
-    .filter(i => starts_with_name(@rest, @columns[i].name))
-    .max_by(i => @columns[i].name.size)
+// A name can have spaces and hyphens in it, so the longest one that's next is meant. A matched
+// column still answers to its old one. Returns the column's place, and the size of that name.
+fn Parser.column_ahead(self) -> (Size, Size)? {
+  var found = List<(Size, Size)>()
+  for position, column in @columns {
+    for name in [column.name, column.old_name else column.name] {
+      if starts_with_name(@rest, name) { found.push((position, name.size)) }
+    }
+  }
+
+  found.max_by(it => it.1)
 }
 
 fn starts_with_name(text: Str, name: Str) -> Bool {

@@ -40,7 +40,7 @@ pub fn pair(sheets: Both<Sheet>, treatments: Map<Text, Treatment>) -> Run {
   }
 
   claim if succeeds {
-    every column in result.columns { has_true_role(column, sheets) }
+    every column in result.columns { has_true_role(column, sheets) and column.old_name == sheets.legacy.former_name(column.name) }
   }
 
   claim if succeeds {
@@ -177,6 +177,7 @@ fn read_column(
   treatment: Treatment?,
 ) -> Source {
   claim result.column.name == name
+    and result.column.old_name == sheets.legacy.former_name(name)
     and result.is_from(sheets)
     and has_true_role(result.column, sheets)
     and admits_guess(result.column, treatment)
@@ -216,6 +217,7 @@ fn read_column(
 
   column = Column {
     name,
+    old_name: sheets.legacy.former_name(name),
     role,
     kind,
     places: places_of(cells),

@@ -16,6 +16,8 @@ const nothing_pasted = "Nothing has been pasted yet."
 
 pub type Sheet {
   pub readonly names: List<Text>,
+  // The names as the output has them, before any match.
+  pub readonly own_names: List<Text>,
   pub readonly rows: List<List<Text>>,
   // For each column, its picture, if it's a field with S or V.
   pictures: List<Numeric?>,
@@ -75,7 +77,7 @@ pub fn Sheet.read(output: Str, skip: Skip = Skip {}) -> Sheet {
 
   check_cells(rows.size, names.size)
   pictures = List<Numeric?>.filled(names.size, none)
-  Sheet { names, rows, pictures, is_european: separator == ';', skipped: parts.top + parts.bottom }
+  Sheet { names, own_names: names, rows, pictures, is_european: separator == ';', skipped: parts.top + parts.bottom }
 }
 
 // There's no header, and the copybook's fields are the columns.
@@ -102,6 +104,7 @@ pub fn Sheet.read_by(book: Copybook, output: Str, skip: Skip = Skip {}) -> Sheet
 
   Sheet {
     names,
+    own_names: names,
     rows: parts.kept.map(line => {
       characters = book.cut(line.text)
       List.filled_by(names.size, at => book.fields[at].picture.cell(characters[at]))
@@ -192,6 +195,18 @@ pub fn Sheet.position_of(self, name: Str) -> Size? {
 }
 
 pub fn Sheet.spelling_of(self, name: Str) -> Text? { @names[try @position_of(name)] }
+
+pub fn Sheet.rename(edit self, at: Size, name: Str) {
+  require @position_of(name) is none
+
+  @names[at] = name
+}
+
+// What a matched column is called in this output.
+pub fn Sheet.former_name(self, name: Str) -> Text? {
+  at = try @position_of(name)
+  if @own_names[at] == @names[at] { none } else { @own_names[at] }
+}
 
 pub fn Sheet.picture_of(self, name: Str) -> Numeric? { @pictures[try @position_of(name)] }
 

@@ -176,10 +176,12 @@ spec fn Section.tells_of_guesses(self, run: Run, ledger: Ledger) -> Bool {
     }
 }
 
-// They count each output's skipped lines.
+// They count each output's skipped lines, and give both names of each matched column.
 spec fn tells_of_setup(lines: [Text], run: Run) -> Bool {
-  every side: Side {
+  (every side: Side {
     if pairing_notes.skipped(run, side) is some(note) { lines.has("- {note}") } else { true }
+  }) and every column in run.columns {
+    if column.old_name is some(name) { lines.has("- Matched: {name} with {column.name}") } else { true }
   }
 }
 
@@ -200,7 +202,16 @@ fn summary(run: Run, ledger: Ledger) -> Section {
 fn setup(run: Run) -> List<Text> {
   claim tells_of_setup(result, run)
 
-  Side.all.filter_map(side => pairing_notes.skipped(run, side)).map(note => "- {note}")
+  var lines = List<Text>()
+  for side in Side.all {
+    if pairing_notes.skipped(run, side) is some(note) { lines.push("- {note}") }
+  }
+
+  for column in run.columns {
+    if column.old_name is some(name) { lines.push("- Matched: {name} with {column.name}") }
+  }
+
+  lines
 }
 
 fn tallies(run: Run, ledger: Ledger) -> List<Text> {

@@ -30,6 +30,8 @@ pub type Role = identifier | compared | ignored | only_in(Side)
 
 pub data Column {
   name: Text,
+  // Its name in the old output, if the analyst has matched two columns to make it.
+  old_name: Text?,
   role: Role,
   kind: Kind,
   places: Both<Places>,
