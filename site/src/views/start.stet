@@ -135,8 +135,8 @@ view SkipField(side: Side, end: Str, edit count: Size) {
       inputmode="numeric"
       aria-label="Lines to skip at the {end} of the {side.label.lower_ascii()} output"
       readonly={session.open.running}
-      value={@typed}
-      on.input={(@typed, @count) = (value, value else 0)}
+      value={edit @typed}
+      on.input={@count = @typed else 0}
     />
     "at the {end}"
   </label>
