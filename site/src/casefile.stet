@@ -7,6 +7,7 @@ import ./reading/matches { Matches }
 import ./reading/pairing { Treatment }
 import ./reading/sheet { Sheet, Unreadable }
 import ./rules/formula { Formula }
+import ./rules/renumbering { Renumbering }
 import ./rules/review { Review }
 import ./rules/run { Both, Column, Side }
 import ./search/analysis { Analysis }
@@ -44,6 +45,21 @@ pub fn layout_of(columns: [Column]) -> Layout { columns.map(column => sheet.name
 
 pub fn Decisions.review_of(edit self, layout: Layout) -> edit Review {
   @reviews.get_or_insert(layout, Review {})
+}
+
+// A change of matches gives a run another layout, and its decisions move there. None stays behind,
+// or one that she later reopened would come back with the old layout.
+pub fn Decisions.carry_over(edit self, before: [Column], after: [Column]) {
+  decided = @reviews.swap_remove(layout_of(before)) else return
+  carried = Renumbering.between(before, after).review(decided)
+  earlier = @reviews.get(layout_of(after)) else Review {}
+  var joined = Review {}
+  for review in [carried, earlier] {
+    for explanation in review.approved { joined.approve(explanation) }
+    for explanation in review.rejected { joined.reject(explanation) }
+  }
+
+  @reviews[layout_of(after)] = joined
 }
 
 // `side` is none if the trouble is with the two outputs together.
