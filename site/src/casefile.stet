@@ -29,6 +29,10 @@ pub data Case {
 
 pub Case is Json
 
+pub fn Case.has_outputs_of(self, other: Case) -> Bool {
+  @outputs == other.outputs and @formats == other.formats
+}
+
 // The names of a run's columns, in order.
 pub type Layout = List<Text>
 

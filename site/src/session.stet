@@ -9,7 +9,7 @@ import ./results/pairing_notes
 import ./rules/explanation { Explanation }
 import ./rules/ledger as ledgers
 import ./rules/review { Review }
-import ./rules/run { Both, Mismatch }
+import ./rules/run { Both, Column, Mismatch }
 import ./search/analysis { Analysis }
 import ./words
 
@@ -38,8 +38,15 @@ pub live ledger = ledgers.tally(@analysis.run, @review.approved)
 pub live defects = defect_list.list(@analysis.run, @review.approved, @ledger)
 pub live owners = @ledger.owners()
 
+// Another tab has changed this run's matches, and the decisions have moved with them.
+live is_behind = @stage == :working
+  and not open.running
+  and @saved_cases.all.get(latest) is some(saved)
+  and saved.setup.matches != @case.setup.matches
+  and saved.has_outputs_of(@case)
+
 task restore {
-  run while @stage == :loading and not @saved_cases.is_loading
+  run while (@stage == :loading and not @saved_cases.is_loading) or @is_behind
 
   if @saved_cases.all.get(latest) is some(saved) {
     (@stage, @case) = (:restoring, saved)
@@ -64,10 +71,18 @@ pub action open(next: Case) {
     :refused(found) => @problems = found
     :analyzed(found) => {
       if @stage != :restoring { @saved_cases.set(latest, next) }
+      keep_decisions(next, found.run.columns)
       (@case, @analysis, @stage) = (next, Frozen.of(found), :working)
       desk.clear()
     }
   }
+}
+
+// If the same outputs come to have other columns, it's the matches that have changed.
+fn keep_decisions(next: Case, after: List<Column>) {
+  if not @has_run or casefile.layout_of(after) == @layout or not next.has_outputs_of(@case) { return }
+  before = @analysis.run.columns
+  @decisions.change(it => it.carry_over(before, after))
 }
 
 pub fn edit_outputs() { @stage = :pasting }

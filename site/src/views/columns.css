@@ -6,3 +6,6 @@ form { grid-template-columns: minmax(0, 1fr); max-width: none }
 .list-of-columns { max-height: max(12rem, 100dvh - 18rem) }
 
 input { min-width: min(20rem, 50vw); width: 100% }
+
+.match { align-items: center; display: flex; gap: 0.5rem; justify-content: space-between }
+.match :global(select) { width: 8rem }

@@ -3,22 +3,29 @@ import fields
 import extra/data_table
 import widgets/dialog
 import ../casefile { Case, Setup }
+import ../reading/matches
 import ../reading/pairing { Treatment }
 import ../reading/sheet
 import ../results/pairing_notes
 import ../rules/run { Column }
 import ../session
+import ./matching { MatchField }
 
 data Row { position: Size, name: Text }
 Row is fields.Fields
 
-// One column's fields. A column that only one output has gets no treatment.
-data Draft { key name: Text, treatment: Treatment?, formula: Text }
+// One column's fields. A column that only one output has gets no treatment. `partner` is the new
+// output's column that it's to be matched with, or is empty.
+data Draft { key name: Text, treatment: Treatment?, formula: Text, partner: Text }
 
 pub view ColumnsDialog(on.close) {
   var drafts = session.analysis.run.columns.map(draft_of)
   var mistakes = List<Text>()
   live columns = session.analysis.run.columns
+  live new_names = @columns
+    .filter(it => it.old_name is not none or it.role == :only_in(:replacement))
+    .map(it => it.name)
+  live taken = @drafts.map(draft => draft.partner)
   live rows =
     List.filled_by(@columns.size, position => Row { position, name: @columns[position].name })
   live headings = [
@@ -50,7 +57,19 @@ pub view ColumnsDialog(on.close) {
       <data_table.Table table={@table} label="Columns" class="list-of-columns">
         view cell(row, field) {
           match field {
-            "name" => <b>{row.name}</b>
+            "name" => if name_to_match(@columns[row.position]) is some(old_name) {
+              <span class="match">
+                <b>{old_name}</b>
+                <MatchField
+                  old_name={old_name}
+                  new_names={@new_names}
+                  taken={@taken}
+                  partner={edit @drafts[row.position].partner}
+                />
+              </span>
+            } else {
+              <b>{row.name}</b>
+            }
             "treatment" => <TreatmentField
               column={@columns[row.position]}
               treatment={edit @drafts[row.position].treatment}
@@ -93,6 +112,11 @@ view TreatmentField(column: Column, edit treatment: Treatment?) {
   }
 }
 
+// It's none unless the column is matched, or is only in the old output.
+fn name_to_match(column: Column) -> Text? {
+  if column.role == :only_in(:legacy) { column.name } else { column.old_name }
+}
+
 fn found_formula(column: Size) -> Text {
   session.analysis.formulas[column]?.write(session.analysis.run.columns.map(it => it.name)) else ""
 }
@@ -103,6 +127,7 @@ fn draft_of(column: Column) -> Draft {
     name: column.name,
     treatment: pairing.treatment_of(column).map(it => session.setup.treatments.get(name) else it),
     formula: session.setup.formulas.get(name) else "",
+    partner: if column.old_name is none { "" } else { column.name },
   }
 }
 
@@ -135,5 +160,24 @@ fn revised(take setup: Setup, columns: [Column], drafts: [Draft]) -> Setup {
     }
   }
 
+  for i, draft in drafts {
+    if draft.partner != draft_of(columns[i]).partner {
+      rematch(edit setup, columns[i], draft.partner)
+    }
+  }
+
   setup
+}
+
+fn rematch(edit setup: Setup, column: Column, partner: Str) {
+  old_name = name_to_match(column) else panic("no other column has a field for its match")
+
+  // How it was compared with one partner says nothing of the next.
+  _ = setup.treatments.swap_remove(sheet.name_key(column.name))
+  if partner.is_empty() { return matches.undo(edit setup.matches, old_name) }
+
+  matches.make(edit setup.matches, old_name, partner)
+  if setup.formulas.swap_remove(sheet.name_key(old_name)) is some(typed) {
+    _ = setup.formulas.get_or_insert(sheet.name_key(partner), typed)
+  }
 }
