@@ -4,6 +4,7 @@ import widgets/toasts
 import ./session
 import ./views/columns { ColumnsDialog }
 import ./views/downloads { Downloads }
+import ./views/matching { Matching }
 import ./views/start { Start }
 import ./views/workspace { Workspace }
 
@@ -17,13 +18,14 @@ view Page() {
       :loading | :pasting => {}
       :working if not session.open.running => <Toolbar/>
       // A saved run may take minutes to open, or never do so.
-      :working | :restoring => <StartOver/>
+      :working | :restoring | :matching(_) => <StartOver/>
     }
   </header>
   match session.stage {
     :loading => {}
-    :restoring | :working if session.open.running => <Waiting/>
+    :restoring | :matching(_) | :working if session.open.running => <Waiting/>
     :restoring | :pasting => <Start/>
+    :matching(names) => <Matching names={names}/>
     :working => <Workspace/>
   }
   <toasts.ToastList/>

@@ -18,8 +18,7 @@ test "an output that can't be read is kept, with the reason" {
     == ["Nothing has been pasted yet.", "Line 2 has 3 cells, but the header has 2."]
   expect tab.value("New system’s output") == "id,fee\n1,2,3"
   compare(tab, "a 1", "b 1")
-  expect tab.texts(role(:alert))
-    == ["The outputs have no column in common. Each needs a header row, with the same names."]
+  expect tab.count(role(:alert)) == 0 and headline(tab) == "Match some columns"
 }
 
 test "a file can be opened in place of pasting" {

@@ -66,9 +66,10 @@ pub fn Decisions.carry_over(edit self, before: [Column], after: [Column]) {
   @reviews[layout_of(after)] = joined
 }
 
-// `side` is none if the trouble is with the two outputs together.
-pub data Problem { side: Side?, message: Text, is_in_copybook: Bool = false }
-pub type Outcome = analyzed(Analysis) | refused(List<Problem>)
+pub data Problem { side: Side, message: Text, is_in_copybook: Bool = false }
+
+// Outputs are `unmatched` if they share no name. That has each one's names.
+pub type Outcome = analyzed(Analysis) | unmatched(Both<List<Text>>) | refused(List<Problem>)
 
 fn Case.sheet_on(self, side: Side) -> Sheet {
   (output, format) = (@outputs.on(side), @formats.on(side))
@@ -97,8 +98,8 @@ pub fn Case.examine(self) -> Outcome {
   [legacy, replacement] = sheets else return :refused(problems)
   var both = Both { legacy, replacement }
   matches.apply(@setup.matches, edit both.legacy, both.replacement)
-  paired = pairing.pair(both, @setup.treatments) catch unreadable {
-    return :refused([Problem { side: none, message: unreadable.message }])
+  paired = pairing.pair(both, @setup.treatments) catch _ {
+    return :unmatched(Both { legacy: both.legacy.names, replacement: both.replacement.names })
   }
 
   // A formula that was typed for earlier outputs may name a column that these don't have.

@@ -13,7 +13,8 @@ import ./rules/run { Both, Column, Mismatch }
 import ./search/analysis { Analysis }
 import ./words
 
-pub type Stage = loading | restoring | pasting | working
+// While `matching`, she's asked to match some of these names, since the outputs share none.
+pub type Stage = loading | restoring | pasting | matching(Both<List<Text>>) | working
 
 const latest = "latest"
 
@@ -69,13 +70,16 @@ pub action open(next: Case) {
   outcome = (await worker.run(() => next.examine())) else next.examine()
   match take outcome {
     :refused(found) => @problems = found
-    :analyzed(found) => {
-      if @stage != :restoring { @saved_cases.set(latest, next) }
-      keep_decisions(next, found.run.columns)
-      (@case, @analysis, @stage) = (next, Frozen.of(found), :working)
-      desk.clear()
-    }
+    :unmatched(names) => enter(next, Analysis.empty(), :matching(names))
+    :analyzed(found) => enter(next, found, :working)
   }
+}
+
+fn enter(next: Case, take found: Analysis, next_stage: Stage) {
+  if @stage != :restoring { @saved_cases.set(latest, next) }
+  keep_decisions(next, found.run.columns)
+  (@case, @analysis, @stage) = (next, Frozen.of(found), next_stage)
+  desk.clear()
 }
 
 // If the same outputs come to have other columns, it's the matches that have changed.

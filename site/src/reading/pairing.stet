@@ -5,7 +5,7 @@ import ../rules/value { Value }
 import ./notation { Hints, Notation, Precision }
 import ./partners { Partners }
 import ./picture { Numeric }
-import ./sheet { Sheet, Unreadable }
+import ./sheet { Sheet }
 
 // What the analyst can say about a column that both outputs have, in place of the page's guess.
 pub table Treatment | label: Str              | kind: Kind? {
@@ -15,6 +15,8 @@ pub table Treatment | label: Str              | kind: Kind? {
   text              | "Compare as text"       | some(:text)
   ignored           | "Leave out"             | none
 }
+
+pub data NoSharedName {}
 
 // One system's cells in one column.
 data Cells {
@@ -40,7 +42,9 @@ pub fn pair(sheets: Both<Sheet>, treatments: Map<Text, Treatment>) -> Run {
   }
 
   claim if succeeds {
-    every column in result.columns { has_true_role(column, sheets) and column.old_name == sheets.legacy.former_name(column.name) }
+    every column in result.columns {
+      has_true_role(column, sheets) and column.old_name == sheets.legacy.former_name(column.name)
+    }
   }
 
   claim if succeeds {
@@ -71,11 +75,7 @@ fn column_names(sheets: Both<Sheet>) -> List<Text> {
   // A shared column takes the new system's spelling, which is less likely to be all in capitals.
   kept = sheets.legacy.names.map(name => sheets.replacement.spelling_of(name) else name)
   added = sheets.replacement.names.filter(name => sheets.legacy.position_of(name) is none)
-  if added.size == sheets.replacement.names.size {
-    fail Unreadable {
-      message: "The outputs have no column in common. Each needs a header row, with the same names.",
-    }
-  }
+  if added.size == sheets.replacement.names.size { fail NoSharedName {} }
 
   // Respelling a shared column doesn't make it another one.
   prove every at, name in sheets.legacy.names {

@@ -73,3 +73,20 @@ test "a match holds though it can't be saved" {
   wait(1m)
   expect queued(tab) == ["Lost sign in fee"]
 }
+
+test "with no name shared she's asked to match, even after a reload or undoing the last match" {
+  tab = open_with("NO,A 1,-2.50", "id,fee 1,2.50")
+  tab.reload()
+  settle(tab)
+  expect headline(tab) == "Match some columns" and tab.is_disabled("Compare")
+  tab.type("Match for A", "fee")
+  expect choices(tab, "NO") == ["No match", "id"]
+  tab.click("Compare")
+  settle(tab)
+  approve(tab, "Lost sign in fee")
+
+  set_columns(tab, [("Match for A", "No match")])
+  expect headline(tab) == "Match some columns" and tab.value("Match for A") == ""
+  tab.click("Back to the outputs")
+  expect tab.value("Old system’s output") == "NO,A\n1,-2.50"
+}

@@ -37,7 +37,6 @@ pub view Start() {
         <Output side={:legacy} text={edit @legacy} format={edit @formats.legacy}/>
         <Output side={:replacement} text={edit @replacement} format={edit @formats.replacement}/>
       </div>
-      <Problems side={none}/>
       <div class="go">
         <button class="primary" disabled={session.open.running}>"Compare"</button>
         if session.has_run {
@@ -142,7 +141,7 @@ view SkipField(side: Side, end: Str, edit count: Size) {
   </label>
 }
 
-view Problems(side: Side?, is_in_copybook: Bool = false) {
+view Problems(side: Side, is_in_copybook: Bool = false) {
   for i, problem in session.problems key i {
     if problem.side == side and problem.is_in_copybook == is_in_copybook { <p class="alert danger" role="alert">{problem.message}</p> }
   }
