@@ -63,7 +63,8 @@ pub fn opposed_dates(run: Run) -> List<Text> {
   var lines = List<Text>()
   for column in run.columns {
     Both { legacy: some(before), replacement: some(after) } = column.date_orders else continue
-    if before == after or column.role is not (:compared | :identifier) { continue }
+    if (before, after) is not ((:day_first, :month_first) | (:month_first, :day_first)) { continue }
+    if column.role is not (:compared | :identifier) { continue }
     lines.push(
       "{column.name} is read {before.phrase} in the old system and {after.phrase} in the new."
     )

@@ -21,8 +21,10 @@ pub fn Both.on<T>(self, side: Side) -> read T {
 pub type Kind = number | date | text
 
 pub table DateOrder | phrase: Str {
+  year_first        | "year first"
   day_first         | "day first"
   month_first       | "month first"
+  year_and_day      | "year and day of the year"
 }
 
 // A column that only one output has can't be compared, but conditions and formulas can use it.
@@ -35,7 +37,7 @@ pub data Column {
   role: Role,
   kind: Kind,
   places: Both<Places>,
-  // How each output's dates were read. It's none if none of them has its year last.
+  // How each output's dates were read. It's none if it has no date that the order matters to.
   date_orders: Both<DateOrder?>,
   // Some date in it was printed with no century, and so was each that's in the years 0 to 99.
   has_short_years: Bool,
