@@ -2,6 +2,7 @@
 import json { Json }
 import ./reading/copybook { Copybook }
 import ./reading/formula_text
+import ./reading/given_dates { Orders }
 import ./reading/lines { Skip }
 import ./reading/matches { Matches }
 import ./reading/pairing { Treatment }
@@ -14,7 +15,7 @@ import ./search/analysis { Analysis }
 import ./search/formulas
 
 // What she has said about the columns, by each one's `name_key`. A formula is as she typed it.
-pub data Setup { treatments: Map<Text, Treatment> = Map(), formulas: Map<Text, Text> = Map(), matches: Matches = Map() }
+pub data Setup { treatments: Map<Text, Treatment> = Map(), formulas: Map<Text, Text> = Map(), matches: Matches = Map(), date_orders: Both<Orders> = Both { legacy: Map(), replacement: Map() } }
 
 // How one output is to be read. If its copybook is blank, it has a header and separators.
 pub data Format { copybook: Text = "", skip: Skip = Skip {} }
@@ -98,7 +99,7 @@ pub fn Case.examine(self) -> Outcome {
   [legacy, replacement] = sheets else return :refused(problems)
   var both = Both { legacy, replacement }
   matches.apply(@setup.matches, edit both.legacy, both.replacement)
-  paired = pairing.pair(both, @setup.treatments) catch _ {
+  paired = pairing.pair(both, @setup.treatments, orders: @setup.date_orders) catch _ {
     return :unmatched(Both { legacy: both.legacy.names, replacement: both.replacement.names })
   }
 

@@ -3,6 +3,7 @@ import ./casefile { Case, Format }
 import ./mainframe
 import ./reading/copybook { Copybook }
 import ./reading/lines { Skip }
+import ./reading/pairing { Treatment }
 import ./reading/sheet { Sheet }
 import ./rules/amount { Amount }
 import ./rules/run { Both }
@@ -82,6 +83,23 @@ test "a field with S isn't guessed to be a date, but is compared as she says" {
   expect differences(case) == ["20270108 ≠ 2027-01-08"]
   case.setup.treatments["n"] = :date
   expect differences(case).is_empty()
+}
+
+test "a field with S is read in a date order that she gives, or stays as it was printed" {
+  legacy = "a01063\{\nb00000\{\nc01063}\nd01133A\ne01-6-3"
+  var case = case_of("05 ID PIC X. 05 N PIC S9(6).", legacy, "id,n\na,01-06-30\nb,\nc,\nd,\ne,")
+  case.setup.date_orders.legacy["n"] = :year_first
+  expect differences(case) == ["01063} ≠ blank", "01133A ≠ blank", "01-6-3 ≠ blank"]
+}
+
+test "six bare digits have no century, whatever the column was compared as" {
+  legacy = "a270108\nb270108\nc00270108\nd00270108"
+  replacement = "id,n\na,2027-01-08\nb,0027-01-08\nc,0027-01-08\nd,2027-01-08"
+  var case = case_of("05 ID PIC X. 05 N PIC X(8).", legacy, replacement)
+  case.setup.treatments["n"] = each(Treatment.number, :text, :date)
+  case.setup.date_orders.legacy["n"] = :year_first
+  expect differences(case)
+    == ["27-01-08 ≠ 2027-01-08", "27-01-08 ≠ 0027-01-08", "0027-01-08 ≠ 2027-01-08"]
 }
 
 type Cents = Int where -99_999 <= it <= 99_999

@@ -2,6 +2,8 @@
 import ../rules/amount { Places }
 import ../rules/run { Both, Column, DateOrder, Kind, Record, Role, Run, Side, Stray }
 import ../rules/value { Value }
+import ./given_cells { Given }
+import ./given_dates { Orders }
 import ./notation { Hints, Notation, Precision }
 import ./partners { Partners }
 import ./picture { Numeric }
@@ -31,7 +33,11 @@ data Cells {
 data Source { column: Column, cells: Both<Cells?> }
 
 // `treatments` goes by each column's `name_key`.
-pub fn pair(sheets: Both<Sheet>, treatments: Map<Text, Treatment>) -> Run {
+pub fn pair(
+  sheets: Both<Sheet>,
+  treatments: Map<Text, Treatment>,
+  orders: Both<Orders> = Both { legacy: Map(), replacement: Map() },
+) -> Run {
   claim if succeeds {
     has_each_row_once(result, sheets) and has_skipped_lines(result, sheets)
   }
@@ -55,8 +61,9 @@ pub fn pair(sheets: Both<Sheet>, treatments: Map<Text, Treatment>) -> Run {
 
   names = column_names(sheets)
   shown = Both { legacy: shown_in(sheets.legacy), replacement: shown_in(sheets.replacement) }
-  var sources =
-    names.map(name => read_column(sheets, shown, name, treatments.get(sheet.name_key(name))))
+  var sources = names.map(
+    name => read_column(sheets, shown, orders, name, treatments.get(sheet.name_key(name)))
+  )
   if sources.all(source => source.column.role != :identifier)
       and guess_identifier(sources, treatments) is some(at) {
     sources[at].column.role = :identifier
@@ -173,6 +180,7 @@ fn written_out(cells: [Text], picture: Numeric?) -> List<Text> {
 fn read_column(
   sheets: Both<Sheet>,
   shown: Both<List<Notation>>,
+  orders: Both<Orders>,
   name: Str,
   treatment: Treatment?,
 ) -> Source {
@@ -185,24 +193,36 @@ fn read_column(
   legacy = sheets.legacy.cells(name)
   replacement = sheets.replacement.cells(name)
   filled = spread(legacy else []) + spread(replacement else [])
-  pictures = Both {
-    legacy: sheets.legacy.picture_of(name),
-    replacement: sheets.replacement.picture_of(name),
+  given = Both {
+    legacy: given_for(name, sheets.legacy, orders.legacy),
+    replacement: given_for(name, sheets.replacement, orders.replacement),
   }
 
-  has_picture = (pictures.legacy else pictures.replacement) is not none
-  kind = treatment?.kind else if has_picture { Kind.number } else { notation.guess_kind(filled) }
+  kind = match treatment?.kind {
+    _ if Side.all.any(side => given.on(side).order is not none) => Kind.date
+    some(chosen) => chosen
+    _ if Side.all.any(side => given.on(side).picture is not none) => :number
+    none => notation.guess_kind(filled)
+  }
+
   has_short_years = kind == :date
-    and ((legacy else []) + (replacement else [])).any(notation.is_date_without_century)
+    and (given.legacy.has_short_years(legacy else [])
+      or given.replacement.has_short_years(replacement else []))
   cells = Both {
     legacy: legacy.map(it => {
-      if pictures.legacy is some(numeric) { return read_fields(it, numeric, kind) }
-      others = written_out(replacement else [], pictures.replacement)
+      if given.legacy.says_how() {
+        return read_as_given(it, given.legacy, kind, has_short_years)
+      }
+
+      others = written_out(replacement else [], given.replacement.picture)
       read_cells(it, notation_of(:legacy, sheets, shown, kind, it, others), has_short_years)
     }),
     replacement: replacement.map(it => {
-      if pictures.replacement is some(numeric) { return read_fields(it, numeric, kind) }
-      others = written_out(legacy else [], pictures.legacy)
+      if given.replacement.says_how() {
+        return read_as_given(it, given.replacement, kind, has_short_years)
+      }
+
+      others = written_out(legacy else [], given.legacy.picture)
       read_cells(it, notation_of(:replacement, sheets, shown, kind, it, others), has_short_years)
     }),
   }
@@ -279,18 +299,21 @@ fn read_cells(printed: [Text], written_in: Notation, has_short_years: Bool) -> C
   }
 }
 
-// A field with S or V is a number, which is only taken for text or a date if the analyst says so.
-fn read_fields(printed: [Text], numeric: Numeric, kind: Kind) -> Cells {
-  values = printed.map(cell => match kind {
-    :text => Notation.verbatim.read(numeric.written_out(cell))
-    :date if numeric.bare_digits(cell) is some(digits) =>
-      Notation.month_first.parse(digits) else numeric.read(cell)
-    else => numeric.read(cell)
-  })
+fn given_for(name: Str, output: Sheet, orders: Orders) -> Given {
+  own_name = output.former_name(name) else output.spelling_of(name) else return Given {}
+  Given { picture: output.picture_of(name), order: orders.get(sheet.name_key(own_name)) }
+}
 
-  places = if values.any(value => value is :number(_)) { numeric.places } else { 0 }
-  precision = Precision { least: places, most: places }
-  Cells { printed, picture: numeric, values, precision, date_order: none }
+fn read_as_given(printed: [Text], given: Given, kind: Kind, has_short_years: Bool) -> Cells {
+  values = printed.map(cell => given.read(cell, kind, has_short_years))
+  places = if values.any(value => value is :number(_)) { given.picture?.places else 0 } else { 0 }
+  Cells {
+    printed,
+    picture: given.picture,
+    values,
+    precision: Precision { least: places, most: places },
+    date_order: if values.any(value => value is :date(_)) { given.order } else { none },
+  }
 }
 
 // The first shared column in which nearly all of the old output's values are different from each
