@@ -35,6 +35,45 @@ test "nothing is said of dates with the year first, left out or compared as text
   expect notice(tab).is_empty() and not summary(tab).contains("first")
 }
 
+fn give(tab: BrowserTab, legacy: Str, replacement: Str) {
+  set_columns(tab, [
+    ("Old date order of due", "Old: {legacy}"),
+    ("New date order of due", "New: {replacement}"),
+  ])
+}
+
+test "each output is read in the order that she gives for it" with test_tabs {
+  tab = open_with(
+    "id,due 1,270108 2,510630 3,000000 4,271332",
+    "id,due 1,01/08/27 2,06/30/51 3, 4,12/31/27",
+  )
+  give(tab, "year first", "month first")
+  show(tab, "Unexplained")
+  expect scenes.rows(tab, ".cells") == ["4 | 271332 | 27-12-31"] and notice(tab).is_empty()
+}
+
+test "one order for both outputs shows a swap, and opposite ones are named" with test_tabs {
+  tab = open_with(old_dues, swapped_dues)
+  give(tab, "day first", "day first")
+  expect headline(tab) == "3 unexplained" and notice(tab).is_empty()
+  scenes.approve(tab, "Swapped day and month in due")
+  show(tab, "Unexplained")
+  expect scenes.rows(tab, ".cells") == ["2 | 2027-06-25 | 06/25/2027"]
+
+  give(tab, "day first", each("month first", "not given"))
+  expect tab.is_visible("of 0 mismatches in 3 records, paired by id")
+  expect notice(tab) == ["due is read day first in the old system and month first in the new."]
+}
+
+test "a date order and a column's use never contradict each other" with test_tabs {
+  tab = open_with("id,due 1,270108", "id,due 1,270108")
+  tab.click("Columns")
+  for name in ["id", "due"] { tab.type("Old date order of {name}", "Old: year first") }
+  expect tab.value("Use of due") == "date" and tab.value("Use of id") == "identifier"
+  tab.type("Use of due", "Compare as text")
+  expect tab.value("Old date order of due") == ""
+}
+
 // Ways to print the 3rd of April and the 25th of June, and the order that each shows.
 table Printing    | april: Str   | june: Str    | order: Str {
   day_first       | "03/04/2027" | "25/06/2027" | "day first"

@@ -1,15 +1,17 @@
 // An output's first record as its copybook cuts it, for the analyst to check before comparing.
 import fields
-import ./copybook { Copybook }
+import ./copybook { Copybook, Field }
+import ./given_cells { Given }
+import ./given_dates { Orders }
 import ./lines { Skip }
 import ./notation
-import ./picture { Picture }
+import ./sheet
 
 pub data Row { name: Text, position: Text, characters: Text, value: Text }
 pub Row is fields.Fields
 
 // With no record yet, there are just names and positions.
-pub fn rows(book: Copybook, output: Str, skip: Skip) -> List<Row> {
+pub fn rows(book: Copybook, output: Str, skip: Skip, orders: Orders) -> List<Row> {
   line = skip.divide(output).kept.first()
   characters = book.cut(line?.text else "")
   List.filled_by(book.fields.size, at => {
@@ -19,16 +21,22 @@ pub fn rows(book: Copybook, output: Str, skip: Skip) -> List<Row> {
       name: field.name,
       position: if first == last { "{first}" } else { "{first} to {last}" },
       characters: characters[at],
-      value: if line is none { "" } else { value_of(field.picture, characters[at]) },
+      value: if line is none { "" } else { value_of(field, characters[at], orders) },
     }
   })
 }
 
-// A field without S or V is guessed from this one cell, where a comparison has its whole column.
-fn value_of(picture: Picture, characters: Str) -> Text {
-  cell = picture.cell(characters)
+// Any guess is from this one cell, where a comparison has its whole column.
+fn value_of(field: Field, characters: Str, orders: Orders) -> Text {
+  cell = field.picture.cell(characters)
   if cell.is_empty() { return "blank" }
-  if picture is :numeric(numeric) {
+  given = Given { picture: field.picture.as_numeric(), order: orders.get(sheet.name_key(field.name)) }
+  if given.order is not none {
+    has_short_years = given.has_short_years([cell])
+    return given.read(cell, :date, has_short_years).pretty(has_short_years: has_short_years)
+  }
+
+  if given.picture is some(numeric) {
     number = numeric.read(cell).as_number() else return "{cell} (text)"
     return number.pretty(numeric.places)
   }

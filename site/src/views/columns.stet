@@ -3,11 +3,12 @@ import fields
 import extra/data_table
 import widgets/dialog
 import ../casefile { Case, Setup }
+import ../reading/given_dates { Orders }
 import ../reading/matches
 import ../reading/pairing { Treatment }
 import ../reading/sheet
 import ../results/pairing_notes
-import ../rules/run { Column }
+import ../rules/run { Both, Column, DateOrder, Side }
 import ../session
 import ./matching { MatchField }
 
@@ -16,7 +17,13 @@ Row is fields.Fields
 
 // One column's fields. A column that only one output has gets no treatment. `partner` is the new
 // output's column that it's to be matched with, or is empty.
-data Draft { key name: Text, treatment: Treatment?, formula: Text, partner: Text }
+data Draft {
+  key name: Text,
+  treatment: Treatment?,
+  formula: Text,
+  partner: Text,
+  orders: Both<DateOrder?>,
+}
 
 pub view ColumnsDialog(on.close) {
   var drafts = session.analysis.run.columns.map(draft_of)
@@ -31,6 +38,7 @@ pub view ColumnsDialog(on.close) {
   live headings = [
     data_table.column("name", "Column", sortable: false),
     data_table.column("treatment", "Use", has_data: false),
+    data_table.column("orders", "Date order", has_data: false),
     data_table.column("respelled", "Taken as the same", has_data: false),
     data_table.column("formula", "Calculated as", has_data: false),
   ]
@@ -72,7 +80,11 @@ pub view ColumnsDialog(on.close) {
             }
             "treatment" => <TreatmentField
               column={@columns[row.position]}
-              treatment={edit @drafts[row.position].treatment}
+              draft={edit @drafts[row.position]}
+            />
+            "orders" => <OrderFields
+              column={@columns[row.position]}
+              draft={edit @drafts[row.position]}
             />
             "respelled" => <Respelling column={row.position}/>
             else => if @drafts[row.position].is_number(@columns[row.position]) {
@@ -102,14 +114,42 @@ view Respelling(column: Size) {
   }
 }
 
-view TreatmentField(column: Column, edit treatment: Treatment?) {
+view TreatmentField(column: Column, edit draft: Draft) {
   if column.role is :only_in(side) {
     <span class="muted">"Only in {side.phrase}"</span>
   } else {
-    <select aria-label="Use of {column.name}" value={edit @treatment}>
+    <select
+      aria-label="Use of {column.name}"
+      value={edit @draft.treatment}
+      on.change={@draft.follow_treatment()}
+    >
       for choice in Treatment.all { <option value={choice.name}>{choice.label}</option> }
     </select>
   }
+}
+
+view OrderFields(column: Column, edit draft: Draft) {
+  <span class="orders" on.change={@draft.follow_orders()}>
+    <OrderField column={column} side={:legacy} order={edit @draft.orders.legacy}/>
+    <OrderField column={column} side={:replacement} order={edit @draft.orders.replacement}/>
+  </span>
+}
+
+view OrderField(column: Column, side: Side, edit order: DateOrder?) {
+  if own_key(column, side) is not none {
+    <select aria-label="{side.label} date order of {column.name}" value={edit @order}>
+      <option value="">"{side.label}: not given"</option>
+      for choice in DateOrder.all {
+        <option value={choice.name}>"{side.label}: {choice.phrase}"</option>
+      }
+    </select>
+  }
+}
+
+// The `name_key` of what one output calls this column, if it has it.
+fn own_key(column: Column, side: Side) -> Text? {
+  if column.role == :only_in(side.other()) { return none }
+  sheet.name_key(if side == :legacy { column.old_name else column.name } else { column.name })
 }
 
 // It's none unless the column is matched, or is only in the old output.
@@ -123,16 +163,39 @@ fn found_formula(column: Size) -> Text {
 
 fn draft_of(column: Column) -> Draft {
   name = sheet.name_key(column.name)
-  Draft {
+  var draft = Draft {
     name: column.name,
     treatment: pairing.treatment_of(column).map(it => session.setup.treatments.get(name) else it),
     formula: session.setup.formulas.get(name) else "",
     partner: if column.old_name is none { "" } else { column.name },
+    orders: Both { legacy: order_of(column, :legacy), replacement: order_of(column, :replacement) },
   }
+
+  draft.follow_orders()
+  draft
+}
+
+fn order_of(column: Column, side: Side) -> DateOrder? {
+  session.setup.date_orders.on(side).get(try own_key(column, side))
+}
+
+fn Draft.has_order(self) -> Bool { Side.all.any(side => @orders.on(side) is not none) }
+
+// A date order makes a column of dates, so whichever of the two she set last wins.
+fn Draft.follow_orders(edit self) {
+  if @has_order() and @treatment is some(:number | :text) { @treatment = :date }
+}
+
+fn Draft.follow_treatment(edit self) {
+  if @treatment is some(:number | :text) { @orders = Both { legacy: none, replacement: none } }
 }
 
 fn Draft.is_number(self, column: Column) -> Bool {
-  if @treatment is some(chosen) { chosen == :number } else { column.kind == :number }
+  if @treatment is some(chosen) {
+    chosen == :number
+  } else {
+    column.kind == :number and not @has_order()
+  }
 }
 
 fn as_drafted(take columns: List<Column>, drafts: [Draft]) -> List<Column> {
@@ -153,6 +216,13 @@ fn revised(take setup: Setup, columns: [Column], drafts: [Draft]) -> Setup {
       none => _ = setup.treatments.swap_remove(name)
     }
 
+    set_order(edit setup.date_orders.legacy, own_key(columns[i], :legacy), draft.orders.legacy)
+    set_order(
+      edit setup.date_orders.replacement,
+      own_key(columns[i], :replacement),
+      draft.orders.replacement,
+    )
+
     if draft.formula.is_blank() {
       _ = setup.formulas.swap_remove(name)
     } else {
@@ -167,6 +237,11 @@ fn revised(take setup: Setup, columns: [Column], drafts: [Draft]) -> Setup {
   }
 
   setup
+}
+
+fn set_order(edit orders: Orders, name: Text?, order: DateOrder?) {
+  own = name else return
+  if order is some(given) { orders[own] = given } else { _ = orders.swap_remove(own) }
 }
 
 fn rematch(edit setup: Setup, column: Column, partner: Str) {

@@ -4,13 +4,14 @@ import ../casefile { Format }
 import ../reading/copybook { Copybook }
 import ../reading/preview { Row }
 import ../reading/sheet
+import ../rules/run { Side }
 import ../session
 
 type Attempt = cut(List<Row>) | refused(Text)
 
-pub view Preview(format: Format, output: Str, label: Str) {
-  match attempt(format, output) {
-    :cut(rows) => <FieldTable rows={rows} label={label}/>
+pub view Preview(side: Side, format: Format, output: Str) {
+  match attempt(side, format, output) {
+    :cut(rows) => <FieldTable rows={rows} label="The first record from {side.phrase}"/>
     // She may still be typing, so it's only an alert once she has pressed Compare.
     :refused(message) => if session.problems.all(problem => problem.message != message) {
       <p class="unfinished muted">{message}</p>
@@ -18,9 +19,9 @@ pub view Preview(format: Format, output: Str, label: Str) {
   }
 }
 
-fn attempt(format: Format, output: Str) -> Attempt {
+fn attempt(side: Side, format: Format, output: Str) -> Attempt {
   book = Copybook.read(format.copybook) catch unreadable { return :refused(unreadable.message) }
-  :cut(preview.rows(book, output, format.skip))
+  :cut(preview.rows(book, output, format.skip, session.setup.date_orders.on(side)))
 }
 
 view FieldTable(rows: List<Row>, label: Str) {

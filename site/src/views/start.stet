@@ -118,7 +118,7 @@ view Output(side: Side, edit text: Text, edit format: Format) {
         text={edit @format.copybook}
       />
       if not @format.copybook.is_blank() {
-        <Preview format={@format} output={@text} label="The first record from {side.phrase}"/>
+        <Preview side={side} format={@format} output={@text}/>
       }
     </details>
     <Problems side={side} is_in_copybook={true}/>
