@@ -17,7 +17,7 @@ pub view Matching(names: Both<List<Text>>) {
     session.open(Case { ..session.case, setup })
   }
 
-  <main class="matching flow narrow">
+  <main class="matching">
     <h1>"Match some columns"</h1>
     <p class="muted">
       "The outputs share no name. For each old column that you want compared, choose the new one "
