@@ -15,7 +15,12 @@ import ./search/analysis { Analysis }
 import ./search/formulas
 
 // What she has said about the columns, by each one's `name_key`. A formula is as she typed it.
-pub data Setup { treatments: Map<Text, Treatment> = Map(), formulas: Map<Text, Text> = Map(), matches: Matches = Map(), date_orders: Both<Orders> = Both { legacy: Map(), replacement: Map() } }
+pub data Setup {
+  treatments: Map<Text, Treatment> = Map(),
+  formulas: Map<Text, Text> = Map(),
+  matches: Matches = Map(),
+  date_orders: Both<Orders> = Both { legacy: Map(), replacement: Map() },
+}
 
 // How one output is to be read. If its copybook is blank, it has a header and separators.
 pub data Format { copybook: Text = "", skip: Skip = Skip {} }
@@ -81,10 +86,12 @@ fn Case.sheet_on(self, side: Side) -> Sheet {
     }
   }
 
-  (match book {
+  match book {
     some(found) => Sheet.read_by(found, output, skip: format.skip)
     none => Sheet.read(output, skip: format.skip)
-  }) catch unreadable { fail Problem { side, message: unreadable.message } }
+  } catch unreadable {
+    fail Problem { side, message: unreadable.message }
+  }
 }
 
 pub fn Case.examine(self) -> Outcome {

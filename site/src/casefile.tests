@@ -11,3 +11,10 @@ test "a formula for columns that have gone doesn't stop a new run" {
   case.setup.formulas["total"] = "charge + tax"
   expect case.examine() is :analyzed(found) and found.run.mismatches.size == 1
 }
+
+test "a case that was saved before there were copybooks opens as it did" {
+  saved = `{"outputs":{"legacy":"id\n1","replacement":"id\n2"},"setup":{"treatments":{"id":"text"},"formulas":{}}}`
+  var case = Case { outputs: Both { legacy: "id\n1", replacement: "id\n2" } }
+  case.setup.treatments["id"] = :text
+  expect json.try_decode<Case>(saved) == case
+}
