@@ -5,3 +5,4 @@ set -e
 stet build
 SITE=site/tmp/site test/longest-run.py 30000 100
 SITE=site/tmp/site test/longest-run.py 50000 60
+SITE=site/tmp/site test/fixed-width.py 30000 100

@@ -63,6 +63,11 @@ class Tab:
             document.querySelector(s).dispatchEvent(new Event("input", { bubbles: true }))
         }""", selector, text)
 
+    def choose(self, label, value):
+        selector = f"select[aria-label='{label}']"
+        self.paste(selector, value)
+        self.run("s => document.querySelector(s).dispatchEvent(new Event('change', { bubbles: true }))", selector)
+
     def downloaded(self, name):
         file = self.downloads / name
         wait_until(lambda: file.exists() and file.stat().st_size > 0)
