@@ -110,9 +110,19 @@ fn unpunched(last: u8) -> (Bool, Int)? {
 }
 
 fn number_below(limit: i128, digits: [u8]) -> i128? {
+  proved require limit > 0
+  spec worth = value_of_digits(digits, 10)
+  claim (result is not none) == (worth < limit and every byte in digits { '0' <= byte <= '9' })
+  claim if result is some(found) { found == worth }
+
   var number: i128 = 0
-  for byte in digits {
+  for at, byte in digits {
+    invariant number == value_of_digits(digits[..at], 10) and number < limit
+
     number = number * 10 + (try byte.to_digit(10))
+
+    // More digits could only make it larger.
+    proof valued_on(digits, 10, at + 1)
     if number >= limit { return none }
   }
 

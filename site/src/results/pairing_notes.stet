@@ -92,8 +92,10 @@ spec fn gives_orders(line: Str, column: Column) -> Bool {
 // A sentence, unless none of this output's lines was skipped.
 pub fn skipped(run: Run, side: Side) -> Text? {
   spec total = run.skipped.on(side).size
+  spec system = if side == :legacy { "old" } else { "new" }
   claim if result is some(line) {
-    line.starts_with(decimal_with_commas(total) + " line")
+    (total == 1 and line == "1 line of the " + system + " output was skipped")
+      or line == decimal_with_commas(total) + " lines of the " + system + " output were skipped"
   } else {
     total == 0
   }
