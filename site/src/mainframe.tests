@@ -52,5 +52,7 @@ pub fn fill_in() -> BrowserTab {
 }
 
 pub fn skip(tab: BrowserTab, count: Str) {
-  for end in ["top", "bottom"] { tab.type("Lines to skip at the {end} of the old output", count) }
+  for end in ["top", "bottom"] {
+    tab.type("Lines to skip at the {end} of the old output", count)
+  }
 }

@@ -84,7 +84,10 @@ fn enter(next: Case, take found: Analysis, next_stage: Stage) {
 
 // If the same outputs come to have other columns, it's the matches that have changed.
 fn keep_decisions(next: Case, after: List<Column>) {
-  if not @has_run or casefile.layout_of(after) == @layout or not next.has_outputs_of(@case) { return }
+  if not @has_run or casefile.layout_of(after) == @layout or not next.has_outputs_of(@case) {
+    return
+  }
+
   before = @analysis.run.columns
   @decisions.change(it => it.carry_over(before, after))
 }

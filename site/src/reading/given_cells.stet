@@ -33,8 +33,9 @@ pub fn Given.has_short_years(self, cells: [Text]) -> Bool {
   match (@picture, @order) {
     (none, none) => cells.any(notation.is_date_without_century)
     (none, some(order)) => cells.any(cell => given_dates.lacks_century(order, cell))
-    (some(numeric), some(order)) =>
-      cells.any(cell => numeric.bare_digits(cell) is some(digits) and given_dates.lacks_century(order, digits))
+    (some(numeric), some(order)) => cells.any(
+      cell => numeric.bare_digits(cell) is some(digits) and given_dates.lacks_century(order, digits)
+    )
     (some(_), none) => false
   }
 }

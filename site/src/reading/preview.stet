@@ -30,7 +30,11 @@ pub fn rows(book: Copybook, output: Str, skip: Skip, orders: Orders) -> List<Row
 fn value_of(field: Field, characters: Str, orders: Orders) -> Text {
   cell = field.picture.cell(characters)
   if cell.is_empty() { return "blank" }
-  given = Given { picture: field.picture.as_numeric(), order: orders.get(sheet.name_key(field.name)) }
+  given = Given {
+    picture: field.picture.as_numeric(),
+    order: orders.get(sheet.name_key(field.name)),
+  }
+
   if given.order is not none {
     has_short_years = given.has_short_years([cell])
     return given.read(cell, :date, has_short_years).pretty(has_short_years: has_short_years)

@@ -77,7 +77,14 @@ pub fn Sheet.read(output: Str, skip: Skip = Skip {}) -> Sheet {
 
   check_cells(rows.size, names.size)
   pictures = List<Numeric?>.filled(names.size, none)
-  Sheet { names, own_names: names, rows, pictures, is_european: separator == ';', skipped: parts.top + parts.bottom }
+  Sheet {
+    names,
+    own_names: names,
+    rows,
+    pictures,
+    is_european: separator == ';',
+    skipped: parts.top + parts.bottom,
+  }
 }
 
 // There's no header, and the copybook's fields are the columns.

@@ -180,9 +180,14 @@ spec fn Section.tells_of_guesses(self, run: Run, ledger: Ledger) -> Bool {
 spec fn tells_of_setup(lines: [Text], run: Run) -> Bool {
   (every side: Side {
     if pairing_notes.skipped(run, side) is some(note) { lines.has("- {note}") } else { true }
-  }) and every column in run.columns {
-    if column.old_name is some(name) { lines.has("- Matched: {name} with {column.name}") } else { true }
-  }
+  })
+    and every column in run.columns {
+      if column.old_name is some(name) {
+        lines.has("- Matched: {name} with {column.name}")
+      } else {
+        true
+      }
+    }
 }
 
 fn summary(run: Run, ledger: Ledger) -> Section {
@@ -196,7 +201,10 @@ fn summary(run: Run, ledger: Ledger) -> Section {
 
   // The label keeps a name such as "# of days" from starting an item, where it would be markup.
   lines.extend(pairing_notes.opposed_dates(run).map(line => "- Date order: {line}"))
-  Section { heading: "# Parallel run: defect list", facts: lines + setup(run) + tallies(run, ledger) }
+  Section {
+    heading: "# Parallel run: defect list",
+    facts: lines + setup(run) + tallies(run, ledger),
+  }
 }
 
 fn setup(run: Run) -> List<Text> {

@@ -36,7 +36,15 @@ pub view ColumnsDialog(on.close) {
   live rows =
     List.filled_by(@columns.size, position => Row { position, name: @columns[position].name })
   live headings = [
-    data_table.column("name", if @columns.any(it => name_to_match(it) is not none) { "Column, and its match" } else { "Column" }, sortable: false),
+    data_table.column(
+      "name",
+      if @columns.any(it => name_to_match(it) is not none) {
+        "Column, and its match"
+      } else {
+        "Column"
+      },
+      sortable: false,
+    ),
     data_table.column("treatment", "Use", has_data: false),
     data_table.column("orders", "Date order", has_data: false),
     data_table.column("respelled", "Taken as the same", has_data: false),

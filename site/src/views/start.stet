@@ -32,7 +32,9 @@ pub view Start() {
     } else {
       <Pitch/>
     }
-    <form on.submit={session.compare(Both { legacy: @legacy, replacement: @replacement }, @formats)}>
+    <form
+      on.submit={session.compare(Both { legacy: @legacy, replacement: @replacement }, @formats)}
+    >
       <div class="outputs">
         <Output side={:legacy} text={edit @legacy} format={edit @formats.legacy}/>
         <Output side={:replacement} text={edit @replacement} format={edit @formats.replacement}/>
@@ -64,7 +66,10 @@ view Pitch() {
         "arithmetic habits that reproduce the differences to the last digit, and the kinds of "
         "records that they strike. You decide which ones are defects."
       </p>
-      <button disabled={session.open.running} on.click={session.compare(sample.outputs(), casefile.plain_formats)}>
+      <button
+        disabled={session.open.running}
+        on.click={session.compare(sample.outputs(), casefile.plain_formats)}
+      >
         <Icon name={icons.flask_conical}/>
         "Try a sample of {sample.size.with_commas()} bills"
       </button>
@@ -143,6 +148,8 @@ view SkipField(side: Side, end: Str, edit count: Size) {
 
 view Problems(side: Side, is_in_copybook: Bool = false) {
   for i, problem in session.problems key i {
-    if problem.side == side and problem.is_in_copybook == is_in_copybook { <p class="alert danger" role="alert">{problem.message}</p> }
+    if problem.side == side and problem.is_in_copybook == is_in_copybook {
+      <p class="alert danger" role="alert">{problem.message}</p>
+    }
   }
 }
