@@ -137,3 +137,10 @@ test "every column is either compared, or named with the reason that it wasn't" 
     expect reasons_for("c{at}", on_page) == reasons and reasons_for("c{at}", in_summary) == reasons
   }
 }
+
+test "a record shows every column, though the two outputs have more than 100 between them" {
+  names = List.filled_by(98, i => "c{i}")
+  tab = open_with("id,fee,{names.join(",")} 1,-2.50{",5".repeat(98)}", "id,fee,other 1,2.50,7")
+  tab.click(css(".example .link", text: "1"))
+  expect scenes.rows(tab, ".record").last() == "other |  | 7 | Not compared"
+}

@@ -42,7 +42,7 @@ view RecordTable(at: Size) {
     data_table.column("status", "Status", sortable: false),
   ]
   live table = data_table.table(@rows, row => row.name, @columns, data_table.Query {
-    page_size: sheet.max_columns,
+    page_size: 2 * sheet.max_columns,
   })
 
   <data_table.Table
