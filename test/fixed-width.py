@@ -19,6 +19,7 @@ FIELDS = [
 ]
 RECORDS, COLUMNS = map(int, sys.argv[1:] or [50_000, 7])
 METERS = [f"meter{i}" for i in range(COLUMNS - 7)]
+FIELDS += [(f"BL-{name}", "S999V99", name) for name in METERS]
 
 
 def punched(cents):
@@ -32,7 +33,7 @@ def decimal(cents):
 # Four digits are too few to tell the accounts apart, so the records are paired in order.
 rng = random.Random(1959)
 old_lines, expected = ["HDR20270108"], []
-new_lines = [",".join([name for _, _, name in FIELDS if name] + METERS)]
+new_lines = [",".join(name for _, _, name in FIELDS if name)]
 for record in range(1, RECORDS + 1):
     account, plan = record % 10_000, rng.choice("FH")
     usage, rate, adj = rng.randrange(90, 900), rng.randrange(1100, 2400), rng.randrange(-2000, 9000)
@@ -49,7 +50,7 @@ for record in range(1, RECORDS + 1):
         if old != new:
             expected.append([f"Record {record}", name, decimal(old), decimal(new), decimal(new - old), "", "Unexplained"])
 old_lines.append(f"TRL{RECORDS:06}")
-copybook = [f"05 {name} PIC {picture}." for name, picture, _ in FIELDS] + [f"05 {name} PIC S999V99." for name in METERS]
+copybook = [f"05 {name} PIC {picture}." for name, picture, _ in FIELDS]
 
 with open_site(seconds=540) as tab:
     tab.paste("#output-legacy", "\n".join(old_lines))
