@@ -4,7 +4,7 @@ import ../rules/run { Line }
 // How many lines to skip at each end, not counting blank ones.
 pub data Skip { top: Size = 0, bottom: Size = 0 }
 
-pub data Parts { top: List<Line>, kept: List<Line>, bottom: List<Line> }
+pub data Parts { top: List<Line> = [], kept: List<Line> = [], bottom: List<Line> = [] }
 
 // Each line keeps its ending. If the first ends in a lone CR, they're all taken to.
 fn with_endings(text: Str) -> List<Str> {
@@ -43,6 +43,7 @@ pub fn Parts.lines_above(self) -> Int { @top.last()?.number else 0 }
 
 // All that's between the skipped lines, just as it was, since a quoted cell can hold blank lines.
 pub fn Parts.middle(self, text: Str) -> Text {
+  if @top.is_empty() and @bottom.is_empty() { return text }
   all = with_endings(text)
   end = @bottom.first().map(line => line.number - 1) else all.size
   all[@lines_above()..end].join("")

@@ -44,7 +44,7 @@ pub fn Sheet.read(output: Str, skip: Skip = Skip {}) -> Sheet {
     result.skipped == skip.divide(output).top + skip.divide(output).bottom
   }
 
-  parts = parts_of(output, skip)
+  parts = if skip.top == 0 and skip.bottom == 0 { Parts {} } else { parts_of(output, skip) }
   (text, above) = (parts.middle(output), parts.lines_above())
   separator = separator_of(text)
   repaired = csv.repair(text, separator, csv.Leniency { quotes: :allow_bare })
