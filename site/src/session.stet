@@ -76,8 +76,11 @@ pub action open(next: Case) {
 }
 
 fn enter(next: Case, take found: Analysis, next_stage: Stage) {
-  if @stage != :restoring { @saved_cases.set(latest, next) }
-  keep_decisions(next, found.run.columns)
+  if @stage != :restoring {
+    @saved_cases.set(latest, next)
+    keep_decisions(next, found.run.columns)
+  }
+
   (@case, @analysis, @stage) = (next, Frozen.of(found), next_stage)
   desk.clear()
 }
