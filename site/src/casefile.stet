@@ -103,8 +103,8 @@ pub fn Case.examine(self) -> Outcome {
     })
   }
 
-  [legacy, replacement] = sheets else return :refused(problems)
-  var both = Both { legacy, replacement }
+  if not problems.is_empty() { return :refused(problems) }
+  var both = Both { legacy: sheets.remove(0), replacement: sheets.remove(0) }
   matches.apply(@setup.matches, edit both.legacy, both.replacement)
   paired = pairing.pair(both, @setup.treatments, orders: @setup.date_orders) catch _ {
     return :unmatched(Both { legacy: both.legacy.names, replacement: both.replacement.names })

@@ -70,18 +70,18 @@ pub action open(next: Case) {
   outcome = (await worker.run(() => next.examine())) else next.examine()
   match take outcome {
     :refused(found) => @problems = found
-    :unmatched(names) => enter(next, Analysis.empty(), :matching(names))
-    :analyzed(found) => enter(next, found, :working)
+    :unmatched(names) => enter(next, Frozen.of(Analysis.empty()), :matching(names))
+    :analyzed(found) => enter(next, Frozen.of(found), :working)
   }
 }
 
-fn enter(next: Case, take found: Analysis, next_stage: Stage) {
+fn enter(next: Case, found: Frozen<Analysis>, next_stage: Stage) {
   if @stage != :restoring {
     @saved_cases.set(latest, next)
     keep_decisions(next, found.run.columns)
   }
 
-  (@case, @analysis, @stage) = (next, Frozen.of(found), next_stage)
+  (@case, @analysis, @stage) = (next, found, next_stage)
   desk.clear()
 }
 
