@@ -92,7 +92,7 @@ fn Numeric.number_in(self, cell: [u8]) -> Amount? {
   (is_negative, last_digit) = try unpunched(last)
 
   limit = amount.ten_to(amount.max_whole_digits + places)
-  magnitude = (try number_below(limit, cell[..cell.size - 1])) * 10 + last_digit
+  magnitude = (try amount.number_below(limit, cell[..cell.size - 1])) * 10 + last_digit
   if magnitude >= limit { return none }
   Amount.of(if is_negative { -magnitude } else { magnitude }, places)
 }
@@ -107,24 +107,4 @@ fn unpunched(last: u8) -> (Bool, Int)? {
     'J'..='R' => (true, Int(last - 'J') + 1)
     else => none
   }
-}
-
-fn number_below(limit: i128, digits: [u8]) -> i128? {
-  proved require limit > 0
-  spec worth = value_of_digits(digits, 10)
-  claim (result is not none) == (worth < limit and every byte in digits { '0' <= byte <= '9' })
-  claim if result is some(found) { found == worth }
-
-  var number: i128 = 0
-  for at, byte in digits {
-    invariant number == value_of_digits(digits[..at], 10) and number < limit
-
-    number = number * 10 + (try byte.to_digit(10))
-
-    // More digits could only make it larger.
-    proof valued_on(digits, 10, at + 1)
-    if number >= limit { return none }
-  }
-
-  number
 }

@@ -31,6 +31,27 @@ pub fn ten_to(exponent: Int) -> i128 {
 // The number of units in the last of `places` decimal places.
 pub fn step(places: Places) -> i128 { ten_to(max_places - places) }
 
+// The whole number that these digits spell, if they're all digits and it's below the limit.
+pub fn number_below(limit: i128, digits: [u8]) -> i128? {
+  proved require limit > 0
+  spec worth = value_of_digits(digits, 10)
+  claim (result is not none) == (worth < limit and every byte in digits { '0' <= byte <= '9' })
+  claim if result is some(found) { found == worth }
+
+  var number: i128 = 0
+  for at, byte in digits {
+    invariant number == value_of_digits(digits[..at], 10) and number < limit
+
+    number = number * 10 + (try byte.to_digit(10))
+
+    // More digits could only make it larger.
+    proof valued_on(digits, 10, at + 1)
+    if number >= limit { return none }
+  }
+
+  number
+}
+
 // `Amount.of(1250, 2)` is 12.50.
 pub fn Amount.of(digits: i128, places: Places = 0) -> Amount {
   Amount { units: digits * step(places) }
