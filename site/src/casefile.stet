@@ -11,6 +11,7 @@ import ./rules/formula { Formula }
 import ./rules/renumbering { Renumbering }
 import ./rules/review { Review }
 import ./rules/run { Both, Column, Side }
+import ./rules/tolerance { Tolerance }
 import ./search/analysis { Analysis }
 import ./search/formulas
 
@@ -20,6 +21,7 @@ pub data Setup {
   formulas: Map<Text, Text> = Map(),
   matches: Matches = Map(),
   date_orders: Both<Orders> = Both { legacy: Map(), replacement: Map() },
+  tolerances: Map<Text, Tolerance> = Map(),
 }
 
 // How one output is to be read. If its copybook is blank, it has a header and separators.
@@ -106,7 +108,12 @@ pub fn Case.examine(self) -> Outcome {
   if not problems.is_empty() { return :refused(problems) }
   var both = Both { legacy: sheets.remove(0), replacement: sheets.remove(0) }
   matches.apply(@setup.matches, edit both.legacy, both.replacement)
-  paired = pairing.pair(both, @setup.treatments, orders: @setup.date_orders) catch _ {
+  paired = pairing.pair(
+    both,
+    @setup.treatments,
+    orders: @setup.date_orders,
+    tolerances: @setup.tolerances,
+  ) catch _ {
     return :unmatched(Both { legacy: both.legacy.names, replacement: both.replacement.names })
   }
 

@@ -18,7 +18,8 @@ pub table Tab | label: Str {
   strays      | "Unpaired"
 }
 
-// The explanation that's up for a decision. `gain` has the unexplained mismatches that it covers.
+// The explanation that's up for a decision. `gain` has the mismatches that it would take,
+// tolerated or not.
 pub data Hearing {
   finding: Size,
   explanation: Explanation,
@@ -43,7 +44,7 @@ var chosen = Map<(Size, Habit), Condition>()
 var built = Map<(Size, Habit), Condition>()
 
 pub live proposals =
-  queue.proposals(session.analysis.findings, session.review, session.ledger.unexplained)
+  queue.proposals(session.analysis.findings, session.review, session.ledger.untaken)
 
 pub live hearing: Hearing? = @current.map(hear)
 
@@ -55,7 +56,7 @@ fn hear(finding: Size) -> Hearing {
   condition = @chosen.get(subject_of(found.explanation)) else found.explanation.condition
   explanation = Explanation { ..found.explanation, condition }
   evidence = explanation.evidence(run)
-  gain = session.ledger.unexplained.filter(mismatch => explanation.covers(run, mismatch))
+  gain = session.ledger.untaken.filter(mismatch => explanation.covers(run, mismatch))
 
   var scopes = found.scopes
   if @built.get(subject_of(explanation)) is some(own) and found.offered(own) is none {

@@ -1,6 +1,7 @@
 // Lines two sheets up, column with column and record with record.
 import ../rules/amount { Places }
 import ../rules/run { Both, Column, DateOrder, Kind, Record, Role, Run, Side, Stray }
+import ../rules/tolerance { Tolerance }
 import ../rules/value { Value }
 import ./given_cells { Given }
 import ./given_dates { Orders }
@@ -32,11 +33,12 @@ data Cells {
 // A column, with its cells in each sheet that has it.
 data Source { column: Column, cells: Both<Cells?> }
 
-// `treatments` goes by each column's `name_key`.
+// `treatments` and `tolerances` go by each column's `name_key`.
 pub fn pair(
   sheets: Both<Sheet>,
   treatments: Map<Text, Treatment>,
   orders: Both<Orders> = Both { legacy: Map(), replacement: Map() },
+  tolerances: Map<Text, Tolerance> = Map(),
 ) -> Run {
   claim if succeeds {
     has_each_row_once(result, sheets) and has_skipped_lines(result, sheets)
@@ -61,9 +63,11 @@ pub fn pair(
 
   names = column_names(sheets)
   shown = Both { legacy: shown_in(sheets.legacy), replacement: shown_in(sheets.replacement) }
-  var sources = names.map(
-    name => read_column(sheets, shown, orders, name, treatments.get(sheet.name_key(name)))
-  )
+  var sources = names.map(name => {
+    key = sheet.name_key(name)
+    read_column(sheets, shown, orders, name, treatments.get(key), tolerances.get(key))
+  })
+
   if sources.all(source => source.column.role != :identifier)
       and guess_identifier(sources, treatments) is some(at) {
     sources[at].column.role = :identifier
@@ -183,6 +187,7 @@ fn read_column(
   orders: Both<Orders>,
   name: Str,
   treatment: Treatment?,
+  tolerance: Tolerance?,
 ) -> Source {
   claim result.column.name == name
     and result.column.old_name == sheets.legacy.former_name(name)
@@ -247,6 +252,7 @@ fn read_column(
     },
     has_short_years,
     is_blank: filled.is_empty(),
+    tolerance: if kind == :number { tolerance } else { none },
   }
 
   Source { column, cells }

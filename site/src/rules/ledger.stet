@@ -1,42 +1,69 @@
-// Counts each mismatch under the first approved explanation that covers it, or else as unexplained.
+// Counts each mismatch under the first approved explanation that covers it, or else as tolerated
+// or unexplained.
 import ./explanation { Explanation }
 import ./run { Mismatch, Run }
 
 // `counted` has a list for each explanation, in the order that they were approved.
 pub type Ledger {
   pub readonly counted: List<List<Mismatch>>,
+  // Those that no defect takes, whatever the tolerances. The next two lists divide them.
+  pub readonly untaken: List<Mismatch>,
+  pub readonly tolerated: List<Mismatch>,
   pub readonly unexplained: List<Mismatch>,
 }
-  // No mismatch is under two explanations, or both explained and unexplained.
+  // No mismatch is under two explanations, or is more than one of explained, tolerated and
+  // unexplained.
   claim every i, counted in @counted {
     every mismatch in counted {
       not @unexplained.has(mismatch)
+        and not @tolerated.has(mismatch)
         and every earlier in 0..i { not @counted[earlier].has(mismatch) }
     }
   }
+  claim every mismatch in @tolerated { not @unexplained.has(mismatch) }
 
 pub fn tally(run: Run, approved: [Explanation]) -> Ledger {
   claim result.counted.size == approved.size and is_fair(run, approved, result.counted)
   claim every mismatch: Mismatch {
-    result.unexplained.has(mismatch) == is_open(run, approved, approved.size, mismatch)
+    is_left = is_open(run, approved, approved.size, mismatch)
+    result.untaken.has(mismatch) == is_left
+      and result.tolerated.has(mismatch) == (is_left and is_close(run, mismatch))
+      and result.unexplained.has(mismatch) == (is_left and not is_close(run, mismatch))
   }
 
-  claim result.counted.sum(it => it.size) + result.unexplained.size == run.mismatches.size
+  claim result.counted.sum(it => it.size) + result.tolerated.size + result.unexplained.size
+    == run.mismatches.size
 
-  var counted = List<List<Mismatch>>(), unexplained = copy run.mismatches
+  // With no tolerance, the pile is all that the defects leave.
+  claim if run.columns.all(column => column.tolerance is none) {
+    result.tolerated.is_empty() and result.unexplained == result.untaken
+  }
+
+  var counted = List<List<Mismatch>>(), untaken = copy run.mismatches
   for done, explanation in approved {
     // The pile is always what the explanations so far have left.
-    invariant every it: Mismatch { unexplained.has(it) == is_open(run, approved, done, it) }
+    invariant every it: Mismatch { untaken.has(it) == is_open(run, approved, done, it) }
 
-    counted.push(take_covered(run, explanation, edit unexplained))
+    counted.push(take_covered(run, explanation, edit untaken))
   }
 
-  Ledger { counted, unexplained }
+  tolerated = untaken.filter(it => run.is_within_tolerance(it))
+  unexplained = untaken.filter(it => not run.is_within_tolerance(it))
+  Ledger { counted, untaken, tolerated, unexplained }
 }
 
 // Whether this is a mismatch that none of the first `count` explanations covers.
 spec fn is_open(run: Run, approved: [Explanation], count: Int, mismatch: Mismatch) -> Bool {
   run.mismatches.has(mismatch) and every i in 0..count { not approved[i].covers(run, mismatch) }
+}
+
+// Whether both values are numbers, and no further apart than their column's tolerance.
+spec fn is_close(run: Run, cell: Mismatch) -> Bool {
+  limit = run.columns.get(cell.column)?.tolerance?.limit else return false
+  values = run.records.get(cell.record)?.values else return false
+  values.legacy.get(cell.column) is some(:number(before))
+    and values.replacement.get(cell.column) is some(:number(after))
+    and -limit.units <= after.units - before.units <= limit.units
 }
 
 // Each explanation gets just the mismatches that it covers, and that no earlier one does.

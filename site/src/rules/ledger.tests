@@ -35,3 +35,24 @@ test "a condition reads the value from before the slip" {
   evidence = narrowed.evidence(signs())
   expect (evidence.reproduced, evidence.counterexamples) == ([0], [2, 3])
 }
+
+test "only two numbers within their own column's tolerance are tolerated, in exact decimals" {
+  paired = run_of(
+    "id,fee,tip 1,1.10,1.10 2,0.005,0 3,1.00,0 4,,0 5,*****,0 6,7.00,0",
+    "id,fee,tip 1,1.09,1.09 2,-0.005,0 3,0.989999999999999999,0 4,0.00,0 5,0.00,0 6,7.01,0",
+    tolerances: [("fee", "0.01")],
+  )
+
+  ledger = tally(paired, [])
+  expect ledger.tolerated.map(it => (it.record + 1, it.column)) == [(1, 1), (2, 1), (6, 1)]
+  expect ledger.unexplained.map(it => (it.record + 1, it.column))
+    == [(1, 2), (3, 1), (4, 1), (5, 1)]
+  expect ledger.untaken == paired.mismatches
+}
+
+test "a defect takes its mismatches, however small" {
+  paired = run_of("id,fee 1,-0.005 2,1.00", "id,fee 1,0.005 2,1.01", tolerances: [("fee", "0.01")])
+  ledger = tally(paired, [lost])
+  expect ledger.counted == [paired.mismatches[..1]] and ledger.tolerated == paired.mismatches[1..]
+  expect ledger.unexplained.is_empty()
+}

@@ -1,5 +1,6 @@
 // A parallel run: the records that both systems put out, and every cell in which they differ.
 import ./amount { Amount, Places }
+import ./tolerance { Tolerance }
 import ./value { Value }
 
 pub table Side | label: Str | phrase: Str {
@@ -45,6 +46,8 @@ pub data Column {
   is_blank: Bool,
   // It identifies the records, though the analyst hasn't said so.
   is_guessed_identifier: Bool = false,
+  // Only a column of numbers has one.
+  tolerance: Tolerance? = none,
 }
 
 pub fn Column.most_places(self) -> Places { max(@places.legacy, @places.replacement) }
@@ -154,4 +157,9 @@ pub fn Run.mismatches_in(self, column: Size) -> List<Mismatch> {
 // The new value less the old one, if both are numbers.
 pub fn Run.gap(self, cell: Mismatch) -> Amount? {
   (try @value(cell, :replacement).as_number()).minus(try @value(cell, :legacy).as_number())
+}
+
+pub fn Run.is_within_tolerance(self, cell: Mismatch) -> Bool {
+  allowed = @columns[cell.column].tolerance else return false
+  allowed.allows(@gap(cell) else return false)
 }

@@ -16,13 +16,13 @@ pub fn strength_of(counts: Counts) -> Strength {
   }
 }
 
-// `finding` is a place among the findings, and `gain` is how many it would take off the pile.
+// `finding` is a place among the findings, and `gain` is how many mismatches it would take.
 pub data Proposal { key finding: Size, gain: Int }
 
 // A finding waits out of sight while better ones would explain all that it does. It comes forward
 // if they're rejected. Causes are listed before their knock-on effects, and doubtful ones go last.
-pub fn proposals(findings: [Finding], review: Review, unexplained: [Mismatch]) -> List<Proposal> {
-  pile = Set.of(unexplained)
+pub fn proposals(findings: [Finding], review: Review, untaken: [Mismatch]) -> List<Proposal> {
+  pile = Set.of(untaken)
   var open = List<Proposal>()
   for at, finding in findings {
     if finding.waits_behind is some(knock_on) and not review.has_rejected(knock_on) { continue }

@@ -9,7 +9,7 @@ import ../words
 import ./analysis { Analysis }
 
 fn queue_of(found: Analysis, review: Review) -> List<Proposal> {
-  proposals(found.findings, review, ledger.tally(found.run, review.approved).unexplained)
+  proposals(found.findings, review, ledger.tally(found.run, review.approved).untaken)
 }
 
 fn headlines(found: Analysis, review: Review = Review {}) -> List<Text> {
