@@ -59,7 +59,7 @@ test "wherever a date is shown, its year has the digits that it was printed with
   paired = run_of(output(all, :legacy), output(all, :replacement))
   tallied = ledger.tally(paired, [])
   (markdown, spreadsheet) =
-    (exports.report(paired, [], [], tallied), exports.spreadsheet(paired, [], tallied))
+    (exports.report(paired, [], [], tallied), exports.spreadsheet(paired, [], [], tallied))
   for id, both in all {
     cell = Mismatch { record: id, column: 1 }
     for side in Side.all {

@@ -101,3 +101,15 @@ fn accident_in(run: Run, column: Size, formula: Formula) -> Accident {
   cells = run.mismatches.filter(cell => lucky.has(cell.record) and formula.reads(cell.column))
   Accident { column, parts: formula.inputs(), records, cells }
 }
+
+// Whether it's in a column whose totals agree, or cancels among the parts of a calculated one.
+pub spec fn cancels(run: Run, formulas: [Formula?], cell: Mismatch) -> Bool {
+  (is_numeric(run, cell.column) and totals.agree(run.records, cell.column))
+    or any accident in accidents(run, formulas) { accident.cells.has(cell) }
+}
+
+pub fn cancelling(run: Run, formulas: [Formula?]) -> Set<Mismatch> {
+  claim every cell in run.mismatches { result.has(cell) == cancels(run, formulas, cell) }
+
+  Set.of(hidden(run).flat_map(it => it.cells) + accidents(run, formulas).flat_map(it => it.cells))
+}

@@ -4,6 +4,7 @@ import ../rules/formula { Formula }
 import ../rules/ledger { Ledger }
 import ../rules/run { Mismatch, Run, Side }
 import ../words
+import ./allowances
 import ./balances { Accident, Balance }
 import ./clues { Remainder }
 import ./defects { Defect }
@@ -11,17 +12,22 @@ import ./pairing_notes
 
 const max_examples = 3
 
-// One row for each mismatch, and one for each record that has no partner.
-pub fn spreadsheet(run: Run, listed: [Defect], ledger: Ledger) -> Text {
-  claim csv.Writer.write_row.calls.size == 1 + run.mismatches.size + run.strays.size
+// One row for each mismatch that's to be reported, and one for each record that has no partner.
+pub fn spreadsheet(run: Run, formulas: [Formula?], listed: [Defect], ledger: Ledger) -> Text {
+  spec due = reported(run, formulas, ledger)
+  claim csv.Writer.write_row.calls.size == 1 + due.size + run.strays.size
   claim before csv.Writer.write_row(_, row) {
-    belongs_at(row, csv.Writer.write_row.calls.size - 1, run, ledger)
+    belongs_at(row, csv.Writer.write_row.calls.size - 1, run, due, ledger)
   }
 
   var out = csv.Writer.for_people(',')
   out.write_row(["record", "column", "old", "new", "difference", "defect", "explanation"])
   owners = ledger.owners()
-  for cell in run.mismatches { out.write_row(row_of(run, listed, cell, owners.get(cell))) }
+  tolerated = Set.of(ledger.tolerated)
+  for cell in reported(run, formulas, ledger) {
+    out.write_row(row_of(run, listed, cell, owners.get(cell), tolerated.has(cell)))
+  }
+
   for stray in run.strays {
     out.write_row([stray.label, "", "", "", "", "", "Only in {stray.side.phrase}"])
   }
@@ -30,35 +36,58 @@ pub fn spreadsheet(run: Run, listed: [Defect], ledger: Ledger) -> Text {
   "\u{feff}{out.take_text()}"
 }
 
-// Whether this is the right row for a place under the header: first each of the run's mismatches,
-// under the defect that the ledger has it under, and then each record that has no partner.
-spec fn belongs_at(row: [Text], at: Int, run: Run, ledger: Ledger) -> Bool {
+// A tolerated mismatch is left out unless it cancels in a total, since those are always reported
+// individually.
+fn reported(run: Run, formulas: [Formula?], ledger: Ledger) -> List<Mismatch> {
+  claim result == run.mismatches.filter(
+    cell => not ledger.tolerated.has(cell) or balances.cancels(run, formulas, cell)
+  )
+
+  if ledger.tolerated.is_empty() { return run.mismatches }
+  (tolerated, cancelling) = (Set.of(ledger.tolerated), balances.cancelling(run, formulas))
+  run.mismatches.filter(cell => not tolerated.has(cell) or cancelling.has(cell))
+}
+
+// Whether this is the right row for a place under the header: first each mismatch that's due, as
+// the ledger counts it, and then each record that has no partner.
+spec fn belongs_at(row: [Text], at: Int, run: Run, due: [Mismatch], ledger: Ledger) -> Bool {
   if at < 0 { return true }
-  if run.mismatches.get(at) is some(cell) {
-    return any owner: Size? { ledger.puts(cell, owner) and tells_of(row, run, cell, owner) }
+  if due.get(at) is some(cell) {
+    return any owner: Size? {
+      ledger.puts(cell, owner) and tells_of(row, run, cell, owner, ledger.tolerated.has(cell))
+    }
   }
 
-  run.strays.get(at - run.mismatches.size) is some(stray)
+  run.strays.get(at - due.size) is some(stray)
     and row.size == 7
     and row[0] == stray.label
     and row[5] == ""
 }
 
-spec fn tells_of(row: [Text], run: Run, cell: Mismatch, owner: Size?) -> Bool {
+spec fn tells_of(row: [Text], run: Run, cell: Mismatch, owner: Size?, is_tolerated: Bool) -> Bool {
   row.size == 7
     and run.records.get(cell.record)?.label == row[0]
     and run.columns.get(cell.column)?.name == row[1]
     and if owner is some(at) {
       row[5] == "D{at + 1}"
     } else {
-      row[5] == "" and row[6] == "Unexplained"
+      row[5] == ""
+        and row[6]
+          == (if is_tolerated { "Tolerated, but cancels in a total" } else { "Unexplained" })
     }
 }
 
-fn row_of(run: Run, listed: [Defect], cell: Mismatch, owner: Size?) -> List<Text> {
-  claim tells_of(result, run, cell, owner)
+fn row_of(
+  run: Run,
+  listed: [Defect],
+  cell: Mismatch,
+  owner: Size?,
+  is_tolerated: Bool,
+) -> List<Text> {
+  claim tells_of(result, run, cell, owner, is_tolerated)
 
   (record, column) = (run.records[cell.record], run.columns[cell.column])
+  status = if is_tolerated { "Tolerated, but cancels in a total" } else { "Unexplained" }
   [
     record.label,
     column.name,
@@ -66,7 +95,7 @@ fn row_of(run: Run, listed: [Defect], cell: Mismatch, owner: Size?) -> List<Text
     column.plain(record.value(:replacement, cell.column), :replacement),
     run.gap(cell)?.plain(column.most_places()) else "",
     owner.map(words.defect_name) else "",
-    owner.map(at => words.title(listed[at].explanation, run.columns)) else "Unexplained",
+    owner.map(at => words.title(listed[at].explanation, run.columns)) else status,
   ]
 }
 
@@ -154,6 +183,10 @@ spec fn Section.sums_up(self, run: Run, ledger: Ledger) -> Bool {
     and @states("Records with no partner", run.strays.size)
     and @counts(run.mismatches)
     and @states("Explained", ledger.counted.sum(cells => cells.size))
+    and (ledger.tolerated.is_empty() or @states("Tolerated", ledger.tolerated.size))
+    and (every allowance in allowances.of_columns(run, ledger.tolerated) {
+      @facts.has("  - {allowance.line(run)}")
+    })
     and @states("Unexplained", ledger.unexplained.size)
     and if pairing_notes.uncompared(run) is some(uncompared) {
       every line in uncompared.lines {
@@ -230,9 +263,11 @@ fn tallies(run: Run, ledger: Ledger) -> List<Text> {
     figure("Records with no partner", run.strays.size),
     figure("Mismatches", run.mismatches.size),
     figure("Explained", ledger.counted.sum(cells => cells.size)),
-    figure("Unexplained", ledger.unexplained.size),
   ]
 
+  if not ledger.tolerated.is_empty() { lines.push(figure("Tolerated", ledger.tolerated.size)) }
+  lines.extend(allowances.of_columns(run, ledger.tolerated).map(it => "  - {it.line(run)}"))
+  lines.push(figure("Unexplained", ledger.unexplained.size))
   if pairing_notes.ambiguity(run) is some(warning) { lines.push("- {warning}") }
   if pairing_notes.uncompared(run) is some(uncompared) {
     lines.push("- {uncompared.heading()}:")

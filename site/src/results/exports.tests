@@ -1,22 +1,29 @@
 // Takes drawn outputs from the paste to both downloads, and reads those back.
 import ../casefile { Case, Setup }
+import ../helpers { lines, tolerances_of }
 import ../reading/pairing
 import ../rules/formula
 import ../rules/run { Both }
 
 data Downloads { rows: List<List<Text>>, markdown: Text }
 
-// Every explanation that's found is approved, so many of them overlap.
-fn download(legacy: Str, replacement: Str, formulas: [(Text, Text)] = []) -> Downloads {
-  var setup = Setup { formulas: Map.of(formulas, it => it) }
+// Unless it's told not to, it approves every explanation that's found, so many of them overlap.
+fn download(
+  legacy: Str,
+  replacement: Str,
+  formulas: [(Text, Text)] = [],
+  tolerances: [(Text, Text)] = [],
+  approves: Bool = true,
+) -> Downloads {
+  var setup = Setup { formulas: Map.of(formulas, it => it), tolerances: tolerances_of(tolerances) }
   setup.treatments["id"] = :identifier
   case = Case { outputs: Both { legacy, replacement }, setup }
   :analyzed(found) = case.examine() else panic("the outputs were refused")
-  approved = found.findings.map(it => it.explanation)
+  approved = found.findings.filter(_ => approves).map(it => it.explanation)
   tallied = ledger.tally(found.run, approved)
   listed = defects.list(found.run, approved, tallied)
   Downloads {
-    rows: csv.rows(spreadsheet(found.run, listed, tallied), ',')[1..]
+    rows: csv.rows(spreadsheet(found.run, found.formulas, listed, tallied), ',')[1..]
       .map(row => row.map(cell => csv.unescape_formula(cell))),
     markdown: report(found.run, found.formulas, listed, tallied),
   }
@@ -102,6 +109,66 @@ test "both downloads have each difference once, and agree on what it's counted u
   expect files.figures("## Unexplained", "Mismatches").sum() == left
   expect files.figures("## Errors that cancel", "Mismatches").sum()
     == (if gaps.sum() == 0 { gaps.size } else { 0 })
+}
+
+test "a tolerance takes just the small unexplained rows, and leaves the CSV any that cancel" (
+  bills: Bills,
+  allowed: Fee,
+  approves: Bool,
+) {
+  (legacy, replacement, limit) =
+    (output(bills, :legacy), output(bills, :replacement), allowed.abs())
+  plain = download(legacy, replacement, approves: approves)
+  files = download(legacy, replacement, tolerances: [("fee", "{limit}")], approves: approves)
+  totals_agree =
+    bills.filter(it => it.presence == :both).sum(it => it.fee.replacement - it.fee.legacy) == 0
+
+  var rows = List<List<Text>>(), gaps = List<Int>()
+  for row in plain.rows {
+    gap = row[4].strip_suffix(".00")?.to_int()
+    if row[6] == "Unexplained" and gap is some(size) and size.abs() <= limit {
+      gaps.push(size)
+      if totals_agree { rows.push(row[..6] + ["Tolerated, but cancels in a total"]) }
+    } else {
+      rows.push(row)
+    }
+  }
+
+  expect files.rows == rows
+  if gaps.is_empty() {
+    expect files.markdown == plain.markdown
+    return
+  }
+
+  left = rows.count(row => row[6] == "Unexplained")
+  net = "{if gaps.sum() > 0 { "+" } else { "" }}{gaps.sum()}.00".replace("-", "−")
+  verb = if gaps.size == 1 { "is" } else { "are" }
+  expect files.markdown.contains(
+    "- Tolerated: {gaps.size}\n  - {gaps.size} in fee {verb} within {limit}, with a net of {net}\n- Unexplained: {left}\n"
+  )
+  expect files.figures("## Unexplained", "Mismatches").sum() == left
+  for (heading, label) in [
+    ("# ", "Mismatches"), ("# ", "Explained"), ("## D", "Mismatches"), ("## Errors", "Mismatches"),
+  ] {
+    expect files.figures(heading, label) == plain.figures(heading, label)
+  }
+}
+
+test "tolerated parts that cancel within a record stay in the CSV, and the others don't" {
+  files = download(
+    lines("id,fee,tax,total 1,10.00,1.00,11.00 2,20.00,2.00,22.00"),
+    lines("id,fee,tax,total 1,10.01,0.99,11.00 2,20.01,2.00,22.01"),
+    formulas: [("total", "fee + tax")],
+    tolerances: [("fee", "0.01"), ("tax", "0.01"), ("total", "0.01")],
+    approves: false,
+  )
+
+  expect files.rows.map(row => row.join("|")) == [
+    "1|fee|10.00|10.01|0.01||Tolerated, but cancels in a total",
+    "1|tax|1.00|0.99|-0.01||Tolerated, but cancels in a total",
+  ]
+  expect files.figures("# ", "Tolerated") == [4] and files.figures("# ", "Unexplained") == [0]
+  expect files.figures("## Errors that cancel among", "Mismatches") == [2]
 }
 
 type Drift = Int where -1 <= it <= 1
@@ -214,7 +281,7 @@ test "no extreme value stops a run short of its downloads" (
   listed = defects.list(found.run, approved, tallied)
   expect report(found.run, found.formulas, listed, tallied)
     .contains("- Mismatches: {found.run.mismatches.size}\n")
-  expect csv.rows(spreadsheet(found.run, listed, tallied), ',').size
+  expect csv.rows(spreadsheet(found.run, found.formulas, listed, tallied), ',').size
     == 1 + found.run.mismatches.size + found.run.strays.size
   for defect in listed {
     for cell in defect.counterexamples {

@@ -21,6 +21,8 @@ fn download_report() {
 }
 
 fn download_spreadsheet() {
-  text = exports.spreadsheet(session.analysis.run, session.defects, session.ledger)
+  text = exports.spreadsheet(
+    session.analysis.run, session.analysis.formulas, session.defects, session.ledger,
+  )
   Files.download(File([text], "mismatches.csv"))
 }
