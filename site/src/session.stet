@@ -4,6 +4,7 @@ import storage
 import worker
 import ./casefile { Case, Decisions, Format, Problem }
 import ./desk
+import ./results/allowances as allowance_list
 import ./results/defects as defect_list
 import ./results/pairing_notes
 import ./rules/explanation { Explanation }
@@ -37,6 +38,7 @@ live layout = casefile.layout_of(@analysis.run.columns)
 pub live review = @decisions.value.reviews.get(@layout) else Review {}
 pub live ledger = ledgers.tally(@analysis.run, @review.approved)
 pub live defects = defect_list.list(@analysis.run, @review.approved, @ledger)
+pub live allowances = allowance_list.of_columns(@analysis.run, @ledger.tolerated)
 pub live owners = @ledger.owners()
 
 // Another tab has changed this run's matches, and the decisions have moved with them.

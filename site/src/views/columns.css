@@ -6,6 +6,7 @@ form { grid-template-columns: minmax(0, 1fr); max-width: none }
 .list-of-columns { max-height: max(12rem, 100dvh - 18rem) }
 
 input { min-width: min(14rem, 45vw); width: 100% }
+.tolerance { min-width: 0; width: 5.5rem }
 
 .match { align-items: center; display: flex; gap: 0.5rem; justify-content: space-between }
 .match :global(select) { width: 8rem }

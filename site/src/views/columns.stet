@@ -9,6 +9,7 @@ import ../reading/pairing { Treatment }
 import ../reading/sheet
 import ../results/pairing_notes
 import ../rules/run { Both, Column, DateOrder, Side }
+import ../rules/tolerance { Tolerance }
 import ../session
 import ./matching { MatchField }
 
@@ -20,6 +21,7 @@ Row is fields.Fields
 data Draft {
   key name: Text,
   treatment: Treatment?,
+  tolerance: Text,
   formula: Text,
   partner: Text,
   orders: Both<DateOrder?>,
@@ -46,6 +48,7 @@ pub view ColumnsDialog(on.close) {
       sortable: false,
     ),
     data_table.column("treatment", "Use", has_data: false),
+    data_table.column("tolerance", "Tolerance", has_data: false),
     data_table.column("orders", "Date order", has_data: false),
     data_table.column("respelled", "Taken as the same", has_data: false),
     data_table.column("formula", "Calculated as", has_data: false),
@@ -55,8 +58,9 @@ pub view ColumnsDialog(on.close) {
   })
 
   fn apply() {
-    setup = revised(session.setup, @columns, @drafts)
-    @mistakes = setup.read_formulas(as_drafted(@columns, @drafts)).mistakes
+    var setup = revised(session.setup, @columns, @drafts)
+    @mistakes = set_tolerances(edit setup, @drafts)
+    @mistakes += setup.read_formulas(as_drafted(@columns, @drafts)).mistakes
     if not @mistakes.is_empty() { return }
     session.open(Case { ..session.case, setup })
     on.close()
@@ -68,7 +72,8 @@ pub view ColumnsDialog(on.close) {
       <p class="muted">
         "These were guessed from the outputs, and the formulas in gray were found in them. Type "
         "your own, such as (price + fee) * rate / 100, or “none”. If no column identifies the "
-        "records, they’re paired in order."
+        "records, they’re paired in order. A tolerance, such as 0.01, takes differences up to that "
+        "size off the pile."
       </p>
       <data_table.Table table={@table} label="Columns" class="list-of-columns">
         view cell(row, field) {
@@ -90,6 +95,13 @@ pub view ColumnsDialog(on.close) {
               column={@columns[row.position]}
               draft={edit @drafts[row.position]}
             />
+            "tolerance" => if @drafts[row.position].treatment is some(:number) {
+              <input
+                class="tolerance"
+                aria-label="Tolerance for {row.name}"
+                value={edit @drafts[row.position].tolerance}
+              />
+            }
             "orders" => <OrderFields
               column={@columns[row.position]}
               draft={edit @drafts[row.position]}
@@ -174,6 +186,7 @@ fn draft_of(column: Column) -> Draft {
   var draft = Draft {
     name: column.name,
     treatment: pairing.treatment_of(column).map(it => session.setup.treatments.get(name) else it),
+    tolerance: session.setup.tolerances.get(name)?.written else "",
     formula: session.setup.formulas.get(name) else "",
     partner: if column.old_name is none { "" } else { column.name },
     orders: Both { legacy: order_of(column, :legacy), replacement: order_of(column, :replacement) },
@@ -245,6 +258,29 @@ fn revised(take setup: Setup, columns: [Column], drafts: [Draft]) -> Setup {
   }
 
   setup
+}
+
+// Returns a sentence for each that's refused. A column that isn't compared as numbers keeps the one
+// that it had, for when it is again.
+fn set_tolerances(edit setup: Setup, drafts: [Draft]) -> List<Text> {
+  var mistakes = List<Text>()
+  for draft in drafts {
+    if draft.treatment is not some(:number) { continue }
+    given = Tolerance.read(draft.tolerance.trim()) catch _ {
+      mistakes.push(
+        "{draft.name}: A tolerance is written in digits, with one point at most, such as 0.01."
+      )
+      continue
+    }
+
+    name = sheet.name_key(draft.name)
+    match given {
+      some(found) => setup.tolerances[name] = found
+      none => _ = setup.tolerances.swap_remove(name)
+    }
+  }
+
+  mistakes
 }
 
 fn set_order(edit orders: Orders, name: Text?, order: DateOrder?) {

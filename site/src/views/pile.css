@@ -7,13 +7,14 @@ h1 strong { font-size: 3.4rem; font-variant-numeric: lining-nums; font-weight: 6
 .whole { color: var(--muted-foreground) }
 .whole, .link { font-size: 0.82rem }
 
-.skipped, .uncompared, .date-orders { background: var(--warning-soft); border: 0; border-radius: var(--radius); font-size: 0.82rem; margin-top: 0.5rem; overflow-wrap: anywhere; padding: 0.35rem 0.7rem }
+.allowances, .skipped, .uncompared, .date-orders { background: var(--warning-soft); border: 0; border-radius: var(--radius); font-size: 0.82rem; margin-top: 0.5rem; overflow-wrap: anywhere; padding: 0.35rem 0.7rem }
 .skipped summary, .uncompared summary { font-weight: 600; margin: 0; padding: 0 }
 .skipped pre { background: none; border: 0; border-radius: 0; font: 0.78rem/1.5 var(--font-figures); margin: 0.15rem 0 0; max-height: 9rem; overflow: auto; padding: 0 }
 .uncompared ul { list-style: none; margin: 0; padding: 0 }
-.uncompared li, .date-orders li + li { margin: 0.15rem 0 0 }
-.date-orders { list-style: none }
-.date-orders li:first-child { margin: 0 }
+.allowances li + li, .uncompared li, .date-orders li + li { margin: 0.15rem 0 0 }
+.allowances { background: var(--greenbar) }
+.allowances, .date-orders { list-style: none }
+.allowances li:first-child, .date-orders li:first-child { margin: 0 }
 
 .legend { color: var(--muted-foreground); font-size: 0.78rem; line-height: 1.5; list-style: none; margin-top: 0.75rem; padding: 0 }
 .legend li { margin: 0 }

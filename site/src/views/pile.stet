@@ -23,6 +23,11 @@ pub view Pile() {
         "of {@run.mismatches.size.with_noun("mismatch", "mismatches")} in "
         "{@run.records.size.with_noun("record", "records")}, {pairing_notes.basis(@run)}"
       </p>
+      if not session.allowances.is_empty() {
+        <ul class="allowances" aria-label="Tolerated mismatches">
+          for allowance in session.allowances { <li>{allowance.line(@run)}</li> }
+        </ul>
+      }
       if not @run.strays.is_empty() {
         <button class="link" on.click={desk.show(:strays)}>
           "{@run.strays.size.with_noun("more record has", "more records have")} no partner"

@@ -1,0 +1,132 @@
+import csv
+import test_tabs { BrowserTab, css, open_tab, role, wait }
+import ./scenes { compare, download, headline, open_with, rows, set_columns, settle, show, summary }
+
+with test_tabs
+
+const old_fees = "id,fee 1,10.00 2,20.00 3,30.00 4,40.00 5,50.00"
+const new_fees = "id,fee 1,10.01 2,20.01 3,30.02 4,45.00 5,50.00"
+const two_cents = "2 in fee are within 0.01, with a net of +0.02"
+
+fn tolerate(tab: BrowserTab, name: Str, typed: Str) {
+  set_columns(tab, [("Tolerance for {name}", typed)])
+}
+
+fn open_fees(typed: Str) -> BrowserTab {
+  tab = open_with(old_fees, new_fees)
+  tolerate(tab, "fee", typed)
+  tab
+}
+
+fn tolerated(tab: BrowserTab) -> List<Text> { tab.texts(css(".allowances li")) }
+
+// The record that each of the CSV's rows is about.
+fn exported(tab: BrowserTab) -> List<Text> {
+  csv.rows(download(tab, "Every mismatch (CSV)"), ',')[1..].map(row => row[0])
+}
+
+test "a cent comes off the pile, and gets one line on every tab and in the Markdown" {
+  tab = open_fees(each("0.01", ".01", " 0.01 "))
+  for name in scenes.tabs {
+    show(tab, name)
+    expect headline(tab) == "2 unexplained" and tolerated(tab) == [two_cents]
+  }
+
+  show(tab, "Unexplained")
+  expect rows(tab, ".panel") == ["3 | 30.00 | 30.02 | +0.02", "4 | 40.00 | 45.00 | +5.00"]
+  expect tab.is_visible("Unexplained 2") and tab.count(css(".clue")) == 0
+  expect exported(tab) == ["3", "4"]
+  expect summary(tab)
+    .ends_with("- Mismatches: 4\n- Explained: 0\n- Tolerated: 2\n  - {two_cents}\n- Unexplained: 2")
+}
+
+test "a wider tolerance takes more, and a narrower one, zero or nothing takes none" {
+  tab = open_fees("0.02")
+  expect tolerated(tab) == ["3 in fee are within 0.02, with a net of +0.04"]
+  tolerate(tab, "fee", each("0.009", "0", ""))
+  expect headline(tab) == "4 unexplained" and tolerated(tab).is_empty()
+  expect summary(tab).ends_with("- Mismatches: 4\n- Explained: 0\n- Unexplained: 4")
+  show(tab, "Unexplained")
+  expect tab.texts(css(".clue")) == ["2 differ by exactly +0.01."]
+}
+
+test "a blank, a text or a hair over the tolerance stays unexplained" {
+  tab = open_with(
+    "id,fee 1,1.10 2,0.005 3,1.00 4, 5,***** 6,7.00",
+    "id,fee 1,1.09 2,-0.005 3,0.989999999999999999 4,0.00 5,0.00 6,7.00",
+  )
+
+  tolerate(tab, "fee", "0.01")
+  expect tolerated(tab) == ["2 in fee are within 0.01, with a net of −0.02"]
+  expect headline(tab) == "3 unexplained" and exported(tab) == ["3", "4", "5"]
+}
+
+test "each column of numbers has its own tolerance, which lies idle while it's compared as text" {
+  tab = open_with("id,fee,tip,due 1,1.00,2.00,2027-01-08", "id,fee,tip,due 1,1.01,2.01,2027-01-09")
+  tab.click("Columns")
+  expect tab.count(css("input.tolerance")) == 2
+  tab.click("Cancel")
+
+  fee = "1 in fee is within 0.01, with a net of +0.01"
+  tip = "1 in tip is within 0.01, with a net of +0.01"
+  tolerate(tab, "fee", "0.01")
+  expect headline(tab) == "2 unexplained" and tolerated(tab) == [fee]
+  tolerate(tab, "tip", "0.01")
+  expect headline(tab) == "1 unexplained" and tolerated(tab) == [fee, tip]
+
+  // A field that has gone can't hold the dialog up.
+  set_columns(tab, [("Tolerance for fee", "a cent"), ("Use of fee", "Compare as text")])
+  expect headline(tab) == "2 unexplained" and tolerated(tab) == [tip]
+  set_columns(tab, [("Use of fee", "Compare as numbers")])
+  expect tolerated(tab) == [fee, tip]
+}
+
+test "anything but digits and a point is refused by its column's name, and changes nothing" {
+  tab = open_fees("0.01")
+  tab.click("Columns")
+  expect tab.value("Tolerance for fee") == "0.01"
+  for typed in ["-0.01", "1%", "0,01", "0.0.1", "a cent"] {
+    tab.type("Tolerance for fee", typed)
+    tab.click("Compare again")
+    expect tab.texts(role(:alert))
+      == ["fee: A tolerance is written in digits, with one point at most, such as 0.01."]
+    expect tab.value("Tolerance for fee") == typed
+    expect headline(tab) == "2 unexplained" and tolerated(tab) == [two_cents]
+  }
+}
+
+test "a tolerance outlasts a reload and a rerun, until she starts over" {
+  tab = open_fees("0.01")
+  wait(1s)
+  tab.reload()
+  settle(tab)
+  expect tolerated(tab) == [two_cents]
+
+  tab.click("Outputs")
+  compare(tab, old_fees, new_fees.replace("45.00", "40.01"))
+  expect tolerated(tab) == ["3 in fee are within 0.01, with a net of +0.03"]
+  expect headline(tab) == "1 unexplained"
+
+  tab.click("Start over")
+  tab.click("Erase")
+  compare(tab, old_fees, new_fees)
+  expect headline(tab) == "4 unexplained" and tolerated(tab).is_empty()
+}
+
+test "two tabs that each give a tolerance keep both" {
+  first = open_with("id,fee,tip 1,1.00,2.00", "id,fee,tip 1,1.01,2.02")
+  wait(1s)
+  second = open_tab("/")
+  settle(second)
+  tolerate(first, "fee", "0.01")
+  wait(1s)
+  tolerate(second, "tip", "0.02")
+  expect headline(second) == "0 unexplained" and tolerated(second).size == 2
+}
+
+test "a matched column can have a tolerance" {
+  tab = open_with(old_fees.replace("fee", "BL-AMT"), new_fees)
+  set_columns(tab, [("Match for BL-AMT", "fee")])
+  tolerate(tab, "fee", "0.01")
+  expect tolerated(tab) == [two_cents]
+}
