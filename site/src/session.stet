@@ -40,6 +40,7 @@ pub live ledger = ledgers.tally(@analysis.run, @review.approved)
 pub live defects = defect_list.list(@analysis.run, @review.approved, @ledger)
 pub live allowances = allowance_list.of_columns(@analysis.run, @ledger.tolerated)
 pub live owners = @ledger.owners()
+pub live tolerated = Set.of(@ledger.tolerated)
 
 // Another tab has changed this run's matches, and the decisions have moved with them.
 live is_behind = @stage == :working
@@ -131,6 +132,6 @@ pub fn reopen(explanation: Explanation) {
 // What has become of one cell, in a few words.
 pub fn status_of(cell: Mismatch) -> Text {
   if not @analysis.run.records[cell.record].differs(cell.column) { return "The systems agree" }
-  owner = @owners.get(cell) else return "Unexplained"
-  "Counted under {words.defect_name(owner)}"
+  if @owners.get(cell) is some(owner) { return "Counted under {words.defect_name(owner)}" }
+  if @tolerated.has(cell) { "Tolerated" } else { "Unexplained" }
 }

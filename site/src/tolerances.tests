@@ -1,6 +1,9 @@
 import csv
 import test_tabs { BrowserTab, css, open_tab, role, wait }
-import ./scenes { compare, download, headline, open_with, rows, set_columns, settle, show, summary }
+import ./scenes {
+  approve, compare, decide, download, grains, headline, open_with, queued, rows, set_columns,
+  settle, show, summary,
+}
 
 with test_tabs
 
@@ -129,4 +132,59 @@ test "a matched column can have a tolerance" {
   set_columns(tab, [("Match for BL-AMT", "fee")])
   tolerate(tab, "fee", "0.01")
   expect tolerated(tab) == [two_cents]
+}
+
+test "an all-clear says how many were tolerated, and not that they were explained" {
+  tab = open_fees("5")
+  expect headline(tab) == "0 unexplained"
+  expect tolerated(tab) == ["4 in fee are within 5, with a net of +5.04"]
+  while tab.count(css(".decision")) > 0 { decide(tab, "Reject") }
+  expect tab.texts(css(".done h2")) == ["Nothing is unexplained"]
+  expect scenes.all_clears(tab)
+    == ["4 mismatches were tolerated.", "Nothing is unexplained. 4 mismatches were tolerated."]
+}
+
+const old_charges = "id,usage,rate,charge 1,1204,0.1496,180.12 2,913,0.1437,131.20 3,7,0.1437,1.01 4,2500,0.0912,228.00 5,333,0.2105,70.10 6,1850,0.0912,168.72"
+const new_charges = "id,usage,rate,charge 1,1204,0.1496,180.11 2,913,0.1437,131.19 3,7,0.1437,1.00 4,2500,0.0912,228.00 5,333,0.2105,70.09 6,1850,0.0912,168.52"
+
+fn heap(tab: BrowserTab) -> List<Int> {
+  ["unexplained", "proposed", "tolerated", "explained"].map(tone => grains(tab, tone))
+}
+
+test "Review proposes what it would with no tolerance, and a defect takes what was tolerated" {
+  tab = open_with(old_charges, new_charges)
+  figures = css(".queue li, .example, .where, .effect b")
+  before = tab.texts(figures)
+  tolerate(tab, "charge", "0.01")
+  expect tolerated(tab) == ["4 in charge are within 0.01, with a net of −0.04"]
+  expect headline(tab) == "1 unexplained" and tab.texts(figures) == before
+  expect queued(tab) == ["Truncation in charge"] and tab.texts(css(".queue .gain")) == ["4"]
+  expect tab.texts(css(".effect"))
+    == ["Approving takes 4 off the pile. That counts 4 tolerated for now."]
+  expect heap(tab) == [1, 4, 0, 0]
+
+  approve(tab, "Truncation in charge")
+  expect summary(tab).ends_with("- Explained: 4\n- Unexplained: 1") and tolerated(tab).is_empty()
+  expect exported(tab) == ["1", "2", "3", "5", "6"] and heap(tab) == [1, 0, 0, 4]
+  expect tab.count(css(".legend .tolerated")) == 0
+
+  tolerate(tab, "charge", "0.25")
+  expect tolerated(tab) == ["1 in charge is within 0.25, with a net of −0.20"]
+  expect heap(tab) == [0, 0, 1, 4] and tab.texts(css(".legend .tolerated")) == ["Tolerated"]
+  expect tab.texts(css(".done p"))
+    == ["1 mismatch was tolerated. The defects that you approved take the rest."]
+  show(tab, "Defects")
+  expect tab.texts(css(".facts div:first-child dd")) == ["4"]
+
+  tab.click("Reopen Truncation in charge")
+  expect tolerated(tab) == ["5 in charge are within 0.25, with a net of −0.24"]
+  expect heap(tab) == [0, 0, 5, 0]
+}
+
+test "a counterexample and its record say that a mismatch is tolerated" {
+  tab = open_with(old_charges, new_charges.replace("131.19", "131.21"))
+  tolerate(tab, "charge", "0.01")
+  expect rows(tab, ".against") == ["2 | 131.20 → 131.19 | 131.20 | 131.21 | Tolerated"]
+  tab.click(css(".against .link"))
+  expect rows(tab, "dialog").last() == "charge | 131.20 | 131.21 | Tolerated"
 }

@@ -1,12 +1,12 @@
 // Lays out each column's mismatches as a heap of grains. The unexplained ones are the core, so the
-// heap shrinks as its outer layers are explained.
+// heap shrinks as its outer layers are explained or tolerated.
 import ../rules/ledger { Ledger }
 import ../rules/run { Mismatch, Run }
 
 const max_grains = 4000
 
 // A `defect` is a place among the approved explanations.
-pub type Tone = unexplained | proposed | defect(Size)
+pub type Tone = unexplained | proposed | tolerated | defect(Size)
 
 // `path` has a dot for each grain. Grains are two units apart, and the heap stands on y = 0.
 pub data Layer { tone: Tone, path: Text }
@@ -15,16 +15,21 @@ pub data Heap { key column: Size, total: Int, unexplained: Int, rows: Int, layer
 // In a very large run, one grain stands for several mismatches.
 pub fn grain_size(run: Run) -> Int { max(1, run.mismatches.size.ceil_div(max_grains)) }
 
-// `proposed` has the unexplained mismatches that are to stand out.
+// `proposed` has the mismatches that are to stand out, which may be unexplained or tolerated.
 pub fn lay_out(run: Run, ledger: Ledger, proposed: [Mismatch]) -> List<Heap> {
+  lit = Set.of(proposed)
   var heaps = List<Heap>()
   for column in 0..run.columns.size {
     total = count_in(run.mismatches, column)
     if total == 0 { continue }
 
     unexplained = count_in(ledger.unexplained, column)
-    lit = count_in(proposed, column)
-    var counts: List<(Tone, Int)> = [(:unexplained, unexplained - lit), (:proposed, lit)]
+    var counts: List<(Tone, Int)> = [
+      (:unexplained, ledger.unexplained.count(cell => cell.column == column and not lit.has(cell))),
+      (:proposed, count_in(proposed, column)),
+      (:tolerated, ledger.tolerated.count(cell => cell.column == column and not lit.has(cell))),
+    ]
+
     for i, counted in reverse ledger.counted {
       counts.push((:defect(i), count_in(counted, column)))
     }

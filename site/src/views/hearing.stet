@@ -110,6 +110,7 @@ view Lookalikes(habits: List<Habit>) {
 view Decision(hearing: Hearing) {
   live against = hearing.evidence.counterexamples.size
   live taken = hearing.evidence.reproduced.size - hearing.gain.size
+  live tolerated = hearing.gain.count(cell => session.tolerated.has(cell))
   live is_circular = session.review.is_circular_with(hearing.explanation)
 
   <div class="decision">
@@ -130,6 +131,7 @@ view Decision(hearing: Hearing) {
         "other away. To approve this one, first reopen that under Defects."
       } else {
         "Approving takes " <b>{hearing.gain.size.with_commas()}</b> " off the pile."
+        if @tolerated > 0 { " That counts {@tolerated.with_commas()} tolerated for now." }
         if @taken > 0 {
           " It also fits {@taken.with_commas()} that an approved defect keeps."
         }

@@ -26,6 +26,11 @@ h1 strong { font-size: 3.4rem; font-variant-numeric: lining-nums; font-weight: 6
 .unexplained { --tone: var(--grain) }
 .proposed { --tone: var(--highlight) }
 
+/* A tolerated grain is a speck, so that it isn't told from an explained one by its color alone. */
+.tolerated { --tone: var(--muted-foreground) }
+.legend .tolerated::before { scale: 0.5 }
+.heaps path.tolerated { stroke-width: 0.8 }
+
 .heaps { align-items: end; display: flex; flex: auto; list-style: none; min-width: 0; overflow-x: auto; padding: 0 }
 .heaps li { flex: 1 0 auto; margin: 0 }
 .heaps button { border-radius: var(--radius); display: grid; font-size: 0.78rem; gap: 0; justify-items: center; line-height: 1.35; opacity: 1; outline-offset: -2px; padding: 0.3rem 0; width: 100% }

@@ -52,6 +52,7 @@ pub view Pile() {
           <li class="unexplained">
             if @grain == 1 { "A grain is one mismatch" } else { "A grain is {@grain} mismatches" }
           </li>
+          if not session.allowances.is_empty() { <li class="tolerated">"Tolerated"</li> }
           <li class="explained">"Explained"</li>
           <li class="proposed" class.unused={@proposed.is_empty()}>
             "The explanation below would take it"
@@ -96,6 +97,7 @@ view HeapFigure(heap: Heap, scale: F64) {
           match layer.tone {
             :unexplained => <path class="unexplained" d={layer.path}/>
             :proposed => <path class="proposed" d={layer.path}/>
+            :tolerated => <path class="tolerated" d={layer.path}/>
             :defect(at) => <path class="explained defect-{at % 8}" d={layer.path}/>
           }
         }

@@ -58,8 +58,16 @@ view NothingToReview() {
         <p>"Every record that was paired has the same values in the columns that were compared."</p>
       }
     } else if @left == 0 {
-      <h2>"Every mismatch is explained"</h2>
-      <p>"Each one is reproduced exactly by an explanation that you approved."</p>
+      if session.tolerated.size == 0 {
+        <h2>"Every mismatch is explained"</h2>
+        <p>"Each one is reproduced exactly by an explanation that you approved."</p>
+      } else {
+        <h2>"Nothing is unexplained"</h2>
+        <p>
+          {words.tolerated(session.tolerated.size)}
+          if session.owners.size > 0 { " The defects that you approved take the rest." }
+        </p>
+      }
       if session.uncompared is not none { <p>"That’s only for the columns that were compared."</p> }
     } else {
       <h2>"Nothing more to propose"</h2>

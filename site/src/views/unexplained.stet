@@ -14,6 +14,7 @@ pub view UnexplainedPanel() {
     limit = if session.uncompared is none { "" } else { " in the columns that were compared" }
     <p class="blank-slate">
       "Nothing is unexplained{limit}."
+      if session.tolerated.size > 0 { " {words.tolerated(session.tolerated.size)}" }
       if session.blind_spot is some(caution) { " {caution}" }
     </p>
   } else {
