@@ -188,3 +188,30 @@ test "a counterexample and its record say that a mismatch is tolerated" {
   tab.click(css(".against .link"))
   expect rows(tab, "dialog").last() == "charge | 131.20 | 131.21 | Tolerated"
 }
+
+const cancelling_cents: List<Text> = ["1 | 10.00 | 10.01 | +0.01", "2 | 20.00 | 19.99 | −0.01"]
+
+test "tolerated errors that cancel in the total are still reported individually" {
+  tab = open_with("id,fee 1,10.00 2,20.00", "id,fee 1,10.01 2,19.99")
+  tolerate(tab, "fee", "0.01")
+  expect headline(tab) == "0 unexplained"
+  expect tolerated(tab) == ["2 in fee are within 0.01, with a net of 0.00"]
+  show(tab, "Totals")
+  expect rows(tab, ".in-column") == cancelling_cents and tab.count(css(".in-tolerance")) == 0
+  expect exported(tab) == ["1", "2"]
+  expect download(tab, "Defect list (Markdown)")
+    .contains("## Errors that cancel in the total of fee")
+}
+
+test "tolerated errors that only partly cancel leave the CSV, and are listed under Totals" {
+  tab = open_fees("0.01")
+  show(tab, "Totals")
+  expect tab.count(css(".in-tolerance")) == 0
+
+  tab.click("Outputs")
+  compare(tab, old_fees, new_fees.replace("20.01", "19.99"))
+  show(tab, "Totals")
+  expect tab.texts(css(".in-tolerance h2"))
+    == ["The errors in fee partly cancel, and 2 are tolerated"]
+  expect rows(tab, ".in-tolerance") == cancelling_cents and exported(tab) == ["3", "4"]
+}

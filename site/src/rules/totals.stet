@@ -74,6 +74,7 @@ fn Total.add(edit self, legacy: i128, replacement: i128) {
 
 pub fn Total.net(self) -> Amount { @sums.replacement.minus(@sums.legacy) }
 pub fn Total.gross(self) -> Amount { @higher.sum.minus(@lower.sum) }
+pub fn Total.goes_both_ways(self) -> Bool { @higher.count > 0 and @lower.count > 0 }
 
 // The records in which a calculated column agrees, though several of its inputs don't.
 pub fn right_by_accident(run: Run, column: Size, formula: Formula) -> List<Size> {

@@ -2,6 +2,7 @@
 import fields
 import extra/data_table
 import ../reading/sheet
+import ../results/allowances { Allowance }
 import ../results/balances { Accident, Balance }
 import ../rules/amount { Places }
 import ../rules/totals { Drift, Total }
@@ -26,7 +27,12 @@ pub view TotalsPanel() {
       <section class="sums card"><TotalsTable all={@all}/></section>
       <div class="hidden-errors">
         for balance in @all {
-          if balance.is_hidden() { <HiddenInColumn balance={balance}/> }
+          if balance.is_hidden() {
+            <HiddenInColumn balance={balance}/>
+          } else if balance.total.goes_both_ways()
+              and session.allowances.first_where(it => it.column == balance.column) is some(found) {
+            <ToleratedInColumn allowance={found}/>
+          }
         }
         for accident in balances.accidents(@run, session.analysis.formulas) {
           <HiddenInRecords accident={accident}/>
@@ -112,6 +118,19 @@ view HiddenInColumn(balance: Balance) {
     </h2>
     <p class="muted">"Each one is still a mismatch of its own."</p>
     <CellTable cells={balance.cells} label="Mismatches in {@name}" page_size={5}/>
+  </section>
+}
+
+// No other list has these, and errors that cancel are always reported individually.
+view ToleratedInColumn(allowance: Allowance) {
+  live name = session.analysis.run.columns[allowance.column].name
+
+  <section class="in-tolerance card">
+    <h2>
+      "The errors in {@name} partly cancel, and {allowance.cells.size.with_noun("is", "are")} tolerated"
+    </h2>
+    <p class="muted">"Each one is still a mismatch of its own."</p>
+    <CellTable cells={allowance.cells} label="Tolerated in {@name}" page_size={5}/>
   </section>
 }
 
