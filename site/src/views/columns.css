@@ -1,9 +1,10 @@
 .setup { max-width: calc(100vw - 1rem); width: 78rem }
-form { grid-template-columns: minmax(0, 1fr); max-width: none }
 .setup :global(td) { height: auto; padding-block: 0.25rem }
 
-/* The list scrolls, so that the heading and the buttons stay in view. */
-.list-of-columns { max-height: max(12rem, 100dvh - 18rem) }
+/* The list takes what height is left and scrolls, so that the rest stays in view. */
+.setup[open] { display: flex; flex-direction: column; gap: 1.25rem }
+form { display: contents }
+.list-of-columns { max-height: none; min-height: 7rem }
 
 input { min-width: min(14rem, 45vw); width: 100% }
 .tolerance { min-width: 0; width: 5.5rem }

@@ -1,4 +1,4 @@
-import test_tabs { css, role }
+import test_tabs { BrowserTab, css, role }
 import ../scenes { headline, open_bills, open_with, settle }
 
 with test_tabs
@@ -149,4 +149,34 @@ test "after a rerun, a blank column is what its cells show, and a formula is use
   expect headline(tab) == "1 unexplained"
   tab.click("Columns")
   expect tab.value("Use of extra") == filling.use
+}
+
+fn has_room_under_buttons(tab: BrowserTab) -> Bool {
+  frame = tab.bounding_box(css("dialog"))
+  ["Cancel", "Compare again"].all(button => {
+    box = tab.bounding_box(button)
+    box.y + box.height + 16.0 <= frame.y + frame.height
+  })
+}
+
+test "on a phone, a tolerance can be typed, and the buttons have a margin, even under a refusal" {
+  set_time_limit(240s)  // This one needs Chromium, which is slow to start.
+  tab = scenes.open_sample()
+  tab.resize(390, 800)
+  tab.click("Columns")
+  for typed in ["", "a cent"] {
+    tab.type("Tolerance for charge", typed)
+    if not typed.is_empty() { tab.click("Compare again") }
+    (frame, field) = (tab.bounding_box(css("dialog")), tab.bounding_box("Tolerance for charge"))
+    expect frame.x < field.x and field.x + field.width < frame.x + frame.width
+    expect not tab.overflows_horizontally(css("html, dialog, .list-of-columns"))
+    expect frame.y + frame.height <= 800.0 and has_room_under_buttons(tab)
+  }
+
+  expect tab.count(role(:alert)) == 1
+
+  // On its side, the whole dialog has to scroll.
+  tab.resize(800, 390)
+  tab.scroll_by(css("dialog h2"), 0.0, 1000.0)
+  expect has_room_under_buttons(tab)
 }
