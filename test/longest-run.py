@@ -96,6 +96,24 @@ strays = [
     [str(pairs[-1][1]["account"]), "", "", "", "", "", "Only in the new system"],
 ]
 
+
+def download_both(tab):
+    for item in "Defect list (Markdown)", "Every mismatch (CSV)":
+        tab.click("button", "Download")
+        tab.click("[role=menuitem]", item)
+    texts = tab.downloaded("defects.md"), tab.downloaded("mismatches.csv")
+    for file in tab.downloads.iterdir():
+        file.unlink()
+    return texts
+
+
+def expect_rows(spreadsheet, wanted_rows):
+    written = list(csv.reader(io.StringIO(spreadsheet)))[1:]
+    expect(len(written), len(wanted_rows))
+    for found, wanted in zip(written, wanted_rows):
+        expect(found, wanted)
+
+
 with open_site(seconds=540) as tab:
     tab.paste("#output-legacy", output(old_bills))
     tab.paste("#output-replacement", output(new_bills))
@@ -121,16 +139,22 @@ with open_site(seconds=540) as tab:
     tab.click("[role=tab]", "Totals")
     expect(tab.wait_for(".in-column h2"), [f"The totals of paid agree, but {swapped} records don’t"])
 
-    for item in "Defect list (Markdown)", "Every mismatch (CSV)":
-        tab.click("button", "Download")
-        tab.click("[role=menuitem]", item)
-    report, spreadsheet = tab.downloaded("defects.md"), tab.downloaded("mismatches.csv")
+    report, spreadsheet = download_both(tab)
     print(f"Had both downloads after {time.monotonic() - started:.0f} s.")
 
-written = list(csv.reader(io.StringIO(spreadsheet)))[1:]
-expect(len(written), len(rows + strays))
-for found, wanted in zip(written, rows + strays):
-    expect(found, wanted)
+    # With the last defect reopened, a cent is tolerated in its column, and any swap of payments.
+    tab.click("[role=tab]", "Defects 4")
+    tab.wait_for(".defect")
+    tab.run("s => document.querySelector(s).click()", "[aria-label='Reopen Knock-on effect in total']")
+    tab.click("button", "Columns")
+    for name, tolerance in ("total", "0.01"), ("paid", "2000"):
+        tab.paste(f"[aria-label='Tolerance for {name}']", tolerance)
+    tab.click("button", "Compare again")
+    allowances, headline = tab.wait_for(".allowances li"), tab.texts(".pile h1")
+    tolerant_report, tolerant_spreadsheet = download_both(tab)
+    print(f"Had them again with tolerances after {time.monotonic() - started:.0f} s.")
+
+expect_rows(spreadsheet, rows + strays)
 
 outline = [f"- Mismatches: {len(rows):,}", f"- Explained: {len(rows) - swapped:,}", f"- Unexplained: {swapped}"]
 for number, (name, (title, where)) in enumerate(DEFECTS.items(), 1):
@@ -140,3 +164,15 @@ for heading in "Unexplained in paid", "Errors that cancel in the total of paid":
     outline += [f"## {heading}", f"- Mismatches: {swapped}"]
 starts = ("## ", "- Mismatches", "- Explained", "- Unexplained", "- Where", "- Counterexamples")
 expect([line for line in report.splitlines() if line.startswith(starts)], outline)
+
+# The swapped payments cancel in their total, so they keep their rows.
+statuses = {"total": "Unexplained", "paid": "Tolerated, but cancels in a total"}
+kept = [row for row in rows if (row[1], row[4]) != ("total", "-0.01")]
+cents = len(rows) - len(kept)
+expect_rows(tolerant_spreadsheet, [row[:5] + ["", statuses[row[1]]] if row[1] in statuses else row for row in kept] + strays)
+expect(headline, [f"{counts['total'] - cents:,} unexplained"])
+expect(allowances, [
+    f"{cents:,} in total are within 0.01, with a net of −{show('total', cents)}",
+    f"{swapped} in paid are within 2000, with a net of 0.00",
+])
+assert f"- Tolerated: {cents + swapped:,}\n  - {allowances[0]}\n  - {allowances[1]}\n" in tolerant_report
