@@ -5,7 +5,12 @@ import ./rules/tolerance { Tolerance }
 import ./sample/sample
 
 // In these outputs, a space ends a line and a comma ends a cell.
-pub fn run_of(legacy: Str, replacement: Str, treatments: [(Text, Treatment)] = [], tolerances: [(Text, Text)] = []) -> Run {
+pub fn run_of(
+  legacy: Str,
+  replacement: Str,
+  treatments: [(Text, Treatment)] = [],
+  tolerances: [(Text, Text)] = [],
+) -> Run {
   sheets = Both { legacy: Sheet.read(lines(legacy)), replacement: Sheet.read(lines(replacement)) }
   pairing.pair(sheets, Map.of(treatments, it => it), tolerances: tolerances_of(tolerances))
 }

@@ -61,13 +61,22 @@ pub fn pair(
     }
   }
 
+  claim if succeeds {
+    every column in result.columns { has_tolerance(column, tolerances) }
+  }
+
   names = column_names(sheets)
   shown = Both { legacy: shown_in(sheets.legacy), replacement: shown_in(sheets.replacement) }
-  var sources = names.map(name => {
-    key = sheet.name_key(name)
-    read_column(sheets, shown, orders, name, treatments.get(key), tolerances.get(key))
-  })
-
+  var sources = names.map(
+    name => read_column(
+      sheets,
+      shown,
+      orders,
+      tolerances,
+      name,
+      treatments.get(sheet.name_key(name)),
+    )
+  )
   if sources.all(source => source.column.role != :identifier)
       and guess_identifier(sources, treatments) is some(at) {
     sources[at].column.role = :identifier
@@ -158,6 +167,11 @@ spec fn admits_guess(column: Column, treatment: Treatment?) -> Bool {
     == (column.role == :identifier and treatment is not some(:identifier))
 }
 
+spec fn has_tolerance(column: Column, tolerances: Map<Text, Tolerance>) -> Bool {
+  given = tolerances.get(sheet.name_key(column.name))
+  if column.kind == :number { column.tolerance == given } else { column.tolerance is none }
+}
+
 spec fn Source.is_from(self, sheets: Both<Sheet>) -> Bool {
   are_from(@cells.legacy, sheets.legacy, @column.name)
     and are_from(@cells.replacement, sheets.replacement, @column.name)
@@ -185,15 +199,16 @@ fn read_column(
   sheets: Both<Sheet>,
   shown: Both<List<Notation>>,
   orders: Both<Orders>,
+  tolerances: Map<Text, Tolerance>,
   name: Str,
   treatment: Treatment?,
-  tolerance: Tolerance?,
 ) -> Source {
   claim result.column.name == name
     and result.column.old_name == sheets.legacy.former_name(name)
     and result.is_from(sheets)
     and has_true_role(result.column, sheets)
     and admits_guess(result.column, treatment)
+    and has_tolerance(result.column, tolerances)
 
   legacy = sheets.legacy.cells(name)
   replacement = sheets.replacement.cells(name)
@@ -252,7 +267,7 @@ fn read_column(
     },
     has_short_years,
     is_blank: filled.is_empty(),
-    tolerance: if kind == :number { tolerance } else { none },
+    tolerance: if kind == :number { tolerances.get(sheet.name_key(name)) } else { none },
   }
 
   Source { column, cells }

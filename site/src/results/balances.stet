@@ -111,5 +111,15 @@ pub spec fn cancels(run: Run, formulas: [Formula?], cell: Mismatch) -> Bool {
 pub fn cancelling(run: Run, formulas: [Formula?]) -> Set<Mismatch> {
   claim every cell in run.mismatches { result.has(cell) == cancels(run, formulas, cell) }
 
-  Set.of(hidden(run).flat_map(it => it.cells) + accidents(run, formulas).flat_map(it => it.cells))
+  in_columns = hidden(run).flat_map(it => it.cells)
+  in_records = accidents(run, formulas).flat_map(it => it.cells)
+  prove every cell in in_columns {
+    is_numeric(run, cell.column) and totals.agree(run.records, cell.column)
+  }
+
+  prove every cell in in_records {
+    any accident in accidents(run, formulas) { accident.cells.has(cell) }
+  }
+
+  Set.of(in_columns + in_records)
 }
