@@ -52,11 +52,7 @@ proof fn dropping_digits(digits: [u8], kept: Int) {
   claim value_of_digits(digits[..kept], 10) * 10.power(digits.size - kept)
     <= value_of_digits(digits, 10)
 
-  if kept < digits.size {
-    dropping_digits(digits[..digits.size - 1], kept)
-    prove digits[..digits.size - 1][..kept] == digits[..kept]
-    prove 10.power(digits.size - kept) == 10 * 10.power(digits.size - 1 - kept)
-  }
+  if kept < digits.size { dropping_digits(digits[..digits.size - 1], kept) }
 }
 
 proof fn cut_short_is_no_more(whole: [u8], fraction: [u8]) {
@@ -68,8 +64,6 @@ proof fn cut_short_is_no_more(whole: [u8], fraction: [u8]) {
   power_of_sum(10, 18, fraction.size - places)
   prove value_of_digits(fraction[..places], 10) * 10.power(18 - places) * 10.power(fraction.size)
     <= value_of_digits(fraction, 10) * 10.power(18)
-  prove min(value_of_digits(whole, 10), 10.power(16)) * 10.power(fraction.size)
-    <= value_of_digits(whole, 10) * 10.power(fraction.size)
 }
 
 fn are_digits(text: [u8]) -> Bool { text.all(byte => byte.is_digit()) }
