@@ -85,6 +85,14 @@ pub fn set_columns(tab: BrowserTab, fields: [(Text, Text)]) {
   settle(tab)
 }
 
+// The form under Adjust has to be open.
+pub fn add_clause(tab: BrowserTab, column: Str, relation: Str, value: Str) {
+  tab.type("Column", column)
+  tab.type("Relation", relation)
+  tab.type("Value", value)
+  tab.click("Add")
+}
+
 pub fn queued(tab: BrowserTab) -> List<Text> { tab.texts(css(".queue .title")) }
 
 pub fn headline(tab: BrowserTab) -> Text { tab.texts(css("h1")).join("") }

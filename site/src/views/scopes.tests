@@ -1,5 +1,5 @@
 import test_tabs { BrowserTab, css, role, wait }
-import ../scenes { decide, headline, open_bills, open_with, rows }
+import ../scenes { add_clause, decide, headline, open_bills, open_with, rows }
 
 with test_tabs
 
@@ -8,13 +8,6 @@ fn open_fees() -> BrowserTab {
   legacy = List.filled_by(20, i => "{i},{if i % 2 == 0 { "A" } else { "B" }},-{i + 1}.37")
   replacement = legacy.map(line => line.replace("A,-", "A,"))
   open_with("id,plan,fee {legacy.join(" ")}", "id,plan,fee {replacement.join(" ")}")
-}
-
-fn add_clause(tab: BrowserTab, column: Str, relation: Str, value: Str) {
-  tab.type("Column", column)
-  tab.type("Relation", relation)
-  tab.type("Value", value)
-  tab.click("Add")
 }
 
 test "choosing a wider condition brings up its counterexamples" {
