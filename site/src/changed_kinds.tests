@@ -1,6 +1,15 @@
 // What becomes of a condition when one of its columns is compared as another kind.
 import csv
 import test_tabs { BrowserTab, css, wait }
+import ./helpers { run_of }
+import ./reading/clause_text { Relation }
+import ./reading/pairing
+import ./results/defects
+import ./rules/condition { Clause, Condition }
+import ./rules/explanation { Explanation }
+import ./rules/ledger
+import ./rules/run { Kind, Run }
+import ./search/analysis
 import ./scenes {
   add_clause, compare, decide, download, headline, open_with, queued, set_columns, settle, show,
 }
@@ -77,4 +86,78 @@ test "a clause that only names blank suits every kind" with test_tabs {
   expect_defect(tab, ["1", "2", "3"])
   rerun(tab, lettered(old_branches), lettered(new_branches))
   expect_defect(tab, ["1", "2", "3"])
+}
+
+table Code | printed: Str {
+  twelve   | "12"
+  padded   | "012"
+  thirteen | "13"
+  lettered | "1A"
+  missing  | "N/A"
+  iso      | "2027-01-08"
+  bare     | "20270109"
+  blank    | ""
+}
+
+data Group { code: Code, is_struck: Bool }
+type Groups = List<Group> where 1 <= it.size <= 4
+
+// Each group has eight records, which is enough for the page to find conditions of its own.
+fn coded_run(groups: Groups, kind: Kind) -> Run {
+  var legacy = "id,code,adj", replacement = "id,code,adj"
+  for id in 0..8 * groups.size {
+    group = groups[id % groups.size]
+    legacy.add(" {id},{group.code.printed},-1.37")
+    replacement.add(" {id},{group.code.printed},{if group.is_struck { "" } else { "-" }}1.37")
+  }
+
+  treatment = pairing.Treatment.all.first_where(it => it.kind == kind) else panic("each has one")
+  run_of(legacy, replacement, treatments: [("code", treatment)])
+}
+
+// The page's own conditions about the code, and each clause about it that she could type.
+fn conditions_in(paired: Run) -> List<Condition> {
+  var all = analysis.analyze(paired, Map()).findings
+    .flat_map(found => found.scopes.map(it => it.condition))
+    .filter(it => it.clauses.size == 1 and it.clauses[0].column == 1)
+  column = paired.columns[1]
+  for relation in Relation.all {
+    for typed in Code.all.map(it => Text(it.printed)) + ["blank", "blank or 12"] {
+      check = clause_text.parse(column, relation, typed) catch _ { continue }
+      all.push(Condition { clauses: [Clause { column: 1, check, kind: column.kind }] })
+    }
+  }
+
+  all
+}
+
+fn lost_where(condition: Condition) -> Explanation {
+  Explanation { column: 2, habit: :slip(:replacement, :sign_lost), condition }
+}
+
+// The records that a defect takes, and those that it has as counterexamples.
+fn borne_on(paired: Run, approved: Explanation) -> (List<Size>, List<Size>) {
+  defect = defects.list(paired, [approved], ledger.tally(paired, [approved]))[0]
+  (defect.cells.map(it => it.record), defect.counterexamples.map(it => it.record))
+}
+
+test "a defect has the records that its condition was approved for, or else none" (
+  groups: Groups,
+  first: Kind,
+  second: Kind,
+) {
+  (before, after) = (coded_run(groups, first), coded_run(groups, second))
+  for condition in conditions_in(before) {
+    inside = List<Size>
+      .filled_by(before.records.size, at => at)
+      .filter(at => condition.holds(before.records[at].values.legacy))
+    approved_for = (
+      inside.filter(at => groups[at % groups.size].is_struck),
+      inside.filter(at => not groups[at % groups.size].is_struck),
+    )
+
+    only_blank = ["code is blank", "code isn’t blank"].has(condition.write(before.columns))
+    expect borne_on(after, lost_where(condition))
+      == (if first == second or only_blank { approved_for } else { ([], []) })
+  }
 }

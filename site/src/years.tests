@@ -64,7 +64,7 @@ test "wherever a date is shown, its year has the digits that it was printed with
     cell = Mismatch { record: id, column: 1 }
     for side in Side.all {
       expect paired.pretty(cell, side) == both.on(side).shown()
-      clause = Clause { column: 1, check: :among([paired.value(cell, side)]) }
+      clause = Clause { column: 1, check: :among([paired.value(cell, side)]), kind: :date }
       expect clause.write(paired.columns) == "due is {both.on(side).shown()}"
       expect clause_text.parse(paired.columns[1], :equal, both.on(side).shown()) == clause.check
     }

@@ -1,6 +1,6 @@
 // A short description of some records, such as "plan is BUSINESS and usage ≥ 5,000".
 import time
-import ./run { Column }
+import ./run { Column, Kind }
 import ./value { Value }
 
 pub table Order | symbol: Str {
@@ -11,7 +11,10 @@ pub table Order | symbol: Str {
 }
 
 pub type Check = among(List<Value>) | outside(List<Value>) | compared(Order, Value)
-pub data Clause { column: Size, check: Check }
+
+// `kind` is what its column was compared as when it was made. Its values can't show that, since a
+// column of numbers can have text in it. Only a clause that was saved long ago has none.
+pub data Clause { column: Size, check: Check, kind: Kind? }
 
 // Every clause has to hold, so with none, it describes every record.
 pub data Condition { clauses: List<Clause> = [] }
@@ -25,6 +28,18 @@ pub fn Condition.holds(self, values: [Value]) -> Bool {
 pub spec fn Condition.describes(self, values: [Value]) -> Bool {
   every clause in @clauses {
     values.get(clause.column) is some(value) and clause.check.admits(value)
+  }
+}
+
+// Whether each column is still of the kind that its clause was made for. Otherwise the clause would
+// mean something else, as the number 12 isn't the text "12". Only a blank is the same in every kind.
+pub spec fn Condition.is_made_for(self, columns: [Column]) -> Bool {
+  every clause in @clauses {
+    columns.get(clause.column) is some(column) and match clause.check {
+      _ if clause.kind == column.kind => true
+      :among(choices) | :outside(choices) => every choice in choices { choice == :blank }
+      :compared(_, limit) => limit == :blank
+    }
   }
 }
 

@@ -22,15 +22,15 @@ test "a condition needs all of its clauses" {
   output = "id,plan,usage 1,A,5 2,A,4 3,C,5"
   paired = run_of(output, output)
   condition = Condition {}
-    .narrowed(Clause { column: 1, check: :among([:text("A"), :text("B")]) })
-    .narrowed(Clause { column: 2, check: :compared(:at_least, five) })
+    .narrowed(Clause { column: 1, check: :among([:text("A"), :text("B")]), kind: :text })
+    .narrowed(Clause { column: 2, check: :compared(:at_least, five), kind: :number })
   expect condition.write(paired.columns) == "plan is A or B and usage ≥ 5"
   expect paired.records.map(it => condition.holds(it.values.legacy)) == [true, false, false]
 }
 
 test "the order of two clauses about one column doesn't make another condition" {
-  low = Clause { column: 2, check: :compared(:at_least, five) }
-  high = Clause { column: 2, check: :compared(:at_most, five) }
+  low = Clause { column: 2, check: :compared(:at_least, five), kind: :number }
+  high = Clause { column: 2, check: :compared(:at_most, five), kind: :number }
   between = Condition {}.narrowed(low).narrowed(high)
   expect between.says_same(Condition {}.narrowed(high).narrowed(low))
   expect not between.says_same(between.without(low))

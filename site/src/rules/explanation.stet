@@ -45,6 +45,9 @@ pub fn Explanation.covers(self, run: Run, mismatch: Mismatch) -> Bool {
     @is_meant_for(record) and habit_spec.calls_for(@habit, record, @column, printed)
   }
 
+  // A condition never takes on another meaning because a column is read another way.
+  claim if result { @condition.is_made_for(run.columns) }
+
   mismatch.column == @column
     and @applies_to(run.records[mismatch.record])
     and @habit.judge(run.records[mismatch.record], @column) == :reproduces

@@ -29,7 +29,7 @@ test "the first explanation to be approved gets a mismatch that two of them cove
 }
 
 test "a condition reads the value from before the slip" {
-  negative = Clause { column: 1, check: :compared(:below, :number(Amount.of(0))) }
+  negative = Clause { column: 1, check: :compared(:below, :number(Amount.of(0))), kind: :number }
   narrowed = Explanation { ..flipped, condition: Condition { clauses: [negative] } }
   expect summary([narrowed]) == ["fee1", "tip1 fee2 fee3"]
   evidence = narrowed.evidence(signs())

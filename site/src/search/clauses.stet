@@ -66,21 +66,17 @@ fn by_name(run: Run, ranked: Ranked, counts: [Counts], within: Counts) -> List<O
   for size in 1..=min(max_named_values, places.size) {
     (best, worst) = (places[..size].sorted(), places[places.size - size..].sorted())
     cost = F64(size) * cost_of_name
-    among = Clause {
-      column: ranked.column,
-      check: :among(best.map(place => ranked.value(run, place))),
-    }
-
-    outside = Clause {
-      column: ranked.column,
-      check: :outside(worst.map(place => ranked.value(run, place))),
-    }
-
+    among = clause_about(run, ranked, :among(best.map(place => ranked.value(run, place))))
+    outside = clause_about(run, ranked, :outside(worst.map(place => ranked.value(run, place))))
     found.push(Offer { clause: among, inside: count_at(counts, best), cost })
     found.push(Offer { clause: outside, inside: within.minus(count_at(counts, worst)), cost })
   }
 
   found
+}
+
+fn clause_about(run: Run, ranked: Ranked, check: Check) -> Clause {
+  Clause { column: ranked.column, check, kind: run.columns[ranked.column].kind }
 }
 
 fn count_at(counts: [Counts], places: [Int]) -> Counts {
@@ -116,7 +112,7 @@ fn by_limit(run: Run, ranked: Ranked, counts: [Counts], all: Counts) -> Offer? {
   cut = try best
   check = limit_check(ranked.value(run, cut.low), ranked.value(run, cut.high), cut.keeps_lower)
   Offer {
-    clause: Clause { column: ranked.column, check },
+    clause: clause_about(run, ranked, check),
     inside: cut.inside,
     cost: F64(present.size).ln(),
   }

@@ -18,7 +18,7 @@ pub view ConditionForm(condition: Condition, on.change: Condition) {
     }
 
     (@typed, @problem) = ("", none)
-    on.change(condition.narrowed(Clause { column: @column, check }))
+    on.change(condition.narrowed(Clause { column: @column, check, kind: @columns[@column].kind }))
   }
 
   <form on.submit={add()}>
