@@ -1,6 +1,9 @@
 // What becomes of a condition when one of its columns is compared as another kind.
 import csv
+import json
 import test_tabs { BrowserTab, css, wait }
+import ./casefile { Decisions }
+import ./earlier_clauses
 import ./helpers { run_of }
 import ./reading/clause_text { Relation }
 import ./reading/pairing
@@ -10,6 +13,7 @@ import ./rules/explanation { Explanation }
 import ./rules/ledger
 import ./rules/run { Kind, Run }
 import ./search/analysis
+import ./words
 import ./scenes {
   add_clause, compare, decide, download, headline, open_with, queued, set_columns, settle, show,
 }
@@ -160,4 +164,55 @@ test "a defect has the records that its condition was approved for, or else none
     expect borne_on(after, lost_where(condition))
       == (if first == second or only_blank { approved_for } else { ([], []) })
   }
+}
+
+test "the note names each column that has changed, once" {
+  output = "id,code,adj,due 1,1A,-1.37,2027-01-08"
+  clauses = [(Size(1), Kind.number), (1, :date), (2, :number), (3, :text)].map(
+    ((column, kind)) => Clause { column, check: :outside([:text("N/A")]), kind }
+  )
+  expect words.lapse(1, Condition { clauses }, run_of(output, output).columns)
+    == "D2’s condition doesn’t apply because code is now text and due is now dates."
+}
+
+// A decision as it was saved before clauses had kinds, and as it's now opened for this run.
+fn saved_earlier(condition: Condition, paired: Run) -> Explanation {
+  var decisions = Decisions {}
+  decisions.review_of(casefile.layout_of(paired.columns)).approve(lost_where(condition))
+  var saved = casefile.write_decisions(decisions)
+  for kind in Kind.all { saved = saved.replace(",\"kind\":\"{kind.name}\"", "") }
+  expect not saved.contains("kind")
+  opened = json.try_decode<Decisions>(saved) else panic("it doesn't open")
+  earlier_clauses.with_kinds(opened.reviews.values()[0], paired).approved[0]
+}
+
+test "a condition that was saved with no kind still works, and never takes other records" (
+  groups: Groups,
+  first: Kind,
+  second: Kind,
+) {
+  (before, after) = (coded_run(groups, first), coded_run(groups, second))
+  for condition in conditions_in(before) {
+    approved_for = borne_on(before, lost_where(condition))
+    expect borne_on(before, saved_earlier(condition, before)) == approved_for
+    later = saved_earlier(condition, after)
+    expect borne_on(after, later)
+      == (if later.condition.suits(after.columns) { approved_for } else { ([], []) })
+  }
+}
+
+test "the page opens a defect that was saved with no kind, though it names an odd cell"
+    with test_tabs {
+  legacy = "id,branch,adj 1,12,-1.00 2,12,-2.00 3,2027-01-08,-3.00 4,14,-4.00"
+  tab = open_with(legacy, legacy.replace(",-", ",").replace("4.00", "-4.00"))
+  value = each("12", "blank")
+  approve_where(tab, "isn’t", value)
+  wait(1s)
+  saved = tab.stored(:local, "decisions") else panic("nothing was saved")
+  expect saved.contains(`,"kind":"number"`)
+  earlier = saved.replace(`,"kind":"number"`, "").replace(`["blank"]`, `[{"text":"2027-01-08"}]`)
+  tab.store(:local, "decisions", earlier)
+  tab.reload()
+  settle(tab)
+  expect_defect(tab, if value == "12" { ["3"] } else { ["1", "2"] })
 }

@@ -91,14 +91,17 @@ pub fn build_condition(finding: Size, condition: Condition) {
   choose_condition(finding, condition)
 }
 
-// A condition that the page doesn't offer counts as hers, though she built it before a reload.
+// A condition that the page doesn't offer counts as hers, though she built it before a reload. One
+// that no longer suits its columns gives way to the page's own.
 pub fn reopen(explanation: Explanation) {
+  session.reopen(explanation)
+  if not explanation.condition.suits(session.analysis.run.columns) { return }
+
   findings = session.analysis.findings
   finding = findings.find_where(it => it.explanation.is_about_same(explanation))
   offered = if finding is some(at) { findings[at].offered(explanation.condition) } else { none }
   if offered is none { @built[subject_of(explanation)] = explanation.condition }
   @chosen[subject_of(explanation)] = offered else explanation.condition
-  session.reopen(explanation)
 }
 
 pub action offer_undo(explanation: Explanation, verb: Text) {

@@ -4,6 +4,7 @@ import storage
 import worker
 import ./casefile { Case, Decisions, Format, Problem }
 import ./desk
+import ./earlier_clauses
 import ./results/allowances as allowance_list
 import ./results/defects as defect_list
 import ./results/pairing_notes
@@ -35,7 +36,8 @@ pub live has_run = not @analysis.run.columns.is_empty()
 pub live uncompared = pairing_notes.uncompared(@analysis.run)
 pub live blind_spot = pairing_notes.blind_spot(@analysis.run)
 live layout = casefile.layout_of(@analysis.run.columns)
-pub live review = @decisions.value.reviews.get(@layout) else Review {}
+pub live review = 
+  earlier_clauses.with_kinds(@decisions.value.reviews.get(@layout) else Review {}, @analysis.run)
 pub live ledger = ledgers.tally(@analysis.run, @review.approved)
 pub live defects = defect_list.list(@analysis.run, @review.approved, @ledger)
 pub live allowances = allowance_list.of_columns(@analysis.run, @ledger.tolerated)

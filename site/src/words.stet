@@ -1,6 +1,7 @@
 // Puts habits into words.
 import ./results/clues { Clue }
 import ./rules/amount { Places, Rounding }
+import ./rules/condition { Condition }
 import ./rules/explanation { Explanation }
 import ./rules/habit { Habit, Method }
 import ./rules/run { Both, Column, Mismatch, Run, Side }
@@ -111,6 +112,16 @@ fn rounding_action(how: Rounding, of: Str? = none) -> Text {
 
 // Defects are numbered in the order that they were approved.
 pub fn defect_name(position: Size) -> Text { "D{position + 1}" }
+
+// Why a defect takes nothing, if a clause of its condition was made for another kind of column.
+pub fn lapse(position: Size, condition: Condition, columns: [Column]) -> Text? {
+  claim (result is none) == condition.is_made_for(columns)
+
+  if condition.suits(columns) { return none }
+  changed = condition.clauses.filter(clause => not clause.suits(columns)).map(it => it.column)
+  changes = Set.of(changed).keys().map(at => "{columns[at].name} is now {columns[at].kind.phrase}")
+  "{defect_name(position)}’s condition doesn’t apply because {changes.join(" and ")}."
+}
 
 pub fn doubts(counts: Counts) -> Text {
   against = counts.others.with_noun("counterexample", "counterexamples")

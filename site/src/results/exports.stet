@@ -290,9 +290,14 @@ fn about_defect(run: Run, defect: Defect) -> Section {
     lines.push("- {words.follows_from(explanation.habit)}: {words.causes(defect.causes)}")
   }
 
+  var prose: List<Text> = [words.sentence(explanation.habit, run.columns)]
+  if words.lapse(defect.position, explanation.condition, run.columns) is some(note) {
+    prose.push(note)
+  }
+
   Section {
     heading: "## {words.defect_name(defect.position)}. {words.title(explanation, run.columns)}",
-    prose: [words.sentence(explanation.habit, run.columns)],
+    prose,
     facts: lines + facts(run, explanation.column, defect.cells),
   }
 }

@@ -13,7 +13,7 @@ pub table Order | symbol: Str {
 pub type Check = among(List<Value>) | outside(List<Value>) | compared(Order, Value)
 
 // `kind` is what its column was compared as when it was made. Its values can't show that, since a
-// column of numbers can have text in it. Only a clause that was saved long ago has none.
+// column of numbers can have text in it. Only one that an earlier version saved has none.
 pub data Clause { column: Size, check: Check, kind: Kind? }
 
 // Every clause has to hold, so with none, it describes every record.
@@ -28,6 +28,23 @@ pub fn Condition.holds(self, values: [Value]) -> Bool {
 pub spec fn Condition.describes(self, values: [Value]) -> Bool {
   every clause in @clauses {
     values.get(clause.column) is some(value) and clause.check.admits(value)
+  }
+}
+
+pub fn Condition.suits(self, columns: [Column]) -> Bool {
+  claim result == @is_made_for(columns)
+
+  @clauses.all(clause => clause.suits(columns))
+}
+
+pub fn Clause.suits(self, columns: [Column]) -> Bool {
+  columns[@column].kind == @kind or @check.values().all(value => value is :blank)
+}
+
+pub fn Check.values(self) -> List<Value> {
+  match self {
+    :among(choices) | :outside(choices) => choices
+    :compared(_, limit) => [limit]
   }
 }
 

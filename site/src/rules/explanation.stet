@@ -2,7 +2,7 @@
 import ./condition { Condition }
 import ./habit { Habit }
 import ./habit_spec
-import ./run { Both, Mismatch, Record, Run }
+import ./run { Both, Column, Mismatch, Record, Run }
 
 pub data Explanation { column: Size, habit: Habit, condition: Condition = Condition {} }
 
@@ -17,10 +17,10 @@ spec fn Explanation.is_meant_for(self, record: Record) -> Bool {
   )
 }
 
-pub fn Explanation.applies_to(self, record: Record) -> Bool {
-  claim result == @is_meant_for(record)
+pub fn Explanation.applies_to(self, record: Record, columns: [Column]) -> Bool {
+  claim result == (@condition.is_made_for(columns) and @is_meant_for(record))
 
-  @condition.holds(record.values.on(@habit.source()))
+  @condition.suits(columns) and @condition.holds(record.values.on(@habit.source()))
 }
 
 pub fn Explanation.covers(self, run: Run, mismatch: Mismatch) -> Bool {
@@ -35,7 +35,7 @@ pub fn Explanation.covers(self, run: Run, mismatch: Mismatch) -> Bool {
     not result
   } else {
     result
-      == (@applies_to(record)
+      == (@applies_to(record, run.columns)
         and printed.legacy != printed.replacement
         and @habit.predict(record, @column) == printed)
   }
@@ -49,7 +49,7 @@ pub fn Explanation.covers(self, run: Run, mismatch: Mismatch) -> Bool {
   claim if result { @condition.is_made_for(run.columns) }
 
   mismatch.column == @column
-    and @applies_to(run.records[mismatch.record])
+    and @applies_to(run.records[mismatch.record], run.columns)
     and @habit.judge(run.records[mismatch.record], @column) == :reproduces
 }
 
@@ -67,14 +67,14 @@ pub fn Explanation.evidence(self, run: Run) -> Evidence {
 
   claim every at, record in run.records {
     result.counterexamples.has(at)
-      == (@applies_to(record) and @habit.judge(record, @column) == :contradicts)
+      == (@applies_to(record, run.columns) and @habit.judge(record, @column) == :contradicts)
   }
 
   claim lists_once(result.reproduced, run) and lists_once(result.counterexamples, run)
 
   var evidence = Evidence {}
   for at, record in run.records {
-    if not @applies_to(record) { continue }
+    if not @applies_to(record, run.columns) { continue }
     match @habit.judge(record, @column) {
       :silent => {}
       :reproduces => evidence.reproduced.push(at)

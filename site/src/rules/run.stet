@@ -19,7 +19,11 @@ pub fn Both.on<T>(self, side: Side) -> read T {
   if side == :legacy { @legacy } else { @replacement }
 }
 
-pub type Kind = number | date | text
+pub table Kind | phrase: Str {
+  number       | "numbers"
+  date         | "dates"
+  text         | "text"
+}
 
 pub table DateOrder | phrase: Str {
   year_first        | "year first"

@@ -91,7 +91,7 @@ fn locate(run: Run, source: Index, column: Size, tested: Tested) -> Finding {
   // A condition on the explained column itself could fence off the values that fit by chance.
   scopes = conditions.search(run, source, groups, without: column) + [anywhere]
   explanation = Explanation { column, habit: tested.habit, condition: scopes[0].condition }
-  reproduced = groups.hits.filter(at => explanation.applies_to(run.records[at]))
+  reproduced = groups.hits.filter(at => explanation.applies_to(run.records[at], run.columns))
   Finding {
     explanation,
     reproduced,

@@ -16,6 +16,7 @@
 .about h2 { font: 600 1.15rem var(--font-heading); margin-bottom: 0.15rem; overflow-wrap: anywhere }
 .about p { color: var(--muted-foreground) }
 .about b { color: var(--foreground); font-weight: 600 }
+.about .alert { color: var(--foreground); margin-top: 0.4rem; overflow-wrap: anywhere }
 
 .facts { display: grid; gap: 0.25rem 1rem; grid-template-columns: 4.6rem 6.2rem 1fr 1fr; text-align: right }
 .facts dt { color: var(--muted-foreground); font-size: 0.75rem; font-weight: 400 }

@@ -46,6 +46,9 @@ view DefectCard(defect: Defect) {
       if not @explanation.condition.clauses.is_empty() {
         <p class="where">"Only where " <b>{@explanation.condition.write(@columns)}</b> "."</p>
       }
+      if words.lapse(defect.position, @explanation.condition, @columns) is some(note) {
+        <p class="alert warning">{note}</p>
+      }
       if not defect.causes.is_empty() {
         <p class="causes">
           "{words.follows_from(@explanation.habit)} " <b>{words.causes(defect.causes)}</b> "."
