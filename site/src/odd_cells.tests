@@ -3,7 +3,7 @@ import test_tabs
 import ./casefile { Case }
 import ./helpers { lines, run_of }
 import ./results/pairing_notes
-import ./rules/run { Both, Run }
+import ./rules/run { Both, Run, Side }
 import ./scenes { headline, open_with, queued, rows, set_columns, show }
 
 fn differences(paired: Run) -> List<Text> {
@@ -67,4 +67,85 @@ test "an order that she gives still wins" {
   case.setup.date_orders.replacement["due"] = :day_first
   expect case.examine() is :analyzed(found)
     and found.run.mismatches.map(it => it.record) == [0, 1, 2]
+}
+
+// How a system prints each sort of cell, and the value that it means. A `two_way` cell has another
+// value the other way, and only this way fits a `plain` one.
+table Way     | two_way: Str | plain: Str   | alike: Str   | meant: [Str; 3] {
+  point       | "1,204"      | "12.34"      | "7"          | ["1,204", "12.34", "7"]
+  comma       | "1.204"      | "12,34"      | "7"          | ["1,204", "12.34", "7"]
+  month_first | "02/01/2027" | "04/15/2027" | "05/05/2027" | ["2027-02-01", "2027-04-15", "2027-05-05"]
+  day_first   | "01/02/2027" | "15/04/2027" | "05/05/2027" | ["2027-02-01", "2027-04-15", "2027-05-05"]
+}
+
+table rival_of(way: Way) -> Way {
+  :point       => :comma
+  :comma       => :point
+  :month_first => :day_first
+  :day_first   => :month_first
+}
+
+type Count = Int where 0 <= it <= 7
+type Few = Int where 0 <= it <= 2
+
+// What one output's other columns plainly show.
+type Shown = nothing | own_way | both_ways
+
+// Both outputs are printed in one way. In one of them, some two-way cells have become odd ones.
+data Garbling {
+  way: Way,
+  two_way: Count,
+  plain: Few,
+  alike: Few,
+  odd: Few,
+  shown: Shown,
+  side: Side,
+  is_shown_in_both: Bool,
+  has_semicolons: Bool,
+}
+
+// The cells of x, where each odd one is printed as `odd`.
+fn Garbling.cells(self, two_way: Str, plain: Str, alike: Str, odd: Str) -> List<Text> {
+  [(odd, Int(@odd)), (two_way, @two_way), (plain, @plain), (alike, @alike + 1)].flat_map(
+    ((cell, count)) => List<Text>.filled(count, cell)
+  )
+}
+
+// All of y could be read either way, and so it shows what an odd cell does to another column.
+fn Garbling.output(self, side: Side) -> Text {
+  (way, rival) = (@way, rival_of(@way))
+  shown = if side == @side or @is_shown_in_both { @shown } else { Shown.nothing }
+  hints = match shown {
+    :nothing => "|"
+    :own_way => "{way.plain}|"
+    :both_ways => "{way.plain}|{rival.plain}"
+  }
+
+  var text = "id|x|y|first|second"
+  odd = if side == @side { rival.plain } else { way.two_way }
+  for id, cell in @cells(way.two_way, way.plain, way.alike, odd) {
+    text.add(" {id}|{cell}|{way.two_way}|{hints}")
+  }
+
+  if @has_semicolons { text.replace("|", ";") } else { text }
+}
+
+test "odd cells are text where they're outnumbered, and the rest mean what they did" (
+  it: Garbling,
+) {
+  paired = run_of(it.output(:legacy), it.output(:replacement))
+  values = paired.records.map(record => record.value(it.side, 1).pretty())
+  texts = paired.records.count(record => record.value(it.side, 1) is :text(_))
+  [two_way, plain, alike] = it.way.meant
+  if it.shown == :own_way and it.two_way + it.plain >= 3 * it.odd {
+    expect values == it.cells(two_way, plain, alike, rival_of(it.way).plain) and texts == it.odd
+    expect paired.records.all(record => record.value(it.side, 2).pretty() == two_way)
+    expect paired.mismatches
+        .filter(cell => cell.column <= 2)
+        .map(cell => (cell.record, cell.column))
+      == List.filled_by(it.odd, at => (Size(at), Size(1)))
+  } else if it.odd != it.plain {
+    // Otherwise the column is read in whichever way fits more of its cells.
+    expect texts == min(it.odd, it.plain)
+  }
 }
