@@ -20,7 +20,7 @@ test "a garbled number is the only mismatch, and nothing is proposed" with test_
   tab = open_with(old_usage, new_usage)
   expect headline(tab) == "1 unexplained" and queued(tab).is_empty()
   show(tab, "Unexplained")
-  expect rows(tab, ".cells") == ["4 | 12,345 | 12,34 | "]
+  expect rows(tab, ".cells") == ["4 | 12,345 | 12,34"]
 }
 
 test "it doesn't make a real error small enough to tolerate" with test_tabs {
@@ -60,6 +60,12 @@ test "one that's only outnumbered two to one decides its column's order" {
   expect differences(paired) == ["1 due: 2027-02-01 2027-01-02", "2 due: 2027-03-01 2027-01-03"]
   expect pairing_notes.opposed_dates(paired)
     == ["due is read month first in the old system and day first in the new."]
+}
+
+test "two columns that would overrule each other each keep their own order" {
+  output = "id,due,read 1,02/01/2027,01/02/2027 2,03/01/2027,01/03/2027 3,04/01/2027,01/04/2027 4,15/04/2027,01/25/2027"
+  expect run_of(output, output).columns.map(it => it.date_orders.legacy)
+    == [none, some(:day_first), some(:month_first)]
 }
 
 test "an order that she gives still wins" {
@@ -144,8 +150,11 @@ test "odd cells are text where they're outnumbered, and the rest mean what they 
         .filter(cell => cell.column <= 2)
         .map(cell => (cell.record, cell.column))
       == List.filled_by(it.odd, at => (Size(at), Size(1)))
-  } else if it.odd != it.plain {
-    // Otherwise the column is read in whichever way fits more of its cells.
+  } else {
+    // Otherwise it's read in whichever way fits more cells, and the other columns break a tie.
     expect texts == min(it.odd, it.plain)
+    if it.odd == it.plain and it.shown == :own_way {
+      expect values == it.cells(two_way, plain, alike, rival_of(it.way).plain)
+    }
   }
 }

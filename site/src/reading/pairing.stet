@@ -70,7 +70,10 @@ pub fn pair(
   var sources = names.map(
     name => read_column(
       sheets,
-      shown,
+      Both {
+        legacy: shown_beside(shown.legacy, name),
+        replacement: shown_beside(shown.replacement, name),
+      },
       orders,
       tolerances,
       name,
@@ -183,11 +186,32 @@ spec fn are_from(cells: Cells?, output: Sheet, name: Str) -> Bool {
     and every row, cell in found.printed { output.has_cell(name, row, cell) }
 }
 
-// The notations that an output's columns are plainly in.
-fn shown_in(output: Sheet) -> List<Notation> {
-  output.names.filter_map(
-    name => notation.shown_by(written_out(spread(try output.cells(name)), output.picture_of(name)))
-  )
+// The notation that each of an output's columns is plainly in, by the column's `name_key`.
+type Shown = Map<Text, Notation>
+
+// In a short output, one odd cell can make a column seem plain, so any that the others overrule is
+// left out.
+fn shown_in(output: Sheet) -> Shown {
+  var shown = Shown()
+  for name in output.names {
+    cells = written_out(spread(output.cells(name) else continue), output.picture_of(name))
+    shown[sheet.name_key(name)] = notation.shown_by(cells) else continue
+  }
+
+  var plain = copy shown
+  for name, own in shown {
+    others = shown_beside(shown, name)
+    if others.has(own) { continue }
+    cells = written_out(output.cells(name) else continue, output.picture_of(name))
+    if notation.settled_by(others, own.kind, cells) is not none { _ = plain.swap_remove(name) }
+  }
+
+  plain
+}
+
+fn shown_beside(shown: Shown, name: Str) -> List<Notation> {
+  own = sheet.name_key(name)
+  shown.filter((key, _) => key != own).values()
 }
 
 // Every guess goes by these, so that it comes out as it would for the same values with commas.
