@@ -215,3 +215,42 @@ test "tolerated errors that only partly cancel leave the CSV, and are listed und
     == ["The errors in fee partly cancel, and 2 are tolerated"]
   expect rows(tab, ".in-tolerance") == cancelling_cents and exported(tab) == ["3", "4"]
 }
+
+// Each of the CSV's rows, as its record, its column and what has become of it.
+fn statuses(tab: BrowserTab) -> List<Text> {
+  csv.rows(download(tab, "Every mismatch (CSV)"), ',')[1..]
+    .map(row => "{row[0]} {row[1]}: {row[6]}")
+}
+
+fn open_parts(legacy: Str, replacement: Str) -> BrowserTab {
+  tab = open_with(legacy, replacement)
+  set_columns(tab, [("Tolerance for a", "0.01"), ("Tolerance for b", "0.01")])
+  tab
+}
+
+test "tolerated parts that cancel are in the CSV, though their total differs for another reason" {
+  legacy = "id,a,b,c,total 1,1.10,2.35,0.50,3.95 2,4.20,7.15,-3.00,8.35 3,9.99,0.42,1.25,11.66 4,3.33,8.08,-0.75,10.66 5,6.17,1.94,2.10,10.21 6,2.71,5.55,4.40,12.66"
+  tab = open_parts(
+    legacy,
+    legacy
+      .replace("4.20,7.15,-3.00,8.35", "4.21,7.14,3.00,14.35")
+      .replace("-0.75,10.66", "0.75,12.16"),
+  )
+
+  expect headline(tab) == "4 unexplained" and summary(tab).contains("- Tolerated: 2\n")
+  expect statuses(tab) == [
+    "2 a: Tolerated", "2 b: Tolerated", "2 c: Unexplained", "2 total: Unexplained",
+    "4 c: Unexplained", "4 total: Unexplained",
+  ]
+
+  show(tab, "Unexplained")
+  expect tab.texts(css(".panel tbody .link")) == ["2", "4", "2", "4"]
+}
+
+test "so are those whose total is printed first, and its typed formula says that they cancel" {
+  legacy = "id,total,a,b 1,34.00,11.00,23.00 2,48.00,19.00,29.00 3,40.00,13.00,27.00"
+  tab = open_parts(legacy, legacy.replace("11.00,23.00", "11.01,22.99"))
+  expect statuses(tab) == ["1 a: Tolerated", "1 b: Tolerated"]
+  set_columns(tab, [("Formula for total", "a+b")])
+  expect statuses(tab) == ["a", "b"].map(name => "1 {name}: Tolerated, but cancels in a total")
+}

@@ -4,6 +4,7 @@ import ../helpers { lines, tolerances_of }
 import ../reading/pairing
 import ../rules/formula
 import ../rules/run { Both }
+import ../sample/sample
 
 data Downloads { rows: List<List<Text>>, markdown: Text }
 
@@ -169,6 +170,19 @@ test "tolerated parts that cancel within a record stay in the CSV, and the other
   ]
   expect files.figures("# ", "Tolerated") == [4] and files.figures("# ", "Unexplained") == [0]
   expect files.figures("## Errors that cancel among", "Mismatches") == [2]
+}
+
+test "the sample's CSV has a row for each mismatch, however many are tolerated" {
+  outputs = sample.outputs()
+  files = download(
+    outputs.legacy,
+    outputs.replacement,
+    tolerances: [("adjustment", "0.25"), ("servicefee", "0.25")],
+    approves: false,
+  )
+
+  expect files.figures("# ", "Tolerated").size == 1
+  expect files.rows.count(row => not row[1].is_empty()) == 2112
 }
 
 type Drift = Int where -1 <= it <= 1
