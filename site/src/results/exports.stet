@@ -14,10 +14,9 @@ const max_examples = 3
 
 // One row for each mismatch that's to be reported, and one for each record that has no partner.
 pub fn spreadsheet(run: Run, formulas: [Formula?], listed: [Defect], ledger: Ledger) -> Text {
-  spec due = reported(run, formulas, ledger)
-  claim csv.Writer.write_row.calls.size == 1 + due.size + run.strays.size
+  claim csv.Writer.write_row.calls.size == 1 + run.mismatches.size + run.strays.size
   claim before csv.Writer.write_row(_, row) {
-    belongs_at(row, csv.Writer.write_row.calls.size - 1, run, due, ledger)
+    belongs_at(row, csv.Writer.write_row.calls.size - 1, run, formulas, ledger)
   }
 
   var out = csv.Writer.for_people(',')
@@ -25,7 +24,8 @@ pub fn spreadsheet(run: Run, formulas: [Formula?], listed: [Defect], ledger: Led
   owners = ledger.owners()
   tolerated = Set.of(ledger.tolerated)
   for cell in reported(run, formulas, ledger) {
-    out.write_row(row_of(run, listed, cell, owners.get(cell), tolerated.has(cell)))
+    status = if tolerated.has(cell) { "Tolerated, but cancels in a total" } else { "Unexplained" }
+    out.write_row(row_of(run, listed, cell, owners.get(cell), status))
   }
 
   for stray in run.strays {
@@ -48,46 +48,39 @@ fn reported(run: Run, formulas: [Formula?], ledger: Ledger) -> List<Mismatch> {
   run.mismatches.filter(cell => not tolerated.has(cell) or cancelling.has(cell))
 }
 
-// Whether this is the right row for a place under the header: first each mismatch that's due, as
-// the ledger counts it, and then each record that has no partner.
-spec fn belongs_at(row: [Text], at: Int, run: Run, due: [Mismatch], ledger: Ledger) -> Bool {
+// Whether this is the right row for a place under the header: first each mismatch, as the ledger
+// counts it, and then each record that has no partner.
+spec fn belongs_at(row: [Text], at: Int, run: Run, formulas: [Formula?], ledger: Ledger) -> Bool {
   if at < 0 { return true }
-  if due.get(at) is some(cell) {
+  if run.mismatches.get(at) is some(cell) {
+    status = match (ledger.tolerated.has(cell), balances.cancels(run, formulas, cell)) {
+      (false, _) => "Unexplained"
+      (true, false) => "Tolerated"
+      (true, true) => "Tolerated, but cancels in a total"
+    }
+
     return any owner: Size? {
-      ledger.puts(cell, owner) and tells_of(row, run, cell, owner, ledger.tolerated.has(cell))
+      ledger.puts(cell, owner) and tells_of(row, run, cell, owner, status)
     }
   }
 
-  run.strays.get(at - due.size) is some(stray)
+  run.strays.get(at - run.mismatches.size) is some(stray)
     and row.size == 7
     and row[0] == stray.label
     and row[5] == ""
 }
 
-spec fn tells_of(row: [Text], run: Run, cell: Mismatch, owner: Size?, is_tolerated: Bool) -> Bool {
+spec fn tells_of(row: [Text], run: Run, cell: Mismatch, owner: Size?, status: Str) -> Bool {
   row.size == 7
     and run.records.get(cell.record)?.label == row[0]
     and run.columns.get(cell.column)?.name == row[1]
-    and if owner is some(at) {
-      row[5] == "D{at + 1}"
-    } else {
-      row[5] == ""
-        and row[6]
-          == (if is_tolerated { "Tolerated, but cancels in a total" } else { "Unexplained" })
-    }
+    and if owner is some(at) { row[5] == "D{at + 1}" } else { row[5] == "" and row[6] == status }
 }
 
-fn row_of(
-  run: Run,
-  listed: [Defect],
-  cell: Mismatch,
-  owner: Size?,
-  is_tolerated: Bool,
-) -> List<Text> {
-  claim tells_of(result, run, cell, owner, is_tolerated)
+fn row_of(run: Run, listed: [Defect], cell: Mismatch, owner: Size?, status: Str) -> List<Text> {
+  claim tells_of(result, run, cell, owner, status)
 
   (record, column) = (run.records[cell.record], run.columns[cell.column])
-  status = if is_tolerated { "Tolerated, but cancels in a total" } else { "Unexplained" }
   [
     record.label,
     column.name,

@@ -112,7 +112,7 @@ test "both downloads have each difference once, and agree on what it's counted u
     == (if gaps.sum() == 0 { gaps.size } else { 0 })
 }
 
-test "a tolerance takes just the small unexplained rows, and leaves the CSV any that cancel" (
+test "a tolerance marks just the small unexplained rows, and takes none out of the CSV" (
   bills: Bills,
   allowed: Fee,
   approves: Bool,
@@ -129,7 +129,8 @@ test "a tolerance takes just the small unexplained rows, and leaves the CSV any 
     gap = row[4].strip_suffix(".00")?.to_int()
     if row[6] == "Unexplained" and gap is some(size) and size.abs() <= limit {
       gaps.push(size)
-      if totals_agree { rows.push(row[..6] + ["Tolerated, but cancels in a total"]) }
+      status = if totals_agree { "Tolerated, but cancels in a total" } else { "Tolerated" }
+      rows.push(row[..6] + [status])
     } else {
       rows.push(row)
     }
