@@ -165,11 +165,16 @@ for heading in "Unexplained in paid", "Errors that cancel in the total of paid":
 starts = ("## ", "- Mismatches", "- Explained", "- Unexplained", "- Where", "- Counterexamples")
 expect([line for line in report.splitlines() if line.startswith(starts)], outline)
 
-# The swapped payments cancel in their total, so they keep their rows.
-statuses = {"total": "Unexplained", "paid": "Tolerated, but cancels in a total"}
-kept = [row for row in rows if (row[1], row[4]) != ("total", "-0.01")]
-cents = len(rows) - len(kept)
-expect_rows(tolerant_spreadsheet, [row[:5] + ["", statuses[row[1]]] if row[1] in statuses else row for row in kept] + strays)
+
+def with_tolerances(row):
+    """Every mismatch keeps its row, and the swapped payments cancel in their total."""
+    if row[1] == "total":
+        return row[:5] + ["", "Tolerated" if row[4] == "-0.01" else "Unexplained"]
+    return row[:5] + ["", "Tolerated, but cancels in a total"] if row[1] == "paid" else row
+
+
+expect_rows(tolerant_spreadsheet, [with_tolerances(row) for row in rows] + strays)
+cents = sum((row[1], row[4]) == ("total", "-0.01") for row in rows)
 expect(headline, [f"{counts['total'] - cents:,} unexplained"])
 expect(allowances, [
     f"{cents:,} in total are within 0.01, with a net of −{show('total', cents)}",

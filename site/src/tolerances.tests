@@ -23,9 +23,18 @@ fn open_fees(typed: Str) -> BrowserTab {
 
 fn tolerated(tab: BrowserTab) -> List<Text> { tab.texts(css(".allowances li")) }
 
-// The record that each of the CSV's rows is about.
+// Each of the CSV's rows, as its record, its column and what has become of it.
+fn statuses(tab: BrowserTab) -> List<Text> {
+  csv.rows(download(tab, "Every mismatch (CSV)"), ',')[1..]
+    .map(row => "{row[0]} {row[1]}: {row[6]}")
+}
+
+// The records that the CSV has as unexplained, and those that it has as tolerated.
 fn exported(tab: BrowserTab) -> List<Text> {
-  csv.rows(download(tab, "Every mismatch (CSV)"), ',')[1..].map(row => row[0])
+  all = statuses(tab)
+  ["Unexplained", "Tolerated"].map(
+    status => all.filter(row => row.ends_with(status)).map(row => row.cut(' ').0).join(" ")
+  )
 }
 
 test "a cent comes off the pile, and gets one line on every tab and in the Markdown" {
@@ -38,7 +47,7 @@ test "a cent comes off the pile, and gets one line on every tab and in the Markd
   show(tab, "Unexplained")
   expect rows(tab, ".panel") == ["3 | 30.00 | 30.02 | +0.02", "4 | 40.00 | 45.00 | +5.00"]
   expect tab.is_visible("Unexplained 2") and tab.count(css(".clue")) == 0
-  expect exported(tab) == ["3", "4"]
+  expect exported(tab) == ["3 4", "1 2"]
   expect summary(tab)
     .ends_with("- Mismatches: 4\n- Explained: 0\n- Tolerated: 2\n  - {two_cents}\n- Unexplained: 2")
 }
@@ -61,7 +70,7 @@ test "a blank, a text or a hair over the tolerance stays unexplained" {
 
   tolerate(tab, "fee", "0.01")
   expect tolerated(tab) == ["2 in fee are within 0.01, with a net of −0.02"]
-  expect headline(tab) == "3 unexplained" and exported(tab) == ["3", "4", "5"]
+  expect headline(tab) == "3 unexplained" and exported(tab) == ["3 4 5", "1 2"]
 }
 
 test "each column of numbers has its own tolerance, which lies idle while it's compared as text" {
@@ -165,7 +174,9 @@ test "Review proposes what it would with no tolerance, and a defect takes what w
 
   approve(tab, "Truncation in charge")
   expect summary(tab).ends_with("- Explained: 4\n- Unexplained: 1") and tolerated(tab).is_empty()
-  expect exported(tab) == ["1", "2", "3", "5", "6"] and heap(tab) == [1, 0, 0, 4]
+  expect statuses(tab)
+    == [1, 2, 3, 5].map(id => "{id} charge: Truncation in charge") + ["6 charge: Unexplained"]
+  expect heap(tab) == [1, 0, 0, 4]
   expect tab.count(css(".legend .tolerated")) == 0
 
   tolerate(tab, "charge", "0.25")
@@ -198,12 +209,12 @@ test "tolerated errors that cancel in the total are still reported individually"
   expect tolerated(tab) == ["2 in fee are within 0.01, with a net of 0.00"]
   show(tab, "Totals")
   expect rows(tab, ".in-column") == cancelling_cents and tab.count(css(".in-tolerance")) == 0
-  expect exported(tab) == ["1", "2"]
+  expect statuses(tab) == [1, 2].map(id => "{id} fee: Tolerated, but cancels in a total")
   expect download(tab, "Defect list (Markdown)")
     .contains("## Errors that cancel in the total of fee")
 }
 
-test "tolerated errors that only partly cancel leave the CSV, and are listed under Totals" {
+test "tolerated errors that only partly cancel are in the CSV, and are listed under Totals" {
   tab = open_fees("0.01")
   show(tab, "Totals")
   expect tab.count(css(".in-tolerance")) == 0
@@ -213,13 +224,7 @@ test "tolerated errors that only partly cancel leave the CSV, and are listed und
   show(tab, "Totals")
   expect tab.texts(css(".in-tolerance h2"))
     == ["The errors in fee partly cancel, and 2 are tolerated"]
-  expect rows(tab, ".in-tolerance") == cancelling_cents and exported(tab) == ["3", "4"]
-}
-
-// Each of the CSV's rows, as its record, its column and what has become of it.
-fn statuses(tab: BrowserTab) -> List<Text> {
-  csv.rows(download(tab, "Every mismatch (CSV)"), ',')[1..]
-    .map(row => "{row[0]} {row[1]}: {row[6]}")
+  expect rows(tab, ".in-tolerance") == cancelling_cents and exported(tab) == ["3 4", "1 2"]
 }
 
 fn open_parts(legacy: Str, replacement: Str) -> BrowserTab {
@@ -244,7 +249,7 @@ test "tolerated parts that cancel are in the CSV, though their total differs for
   ]
 
   show(tab, "Unexplained")
-  expect tab.texts(css(".panel tbody .link")) == ["2", "4", "2", "4"]
+  expect tab.texts(css(".panel tbody .link")) == ["2", "2", "4", "4"]
 }
 
 test "so are those whose total is printed first, and its typed formula says that they cancel" {

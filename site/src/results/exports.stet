@@ -12,7 +12,7 @@ import ./pairing_notes
 
 const max_examples = 3
 
-// One row for each mismatch that's to be reported, and one for each record that has no partner.
+// One row for each mismatch, tolerated or not, and one for each record that has no partner.
 pub fn spreadsheet(run: Run, formulas: [Formula?], listed: [Defect], ledger: Ledger) -> Text {
   claim csv.Writer.write_row.calls.size == 1 + run.mismatches.size + run.strays.size
   claim before csv.Writer.write_row(_, row) {
@@ -23,8 +23,9 @@ pub fn spreadsheet(run: Run, formulas: [Formula?], listed: [Defect], ledger: Led
   out.write_row(["record", "column", "old", "new", "difference", "defect", "explanation"])
   owners = ledger.owners()
   tolerated = Set.of(ledger.tolerated)
-  for cell in reported(run, formulas, ledger) {
-    status = if tolerated.has(cell) { "Tolerated, but cancels in a total" } else { "Unexplained" }
+  cancelling = if ledger.tolerated.is_empty() { Set() } else { balances.cancelling(run, formulas) }
+  for cell in run.mismatches {
+    status = status_of(tolerated.has(cell), cancelling.has(cell))
     out.write_row(row_of(run, listed, cell, owners.get(cell), status))
   }
 
@@ -36,16 +37,11 @@ pub fn spreadsheet(run: Run, formulas: [Formula?], listed: [Defect], ledger: Led
   "\u{feff}{out.take_text()}"
 }
 
-// A tolerated mismatch is left out unless it cancels in a total, since those are always reported
-// individually.
-fn reported(run: Run, formulas: [Formula?], ledger: Ledger) -> List<Mismatch> {
-  claim result == run.mismatches.filter(
-    cell => not ledger.tolerated.has(cell) or balances.cancels(run, formulas, cell)
-  )
-
-  if ledger.tolerated.is_empty() { return run.mismatches }
-  (tolerated, cancelling) = (Set.of(ledger.tolerated), balances.cancelling(run, formulas))
-  run.mismatches.filter(cell => not tolerated.has(cell) or cancelling.has(cell))
+// What a row says of a mismatch that no defect takes.
+table status_of(is_tolerated: Bool, cancels: Bool) -> Str {
+  false | _     => "Unexplained"
+  true  | false => "Tolerated"
+  true  | true  => "Tolerated, but cancels in a total"
 }
 
 // Whether this is the right row for a place under the header: first each mismatch, as the ledger

@@ -156,7 +156,7 @@ test "a tolerance marks just the small unexplained rows, and takes none out of t
   }
 }
 
-test "tolerated parts that cancel within a record stay in the CSV, and the others don't" {
+test "the CSV tells tolerated parts that cancel within a record from the others" {
   files = download(
     lines("id,fee,tax,total 1,10.00,1.00,11.00 2,20.00,2.00,22.00"),
     lines("id,fee,tax,total 1,10.01,0.99,11.00 2,20.01,2.00,22.01"),
@@ -168,6 +168,8 @@ test "tolerated parts that cancel within a record stay in the CSV, and the other
   expect files.rows.map(row => row.join("|")) == [
     "1|fee|10.00|10.01|0.01||Tolerated, but cancels in a total",
     "1|tax|1.00|0.99|-0.01||Tolerated, but cancels in a total",
+    "2|fee|20.00|20.01|0.01||Tolerated",
+    "2|total|22.00|22.01|0.01||Tolerated",
   ]
   expect files.figures("# ", "Tolerated") == [4] and files.figures("# ", "Unexplained") == [0]
   expect files.figures("## Errors that cancel among", "Mismatches") == [2]

@@ -121,7 +121,7 @@ view HiddenInColumn(balance: Balance) {
   </section>
 }
 
-// No other list has these, and errors that cancel are always reported individually.
+// No other tab lists these, and errors that cancel are always reported individually.
 view ToleratedInColumn(allowance: Allowance) {
   live name = session.analysis.run.columns[allowance.column].name
 
