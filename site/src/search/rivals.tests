@@ -1,11 +1,16 @@
 // Which is proposed, of the habits that take the same mismatches.
 import ../helpers { run_of }
-import ../rules/amount { Amount }
+import ../rules/amount { Amount, Rounding }
+import ../rules/explanation { Explanation }
+import ../rules/formula { Formula }
+import ../rules/habit { Habit, Method }
+import ../rules/ledger
 import ../rules/review { Review }
 import ../rules/rounding { Mode }
-import ../rules/run { Both, Run }
+import ../rules/run { Both, Mismatch, Run }
 import ../words
-import ./analysis
+import ./analysis { Analysis }
+import ./candidates
 import ./queue
 
 // How each system rounds plan A's charges, and how both round plan B's.
@@ -59,4 +64,109 @@ test "one that rounds half up is said to" {
 test "so is one that only rounds half-even for the plan that goes wrong" {
   expect first_proposal(charges(600, Plans { ..truncating(:half_even), b: :half_up }))
     == half_even_in_a
+}
+
+// Under one condition: what a habit would take off the pile, and how many counterexamples it has.
+fn figures(paired: Run, explanation: Explanation, pile: [Mismatch]) -> (List<Mismatch>, Int) {
+  (
+    pile.filter(cell => explanation.covers(paired, cell)),
+    explanation.evidence(paired).counterexamples.size,
+  )
+}
+
+// Whether one of these habits would take the same under the same condition, with less against it.
+fn is_outdone(paired: Run, proposed: Explanation, rivals: [Habit], pile: [Mismatch]) -> Bool {
+  (taken, against) = figures(paired, proposed, pile)
+  against > 0 and rivals.any(habit => {
+    (own, fewer) = figures(paired, Explanation { ..proposed, habit }, pile)
+    own == taken and fewer < against
+  })
+}
+
+fn proposed(found: Analysis, review: Review, pile: [Mismatch]) -> List<Explanation> {
+  queue.proposals(found.findings, review, pile).map(it => found.findings[it.finding].explanation)
+}
+
+type Sixties = Int where 1 <= it <= 20
+type Rate = Int where 1400 <= it <= 1450
+
+test "whatever roundings are planted, none that has more against it is proposed in their place" (
+  sixties: Sixties,
+  plans: Plans,
+  rate: Rate,
+) {
+  set_time_limit(240s)  // A run has to be long for a few of its records to be passed over.
+  paired = charges(60 * sixties, plans, rate: rate)
+  product = Formula.column(2).then(:multiply, :column(3))
+  found = analysis.analyze(paired, Map.of([Size(4)], column => (column, some(product))))
+  first = proposed(found, Review {}, paired.mismatches).first() else return
+  planted = Habit.calculation(product, Both {
+    legacy: Method { rounding: Rounding { places: 2, mode: plans.a.legacy } },
+    replacement: Method { rounding: Rounding { places: 2, mode: plans.a.replacement } },
+  })
+
+  expect not is_outdone(paired, first, [planted], paired.mismatches)
+
+  // If either system rounds all of its charges in one way, one habit reproduces every mismatch.
+  if plans.b == plans.a.legacy or plans.b == plans.a.replacement {
+    expect found.findings.any(it => it.sightings.size == paired.mismatches.size)
+  }
+}
+
+type Damage = kept | negated | positive | zeroed | cents_dropped | rounded
+type Times = Int where 1 <= it <= 12
+
+table Fee | cents: Int {
+  credit  | -1237
+  refund  | -1281
+  small   | 37
+  charge  | 1281
+}
+
+// Some bills that are all alike.
+data Batch { is_plan_a: Bool, fee: Fee, damage: Damage, size: Times }
+type Batches = List<Batch> where 1 <= it.size <= 8
+
+fn fees(batches: [Batch]) -> Run {
+  var legacy = "id,plan,fee", replacement = "id,plan,fee"
+  for at, batch in batches {
+    before = batch.fee.cents
+    after = match batch.damage {
+      :kept => before
+      :negated => -before
+      :positive => before.abs()
+      :zeroed => 0
+      :cents_dropped => before / 100 * 100
+      :rounded => (before + 50).floor_div(100) * 100
+    }
+
+    for i in 0..batch.size {
+      start = " {at}x{i},{if batch.is_plan_a { "A" } else { "B" }}"
+      legacy.add("{start},{Amount.of(before, 2).plain(2)}")
+      replacement.add("{start},{Amount.of(after, 2).plain(2)}")
+    }
+  }
+
+  run_of(legacy, replacement)
+}
+
+test "whatever she has decided, no proposal has a rival that's undecided and has less against it" (
+  batches: Batches,
+  approvals: List<Bool>,
+) {
+  paired = fees(batches)
+  found = analysis.analyze(paired, Map())
+  var review = Review {}, rivals = candidates.habits_for(paired, 2, none)
+  for is_approved in approvals + [true] {
+    pile = ledger.tally(paired, review.approved).untaken
+    queued = proposed(found, review, pile)
+    expect queued.all(it => not is_outdone(paired, it, rivals, pile))
+    next = queued.first() else return
+    if is_approved { review.approve(next) } else { review.reject(next) }
+
+    // A decision also goes for the habits that were listed under it, or left out for it.
+    rivals = found.findings
+      .filter(it => not review.has_decided(it.explanation))
+      .map(it => it.explanation.habit)
+  }
 }
