@@ -3,7 +3,7 @@ import ../rules/amount { Places, Rounding }
 import ../rules/formula { Formula }
 import ../rules/habit { Habit, Method, Shortcut }
 import ../rules/rounding { Mode }
-import ../rules/run { Both, Mismatch, Run, Side }
+import ../rules/run { Both, Mismatch, Record, Run, Side }
 import ../rules/slip { Digits, Pivot, Shift, Slip }
 
 // These are the pivots of SQL Server, Excel, DB2 and POSIX, and of always writing 19 or 20.
@@ -90,8 +90,10 @@ fn calculations(run: Run, column: Size, formula: Formula) -> List<Habit> {
     replacement: methods_for(run, column, formula, :replacement),
   }
 
-  legacy = usual_method(run, column, formula, :legacy, methods.legacy)
-  replacement = usual_method(run, column, formula, :replacement, methods.replacement)
+  all = List<Size>.filled_by(run.records.size, at => at)
+  legacy = Results { column, formula, side: :legacy }.best_method(methods.legacy, run, all)
+  replacement =
+    Results { column, formula, side: :replacement }.best_method(methods.replacement, run, all)
 
   pairs = methods.replacement.map(it => Both { legacy, replacement: it })
     + methods.legacy.filter(it => it != legacy).map(it => Both { legacy: it, replacement })
@@ -131,14 +133,39 @@ fn methods_to(places: Places, run: Run, formula: Formula) -> List<Method> {
   methods
 }
 
-fn usual_method(run: Run, column: Size, formula: Formula, side: Side, methods: [Method]) -> Method {
-  var misses = List.filled(methods.size, 0)
-  for at in 0..run.records.size by 1 + run.records.size / 500 {
-    values = run.records[at].values.on(side)
+// One system's values in a calculated column.
+data Results { column: Size, formula: Formula, side: Side }
+
+fn Results.is_missed(self, method: Method, record: Record) -> Bool {
+  method.result(@formula, record.values.on(@side)) != record.value(@side, @column)
+}
+
+spec fn Results.misses(self, method: Method, run: Run, records: [Size]) -> Int {
+  records.count(at => @is_missed(method, run.records[at]))
+}
+
+// The first of the methods that fit these records best. Every record counts, since just a few ties
+// may tell two modes apart. In each round, each method runs on to its next miss.
+fn Results.best_method(self, methods: [Method], run: Run, records: [Size]) -> Method {
+  claim methods.has(result)
+  claim every other in methods { @misses(result, run, records) <= @misses(other, run, records) }
+
+  var reached = List<Size>.filled(methods.size, 0)
+  for round in 0..=records.size {
+    invariant reached.size == methods.size and every j, other in methods {
+      reached[j] <= records.size and @misses(other, run, records[..reached[j]]) == round
+    }
+
     for i, method in methods {
-      if method.result(formula, values) != values[column] { misses[i] += 1 }
+      invariant reached.size == methods.size and every j, other in methods {
+        reached[j] <= records.size
+          and @misses(other, run, records[..reached[j]]) == round + Int(j < i)
+      }
+
+      miss = records[reached[i]..].find_where(at => @is_missed(method, run.records[at]))
+      reached[i] += 1 + (miss else return method)
     }
   }
 
-  methods[misses.find(misses.min() else 0) else panic("there's a method for each mode")]
+  panic("there's a method for each mode, and none misses more than every record")
 }
