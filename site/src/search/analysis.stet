@@ -48,12 +48,31 @@ pub fn analyze(take run: Run, given_formulas: Map<Size, Formula?>) -> Analysis {
   indexes = Both { legacy: index.build(run, :legacy), replacement: index.build(run, :replacement) }
   var findings = List<Finding>()
   for column, formula in found_formulas {
-    for tested in test_habits(run, column, candidates.habits_for(run, column, formula)) {
-      findings.push(locate(run, indexes.on(tested.habit.source()), column, tested))
-    }
+    findings.append(findings_in(run, indexes, column, formula))
   }
 
   Analysis { run, formulas: found_formulas, indexes, findings }
+}
+
+// A finding's condition can bring out a habit that has fewer counterexamples there.
+fn findings_in(run: Run, indexes: Both<Index>, column: Size, formula: Formula?) -> List<Finding> {
+  var habits = Set.of(candidates.habits_for(run, column, formula))
+  loop {
+    found = test_habits(run, column, habits.keys())
+      .map(tested => locate(run, indexes.on(tested.habit.source()), column, tested))
+    tried = habits.size
+    for finding in found {
+      against = finding.counts().others
+      if against == 0 { continue }
+      for habit in candidates.refits(run, finding.explanation, finding.reproduced) {
+        if habits.has(habit) { continue }
+        refitted = Explanation { ..finding.explanation, habit }
+        if refitted.evidence(run).counterexamples.size < against { habits.add(habit) }
+      }
+    }
+
+    if habits.size == tried { return found }
+  }
 }
 
 // Leaves out a habit if another reproduces the same records, with no counterexample of its own.

@@ -1,5 +1,6 @@
 // The habits that are worth testing on a column, with the likelier ones first.
 import ../rules/amount { Places, Rounding }
+import ../rules/explanation { Explanation }
 import ../rules/formula { Formula }
 import ../rules/habit { Habit, Method, Shortcut }
 import ../rules/rounding { Mode }
@@ -90,10 +91,9 @@ fn calculations(run: Run, column: Size, formula: Formula) -> List<Habit> {
     replacement: methods_for(run, column, formula, :replacement),
   }
 
-  all = List<Size>.filled_by(run.records.size, at => at)
-  legacy = Results { column, formula, side: :legacy }.best_method(methods.legacy, run, all)
+  legacy = Results { column, formula, side: :legacy }.best_method(methods.legacy, run.records)
   replacement =
-    Results { column, formula, side: :replacement }.best_method(methods.replacement, run, all)
+    Results { column, formula, side: :replacement }.best_method(methods.replacement, run.records)
 
   pairs = methods.replacement.map(it => Both { legacy, replacement: it })
     + methods.legacy.filter(it => it != legacy).map(it => Both { legacy: it, replacement })
@@ -103,6 +103,24 @@ fn calculations(run: Run, column: Size, formula: Formula) -> List<Habit> {
   }
 
   habits
+}
+
+// Neither system may be using its usual method where a calculation goes wrong. These are the ones
+// that give the same values where it's `reproduced`, and fit no worse within its condition. One that
+// fits worse could dodge a counterexample just by getting both of its values wrong alike.
+pub fn refits(run: Run, explanation: Explanation, reproduced: [Size]) -> List<Habit> {
+  :calculation(formula, tried) = explanation.habit else return []
+  inside = List<Size>
+    .filled_by(run.records.size, at => at)
+    .filter(at => explanation.applies_to(run.records[at], run.columns))
+  fitting = Side.all.map(
+    side => Results { column: explanation.column, formula, side }
+      .no_worse_than(tried.on(side), run, reproduced, inside)
+  )
+
+  fitting[0].flat_map(
+    legacy => fitting[1].map(replacement => Habit.calculation(formula, Both { legacy, replacement }))
+  )
 }
 
 fn methods_for(run: Run, column: Size, formula: Formula, side: Side) -> List<Method> {
@@ -140,32 +158,47 @@ fn Results.is_missed(self, method: Method, record: Record) -> Bool {
   method.result(@formula, record.values.on(@side)) != record.value(@side, @column)
 }
 
-spec fn Results.misses(self, method: Method, run: Run, records: [Size]) -> Int {
-  records.count(at => @is_missed(method, run.records[at]))
+spec fn Results.misses(self, method: Method, records: [Record]) -> Int {
+  records.count(record => @is_missed(method, record))
 }
 
 // The first of the methods that fit these records best. Every record counts, since just a few ties
 // may tell two modes apart. In each round, each method runs on to its next miss.
-fn Results.best_method(self, methods: [Method], run: Run, records: [Size]) -> Method {
+fn Results.best_method(self, methods: [Method], records: [Record]) -> Method {
   claim methods.has(result)
-  claim every other in methods { @misses(result, run, records) <= @misses(other, run, records) }
+  claim every other in methods { @misses(result, records) <= @misses(other, records) }
 
   var reached = List<Size>.filled(methods.size, 0)
   for round in 0..=records.size {
     invariant reached.size == methods.size and every j, other in methods {
-      reached[j] <= records.size and @misses(other, run, records[..reached[j]]) == round
+      reached[j] <= records.size and @misses(other, records[..reached[j]]) == round
     }
 
     for i, method in methods {
       invariant reached.size == methods.size and every j, other in methods {
         reached[j] <= records.size
-          and @misses(other, run, records[..reached[j]]) == round + Int(j < i)
+          and @misses(other, records[..reached[j]]) == round + Int(j < i)
       }
 
-      miss = records[reached[i]..].find_where(at => @is_missed(method, run.records[at]))
+      miss = records[reached[i]..].find_where(record => @is_missed(method, record))
       reached[i] += 1 + (miss else return method)
     }
   }
 
   panic("there's a method for each mode, and none misses more than every record")
+}
+
+// Of the methods that miss the very same records, just the first is kept.
+fn Results.no_worse_than(self, tried: Method, run: Run, reproduced: [Size], inside: [Size]) -> List<Method> {
+  limit = inside.count(at => @is_missed(tried, run.records[at]))
+  if limit == 0 { return [tried] }
+
+  var by_misses = Map<List<Size>, Method>()
+  for method in [tried] + methods_for(run, @column, @formula, @side) {
+    if reproduced.any(at => @is_missed(method, run.records[at])) { continue }
+    missed = inside.filter(at => @is_missed(method, run.records[at]))
+    if missed.size <= limit { _ = by_misses.get_or_insert(missed, method) }
+  }
+
+  by_misses.values()
 }

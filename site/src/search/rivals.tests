@@ -1,13 +1,14 @@
 // Which is proposed, of the habits that take the same mismatches.
 import ../helpers { run_of }
 import ../rules/amount { Amount, Rounding }
+import ../rules/condition { Condition }
 import ../rules/explanation { Explanation }
 import ../rules/formula { Formula }
 import ../rules/habit { Habit, Method }
 import ../rules/ledger
 import ../rules/review { Review }
 import ../rules/rounding { Mode }
-import ../rules/run { Both, Mismatch, Run }
+import ../rules/run { Both, Mismatch, Run, Side }
 import ../words
 import ./analysis { Analysis }
 import ./candidates
@@ -87,25 +88,43 @@ fn proposed(found: Analysis, review: Review, pile: [Mismatch]) -> List<Explanati
   queue.proposals(found.findings, review, pile).map(it => found.findings[it.finding].explanation)
 }
 
+const product = Formula.column(2).then(:multiply, :column(3))
+
+// How many of one system's charges a method gets wrong, in the records that meet a condition.
+fn misfits(paired: Run, condition: Condition, side: Side, method: Method) -> Int {
+  paired.records.count(
+    it => condition.holds(it.values.legacy)
+      and method.result(product, it.values.on(side)) != it.value(side, 4)
+  )
+}
+
 type Sixties = Int where 1 <= it <= 20
 type Rate = Int where 1400 <= it <= 1450
 
-test "whatever roundings are planted, none that has more against it is proposed in their place" (
+test "whatever is planted, no roundings that fit the outputs as well have less against them" (
   sixties: Sixties,
   plans: Plans,
   rate: Rate,
 ) {
   set_time_limit(240s)  // A run has to be long for a few of its records to be passed over.
   paired = charges(60 * sixties, plans, rate: rate)
-  product = Formula.column(2).then(:multiply, :column(3))
   found = analysis.analyze(paired, Map.of([Size(4)], column => (column, some(product))))
   first = proposed(found, Review {}, paired.mismatches).first() else return
-  planted = Habit.calculation(product, Both {
-    legacy: Method { rounding: Rounding { places: 2, mode: plans.a.legacy } },
-    replacement: Method { rounding: Rounding { places: 2, mode: plans.a.replacement } },
+  :calculation(_, methods) = first.habit else return
+  fitting = Side.all.map(side => {
+    limit = misfits(paired, first.condition, side, methods.on(side))
+    Mode.all
+      .map(mode => Method { rounding: Rounding { places: 2, mode } })
+      .filter(method => misfits(paired, first.condition, side, method) <= limit)
   })
 
-  expect not is_outdone(paired, first, [planted], paired.mismatches)
+  rivals = fitting[0].flat_map(
+    legacy => fitting[1].map(replacement => Habit.calculation(product, Both {
+      legacy,
+      replacement,
+    }))
+  )
+  expect not is_outdone(paired, first, rivals, paired.mismatches)
 
   // If either system rounds all of its charges in one way, one habit reproduces every mismatch.
   if plans.b == plans.a.legacy or plans.b == plans.a.replacement {
