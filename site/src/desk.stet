@@ -4,9 +4,10 @@ import ./rules/condition { Condition }
 import ./rules/explanation { Evidence, Explanation }
 import ./rules/habit { Habit }
 import ./rules/run { Mismatch }
+import ./search/analysis
 import ./search/clauses { Counts }
 import ./search/conditions { Lead }
-import ./search/queue
+import ./search/queue { Proposal }
 import ./session
 import ./words
 
@@ -43,33 +44,35 @@ var chosen = Map<(Size, Habit), Condition>()
 // The one that she last built for each, which stays on offer while she looks at others.
 var built = Map<(Size, Habit), Condition>()
 
-pub live proposals =
-  queue.proposals(session.analysis.findings, session.review, session.ledger.untaken)
+pub live proposals = queue.proposals(session.analysis, session.review, session.ledger.untaken)
 
 pub live hearing: Hearing? = @current.map(hear)
 
-live current: Size? =
-  (@proposals.first_where(it => @picked == it.finding) else @proposals.first())?.finding
+live current: Proposal? =
+  @proposals.first_where(it => @picked == it.finding) else @proposals.first()
 
-fn hear(finding: Size) -> Hearing {
-  (run, found) = (session.analysis.run, session.analysis.findings[finding])
-  condition = @chosen.get(subject_of(found.explanation)) else found.explanation.condition
-  explanation = Explanation { ..found.explanation, condition }
-  evidence = explanation.evidence(run)
-  gain = session.ledger.untaken.filter(mismatch => explanation.covers(run, mismatch))
+fn hear(proposal: Proposal) -> Hearing {
+  (run, found) = (session.analysis.run, session.analysis.findings[proposal.finding])
+  subject = subject_of(found.explanation)
+  wanted = @chosen.get(subject) else proposal.scope.condition
 
   var scopes = found.scopes
-  if @built.get(subject_of(explanation)) is some(own) and found.offered(own) is none {
-    inside = if own == condition {
-      counts_of(evidence)
-    } else {
-      counts_of(Explanation { ..explanation, condition: own }.evidence(run))
-    }
-
-    scopes.push(Lead { condition: own, inside })
+  if found.offered(proposal.scope.condition) is none { scopes.insert(0, proposal.scope) }
+  for own in [@built.get(subject) else wanted, wanted] {
+    if not scopes.any(it => it.condition.says_same(own)) { scopes.push(found.scope_for(run, own)) }
   }
 
-  Hearing { finding, explanation, evidence, gain, scopes }
+  condition = scopes.first_where(it => it.condition.says_same(wanted))?.condition
+    else panic("it was just added")
+  explanation = Explanation { ..found.explanation, condition }
+  gain = session.ledger.untaken.filter(mismatch => explanation.covers(run, mismatch))
+  Hearing {
+    finding: proposal.finding,
+    explanation,
+    evidence: explanation.evidence(run),
+    gain,
+    scopes,
+  }
 }
 
 fn subject_of(explanation: Explanation) -> (Size, Habit) { (explanation.column, explanation.habit) }
@@ -81,9 +84,8 @@ pub fn show_unexplained(only: Size?) { (@tab, @column) = (:unexplained, only) }
 pub fn pick(finding: Size) { @picked = finding }
 
 pub fn choose_condition(finding: Size, condition: Condition) {
-  found = session.analysis.findings[finding]
   @picked = finding
-  @chosen[subject_of(found.explanation)] = found.offered(condition) else condition
+  @chosen[subject_of(session.analysis.findings[finding].explanation)] = condition
 }
 
 pub fn build_condition(finding: Size, condition: Condition) {
@@ -101,7 +103,7 @@ pub fn reopen(explanation: Explanation) {
   finding = findings.find_where(it => it.explanation.is_about_same(explanation))
   offered = if finding is some(at) { findings[at].offered(explanation.condition) } else { none }
   if offered is none { @built[subject_of(explanation)] = explanation.condition }
-  @chosen[subject_of(explanation)] = offered else explanation.condition
+  @chosen[subject_of(explanation)] = explanation.condition
 }
 
 pub action offer_undo(explanation: Explanation, verb: Text) {
@@ -117,8 +119,4 @@ pub fn clear() {
   (@tab, @picked, @chosen, @built, @column) = (:review, none, Map(), Map(), none)
 }
 
-pub fn Hearing.counts(self) -> Counts { counts_of(@evidence) }
-
-fn counts_of(evidence: Evidence) -> Counts {
-  Counts { hits: evidence.reproduced.size, others: evidence.counterexamples.size }
-}
+pub fn Hearing.counts(self) -> Counts { analysis.counts_of(@evidence) }

@@ -36,8 +36,10 @@ pub live has_run = not @analysis.run.columns.is_empty()
 pub live uncompared = pairing_notes.uncompared(@analysis.run)
 pub live blind_spot = pairing_notes.blind_spot(@analysis.run)
 live layout = casefile.layout_of(@analysis.run.columns)
-pub live review = 
+
+pub live review =
   earlier_clauses.with_kinds(@decisions.value.reviews.get(@layout) else Review {}, @analysis.run)
+
 pub live ledger = ledgers.tally(@analysis.run, @review.approved)
 pub live defects = defect_list.list(@analysis.run, @review.approved, @ledger)
 pub live allowances = allowance_list.of_columns(@analysis.run, @ledger.tolerated)

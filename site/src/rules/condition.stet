@@ -48,8 +48,8 @@ pub fn Check.values(self) -> List<Value> {
   }
 }
 
-// Whether each column is still of the kind that its clause was made for. Otherwise the clause would
-// mean something else, as the number 12 isn't the text "12". Only a blank is the same in every kind.
+// Whether each column is of the kind that its clause was made for, or the clause only names blank.
+// Any other would change its meaning, since the number 12 isn't the text "12".
 pub spec fn Condition.is_made_for(self, columns: [Column]) -> Bool {
   every clause in @clauses {
     columns.get(clause.column) is some(column) and match clause.check {

@@ -128,6 +128,28 @@ pub fn Finding.offered(self, condition: Condition) -> Condition? {
   @scopes.first_where(it => it.condition.says_same(condition))?.condition
 }
 
+// Its figures under any condition, which is worded as its own if it has one that says the same.
+pub fn Finding.scope_for(self, run: Run, condition: Condition) -> Lead {
+  if @scopes.first_where(it => it.condition.says_same(condition)) is some(own) { return own }
+  evidence = Explanation { ..@explanation, condition }.evidence(run)
+  Lead { condition, inside: counts_of(evidence) }
+}
+
+pub fn counts_of(evidence: Evidence) -> Counts {
+  Counts { hits: evidence.reproduced.size, others: evidence.counterexamples.size }
+}
+
 pub fn Finding.cells(self) -> List<Mismatch> { @explanation.cells(@reproduced) }
+
+pub fn Finding.cells_under(self, run: Run, condition: Condition) -> List<Mismatch> {
+  explanation = Explanation { ..@explanation, condition }
+  explanation.cells(@sightings.filter(at => explanation.applies_to(run.records[at], run.columns)))
+}
+
+// Whether the habit reproduces this cell, under no condition.
+pub fn Finding.has_sighted(self, cell: Mismatch) -> Bool {
+  cell.column == @explanation.column
+    and @sightings.get(@sightings.partition_point(at => at < cell.record)) == cell.record
+}
 
 pub fn Analysis.empty() -> Analysis { analyze(Run([], [], []), Map()) }

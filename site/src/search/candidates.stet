@@ -105,22 +105,26 @@ fn calculations(run: Run, column: Size, formula: Formula) -> List<Habit> {
   habits
 }
 
-// Neither system may be using its usual method where a calculation goes wrong. These are the ones
-// that give the same values where it's `reproduced`, and fit no worse within its condition. One that
-// fits worse could dodge a counterexample just by getting both of its values wrong alike.
+// Where a calculation goes wrong, both systems may have left their usual methods. So these pair up
+// the methods that give the same values where it's `reproduced`, and fit no worse under its
+// condition. A worse fit could dodge a counterexample just by getting both values wrong alike.
 pub fn refits(run: Run, explanation: Explanation, reproduced: [Size]) -> List<Habit> {
   :calculation(formula, tried) = explanation.habit else return []
   inside = List<Size>
     .filled_by(run.records.size, at => at)
     .filter(at => explanation.applies_to(run.records[at], run.columns))
-  fitting = Side.all.map(
-    side => Results { column: explanation.column, formula, side }
-      .no_worse_than(tried.on(side), run, reproduced, inside)
-  )
+  old_results = Results { column: explanation.column, formula, side: :legacy }
+  new_results = Results { ..old_results, side: :replacement }
+  replacements = new_results.no_worse_than(tried.replacement, run, reproduced, inside)
 
-  fitting[0].flat_map(
-    legacy => fitting[1].map(replacement => Habit.calculation(formula, Both { legacy, replacement }))
-  )
+  var pairs = List<Both<Method>>()
+  for legacy in old_results.no_worse_than(tried.legacy, run, reproduced, inside) {
+    for replacement in replacements {
+      if legacy != replacement { pairs.push(Both { legacy, replacement }) }
+    }
+  }
+
+  pairs.map(pair => :calculation(copy formula, pair))
 }
 
 fn methods_for(run: Run, column: Size, formula: Formula, side: Side) -> List<Method> {
@@ -176,8 +180,7 @@ fn Results.best_method(self, methods: [Method], records: [Record]) -> Method {
 
     for i, method in methods {
       invariant reached.size == methods.size and every j, other in methods {
-        reached[j] <= records.size
-          and @misses(other, records[..reached[j]]) == round + Int(j < i)
+        reached[j] <= records.size and @misses(other, records[..reached[j]]) == round + Int(j < i)
       }
 
       miss = records[reached[i]..].find_where(record => @is_missed(method, record))
@@ -189,7 +192,13 @@ fn Results.best_method(self, methods: [Method], records: [Record]) -> Method {
 }
 
 // Of the methods that miss the very same records, just the first is kept.
-fn Results.no_worse_than(self, tried: Method, run: Run, reproduced: [Size], inside: [Size]) -> List<Method> {
+fn Results.no_worse_than(
+  self,
+  tried: Method,
+  run: Run,
+  reproduced: [Size],
+  inside: [Size],
+) -> List<Method> {
   limit = inside.count(at => @is_missed(tried, run.records[at]))
   if limit == 0 { return [tried] }
 

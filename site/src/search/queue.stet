@@ -1,8 +1,9 @@
 // Chooses which findings to put to the analyst next.
 import ../rules/review { Review }
 import ../rules/run { Mismatch }
-import ./analysis { Finding }
+import ./analysis { Analysis }
 import ./clauses { Counts }
+import ./conditions { Lead }
 
 pub type Strength = airtight | strong | doubtful
 
@@ -16,35 +17,65 @@ pub fn strength_of(counts: Counts) -> Strength {
   }
 }
 
-// `finding` is a place among the findings, and `gain` is how many mismatches it would take.
-pub data Proposal { key finding: Size, gain: Int }
+// `finding` is a place among the findings, and `gain` is how many mismatches it would take under
+// the condition in `scope`. That's its own best, unless it's standing in for a worse habit.
+pub data Proposal { key finding: Size, scope: Lead, gain: Int }
 
 // A finding waits out of sight while better ones would explain all that it does. It comes forward
 // if they're rejected. Causes are listed before their knock-on effects, and doubtful ones go last.
-pub fn proposals(findings: [Finding], review: Review, untaken: [Mismatch]) -> List<Proposal> {
+pub fn proposals(found: Analysis, review: Review, untaken: [Mismatch]) -> List<Proposal> {
   pile = Set.of(untaken)
   var open = List<Proposal>()
-  for at, finding in findings {
+  for at, finding in found.findings {
     if finding.waits_behind is some(knock_on) and not review.has_rejected(knock_on) { continue }
     if not review.has_decided(finding.explanation) {
-      open.push(Proposal { finding: at, gain: finding.cells().count(cell => pile.has(cell)) })
+      gain = finding.cells().count(cell => pile.has(cell))
+      open.push(Proposal { finding: at, scope: finding.scopes[0], gain })
     }
   }
 
-  open.sort_with(
-    (a, b) => promise(findings[a.finding], a.gain) > promise(findings[b.finding], b.gain)
-  )
+  open.sort_with((a, b) => a.promise() > b.promise())
   var unclaimed = copy pile, chosen = List<Proposal>()
   for proposal in open {
-    before = unclaimed.size
-    for cell in findings[proposal.finding].cells() { _ = unclaimed.swap_remove(cell) }
-    if unclaimed.size < before { chosen.push(proposal) }
+    cells = found.findings[proposal.finding].cells()
+    if not cells.any(cell => unclaimed.has(cell)) { continue }
+    best = least_doubted(found, proposal, open, pile)
+    if chosen.any(it => it.finding == best.finding) { continue }
+    for cell in cells { _ = unclaimed.swap_remove(cell) }
+    chosen.push(best)
   }
 
-  chosen.sorted_by(proposal => {
-    finding = findings[proposal.finding]
-    (strength_of(finding.counts()) == :doubtful, finding.explanation.habit.is_knock_on())
+  chosen.sorted_by(it => {
+    habit = found.findings[it.finding].explanation.habit
+    (strength_of(it.scope.inside) == :doubtful, habit.is_knock_on())
   })
 }
 
-fn promise(finding: Finding, gain: Int) -> F64 { F64(gain) * finding.counts().hit_rate() }
+fn Proposal.promise(self) -> F64 { F64(@gain) * @scope.inside.hit_rate() }
+
+// Of the open habits that would take just what this proposal does, under its condition, the one
+// with the fewest counterexamples there.
+fn least_doubted(
+  found: Analysis,
+  proposal: Proposal,
+  open: [Proposal],
+  pile: Set<Mismatch>,
+) -> Proposal {
+  if proposal.scope.inside.others == 0 { return proposal }
+  condition = proposal.scope.condition
+  taken = found.findings[proposal.finding].cells().filter(cell => pile.has(cell))
+  var best = proposal
+  for other in open {
+    rival = found.findings[other.finding]
+    takes_same = taken.all(cell => rival.has_sighted(cell))
+      and rival.cells_under(found.run, condition).filter(cell => pile.has(cell)) == taken
+    if not takes_same { continue }
+
+    scope = rival.scope_for(found.run, condition)
+    if scope.inside.others < best.scope.inside.others {
+      best = Proposal { ..proposal, finding: other.finding, scope }
+    }
+  }
+
+  best
+}

@@ -6,17 +6,17 @@ import ../rules/run { Run }
 import ../sample/billing
 import ../sample/sample
 import ../words
-import ./analysis { Analysis }
+import ./analysis { Finding }
 
 fn queue_of(found: Analysis, review: Review) -> List<Proposal> {
-  proposals(found.findings, review, ledger.tally(found.run, review.approved).untaken)
+  proposals(found, review, ledger.tally(found.run, review.approved).untaken)
 }
 
 fn headlines(found: Analysis, review: Review = Review {}) -> List<Text> {
   queue_of(found, review).map(it => {
     finding = found.findings[it.finding]
-    scope = finding.explanation.condition.write(found.run.columns)
-    "{words.title(finding.explanation, found.run.columns)}: {scope}, {strength_of(finding.counts()).name}"
+    scope = it.scope.condition.write(found.run.columns)
+    "{words.title(finding.explanation, found.run.columns)}: {scope}, {strength_of(it.scope.inside).name}"
   })
 }
 

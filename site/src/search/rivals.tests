@@ -39,9 +39,10 @@ fn truncating(mode: Mode) -> Plans {
 
 fn first_proposal(paired: Run) -> Text {
   found = analysis.analyze(paired, Map())
-  finding = found.findings[queue.proposals(found.findings, Review {}, paired.mismatches)[0].finding]
-  sentence = words.sentence(finding.explanation.habit, paired.columns)
-  "{sentence} Where {finding.explanation.condition.write(paired.columns)}, {finding.counts().hits} for and {finding.counts().others} against."
+  first = queue.proposals(found, Review {}, paired.mismatches)[0]
+  sentence = words.sentence(found.findings[first.finding].explanation.habit, paired.columns)
+  counts = first.scope.inside
+  "{sentence} Where {first.scope.condition.write(paired.columns)}, {counts.hits} for and {counts.others} against."
 }
 
 const half_even_in_a = "In working out usage × rate to 2 places, the old system rounds half-even and the new one truncates. Where plan is A, 99 for and 0 against."
@@ -85,7 +86,10 @@ fn is_outdone(paired: Run, proposed: Explanation, rivals: [Habit], pile: [Mismat
 }
 
 fn proposed(found: Analysis, review: Review, pile: [Mismatch]) -> List<Explanation> {
-  queue.proposals(found.findings, review, pile).map(it => found.findings[it.finding].explanation)
+  queue.proposals(found, review, pile).map(it => Explanation {
+    ..found.findings[it.finding].explanation,
+    condition: it.scope.condition,
+  })
 }
 
 const product = Formula.column(2).then(:multiply, :column(3))

@@ -23,7 +23,7 @@ view QueueItem(proposal: Proposal, open: Hearing) {
   live finding = session.analysis.findings[proposal.finding]
   live is_open = open.finding == proposal.finding
   live gain = if @is_open { open.gain.size } else { proposal.gain }
-  live counts = if @is_open { open.counts() } else { @finding.counts() }
+  live counts = if @is_open { open.counts() } else { proposal.scope.inside }
 
   <li>
     <button

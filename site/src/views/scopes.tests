@@ -259,3 +259,33 @@ test "each explanation keeps its own built condition, until there's a new compar
   scenes.set_columns(tab, [])
   expect tab.texts(css(".scope .wording")) == ["any record"]
 }
+
+// The search only finds "plan is B" for a flipped sign, which has far more against it elsewhere.
+test "a habit is proposed under a worse one's condition, if it has less against it there" {
+  var legacy = "id,plan,fee", replacement = "id,plan,fee"
+  for at, (count, before, after) in [
+    (2, "B,-12.81", "B,0.00"),
+    (3, "B,0.37", "B,0.37"),
+    (3, "B,-12.81", "B,12.81"),
+    (5, "A,-12.81", "A,-12.81"),
+    (4, "A,0.37", "A,0.37"),
+  ] {
+    for i in 0..count {
+      legacy.add(" {at}x{i},{before}")
+      replacement.add(" {at}x{i},{after}")
+    }
+  }
+
+  tab = open_with(legacy, replacement)
+  expect scenes.queued(tab) == ["Lost sign in fee", "Negative set to zero in fee"]
+  expect choices(tab) == ["plan is B: 3 for, 2 against", "any record: 3 for, 7 against"]
+  expect tab.is_checked("plan is B")
+  pick(tab, "Negative set to zero in fee")
+  expect tab.texts(css(".queue .strength"))[0] == "New system · Doubtful: 2 counterexamples"
+
+  // The worse one comes forward once this is rejected.
+  pick(tab, "Lost sign in fee")
+  decide(tab, "Reject")
+  expect scenes.queued(tab)[0] == "Flipped sign in fee"
+  expect choices(tab)[0] == "plan is B: 3 for, 3 against"
+}
