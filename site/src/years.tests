@@ -1,13 +1,16 @@
-// How many digits a date's year is shown with.
+// How many digits a year is shown with, and what's proposed when it has only two.
 import test_tabs { css }
 import ./helpers { run_of }
 import ./reading/clause_text
 import ./results/exports
 import ./rules/condition { Clause }
 import ./rules/ledger
+import ./rules/review { Review }
 import ./rules/run { Both, Mismatch, Side }
+import ./search/analysis
+import ./search/queue
 import ./words
-import ./scenes { approve, download, headline, open_with, rows, show }
+import ./scenes { approve, download, headline, open_with, queued, rows, show }
 
 test "the year 0001 is shown as it was printed, on the page and in both downloads" with test_tabs {
   rest = "2,2027-01-08 3,2026-12-31"
@@ -75,4 +78,46 @@ test "wherever a date is shown, its year has the digits that it was printed with
     expect markdown.contains("record {id}, old {before}, new {after}\n") == (before != after)
     expect spreadsheet.contains("\n{id},due,{before},{after},") == (before != after)
   }
+}
+
+const short_years = "id,year 1,27 2,28 3,31"
+const full_years = "id,year 1,2027 2,2028 3,2031"
+
+test "a column of two-digit years has dropped its century, with the overflow listed under that"
+    with test_tabs {
+  tab = open_with(short_years, full_years)
+  expect queued(tab) == ["Dropped century in year"] and tab.texts(css(".queue .gain")) == ["3"]
+  tab.click("2 other habits fit these outputs just as well")
+  expect tab.texts(css(".lookalikes li"))
+    == [3, 2].map(digits => "The old system keeps only {digits} digits before the point.")
+}
+
+// Each proposal, with what it would take.
+fn proposed(legacy: Str, replacement: Str) -> List<Text> {
+  found = analysis.analyze(run_of(legacy, replacement), Map())
+  queue.proposals(found, Review {}, found.run.mismatches).map(it => {
+    "{it.gain}: {words.sentence(found.findings[it.finding].explanation.habit, found.run.columns)}"
+  })
+}
+
+test "that goes for either century and either system, but not for other numbers" {
+  expect proposed("{short_years} 4,98", "{full_years} 4,1998")
+    == ["4: The old system prints only two digits of the year."]
+  expect proposed(full_years, short_years)
+    == ["3: The new system prints only two digits of the year."]
+  expect proposed("id,units 1,27 2,128 3,431", "id,units 1,2027 2,5128 3,7431")
+    == ["3: The old system keeps only 3 digits before the point."]
+  expect proposed("id,fee 1,27.00", "id,fee 1,2027.00")
+    == ["1: The old system keeps only 3 digits before the point."]
+}
+
+test "an overflow that she has already approved stays" with test_tabs {
+  tab = open_with("{short_years} 4,128", "{full_years} 4,5128")
+  approve(tab, "Overflow in year")
+  tab.click("Outputs")
+  scenes.compare(tab, short_years, full_years)
+  expect headline(tab) == "0 unexplained" and queued(tab).is_empty()
+  show(tab, "Defects")
+  expect tab.texts(css(".defect h2")) == ["Overflow in year"]
+  expect tab.texts(css(".facts dd"))[0] == "3"
 }
