@@ -4,6 +4,7 @@ import ./helpers { run_of }
 import ./reading/clause_text
 import ./results/exports
 import ./rules/condition { Clause }
+import ./rules/habit { Habit }
 import ./rules/ledger
 import ./rules/review { Review }
 import ./rules/run { Both, Mismatch, Side }
@@ -120,4 +121,30 @@ test "an overflow that she has already approved stays" with test_tabs {
   show(tab, "Defects")
   expect tab.texts(css(".defect h2")) == ["Overflow in year"]
   expect tab.texts(css(".facts dd"))[0] == "3"
+}
+
+type FullYear = Int where 1900 <= it <= 2199
+type FullYears = List<FullYear> where 1 <= it.size <= 6
+
+test "years that lose their century are an overflow just when they're printed with a point" (
+  dropped: FullYears,
+  kept: List<FullYear>,
+  side: Side,
+  has_point: Both<Bool>,
+) {
+  outputs = Side.all.map(own => {
+    printed =
+      dropped.map(year => if own == side { year % 100 } else { year }) + kept.map(it => Int(it))
+    point = if has_point.on(own) { ".00" } else { "" }
+    "id,year " + List.filled_by(printed.size, id => "{id},{printed[id]}{point}").join(" ")
+  })
+
+  found = analysis.analyze(run_of(outputs[0], outputs[1]), Map())
+  first = found.findings[queue.proposals(found, Review {}, found.run.mismatches)[0].finding]
+  century = Habit.slip(side, :century_dropped)
+  if has_point.legacy or has_point.replacement {
+    expect first.explanation.habit is :slip(_, :overflowed(_)) and first.lookalikes.has(century)
+  } else {
+    expect first.explanation.habit == century and first.lookalikes.has(:slip(side, :overflowed(2)))
+  }
 }
