@@ -140,7 +140,12 @@ test "years that lose their century are an overflow just when they're printed wi
   })
 
   found = analysis.analyze(run_of(outputs[0], outputs[1]), Map())
-  first = found.findings[queue.proposals(found, Review {}, found.run.mismatches)[0].finding]
+  queued =
+    queue.proposals(found, Review {}, found.run.mismatches).map(it => found.findings[it.finding])
+
+  // A narrower overflow, which doesn't fit as well, may fit a few of the years by chance.
+  first =
+    queued.first_where(it => it.sightings.size == dropped.size) else panic("none takes them all")
   century = Habit.slip(side, :century_dropped)
   if has_point.legacy or has_point.replacement {
     expect first.explanation.habit is :slip(_, :overflowed(_)) and first.lookalikes.has(century)

@@ -21,6 +21,9 @@ pub fn habits_for(run: Run, column: Size, formula: Formula?) -> List<Habit> {
   var habits = if formula is some(found) { calculations(run, column, found) } else { [] }
   for side in [Side.replacement, :legacy] {
     slips = match run.columns[column].kind {
+      // An overflow fits wherever a dropped century does, but a year has no decimal places.
+      :number if run.columns[column].most_places() == 0 =>
+        year_slips(run, mismatches, side) + number_slips(finest_places(run, column, side))
       :number => number_slips(finest_places(run, column, side)) + year_slips(run, mismatches, side)
       :date => year_slips(run, mismatches, side) + [:day_month_swapped]
       :text => text_slips(run, mismatches, side)
