@@ -44,7 +44,9 @@ var chosen = Map<(Size, Habit), Condition>()
 // The one that she last built for each, which stays on offer while she looks at others.
 var built = Map<(Size, Habit), Condition>()
 
-pub live proposals = queue.proposals(session.analysis, session.review, session.ledger.untaken)
+pub live proposals = queue.proposals(
+  session.analysis.run, session.analysis.findings, session.review, session.ledger.untaken,
+)
 
 pub live hearing: Hearing? = @current.map(hear)
 

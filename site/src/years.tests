@@ -96,7 +96,7 @@ test "a column of two-digit years has dropped its century, with the overflow lis
 // Each proposal, with what it would take.
 fn proposed(legacy: Str, replacement: Str) -> List<Text> {
   found = analysis.analyze(run_of(legacy, replacement), Map())
-  queue.proposals(found, Review {}, found.run.mismatches).map(it => {
+  queue.proposals(found.run, found.findings, Review {}, found.run.mismatches).map(it => {
     "{it.gain}: {words.sentence(found.findings[it.finding].explanation.habit, found.run.columns)}"
   })
 }
@@ -140,8 +140,8 @@ test "years that lose their century are an overflow just when they're printed wi
   })
 
   found = analysis.analyze(run_of(outputs[0], outputs[1]), Map())
-  queued =
-    queue.proposals(found, Review {}, found.run.mismatches).map(it => found.findings[it.finding])
+  queued = queue.proposals(found.run, found.findings, Review {}, found.run.mismatches)
+    .map(it => found.findings[it.finding])
 
   // A narrower overflow, which doesn't fit as well, may fit a few of the years by chance.
   first =

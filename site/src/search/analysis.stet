@@ -4,12 +4,14 @@ import ../rules/condition { Condition }
 import ../rules/explanation { Evidence, Explanation }
 import ../rules/formula { Formula }
 import ../rules/habit { Habit }
+import ../rules/review { Review }
 import ../rules/run { Both, Mismatch, Run }
 import ./candidates
 import ./clauses { Counts, Groups }
 import ./conditions { Lead }
 import ./formulas
 import ./index { Index }
+import ./queue
 
 pub data Finding {
   // It has the best of the conditions.
@@ -54,25 +56,32 @@ pub fn analyze(take run: Run, given_formulas: Map<Size, Formula?>) -> Analysis {
   Analysis { run, formulas: found_formulas, indexes, findings }
 }
 
-// A finding's condition can bring out a habit that has fewer counterexamples there.
+// A proposal's condition can bring out a habit that has fewer counterexamples there. The findings
+// that wait out of sight aren't followed up, since there are many and it takes a while.
 fn findings_in(run: Run, indexes: Both<Index>, column: Size, formula: Formula?) -> List<Finding> {
   var habits = Set.of(candidates.habits_for(run, column, formula))
   loop {
     found = test_habits(run, column, habits.keys())
       .map(tested => locate(run, indexes.on(tested.habit.source()), column, tested))
-    tried = habits.size
-    for finding in found {
-      against = finding.counts().others
-      if against == 0 { continue }
-      for habit in candidates.refits(run, finding.explanation, finding.reproduced) {
-        if habits.has(habit) { continue }
-        refitted = Explanation { ..finding.explanation, habit }
-        if refitted.evidence(run).counterexamples.size < against { habits.add(habit) }
-      }
-    }
+    if formula is none { return found }
 
-    if habits.size == tried { return found }
+    better = queue.proposals(run, found, Review {}, run.mismatches_in(column))
+      .flat_map(it => better_habits(run, found[it.finding], it.scope, habits))
+    if better.is_empty() { return found }
+    for habit in better { habits.add(habit) }
   }
+}
+
+// The untried habits that reproduce the same records within this scope, with fewer counterexamples.
+fn better_habits(run: Run, finding: Finding, scope: Lead, tried: Set<Habit>) -> List<Habit> {
+  if scope.inside.others == 0 { return [] }
+  proposed = Explanation { ..finding.explanation, condition: scope.condition }
+  reproduced = finding.cells_under(run, scope.condition).map(cell => cell.record)
+  candidates.refits(run, proposed, reproduced).filter(habit => {
+    if tried.has(habit) { return false }
+    evidence = Explanation { ..proposed, habit }.evidence(run)
+    evidence.reproduced == reproduced and evidence.counterexamples.size < scope.inside.others
+  })
 }
 
 // Leaves out a habit if another reproduces the same records, with no counterexample of its own.

@@ -1,7 +1,7 @@
 // Chooses which findings to put to the analyst next.
 import ../rules/review { Review }
-import ../rules/run { Mismatch }
-import ./analysis { Analysis }
+import ../rules/run { Mismatch, Run }
+import ./analysis { Finding }
 import ./clauses { Counts }
 import ./conditions { Lead }
 
@@ -23,10 +23,15 @@ pub data Proposal { key finding: Size, scope: Lead, gain: Int }
 
 // A finding waits out of sight while better ones would explain all that it does. It comes forward
 // if they're rejected. Causes are listed before their knock-on effects, and doubtful ones go last.
-pub fn proposals(found: Analysis, review: Review, untaken: [Mismatch]) -> List<Proposal> {
+pub fn proposals(
+  run: Run,
+  findings: [Finding],
+  review: Review,
+  untaken: [Mismatch],
+) -> List<Proposal> {
   pile = Set.of(untaken)
   var open = List<Proposal>()
-  for at, finding in found.findings {
+  for at, finding in findings {
     if finding.waits_behind is some(knock_on) and not review.has_rejected(knock_on) { continue }
     if not review.has_decided(finding.explanation) {
       gain = finding.cells().count(cell => pile.has(cell))
@@ -37,16 +42,16 @@ pub fn proposals(found: Analysis, review: Review, untaken: [Mismatch]) -> List<P
   open.sort_with((a, b) => a.promise() > b.promise())
   var unclaimed = copy pile, chosen = List<Proposal>()
   for proposal in open {
-    cells = found.findings[proposal.finding].cells()
+    cells = findings[proposal.finding].cells()
     if not cells.any(cell => unclaimed.has(cell)) { continue }
-    best = least_doubted(found, proposal, open, pile)
+    best = least_doubted(run, findings, proposal, open, pile)
     if chosen.any(it => it.finding == best.finding) { continue }
     for cell in cells { _ = unclaimed.swap_remove(cell) }
     chosen.push(best)
   }
 
   chosen.sorted_by(it => {
-    habit = found.findings[it.finding].explanation.habit
+    habit = findings[it.finding].explanation.habit
     (strength_of(it.scope.inside) == :doubtful, habit.is_knock_on())
   })
 }
@@ -56,22 +61,23 @@ fn Proposal.promise(self) -> F64 { F64(@gain) * @scope.inside.hit_rate() }
 // Of the open habits that would take just what this proposal does, under its condition, the one
 // with the fewest counterexamples there.
 fn least_doubted(
-  found: Analysis,
+  run: Run,
+  findings: [Finding],
   proposal: Proposal,
   open: [Proposal],
   pile: Set<Mismatch>,
 ) -> Proposal {
   if proposal.scope.inside.others == 0 { return proposal }
   condition = proposal.scope.condition
-  taken = found.findings[proposal.finding].cells().filter(cell => pile.has(cell))
+  taken = findings[proposal.finding].cells().filter(cell => pile.has(cell))
   var best = proposal
   for other in open {
-    rival = found.findings[other.finding]
+    rival = findings[other.finding]
     takes_same = taken.all(cell => rival.has_sighted(cell))
-      and rival.cells_under(found.run, condition).filter(cell => pile.has(cell)) == taken
+      and rival.cells_under(run, condition).filter(cell => pile.has(cell)) == taken
     if not takes_same { continue }
 
-    scope = rival.scope_for(found.run, condition)
+    scope = rival.scope_for(run, condition)
     if scope.inside.others < best.scope.inside.others {
       best = Proposal { ..proposal, finding: other.finding, scope }
     }

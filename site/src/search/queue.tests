@@ -6,10 +6,10 @@ import ../rules/run { Run }
 import ../sample/billing
 import ../sample/sample
 import ../words
-import ./analysis { Finding }
+import ./analysis { Analysis }
 
 fn queue_of(found: Analysis, review: Review) -> List<Proposal> {
-  proposals(found, review, ledger.tally(found.run, review.approved).untaken)
+  proposals(found.run, found.findings, review, ledger.tally(found.run, review.approved).untaken)
 }
 
 fn headlines(found: Analysis, review: Review = Review {}) -> List<Text> {

@@ -39,7 +39,7 @@ fn truncating(mode: Mode) -> Plans {
 
 fn first_proposal(paired: Run) -> Text {
   found = analysis.analyze(paired, Map())
-  first = queue.proposals(found, Review {}, paired.mismatches)[0]
+  first = queue.proposals(found.run, found.findings, Review {}, paired.mismatches)[0]
   sentence = words.sentence(found.findings[first.finding].explanation.habit, paired.columns)
   counts = first.scope.inside
   "{sentence} Where {first.scope.condition.write(paired.columns)}, {counts.hits} for and {counts.others} against."
@@ -86,7 +86,7 @@ fn is_outdone(paired: Run, proposed: Explanation, rivals: [Habit], pile: [Mismat
 }
 
 fn proposed(found: Analysis, review: Review, pile: [Mismatch]) -> List<Explanation> {
-  queue.proposals(found, review, pile).map(it => Explanation {
+  queue.proposals(found.run, found.findings, review, pile).map(it => Explanation {
     ..found.findings[it.finding].explanation,
     condition: it.scope.condition,
   })
