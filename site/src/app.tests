@@ -1,5 +1,8 @@
 import test_tabs { css, open_tab, role }
-import ./scenes { compare, grains, headline, open_bills, open_with }
+import ./testing/bills { new_bills, old_bills }
+import ./testing/scenes {
+  approve, compare, decide, grains, headline, open_bills, open_sample, open_with, pick, show, tabs,
+}
 
 with test_tabs
 
@@ -37,28 +40,28 @@ test "every screen fits a phone" {
   tab = open_tab("/")
   tab.resize(360, 740)
   expect not tab.overflows_horizontally(css("html"))
-  compare(tab, scenes.old_bills, scenes.new_bills)
-  scenes.approve(tab, "Knock-on effect in total")
-  tab.click(css(".queue .title", text: "Truncation in charge"))
-  for name in ["Review", "Defects", "Unexplained", "Totals", "Unpaired"] {
-    scenes.show(tab, name)
+  compare(tab, old_bills, new_bills)
+  approve(tab, "Knock-on effect in total")
+  pick(tab, "Truncation in charge")
+  for name in tabs {
+    show(tab, name)
     expect not tab.overflows_horizontally(css("html"))
   }
 }
 
 test "the sample can be worked through to the defects that no habit explains" {
   set_time_limit(240s)
-  tab = scenes.open_sample()
+  tab = open_sample()
   expect headline(tab) == "2,112 unexplained"
-  while tab.texts(css(".decision .primary")) == ["Approve"] { scenes.decide(tab, "Approve") }
-  while tab.count(css(".decision")) > 0 { scenes.decide(tab, "Reject") }
+  while tab.texts(css(".decision .primary")) == ["Approve"] { decide(tab, "Approve") }
+  while tab.count(css(".decision")) > 0 { decide(tab, "Reject") }
   expect headline(tab) == "286 unexplained" and grains(tab, "unexplained") == 286
 
-  scenes.show(tab, "Defects")
+  show(tab, "Defects")
   counts = tab.texts(css(".facts div:first-child dd")).filter_map(count => count.to_int())
   expect counts.size == 8 and counts.sum() + 286 == 2112
 
-  scenes.show(tab, "Unexplained")
+  show(tab, "Unexplained")
   expect tab.texts(css(".profile b")) == [
     "tariff is FARM and region is EAST",
     "tariff is FARM and region is EAST",
@@ -73,7 +76,7 @@ test "a session of random clicks and keys doesn't break the page" {
 
 test "all nine of the sample's heaps fit at 1,280 pixels" {
   set_time_limit(240s)
-  tab = scenes.open_sample()
+  tab = open_sample()
   for width in [1280, 1260] {  // A scroll bar may take some of the window.
     tab.resize(width, 800)
     expect tab.count(css(".heaps li")) == 9 and not tab.overflows_horizontally(css("html, .heaps"))

@@ -4,7 +4,6 @@ import json
 import test_tabs { BrowserTab, css, wait }
 import ./casefile { Decisions }
 import ./earlier_clauses
-import ./helpers { run_of }
 import ./reading/clause_text { Relation }
 import ./reading/pairing
 import ./results/defects
@@ -13,10 +12,11 @@ import ./rules/explanation { Explanation }
 import ./rules/ledger
 import ./rules/run { Kind, Run }
 import ./search/analysis
-import ./words
-import ./scenes {
-  add_clause, compare, decide, download, headline, open_with, queued, set_columns, settle, show,
+import ./testing/runs { run_of }
+import ./testing/scenes {
+  add_clause, decide, download, headline, open_with, queued, reload, rerun, set_columns, show,
 }
+import ./words
 
 const old_branches = "id,branch,adj 1,12,-1.00 2,12,-2.00 3,13,-3.00 4,14,-4.00"
 const new_branches = "id,branch,adj 1,12,1.00 2,12,2.00 3,13,3.00 4,14,-4.00"
@@ -27,11 +27,6 @@ fn approve_where(tab: BrowserTab, relation: Str, value: Str) {
   tab.click("Adjust")
   add_clause(tab, "branch", relation, value)
   decide(tab, css(".decision .primary"))
-}
-
-fn rerun(tab: BrowserTab, legacy: Str, replacement: Str) {
-  tab.click("Outputs")
-  compare(tab, legacy, replacement)
 }
 
 // D1 has these of the three mismatches. `kind` is what its note says that branch is now, if any.
@@ -59,8 +54,7 @@ test "a defect takes nothing while she compares its condition's column as anothe
   set_columns(tab, [("Use of branch", "Compare as text")])
   expect_defect(tab, [], kind: "text")
   wait(1s)
-  tab.reload()
-  settle(tab)
+  reload(tab)
   expect_defect(tab, [], kind: "text")
 
   set_columns(tab, [("Use of branch", "Compare as numbers")])
@@ -212,7 +206,6 @@ test "the page opens a defect that was saved with no kind, though it names an od
   expect saved.contains(`,"kind":"number"`)
   earlier = saved.replace(`,"kind":"number"`, "").replace(`["blank"]`, `[{"text":"2027-01-08"}]`)
   tab.store(:local, "decisions", earlier)
-  tab.reload()
-  settle(tab)
+  reload(tab)
   expect_defect(tab, if value == "12" { ["3"] } else { ["1", "2"] })
 }

@@ -1,11 +1,11 @@
 // What the page and the defect list say about dates that are read in opposite orders.
 import test_tabs { BrowserTab, css }
-import ./helpers { run_of }
 import ./reading/pairing { Treatment }
 import ./results/exports
 import ./rules/ledger
 import ./rules/run { Both, Side }
-import ./scenes { headline, open_with, set_columns, show, summary, tabs }
+import ./testing/runs { run_of }
+import ./testing/scenes { approve, headline, open_with, rows, set_columns, show, summary, tabs }
 
 const old_dues = "id,due 1,03/04/2027 2,25/06/2027 3,01/02/2027"
 const swapped_dues = "id,due 1,04/03/2027 2,06/25/2027 3,02/01/2027"
@@ -49,16 +49,16 @@ test "each output is read in the order that she gives for it" with test_tabs {
   )
   give(tab, "year first", "month first")
   show(tab, "Unexplained")
-  expect scenes.rows(tab, ".cells") == ["4 | 271332 | 27-12-31"] and notice(tab).is_empty()
+  expect rows(tab, ".cells") == ["4 | 271332 | 27-12-31"] and notice(tab).is_empty()
 }
 
 test "one order for both outputs shows a swap, and opposite ones are named" with test_tabs {
   tab = open_with(old_dues, swapped_dues)
   give(tab, "day first", "day first")
   expect headline(tab) == "3 unexplained" and notice(tab).is_empty()
-  scenes.approve(tab, "Swapped day and month in due")
+  approve(tab, "Swapped day and month in due")
   show(tab, "Unexplained")
-  expect scenes.rows(tab, ".cells") == ["2 | 2027-06-25 | 06/25/2027"]
+  expect rows(tab, ".cells") == ["2 | 2027-06-25 | 06/25/2027"]
 
   give(tab, "day first", each("month first", "not given"))
   expect tab.is_visible("of 0 mismatches in 3 records, paired by id")

@@ -1,14 +1,14 @@
 // Amounts that are printed with an exponent, as 1.0E7 is.
 import test_tabs
 import ./casefile { Case }
-import ./helpers { run_of }
 import ./reading/notation { Notation }
 import ./reading/pairing { Treatment }
 import ./results/balances
 import ./rules/amount { Amount }
 import ./rules/run { Both, Side }
 import ./search/analysis { Analysis }
-import ./scenes { headline, open_with, rows, show }
+import ./testing/runs { run_of }
+import ./testing/scenes { headline, open_with, rows, show }
 
 test "amounts with exponents are compared and added up as numbers, unasked" with test_tabs {
   tab = open_with(

@@ -1,6 +1,6 @@
 // How records that are cut by a copybook are read and compared.
 import ./casefile { Case, Format }
-import ./mainframe
+import ./testing/mainframe
 import ./reading/copybook { Copybook }
 import ./reading/lines { Skip }
 import ./reading/pairing { Treatment }

@@ -1,6 +1,8 @@
 // What the page and the defect list say about how the records were paired.
 import test_tabs { BrowserTab, css, wait }
-import ./scenes { all_clears, headline, open_with, set_columns, settle, summary }
+import ./testing/scenes {
+  all_clears, approve, headline, open_with, reload, rerun, set_columns, show, summary,
+}
 
 with test_tabs
 
@@ -28,7 +30,7 @@ test "a guessed identifier is called a guess, and each all-clear says what it co
 test "so does the all-clear that comes once every mismatch is explained" {
   tab = open_with("paid,fee 10,-1.37 20,2.37", "paid,fee 10,1.37 20,2.37")
   expect summary(tab).contains("(a guess)") and not summary(tab).contains(caution)
-  scenes.approve(tab, "Lost sign in fee")
+  approve(tab, "Lost sign in fee")
   expect tab.is_visible("Every mismatch is explained") and tab.is_visible(caution)
   expect summary(tab).contains(caution)
 }
@@ -38,8 +40,7 @@ test "Compare again makes the identifier hers, also after a reload" {
   set_columns(tab, [])
   if each(false, true) {
     wait(1s)
-    tab.reload()
-    settle(tab)
+    reload(tab)
   }
 
   expect count(tab) == "of 0 mismatches in 4 records, paired by paid"
@@ -87,21 +88,15 @@ test "the pairing is always named, and is called a guess until she has compared 
   tab = open_with(legacy, replacement)
   for step in steps {
     match step {
-      :look => scenes.show(tab, "Totals")
+      :look => show(tab, "Totals")
       :cancel => {
         tab.click("Columns")
         tab.click("Cancel")
       }
       :compare_again => set_columns(tab, [])
       :choose_last => set_columns(tab, [("Use of c{contents.size - 1}", "Identifies the record")])
-      :reload => {
-        tab.reload()
-        settle(tab)
-      }
-      :rerun => {
-        tab.click("Outputs")
-        scenes.compare(tab, legacy, replacement)
-      }
+      :reload => reload(tab)
+      :rerun => rerun(tab, legacy, replacement)
     }
 
     wait(1s)

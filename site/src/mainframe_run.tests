@@ -1,7 +1,10 @@
 // The mainframe's own records, from the paste to both downloads and a rerun.
 import test_tabs { BrowserTab, css, wait }
-import ./mainframe { fill_in }
-import ./scenes { approve, download, headline, rows, set_columns, settle, show, summary }
+import ./testing/scenes {
+  approve, compare, download, headline, press_compare, reload, rows, set_columns, show, start_over,
+  summary,
+}
+import ./testing/mainframe { fill_in }
 
 with test_tabs
 
@@ -10,19 +13,14 @@ const matched: List<(Text, Text)> = [
   ("BL-CHARGE", "charge"), ("BL-ADJ", "adj"), ("BL-ENDS", "ends"),
 ]
 
-fn compare(tab: BrowserTab) {
-  tab.click("Compare")
-  settle(tab)
-}
-
 fn compare_and_match(tab: BrowserTab, except: Str = "") {
-  compare(tab)
+  press_compare(tab)
   expect headline(tab) == "Match some columns"
   for (old_name, name) in matched {
     if name != except { tab.type("Match for {old_name}", name) }
   }
 
-  compare(tab)
+  press_compare(tab)
 }
 
 fn give_order(tab: BrowserTab) {
@@ -93,18 +91,16 @@ test "her setup outlasts a reload and a rerun, until she starts over" {
   compare_and_match(tab)
   give_order(tab)
   approve(tab, "Truncation in charge")
-  tab.reload()
-  settle(tab)
+  reload(tab)
   tab.click("Outputs")
   expect rows(tab, ".preview")[6] == "BL-ENDS | 27 to 34 | 20270630 | 2027-06-30"
   fixed = mainframe.new_output.replace(",12.50", ",-12.50").replace(",40.07", ",-40.07")
   tab.type("New system’s output", fixed)
-  compare(tab)
+  press_compare(tab)
   expect headline(tab) == "0 unexplained" and defects(tab) == ["Truncation in charge", "4"]
 
-  tab.click("Start over")
-  tab.click("Erase")
+  start_over(tab)
   wait(1s)
-  scenes.compare(tab, "id,BL-ADJ,BL-ENDS 1,5,000000", "id,adj,BL-ENDS 1,5,")
+  compare(tab, "id,BL-ADJ,BL-ENDS 1,5,000000", "id,adj,BL-ENDS 1,5,")
   expect headline(tab) == "1 unexplained" and uncompared(tab).size == 2
 }

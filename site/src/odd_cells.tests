@@ -1,10 +1,10 @@
 // A cell that only fits the other decimal mark, or the other date order.
 import test_tabs
 import ./casefile { Case }
-import ./helpers { lines, run_of }
 import ./results/pairing_notes
 import ./rules/run { Both, Run, Side }
-import ./scenes { headline, open_with, queued, rows, set_columns, show }
+import ./testing/runs { lines, run_of }
+import ./testing/scenes { headline, open_with, queued, rows, set_columns, show }
 
 fn differences(paired: Run) -> List<Text> {
   paired.mismatches.map(it => {

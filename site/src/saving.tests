@@ -1,31 +1,27 @@
 import test_tabs { BrowserTab, becomes_true, css, open_tab, wait }
-import ./scenes {
-  approve, compare, decide, headline, new_bills, old_bills, open_bills, open_with, set_columns,
-  settle, show,
+import ./testing/bills { new_bills, old_bills }
+import ./testing/scenes {
+  approve, compare, decide, headline, open_bills, open_second_tab, open_with, queued, reload, rerun,
+  set_columns, show, start_over,
 }
 
 with test_tabs
 
 test "a reload brings back the outputs, the setup and the decisions" {
   tab = open_bills()
-  tab.click("Columns")
-  tab.type("Use of paid", "Leave out")
-  tab.click("Compare again")
-  settle(tab)
+  set_columns(tab, [("Use of paid", "Leave out")])
   decide(tab, "Reject")
   approve(tab, "Truncation in charge")
-  tab.reload()
-  settle(tab)
+  reload(tab)
   expect headline(tab) == "4 unexplained"
-  expect tab.texts(css(".queue .title")) == ["Knock-on effect in total"]
+  expect queued(tab) == ["Knock-on effect in total"]
 }
 
 test "decisions carry over to a rerun, which shows what a fix has cleared" {
   tab = open_bills()
   approve(tab, "Lost sign in credit")
   approve(tab, "Truncation in charge")
-  tab.click("Outputs")
-  compare(tab, old_bills, new_bills.replace("0.50,3.37", "-0.50,2.37"))
+  rerun(tab, old_bills, new_bills.replace("0.50,3.37", "-0.50,2.37"))
   expect headline(tab) == "4 unexplained"
   show(tab, "Defects")
   expect tab.texts(css(".facts div:first-child dd")) == ["0", "2"]
@@ -34,18 +30,15 @@ test "decisions carry over to a rerun, which shows what a fix has cleared" {
 test "decisions aren't applied to other columns, and aren't lost either" {
   tab = open_bills()
   approve(tab, "Truncation in charge")
-  tab.click("Outputs")
-  compare(tab, "id,fee 1,1.50", "id,fee 1,9.75")
+  rerun(tab, "id,fee 1,1.50", "id,fee 1,9.75")
   expect tab.is_visible("Defects 0")
-  tab.click("Outputs")
-  compare(tab, old_bills, new_bills)
+  rerun(tab, old_bills, new_bills)
   expect tab.is_visible("Defects 1")
 }
 
 test "a paste that fails leaves the open run as it was" {
   tab = open_bills()
-  tab.click("Outputs")
-  compare(tab, "", "")
+  rerun(tab, "", "")
   tab.click("Cancel")
   expect headline(tab) == "8 unexplained"
   tab.click("Outputs")
@@ -58,8 +51,7 @@ test "starting over asks first, and then leaves nothing behind" {
   tab.click("Start over")
   tab.click("Cancel")
   expect headline(tab) == "6 unexplained"
-  tab.click("Start over")
-  tab.click("Erase")
+  start_over(tab)
   wait(1s)
   tab.reload()
   expect tab.value("Old system’s output") == ""
@@ -69,9 +61,7 @@ test "starting over asks first, and then leaves nothing behind" {
 
 test "two tabs share their decisions" {
   first = open_bills()
-  wait(1s)
-  second = open_tab("/")
-  settle(second)
+  second = open_second_tab()
   approve(first, "Truncation in charge")
   approve(second, "Lost sign in credit")
   expect headline(first) == "5 unexplained" and headline(second) == "5 unexplained"
@@ -87,14 +77,10 @@ test "the page still works when nothing can be saved" {
 }
 
 test "a decision about the longest formula that can be typed is saved" {
-  tab = scenes.open_with("id,a,b 1,1.11,5.55", "id,a,b 1,1.12,5.56")
-  tab.click("Columns")
-  tab.type("Formula for b", "a+4.44" + "+0".repeat(197))
-  tab.click("Compare again")
-  settle(tab)
+  tab = open_with("id,a,b 1,1.11,5.55", "id,a,b 1,1.12,5.56")
+  set_columns(tab, [("Formula for b", "a+4.44" + "+0".repeat(197))])
   approve(tab, "Knock-on effect in b")
-  tab.reload()
-  settle(tab)
+  reload(tab)
   expect headline(tab) == "1 unexplained"
 }
 
@@ -111,11 +97,6 @@ fn expect_formula(tab: BrowserTab) {
   tab.click("Cancel")
 }
 
-fn rerun(tab: BrowserTab, legacy: Str, replacement: Str) {
-  tab.click("Outputs")
-  compare(tab, legacy, replacement)
-}
-
 test "setting up the columns of another run doesn't erase a typed formula" {
   set_time_limit(120s)  // It types out the bills twice.
   tab = open_with_formula()
@@ -128,15 +109,12 @@ test "setting up the columns of another run doesn't erase a typed formula" {
 test "a rerun in a tab that was opened earlier doesn't erase a typed formula" {
   set_time_limit(120s)  // It types out the bills twice.
   first = open_bills()
-  wait(1s)
-  second = open_tab("/")
-  settle(second)
+  second = open_second_tab()
   set_columns(first, [("Formula for total", "credit + charge"), ("Use of paid", "Leave out")])
   wait(1s)
   rerun(second, old_bills, new_bills.replace("0.50,3.37", "-0.50,2.37"))
   wait(1s)
-  first.reload()
-  settle(first)
+  reload(first)
   expect_formula(first)
 }
 
@@ -145,10 +123,7 @@ type Detour = reload | other_run | same_name | left_out | identified | other_tab
 // Each ends with the bills open, and none unsays anything that she said about them.
 fn Detour.go(self, tab: BrowserTab, other: BrowserTab) {
   match self {
-    :reload => {
-      tab.reload()
-      settle(tab)
-    }
+    :reload => reload(tab)
     :other_run | :same_name => {
       rerun(tab, if self == :same_name { "no,total 1,5" } else { "no 1" }, "no,fee 1,9.75")
       set_columns(tab, [])
@@ -169,10 +144,7 @@ fn Detour.go(self, tab: BrowserTab, other: BrowserTab) {
     }
     :other_tab | :erased_elsewhere => {
       rerun(other, "no,fee 1,1.50", "no,fee 1,9.75")
-      if self == :erased_elsewhere {
-        other.click("Start over")
-        other.click("Erase")
-      }
+      if self == :erased_elsewhere { start_over(other) }
 
       wait(1s)
       rerun(tab, old_bills, new_bills)
@@ -185,9 +157,7 @@ fn Detour.go(self, tab: BrowserTab, other: BrowserTab) {
 test "whatever comes in between, the run that was last compared is saved with all of its setup" {
   set_time_limit(240s)  // Each detour opens two pages of its own.
   tab = open_bills()
-  wait(1s)
-  other = open_tab("/")
-  settle(other)
+  other = open_second_tab()
   set_columns(tab, [("Formula for total", "credit + charge"), ("Use of paid", "Leave out")])
   wait(1s)
   Detour.all[each(0..Detour.all.size)].go(tab, other)
@@ -216,10 +186,7 @@ test "Undo is offered just until its run is replaced or erased" {
   match each("Outputs", "Columns", "Start over") {
     "Outputs" => rerun(tab, "no,tip 1,-2.25", "no,tip 1,2.25")
     "Columns" => set_columns(tab, [("Use of fee", "Leave out")])
-    else => {
-      tab.click("Start over")
-      tab.click("Erase")
-    }
+    else => start_over(tab)
   }
 
   wait(1s)
@@ -231,8 +198,7 @@ test "a saved run can be erased without waiting for it to open" {
   wait(1s)
   tab.reload()
   expect tab.is_visible("Testing explanations…") and tab.is_visible("Start over")
-  tab.click("Start over")
-  tab.click("Erase")
+  start_over(tab)
   wait(1s)
   tab.reload()
   expect tab.value("Old system’s output") == ""
@@ -250,8 +216,7 @@ test "wherever the page waits for a saved run, or gives up on it, Start over is 
     else => {
       saved = tab.stored_file("cases/latest") else panic("the run was saved")
       tab.store_file("cases/latest", saved.text().replace("1,1.37", "1,1,37").bytes)
-      tab.reload()
-      settle(tab)
+      reload(tab)
       expect tab.is_visible("Line 2 has 3 cells, but the header has 2.")
     }
   }

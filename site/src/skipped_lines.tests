@@ -1,6 +1,6 @@
 // What the page and the defect list say about the lines that were skipped.
 import test_tabs { BrowserTab, css, open_tab, role }
-import ./scenes { settle, show, summary, tabs }
+import ./testing/scenes { press_compare, reload, show, summary, tabs }
 
 with test_tabs
 
@@ -13,13 +13,8 @@ fn open_skipping(at_bottom: Str) -> BrowserTab {
   tab.type("New system’s output", "id,fee\n1,1.00\n2,2.00")
   tab.type(top, "1")
   tab.type(bottom, at_bottom)
-  compare(tab)
+  press_compare(tab)
   tab
-}
-
-fn compare(tab: BrowserTab) {
-  tab.click("Compare")
-  settle(tab)
 }
 
 // What shows beside the count of mismatches.
@@ -46,13 +41,12 @@ test "skipping every record is refused" {
 
 test "each output has its own skips, which outlast a reload, and an empty field skips nothing" {
   tab = open_skipping("1")
-  tab.reload()
-  settle(tab)
+  reload(tab)
   tab.click("Outputs")
   expect tab.value(top) == "1" and tab.value(bottom) == "1"
   tab.type(bottom, "")
   tab.type("Lines to skip at the bottom of the new output", "1")
-  compare(tab)
+  press_compare(tab)
   notes: List<Text> = [
     "1 line of the old output was skipped",
     "1 line of the new output was skipped",

@@ -1,8 +1,8 @@
 import csv
 import test_tabs { BrowserTab, css, open_tab, role, wait }
-import ./scenes {
-  approve, compare, decide, download, grains, headline, open_with, queued, rows, set_columns,
-  settle, show, summary,
+import ./testing/scenes {
+  all_clears, approve, compare, decide, download, grains, headline, open_second_tab, open_with,
+  queued, reload, rerun, rows, set_columns, show, start_over, summary, tabs,
 }
 
 with test_tabs
@@ -39,7 +39,7 @@ fn exported(tab: BrowserTab) -> List<Text> {
 
 test "a cent comes off the pile, and gets one line on every tab and in the Markdown" {
   tab = open_fees(each("0.01", ".01", " 0.01 "))
-  for name in scenes.tabs {
+  for name in tabs {
     show(tab, name)
     expect headline(tab) == "2 unexplained" and tolerated(tab) == [two_cents]
   }
@@ -110,26 +110,21 @@ test "anything but digits and a point is refused by its column's name, and chang
 test "a tolerance outlasts a reload and a rerun, until she starts over" {
   tab = open_fees("0.01")
   wait(1s)
-  tab.reload()
-  settle(tab)
+  reload(tab)
   expect tolerated(tab) == [two_cents]
 
-  tab.click("Outputs")
-  compare(tab, old_fees, new_fees.replace("45.00", "40.01"))
+  rerun(tab, old_fees, new_fees.replace("45.00", "40.01"))
   expect tolerated(tab) == ["3 in fee are within 0.01, with a net of +0.03"]
   expect headline(tab) == "1 unexplained"
 
-  tab.click("Start over")
-  tab.click("Erase")
+  start_over(tab)
   compare(tab, old_fees, new_fees)
   expect headline(tab) == "4 unexplained" and tolerated(tab).is_empty()
 }
 
 test "two tabs that each give a tolerance keep both" {
   first = open_with("id,fee,tip 1,1.00,2.00", "id,fee,tip 1,1.01,2.02")
-  wait(1s)
-  second = open_tab("/")
-  settle(second)
+  second = open_second_tab()
   tolerate(first, "fee", "0.01")
   wait(1s)
   tolerate(second, "tip", "0.02")
@@ -149,7 +144,7 @@ test "an all-clear says how many were tolerated, and not that they were explaine
   expect tolerated(tab) == ["4 in fee are within 5, with a net of +5.04"]
   while tab.count(css(".decision")) > 0 { decide(tab, "Reject") }
   expect tab.texts(css(".done h2")) == ["Nothing is unexplained"]
-  expect scenes.all_clears(tab)
+  expect all_clears(tab)
     == ["4 mismatches were tolerated.", "Nothing is unexplained. 4 mismatches were tolerated."]
 }
 
@@ -219,8 +214,7 @@ test "tolerated errors that only partly cancel are in the CSV, and are listed un
   show(tab, "Totals")
   expect tab.count(css(".in-tolerance")) == 0
 
-  tab.click("Outputs")
-  compare(tab, old_fees, new_fees.replace("20.01", "19.99"))
+  rerun(tab, old_fees, new_fees.replace("20.01", "19.99"))
   show(tab, "Totals")
   expect tab.texts(css(".in-tolerance h2"))
     == ["The errors in fee partly cancel, and 2 are tolerated"]

@@ -1,8 +1,8 @@
 // What the page and the defect list say about the columns that weren't compared.
 import test_tabs { BrowserTab, css }
-import ./scenes {
-  all_clears, approve, download, headline, new_adjusted, old_adjusted, open_with, set_columns, show,
-  summary, tabs,
+import ./testing/bills { new_adjusted, old_adjusted }
+import ./testing/scenes {
+  all_clears, approve, download, headline, open_with, rows, set_columns, show, summary, tabs,
 }
 
 with test_tabs
@@ -142,5 +142,5 @@ test "a record shows every column, though the two outputs have more than 100 bet
   names = List.filled_by(98, i => "c{i}")
   tab = open_with("id,fee,{names.join(",")} 1,-2.50{",5".repeat(98)}", "id,fee,other 1,2.50,7")
   tab.click(css(".example .link", text: "1"))
-  expect scenes.rows(tab, ".record").last() == "other |  | 7 | Not compared"
+  expect rows(tab, ".record").last() == "other |  | 7 | Not compared"
 }

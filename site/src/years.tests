@@ -1,6 +1,5 @@
 // How many digits a year is shown with, and what's proposed when it has only two.
 import test_tabs { css }
-import ./helpers { run_of }
 import ./reading/clause_text
 import ./results/exports
 import ./rules/condition { Clause }
@@ -10,8 +9,9 @@ import ./rules/review { Review }
 import ./rules/run { Both, Mismatch, Side }
 import ./search/analysis
 import ./search/queue
+import ./testing/runs { run_of }
+import ./testing/scenes { approve, download, headline, open_with, queued, rerun, rows, show }
 import ./words
-import ./scenes { approve, download, headline, open_with, queued, rows, show }
 
 test "the year 0001 is shown as it was printed, on the page and in both downloads" with test_tabs {
   rest = "2,2027-01-08 3,2026-12-31"
@@ -115,8 +115,7 @@ test "that goes for either century and either system, but not for other numbers"
 test "an overflow that she has already approved stays" with test_tabs {
   tab = open_with("{short_years} 4,128", "{full_years} 4,5128")
   approve(tab, "Overflow in year")
-  tab.click("Outputs")
-  scenes.compare(tab, short_years, full_years)
+  rerun(tab, short_years, full_years)
   expect headline(tab) == "0 unexplained" and queued(tab).is_empty()
   show(tab, "Defects")
   expect tab.texts(css(".defect h2")) == ["Overflow in year"]

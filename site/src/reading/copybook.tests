@@ -1,4 +1,4 @@
-import ../mainframe
+import ../testing/mainframe
 
 const bills = mainframe.copybook
 

@@ -1,4 +1,4 @@
-import ../helpers { run_of }
+import ../testing/runs { run_of }
 
 const output = "id,tax,TAX-RATE,usage,plan 1,2.50,-0.075,1284,A"
 

@@ -1,10 +1,10 @@
 import ../casefile { Case }
-import ../helpers { lines }
 import ../results/exports
 import ../rules/ledger
 import ../rules/run { Both, Column }
-import ../scenes
 import ../search/analysis { Analysis }
+import ../testing/bills { new_bills, old_bills }
+import ../testing/runs { lines }
 
 fn case_of(legacy: Str, replacement: Str, matched: [(Text, Text)]) -> Case {
   var case = Case { outputs: Both { legacy: lines(legacy), replacement: lines(replacement) } }
@@ -38,7 +38,7 @@ test "a match lies idle in a run that lacks one of its columns, or shares it" {
 test "matched columns are compared and explained like shared ones, and listed" (
   are_renamed: [Bool; 8],
 ) {
-  (header, records) = scenes.old_bills.cut('\n')
+  (header, records) = old_bills.cut('\n')
   var names: List<Text> = header.split_text("|").map(it => Text(it)), matched = List<(Text, Text)>()
   for at, is_renamed in are_renamed {
     if not is_renamed { continue }
@@ -46,8 +46,8 @@ test "matched columns are compared and explained like shared ones, and listed" (
     names[at] = "F{at}"
   }
 
-  expected = analyzed(case_of(scenes.old_bills, scenes.new_bills, []))
-  found = analyzed(case_of("{names.join("|")}\n{records else ""}", scenes.new_bills, matched))
+  expected = analyzed(case_of(old_bills, new_bills, []))
+  found = analyzed(case_of("{names.join("|")}\n{records else ""}", new_bills, matched))
   expect found.run.columns.map(it => Column { ..it, old_name: none }) == expected.run.columns
   expect found.run.records == expected.run.records and found.run.strays == expected.run.strays
   expect found.findings == expected.findings

@@ -1,4 +1,4 @@
-import ../helpers { run_of }
+import ../testing/runs { run_of }
 
 fn differences(paired: Run) -> List<Text> {
   paired.mismatches.map(it => {

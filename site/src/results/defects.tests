@@ -1,11 +1,11 @@
 // Runs generated outputs through the whole search, and checks what's counted against whole cents.
-import ../helpers { run_of }
 import ../rules/amount
 import ../rules/formula
 import ../rules/habit { Habit }
 import ../rules/ledger
 import ../rules/rounding { Mode }
 import ../search/analysis
+import ../testing/runs { run_of }
 
 type Damage = kept | negated | positive | tenfold | cents_dropped | off_by_a_cent | blanked
 data Fee { cents: i32, damage: Damage }

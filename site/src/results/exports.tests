@@ -1,10 +1,10 @@
 // Takes drawn outputs from the paste to both downloads, and reads those back.
 import ../casefile { Case, Setup }
-import ../helpers { lines, tolerances_of }
 import ../reading/pairing
 import ../rules/formula
 import ../rules/run { Both }
 import ../sample/sample
+import ../testing/runs { lines, tolerances_of }
 
 data Downloads { rows: List<List<Text>>, markdown: Text }
 

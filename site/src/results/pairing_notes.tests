@@ -1,4 +1,4 @@
-import ../helpers { run_of }
+import ../testing/runs { run_of }
 
 table Spelling | id: Str | number: Int {
   seven        | "7"     | 7

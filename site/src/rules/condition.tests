@@ -1,4 +1,4 @@
-import ../helpers { run_of }
+import ../testing/runs { run_of }
 import ./amount { Amount }
 
 // Which of 4, 5, 6 and a blank pass.

@@ -1,4 +1,4 @@
-import ../helpers { run_of }
+import ../testing/runs { run_of }
 import ./rounding { Mode }
 
 const usage_times_rate = Formula.apply(:column(1), :multiply, :column(2))

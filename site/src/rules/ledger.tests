@@ -1,4 +1,4 @@
-import ../helpers { run_of }
+import ../testing/runs { run_of }
 import ./amount { Amount }
 import ./condition { Clause, Condition }
 

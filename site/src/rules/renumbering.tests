@@ -1,14 +1,14 @@
 import ../casefile { Case, Decisions }
-import ../scenes
 import ../search/analysis { Analysis }
+import ../testing/bills { new_bills, old_bills }
 import ../words
 
 const names = ["id", "plan", "usage", "rate", "charge", "credit", "total", "paid"]
 
 // The bills, with every old name but the first changed, and some of them matched again.
 fn bills(are_matched: [Bool]) -> Analysis {
-  legacy = "id|old_{names[1..].join("|old_")}\n{scenes.old_bills.cut('\n').1 else ""}"
-  var case = Case { outputs: Both { legacy, replacement: scenes.new_bills } }
+  legacy = "id|old_{names[1..].join("|old_")}\n{old_bills.cut('\n').1 else ""}"
+  var case = Case { outputs: Both { legacy, replacement: new_bills } }
   for at, name in names[1..] {
     if are_matched[at] { case.setup.matches["old{name}"] = name }
   }

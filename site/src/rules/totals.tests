@@ -1,4 +1,4 @@
-import ../helpers { run_of }
+import ../testing/runs { run_of }
 
 test "errors that cancel leave a net of nothing, and still show in each direction" {
   paired = run_of("id,fee 1,1.00 2,-2.00 3,3.00 4,9.99", "id,fee 1,1.30 2,-2.10 3,2.80 4,9.99")

@@ -1,4 +1,4 @@
-import ../helpers { sample_run }
+import ../testing/runs { sample_run }
 
 test "the sample's two notations are read as the same values, apart from the planted defects" {
   accounts = billing.invent_accounts(size + 3)

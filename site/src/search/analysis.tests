@@ -1,8 +1,8 @@
 import random
-import ../helpers { run_of }
 import ../results/defects
 import ../rules/amount { Amount }
 import ../rules/ledger
+import ../testing/runs { run_of }
 import ../words
 
 type Percent = Int where 0 <= it <= 100

@@ -1,6 +1,6 @@
 import random
-import ../helpers { run_of }
 import ../rules/run { Run }
+import ../testing/runs { run_of }
 
 data Row { plan: Text, usage: Int, year: Int, luck: Int }
 

@@ -1,4 +1,4 @@
-import ../helpers { run_of, sample_run }
+import ../testing/runs { run_of, sample_run }
 
 fn written(paired: Run, given: Map<Size, Formula?> = Map()) -> List<Text> {
   names = paired.columns.map(it => it.name)

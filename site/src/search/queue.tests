@@ -1,10 +1,10 @@
-import ../helpers { run_of, sample_run }
 import ../rules/amount { Amount }
 import ../rules/formula { Formula }
 import ../rules/ledger
 import ../rules/run { Run }
 import ../sample/billing
 import ../sample/sample
+import ../testing/runs { run_of, sample_run }
 import ../words
 import ./analysis { Analysis }
 

@@ -1,5 +1,4 @@
 // Which is proposed, of the habits that take the same mismatches.
-import ../helpers { run_of }
 import ../rules/amount { Amount, Rounding }
 import ../rules/condition { Condition }
 import ../rules/explanation { Explanation }
@@ -9,6 +8,7 @@ import ../rules/ledger
 import ../rules/review { Review }
 import ../rules/rounding { Mode }
 import ../rules/run { Both, Mismatch, Run, Side }
+import ../testing/runs { run_of }
 import ../words
 import ./analysis { Analysis }
 import ./candidates

@@ -1,5 +1,5 @@
 import test_tabs { BrowserTab, css }
-import ../scenes { decide, open_with, show }
+import ../testing/scenes { decide, open_with, show }
 
 with test_tabs
 

@@ -1,5 +1,7 @@
 import test_tabs { BrowserTab, css, role }
-import ../scenes { headline, open_bills, open_with, settle }
+import ../testing/scenes {
+  download, headline, open_bills, open_sample, open_with, queued, rerun, set_columns, settle,
+}
 
 with test_tabs
 
@@ -29,10 +31,7 @@ test "a typed formula explains what no guess could" {
   first = "id,price,fee,rate,due 1,100.00,2.50,0.07,1.79"
   tab = open_with("{first} 2,310.00,5.00,0.09,7.09", "{first} 2,310.00,5.00,0.09,7.08")
   expect tab.is_visible("Nothing more to propose")
-  tab.click("Columns")
-  tab.type("Formula for due", "(price + fee) * rate / 4")
-  tab.click("Compare again")
-  settle(tab)
+  set_columns(tab, [("Formula for due", "(price + fee) * rate / 4")])
   expect tab.texts(css("#hearing")) == ["Truncation in due"]
   expect tab.texts(css(".working .figures"))[0] == "(310.00 + 5.00) × 0.09 ÷ 4 = 7.0875"
 }
@@ -54,7 +53,7 @@ test "a wrong or circular formula is refused, and none turns a guess off" {
   tab.type("Formula for total", "none")
   tab.click("Compare again")
   settle(tab)
-  expect not tab.texts(css(".queue .title")).has("Knock-on effect in total")
+  expect not queued(tab).has("Knock-on effect in total")
 }
 
 test "values that agree only as numbers are shown, and can be compared as text" {
@@ -74,20 +73,14 @@ test "a repeated identifier is pointed out, until a second column tells the reco
     "id,month,fee 1,FEB,2.70 1,JAN,1.50 {rest}",
   )
   expect tab.has_text(css(".ambiguous"), "2 records share") and headline(tab) == "4 unexplained"
-  tab.click("Columns")
-  tab.type("Use of month", "Identifies the record")
-  tab.click("Compare again")
-  settle(tab)
+  set_columns(tab, [("Use of month", "Identifies the record")])
   expect tab.is_visible("of 0 mismatches in 4 records, paired by id and month")
   expect tab.count(css(".ambiguous")) == 0
 }
 
 test "a run in which nothing pairs doesn't pass for a clean one" {
   tab = open_with("id,fee 1,1.50", "id,fee 2,1.50")
-  tab.click("Columns")
-  tab.type("Use of id", "Identifies the record")
-  tab.click("Compare again")
-  settle(tab)
+  set_columns(tab, [("Use of id", "Identifies the record")])
   expect tab.is_visible("No records could be paired")
 }
 
@@ -97,31 +90,24 @@ test "a repeated identifier is pointed out though its twin is unpaired, or spell
   expect headline(tab) == "1 unexplained" and tab.count(css(".ambiguous")) == 1
   expect tab.has_text(css(".ambiguous"), "1 record shares an identifier")
 
-  tab.click("Outputs")
-  scenes.compare(tab, "id,fee 007,5.10 7,9.40 {rest}", "id,fee 7,9.40 007,5.10 {rest}")
+  rerun(tab, "id,fee 007,5.10 7,9.40 {rest}", "id,fee 7,9.40 007,5.10 {rest}")
   warning = "2 records share an identifier with another, and may have the wrong partner"
   expect tab.has_text(css(".ambiguous"), warning)
-  expect scenes.download(tab, "Defect list (Markdown)").contains("\n- {warning}.\n")
+  expect download(tab, "Defect list (Markdown)").contains("\n- {warning}.\n")
 }
 
 test "a column that was blank when Columns was used is compared as numbers once it has some" {
   tab = open_with("id,adj,fee 1,,5.10 2,,6.20", "id,adj,fee 1,,5.10 2,,6.20")
-  scenes.set_columns(tab, [("Use of fee", "Leave out")])
-  tab.click("Outputs")
-  scenes.compare(
-    tab,
-    "id,adj,fee 1,001.50-,5.10 2,002.00,6.20",
-    "id,adj,fee 1,-1.50,5.10 2,2.00,6.20",
-  )
+  set_columns(tab, [("Use of fee", "Leave out")])
+  rerun(tab, "id,adj,fee 1,001.50-,5.10 2,002.00,6.20", "id,adj,fee 1,-1.50,5.10 2,2.00,6.20")
   expect headline(tab) == "0 unexplained"
 }
 
 test "a typed formula that a rerun can't use is pointed out" {
   tab = open_with("id,LATE-FEE,due 1,2.50,0.63", "id,late_fee,due 1,2.50,0.62")
-  scenes.set_columns(tab, [("Formula for due", "late_fee / 4")])
-  expect scenes.queued(tab) == ["Truncation in due"] and tab.count(css(".unused-formula")) == 0
-  tab.click("Outputs")
-  scenes.compare(tab, "id,LATE-FEE,due 1,2.50,0.63", "id,lateFee,due 1,2.50,0.62")
+  set_columns(tab, [("Formula for due", "late_fee / 4")])
+  expect queued(tab) == ["Truncation in due"] and tab.count(css(".unused-formula")) == 0
+  rerun(tab, "id,LATE-FEE,due 1,2.50,0.63", "id,lateFee,due 1,2.50,0.62")
   expect tab.texts(css(".unused-formula")) == [
     "A formula that you typed under Columns wasn’t used. due: Expected a column's name or a number at “late_fee / 4”.",
   ]
@@ -136,16 +122,11 @@ table Filling | old_cell: Str | new_cell: Str | use: Str {
 test "after a rerun, a blank column is what its cells show, and a formula is used or pointed out" {
   (filling, spelling) = (Filling.all[each(0..Filling.all.size)], each("FEE", "f_e_e", "charge"))
   tab = open_with("id,extra,fee,due 1,,2.50,0.63", "id,extra,fee,due 1,,2.50,0.62")
-  scenes.set_columns(tab, [("Formula for due", "fee / 4")])
-  tab.click("Outputs")
+  set_columns(tab, [("Formula for due", "fee / 4")])
   header = "id,extra,{spelling},due"
-  scenes.compare(
-    tab,
-    "{header} 1,{filling.old_cell},2.50,0.63",
-    "{header} 1,{filling.new_cell},2.50,0.62",
-  )
+  rerun(tab, "{header} 1,{filling.old_cell},2.50,0.63", "{header} 1,{filling.new_cell},2.50,0.62")
 
-  expect scenes.queued(tab).has("Truncation in due") != (tab.count(css(".unused-formula")) == 1)
+  expect queued(tab).has("Truncation in due") != (tab.count(css(".unused-formula")) == 1)
   expect headline(tab) == "1 unexplained"
   tab.click("Columns")
   expect tab.value("Use of extra") == filling.use
@@ -161,7 +142,7 @@ fn has_room_under_buttons(tab: BrowserTab) -> Bool {
 
 test "on a phone, a tolerance can be typed, and the buttons have a margin, even under a refusal" {
   set_time_limit(240s)  // This one needs Chromium, which is slow to start.
-  tab = scenes.open_sample()
+  tab = open_sample()
   tab.resize(390, 800)
   tab.click("Columns")
   for typed in ["", "a cent"] {

@@ -1,5 +1,5 @@
 import test_tabs { css }
-import ../scenes { approve, decide, headline, open_bills, rows, show }
+import ../testing/scenes { approve, decide, download, headline, open_bills, open_with, rows, show }
 
 with test_tabs
 
@@ -50,7 +50,7 @@ test "reopening puts the mismatches back on the pile, and the explanation back i
 test "a rounding defect says when its amounts include a difference in the inputs" {
   // In record 3, truncating costs a cent, and the rest comes from the usage.
   (header, rest) = ("id,usage,rate,charge", "4,20,0.1437,2.87 5,33,0.2437,8.04")
-  tab = scenes.open_with(
+  tab = open_with(
     "{header} 1,7,0.1437,1.01 2,13,0.1437,1.87 3,21,0.1437,3.02 {rest}",
     "{header} 1,7,0.1437,1.00 2,13,0.1437,1.86 3,100021,0.1437,14373.01 {rest}",
   )
@@ -59,5 +59,5 @@ test "a rounding defect says when its amounts include a difference in the inputs
   show(tab, "Defects")
   expect tab.texts(css(".facts dd"))[..3] == ["3", "0", "+14,369.97"]
   expect tab.texts(css(".causes")) == ["Partly follows from D2."]
-  expect scenes.download(tab, "Defect list (Markdown)").contains("\n- Partly follows from: D2\n")
+  expect download(tab, "Defect list (Markdown)").contains("\n- Partly follows from: D2\n")
 }

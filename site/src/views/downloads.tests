@@ -1,6 +1,8 @@
 import csv
 import test_tabs
-import ../scenes { approve, download, open_bills, open_with }
+import ../testing/scenes {
+  approve, download, open_bills, open_with, rows, set_columns, show, summary,
+}
 
 with test_tabs
 
@@ -65,7 +67,7 @@ fn last_section(tab: test_tabs.BrowserTab) -> Text {
 
 test "the report groups the errors that cancel within a record, and counts them once" {
   tab = open_with(old_parts, new_parts)
-  expect scenes.summary(tab).ends_with("- Mismatches: 4\n- Explained: 0\n- Unexplained: 4")
+  expect summary(tab).ends_with("- Mismatches: 4\n- Explained: 0\n- Unexplained: 4")
   expect last_section(tab) == """
     Errors that cancel among the parts of total
     In these records, total agrees but its parts don’t.
@@ -78,12 +80,12 @@ test "the report groups the errors that cancel within a record, and counts them 
 
 test "a part that's left out is shown, though it isn't counted, as on the Totals tab" {
   tab = open_with(old_parts, new_parts)
-  scenes.set_columns(tab, [("Use of tax", "Leave out")])
+  set_columns(tab, [("Use of tax", "Leave out")])
   expect last_section(tab).contains(
     "- Records: 2\n- Mismatches: 2\n- Example: record 1; fee: old 10.00, new 10.25; tax: old 1.00, new 0.75\n"
   )
 
-  scenes.show(tab, "Totals")
+  show(tab, "Totals")
   expect tab.is_visible("In 2 records, total agrees but its parts don’t")
-  expect scenes.rows(tab, ".in-records").size == 2
+  expect rows(tab, ".in-records").size == 2
 }

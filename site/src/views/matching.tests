@@ -1,5 +1,8 @@
 import test_tabs { BrowserTab, css, open_tab, wait }
-import ../scenes { approve, compare, decide, headline, open_with, queued, set_columns, settle }
+import ../testing/scenes {
+  approve, decide, headline, open_second_tab, open_with, press_compare, queued, reload, rerun,
+  set_columns, settle,
+}
 
 with test_tabs
 
@@ -34,11 +37,9 @@ test "a decision goes with its match, and doesn't come back with it" {
 test "a match outlasts a run that lacks one of its columns" {
   tab = open_with(old_fees, new_fees)
   set_columns(tab, [("Match for A", "fee")])
-  tab.click("Outputs")
-  compare(tab, old_fees, "id,due 1,0.62")
+  rerun(tab, old_fees, "id,due 1,0.62")
   set_columns(tab, [])
-  tab.click("Outputs")
-  compare(tab, old_fees, new_fees)
+  rerun(tab, old_fees, new_fees)
   expect queued(tab) == ["Lost sign in fee"]
 }
 
@@ -53,9 +54,7 @@ test "a wrong match leaves no guess behind, and a formula follows its column int
 
 test "two tabs that match and decide in turn lose no decision" {
   first = open_with("id,A,tip,B 1,-2.50,-7.00,3", "id,fee,tip,due 1,2.50,7.00,3")
-  wait(1s)
-  second = open_tab("/")
-  settle(second)
+  second = open_second_tab()
   set_columns(first, [("Match for A", "fee")])
   approve(first, "Lost sign in fee")
   settle(second)
@@ -76,13 +75,11 @@ test "a match holds though it can't be saved" {
 
 test "with no name shared she's asked to match, even after a reload or undoing the last match" {
   tab = open_with("NO,A 1,-2.50", "id,fee 1,2.50")
-  tab.reload()
-  settle(tab)
+  reload(tab)
   expect headline(tab) == "Match some columns" and tab.is_disabled("Compare")
   tab.type("Match for A", "fee")
   expect choices(tab, "NO") == ["No match", "id"]
-  tab.click("Compare")
-  settle(tab)
+  press_compare(tab)
   approve(tab, "Lost sign in fee")
 
   set_columns(tab, [("Match for A", "No match")])

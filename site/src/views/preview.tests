@@ -1,6 +1,6 @@
 import test_tabs { css, role }
-import ../mainframe { copybook_field, fill_in }
-import ../scenes { headline, rows, settle }
+import ../testing/scenes { headline, press_compare, rows, settle }
+import ../testing/mainframe { copybook_field, fill_in }
 
 with test_tabs
 
@@ -45,8 +45,7 @@ test "a refusal is on its copybook, and all of her text is kept" {
     "Line 10: “COMP-3” can’t be read. An entry can only have one PIC, a VALUE and a full stop."
   tab.type(copybook_field, packed)
   expect tab.texts(css(".unfinished")) == [message]
-  tab.click("Compare")
-  settle(tab)
+  press_compare(tab)
   expect tab.texts(role(:alert)) == [message] and tab.count(css(".unfinished")) == 0
   expect tab.texts(css(".output:first-child details + .alert")) == [message]
   expect tab.value(copybook_field) == packed

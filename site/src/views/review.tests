@@ -1,12 +1,15 @@
 import test_tabs { BrowserTab, css, wait }
-import ../scenes { decide, grains, headline, open_bills, open_with, queued, rows, show }
+import ../testing/bills { new_adjusted, old_adjusted }
+import ../testing/scenes {
+  approve, decide, grains, headline, open_bills, open_with, pick, queued, reload, rerun, rows,
+  set_columns, show,
+}
 
 with test_tabs
 
 test "the queue has causes first, each with what it would take off the pile" {
   tab = open_bills()
-  expect tab.texts(css(".queue .title"))
-    == ["Lost sign in credit", "Knock-on effect in total", "Truncation in charge"]
+  expect queued(tab) == ["Lost sign in credit", "Knock-on effect in total", "Truncation in charge"]
   expect tab.texts(css(".queue .gain")) == ["1", "3", "2"]
   expect tab.texts(css(".queue .strength"))
     == ["New system · No counterexamples", "No counterexamples", "Doubtful: 1 counterexample"]
@@ -14,7 +17,7 @@ test "the queue has causes first, each with what it would take off the pile" {
 
 test "an explanation's counterexamples are shown, and approving it shrinks the pile" {
   tab = open_bills()
-  tab.click(css(".queue .title", text: "Truncation in charge"))
+  pick(tab, "Truncation in charge")
   expect rows(tab, ".against") == ["06 | 3.02 → 3.01 | 3.02 | 3.02 | The systems agree"]
   expect tab.texts(css(".tally")) == ["2 for, 1 against"]
   expect tab.texts(css(".effect")) == ["Approving takes 2 off the pile."]
@@ -39,17 +42,9 @@ test "rejecting leaves the pile as it was, and can be undone" {
 
 // The adjustment is said to be worked out from the total, which is the wrong way round.
 fn open_backwards() -> BrowserTab {
-  tab = open_with(scenes.old_adjusted, scenes.new_adjusted)
-  scenes.set_columns(tab, [
-    ("Formula for total", "none"),
-    ("Formula for adj", "total - charge - tax"),
-  ])
+  tab = open_with(old_adjusted, new_adjusted)
+  set_columns(tab, [("Formula for total", "none"), ("Formula for adj", "total - charge - tax")])
   tab
-}
-
-fn reload(tab: BrowserTab) {
-  tab.reload()
-  scenes.settle(tab)
 }
 
 test "rejecting a knock-on effect brings forward the habit that was listed under it" {
@@ -91,8 +86,7 @@ test "a double click doesn't approve the next explanation unseen" {
   expect headline(tab) == "7 unexplained"
 
   // These two explanations are laid out alike, so the second press lands on the next Approve.
-  tab.click("Outputs")
-  scenes.compare(tab, "id,a,b 1,-1.37,-8.21", "id,a,b 1,1.37,8.21")
+  rerun(tab, "id,a,b 1,-1.37,-8.21", "id,a,b 1,1.37,8.21")
   wait(1s)
   tab.double_click("Approve")
   wait(1s)
@@ -102,7 +96,7 @@ test "a double click doesn't approve the next explanation unseen" {
 test "a mismatch that two explanations fit is counted under the first" {
   agreed = "2,5.11 4,6.22 6,7.33"
   tab = open_with("id,fee 1,-1.37 3,-4.19 5,2.48 {agreed}", "id,fee 1,1.37 3,4.19 5,-2.48 {agreed}")
-  expect tab.texts(css(".queue .title")) == ["Lost sign in fee", "Flipped sign in fee"]
+  expect queued(tab) == ["Lost sign in fee", "Flipped sign in fee"]
   decide(tab, "Approve")
   expect headline(tab) == "1 unexplained"
   expect tab.texts(css(".claim")) == ["The old system drops the minus sign."]
@@ -124,14 +118,14 @@ test "a habit is worked through in figures that can be checked by hand" {
   tab = open_bills()
   expect tab.texts(css(".working .figures")) == ["−0.50", "−0.50"]
     and tab.texts(css(".result")) == ["−0.50", "0.50"]
-  tab.click(css(".queue .title", text: "Truncation in charge"))
+  pick(tab, "Truncation in charge")
   expect tab.texts(css(".working .figures")) == ["7 × 0.1437 = 1.0059", "7 × 0.1437 = 1.0059"]
   expect tab.texts(css(".working small")) == ["rounds half up to 2 places", "truncates to 2 places"]
   expect tab.texts(css(".result")) == ["1.01", "1.00"]
     and tab.texts(css(".result mark")) == ["1", "0"]
   tab.click("Another")
   expect tab.texts(css(".result")) == ["1.87", "1.86"]
-  tab.click(css(".queue .title", text: "Knock-on effect in total"))
+  pick(tab, "Knock-on effect in total")
   expect tab.texts(css(".working")) == ["1.01 + 0.00 = 1.01", "1.00 + 0.00 = 1.00"]
 }
 
@@ -151,17 +145,14 @@ test "a record opens as it was printed, with what has become of each mismatch" {
 }
 
 test "two columns can't explain each other away, though their formulas are changed in between" {
-  tab = open_with(scenes.old_adjusted, scenes.new_adjusted)
-  scenes.approve(tab, "Knock-on effect in total")
-  scenes.set_columns(tab, [
-    ("Formula for total", "none"),
-    ("Formula for adj", "total - charge - tax"),
-  ])
+  tab = open_with(old_adjusted, new_adjusted)
+  approve(tab, "Knock-on effect in total")
+  set_columns(tab, [("Formula for total", "none"), ("Formula for adj", "total - charge - tax")])
   expect queued(tab) == ["Knock-on effect in adj"] and tab.is_disabled("Approve")
   expect tab.has_text(css(".effect"), "they would explain each other away")
 
   show(tab, "Defects")
   tab.click("Reopen Knock-on effect in total")
-  scenes.approve(tab, "Knock-on effect in adj")
+  approve(tab, "Knock-on effect in adj")
   expect tab.texts(css(".heaps .left")) == ["0 of 2", "2 of 2"]
 }

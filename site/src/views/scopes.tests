@@ -1,5 +1,8 @@
 import test_tabs { BrowserTab, css, role, wait }
-import ../scenes { add_clause, decide, headline, open_bills, open_with, rows }
+import ../testing/scenes {
+  add_clause, approve, decide, headline, open_bills, open_with, pick, queued, reload, rows,
+  set_columns, show,
+}
 
 with test_tabs
 
@@ -50,7 +53,7 @@ test "thin evidence is pointed out, and so are habits that fit just as well" {
   tab = open_bills()
   expect tab.texts(css(".alert"))
     == ["This rests on just one pair of values, −0.50 and 0.50, so it may be a coincidence."]
-  tab.click(css(".queue .title", text: "Truncation in charge"))
+  pick(tab, "Truncation in charge")
   expect tab.count(css(".alert")) == 0
 
   // No charge is negative or a tie, so one more mode fits the new system, and three the old.
@@ -78,8 +81,6 @@ fn open_adjusted() -> BrowserTab {
   tab
 }
 
-fn pick(tab: BrowserTab, title: Str) { tab.click(css(".queue .title", text: title)) }
-
 test "a condition that she built is still there after a look at another explanation" {
   tab = open_adjusted()
   pick(tab, "Truncation in charge")
@@ -97,24 +98,21 @@ test "an explanation comes back with the condition that she last gave it" {
   if errand is :undone | :reopened | :reopened_after_reload { decide(tab, "Approve") }
   match errand {
     :same_item => {}
-    :other_tab => scenes.show(tab, "Totals")
-    :other_decided => scenes.approve(tab, "Truncation in charge")
+    :other_tab => show(tab, "Totals")
+    :other_decided => approve(tab, "Truncation in charge")
     :undone => {
       pick(tab, "Truncation in charge")
       tab.click("Undo")
     }
     :reopened | :reopened_after_reload => {
-      if errand == :reopened_after_reload {
-        tab.reload()
-        scenes.settle(tab)
-      }
+      if errand == :reopened_after_reload { reload(tab) }
 
-      scenes.show(tab, "Defects")
+      show(tab, "Defects")
       tab.click("Reopen Lost sign in credit")
     }
   }
 
-  scenes.show(tab, "Review")
+  show(tab, "Review")
   pick(tab, "Lost sign in credit")
   expect tab.texts(css(".scope .wording")).has("usage ≥ 15") and tab.is_checked("usage ≥ 15")
 }
@@ -143,8 +141,8 @@ test "a condition that she built is still a choice after she has chosen another"
   ]
   expect choices(tab) == listed and tab.is_checked("any record")
 
-  scenes.show(tab, "Totals")
-  scenes.show(tab, "Review")
+  show(tab, "Totals")
+  show(tab, "Review")
   expect choices(tab) == listed
   tab.click("plan is A and fee ≥ −3.37")
   decide(tab, "Approve")
@@ -206,7 +204,7 @@ test "whatever she does, her choices are the page's and the last one that she bu
         chosen = if move == :choose_own { own } else { built_of(move == :choose_plan, false) }
         tab.click(chosen.wording)
       }
-      :look_away => scenes.show(tab, "Totals")
+      :look_away => show(tab, "Totals")
       :undo => {
         decide(tab, css(".decision .primary"))
         tab.click("Undo")
@@ -218,23 +216,18 @@ test "whatever she does, her choices are the page's and the last one that she bu
       :reopen_after_reload => {
         decide(tab, css(".decision .primary"))
         reload(tab)
-        scenes.show(tab, "Defects")
+        show(tab, "Defects")
         tab.click("Reopen Lost sign in fee")
         own = chosen
       }
     }
 
     wait(1s)
-    scenes.show(tab, "Review")
+    show(tab, "Review")
     listed = Built.all.filter(it => not it.has_limit or it == own)
     expect choices(tab) == listed.map(it => "{it.wording}: {it.figures}")
     expect tab.is_checked(chosen.wording)
   }
-}
-
-fn reload(tab: BrowserTab) {
-  tab.reload()
-  scenes.settle(tab)
 }
 
 test "one of the page's conditions is listed once, though she builds it in another order" {
@@ -256,7 +249,7 @@ test "each explanation keeps its own built condition, until there's a new compar
   expect tab.texts(css(".scope .wording")) == ["any record"]
   pick(tab, "Lost sign in credit")
   expect tab.texts(css(".scope .wording")) == ["any record", "usage ≥ 15"]
-  scenes.set_columns(tab, [])
+  set_columns(tab, [])
   expect tab.texts(css(".scope .wording")) == ["any record"]
 }
 
@@ -277,7 +270,7 @@ test "a habit is proposed under a worse one's condition, if it has less against 
   }
 
   tab = open_with(legacy, replacement)
-  expect scenes.queued(tab) == ["Lost sign in fee", "Negative set to zero in fee"]
+  expect queued(tab) == ["Lost sign in fee", "Negative set to zero in fee"]
   expect choices(tab) == ["plan is B: 3 for, 2 against", "any record: 3 for, 7 against"]
   expect tab.is_checked("plan is B")
   pick(tab, "Negative set to zero in fee")
@@ -286,6 +279,6 @@ test "a habit is proposed under a worse one's condition, if it has less against 
   // The worse one comes forward once this is rejected.
   pick(tab, "Lost sign in fee")
   decide(tab, "Reject")
-  expect scenes.queued(tab)[0] == "Flipped sign in fee"
+  expect queued(tab)[0] == "Flipped sign in fee"
   expect choices(tab)[0] == "plan is B: 3 for, 3 against"
 }

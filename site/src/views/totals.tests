@@ -1,5 +1,5 @@
 import test_tabs { css }
-import ../scenes { headline, open_bills, open_with, rows, show }
+import ../testing/scenes { headline, open_bills, open_with, rows, show }
 
 with test_tabs
 

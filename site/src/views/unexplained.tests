@@ -1,5 +1,5 @@
 import test_tabs { css }
-import ../scenes { approve, grains, open_bills, open_with, rows, show }
+import ../testing/scenes { approve, grains, open_bills, open_with, rows, show }
 
 with test_tabs
 

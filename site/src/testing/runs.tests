@@ -1,8 +1,8 @@
-import ./reading/pairing { Treatment }
-import ./reading/sheet { Sheet }
-import ./rules/run { Both, Run }
-import ./rules/tolerance { Tolerance }
-import ./sample/sample
+import ../reading/pairing { Treatment }
+import ../reading/sheet { Sheet }
+import ../rules/run { Both, Run }
+import ../rules/tolerance { Tolerance }
+import ../sample/sample
 
 // In these outputs, a space ends a line and a comma ends a cell.
 pub fn run_of(
