@@ -7,7 +7,7 @@ import ./results/balances
 import ./rules/amount { Amount }
 import ./rules/run { Both, Side }
 import ./search/analysis { Analysis }
-import ./testing/runs { run_of }
+import ./testing/runs { analyzed, case_of, run_of }
 import ./testing/scenes { headline, open_with, rows, show }
 
 test "amounts with exponents are compared and added up as numbers, unasked" with test_tabs {
@@ -116,14 +116,7 @@ fn output(bills: [Bill], side: Side, zeros: Zeros, spell: fn(Str) -> Text) -> Te
 fn examined(bills: [Bill], side: Side, zeros: Zeros, spell: fn(Str) -> Text) -> Analysis {
   own = output(bills, side, zeros, spell)
   other = output(bills, side.other(), :kept, written => written)
-  outputs = if side == :legacy {
-    Both { legacy: own, replacement: other }
-  } else {
-    Both { legacy: other, replacement: own }
-  }
-
-  :analyzed(found) = Case { outputs }.examine() else panic("the outputs were refused")
-  found
+  analyzed(if side == :legacy { case_of(own, other) } else { case_of(other, own) })
 }
 
 test "a run is compared, added up and explained alike, with exponents or written out" (

@@ -1,5 +1,6 @@
 // How records that are cut by a copybook are read and compared.
 import ./casefile { Case, Format }
+import ./testing/runs { analyzed, case_of, differences }
 import ./testing/mainframe
 import ./reading/copybook { Copybook }
 import ./reading/lines { Skip }
@@ -14,22 +15,6 @@ fn cut(book: Str, output: Str) -> Sheet { Sheet.read_by(Copybook.read(book), out
 fn problem(book: Str, output: Str) -> Text {
   _ = cut(book, output) catch e { return e.message }
   "none"
-}
-
-// Just the old output has a copybook.
-fn case_of(book: Str, legacy: Str, replacement: Str) -> Case {
-  formats = Both { legacy: Format { copybook: book }, replacement: Format {} }
-  Case { outputs: Both { legacy, replacement }, formats }
-}
-
-fn analyzed(case: Case) -> Analysis {
-  :analyzed(found) = case.examine() else panic("the outputs weren't compared")
-  found
-}
-
-fn differences(case: Case) -> List<Text> {
-  paired = analyzed(case).run
-  paired.mismatches.map(it => "{paired.pretty(it, :legacy)} ≠ {paired.pretty(it, :replacement)}")
 }
 
 test "each line is a record or is skipped" {
@@ -63,43 +48,47 @@ test "the limits count fields as columns" {
   wide = List.filled_by(100, i => "05 F{i} PIC 9.").join(" ") + " 05 FILLER PIC X."
   expect problem(wide, "1\n".repeat(30_001))
     == "There are 3,000,100 cells, in 30,001 records of 100 columns. The limit is 3,000,000."
-  expect differences(case_of(wide, "{"1".repeat(99)}2X", "f0,f99\n1,3")) == ["2 ≠ 3"]
+  case = case_of("{"1".repeat(99)}2X", "f0,f99\n1,3", copybook: wide)
+  expect differences(analyzed(case).run) == ["1 f99: 2 ≠ 3"]
 }
 
 test "a garbled field is a mismatch against any number, even if most of its column is garbled" {
   legacy = "a0125-\nb012.5\nc01}50\nd0125r\ne 1250\nf012\ng     \nh     \ni0000}\nj0125}"
   replacement = "id,n\na,-125\nb,12.5\nc,1\nd,-12.59\ne,1250\nf,12\ng,0\nh,\ni,0\nj,-12.5"
-  expect differences(case_of("05 ID PIC X. 05 N PIC S9(3)V99.", legacy, replacement)) == [
-    "0125- ≠ −125.00", "012.5 ≠ 12.50", "01}50 ≠ 1.00", "0125r ≠ −12.59", " 1250 ≠ 1,250.00",
-    "012 ≠ 12.00", "blank ≠ 0.00",
+  case = case_of(legacy, replacement, copybook: "05 ID PIC X. 05 N PIC S9(3)V99.")
+  expect differences(analyzed(case).run) == [
+    "a n: 0125- ≠ −125.00", "b n: 012.5 ≠ 12.50", "c n: 01}50 ≠ 1.00", "d n: 0125r ≠ −12.59",
+    "e n:  1250 ≠ 1,250.00", "f n: 012 ≠ 12.00", "g n: blank ≠ 0.00",
   ]
 }
 
 test "a field with S isn't guessed to be a date, but is compared as she says" {
-  var case = case_of("05 ID PIC S9. 05 N PIC S9(8).", "A2027010H", "id,n\n1,2027-01-08")
-  expect differences(case) == ["20,270,108 ≠ 2027-01-08"]
+  var case = case_of("A2027010H", "id,n\n1,2027-01-08", copybook: "05 ID PIC S9. 05 N PIC S9(8).")
+  expect differences(analyzed(case).run) == ["1 n: 20,270,108 ≠ 2027-01-08"]
   expect analyzed(case).run.records[0].label == "1"
   case.setup.treatments["n"] = :text
-  expect differences(case) == ["20270108 ≠ 2027-01-08"]
+  expect differences(analyzed(case).run) == ["1 n: 20270108 ≠ 2027-01-08"]
   case.setup.treatments["n"] = :date
-  expect differences(case).is_empty()
+  expect differences(analyzed(case).run).is_empty()
 }
 
 test "a field with S is read in a date order that she gives, or stays as it was printed" {
   legacy = "a01063\{\nb00000\{\nc01063}\nd01133A\ne01-6-3"
-  var case = case_of("05 ID PIC X. 05 N PIC S9(6).", legacy, "id,n\na,01-06-30\nb,\nc,\nd,\ne,")
+  var case =
+    case_of(legacy, "id,n\na,01-06-30\nb,\nc,\nd,\ne,", copybook: "05 ID PIC X. 05 N PIC S9(6).")
   case.setup.date_orders.legacy["n"] = :year_first
-  expect differences(case) == ["01063} ≠ blank", "01133A ≠ blank", "01-6-3 ≠ blank"]
+  expect differences(analyzed(case).run)
+    == ["c n: 01063} ≠ blank", "d n: 01133A ≠ blank", "e n: 01-6-3 ≠ blank"]
 }
 
 test "six bare digits have no century, whatever the column was compared as" {
   legacy = "a270108\nb270108\nc00270108\nd00270108"
   replacement = "id,n\na,2027-01-08\nb,0027-01-08\nc,0027-01-08\nd,2027-01-08"
-  var case = case_of("05 ID PIC X. 05 N PIC X(8).", legacy, replacement)
+  var case = case_of(legacy, replacement, copybook: "05 ID PIC X. 05 N PIC X(8).")
   case.setup.treatments["n"] = each(Treatment.number, :text, :date)
   case.setup.date_orders.legacy["n"] = :year_first
-  expect differences(case)
-    == ["27-01-08 ≠ 2027-01-08", "27-01-08 ≠ 0027-01-08", "0027-01-08 ≠ 2027-01-08"]
+  expect differences(analyzed(case).run)
+    == ["a n: 27-01-08 ≠ 2027-01-08", "b n: 27-01-08 ≠ 0027-01-08", "d n: 0027-01-08 ≠ 2027-01-08"]
 }
 
 type Cents = Int where -99_999 <= it <= 99_999
@@ -123,7 +112,7 @@ test "values under a copybook are compared and explained just as they are with c
     }
   }
 
-  var case = Case { outputs: Both { legacy: plain[0], replacement: plain[1] } }
+  var case = case_of(plain[0], plain[1])
   expected = analyzed(case)
   format = Format { copybook: "05 id PIC 99. 05 FILLER PIC X. 05 adj PIC S999V99." }
   if has_copybook.legacy {

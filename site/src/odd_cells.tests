@@ -3,15 +3,8 @@ import test_tabs
 import ./casefile { Case }
 import ./results/pairing_notes
 import ./rules/run { Both, Run, Side }
-import ./testing/runs { lines, run_of }
+import ./testing/runs { analyzed, case_of, differences, lines, run_of }
 import ./testing/scenes { headline, open_with, queued, rows, set_columns, show }
-
-fn differences(paired: Run) -> List<Text> {
-  paired.mismatches.map(it => {
-    place = "{paired.records[it.record].label} {paired.columns[it.column].name}"
-    "{place}: {paired.pretty(it, :legacy)} {paired.pretty(it, :replacement)}"
-  })
-}
 
 const old_usage = "id|usage|fee 1|1,204|10.00 2|2,913|20.00 3|3,250|30.00 4|12,345|40.00"
 const new_usage = old_usage.replace("12,345", "12,34")
@@ -51,13 +44,13 @@ const new_dues = old_dues.replace("04/15", "15/04")
 
 test "a swapped date is the only mismatch, however the old output prints its dates" {
   paired = run_of(each(old_dues, iso_dues), new_dues)
-  expect differences(paired) == ["4 due: 2027-04-15 15/04/2027"]
+  expect differences(paired) == ["4 due: 2027-04-15 ≠ 15/04/2027"]
   expect pairing_notes.opposed_dates(paired).is_empty()
 }
 
 test "one that's only outnumbered two to one decides its column's order" {
   paired = run_of(old_dues.replace(third_due, ""), new_dues.replace(third_due, ""))
-  expect differences(paired) == ["1 due: 2027-02-01 2027-01-02", "2 due: 2027-03-01 2027-01-03"]
+  expect differences(paired) == ["1 due: 2027-02-01 ≠ 2027-01-02", "2 due: 2027-03-01 ≠ 2027-01-03"]
   expect pairing_notes.opposed_dates(paired)
     == ["due is read month first in the old system and day first in the new."]
 }
@@ -69,10 +62,9 @@ test "two columns that would overrule each other each keep their own order" {
 }
 
 test "an order that she gives still wins" {
-  var case = Case { outputs: Both { legacy: lines(old_dues), replacement: lines(new_dues) } }
+  var case = case_of(lines(old_dues), lines(new_dues))
   case.setup.date_orders.replacement["due"] = :day_first
-  expect case.examine() is :analyzed(found)
-    and found.run.mismatches.map(it => it.record) == [0, 1, 2]
+  expect analyzed(case).run.mismatches.map(it => it.record) == [0, 1, 2]
 }
 
 // How a system prints each sort of cell, and the value that it means. A `two_way` cell has another

@@ -9,7 +9,7 @@ import ./rules/review { Review }
 import ./rules/run { Both, Mismatch, Side }
 import ./search/analysis
 import ./search/queue
-import ./testing/runs { run_of }
+import ./testing/runs { proposed, proposed_habits, run_of }
 import ./testing/scenes { approve, download, headline, open_with, queued, rerun, rows, show }
 import ./words
 
@@ -45,7 +45,10 @@ const years = [
 
 type Year = Int where 0 <= it < 12
 data Dated { year: Year, is_iso: Bool }
-type Dates = List<Both<Dated>> where 1 <= it.size <= 3
+type Dates = List<Both<Dated>> where 1 <= it.size <= 4
+
+// The Markdown has three examples at most.
+type FewDates = Dates where it.size <= 3
 
 fn Dated.shown(self) -> Text { "{years[@year]}-03-24" }
 
@@ -59,7 +62,13 @@ fn output(all: [Both<Dated>], side: Side) -> Text {
   text
 }
 
-test "wherever a date is shown, its year has the digits that it was printed with" (all: Dates) {
+test "two dates agree just when their years are printed with the same digits" (all: Dates) {
+  paired = run_of(output(all, :legacy), output(all, :replacement))
+  expect paired.records.map(it => it.differs(1))
+    == all.map(it => it.legacy.year != it.replacement.year)
+}
+
+test "wherever a date is shown, its year has the digits that it was printed with" (all: FewDates) {
   paired = run_of(output(all, :legacy), output(all, :replacement))
   tallied = ledger.tally(paired, [])
   (markdown, spreadsheet) =
@@ -93,22 +102,14 @@ test "a column of two-digit years has dropped its century, with the overflow lis
     == [3, 2].map(digits => "The old system keeps only {digits} digits before the point.")
 }
 
-// Each proposal, with what it would take.
-fn proposed(legacy: Str, replacement: Str) -> List<Text> {
-  found = analysis.analyze(run_of(legacy, replacement), Map())
-  queue.proposals(found.run, found.findings, Review {}, found.run.mismatches).map(it => {
-    "{it.gain}: {words.sentence(found.findings[it.finding].explanation.habit, found.run.columns)}"
-  })
-}
-
 test "that goes for either century and either system, but not for other numbers" {
-  expect proposed("{short_years} 4,98", "{full_years} 4,1998")
+  expect proposed_habits(run_of("{short_years} 4,98", "{full_years} 4,1998"))
     == ["4: The old system prints only two digits of the year."]
-  expect proposed(full_years, short_years)
+  expect proposed_habits(run_of(full_years, short_years))
     == ["3: The new system prints only two digits of the year."]
-  expect proposed("id,units 1,27 2,128 3,431", "id,units 1,2027 2,5128 3,7431")
+  expect proposed_habits(run_of("id,units 1,27 2,128 3,431", "id,units 1,2027 2,5128 3,7431"))
     == ["3: The old system keeps only 3 digits before the point."]
-  expect proposed("id,fee 1,27.00", "id,fee 1,2027.00")
+  expect proposed_habits(run_of("id,fee 1,27.00", "id,fee 1,2027.00"))
     == ["1: The old system keeps only 3 digits before the point."]
 }
 
@@ -139,8 +140,7 @@ test "years that lose their century are an overflow just when they're printed wi
   })
 
   found = analysis.analyze(run_of(outputs[0], outputs[1]), Map())
-  queued = queue.proposals(found.run, found.findings, Review {}, found.run.mismatches)
-    .map(it => found.findings[it.finding])
+  queued = proposed(found).map(it => found.findings[it.finding])
 
   // A narrower overflow, which doesn't fit as well, may fit a few of the years by chance.
   first =

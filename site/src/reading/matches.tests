@@ -2,23 +2,17 @@ import ../casefile { Case }
 import ../results/exports
 import ../rules/ledger
 import ../rules/run { Both, Column }
-import ../search/analysis { Analysis }
 import ../testing/bills { new_bills, old_bills }
-import ../testing/runs { lines }
+import ../testing/runs { analyzed, case_of, lines }
 
-fn case_of(legacy: Str, replacement: Str, matched: [(Text, Text)]) -> Case {
-  var case = Case { outputs: Both { legacy: lines(legacy), replacement: lines(replacement) } }
+fn matched_case(legacy: Str, replacement: Str, matched: [(Text, Text)]) -> Case {
+  var case = case_of(lines(legacy), lines(replacement))
   for (old_name, new_name) in matched { make(edit case.setup.matches, old_name, new_name) }
   case
 }
 
-fn analyzed(case: Case) -> Analysis {
-  :analyzed(found) = case.examine() else panic("the outputs weren't compared")
-  found
-}
-
 fn columns_after(matched: [(Text, Text)]) -> Text {
-  columns = analyzed(case_of("id,A-1,B 1,2,3", "id,x,Y 1,2,3", matched)).run.columns
+  columns = analyzed(matched_case("id,A-1,B 1,2,3", "id,x,Y 1,2,3", matched)).run.columns
   columns.map(it => it.old_name.map(name => "{name}={it.name}") else it.name).join(" ")
 }
 
@@ -46,8 +40,8 @@ test "matched columns are compared and explained like shared ones, and listed" (
     names[at] = "F{at}"
   }
 
-  expected = analyzed(case_of(old_bills, new_bills, []))
-  found = analyzed(case_of("{names.join("|")}\n{records else ""}", new_bills, matched))
+  expected = analyzed(matched_case(old_bills, new_bills, []))
+  found = analyzed(matched_case("{names.join("|")}\n{records else ""}", new_bills, matched))
   expect found.run.columns.map(it => Column { ..it, old_name: none }) == expected.run.columns
   expect found.run.records == expected.run.records and found.run.strays == expected.run.strays
   expect found.findings == expected.findings
@@ -58,7 +52,8 @@ test "matched columns are compared and explained like shared ones, and listed" (
 }
 
 test "a formula that was typed before a match is still understood" {
-  var case = case_of("id,BL-FEE,due 1,2.50,0.63", "id,fee,due 1,2.50,0.62", [("BL-FEE", "fee")])
+  var case =
+    matched_case("id,BL-FEE,due 1,2.50,0.63", "id,fee,due 1,2.50,0.62", [("BL-FEE", "fee")])
   case.setup.formulas["due"] = "bl-fee / 4"
   expect analyzed(case).formulas[2]?.write(["id", "fee", "due"]) == "fee ÷ 4"
 }

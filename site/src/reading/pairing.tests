@@ -1,21 +1,14 @@
-import ../testing/runs { run_of }
-
-fn differences(paired: Run) -> List<Text> {
-  paired.mismatches.map(it => {
-    place = "{paired.records[it.record].label} {paired.columns[it.column].name}"
-    "{place}: {paired.pretty(it, :legacy)} {paired.pretty(it, :replacement)}"
-  })
-}
+import ../testing/runs { differences, run_of }
 
 test "records are paired by identifier, and columns by name, in any order" {
   paired =
     run_of("ACCT-NO,LATE-FEE,PLAN 001,1.50,A 002,2.00-,B", "plan,lateFee,acctNo C,-2,2 A,1.51,1")
-  expect differences(paired) == ["001 lateFee: 1.50 1.51", "002 plan: B C"]
+  expect differences(paired) == ["001 lateFee: 1.50 ≠ 1.51", "002 plan: B ≠ C"]
 }
 
 test "errors that cancel in the total are each a mismatch" {
   paired = run_of("id,fee 1,1.00 2,2.00", "id,fee 1,1.01 2,1.99")
-  expect differences(paired) == ["1 fee: 1.00 1.01", "2 fee: 2.00 1.99"]
+  expect differences(paired) == ["1 fee: 1.00 ≠ 1.01", "2 fee: 2.00 ≠ 1.99"]
 }
 
 test "a difference in the eighteenth place is a mismatch" {
@@ -24,11 +17,11 @@ test "a difference in the eighteenth place is a mismatch" {
 
 test "dates that are written alike are read alike, though only one output shows their order" {
   paired = run_of("id,due 1,03/04/2027 2,12/04/2027", "id,due 1,03/04/2027 2,13/04/2027")
-  expect differences(paired) == ["2 due: 2027-04-12 2027-04-13"]
+  expect differences(paired) == ["2 due: 2027-04-12 ≠ 2027-04-13"]
 }
 
 test "a blank isn't a zero" {
-  expect differences(run_of("id,fee 1,0.00 2,1.00", "id,fee 1, 2,1.00")) == ["1 fee: 0.00 blank"]
+  expect differences(run_of("id,fee 1,0.00 2,1.00", "id,fee 1, 2,1.00")) == ["1 fee: 0.00 ≠ blank"]
 }
 
 test "a record with no partner is kept as a stray, and so is a repeat" {
@@ -41,7 +34,7 @@ test "a record with no partner is kept as a stray, and so is a repeat" {
 
 test "with nothing to identify them, records are paired by position" {
   paired = run_of("fee 1.5 2.5 3.5", "fee 1.5 2.6")
-  expect differences(paired) == ["Record 2 fee: 2.5 2.6"]
+  expect differences(paired) == ["Record 2 fee: 2.5 ≠ 2.6"]
   expect paired.strays.map(it => it.label) == ["Record 3"]
 }
 
@@ -59,7 +52,7 @@ test "the analyst's treatments replace the guesses" {
   paired = run_of(legacy, replacement, treatments: [
     ("id", :identifier), ("month", :identifier), ("zip", :text), ("stamp", :ignored),
   ])
-  expect differences(paired) == ["1 / 2 zip: 00502 502"]
+  expect differences(paired) == ["1 / 2 zip: 00502 ≠ 502"]
 }
 
 expect run_of("a 1", "b 1") fails NoSharedName {}
@@ -92,10 +85,10 @@ test "a rate of three places is read as its output's other amounts are" {
 
 test "a guess at the notation doesn't hide a lost point, or a swapped day and month" {
   expect differences(run_of("id;rate;fee 1;4.125;10.50", "id,rate,fee 1,4125,10.50"))
-    == ["1 rate: 4.125 4,125"]
+    == ["1 rate: 4.125 ≠ 4,125"]
   expect differences(
     run_of("id|due|paid 1|03/04/2027|15/03/2027", "id,due,paid 1,2027-03-04,2027-03-15")
-  ) == ["1 due: 2027-04-03 2027-03-04"]
+  ) == ["1 due: 2027-04-03 ≠ 2027-03-04"]
 }
 
 table Separator | mark: Str {
@@ -151,39 +144,11 @@ test "an output that shows no notation follows the other, and a garbled cell sho
 
   rows = "id|usage|days " + List.filled_by(20, id => "{id}|1,234|30").join(" ")
   paired = run_of(rows, rows.replace(" 7|1,234|30", " 7|1,234|3,0"))
-  expect differences(paired) == ["7 days: 30 3"]
+  expect differences(paired) == ["7 days: 30 ≠ 3"]
   expect paired.records[0].value(:replacement, 1).pretty() == "1,234"
 }
 
 test "a two-digit year that comes out as the year 27 is a mismatch" {
   expect differences(run_of("id,due 1,03/24/27", "id,due 1,0027-03-24"))
-    == ["1 due: 27-03-24 0027-03-24"]
-}
-
-table Year   | digits: Str {
-  no_century | "27"
-  padded     | "0027"
-  last       | "1927"
-  this       | "2027"
-  short_one  | "01"
-  lowest     | "0001"
-}
-
-data Dated { year: Year, is_iso: Bool }
-type Dates = List<Both<Dated>> where 1 <= it.size <= 4
-
-fn dated(all: [Both<Dated>], side: Side) -> Text {
-  "id,due "
-    + List
-      .filled_by(all.size, id => {
-        date = all[id].on(side)
-        if date.is_iso { "{id},{date.year.digits}-03-24" } else { "{id},03/24/{date.year.digits}" }
-      })
-      .join(" ")
-}
-
-test "two dates agree just when their years are printed with the same digits" (all: Dates) {
-  paired = run_of(dated(all, :legacy), dated(all, :replacement))
-  expect paired.records.map(it => it.differs(1))
-    == all.map(it => it.legacy.year != it.replacement.year)
+    == ["1 due: 27-03-24 ≠ 0027-03-24"]
 }

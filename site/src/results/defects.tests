@@ -5,28 +5,10 @@ import ../rules/habit { Habit }
 import ../rules/ledger
 import ../rules/rounding { Mode }
 import ../search/analysis
+import ../testing/damage { Damage, dollars }
 import ../testing/runs { run_of }
 
-type Damage = kept | negated | positive | tenfold | cents_dropped | off_by_a_cent | blanked
-data Fee { cents: i32, damage: Damage }
-
-fn Fee.after(self) -> Int? {
-  before = Int(@cents)
-  match @damage {
-    :kept => before
-    :negated => -before
-    :positive => before.abs()
-    :tenfold => before * 10
-    :cents_dropped => before / 100 * 100
-    :off_by_a_cent => before + 1
-    :blanked => none
-  }
-}
-
-fn dollars(cents: Int?) -> Text {
-  known = cents else return ""
-  "{if known < 0 { "-" } else { "" }}{known.abs() / 100}.{(known.abs() % 100).zero_pad(2)}"
-}
+data Fee { cents: i32, damage: Damage } where damage is not (:zeroed | :rounded)
 
 fn output(cents: [Int?]) -> Text {
   "id,fee " + List.filled_by(cents.size, i => "{i},{dollars(cents[i])}").join(" ")
@@ -63,7 +45,7 @@ test "whatever is approved, each mismatch is counted once, and only if it's exac
 ) {
   if fees.is_empty() { return }
   legacy: List<Int?> = fees.map(fee => Int(fee.cents))
-  replacement = fees.map(fee => fee.after())
+  replacement = fees.map(fee => fee.damage.done_to(fee.cents))
   paired =
     run_of(output(legacy), output(replacement), treatments: [("id", :identifier), ("fee", :number)])
   var approved = analysis.analyze(paired, Map()).findings.map(it => it.explanation)

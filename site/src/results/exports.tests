@@ -4,7 +4,7 @@ import ../reading/pairing
 import ../rules/formula
 import ../rules/run { Both }
 import ../sample/sample
-import ../testing/runs { lines, tolerances_of }
+import ../testing/runs { analyzed, lines, tolerances_of }
 
 data Downloads { rows: List<List<Text>>, markdown: Text }
 
@@ -19,7 +19,7 @@ fn download(
   var setup = Setup { formulas: Map.of(formulas, it => it), tolerances: tolerances_of(tolerances) }
   setup.treatments["id"] = :identifier
   case = Case { outputs: Both { legacy, replacement }, setup }
-  :analyzed(found) = case.examine() else panic("the outputs were refused")
+  found = analyzed(case)
   approved = found.findings.filter(_ => approves).map(it => it.explanation)
   tallied = ledger.tally(found.run, approved)
   listed = defects.list(found.run, approved, tallied)
@@ -292,7 +292,7 @@ test "no extreme value stops a run short of its downloads" (
   setup.treatments["id"] = :identifier
   setup.formulas["c"] = "a {operator.symbol} b {operator.symbol} b"
   case = Case { outputs: Both { legacy: outputs[0], replacement: outputs[1] }, setup }
-  :analyzed(found) = case.examine() else panic("the outputs were refused")
+  found = analyzed(case)
   approved = found.findings.map(it => it.explanation)
   tallied = ledger.tally(found.run, approved)
   listed = defects.list(found.run, approved, tallied)

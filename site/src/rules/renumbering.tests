@@ -1,20 +1,20 @@
 import ../casefile { Case, Decisions }
 import ../search/analysis { Analysis }
 import ../testing/bills { new_bills, old_bills }
+import ../testing/runs { analyzed, case_of }
 import ../words
 
 const names = ["id", "plan", "usage", "rate", "charge", "credit", "total", "paid"]
 
 // The bills, with every old name but the first changed, and some of them matched again.
-fn bills(are_matched: [Bool]) -> Analysis {
+fn matched_bills(are_matched: [Bool]) -> Analysis {
   legacy = "id|old_{names[1..].join("|old_")}\n{old_bills.cut('\n').1 else ""}"
-  var case = Case { outputs: Both { legacy, replacement: new_bills } }
+  var case = case_of(legacy, new_bills)
   for at, name in names[1..] {
     if are_matched[at] { case.setup.matches["old{name}"] = name }
   }
 
-  :analyzed(found) = case.examine() else panic("the outputs weren't compared")
-  found
+  analyzed(case)
 }
 
 // All that it says, with each column under its new name and the clauses in one order.
@@ -28,7 +28,7 @@ test "a decision says what it did before, unless it names a column whose match w
   first: [Bool; 7],
   second: [Bool; 7],
 ) {
-  (before, after) = (bills(first), bills(second))
+  (before, after) = (matched_bills(first), matched_bills(second))
   all = before.findings.flat_map(found => found.scopes.map(it => Explanation {
     ..found.explanation,
     condition: it.condition,
@@ -55,8 +55,8 @@ test "a shortened input moves with its formula" (method: Method) {
 }
 
 test "decisions that are carried over join any that were made about the same columns" {
-  before = bills([false, false, false, false, true, false, false]).run.columns
-  after = bills([true; 7]).run.columns
+  before = matched_bills([false, false, false, false, true, false, false]).run.columns
+  after = matched_bills([true; 7]).run.columns
   lost = Explanation { column: 5, habit: :slip(:replacement, :sign_lost) }
   earlier = Explanation { ..lost, column: 7 }
   var decisions = Decisions {}

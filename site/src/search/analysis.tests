@@ -2,6 +2,7 @@ import random
 import ../results/defects
 import ../rules/amount { Amount }
 import ../rules/ledger
+import ../testing/damage { dollars }
 import ../testing/runs { run_of }
 import ../words
 
@@ -10,8 +11,6 @@ type Percent = Int where 0 <= it <= 100
 // A run of bills with two columns that most of them don't use. The total adds `adj`, and adds or
 // subtracts `extra`. The new system loses the sign of `adj`, and that carries into the total.
 data Billing { seed: u16, unused_percent: Percent, is_extra_subtracted: Bool, is_adj_first: Bool }
-
-fn dollars(cents: Int) -> Text { Amount.of(cents, 2).plain(2) }
 
 // `unused` is what each system writes in a cell that has no amount.
 fn Billing.analyzed(self, size: Int, unused: Both<Text>) -> Analysis {

@@ -1,31 +1,22 @@
-import ../rules/amount { Amount }
 import ../rules/formula { Formula }
 import ../rules/ledger
 import ../rules/run { Run }
 import ../sample/billing
 import ../sample/sample
-import ../testing/runs { run_of, sample_run }
+import ../testing/damage { Damage, dollars }
+import ../testing/runs { proposed, proposed_habits, run_of, sample_run }
 import ../words
 import ./analysis { Analysis }
 
-fn queue_of(found: Analysis, review: Review) -> List<Proposal> {
-  proposals(found.run, found.findings, review, ledger.tally(found.run, review.approved).untaken)
-}
-
 fn headlines(found: Analysis, review: Review = Review {}) -> List<Text> {
-  queue_of(found, review).map(it => {
+  proposed(found, review: review).map(it => {
     finding = found.findings[it.finding]
     scope = it.scope.condition.write(found.run.columns)
     "{words.title(finding.explanation, found.run.columns)}: {scope}, {strength_of(it.scope.inside).name}"
   })
 }
 
-// The first proposal for a run, in words.
-fn leading(paired: Run) -> Text {
-  found = analysis.analyze(paired, Map())
-  first = queue_of(found, Review {}).first() else return "nothing"
-  "{first.gain}: {words.sentence(found.findings[first.finding].explanation.habit, paired.columns)}"
-}
+fn leading(paired: Run) -> Text { proposed_habits(paired).first() else "nothing" }
 
 fn leading_for(legacy: Str, replacement: Str) -> Text {
   leading(run_of("id,x 1,{legacy}", "id,x 1,{replacement}"))
@@ -50,7 +41,7 @@ test "the sample's planted defects are proposed, and its coincidences are doubte
 test "approving the airtight ones leaves just the defects that no habit explains" {
   found = analysis.analyze(sample_run(), Map())
   var review = Review {}
-  for proposal in queue_of(found, review) {
+  for proposal in proposed(found, review: review) {
     finding = found.findings[proposal.finding]
     if strength_of(finding.counts()) == :airtight { review.approve(finding.explanation) }
   }
@@ -116,31 +107,21 @@ test "a rival comes forward when a better explanation is rejected" {
   found = analysis.analyze(run_of("id,fee 1,-1.37 2,2.48", "id,fee 1,1.37 2,-2.48"), Map())
   expect headlines(found) == ["Flipped sign in fee: any record, airtight"]
   var review = Review {}
-  review.reject(found.findings[queue_of(found, review)[0].finding].explanation)
+  review.reject(found.findings[proposed(found, review: review)[0].finding].explanation)
   expect headlines(found, review: review)
     == List<Text>.filled(2, "Lost sign in fee: any record, airtight")
 }
 
-type Damage = kept | negated | positive | tenfold | cents_dropped | zeroed
-
 // The new system damages the fee, and that may carry into the total.
 data Bill { cents: i16, damage: Damage, is_carried: Bool }
+  where damage is not (:rounded | :off_by_a_cent | :blanked)
+
 type Bills = List<Bill> where 1 <= it.size <= 8
 
 fn run_of_bills(bills: Bills) -> Run {
   var legacy = "id,fee,total", replacement = "id,fee,total"
   for id, bill in bills {
-    before = Int(bill.cents)
-    after = match bill.damage {
-      :kept => before
-      :negated => -before
-      :positive => before.abs()
-      :tenfold => before * 10
-      :cents_dropped => before / 100 * 100
-      :zeroed => 0
-    }
-
-    (old_fee, new_fee) = (Amount.of(before, 2).plain(2), Amount.of(after, 2).plain(2))
+    (old_fee, new_fee) = (dollars(Int(bill.cents)), dollars(bill.damage.done_to(bill.cents)))
     legacy.add(" {id},{old_fee},{old_fee}")
     replacement.add(" {id},{new_fee},{if bill.is_carried { new_fee } else { old_fee }}")
   }
@@ -155,8 +136,8 @@ fn analyzed_with(paired: Run, fee: Formula?) -> Analysis {
   analysis.analyze(paired, given)
 }
 
-fn proposed(found: Analysis, review: Review) -> List<Finding> {
-  queue_of(found, review).map(it => found.findings[it.finding])
+fn findings_proposed(found: Analysis, review: Review) -> List<Finding> {
+  proposed(found, review: review).map(it => found.findings[it.finding])
 }
 
 test "with the knock-on effect rejected, the review goes as if the column had no formula" (
@@ -168,13 +149,14 @@ test "with the knock-on effect rejected, the review goes as if the column had no
   knock_on = calculated.findings.first_where(it => it.explanation.habit.is_knock_on()) else return
 
   // Until then, it stands for the habits that are listed under it.
-  in_fee = proposed(calculated, Review {}).filter(it => it.explanation.column == 1)
+  in_fee = findings_proposed(calculated, Review {}).filter(it => it.explanation.column == 1)
   expect in_fee.all(it => not knock_on.lookalikes.has(it.explanation.habit))
 
   var review = Review { rejected: [knock_on.explanation] }
   for is_approved in approvals + [true] {
-    expected = proposed(plain, review).map(it => (it.explanation, it.lookalikes))
-    expect proposed(calculated, review).map(it => (it.explanation, it.lookalikes)) == expected
+    expected = findings_proposed(plain, review).map(it => (it.explanation, it.lookalikes))
+    expect findings_proposed(calculated, review).map(it => (it.explanation, it.lookalikes))
+      == expected
     (next, _) = expected.first() else return
     if is_approved { review.approve(next) } else { review.reject(next) }
   }

@@ -8,7 +8,8 @@ import ../rules/ledger
 import ../rules/review { Review }
 import ../rules/rounding { Mode }
 import ../rules/run { Both, Mismatch, Run, Side }
-import ../testing/runs { run_of }
+import ../testing/damage { Damage, dollars }
+import ../testing/runs { proposed, run_of }
 import ../words
 import ./analysis { Analysis }
 import ./candidates
@@ -39,7 +40,7 @@ fn truncating(mode: Mode) -> Plans {
 
 fn first_proposal(paired: Run) -> Text {
   found = analysis.analyze(paired, Map())
-  first = queue.proposals(found.run, found.findings, Review {}, paired.mismatches)[0]
+  first = proposed(found)[0]
   sentence = words.sentence(found.findings[first.finding].explanation.habit, paired.columns)
   counts = first.scope.inside
   "{sentence} Where {first.scope.condition.write(paired.columns)}, {counts.hits} for and {counts.others} against."
@@ -77,16 +78,16 @@ fn figures(paired: Run, explanation: Explanation, pile: [Mismatch]) -> (List<Mis
 }
 
 // Whether one of these habits would take the same under the same condition, with less against it.
-fn is_outdone(paired: Run, proposed: Explanation, rivals: [Habit], pile: [Mismatch]) -> Bool {
-  (taken, against) = figures(paired, proposed, pile)
+fn is_outdone(paired: Run, proposal: Explanation, rivals: [Habit], pile: [Mismatch]) -> Bool {
+  (taken, against) = figures(paired, proposal, pile)
   against > 0 and rivals.any(habit => {
-    (own, fewer) = figures(paired, Explanation { ..proposed, habit }, pile)
+    (own, fewer) = figures(paired, Explanation { ..proposal, habit }, pile)
     own == taken and fewer < against
   })
 }
 
-fn proposed(found: Analysis, review: Review, pile: [Mismatch]) -> List<Explanation> {
-  queue.proposals(found.run, found.findings, review, pile).map(it => Explanation {
+fn explanations(found: Analysis, review: Review) -> List<Explanation> {
+  proposed(found, review: review).map(it => Explanation {
     ..found.findings[it.finding].explanation,
     condition: it.scope.condition,
   })
@@ -113,7 +114,7 @@ test "whatever is planted, no roundings that fit the outputs as well have less a
   set_time_limit(240s)  // A run has to be long for a few of its records to be passed over.
   paired = charges(60 * sixties, plans, rate: rate)
   found = analysis.analyze(paired, Map.of([Size(4)], column => (column, some(product))))
-  first = proposed(found, Review {}, paired.mismatches).first() else return
+  first = explanations(found, Review {}).first() else return
   :calculation(_, methods) = first.habit else return
   fitting = Side.all.map(side => {
     limit = misfits(paired, first.condition, side, methods.on(side))
@@ -136,7 +137,6 @@ test "whatever is planted, no roundings that fit the outputs as well have less a
   }
 }
 
-type Damage = kept | negated | positive | zeroed | cents_dropped | rounded
 type Times = Int where 1 <= it <= 12
 
 table Fee | cents: Int {
@@ -148,25 +148,17 @@ table Fee | cents: Int {
 
 // Some bills that are all alike.
 data Batch { is_plan_a: Bool, fee: Fee, damage: Damage, size: Times }
+  where damage is not (:tenfold | :off_by_a_cent | :blanked)
+
 type Batches = List<Batch> where 1 <= it.size <= 8
 
 fn fees(batches: [Batch]) -> Run {
   var legacy = "id,plan,fee", replacement = "id,plan,fee"
   for at, batch in batches {
-    before = batch.fee.cents
-    after = match batch.damage {
-      :kept => before
-      :negated => -before
-      :positive => before.abs()
-      :zeroed => 0
-      :cents_dropped => before / 100 * 100
-      :rounded => (before + 50).floor_div(100) * 100
-    }
-
     for i in 0..batch.size {
       start = " {at}x{i},{if batch.is_plan_a { "A" } else { "B" }}"
-      legacy.add("{start},{Amount.of(before, 2).plain(2)}")
-      replacement.add("{start},{Amount.of(after, 2).plain(2)}")
+      legacy.add("{start},{dollars(batch.fee.cents)}")
+      replacement.add("{start},{dollars(batch.damage.done_to(batch.fee.cents))}")
     }
   }
 
@@ -182,7 +174,7 @@ test "whatever she has decided, no proposal has a rival that's undecided and has
   var review = Review {}, rivals = candidates.habits_for(paired, 2, none)
   for is_approved in approvals + [true] {
     pile = ledger.tally(paired, review.approved).untaken
-    queued = proposed(found, review, pile)
+    queued = explanations(found, review)
     expect queued.all(it => not is_outdone(paired, it, rivals, pile))
     next = queued.first() else return
     if is_approved { review.approve(next) } else { review.reject(next) }
