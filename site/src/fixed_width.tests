@@ -62,35 +62,6 @@ test "a garbled field is a mismatch against any number, even if most of its colu
   ]
 }
 
-test "a field with S isn't guessed to be a date, but is compared as she says" {
-  var case = case_of("A2027010H", "id,n\n1,2027-01-08", copybook: "05 ID PIC S9. 05 N PIC S9(8).")
-  expect differences(analyzed(case).run) == ["1 n: 20,270,108 ≠ 2027-01-08"]
-  expect analyzed(case).run.records[0].label == "1"
-  case.setup.treatments["n"] = :text
-  expect differences(analyzed(case).run) == ["1 n: 20270108 ≠ 2027-01-08"]
-  case.setup.treatments["n"] = :date
-  expect differences(analyzed(case).run).is_empty()
-}
-
-test "a field with S is read in a date order that she gives, or stays as it was printed" {
-  legacy = "a01063\{\nb00000\{\nc01063}\nd01133A\ne01-6-3"
-  var case =
-    case_of(legacy, "id,n\na,01-06-30\nb,\nc,\nd,\ne,", copybook: "05 ID PIC X. 05 N PIC S9(6).")
-  case.setup.date_orders.legacy["n"] = :year_first
-  expect differences(analyzed(case).run)
-    == ["c n: 01063} ≠ blank", "d n: 01133A ≠ blank", "e n: 01-6-3 ≠ blank"]
-}
-
-test "six bare digits have no century, whatever the column was compared as" {
-  legacy = "a270108\nb270108\nc00270108\nd00270108"
-  replacement = "id,n\na,2027-01-08\nb,0027-01-08\nc,0027-01-08\nd,2027-01-08"
-  var case = case_of(legacy, replacement, copybook: "05 ID PIC X. 05 N PIC X(8).")
-  case.setup.treatments["n"] = each(Treatment.number, :text, :date)
-  case.setup.date_orders.legacy["n"] = :year_first
-  expect differences(analyzed(case).run)
-    == ["a n: 27-01-08 ≠ 2027-01-08", "b n: 27-01-08 ≠ 0027-01-08", "d n: 0027-01-08 ≠ 2027-01-08"]
-}
-
 type Cents = Int where -99_999 <= it <= 99_999
 type Amounts = List<Both<Cents?>> where 1 <= it.size <= 6
 

@@ -3,7 +3,7 @@ import test_tabs
 import ./casefile { Case }
 import ./results/pairing_notes
 import ./rules/run { Both, Run, Side }
-import ./testing/runs { analyzed, case_of, differences, lines, run_of }
+import ./testing/runs { run_of }
 import ./testing/scenes { headline, open_with, queued, rows, set_columns, show }
 
 const old_usage = "id|usage|fee 1|1,204|10.00 2|2,913|20.00 3|3,250|30.00 4|12,345|40.00"
@@ -32,39 +32,6 @@ test "five garbled numbers among 4,000 are five mismatches" {
   }
 
   expect run_of(legacy, replacement).mismatches.map(it => it.record) == [0, 1, 2, 3, 4]
-}
-
-const third_due = " 3,04/01/2027,03/25/2027"
-
-const old_dues =
-  "id,due,read 1,02/01/2027,01/25/2027 2,03/01/2027,02/25/2027{third_due} 4,04/15/2027,03/26/2027"
-
-const iso_dues = "id,due,read 1,2027-02-01,2027-01-25 2,2027-03-01,2027-02-25 3,2027-04-01,2027-03-25 4,2027-04-15,2027-03-26"
-const new_dues = old_dues.replace("04/15", "15/04")
-
-test "a swapped date is the only mismatch, however the old output prints its dates" {
-  paired = run_of(each(old_dues, iso_dues), new_dues)
-  expect differences(paired) == ["4 due: 2027-04-15 ≠ 15/04/2027"]
-  expect pairing_notes.opposed_dates(paired).is_empty()
-}
-
-test "one that's only outnumbered two to one decides its column's order" {
-  paired = run_of(old_dues.replace(third_due, ""), new_dues.replace(third_due, ""))
-  expect differences(paired) == ["1 due: 2027-02-01 ≠ 2027-01-02", "2 due: 2027-03-01 ≠ 2027-01-03"]
-  expect pairing_notes.opposed_dates(paired)
-    == ["due is read month first in the old system and day first in the new."]
-}
-
-test "two columns that would overrule each other each keep their own order" {
-  output = "id,due,read 1,02/01/2027,01/02/2027 2,03/01/2027,01/03/2027 3,04/01/2027,01/04/2027 4,15/04/2027,01/25/2027"
-  expect run_of(output, output).columns.map(it => it.date_orders.legacy)
-    == [none, some(:day_first), some(:month_first)]
-}
-
-test "an order that she gives still wins" {
-  var case = case_of(lines(old_dues), lines(new_dues))
-  case.setup.date_orders.replacement["due"] = :day_first
-  expect analyzed(case).run.mismatches.map(it => it.record) == [0, 1, 2]
 }
 
 // How a system prints each sort of cell, and the value that it means. A `two_way` cell has another

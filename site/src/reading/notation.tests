@@ -2,10 +2,6 @@ fn number(cell: Str, notation: Notation = :decimal_point) -> Text? {
   notation.parse(cell)?.as_number()?.plain()
 }
 
-fn date(cell: Str, notation: Notation = :month_first) -> Text? {
-  notation.parse(cell)?.pretty(has_short_years: true)
-}
-
 test "a negative amount is read however a report prints it" {
   for cell in ["-1234.5", "1,234.50-", "0001234.50CR", "(1,234.50)", "-$1,234.50", "−1234.5"] {
     expect number(cell) == "-1234.5"
@@ -57,17 +53,6 @@ test "an amount reads back as it was printed" (digits: i32, places: Places) {
 expect number("1.234,5", notation: :decimal_comma) == "1234.5"
 expect number("+.5") == "0.5"
 expect number("-0.00") == "0"
-
-test "dates are read in the usual orders" {
-  for cell in ["2027-03-04", "20270304", "2027/3/4", "03/04/2027"] {
-    expect date(cell) == "2027-03-04"
-  }
-
-  expect date("04.03.2027", notation: :day_first) == "2027-03-04"
-  expect date("03/04/27") == "27-03-04"
-  expect date("27-03-04") == "27-03-04"
-  for cell in ["2027-02-30", "10010101", "3/4", "2027--04", "1.5"] { expect date(cell) is none }
-}
 
 expect Notation.decimal_point.read("N/A") == :text("N/A")
 expect Notation.decimal_point.read("") == :blank

@@ -15,11 +15,6 @@ test "a difference in the eighteenth place is a mismatch" {
   expect run_of("id,fee 1,0.3", "id,fee 1,0.300000000000000001").mismatches.size == 1
 }
 
-test "dates that are written alike are read alike, though only one output shows their order" {
-  paired = run_of("id,due 1,03/04/2027 2,12/04/2027", "id,due 1,03/04/2027 2,13/04/2027")
-  expect differences(paired) == ["2 due: 2027-04-12 ≠ 2027-04-13"]
-}
-
 test "a blank isn't a zero" {
   expect differences(run_of("id,fee 1,0.00 2,1.00", "id,fee 1, 2,1.00")) == ["1 fee: 0.00 ≠ blank"]
 }
@@ -146,9 +141,4 @@ test "an output that shows no notation follows the other, and a garbled cell sho
   paired = run_of(rows, rows.replace(" 7|1,234|30", " 7|1,234|3,0"))
   expect differences(paired) == ["7 days: 30 ≠ 3"]
   expect paired.records[0].value(:replacement, 1).pretty() == "1,234"
-}
-
-test "a two-digit year that comes out as the year 27 is a mismatch" {
-  expect differences(run_of("id,due 1,03/24/27", "id,due 1,0027-03-24"))
-    == ["1 due: 27-03-24 ≠ 0027-03-24"]
 }

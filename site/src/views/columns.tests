@@ -161,3 +161,12 @@ test "on a phone, a tolerance can be typed, and the buttons have a margin, even 
   tab.scroll_by(css("dialog h2"), 0.0, 1000.0)
   expect has_room_under_buttons(tab)
 }
+
+test "a date order and a column's use never contradict each other" {
+  tab = open_with("id,due 1,270108", "id,due 1,270108")
+  tab.click("Columns")
+  for name in ["id", "due"] { tab.type("Old date order of {name}", "Old: year first") }
+  expect tab.value("Use of due") == "date" and tab.value("Use of id") == "identifier"
+  tab.type("Use of due", "Compare as text")
+  expect tab.value("Old date order of due") == ""
+}
