@@ -1,3 +1,4 @@
+// What's kept across a reload, a rerun and a second tab.
 import test_tabs { BrowserTab, becomes_true, css, open_tab, wait }
 import ./testing/bills { new_bills, old_bills }
 import ./testing/scenes {

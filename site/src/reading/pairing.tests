@@ -71,74 +71,3 @@ test "no row is lost or used twice" (legacy: List<u8>, replacement: List<u8>) {
 fn numbered(ids: [u8]) -> Text {
   "id,row " + List.filled_by(ids.size, row => "{ids[row] % 4},{row}").join(" ")
 }
-
-test "a rate of three places is read as its output's other amounts are" {
-  pointed = "id,rate,fee 1,4.125,10.50 2,3.250,20.75"
-  expect differences(run_of(pointed.replace(",", ";"), pointed)).is_empty()
-  expect differences(run_of("id|rate|fee 1|4,125|10,50 2|3,250|20,75", pointed)).is_empty()
-}
-
-test "a guess at the notation doesn't hide a lost point, or a swapped day and month" {
-  expect differences(run_of("id;rate;fee 1;4.125;10.50", "id,rate,fee 1,4125,10.50"))
-    == ["1 rate: 4.125 ≠ 4,125"]
-  expect differences(
-    run_of("id|due|paid 1|03/04/2027|15/03/2027", "id,due,paid 1,2027-03-04,2027-03-15")
-  ) == ["1 due: 2027-04-03 ≠ 2027-03-04"]
-}
-
-table Separator | mark: Str {
-  comma         | ","
-  tab           | "\t"
-  semicolon     | ";"
-  bar           | "|"
-}
-
-type Thousandths = Int where 0 <= it <= 99_999
-type Twelve = Int where 1 <= it <= 12
-
-// One system's way of printing, and its record. The rate and the due date may be read either way.
-data Printout {
-  separator: Separator,
-  has_decimal_comma: Bool,
-  is_day_first: Bool,
-  rate: Thousandths,
-  day: Twelve,
-  month: Twelve,
-}
-
-fn Printout.date(self, day: Int, month: Int) -> Text {
-  if @is_day_first { "{day}/{month}/2027" } else { "{month}/{day}/2027" }
-}
-
-// Only the fee and the date of payment show which way is meant.
-fn Printout.text(self) -> Text {
-  point = if @has_decimal_comma { "," } else { "." }
-  rate = "{@rate / 1000}{point}{(@rate % 1000).zero_pad(3)}"
-  cells: List<Text> = ["1", rate, @date(@day, @month), "10{point}50", @date(25, 3)]
-  header = "id,rate,due,fee,paid".replace(",", @separator.mark)
-  "{header} {cells.map(cell => "\"{cell}\"").join(@separator.mark)}"
-}
-
-test "each output is read as it was meant, however the two are printed" (printed: Both<Printout>) {
-  paired = run_of(printed.legacy.text(), printed.replacement.text())
-  for side in Side.all {
-    meant = printed.on(side)
-    expect paired.records[0].values.on(side)[1..].map(value => value.pretty(3)) == [
-      "{meant.rate / 1000}.{(meant.rate % 1000).zero_pad(3)}",
-      "2027-{meant.month.zero_pad(2)}-{meant.day.zero_pad(2)}",
-      "10.500",
-      "2027-03-25",
-    ]
-  }
-}
-
-test "an output that shows no notation follows the other, and a garbled cell shows none" {
-  expect differences(
-    run_of("id,due,paid 1,03/04/2027,15/03/2027", "id,due,paid 1,03/04/2027,2027-03-15")
-  ).is_empty()
-
-  rows = "id|usage|days " + List.filled_by(20, id => "{id}|1,234|30").join(" ")
-  paired = run_of(rows, rows.replace(" 7|1,234|30", " 7|1,234|3,0"))
-  expect differences(paired) == ["7 days: 30 ≠ 3"]
-  expect paired.records[0].value(:replacement, 1).pretty() == "1,234"
-}

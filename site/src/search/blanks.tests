@@ -1,7 +1,7 @@
 // What the page makes of blank cells among a formula's inputs.
 import test_tabs { css }
-import ./testing/bills { new_adjusted, old_adjusted }
-import ./testing/scenes { approve, decide, headline, open_with, queued, rows, set_columns, show }
+import ../testing/bills { new_adjusted, old_adjusted }
+import ../testing/scenes { approve, decide, headline, open_with, queued, rows, set_columns, show }
 
 with test_tabs
 

@@ -1,6 +1,7 @@
+// What a tolerance does to the page and to both downloads.
 import csv
 import test_tabs { BrowserTab, css, open_tab, role, wait }
-import ./testing/scenes {
+import ../testing/scenes {
   all_clears, approve, compare, decide, download, grains, headline, open_second_tab, open_with,
   queued, reload, rerun, rows, set_columns, show, start_over, summary, tabs,
 }

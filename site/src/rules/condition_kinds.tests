@@ -1,22 +1,23 @@
-// What becomes of a condition when one of its columns is compared as another kind.
+// What becomes of a condition when one of its columns is compared as another kind, even if it
+// was saved before clauses had kinds.
 import csv
 import json
 import test_tabs { BrowserTab, css, wait }
-import ./casefile { Decisions }
-import ./earlier_clauses
-import ./reading/clause_text { Relation }
-import ./reading/pairing
-import ./results/defects
-import ./rules/condition { Clause, Condition }
-import ./rules/explanation { Explanation }
-import ./rules/ledger
-import ./rules/run { Kind, Run }
-import ./search/analysis
-import ./testing/runs { run_of }
-import ./testing/scenes {
+import ../casefile { Decisions }
+import ../earlier_clauses
+import ../reading/clause_text { Relation }
+import ../reading/pairing
+import ../results/defects
+import ../search/analysis
+import ../testing/runs { run_of }
+import ../testing/scenes {
   add_clause, decide, download, headline, open_with, queued, reload, rerun, set_columns, show,
 }
-import ./words
+import ../words
+import ./condition { Clause, Condition }
+import ./explanation { Explanation }
+import ./ledger
+import ./run { Kind, Run }
 
 const old_branches = "id,branch,adj 1,12,-1.00 2,12,-2.00 3,13,-3.00 4,14,-4.00"
 const new_branches = "id,branch,adj 1,12,1.00 2,12,2.00 3,13,3.00 4,14,-4.00"

@@ -1,7 +1,7 @@
 // What the page and the defect list say about the columns that weren't compared.
 import test_tabs { BrowserTab, css }
-import ./testing/bills { new_adjusted, old_adjusted }
-import ./testing/scenes {
+import ../testing/bills { new_adjusted, old_adjusted }
+import ../testing/scenes {
   all_clears, approve, download, headline, open_with, rows, set_columns, show, summary, tabs,
 }
 

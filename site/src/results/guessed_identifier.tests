@@ -1,6 +1,6 @@
 // What the page and the defect list say about how the records were paired.
 import test_tabs { BrowserTab, css, wait }
-import ./testing/scenes {
+import ../testing/scenes {
   all_clears, approve, headline, open_with, reload, rerun, set_columns, show, summary,
 }
 

@@ -1,14 +1,77 @@
-// Amounts that are printed with an exponent, as 1.0E7 is.
+// How numbers are read, written out or with an exponent.
 import test_tabs
-import ./casefile { Case }
-import ./reading/notation { Notation }
-import ./reading/pairing { Treatment }
-import ./results/balances
-import ./rules/amount { Amount }
-import ./rules/run { Both, Side }
-import ./search/analysis { Analysis }
-import ./testing/runs { analyzed, case_of, run_of }
-import ./testing/scenes { headline, open_with, rows, show }
+import ../casefile { Case }
+import ../results/balances
+import ../rules/amount { Amount, Places }
+import ../rules/run { Both, Side }
+import ../search/analysis { Analysis }
+import ../testing/runs { analyzed, case_of, run_of }
+import ../testing/scenes { headline, open_with, rows, show }
+import ./notation { Notation, Precision }
+import ./pairing { Treatment }
+
+fn number(cell: Str, written_in: Notation = :decimal_point) -> Text? {
+  written_in.parse(cell)?.as_number()?.plain()
+}
+
+test "a negative amount is read however a report prints it" {
+  for cell in ["-1234.5", "1,234.50-", "0001234.50CR", "(1,234.50)", "-$1,234.50", "−1234.5"] {
+    expect number(cell) == "-1234.5"
+  }
+}
+
+test "what isn't quite a number isn't read as one" {
+  for cell in [
+    "12,34", "0,123", "1.2.3", "-", ".", "--5", "-5-", "12e5", "12A", "1 2", "1.-2", "$",
+  ] {
+    expect number(cell) is none
+  }
+}
+
+test "a number is read with all of its digits, or not at all" {
+  expect number("999999999999999.999999999999999999") == "999999999999999.999999999999999999"
+  expect number("0000000000000000000012") == "12"
+  expect number("1000000000000000") is none
+  expect number("0.0000000000000000001") is none
+}
+
+test "a number with an exponent has just one form" {
+  for cell in [
+    "1e5", "+1.0E+5", "1.00000000000000000000E05", "0.001E8", "1E0000000000000000000005",
+  ] {
+    expect number(cell) == "100000"
+  }
+
+  expect number("−1.5E−1") == "-0.15"
+  for cell in [
+    "01E5", ".1E5", "1.E5", "1,0E5", "1.0.0E5", "E5", "AE5", "1E", "1E+", "1E+-5", "1E5.0", "1E5E5",
+    "0E1A", "1 E5", "- 1E5", "--1E5", "1E5-", "(1E5)", "$1E5", "1D5",
+  ] {
+    expect number(cell) is none
+  }
+}
+
+test "however long an exponent is, only the value has to be in range" {
+  exponent = each("", "-") + each("19", "999999999", "9".repeat(18), "9".repeat(40))
+  expect number("0.0E{exponent}") == "0" and number("1.0E{exponent}") is none
+}
+
+test "an amount reads back as it was printed" (digits: i32, places: Places) {
+  original = Amount.of(digits, places)
+  expect Notation.decimal_point.parse_number(original.plain(places)) == (original, places)
+  expect Notation.decimal_point.read(original.pretty()) == :number(original)
+}
+
+expect number("1.234,5", written_in: :decimal_comma) == "1234.5"
+expect number("+.5") == "0.5"
+expect number("-0.00") == "0"
+
+expect Notation.decimal_point.read("N/A") == :text("N/A")
+expect Notation.decimal_point.read("") == :blank
+
+expect Notation.decimal_point.usual_precision(
+  List<Text>.filled(20, "1.50") + ["0.30000000000000004"]
+) == Precision { least: 2, most: 2 }
 
 test "amounts with exponents are compared and added up as numbers, unasked" with test_tabs {
   tab = open_with(
@@ -94,7 +157,7 @@ fn output(bills: [Bill], side: Side, zeros: Zeros, spell: fn(Str) -> Text) -> Te
     is_new = side == :replacement
     charge = (bill.usage * 1437 + (if is_new and bill.is_truncated { 0 } else { 50 })) / 100
     credit = if is_new and bill.has_lost_sign { Int(bill.credit).abs() } else { Int(bill.credit) }
-    amounts: List<(Int, amount.Places)> = [
+    amounts: List<(Int, Places)> = [
       (bill.usage, 0),
       (1437, 4),
       (charge, 2),

@@ -1,6 +1,6 @@
 // What the page and the defect list say about the lines that were skipped.
 import test_tabs { BrowserTab, css, open_tab, role }
-import ./testing/scenes { press_compare, reload, show, summary, tabs }
+import ../testing/scenes { press_compare, reload, show, summary, tabs }
 
 with test_tabs
 

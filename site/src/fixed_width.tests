@@ -1,100 +1,0 @@
-// How records that are cut by a copybook are read and compared.
-import ./casefile { Case, Format }
-import ./testing/runs { analyzed, case_of, differences }
-import ./testing/mainframe
-import ./reading/copybook { Copybook }
-import ./reading/lines { Skip }
-import ./reading/pairing { Treatment }
-import ./reading/sheet { Sheet }
-import ./rules/amount { Amount }
-import ./rules/run { Both }
-import ./search/analysis { Analysis }
-
-fn cut(book: Str, output: Str) -> Sheet { Sheet.read_by(Copybook.read(book), output) }
-
-fn problem(book: Str, output: Str) -> Text {
-  _ = cut(book, output) catch e { return e.message }
-  "none"
-}
-
-test "each line is a record or is skipped" {
-  sheet = Sheet.read_by(Copybook.read(mainframe.copybook), mainframe.old_output, skip: Skip {
-    top: 1,
-    bottom: 1,
-  })
-
-  expect sheet.rows.size == 6 and sheet.skipped.map(it => it.text) == ["HDR20270108", "TRL000006"]
-  expect sheet.rows[0] == ["1001", "F", "1204", "1496", "018012", "0125}", "20270630"]
-}
-
-test "a line is cut by characters and not bytes, and a short one is padded" {
-  output = "\u{feff} Zoë-\"a,12\n\n  \n😀\n    -".replace("\n", each("\n", "\r\n", "\r"))
-  expect cut("05 A PIC X(4). 05 FILLER PIC X. 05 B PIC XXX. 05 C PIC S99.", output).rows
-    == [["Zoë", "\"a,", "12"], ["😀", "", ""], ["", "", ""]]
-  expect cut("05 A PIC X(999999999). 05 B PIC S9(999999999).", "7").rows == [["7", ""]]
-}
-
-test "a line may only have spaces past the record's end" {
-  (book, output) = (mainframe.copybook, mainframe.old_output)
-  expect problem(book, output.replace("00000000\n", "00000000X\n"))
-    == "Line 3 has 35 characters, but the copybook’s record has 34."
-  expect cut(book, output.replace("\n", "   \n")).rows == cut(book, output).rows
-  expect problem(book, " \n") == "Nothing has been pasted yet."
-}
-
-test "the limits count fields as columns" {
-  expect problem("05 A PIC X.", "1\n".repeat(50_000)) == "none"
-  expect problem("05 A PIC X.", "1\n".repeat(50_001)) == "There are more than 50,000 records."
-  wide = List.filled_by(100, i => "05 F{i} PIC 9.").join(" ") + " 05 FILLER PIC X."
-  expect problem(wide, "1\n".repeat(30_001))
-    == "There are 3,000,100 cells, in 30,001 records of 100 columns. The limit is 3,000,000."
-  case = case_of("{"1".repeat(99)}2X", "f0,f99\n1,3", copybook: wide)
-  expect differences(analyzed(case).run) == ["1 f99: 2 ≠ 3"]
-}
-
-test "a garbled field is a mismatch against any number, even if most of its column is garbled" {
-  legacy = "a0125-\nb012.5\nc01}50\nd0125r\ne 1250\nf012\ng     \nh     \ni0000}\nj0125}"
-  replacement = "id,n\na,-125\nb,12.5\nc,1\nd,-12.59\ne,1250\nf,12\ng,0\nh,\ni,0\nj,-12.5"
-  case = case_of(legacy, replacement, copybook: "05 ID PIC X. 05 N PIC S9(3)V99.")
-  expect differences(analyzed(case).run) == [
-    "a n: 0125- ≠ −125.00", "b n: 012.5 ≠ 12.50", "c n: 01}50 ≠ 1.00", "d n: 0125r ≠ −12.59",
-    "e n:  1250 ≠ 1,250.00", "f n: 012 ≠ 12.00", "g n: blank ≠ 0.00",
-  ]
-}
-
-type Cents = Int where -99_999 <= it <= 99_999
-type Amounts = List<Both<Cents?>> where 1 <= it.size <= 6
-
-fn punched(cents: Cents?) -> Text {
-  digits = (cents else return "     ").abs()
-  punches = if (cents else 0) < 0 { "}JKLMNOPQR" } else { "\{ABCDEFGHI" }
-  (digits / 10).zero_pad(4) + punches[digits % 10..digits % 10 + 1]
-}
-
-test "values under a copybook are compared and explained just as they are with commas" (
-  amounts: Amounts,
-  has_copybook: Both<Bool>,
-) {
-  var plain = List<Text>.filled(2, "id,adj\n9,1.00"), fixed = List<Text>.filled(2, "09 00100")
-  for id, both in amounts {
-    for side, cents in [both.legacy, both.replacement] {
-      plain[side].add("\n{id},{cents.map(it => Amount.of(it, 2).plain(2)) else ""}")
-      fixed[side].add("\n0{id} {punched(cents)}")
-    }
-  }
-
-  var case = case_of(plain[0], plain[1])
-  expected = analyzed(case)
-  format = Format { copybook: "05 id PIC 99. 05 FILLER PIC X. 05 adj PIC S999V99." }
-  if has_copybook.legacy {
-    (case.outputs.legacy, case.formats.legacy) = (fixed[0], format)
-  }
-
-  if has_copybook.replacement {
-    (case.outputs.replacement, case.formats.replacement) = (fixed[1], format)
-  }
-
-  found = analyzed(case)
-  expect found.run.columns == expected.run.columns and found.findings == expected.findings
-  expect found.run.records.map(it => it.values) == expected.run.records.map(it => it.values)
-}
