@@ -1,10 +1,28 @@
 import test_tabs { css, open_tab, role }
-import ./testing/bills { new_bills, old_bills }
+import ./testing/bills { new_bills, new_example, old_bills, old_example }
 import ./testing/scenes {
-  approve, compare, decide, grains, headline, open_bills, open_sample, open_with, pick, show, tabs,
+  approve, compare, decide, grains, headline, open_bills, open_sample, open_with, pick, queued,
+  show, statuses, tabs,
 }
 
 with test_tabs
+
+test "README.md's example goes as it says" {
+  tab = open_with(old_example, new_example)
+  expect headline(tab) == "7 unexplained"
+  expect queued(tab) == ["Truncation in charge", "Lost sign in adj"]
+  expect tab.texts(css(".queue .gain")) == ["3", "2"]
+  expect tab.texts(css(".queue .strength"))
+    == ["No counterexamples", "New system · No counterexamples"]
+
+  for _ in 0..2 { decide(tab, "Approve") }
+  expect headline(tab) == "2 unexplained"
+  show(tab, "Defects")
+  expect tab.texts(css(".facts dd")) == ["3", "0", "−0.03", "0.03", "2", "0", "+105.14", "105.14"]
+  show(tab, "Totals")
+  expect tab.is_visible("The totals of paid agree, but 2 records don’t")
+  expect statuses(tab).size == 7
+}
 
 test "the pile has a heap for each column that differs, and a grain for each mismatch" {
   tab = open_bills()

@@ -1,5 +1,6 @@
 // How dates are read and shown. The drawn tests of guessing, which are for numbers too, are in
 // guesses.tests.
+import csv
 import test_tabs { BrowserTab, css }
 import time
 import ../results/exports
@@ -32,6 +33,18 @@ test "dates are read in the usual orders" {
   expect guessed("03/04/27") == "27-03-04"
   expect guessed("27-03-04") == "27-03-04"
   for cell in ["2027-02-30", "10010101", "3/4", "2027--04", "1.5"] { expect guessed(cell) is none }
+}
+
+test "eight bare digits are only guessed to be a date in a likely year" with test_tabs {
+  tab = open_with(
+    "id,ends 1,18000101 2,22991231 3,99991231 4,17991231 5,23000101 6,00000000",
+    "id,ends 1,1800-01-01 2,2299-12-31 3,9999-12-31 4,1799-12-31 5,2300-01-01 6,",
+  )
+  expect csv.rows(download(tab, "Every mismatch (CSV)"), ',')[1..].map(row => row[..4].join(","))
+    == ["4,ends,17991231,1799-12-31", "5,ends,23000101,2300-01-01", "6,ends,00000000,"]
+
+  set_columns(tab, [("Old date order of ends", "Old: year first")])
+  expect tab.is_visible("of 0 mismatches in 6 records, paired by id")
 }
 
 test "dates that are written alike are read alike, though only one output shows their order" {

@@ -1,13 +1,13 @@
 // How records that are cut by a copybook are read and compared, up to both downloads and a rerun.
 // Dates in fields are in dates.tests.
-import test_tabs { BrowserTab, css, wait }
+import test_tabs { BrowserTab, css, open_tab, wait }
 import ../casefile { Format }
 import ../rules/amount { Amount }
 import ../rules/run { Both }
 import ../testing/runs { analyzed, case_of, differences }
 import ../testing/scenes {
-  approve, compare, download, headline, press_compare, reload, rows, set_columns, show, start_over,
-  summary,
+  approve, compare, download, headline, press_compare, queued, reload, rows, set_columns, show,
+  start_over, summary,
 }
 import ../testing/mainframe { fill_in }
 import ./copybook { Copybook }
@@ -64,6 +64,23 @@ test "a garbled field is a mismatch against any number, even if most of its colu
     "a n: 0125- ≠ −125.00", "b n: 012.5 ≠ 12.50", "c n: 01}50 ≠ 1.00", "d n: 0125r ≠ −12.59",
     "e n:  1250 ≠ 1,250.00", "f n: 012 ≠ 12.00", "g n: blank ≠ 0.00",
   ]
+}
+
+test "a field's implied point overrules an odd cell, just as a printed one would" with test_tabs {
+  tab = open_tab("/")
+  tab.click("Read the old output by a copybook")
+  tab.paste(mainframe.copybook_field, "05 ID PIC 9. 05 KWH PIC X(5). 05 FEE PIC 99V99.")
+  tab.type("Old system’s output", "11,2041000\n22,9132000\n33,2503000\n412,344000")
+  tab.type(
+    "New system’s output",
+    "id|kwh|fee\n1|1,204|10.00\n2|2,913|20.00\n3|3,250|30.00\n4|1,234|40.00",
+  )
+  expect tab.texts(css(".preview td:last-child")) == ["1", "1204", "10.00"]
+
+  press_compare(tab)
+  expect headline(tab) == "1 unexplained" and queued(tab).is_empty()
+  show(tab, "Unexplained")
+  expect rows(tab, ".cells") == ["4 | 12,34 | 1,234"]
 }
 
 type Cents = Int where -99_999 <= it <= 99_999

@@ -1,9 +1,8 @@
 // What a tolerance does to the page and to both downloads.
-import csv
 import test_tabs { BrowserTab, css, open_tab, role, wait }
 import ../testing/scenes {
   all_clears, approve, compare, decide, download, grains, headline, open_second_tab, open_with,
-  queued, reload, rerun, rows, set_columns, show, start_over, summary, tabs,
+  queued, reload, rerun, rows, set_columns, show, start_over, statuses, summary, tabs,
 }
 
 with test_tabs
@@ -23,12 +22,6 @@ fn open_fees(typed: Str) -> BrowserTab {
 }
 
 fn tolerated(tab: BrowserTab) -> List<Text> { tab.texts(css(".allowances li")) }
-
-// Each of the CSV's rows, as its record, its column and what has become of it.
-fn statuses(tab: BrowserTab) -> List<Text> {
-  csv.rows(download(tab, "Every mismatch (CSV)"), ',')[1..]
-    .map(row => "{row[0]} {row[1]}: {row[6]}")
-}
 
 // The records that the CSV has as unexplained, and those that it has as tolerated.
 fn exported(tab: BrowserTab) -> List<Text> {

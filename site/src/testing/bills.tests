@@ -47,3 +47,20 @@ pub const old_adjusted = """
 // The new system loses the signs of two adjustments, and that carries into their totals.
 pub const new_adjusted =
   old_adjusted.replace("-12.50,325.65", "12.50,350.65").replace("-40.00,176.72", "40.00,256.72")
+
+// README.md's example.
+pub const old_example = """
+  ACCT|USAGE|RATE|CHARGE|ADJ|PAID
+  01|1204|0.1496|180.12|12.50-|50.00
+  02|913|0.1437|131.20|0.00|75.00
+  03|7|0.1437|1.01|3.33|20.00
+  04|2500|0.0912|228.00|40.07-|90.00
+  """
+
+pub const new_example = """
+  acct,usage,rate,charge,adj,paid
+  1,1204,0.1496,180.11,12.50,50.00
+  2,913,0.1437,131.19,0.00,20.00
+  3,7,0.1437,1.00,3.33,75.00
+  4,2500,0.0912,228.00,40.07,90.00
+  """

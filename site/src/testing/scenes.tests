@@ -1,4 +1,5 @@
 // The steps and questions that the page tests share.
+import csv
 import test_tabs { BrowserTab, becomes_true, css, open_tab, wait }
 import ./bills { new_bills, old_bills }
 import ./runs { lines }
@@ -134,4 +135,10 @@ pub fn all_clears(tab: BrowserTab) -> List<Text> {
     show(tab, name)
     tab.texts(css(".done p, .blank-slate"))
   })
+}
+
+// Each of the CSV's rows, as its record, its column and what has become of it.
+pub fn statuses(tab: BrowserTab) -> List<Text> {
+  csv.rows(download(tab, "Every mismatch (CSV)"), ',')[1..]
+    .map(row => "{row[0]} {row[1]}: {row[6]}")
 }

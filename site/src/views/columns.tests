@@ -1,6 +1,8 @@
 import test_tabs { BrowserTab, css, role }
+import ../testing/bills { new_example, old_example }
 import ../testing/scenes {
-  download, headline, open_bills, open_sample, open_with, queued, rerun, set_columns, settle,
+  add_clause, decide, download, headline, open_bills, open_sample, open_with, queued, reload, rerun,
+  set_columns, settle, show, statuses,
 }
 
 with test_tabs
@@ -24,6 +26,45 @@ test "a canceled change is forgotten" {
   tab.click("Cancel")
   tab.click("Columns")
   expect tab.value("Use of paid") == "number" and headline(tab) == "8 unexplained"
+}
+
+test "one visit can change a use, make a match and give a tolerance" {
+  tab = open_with(
+    "id,NOTE,branch,adj 1,a,12,-1.00 2,b,12,-2.00 3,c,13,-3.00 4,d,14,-4.00",
+    "id,memo,branch,adj 1,a,12,1.00 2,b,12,2.00 3,c,13,3.00 4,d,14,-4.00",
+  )
+  tab.click("Adjust")
+  add_clause(tab, "branch", "is", "12")
+  decide(tab, "Approve")
+
+  set_columns(tab, [
+    ("Use of branch", "Compare as text"), ("Match for NOTE", "memo"), ("Tolerance for adj", "2"),
+  ])
+  show(tab, "Defects")
+  expect tab.texts(css(".facts dd"))[0] == "0"
+  expect tab.is_visible("D1’s condition doesn’t apply because branch is now text.")
+  expect statuses(tab) == ["1 adj: Tolerated", "2 adj: Unexplained", "3 adj: Unexplained"]
+
+  set_columns(tab, [("Use of branch", "Compare as numbers")])
+  expect statuses(tab)
+    == ["1 adj: Lost sign in adj", "2 adj: Lost sign in adj", "3 adj: Unexplained"]
+  expect headline(tab) == "1 unexplained" and tab.count(css(".allowances")) == 0
+}
+
+test "a visit that's refused shows every mistake, and saves nothing" {
+  tab = open_with(old_example, new_example)
+  set_columns(tab, [
+    ("Formula for charge", "usage *"), ("Tolerance for adj", "1%"), ("Use of paid", "Leave out"),
+  ])
+  expect tab.texts(role(:alert)) == [
+    "adj: A tolerance is written in digits, with one point at most, such as 0.01.",
+    "charge: Expected a column's name or a number at the end.",
+  ]
+
+  tab.click("Cancel")
+  reload(tab)
+  expect headline(tab) == "7 unexplained"
+  expect tab.is_visible("of 7 mismatches in 4 records, paired by acct (a guess)")
 }
 
 test "a typed formula explains what no guess could" {

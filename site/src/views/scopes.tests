@@ -254,7 +254,7 @@ test "each explanation keeps its own built condition, until there's a new compar
 }
 
 // The search only finds "plan is B" for a flipped sign, which has far more against it elsewhere.
-test "a habit is proposed under a worse one's condition, if it has less against it there" {
+fn open_rivals() -> BrowserTab {
   var legacy = "id,plan,fee", replacement = "id,plan,fee"
   for at, (count, before, after) in [
     (2, "B,-12.81", "B,0.00"),
@@ -269,7 +269,11 @@ test "a habit is proposed under a worse one's condition, if it has less against 
     }
   }
 
-  tab = open_with(legacy, replacement)
+  open_with(legacy, replacement)
+}
+
+test "a habit is proposed under a worse one's condition, if it has less against it there" {
+  tab = open_rivals()
   expect queued(tab) == ["Lost sign in fee", "Negative set to zero in fee"]
   expect choices(tab) == ["plan is B: 3 for, 2 against", "any record: 3 for, 7 against"]
   expect tab.is_checked("plan is B")
@@ -281,4 +285,18 @@ test "a habit is proposed under a worse one's condition, if it has less against 
   decide(tab, "Reject")
   expect queued(tab)[0] == "Flipped sign in fee"
   expect choices(tab)[0] == "plan is B: 3 for, 3 against"
+}
+
+test "such a habit is approved under that condition, and has it again when it's reopened" {
+  tab = open_rivals()
+  approve(tab, "Lost sign in fee")
+  reload(tab)
+  show(tab, "Defects")
+  expect tab.texts(css(".defect .where")) == ["Only where plan is B."]
+  expect tab.texts(css(".facts dd"))[..3] == ["3", "2", "+76.86"]
+
+  tab.click("Reopen Lost sign in fee")
+  show(tab, "Review")
+  expect queued(tab)[0] == "Lost sign in fee" and tab.is_checked("plan is B")
+  expect choices(tab) == ["plan is B: 3 for, 2 against", "any record: 3 for, 7 against"]
 }
