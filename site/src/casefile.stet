@@ -1,8 +1,8 @@
 // All that the analyst has given the page. Everything else is worked out from it.
 import json { Json }
 import ./reading/copybook { Copybook }
+import ./reading/dates { Orders }
 import ./reading/formula_text
-import ./reading/given_dates { Orders }
 import ./reading/lines { Skip }
 import ./reading/matches { Matches }
 import ./reading/pairing { Treatment }

@@ -1,5 +1,5 @@
 // Earlier versions saved a clause without the kind of column that it was made for.
-import ./reading/given_dates
+import ./reading/dates
 import ./reading/notation { Notation }
 import ./rules/condition { Clause }
 import ./rules/explanation { Explanation }
@@ -39,5 +39,5 @@ fn likely_kind(clause: Clause, run: Run, side: Side) -> Kind {
 
 fn is_always_text(cell: Str) -> Bool {
   Notation.all.all(it => it.parse(cell) is none)
-    and DateOrder.all.all(order => given_dates.read_date(order, cell) is :text(_))
+    and DateOrder.all.all(order => dates.read_given(order, cell) is :text(_))
 }

@@ -145,15 +145,11 @@ pub fn difference(run: Run, cell: Mismatch) -> Text {
 // The old and the new value that a habit calls for.
 pub fn prediction(run: Run, cell: Mismatch, habit: Habit) -> Text {
   predicted = habit.predict(run.records[cell.record], cell.column) else return ""
-  column = run.columns[cell.column]
+  var column = copy run.columns[cell.column]
 
   // A dropped century calls for two digits, even in a rerun that no longer has any such year.
-  has_short_years = column.has_short_years or habit is :slip(_, :century_dropped)
-  Side.all
-    .map(
-      side => predicted.on(side).pretty(column.places.on(side), has_short_years: has_short_years)
-    )
-    .join(" → ")
+  if habit is :slip(_, :century_dropped) { column.years = :short }
+  Side.all.map(side => column.pretty(predicted.on(side), side)).join(" → ")
 }
 
 pub fn share(part: Int, whole: Int) -> Text {

@@ -1,7 +1,7 @@
 // Reads a clause that the analyst puts together from a column, a relation and a typed value.
 import ../rules/condition { Check, Order }
-import ../rules/run { Column }
-import ../rules/value { Value }
+import ../rules/run { Column, Kind }
+import ../rules/value { Value, Years }
 import ./notation { Notation }
 import ./sheet { Unreadable }
 
@@ -21,7 +21,8 @@ pub fn parse(column: Column, relation: Relation, text: Str) -> Check {
   }
 
   if relation.order is some(order) {
-    limit = read_value(column, text.trim())
+    // A text has no order, so here a year such as 0027 is taken for 27, even beside short ones.
+    limit = read_value(column.kind, text.trim(), :full)
     if limit is :blank | :text(_) {
       fail Unreadable { message: "Only numbers and dates can be compared with {order.symbol}." }
     }
@@ -29,28 +30,22 @@ pub fn parse(column: Column, relation: Relation, text: Str) -> Check {
     return :compared(order, limit)
   }
 
+  // These are read as the column's cells are, so that 0001-01-01 doesn't turn into 01-01-01.
   var choices = List<Value>()
-  for word in text.split_text(" or ") { choices.push(read_choice(column, word.trim())) }
+  for word in text.split_text(" or ") {
+    choices.push(read_value(column.kind, word.trim(), column.years))
+  }
+
   if relation == :equal { :among(choices) } else { :outside(choices) }
 }
 
-// It's read as the column's cells are, so that 0001-01-01 doesn't turn into 01-01-01.
-fn read_choice(column: Column, text: Str) -> Value {
-  value = read_value(column, text)
-  if value is :date(_) and column.has_short_years {
-    Notation.month_first.read_beside_short_years(text)
-  } else {
-    value
-  }
-}
-
-fn read_value(column: Column, text: Str) -> Value {
+fn read_value(kind: Kind, text: Str, years: Years) -> Value {
   if text == "blank" { return :blank }
-  match column.kind {
+  match kind {
     :text => :text(text)
     :number => Notation.decimal_point.parse(text)
       else fail Unreadable { message: "“{text}” isn’t a number." }
-    :date => Notation.month_first.parse(text)
+    :date => Notation.month_first.parse(text, years: years)
       else fail Unreadable { message: "Write a date as 2027-03-31." }
   }
 }

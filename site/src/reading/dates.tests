@@ -2,26 +2,24 @@
 // guesses.tests.
 import csv
 import test_tabs { BrowserTab, css }
-import time
 import ../results/exports
 import ../results/pairing_notes
 import ../rules/condition { Clause }
 import ../rules/ledger
-import ../rules/run { Both, DateOrder, Mismatch, Side }
+import ../rules/run { Both, Mismatch, Side }
 import ../testing/runs { analyzed, case_of, differences, lines, run_of }
 import ../testing/scenes {
   approve, download, headline, open_with, rows, set_columns, show, summary, tabs,
 }
 import ../words
 import ./clause_text
-import ./given_dates
 import ./notation { Notation }
 import ./pairing { Treatment }
 
 // With no order given
 
 fn guessed(cell: Str, notation: Notation = :month_first) -> Text? {
-  notation.parse(cell)?.pretty(has_short_years: true)
+  notation.parse(cell)?.pretty(years: :short)
 }
 
 test "dates are read in the usual orders" {
@@ -87,11 +85,11 @@ test "an order that she gives still wins" {
 // In an order that the analyst gives
 
 fn given(order: DateOrder, cell: Str) -> Text {
-  value = given_dates.read_date(order, cell)
+  value = read_given(order, cell)
   if value == :text(cell) {
     "text"
   } else {
-    value.pretty(has_short_years: given_dates.lacks_century(order, cell))
+    value.pretty(years: if lacks_century(order, cell) { :short } else { :full })
   }
 }
 
@@ -139,7 +137,7 @@ test "a date reads back in the order that it was printed in" (date: time.Date, o
 }
 
 test "any cell is a date, a blank or itself" (order: DateOrder, cell: Text) {
-  value = given_dates.read_date(order, cell)
+  value = read_given(order, cell)
   expect value is :date(_) | :blank or value == :text(cell)
 }
 

@@ -1,7 +1,7 @@
 // Reads a formula that the analyst types, such as `(charge + fee) * rate / 100`.
 import ../rules/formula { Formula, Operator }
 import ../rules/run { Column }
-import ./notation { Notation }
+import ./numbers
 import ./sheet { Unreadable }
 
 // This also keeps the brackets from nesting too deeply.
@@ -54,8 +54,8 @@ fn Parser.operand(edit self) -> Formula {
   }
 
   size = @rest.bytes.find_where(byte => not byte.is_digit() and byte != '.') else @rest.size
-  (constant, _) = Notation.decimal_point.parse_number(@rest[..size])
-    else fail @expected("a column's name or a number")
+  constant =
+    numbers.parse(:point, @rest[..size])?.value else fail @expected("a column's name or a number")
   @skip(size)
   :constant(constant)
 }

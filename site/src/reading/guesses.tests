@@ -4,16 +4,15 @@ import test_tabs
 import ../rules/run { Both, Run, Side }
 import ../testing/runs { differences, run_of }
 import ../testing/scenes { headline, open_with, queued, rows, set_columns, show }
-import ./notation
 
 test "a column's kind and notation come from most of its cells" {
-  expect notation.guess_kind(["20270108", "20270109", ""]) == :date
-  expect notation.guess_kind(["1.50", "2", "3", "N/A"]) == :number
-  expect notation.guess_kind(["A1", "7"]) == :text
-  expect notation.guess_notation(:number, ["1,234", "5,5"], false) == :decimal_comma
-  expect notation.guess_notation(:number, ["1,234"], false) == :decimal_point
-  expect notation.guess_notation(:number, ["1,234"], true) == :decimal_comma
-  expect notation.guess_notation(:date, ["01/02/2027", "13/02/2027"], false) == :day_first
+  expect guess_kind(["20270108", "20270109", ""]) == :date
+  expect guess_kind(["1.50", "2", "3", "N/A"]) == :number
+  expect guess_kind(["A1", "7"]) == :text
+  expect guess_notation(:number, ["1,234", "5,5"], false) == :decimal_comma
+  expect guess_notation(:number, ["1,234"], false) == :decimal_point
+  expect guess_notation(:number, ["1,234"], true) == :decimal_comma
+  expect guess_notation(:date, ["01/02/2027", "13/02/2027"], false) == :day_first
 }
 
 test "a rate of three places is read as its output's other amounts are" {

@@ -1,14 +1,13 @@
 // How numbers are read, written out or with an exponent.
 import test_tabs
-import ../casefile { Case }
 import ../results/balances
-import ../rules/amount { Amount, Places }
 import ../rules/run { Both, Side }
 import ../search/analysis { Analysis }
 import ../testing/runs { analyzed, case_of, run_of }
 import ../testing/scenes { headline, open_with, rows, show }
-import ./notation { Notation, Precision }
+import ./notation { Notation }
 import ./pairing { Treatment }
+import ./precision { Precision }
 
 fn number(cell: Str, written_in: Notation = :decimal_point) -> Text? {
   written_in.parse(cell)?.as_number()?.plain()
@@ -58,7 +57,7 @@ test "however long an exponent is, only the value has to be in range" {
 
 test "an amount reads back as it was printed" (digits: i32, places: Places) {
   original = Amount.of(digits, places)
-  expect Notation.decimal_point.parse_number(original.plain(places)) == (original, places)
+  expect parse(:point, original.plain(places)) == PrintedNumber { value: original, places }
   expect Notation.decimal_point.read(original.pretty()) == :number(original)
 }
 
@@ -69,9 +68,8 @@ expect number("-0.00") == "0"
 expect Notation.decimal_point.read("N/A") == :text("N/A")
 expect Notation.decimal_point.read("") == :blank
 
-expect Notation.decimal_point.usual_precision(
-  List<Text>.filled(20, "1.50") + ["0.30000000000000004"]
-) == Precision { least: 2, most: 2 }
+expect Notation.decimal_point.precision_in(List<Text>.filled(20, "1.50") + ["0.30000000000000004"])
+  == Precision { least: 2, most: 2 }
 
 test "amounts with exponents are compared and added up as numbers, unasked" with test_tabs {
   tab = open_with(

@@ -2,12 +2,14 @@
 import ../rules/amount { Places }
 import ../rules/run { Both, Column, DateOrder, Kind, Record, Role, Run, Side, Stray }
 import ../rules/tolerance { Tolerance }
-import ../rules/value { Value }
+import ../rules/value { Value, Years }
+import ./dates { Orders }
 import ./given_cells { Given }
-import ./given_dates { Orders }
-import ./notation { Hints, Notation, Precision }
+import ./guesses { Hints }
+import ./notation { Notation }
 import ./partners { Partners }
 import ./picture { Numeric }
+import ./precision { Precision }
 import ./sheet { Sheet }
 
 // What the analyst can say about a column that both outputs have, in place of the page's guess.
@@ -195,7 +197,7 @@ fn shown_in(output: Sheet) -> Shown {
   var shown = Shown()
   for name in output.names {
     cells = written_out(spread(output.cells(name) else continue), output.picture_of(name))
-    shown[sheet.name_key(name)] = notation.shown_by(cells) else continue
+    shown[sheet.name_key(name)] = guesses.shown_by(cells) else continue
   }
 
   var plain = copy shown
@@ -203,7 +205,7 @@ fn shown_in(output: Sheet) -> Shown {
     others = shown_beside(shown, name)
     if others.has(own) { continue }
     cells = written_out(output.cells(name) else continue, output.picture_of(name))
-    if notation.settled_by(others, own.kind, cells) is not none { _ = plain.swap_remove(name) }
+    if guesses.settled_by(others, own.kind, cells) is not none { _ = plain.swap_remove(name) }
   }
 
   plain
@@ -246,28 +248,25 @@ fn read_column(
     _ if Side.all.any(side => given.on(side).order is not none) => Kind.date
     some(chosen) => chosen
     _ if Side.all.any(side => given.on(side).picture is not none) => :number
-    none => notation.guess_kind(filled)
+    none => guesses.guess_kind(filled)
   }
 
-  has_short_years = kind == :date
-    and (given.legacy.has_short_years(legacy else [])
-      or given.replacement.has_short_years(replacement else []))
+  is_short = kind == :date
+    and ((legacy else []).any(cell => given.legacy.lacks_century(cell))
+      or (replacement else []).any(cell => given.replacement.lacks_century(cell)))
+  years: Years = if is_short { :short } else { :full }
   cells = Both {
     legacy: legacy.map(it => {
-      if given.legacy.says_how() {
-        return read_as_given(it, given.legacy, kind, has_short_years)
-      }
+      if given.legacy.says_how() { return read_as_given(it, given.legacy, kind, years) }
 
       others = written_out(replacement else [], given.replacement.picture)
-      read_cells(it, notation_of(:legacy, sheets, shown, kind, it, others), has_short_years)
+      read_cells(it, notation_of(:legacy, sheets, shown, kind, it, others), years)
     }),
     replacement: replacement.map(it => {
-      if given.replacement.says_how() {
-        return read_as_given(it, given.replacement, kind, has_short_years)
-      }
+      if given.replacement.says_how() { return read_as_given(it, given.replacement, kind, years) }
 
       others = written_out(legacy else [], given.legacy.picture)
-      read_cells(it, notation_of(:replacement, sheets, shown, kind, it, others), has_short_years)
+      read_cells(it, notation_of(:replacement, sheets, shown, kind, it, others), years)
     }),
   }
 
@@ -289,7 +288,7 @@ fn read_column(
       legacy: cells.legacy?.date_order,
       replacement: cells.replacement?.date_order,
     },
-    has_short_years,
+    years,
     is_blank: filled.is_empty(),
     tolerance: if kind == :number { tolerances.get(sheet.name_key(name)) } else { none },
   }
@@ -320,7 +319,7 @@ fn notation_of(
     (hints.other_cells, hints.others) = (other_cells, shown.on(side.other()))
   }
 
-  notation.guess_notation(kind, cells, sheets.on(side).is_european, hints: hints)
+  guesses.guess_notation(kind, cells, sheets.on(side).is_european, hints: hints)
 }
 
 // A few hundred of a column's filled cells are enough to guess from.
@@ -331,15 +330,11 @@ fn spread(cells: [Text]) -> List<Text> {
   chosen
 }
 
-fn read_cells(printed: [Text], written_in: Notation, has_short_years: Bool) -> Cells {
+fn read_cells(printed: [Text], written_in: Notation, years: Years) -> Cells {
   Cells {
     printed,
-    values: printed.map(cell => if has_short_years {
-      written_in.read_beside_short_years(cell)
-    } else {
-      written_in.read(cell)
-    }),
-    precision: written_in.usual_precision(spread(printed)),
+    values: printed.map(cell => written_in.read(cell, years: years)),
+    precision: written_in.precision_in(spread(printed)),
     date_order: written_in.order_in(printed),
   }
 }
@@ -349,8 +344,8 @@ fn given_for(name: Str, output: Sheet, orders: Orders) -> Given {
   Given { picture: output.picture_of(name), order: orders.get(sheet.name_key(own_name)) }
 }
 
-fn read_as_given(printed: [Text], given: Given, kind: Kind, has_short_years: Bool) -> Cells {
-  values = printed.map(cell => given.read(cell, kind, has_short_years))
+fn read_as_given(printed: [Text], given: Given, kind: Kind, years: Years) -> Cells {
+  values = printed.map(cell => given.read(cell, kind, years))
   places = if values.any(value => value is :number(_)) { given.picture?.places else 0 } else { 0 }
   Cells {
     printed,

@@ -1,10 +1,11 @@
 // An output's first record as its copybook cuts it, for the analyst to check before comparing.
 import fields
+import ../rules/value { Years }
 import ./copybook { Copybook, Field }
+import ./dates { Orders }
 import ./given_cells { Given }
-import ./given_dates { Orders }
+import ./guesses
 import ./lines { Skip }
-import ./notation
 import ./sheet
 
 pub data Row { name: Text, position: Text, characters: Text, value: Text }
@@ -35,17 +36,15 @@ fn value_of(field: Field, characters: Str, orders: Orders) -> Text {
     order: orders.get(sheet.name_key(field.name)),
   }
 
-  if given.order is not none {
-    has_short_years = given.has_short_years([cell])
-    return given.read(cell, :date, has_short_years).pretty(has_short_years: has_short_years)
-  }
+  years: Years = if given.lacks_century(cell) { :short } else { :full }
+  if given.order is not none { return given.read(cell, :date, years).pretty(years: years) }
 
   if given.picture is some(numeric) {
     number = numeric.read(cell).as_number() else return "{cell} (text)"
     return number.pretty(numeric.places)
   }
 
-  guess = notation.guess_notation(notation.guess_kind([cell]), [cell], false)
-  places = guess.usual_precision([cell]).most
-  guess.read(cell).plain(places, has_short_years: notation.is_date_without_century(cell))
+  guess = guesses.guess_notation(guesses.guess_kind([cell]), [cell], false)
+  places = guess.precision_in([cell]).most
+  guess.read(cell).plain(places, years: years)
 }

@@ -137,17 +137,17 @@ pub fn Condition.write(self, columns: [Column]) -> Text {
 
 pub fn Clause.write(self, columns: [Column]) -> Text {
   column = columns[@column]
-  "{column.name} {@check.write(column.has_short_years)}"
+  "{column.name} {@check.write(column)}"
 }
 
-fn Check.write(self, has_short_years: Bool) -> Text {
+fn Check.write(self, column: Column) -> Text {
   match self {
-    :among(choices) => "is {listed(choices, has_short_years)}"
-    :outside(choices) => "isn’t {listed(choices, has_short_years)}"
-    :compared(order, limit) => "{order.symbol} {limit.pretty(has_short_years: has_short_years)}"
+    :among(choices) => "is {listed(choices, column)}"
+    :outside(choices) => "isn’t {listed(choices, column)}"
+    :compared(order, limit) => "{order.symbol} {column.quote(limit)}"
   }
 }
 
-fn listed(choices: [Value], has_short_years: Bool) -> Text {
-  choices.map(it => it.pretty(has_short_years: has_short_years)).join(" or ")
+fn listed(choices: [Value], column: Column) -> Text {
+  choices.map(it => column.quote(it)).join(" or ")
 }

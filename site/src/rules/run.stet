@@ -1,7 +1,7 @@
 // A parallel run: the records that both systems put out, and every cell in which they differ.
 import ./amount { Amount, Places }
 import ./tolerance { Tolerance }
-import ./value { Value }
+import ./value { Value, Years }
 
 pub table Side | label: Str | phrase: Str {
   legacy       | "Old"      | "the old system"
@@ -44,8 +44,7 @@ pub data Column {
   places: Both<Places>,
   // How each output's dates were read. It's none if it has no date that the order matters to.
   date_orders: Both<DateOrder?>,
-  // Some date in it was printed with no century, and so was each that's in the years 0 to 99.
-  has_short_years: Bool,
+  years: Years,
   // Neither output has anything in it, so nothing shows what kind it is.
   is_blank: Bool,
   // It identifies the records, though the analyst hasn't said so.
@@ -58,11 +57,14 @@ pub fn Column.most_places(self) -> Places { max(@places.legacy, @places.replacem
 
 // A value as people read it, with as many decimal places as its system prints in this column.
 pub fn Column.pretty(self, value: Value, side: Side) -> Text {
-  value.pretty(@places.on(side), has_short_years: @has_short_years)
+  value.pretty(@places.on(side), years: @years)
 }
 
+// A value that's neither system's, such as a clause's limit, has just the places that it needs.
+pub fn Column.quote(self, value: Value) -> Text { value.pretty(years: @years) }
+
 pub fn Column.plain(self, value: Value, side: Side) -> Text {
-  value.plain(@places.on(side), has_short_years: @has_short_years)
+  value.plain(@places.on(side), years: @years)
 }
 
 // Each list has an item for every column. `printed` has the cells as they were pasted.

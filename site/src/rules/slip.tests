@@ -1,9 +1,9 @@
-import ../reading/notation
+import ../reading/guesses
 
 // What becomes of a cell, or "-" if the slip can't happen to it.
 fn after(slip: Slip, cell: Str) -> Text {
-  written_in = notation.guess_notation(notation.guess_kind([cell]), [cell], false)
-  slip.apply(written_in.read(cell))?.pretty(has_short_years: true) else "-"
+  written_in = guesses.guess_notation(guesses.guess_kind([cell]), [cell], false)
+  slip.apply(written_in.read(cell))?.pretty(years: :short) else "-"
 }
 
 expect after(:rounded(Rounding { places: 2, mode: :truncate }), "-12.349") == "−12.34"

@@ -4,6 +4,10 @@ import ./amount { Amount, Places }
 
 pub type Value = blank | number(Amount) | date(time.Date) | text(Text)
 
+// How a column prints its years. They're `short` if any of its dates has no century. Such a date is
+// kept as one in the years 0 to 99, and only its column can tell that from one such as 0001-01-01.
+pub type Years = full | short
+
 pub fn Value.as_number(self) -> Amount? {
   if self is :number(number) { number } else { none }
 }
@@ -21,23 +25,21 @@ pub fn Value.is_below(self, other: Value) -> Bool? {
   }
 }
 
-// A date whose century was never printed is kept as one in the years 0 to 99. Only its column can
-// tell that from one such as 0001-01-01.
-pub fn Value.pretty(self, places: Places = 0, has_short_years: Bool = false) -> Text {
+pub fn Value.pretty(self, places: Places = 0, years: Years = :full) -> Text {
   match self {
     :blank => "blank"
     :number(number) => number.pretty(places)
-    :date(date) if has_short_years and date.year < 100 => "{date}"[2..]
+    :date(date) if years == :short and date.year < 100 => "{date}"[2..]
     :date(date) => "{date}"
     :text(text) => text
   }
 }
 
 // As a program would want it, with no commas in a number and nothing for a blank.
-pub fn Value.plain(self, places: Places, has_short_years: Bool = false) -> Text {
+pub fn Value.plain(self, places: Places, years: Years = :full) -> Text {
   match self {
     :blank => ""
     :number(number) => number.plain(places)
-    :date(_) | :text(_) => @pretty(has_short_years: has_short_years)
+    :date(_) | :text(_) => @pretty(years: years)
   }
 }

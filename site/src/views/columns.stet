@@ -3,7 +3,7 @@ import fields
 import extra/data_table
 import widgets/dialog
 import ../casefile { Case, Setup }
-import ../reading/given_dates { Orders }
+import ../reading/dates { Orders }
 import ../reading/matches
 import ../reading/pairing { Treatment }
 import ../reading/sheet
