@@ -9,10 +9,10 @@ test "a column's kind and notation come from most of its cells" {
   expect guess_kind(["20270108", "20270109", ""]) == :date
   expect guess_kind(["1.50", "2", "3", "N/A"]) == :number
   expect guess_kind(["A1", "7"]) == :text
-  expect guess_notation(:number, ["1,234", "5,5"], false) == :decimal_comma
-  expect guess_notation(:number, ["1,234"], false) == :decimal_point
-  expect guess_notation(:number, ["1,234"], true) == :decimal_comma
-  expect guess_notation(:date, ["01/02/2027", "13/02/2027"], false) == :day_first
+  expect guess_notation(:number, Printout { cells: ["1,234", "5,5"] }) == :decimal_comma
+  expect guess_notation(:number, Printout { cells: ["1,234"] }) == :decimal_point
+  expect guess_notation(:number, Printout { cells: ["1,234"], is_european: true }) == :decimal_comma
+  expect guess_notation(:date, Printout { cells: ["01/02/2027", "13/02/2027"] }) == :day_first
 }
 
 test "a rate of three places is read as its output's other amounts are" {

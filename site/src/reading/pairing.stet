@@ -2,14 +2,14 @@
 import ../rules/amount { Places }
 import ../rules/run { Both, Column, DateOrder, Kind, Record, Role, Run, Side, Stray }
 import ../rules/tolerance { Tolerance }
-import ../rules/value { Value, Years }
+import ../rules/value { Value }
 import ./dates { Orders }
-import ./given_cells { Given }
-import ./guesses { Hints }
-import ./notation { Notation }
+import ./guesses { Survey }
 import ./partners { Partners }
 import ./picture { Numeric }
 import ./precision { Precision }
+import ./printout { Printout }
+import ./reader { Contents, Reader }
 import ./sheet { Sheet }
 
 // What the analyst can say about a column that both outputs have, in place of the page's guess.
@@ -26,7 +26,7 @@ pub data NoSharedName {}
 // One system's cells in one column.
 data Cells {
   printed: List<Text>,
-  picture: Numeric? = none,
+  picture: Numeric?,
   values: List<Value>,
   precision: Precision,
   date_order: DateOrder?,
@@ -68,14 +68,11 @@ pub fn pair(
   }
 
   names = column_names(sheets)
-  shown = Both { legacy: shown_in(sheets.legacy), replacement: shown_in(sheets.replacement) }
+  surveys = Both.from(side => Survey.of(sheets.on(side)))
   var sources = names.map(
     name => read_column(
       sheets,
-      Both {
-        legacy: shown_beside(shown.legacy, name),
-        replacement: shown_beside(shown.replacement, name),
-      },
+      surveys,
       orders,
       tolerances,
       name,
@@ -188,42 +185,9 @@ spec fn are_from(cells: Cells?, output: Sheet, name: Str) -> Bool {
     and every row, cell in found.printed { output.has_cell(name, row, cell) }
 }
 
-// The notation that each of an output's columns is plainly in, by the column's `name_key`.
-type Shown = Map<Text, Notation>
-
-// In a short output, one odd cell can make a column seem plain, so any that the others overrule is
-// left out.
-fn shown_in(output: Sheet) -> Shown {
-  var shown = Shown()
-  for name in output.names {
-    cells = written_out(spread(output.cells(name) else continue), output.picture_of(name))
-    shown[sheet.name_key(name)] = guesses.shown_by(cells) else continue
-  }
-
-  var plain = copy shown
-  for name, own in shown {
-    others = shown_beside(shown, name)
-    if others.has(own) { continue }
-    cells = written_out(output.cells(name) else continue, output.picture_of(name))
-    if guesses.settled_by(others, own.kind, cells) is not none { _ = plain.swap_remove(name) }
-  }
-
-  plain
-}
-
-fn shown_beside(shown: Shown, name: Str) -> List<Notation> {
-  own = sheet.name_key(name)
-  shown.filter((key, _) => key != own).values()
-}
-
-// Every guess goes by these, so that it comes out as it would for the same values with commas.
-fn written_out(cells: [Text], picture: Numeric?) -> List<Text> {
-  if picture is some(numeric) { cells.map(cell => numeric.written_out(cell)) } else { cells }
-}
-
 fn read_column(
   sheets: Both<Sheet>,
-  shown: Both<List<Notation>>,
+  surveys: Both<Survey>,
   orders: Both<Orders>,
   tolerances: Map<Text, Tolerance>,
   name: Str,
@@ -236,43 +200,23 @@ fn read_column(
     and admits_guess(result.column, treatment)
     and has_tolerance(result.column, tolerances)
 
-  legacy = sheets.legacy.cells(name)
-  replacement = sheets.replacement.cells(name)
-  filled = spread(legacy else []) + spread(replacement else [])
-  given = Both {
-    legacy: given_for(name, sheets.legacy, orders.legacy),
-    replacement: given_for(name, sheets.replacement, orders.replacement),
-  }
-
-  kind = match treatment?.kind {
-    _ if Side.all.any(side => given.on(side).order is not none) => Kind.date
-    some(chosen) => chosen
-    _ if Side.all.any(side => given.on(side).picture is not none) => :number
-    none => guesses.guess_kind(filled)
-  }
-
-  is_short = kind == :date
-    and ((legacy else []).any(cell => given.legacy.lacks_century(cell))
-      or (replacement else []).any(cell => given.replacement.lacks_century(cell)))
-  years: Years = if is_short { :short } else { :full }
-  cells = Both {
-    legacy: legacy.map(it => {
-      if given.legacy.says_how() { return read_as_given(it, given.legacy, kind, years) }
-
-      others = written_out(replacement else [], given.replacement.picture)
-      read_cells(it, notation_of(:legacy, sheets, shown, kind, it, others), years)
-    }),
-    replacement: replacement.map(it => {
-      if given.replacement.says_how() { return read_as_given(it, given.replacement, kind, years) }
-
-      others = written_out(legacy else [], given.legacy.picture)
-      read_cells(it, notation_of(:replacement, sheets, shown, kind, it, others), years)
-    }),
-  }
+  printed = Both.from(
+    side => Printout.of(
+      sheets.on(side),
+      name,
+      orders: orders.on(side),
+      shown: surveys.on(side).beside(name),
+    )
+  )
+  contents = reader.contents_of(printed.legacy, other: printed.replacement, chosen: treatment?.kind)
+  cells: Both<Cells?> = Both.from(side => {
+    if sheets.on(side).position_of(name) is none { return none }
+    read_cells(printed.on(side), printed.on(side.other()), contents)
+  })
 
   role: Role = match treatment {
-    _ if legacy is none => :only_in(:replacement)
-    _ if replacement is none => :only_in(:legacy)
+    _ if cells.legacy is none => :only_in(:replacement)
+    _ if cells.replacement is none => :only_in(:legacy)
     some(:identifier) => :identifier
     some(:ignored) => :ignored
     else => :compared
@@ -282,15 +226,12 @@ fn read_column(
     name,
     old_name: sheets.legacy.former_name(name),
     role,
-    kind,
+    kind: contents.kind,
     places: places_of(cells),
-    date_orders: Both {
-      legacy: cells.legacy?.date_order,
-      replacement: cells.replacement?.date_order,
-    },
-    years,
-    is_blank: filled.is_empty(),
-    tolerance: if kind == :number { tolerances.get(sheet.name_key(name)) } else { none },
+    date_orders: Both.from(side => cells.on(side)?.date_order),
+    years: contents.years,
+    is_blank: Side.all.all(side => printed.on(side).cells.all(cell => cell.is_empty())),
+    tolerance: if contents.kind == :number { tolerances.get(sheet.name_key(name)) } else { none },
   }
 
   Source { column, cells }
@@ -305,55 +246,11 @@ fn places_of(cells: Both<Cells?>) -> Both<Places> {
   Both { legacy: legacy.beside(replacement), replacement: replacement.beside(legacy) }
 }
 
-// If one output leaves its notation in doubt, the other can settle it, as long as they're alike.
-fn notation_of(
-  side: Side,
-  sheets: Both<Sheet>,
-  shown: Both<List<Notation>>,
-  kind: Kind,
-  cells: [Text],
-  other_cells: [Text],
-) -> Notation {
-  var hints = Hints { own: shown.on(side) }
-  if sheets.legacy.is_european == sheets.replacement.is_european {
-    (hints.other_cells, hints.others) = (other_cells, shown.on(side.other()))
-  }
-
-  guesses.guess_notation(kind, cells, sheets.on(side).is_european, hints: hints)
-}
-
-// A few hundred of a column's filled cells are enough to guess from.
-fn spread(cells: [Text]) -> List<Text> {
-  filled = cells.filter(cell => not cell.is_empty())
-  var chosen = List<Text>()
-  for i in 0..filled.size by 1 + filled.size / 300 { chosen.push(filled[i]) }
-  chosen
-}
-
-fn read_cells(printed: [Text], written_in: Notation, years: Years) -> Cells {
-  Cells {
-    printed,
-    values: printed.map(cell => written_in.read(cell, years: years)),
-    precision: written_in.precision_in(spread(printed)),
-    date_order: written_in.order_in(printed),
-  }
-}
-
-fn given_for(name: Str, output: Sheet, orders: Orders) -> Given {
-  own_name = output.former_name(name) else output.spelling_of(name) else return Given {}
-  Given { picture: output.picture_of(name), order: orders.get(sheet.name_key(own_name)) }
-}
-
-fn read_as_given(printed: [Text], given: Given, kind: Kind, years: Years) -> Cells {
-  values = printed.map(cell => given.read(cell, kind, years))
-  places = if values.any(value => value is :number(_)) { given.picture?.places else 0 } else { 0 }
-  Cells {
-    printed,
-    picture: given.picture,
-    values,
-    precision: Precision { least: places, most: places },
-    date_order: if values.any(value => value is :date(_)) { given.order } else { none },
-  }
+fn read_cells(own: Printout, other: Printout, contents: Contents) -> Cells {
+  chosen = Reader.choose(contents.kind, own, other: other)
+  values = own.cells.map(cell => chosen.read(cell, contents.years))
+  (precision, date_order) = (chosen.precision(own, values), chosen.date_order(own, values))
+  Cells { printed: own.cells, picture: own.picture, values, precision, date_order }
 }
 
 // The first shared column in which nearly all of the old output's values are different from each

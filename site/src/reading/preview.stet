@@ -1,11 +1,10 @@
 // An output's first record as its copybook cuts it, for the analyst to check before comparing.
 import fields
-import ../rules/value { Years }
 import ./copybook { Copybook, Field }
 import ./dates { Orders }
-import ./given_cells { Given }
-import ./guesses
 import ./lines { Skip }
+import ./printout { Printout }
+import ./reader { Reader }
 import ./sheet
 
 pub data Row { name: Text, position: Text, characters: Text, value: Text }
@@ -27,24 +26,23 @@ pub fn rows(book: Copybook, output: Str, skip: Skip, orders: Orders) -> List<Row
   })
 }
 
-// Any guess is from this one cell, where a comparison has its whole column.
+// It's read as a column of one cell, where a comparison has all of them to guess from.
 fn value_of(field: Field, characters: Str, orders: Orders) -> Text {
   cell = field.picture.cell(characters)
-  if cell.is_empty() { return "blank" }
-  given = Given {
+  printed = Printout {
+    cells: [cell],
     picture: field.picture.as_numeric(),
     order: orders.get(sheet.name_key(field.name)),
   }
 
-  years: Years = if given.lacks_century(cell) { :short } else { :full }
-  if given.order is not none { return given.read(cell, :date, years).pretty(years: years) }
-
-  if given.picture is some(numeric) {
-    number = numeric.read(cell).as_number() else return "{cell} (text)"
-    return number.pretty(numeric.places)
+  contents = reader.contents_of(printed)
+  chosen = Reader.choose(contents.kind, printed)
+  value = chosen.read(cell, contents.years)
+  places = chosen.precision(printed, [value]).most
+  match (chosen, value) {
+    (:number_field(_), :text(_)) => "{cell} (text)"
+    // With no S or V, it may be an account's number and not an amount, so it gets no commas.
+    (:guessed(_), :number(number)) => number.plain(places)
+    else => value.pretty(places, years: contents.years)
   }
-
-  guess = guesses.guess_notation(guesses.guess_kind([cell]), [cell], false)
-  places = guess.precision_in([cell]).most
-  guess.read(cell).plain(places, years: years)
 }

@@ -15,6 +15,10 @@ pub fn Side.other(self) -> Side {
 // One thing from each system.
 pub data Both<T> { legacy: T, replacement: T }
 
+pub fn Both.from<T>(make: fn(Side) -> T) -> Both<T> {
+  Both { legacy: make(:legacy), replacement: make(:replacement) }
+}
+
 pub fn Both.on<T>(self, side: Side) -> read T {
   if side == :legacy { @legacy } else { @replacement }
 }

@@ -1,8 +1,9 @@
 import ../reading/guesses
+import ../reading/printout { Printout }
 
 // What becomes of a cell, or "-" if the slip can't happen to it.
 fn after(slip: Slip, cell: Str) -> Text {
-  written_in = guesses.guess_notation(guesses.guess_kind([cell]), [cell], false)
+  written_in = guesses.guess_notation(guesses.guess_kind([cell]), Printout { cells: [cell] })
   slip.apply(written_in.read(cell))?.pretty(years: :short) else "-"
 }
 
