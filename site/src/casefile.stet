@@ -5,8 +5,9 @@ import ./reading/dates { Orders }
 import ./reading/formula_text
 import ./reading/lines { Skip }
 import ./reading/matches { Matches }
-import ./reading/pairing { Treatment }
+import ./reading/pairing
 import ./reading/sheet { Sheet, Unreadable }
+import ./reading/sources { Treatment }
 import ./rules/formula { Formula }
 import ./rules/renumbering { Renumbering }
 import ./rules/review { Review }

@@ -14,7 +14,7 @@ import ../testing/scenes {
 import ../words
 import ./clause_text
 import ./notation { Notation }
-import ./pairing { Treatment }
+import ./sources { Treatment }
 
 // With no order given
 

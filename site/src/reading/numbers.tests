@@ -6,8 +6,8 @@ import ../search/analysis { Analysis }
 import ../testing/runs { analyzed, case_of, run_of }
 import ../testing/scenes { headline, open_with, rows, show }
 import ./notation { Notation }
-import ./pairing { Treatment }
 import ./precision { Precision }
+import ./sources { Treatment }
 
 fn number(cell: Str, written_in: Notation = :decimal_point) -> Text? {
   written_in.parse(cell)?.as_number()?.plain()

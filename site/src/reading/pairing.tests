@@ -50,7 +50,7 @@ test "the analyst's treatments replace the guesses" {
   expect differences(paired) == ["1 / 2 zip: 00502 ≠ 502"]
 }
 
-expect run_of("a 1", "b 1") fails NoSharedName {}
+expect run_of("a 1", "b 1") fails sources.NoSharedName {}
 
 test "no row is lost or used twice" (legacy: List<u8>, replacement: List<u8>) {
   if legacy.is_empty() or replacement.is_empty() { return }

@@ -1,6 +1,6 @@
 // Takes drawn outputs from the paste to both downloads, and reads those back.
 import ../casefile { Case, Setup }
-import ../reading/pairing
+import ../reading/sources { Treatment }
 import ../rules/formula
 import ../rules/run { Both }
 import ../sample/sample
@@ -278,7 +278,7 @@ type Extremes = List<Both<(Extreme, Extreme, Extreme)>> where 1 <= it.size <= 6
 
 test "no extreme value stops a run short of its downloads" (
   rows: Extremes,
-  treatment: pairing.Treatment,
+  treatment: Treatment,
   operator: formula.Operator,
 ) {
   var setup = Setup {}, outputs = List<Text>.filled(2, "id,a,b,c")

@@ -6,7 +6,7 @@ import test_tabs { BrowserTab, css, wait }
 import ../casefile { Decisions }
 import ../earlier_clauses
 import ../reading/clause_text { Relation }
-import ../reading/pairing
+import ../reading/sources { Treatment }
 import ../results/defects
 import ../search/analysis
 import ../testing/runs { run_of }
@@ -110,7 +110,7 @@ fn coded_run(groups: Groups, kind: Kind) -> Run {
     replacement.add(" {id},{group.code.printed},{if group.is_struck { "" } else { "-" }}1.37")
   }
 
-  treatment = pairing.Treatment.all.first_where(it => it.kind == kind) else panic("each has one")
+  treatment = Treatment.all.first_where(it => it.kind == kind) else panic("each has one")
   run_of(legacy, replacement, treatments: [("code", treatment)])
 }
 

@@ -1,7 +1,8 @@
 // Makes runs, cases and analyses for the tests that don't open the page.
 import ../casefile { Case, Format }
-import ../reading/pairing { Treatment }
+import ../reading/pairing
 import ../reading/sheet { Sheet }
+import ../reading/sources { Treatment }
 import ../rules/ledger
 import ../rules/review { Review }
 import ../rules/run { Both, Run }

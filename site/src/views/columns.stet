@@ -5,8 +5,8 @@ import widgets/dialog
 import ../casefile { Case, Setup }
 import ../reading/dates { Orders }
 import ../reading/matches
-import ../reading/pairing { Treatment }
 import ../reading/sheet
+import ../reading/sources { Treatment }
 import ../results/pairing_notes
 import ../rules/run { Both, Column, DateOrder, Side }
 import ../rules/tolerance { Tolerance }
@@ -185,7 +185,7 @@ fn draft_of(column: Column) -> Draft {
   name = sheet.name_key(column.name)
   var draft = Draft {
     name: column.name,
-    treatment: pairing.treatment_of(column).map(it => session.setup.treatments.get(name) else it),
+    treatment: sources.treatment_of(column).map(it => session.setup.treatments.get(name) else it),
     tolerance: session.setup.tolerances.get(name)?.written else "",
     formula: session.setup.formulas.get(name) else "",
     partner: if column.old_name is none { "" } else { column.name },
