@@ -4,10 +4,10 @@ import ./rules/condition { Condition }
 import ./rules/explanation { Evidence, Explanation }
 import ./rules/habit { Habit }
 import ./rules/run { Mismatch }
-import ./search/analysis
 import ./search/clauses { Counts }
-import ./search/conditions { Lead }
-import ./search/queue { Proposal }
+import ./search/conditions { Scope }
+import ./search/findings { Finding, Proposal }
+import ./search/queue
 import ./session
 import ./words
 
@@ -27,7 +27,7 @@ pub data Hearing {
   evidence: Evidence,
   gain: List<Mismatch>,
   // The conditions to choose from: the page's, and then the last one that she built.
-  scopes: List<Lead>,
+  scopes: List<Scope>,
 }
 
 pub var tab = Tab.review
@@ -54,19 +54,13 @@ live current: Proposal? =
   @proposals.first_where(it => @picked == it.finding) else @proposals.first()
 
 fn hear(proposal: Proposal) -> Hearing {
-  (run, found) = (session.analysis.run, session.analysis.findings[proposal.finding])
-  subject = subject_of(found.explanation)
-  wanted = @chosen.get(subject) else proposal.scope.condition
+  (run, all) = (session.analysis.run, session.analysis.findings)
+  found = all[proposal.finding]
+  var scopes = proposal.choices(all), explanation = proposal.explanation(all)
+  subject = subject_of(explanation)
+  if @built.get(subject) is some(own) { _ = offer(edit scopes, found, own) }
+  if @chosen.get(subject) is some(own) { explanation.condition = offer(edit scopes, found, own) }
 
-  var scopes = found.scopes
-  if found.offered(proposal.scope.condition) is none { scopes.insert(0, proposal.scope) }
-  for own in [@built.get(subject) else wanted, wanted] {
-    if not scopes.any(it => it.condition.says_same(own)) { scopes.push(found.scope_for(run, own)) }
-  }
-
-  condition = scopes.first_where(it => it.condition.says_same(wanted))?.condition
-    else panic("it was just added")
-  explanation = Explanation { ..found.explanation, condition }
   gain = session.ledger.untaken.filter(mismatch => explanation.covers(run, mismatch))
   Hearing {
     finding: proposal.finding,
@@ -75,6 +69,13 @@ fn hear(proposal: Proposal) -> Hearing {
     gain,
     scopes,
   }
+}
+
+// Adds a condition of hers to the choices, unless one says the same. Returns it as it's listed.
+fn offer(edit scopes: List<Scope>, found: Finding, condition: Condition) -> Condition {
+  if conditions.among(scopes, condition) is some(listed) { return listed.condition }
+  scopes.push(found.scope_for(session.analysis.run, condition))
+  condition
 }
 
 fn subject_of(explanation: Explanation) -> (Size, Habit) { (explanation.column, explanation.habit) }
@@ -87,11 +88,11 @@ pub fn pick(finding: Size) { @picked = finding }
 
 pub fn choose_condition(finding: Size, condition: Condition) {
   @picked = finding
-  @chosen[subject_of(session.analysis.findings[finding].explanation)] = condition
+  @chosen[subject_of(session.analysis.findings[finding].anywhere())] = condition
 }
 
 pub fn build_condition(finding: Size, condition: Condition) {
-  @built[subject_of(session.analysis.findings[finding].explanation)] = condition
+  @built[subject_of(session.analysis.findings[finding].anywhere())] = condition
   choose_condition(finding, condition)
 }
 
@@ -101,10 +102,11 @@ pub fn reopen(explanation: Explanation) {
   session.reopen(explanation)
   if not explanation.condition.suits(session.analysis.run.columns) { return }
 
-  findings = session.analysis.findings
-  finding = findings.find_where(it => it.explanation.is_about_same(explanation))
-  offered = if finding is some(at) { findings[at].offered(explanation.condition) } else { none }
-  if offered is none { @built[subject_of(explanation)] = explanation.condition }
+  is_offered = session.analysis.findings.any(
+    it => it.anywhere().is_about_same(explanation)
+      and conditions.among(it.scopes, explanation.condition) is not none
+  )
+  if not is_offered { @built[subject_of(explanation)] = explanation.condition }
   @chosen[subject_of(explanation)] = explanation.condition
 }
 
@@ -121,4 +123,4 @@ pub fn clear() {
   (@tab, @picked, @chosen, @built, @column) = (:review, none, Map(), Map(), none)
 }
 
-pub fn Hearing.counts(self) -> Counts { analysis.counts_of(@evidence) }
+pub fn Hearing.counts(self) -> Counts { findings.counts_of(@evidence) }

@@ -6,7 +6,7 @@ import ../rules/ledger
 import ../rules/rounding { Mode }
 import ../search/analysis
 import ../testing/damage { Damage, dollars }
-import ../testing/runs { run_of }
+import ../testing/runs { at_its_best, run_of }
 
 data Fee { cents: i32, damage: Damage } where damage is not (:zeroed | :rounded)
 
@@ -48,7 +48,7 @@ test "whatever is approved, each mismatch is counted once, and only if it's exac
   replacement = fees.map(fee => fee.damage.done_to(fee.cents))
   paired =
     run_of(output(legacy), output(replacement), treatments: [("id", :identifier), ("fee", :number)])
-  var approved = analysis.analyze(paired, Map()).findings.map(it => it.explanation)
+  var approved = analysis.analyze(paired, Map()).findings.map(at_its_best)
   if is_reversed { approved.reverse() }
 
   tallied = ledger.tally(paired, approved)
@@ -99,8 +99,8 @@ test "a calculated column's defect names a cause just when one of its records ha
   var given = Map<Size, formula.Formula?>()
   given[3] = formula.Formula.column(1).then(:multiply, :column(2))
   for finding in analysis.analyze(paired, given).findings {
-    if finding.explanation.column != 3 or finding.explanation.habit is :slip(_, _) { continue }
-    approved = [finding.explanation]
+    if finding.column != 3 or finding.habit is :slip(_, _) { continue }
+    approved = [at_its_best(finding)]
     defect = list(paired, approved, ledger.tally(paired, approved))[0]
     has_cause =
       defect.cells.any(it => readings[it.record].is_sign_lost and readings[it.record].usage < 0)

@@ -4,7 +4,7 @@ import ../reading/sources { Treatment }
 import ../rules/formula
 import ../rules/run { Both }
 import ../sample/sample
-import ../testing/runs { analyzed, lines, tolerances_of }
+import ../testing/runs { analyzed, at_its_best, lines, tolerances_of }
 
 data Downloads { rows: List<List<Text>>, markdown: Text }
 
@@ -20,7 +20,7 @@ fn download(
   setup.treatments["id"] = :identifier
   case = Case { outputs: Both { legacy, replacement }, setup }
   found = analyzed(case)
-  approved = found.findings.filter(_ => approves).map(it => it.explanation)
+  approved = found.findings.filter(_ => approves).map(at_its_best)
   tallied = ledger.tally(found.run, approved)
   listed = defects.list(found.run, approved, tallied)
   Downloads {
@@ -293,7 +293,7 @@ test "no extreme value stops a run short of its downloads" (
   setup.formulas["c"] = "a {operator.symbol} b {operator.symbol} b"
   case = Case { outputs: Both { legacy: outputs[0], replacement: outputs[1] }, setup }
   found = analyzed(case)
-  approved = found.findings.map(it => it.explanation)
+  approved = found.findings.map(at_its_best)
   tallied = ledger.tally(found.run, approved)
   listed = defects.list(found.run, approved, tallied)
   expect report(found.run, found.formulas, listed, tallied)

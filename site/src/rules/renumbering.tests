@@ -29,10 +29,7 @@ test "a decision says what it did before, unless it names a column whose match w
   second: [Bool; 7],
 ) {
   (before, after) = (matched_bills(first), matched_bills(second))
-  all = before.findings.flat_map(found => found.scopes.map(it => Explanation {
-    ..found.explanation,
-    condition: it.condition,
-  }))
+  all = before.findings.flat_map(found => found.scopes.map(it => found.under(it.condition)))
 
   var expected = all.map(it => wording(it, before.run.columns))
   for at, name in names[1..] {

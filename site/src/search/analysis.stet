@@ -5,30 +5,14 @@ import ../rules/explanation { Evidence, Explanation }
 import ../rules/formula { Formula }
 import ../rules/habit { Habit }
 import ../rules/review { Review }
-import ../rules/run { Both, Mismatch, Run }
+import ../rules/run { Both, Run }
 import ./candidates
-import ./clauses { Counts, Groups }
-import ./conditions { Lead }
+import ./clauses { Groups }
+import ./conditions { Scope }
+import ./findings { Finding }
 import ./formulas
 import ./index { Index }
 import ./queue
-
-pub data Finding {
-  // It has the best of the conditions.
-  explanation: Explanation,
-  // The records that it reproduces under that condition.
-  reproduced: List<Size>,
-  // The records that the habit reproduces with no condition at all.
-  sightings: List<Size>,
-  // The conditions to choose from, with the best first and "any record" last. In their counts, a
-  // hit is a record that's reproduced, and the others are counterexamples.
-  scopes: List<Lead>,
-  // Other habits that these records can't tell from this one.
-  lookalikes: List<Habit>,
-  // A knock-on effect that reproduces the same records at least as well. This finding is only
-  // proposed while that's rejected.
-  waits_behind: Explanation?,
-}
 
 pub data Analysis {
   run: Run,
@@ -73,9 +57,9 @@ fn findings_in(run: Run, indexes: Both<Index>, column: Size, formula: Formula?) 
 }
 
 // The untried habits that reproduce the same records within this scope, with fewer counterexamples.
-fn better_habits(run: Run, finding: Finding, scope: Lead, tried: Set<Habit>) -> List<Habit> {
+fn better_habits(run: Run, finding: Finding, scope: Scope, tried: Set<Habit>) -> List<Habit> {
   if scope.inside.others == 0 { return [] }
-  proposed = Explanation { ..finding.explanation, condition: scope.condition }
+  proposed = finding.under(scope.condition)
   reproduced = finding.cells_under(run, scope.condition).map(cell => cell.record)
   candidates.refits(run, proposed, reproduced).filter(habit => {
     if tried.has(habit) { return false }
@@ -114,51 +98,21 @@ fn is_as_good(evidence: Evidence, other: Evidence) -> Bool {
 
 fn locate(run: Run, source: Index, column: Size, tested: Tested) -> Finding {
   groups = Groups { hits: tested.evidence.reproduced, others: tested.evidence.counterexamples }
-  anywhere = Lead { condition: Condition {}, inside: groups.counts() }
+  anywhere = Scope { condition: Condition {}, inside: groups.counts() }
 
   // A condition on the explained column itself could fence off the values that fit by chance.
   scopes = conditions.search(run, source, groups, without: column) + [anywhere]
-  explanation = Explanation { column, habit: tested.habit, condition: scopes[0].condition }
-  reproduced = groups.hits.filter(at => explanation.applies_to(run.records[at], run.columns))
+  best = Explanation { column, habit: tested.habit, condition: scopes[0].condition }
+  reproduced = groups.hits.filter(at => best.applies_to(run.records[at], run.columns))
   Finding {
-    explanation,
-    reproduced,
+    column,
+    habit: tested.habit,
     sightings: groups.hits,
     scopes,
+    reproduced,
     lookalikes: tested.lookalikes,
     waits_behind: tested.waits_behind,
   }
-}
-
-pub fn Finding.counts(self) -> Counts { @scopes[0].inside }
-
-// The one of its own conditions that says the same as this.
-pub fn Finding.offered(self, condition: Condition) -> Condition? {
-  @scopes.first_where(it => it.condition.says_same(condition))?.condition
-}
-
-// Its figures under any condition, which is worded as its own if it has one that says the same.
-pub fn Finding.scope_for(self, run: Run, condition: Condition) -> Lead {
-  if @scopes.first_where(it => it.condition.says_same(condition)) is some(own) { return own }
-  evidence = Explanation { ..@explanation, condition }.evidence(run)
-  Lead { condition, inside: counts_of(evidence) }
-}
-
-pub fn counts_of(evidence: Evidence) -> Counts {
-  Counts { hits: evidence.reproduced.size, others: evidence.counterexamples.size }
-}
-
-pub fn Finding.cells(self) -> List<Mismatch> { @explanation.cells(@reproduced) }
-
-pub fn Finding.cells_under(self, run: Run, condition: Condition) -> List<Mismatch> {
-  explanation = Explanation { ..@explanation, condition }
-  explanation.cells(@sightings.filter(at => explanation.applies_to(run.records[at], run.columns)))
-}
-
-// Whether the habit reproduces this cell, under no condition.
-pub fn Finding.has_sighted(self, cell: Mismatch) -> Bool {
-  cell.column == @explanation.column
-    and @sightings.get(@sightings.partition_point(at => at < cell.record)) == cell.record
 }
 
 pub fn Analysis.empty() -> Analysis { analyze(Run([], [], []), Map()) }

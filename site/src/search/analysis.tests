@@ -3,7 +3,7 @@ import ../results/defects
 import ../rules/amount { Amount }
 import ../rules/ledger
 import ../testing/damage { dollars }
-import ../testing/runs { run_of }
+import ../testing/runs { at_its_best, run_of }
 import ../words
 
 type Percent = Int where 0 <= it <= 100
@@ -45,8 +45,7 @@ fn Billing.analyzed(self, size: Int, unused: Both<Text>) -> Analysis {
 // What the defect list says once the lost sign and every knock-on effect are approved. Any blanks
 // that became zeros are left unexplained, so they'd show if they were taken for a cause.
 fn defect_list(found: Analysis) -> List<Text> {
-  approved = found.findings
-    .map(it => it.explanation)
+  approved = found.findings.map(at_its_best)
     .filter(it => it.habit.is_knock_on() or it.habit == :slip(:replacement, :sign_lost))
   defects.list(found.run, approved, ledger.tally(found.run, approved)).map(defect => {
     title = words.title(defect.explanation, found.run.columns)
@@ -105,7 +104,7 @@ fn interest_run(period: Int, usual: Int, is_trimmed: Bool) -> Analysis {
 fn best_finding(found: Analysis) -> Text {
   best = found.findings.max_by(it => it.reproduced.size) else return "nothing"
   left = found.run.mismatches.size - best.reproduced.size
-  "{words.sentence(best.explanation.habit, found.run.columns)} {best.counts().others} against, {left} left"
+  "{words.sentence(best.habit, found.run.columns)} {best.scopes[0].inside.others} against, {left} left"
 }
 
 test "truncation is found in a column that's nearly all zeros, printed as 0" {

@@ -61,8 +61,8 @@ test "years that lose their century are an overflow just when they're printed wi
     queued.first_where(it => it.sightings.size == dropped.size) else panic("none takes them all")
   century = Habit.slip(side, :century_dropped)
   if has_point.legacy or has_point.replacement {
-    expect first.explanation.habit is :slip(_, :overflowed(_)) and first.lookalikes.has(century)
+    expect first.habit is :slip(_, :overflowed(_)) and first.lookalikes.has(century)
   } else {
-    expect first.explanation.habit == century and first.lookalikes.has(:slip(side, :overflowed(2)))
+    expect first.habit == century and first.lookalikes.has(:slip(side, :overflowed(2)))
   }
 }

@@ -13,18 +13,23 @@ const beam_width = 4
 // Something always fits a little by chance, so a clause has to beat its own cost by this much.
 const margin = 1.5
 
-// `inside` counts the records that meet the condition.
-pub data Lead { condition: Condition, inside: Counts }
+// A condition, with the counts of the records that meet it.
+pub data Scope { condition: Condition, inside: Counts }
+
+// The first of these whose condition says the same as this one.
+pub fn among(scopes: [Scope], condition: Condition) -> Scope? {
+  scopes.first_where(it => it.condition.says_same(condition))
+}
 
 // `worth` is what the condition tells about the hits, less the cost of all of its clauses.
-data Attempt { lead: Lead, cost: F64, worth: F64 }
+data Attempt { scope: Scope, cost: F64, worth: F64 }
 
 // Returns the best first, and nothing if no condition does better than chance. No clause is about
 // the column `without`.
-pub fn search(run: Run, index: Index, groups: Groups, without: Size? = none) -> List<Lead> {
+pub fn search(run: Run, index: Index, groups: Groups, without: Size? = none) -> List<Scope> {
   var beam = [
     Attempt {
-      lead: Lead { condition: Condition {}, inside: groups.counts() },
+      scope: Scope { condition: Condition {}, inside: groups.counts() },
       cost: 0.0,
       worth: 0.0,
     },
@@ -39,12 +44,13 @@ pub fn search(run: Run, index: Index, groups: Groups, without: Size? = none) -> 
   }
 
   best = best_of(found, max_results)
-  leads = best.filter(attempt => attempt.worth * 2.0 >= best[0].worth).map(attempt => attempt.lead)
-  leads.filter(lead => not leads.any(other => other.beats(lead)))
+  scopes =
+    best.filter(attempt => attempt.worth * 2.0 >= best[0].worth).map(attempt => attempt.scope)
+  scopes.filter(scope => not scopes.any(other => other.beats(scope)))
 }
 
 // A condition that's no shorter than another, and fits worse in every way, isn't worth offering.
-fn Lead.beats(self, other: Lead) -> Bool {
+fn Scope.beats(self, other: Scope) -> Bool {
   @inside != other.inside
     and @condition.clauses.size <= other.condition.clauses.size
     and @inside.hits >= other.inside.hits
@@ -58,8 +64,8 @@ fn refinements(
   attempt: Attempt,
   without: Size?,
 ) -> List<Attempt> {
-  if attempt.lead.inside.others == 0 { return [] }
-  within = meeting(run, index, groups, attempt.lead.condition)
+  if attempt.scope.inside.others == 0 { return [] }
+  within = meeting(run, index, groups, attempt.scope.condition)
   var longer = List<Attempt>()
   for ranked in index {
     if without == ranked.column { continue }
@@ -67,8 +73,12 @@ fn refinements(
       cost = attempt.cost + offer.cost + F64(index.size).ln() + margin
       worth = clauses.information(offer.inside, groups.counts()) - cost
       if worth <= attempt.worth { continue }
-      lead = Lead { condition: attempt.lead.condition.narrowed(offer.clause), inside: offer.inside }
-      longer.push(Attempt { lead, cost, worth })
+      scope = Scope {
+        condition: attempt.scope.condition.narrowed(offer.clause),
+        inside: offer.inside,
+      }
+
+      longer.push(Attempt { scope, cost, worth })
     }
   }
 
@@ -80,7 +90,7 @@ fn best_of(take attempts: List<Attempt>, count: Size) -> List<Attempt> {
   attempts.sort_with((a, b) => a.worth > b.worth)
   var best = List<Attempt>()
   for attempt in take attempts {
-    if best.size < count and best.all(it => it.lead.inside != attempt.lead.inside) {
+    if best.size < count and best.all(it => it.scope.inside != attempt.scope.inside) {
       best.push(attempt)
     }
   }
@@ -102,7 +112,7 @@ fn meeting(run: Run, index: Index, take groups: Groups, condition: Condition) ->
 }
 
 // What sets these records apart from all the rest of a run's.
-pub fn profile(run: Run, index: Index, records: [Size]) -> List<Lead> {
+pub fn profile(run: Run, index: Index, records: [Size]) -> List<Scope> {
   var is_hit = List.filled(run.records.size, false)
   for record in records { is_hit[record] = true }
   others = List<Size>.filled_by(run.records.size, at => at).filter(at => not is_hit[at])

@@ -21,7 +21,7 @@ fn run_from(all: [Row]) -> Run {
   run_of(output, output)
 }
 
-fn leads(all: [Row], is_hit: fn(Row) -> Bool) -> List<Lead> {
+fn scopes(all: [Row], is_hit: fn(Row) -> Bool) -> List<Scope> {
   hits = List<Size>.filled_by(all.size, i => i).filter(i => is_hit(all[i]))
   paired = run_from(all)
   profile(paired, index.build(paired, :legacy), hits)
@@ -29,7 +29,7 @@ fn leads(all: [Row], is_hit: fn(Row) -> Bool) -> List<Lead> {
 
 fn best(is_hit: fn(Row) -> Bool) -> Text {
   all = rows(600)
-  leads(all, is_hit).first()?.condition.write(run_from(all).columns) else "nothing"
+  scopes(all, is_hit).first()?.condition.write(run_from(all).columns) else "nothing"
 }
 
 test "a planted condition is found, with a round limit" {
@@ -51,16 +51,16 @@ test "chance, every record and no record have no description" {
   expect best(_ => false) == "nothing"
 }
 
-test "a lead's counts are those of its condition" (seed: u8, limit: u8) {
+test "a scope's counts are those of its condition" (seed: u8, limit: u8) {
   all = rows(60, seed: seed)
   paired = run_from(all)
-  for lead in leads(all, row => is_planted(row, limit)) {
+  for scope in scopes(all, row => is_planted(row, limit)) {
     inside = List
       .filled_by(all.size, i => i)
-      .filter(i => lead.condition.holds(paired.records[i].values.legacy))
-    expect lead.inside.hits == inside.count(i => is_planted(all[i], limit))
-    expect lead.inside.size() == inside.size
-    expect 1 <= lead.condition.clauses.size <= max_clauses
+      .filter(i => scope.condition.holds(paired.records[i].values.legacy))
+    expect scope.inside.hits == inside.count(i => is_planted(all[i], limit))
+    expect scope.inside.size() == inside.size
+    expect 1 <= scope.condition.clauses.size <= max_clauses
   }
 }
 

@@ -1,9 +1,8 @@
 // Chooses which findings to put to the analyst next.
 import ../rules/review { Review }
 import ../rules/run { Mismatch, Run }
-import ./analysis { Finding }
 import ./clauses { Counts }
-import ./conditions { Lead }
+import ./findings { Finding, Proposal }
 
 pub type Strength = airtight | strong | doubtful
 
@@ -17,10 +16,6 @@ pub fn strength_of(counts: Counts) -> Strength {
   }
 }
 
-// `finding` is a place among the findings, and `gain` is how many mismatches it would take under
-// the condition in `scope`. That's its own best, unless it's standing in for a worse habit.
-pub data Proposal { key finding: Size, scope: Lead, gain: Int }
-
 // A finding waits out of sight while better ones would explain all that it does. It comes forward
 // if they're rejected. Causes are listed before their knock-on effects, and doubtful ones go last.
 pub fn proposals(
@@ -33,16 +28,16 @@ pub fn proposals(
   var open = List<Proposal>()
   for at, finding in findings {
     if finding.waits_behind is some(knock_on) and not review.has_rejected(knock_on) { continue }
-    if not review.has_decided(finding.explanation) {
-      gain = finding.cells().count(cell => pile.has(cell))
+    if not review.has_decided(finding.anywhere()) {
+      gain = finding.best_cells().count(cell => pile.has(cell))
       open.push(Proposal { finding: at, scope: finding.scopes[0], gain })
     }
   }
 
-  open.sort_with((a, b) => a.promise() > b.promise())
+  open.sort_with((a, b) => promise(a) > promise(b))
   var unclaimed = copy pile, chosen = List<Proposal>()
   for proposal in open {
-    cells = findings[proposal.finding].cells()
+    cells = findings[proposal.finding].best_cells()
     if not cells.any(cell => unclaimed.has(cell)) { continue }
     best = least_doubted(run, findings, proposal, open, pile)
     if chosen.any(it => it.finding == best.finding) { continue }
@@ -51,12 +46,12 @@ pub fn proposals(
   }
 
   chosen.sorted_by(it => {
-    habit = findings[it.finding].explanation.habit
+    habit = findings[it.finding].habit
     (strength_of(it.scope.inside) == :doubtful, habit.is_knock_on())
   })
 }
 
-fn Proposal.promise(self) -> F64 { F64(@gain) * @scope.inside.hit_rate() }
+fn promise(proposal: Proposal) -> F64 { F64(proposal.gain) * proposal.scope.inside.hit_rate() }
 
 // Of the open habits that would take just what this proposal does, under its condition, the one
 // with the fewest counterexamples there.
@@ -69,7 +64,7 @@ fn least_doubted(
 ) -> Proposal {
   if proposal.scope.inside.others == 0 { return proposal }
   condition = proposal.scope.condition
-  taken = findings[proposal.finding].cells().filter(cell => pile.has(cell))
+  taken = findings[proposal.finding].best_cells().filter(cell => pile.has(cell))
   var best = proposal
   for other in open {
     rival = findings[other.finding]

@@ -4,7 +4,7 @@ import ../rules/run { Run }
 import ../sample/billing
 import ../sample/sample
 import ../testing/damage { Damage, dollars }
-import ../testing/runs { proposed, proposed_habits, run_of, sample_run }
+import ../testing/runs { at_its_best, proposed, proposed_habits, run_of, sample_run }
 import ../words
 import ./analysis { Analysis }
 
@@ -12,7 +12,7 @@ fn headlines(found: Analysis, review: Review = Review {}) -> List<Text> {
   proposed(found, review: review).map(it => {
     finding = found.findings[it.finding]
     scope = it.scope.condition.write(found.run.columns)
-    "{words.title(finding.explanation, found.run.columns)}: {scope}, {strength_of(it.scope.inside).name}"
+    "{words.title(at_its_best(finding), found.run.columns)}: {scope}, {strength_of(it.scope.inside).name}"
   })
 }
 
@@ -43,7 +43,7 @@ test "approving the airtight ones leaves just the defects that no habit explains
   var review = Review {}
   for proposal in proposed(found, review: review) {
     finding = found.findings[proposal.finding]
-    if strength_of(finding.counts()) == :airtight { review.approve(finding.explanation) }
+    if strength_of(finding.scopes[0].inside) == :airtight { review.approve(at_its_best(finding)) }
   }
 
   accounts = billing.invent_accounts(sample.size + 3)[2..]
@@ -100,14 +100,14 @@ test "the habits that are listed under any but a knock-on effect go with it if i
   found = analysis.analyze(run_of("id,fee 1,-1.37", "id,fee 1,1.37"), Map())
   [only] = found.findings else panic("every habit that fits is listed under the first")
   expect only.lookalikes.has(:slip(:replacement, :sign_flipped))
-  expect headlines(found, review: Review { rejected: [only.explanation] }).is_empty()
+  expect headlines(found, review: Review { rejected: [at_its_best(only)] }).is_empty()
 }
 
 test "a rival comes forward when a better explanation is rejected" {
   found = analysis.analyze(run_of("id,fee 1,-1.37 2,2.48", "id,fee 1,1.37 2,-2.48"), Map())
   expect headlines(found) == ["Flipped sign in fee: any record, airtight"]
   var review = Review {}
-  review.reject(found.findings[proposed(found, review: review)[0].finding].explanation)
+  review.reject(proposed(found, review: review)[0].explanation(found.findings))
   expect headlines(found, review: review)
     == List<Text>.filled(2, "Lost sign in fee: any record, airtight")
 }
@@ -146,16 +146,16 @@ test "with the knock-on effect rejected, the review goes as if the column had no
 ) {
   paired = run_of_bills(bills)
   (calculated, plain) = (analyzed_with(paired, :column(2)), analyzed_with(paired, none))
-  knock_on = calculated.findings.first_where(it => it.explanation.habit.is_knock_on()) else return
+  knock_on = calculated.findings.first_where(it => it.habit.is_knock_on()) else return
 
   // Until then, it stands for the habits that are listed under it.
-  in_fee = findings_proposed(calculated, Review {}).filter(it => it.explanation.column == 1)
-  expect in_fee.all(it => not knock_on.lookalikes.has(it.explanation.habit))
+  in_fee = findings_proposed(calculated, Review {}).filter(it => it.column == 1)
+  expect in_fee.all(it => not knock_on.lookalikes.has(it.habit))
 
-  var review = Review { rejected: [knock_on.explanation] }
+  var review = Review { rejected: [at_its_best(knock_on)] }
   for is_approved in approvals + [true] {
-    expected = findings_proposed(plain, review).map(it => (it.explanation, it.lookalikes))
-    expect findings_proposed(calculated, review).map(it => (it.explanation, it.lookalikes))
+    expected = findings_proposed(plain, review).map(it => (at_its_best(it), it.lookalikes))
+    expect findings_proposed(calculated, review).map(it => (at_its_best(it), it.lookalikes))
       == expected
     (next, _) = expected.first() else return
     if is_approved { review.approve(next) } else { review.reject(next) }

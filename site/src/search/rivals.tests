@@ -9,7 +9,7 @@ import ../rules/review { Review }
 import ../rules/rounding { Mode }
 import ../rules/run { Both, Mismatch, Run, Side }
 import ../testing/damage { Damage, dollars }
-import ../testing/runs { proposed, run_of }
+import ../testing/runs { at_its_best, proposed, run_of }
 import ../words
 import ./analysis { Analysis }
 import ./candidates
@@ -41,7 +41,7 @@ fn truncating(mode: Mode) -> Plans {
 fn first_proposal(paired: Run) -> Text {
   found = analysis.analyze(paired, Map())
   first = proposed(found)[0]
-  sentence = words.sentence(found.findings[first.finding].explanation.habit, paired.columns)
+  sentence = words.sentence(found.findings[first.finding].habit, paired.columns)
   counts = first.scope.inside
   "{sentence} Where {first.scope.condition.write(paired.columns)}, {counts.hits} for and {counts.others} against."
 }
@@ -87,10 +87,7 @@ fn is_outdone(paired: Run, proposal: Explanation, rivals: [Habit], pile: [Mismat
 }
 
 fn explanations(found: Analysis, review: Review) -> List<Explanation> {
-  proposed(found, review: review).map(it => Explanation {
-    ..found.findings[it.finding].explanation,
-    condition: it.scope.condition,
-  })
+  proposed(found, review: review).map(it => it.explanation(found.findings))
 }
 
 const product = Formula.column(2).then(:multiply, :column(3))
@@ -180,8 +177,7 @@ test "whatever she has decided, no proposal has a rival that's undecided and has
     if is_approved { review.approve(next) } else { review.reject(next) }
 
     // A decision also goes for the habits that were listed under it, or left out for it.
-    rivals = found.findings
-      .filter(it => not review.has_decided(it.explanation))
-      .map(it => it.explanation.habit)
+    rivals =
+      found.findings.filter(it => not review.has_decided(at_its_best(it))).map(it => it.habit)
   }
 }

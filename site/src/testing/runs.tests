@@ -3,13 +3,15 @@ import ../casefile { Case, Format }
 import ../reading/pairing
 import ../reading/sheet { Sheet }
 import ../reading/sources { Treatment }
+import ../rules/explanation { Explanation }
 import ../rules/ledger
 import ../rules/review { Review }
 import ../rules/run { Both, Run }
 import ../rules/tolerance { Tolerance }
 import ../sample/sample
 import ../search/analysis { Analysis }
-import ../search/queue { Proposal }
+import ../search/findings { Finding, Proposal }
+import ../search/queue
 import ../words
 
 // In these outputs, a space ends a line and a comma ends a cell.
@@ -56,6 +58,8 @@ pub fn differences(paired: Run) -> List<Text> {
   })
 }
 
+pub fn at_its_best(finding: Finding) -> Explanation { finding.under(finding.scopes[0].condition) }
+
 // The queue, once these decisions have been made.
 pub fn proposed(found: Analysis, review: Review = Review {}) -> List<Proposal> {
   untaken = ledger.tally(found.run, review.approved).untaken
@@ -66,6 +70,6 @@ pub fn proposed(found: Analysis, review: Review = Review {}) -> List<Proposal> {
 pub fn proposed_habits(paired: Run) -> List<Text> {
   found = analysis.analyze(paired, Map())
   proposed(found).map(it => {
-    "{it.gain}: {words.sentence(found.findings[it.finding].explanation.habit, paired.columns)}"
+    "{it.gain}: {words.sentence(found.findings[it.finding].habit, paired.columns)}"
   })
 }

@@ -7,14 +7,14 @@ import ../words
 // Draws nothing if no condition describes the records better than chance would.
 pub view Profile(records: List<Size>, side: Side) {
   live run = session.analysis.run
-  live leads = conditions.profile(@run, session.analysis.indexes.on(side), records)
+  live scopes = conditions.profile(@run, session.analysis.indexes.on(side), records)
 
-  if @leads.first() is some(lead) {
-    inside = words.share(lead.inside.hits, lead.inside.size())
-    outside = words.share(records.size - lead.inside.hits, @run.records.size - lead.inside.size())
+  if @scopes.first() is some(scope) {
+    inside = words.share(scope.inside.hits, scope.inside.size())
+    outside = words.share(records.size - scope.inside.hits, @run.records.size - scope.inside.size())
     <p class="profile">
       "Most common where "
-      <b>{lead.condition.write(@run.columns)}</b>
+      <b>{scope.condition.write(@run.columns)}</b>
       ": {inside} such records, and {outside} others."
     </p>
   }

@@ -1,6 +1,7 @@
 // The queue of proposed explanations, beside the one that's up for a decision.
 import ../desk { Hearing }
-import ../search/queue { Proposal }
+import ../search/findings { Proposal }
+import ../search/queue
 import ../session
 import ../words
 import ./hearing { HearingCard }
@@ -20,7 +21,7 @@ pub view ReviewPanel() {
 
 // The open item's figures follow the condition that's being tried.
 view QueueItem(proposal: Proposal, open: Hearing) {
-  live finding = session.analysis.findings[proposal.finding]
+  live explanation = proposal.explanation(session.analysis.findings)
   live is_open = open.finding == proposal.finding
   live gain = if @is_open { open.gain.size } else { proposal.gain }
   live counts = if @is_open { open.counts() } else { proposal.scope.inside }
@@ -31,10 +32,10 @@ view QueueItem(proposal: Proposal, open: Hearing) {
       aria-current={if @is_open { "true" } else { "false" }}
       on.click={desk.pick(proposal.finding)}
     >
-      <span class="title">{words.title(@finding.explanation, session.analysis.run.columns)}</span>
+      <span class="title">{words.title(@explanation, session.analysis.run.columns)}</span>
       <span class="gain">{@gain.with_commas()}</span>
       <span class="strength {queue.strength_of(@counts).name}">
-        if @finding.explanation.habit is :slip(side, _) {
+        if @explanation.habit is :slip(side, _) {
           <span class="muted">"{side.label} system · "</span>
         }
         {words.doubts(@counts)}

@@ -1,7 +1,7 @@
 // The conditions that an explanation can be given.
 import icons { Icon }
 import ../desk { Hearing }
-import ../search/conditions { Lead }
+import ../search/conditions { Scope }
 import ../session
 import ./condition_form { ConditionForm }
 import ./profile { Profile }
@@ -23,7 +23,7 @@ pub view Scopes(hearing: Hearing) {
     </div>
     <div class="scopes" role="radiogroup" aria-labelledby="where">
       for i, scope in hearing.scopes key i {
-        <Scope hearing={hearing} scope={scope} widest={@widest}/>
+        <Choice hearing={hearing} scope={scope} widest={@widest}/>
       }
     </div>
     if @is_editing {
@@ -39,7 +39,7 @@ pub view Scopes(hearing: Hearing) {
   </section>
 }
 
-view Scope(hearing: Hearing, scope: Lead, widest: Int) {
+view Choice(hearing: Hearing, scope: Scope, widest: Int) {
   live wording = scope.condition.write(session.analysis.run.columns)
 
   <label class="scope">
