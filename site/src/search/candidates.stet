@@ -1,6 +1,5 @@
 // The habits that are worth testing on a column, with the likelier ones first.
 import ../rules/amount { Places, Rounding }
-import ../rules/explanation { Explanation }
 import ../rules/formula { Formula }
 import ../rules/habit { Habit, Method, Shortcut }
 import ../rules/rounding { Mode }
@@ -108,28 +107,6 @@ fn calculations(run: Run, column: Size, formula: Formula) -> List<Habit> {
   habits
 }
 
-// Where a calculation goes wrong, both systems may have left their usual methods. So these pair up
-// the methods that give the same values where it's `reproduced`, and fit no worse under its
-// condition. A worse fit could dodge a counterexample just by getting both values wrong alike.
-pub fn refits(run: Run, explanation: Explanation, reproduced: [Size]) -> List<Habit> {
-  :calculation(formula, tried) = explanation.habit else return []
-  inside = List<Size>
-    .filled_by(run.records.size, at => at)
-    .filter(at => explanation.applies_to(run.records[at], run.columns))
-  old_results = Results { column: explanation.column, formula, side: :legacy }
-  new_results = Results { ..old_results, side: :replacement }
-  replacements = new_results.no_worse_than(tried.replacement, run, reproduced, inside)
-
-  var pairs = List<Both<Method>>()
-  for legacy in old_results.no_worse_than(tried.legacy, run, reproduced, inside) {
-    for replacement in replacements {
-      if legacy != replacement { pairs.push(Both { legacy, replacement }) }
-    }
-  }
-
-  pairs.map(pair => :calculation(copy formula, pair))
-}
-
 fn methods_for(run: Run, column: Size, formula: Formula, side: Side) -> List<Method> {
   var methods = List<Method>()
   for places in reverse run.columns[column].places.on(side)..=finest_places(run, column, side) {
@@ -159,7 +136,7 @@ fn methods_to(places: Places, run: Run, formula: Formula) -> List<Method> {
 }
 
 // One system's values in a calculated column.
-data Results { column: Size, formula: Formula, side: Side }
+pub data Results { column: Size, formula: Formula, side: Side }
 
 fn Results.is_missed(self, method: Method, record: Record) -> Bool {
   method.result(@formula, record.values.on(@side)) != record.value(@side, @column)
@@ -194,8 +171,9 @@ fn Results.best_method(self, methods: [Method], records: [Record]) -> Method {
   panic("there's a method for each mode, and none misses more than every record")
 }
 
-// Of the methods that miss the very same records, just the first is kept.
-fn Results.no_worse_than(
+// The methods that give the same values as `tried` where it's `reproduced`, and miss no more of the
+// records `inside`. Of those that miss the very same ones, just the first is kept.
+pub fn Results.no_worse_than(
   self,
   tried: Method,
   run: Run,

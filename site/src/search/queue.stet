@@ -3,6 +3,7 @@ import ../rules/review { Review }
 import ../rules/run { Mismatch, Run }
 import ./clauses { Counts }
 import ./findings { Finding, Proposal }
+import ./rivals
 
 pub type Strength = airtight | strong | doubtful
 
@@ -39,7 +40,7 @@ pub fn proposals(
   for proposal in open {
     cells = findings[proposal.finding].best_cells()
     if not cells.any(cell => unclaimed.has(cell)) { continue }
-    best = least_doubted(run, findings, proposal, open, pile)
+    best = rivals.least_doubted(run, findings, proposal, open, pile)
     if chosen.any(it => it.finding == best.finding) { continue }
     for cell in cells { _ = unclaimed.swap_remove(cell) }
     chosen.push(best)
@@ -52,31 +53,3 @@ pub fn proposals(
 }
 
 fn promise(proposal: Proposal) -> F64 { F64(proposal.gain) * proposal.scope.inside.hit_rate() }
-
-// Of the open habits that would take just what this proposal does, under its condition, the one
-// with the fewest counterexamples there.
-fn least_doubted(
-  run: Run,
-  findings: [Finding],
-  proposal: Proposal,
-  open: [Proposal],
-  pile: Set<Mismatch>,
-) -> Proposal {
-  if proposal.scope.inside.others == 0 { return proposal }
-  condition = proposal.scope.condition
-  taken = findings[proposal.finding].best_cells().filter(cell => pile.has(cell))
-  var best = proposal
-  for other in open {
-    rival = findings[other.finding]
-    takes_same = taken.all(cell => rival.has_sighted(cell))
-      and rival.cells_under(run, condition).filter(cell => pile.has(cell)) == taken
-    if not takes_same { continue }
-
-    scope = rival.scope_for(run, condition)
-    if scope.inside.others < best.scope.inside.others {
-      best = Proposal { ..proposal, finding: other.finding, scope }
-    }
-  }
-
-  best
-}

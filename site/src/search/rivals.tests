@@ -1,19 +1,15 @@
 // Which is proposed, of the habits that take the same mismatches.
 import ../rules/amount { Amount, Rounding }
 import ../rules/condition { Condition }
-import ../rules/explanation { Explanation }
 import ../rules/formula { Formula }
-import ../rules/habit { Habit, Method }
 import ../rules/ledger
 import ../rules/review { Review }
 import ../rules/rounding { Mode }
-import ../rules/run { Both, Mismatch, Run, Side }
+import ../rules/run { Side }
 import ../testing/damage { Damage, dollars }
 import ../testing/runs { at_its_best, proposed, run_of }
 import ../words
 import ./analysis { Analysis }
-import ./candidates
-import ./queue
 
 // How each system rounds plan A's charges, and how both round plan B's.
 data Plans { a: Both<Mode>, b: Mode }
