@@ -5,9 +5,9 @@ import worker
 import ./casefile { Case, Decisions, Format, Problem }
 import ./desk
 import ./earlier_clauses
+import ./results/all_clears { AllClear }
 import ./results/allowances as allowance_list
 import ./results/defects as defect_list
-import ./results/pairing_notes
 import ./rules/explanation { Explanation }
 import ./rules/ledger as ledgers
 import ./rules/review { Review }
@@ -33,8 +33,6 @@ pub var problems = List<Problem>()
 pub live setup = @saved_cases.all.get(latest)?.setup else @case.setup
 
 pub live has_run = not @analysis.run.columns.is_empty()
-pub live uncompared = pairing_notes.uncompared(@analysis.run)
-pub live blind_spot = pairing_notes.blind_spot(@analysis.run)
 live layout = casefile.layout_of(@analysis.run.columns)
 
 pub live review =
@@ -132,6 +130,8 @@ pub fn reopen(explanation: Explanation) {
   columns = @layout
   @decisions.change(it => it.review_of(columns).reopen(explanation))
 }
+
+pub fn all_clear(which: AllClear) -> List<Text> { which.sentences(@analysis.run, @ledger) }
 
 // What has become of one cell, in a few words.
 pub fn status_of(cell: Mismatch) -> Text {

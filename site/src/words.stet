@@ -132,11 +132,6 @@ pub fn doubts(counts: Counts) -> Text {
   }
 }
 
-// What an all-clear adds.
-pub fn tolerated(count: Int) -> Text {
-  "{count.with_noun("mismatch was", "mismatches were")} tolerated."
-}
-
 // The new value less the old one, or nothing if they aren't both numbers.
 pub fn difference(run: Run, cell: Mismatch) -> Text {
   run.gap(cell)?.signed(run.columns[cell.column].most_places()) else ""

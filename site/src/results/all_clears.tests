@@ -1,4 +1,5 @@
 import test_tabs { css }
+import ../testing/runs { run_of }
 import ../testing/scenes { all_clears, open_with, rerun, set_columns }
 
 test "an all-clear gives each of its cautions, in order" with test_tabs {
@@ -15,4 +16,19 @@ test "an all-clear gives each of its cautions, in order" with test_tabs {
     guess,
     "Nothing is unexplained in the columns that were compared. 1 mismatch was tolerated. {guess}",
   ]
+}
+
+test "no all-clear leaves out a caution, or gives one that isn't called for" {
+  (is_tolerated, is_partial, is_guess) = (each(false, true), each(false, true), each(false, true))
+  paired = run_of(
+    if is_partial { "id,fee,note 1,10.00,x" } else { "id,fee 1,10.00" },
+    if is_tolerated { "id,fee 1,10.01" } else { "id,fee 1,10.00" },
+    treatments: if is_guess { [] } else { [("id", :identifier)] },
+    tolerances: [("fee", "0.01")],
+  )
+
+  said = each(AllClear.all).sentences(paired, ledger.tally(paired, []))
+  expect ["was tolerated", "that were compared", "is a guess"].map(
+    caution => said.count(it => it.contains(caution))
+  ) == [is_tolerated, is_partial, is_guess].map(it => Int(it))
 }

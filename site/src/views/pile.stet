@@ -13,6 +13,7 @@ pub view Pile() {
   live left = session.ledger.unexplained.size
   live proposed = if desk.tab == :review { desk.hearing?.gain else [] } else { [] }
   live drawn = heaps.lay_out(@run, session.ledger, @proposed)
+  live uncompared = pairing_notes.uncompared(@run)
   live opposed = pairing_notes.opposed_dates(@run)
   live grain = heaps.grain_size(@run)
 
@@ -34,7 +35,7 @@ pub view Pile() {
         </button>
       }
       for side in Side.all { <SkippedLines side={side}/> }
-      if session.uncompared is some(uncompared) {
+      if @uncompared is some(uncompared) {
         <details class="uncompared" open={uncompared.count <= max_unfolded}>
           <summary>{uncompared.heading()}</summary>
           <ul>

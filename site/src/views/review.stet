@@ -1,5 +1,6 @@
 // The queue of proposed explanations, beside the one that's up for a decision.
 import ../desk { Hearing }
+import ../results/all_clears { AllClear }
 import ../search/findings { Proposal }
 import ../search/queue
 import ../session
@@ -52,29 +53,15 @@ view NothingToReview() {
       <h2>"No records could be paired"</h2>
       <p>"Under Columns, check which ones identify a record."</p>
     } else if session.analysis.run.mismatches.is_empty() {
-      <h2>"No compared value differs"</h2>
-      if session.uncompared is none {
-        <p>"Every record that was paired has the same values in both outputs."</p>
-      } else {
-        <p>"Every record that was paired has the same values in the columns that were compared."</p>
-      }
-    } else if @left == 0 {
-      if session.tolerated.size == 0 {
-        <h2>"Every mismatch is explained"</h2>
-        <p>"Each one is reproduced exactly by an explanation that you approved."</p>
-      } else {
-        <h2>"Nothing is unexplained"</h2>
-        <p>
-          {words.tolerated(session.tolerated.size)}
-          if session.owners.size > 0 { " The defects that you approved take the rest." }
-        </p>
-      }
-      if session.uncompared is not none { <p>"That’s only for the columns that were compared."</p> }
-    } else {
+      <Done heading="No compared value differs" all_clear={:values_agree}/>
+    } else if @left > 0 {
       <h2>"Nothing more to propose"</h2>
       <p>"{@left.with_noun("mismatch is", "mismatches are")} still unexplained."</p>
+    } else if session.ledger.tolerated.is_empty() {
+      <Done heading="Every mismatch is explained" all_clear={:all_explained}/>
+    } else {
+      <Done heading="Nothing is unexplained" all_clear={:some_tolerated}/>
     }
-    if @left == 0 and session.blind_spot is some(caution) { <p>{caution}</p> }
     <div class="row">
       if not session.review.approved.is_empty() {
         <button class="primary" on.click={desk.show(:defects)}>"See the defect list"</button>
@@ -84,4 +71,9 @@ view NothingToReview() {
       }
     </div>
   </div>
+}
+
+view Done(heading: Str, all_clear: AllClear) {
+  <h2>{heading}</h2>
+  for sentence in session.all_clear(all_clear) { <p>{sentence}</p> }
 }

@@ -17,11 +17,7 @@ pub view TotalsPanel() {
   live all = balances.of_columns(@run)
 
   if @all.is_empty() {
-    limit = if session.uncompared is none { "" } else { ", among those that were compared" }
-    <p class="blank-slate">
-      "No column of numbers differs{limit}."
-      if session.blind_spot is some(caution) { " {caution}" }
-    </p>
+    <p class="blank-slate">{session.all_clear(:totals_agree).join(" ")}</p>
   } else {
     <div class="totals">
       <section class="sums card"><TotalsTable all={@all}/></section>

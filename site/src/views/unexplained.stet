@@ -11,12 +11,7 @@ pub view UnexplainedPanel() {
   live chosen = @remainders.first_where(it => desk.column == it.column)
 
   if @remainders.is_empty() {
-    limit = if session.uncompared is none { "" } else { " in the columns that were compared" }
-    <p class="blank-slate">
-      "Nothing is unexplained{limit}."
-      if session.tolerated.size > 0 { " {words.tolerated(session.tolerated.size)}" }
-      if session.blind_spot is some(caution) { " {caution}" }
-    </p>
+    <p class="blank-slate">{session.all_clear(:none_unexplained).join(" ")}</p>
   } else {
     <div class="unexplained">
       <div class="remainders">
