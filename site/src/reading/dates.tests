@@ -2,8 +2,9 @@
 // guesses.tests.
 import csv
 import test_tabs { BrowserTab, css }
-import ../results/exports
 import ../results/pairing_notes
+import ../results/report
+import ../results/spreadsheet
 import ../rules/condition { Clause }
 import ../rules/ledger
 import ../rules/run { Both, Mismatch, Side }
@@ -252,8 +253,8 @@ test "two dates agree just when their years are printed with the same digits" (a
 test "wherever a date is shown, its year has the digits that it was printed with" (all: FewDates) {
   paired = run_of(dated_output(all, :legacy), dated_output(all, :replacement))
   tallied = ledger.tally(paired, [])
-  (markdown, spreadsheet) =
-    (exports.report(paired, [], [], tallied), exports.spreadsheet(paired, [], [], tallied))
+  (markdown, cells) =
+    (report.write(paired, [], [], tallied), spreadsheet.write(paired, [], [], tallied))
   for id, both in all {
     cell = Mismatch { record: id, column: 1 }
     for side in Side.all {
@@ -267,7 +268,7 @@ test "wherever a date is shown, its year has the digits that it was printed with
     called_for = words.prediction(paired, cell, :slip(:replacement, :century_guessed(100)))
     expect called_for.is_empty() or called_for.starts_with("{before} → 20")
     expect markdown.contains("record {id}, old {before}, new {after}\n") == (before != after)
-    expect spreadsheet.contains("\n{id},due,{before},{after},") == (before != after)
+    expect cells.contains("\n{id},due,{before},{after},") == (before != after)
   }
 }
 
@@ -356,7 +357,7 @@ test "the defect list names just the columns whose dates are matched in opposite
   }
 
   paired = run_of(output(layout, :legacy), output(layout, :replacement), treatments: treatments)
-  markdown = exports.report(paired, [], [], ledger.tally(paired, []))
+  markdown = report.write(paired, [], [], ledger.tally(paired, []))
   expect markdown.lines().filter(line => line.contains(" first")).map(line => Text(line))
     == expected
 }

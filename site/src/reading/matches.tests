@@ -1,5 +1,5 @@
 import ../casefile { Case }
-import ../results/exports
+import ../results/report
 import ../rules/ledger
 import ../rules/run { Both, Column }
 import ../testing/bills { new_bills, old_bills }
@@ -46,7 +46,7 @@ test "matched columns are compared and explained like shared ones, and listed" (
   expect found.run.records == expected.run.records and found.run.strays == expected.run.strays
   expect found.findings == expected.findings
 
-  markdown = exports.report(found.run, [], [], ledger.tally(found.run, []))
+  markdown = report.write(found.run, [], [], ledger.tally(found.run, []))
   expect markdown.lines().filter(line => line.contains("Matched")).map(line => Text(line))
     == matched.map(it => "- Matched: {it.0} with {it.1}")
 }

@@ -1,7 +1,8 @@
 import browser
 import icons { Icon }
 import widgets/menus
-import ../results/exports
+import ../results/report
+import ../results/spreadsheet
 import ../session
 
 pub view Downloads() {
@@ -16,12 +17,12 @@ pub view Downloads() {
 
 fn download_report() {
   text =
-    exports.report(session.analysis.run, session.analysis.formulas, session.defects, session.ledger)
+    report.write(session.analysis.run, session.analysis.formulas, session.defects, session.ledger)
   Files.download(File([text], "defects.md"))
 }
 
 fn download_spreadsheet() {
-  text = exports.spreadsheet(
+  text = spreadsheet.write(
     session.analysis.run, session.analysis.formulas, session.defects, session.ledger,
   )
   Files.download(File([text], "mismatches.csv"))

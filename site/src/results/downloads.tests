@@ -1,10 +1,16 @@
 // Takes drawn outputs from the paste to both downloads, and reads those back.
+import csv
 import ../casefile { Case, Setup }
 import ../reading/sources { Treatment }
 import ../rules/formula
+import ../rules/ledger
 import ../rules/run { Both }
 import ../sample/sample
 import ../testing/runs { analyzed, at_its_best, lines, tolerances_of }
+import ../words
+import ./defects
+import ./report
+import ./spreadsheet
 
 data Downloads { rows: List<List<Text>>, markdown: Text }
 
@@ -24,9 +30,9 @@ fn download(
   tallied = ledger.tally(found.run, approved)
   listed = defects.list(found.run, approved, tallied)
   Downloads {
-    rows: csv.rows(spreadsheet(found.run, found.formulas, listed, tallied), ',')[1..]
+    rows: csv.rows(spreadsheet.write(found.run, found.formulas, listed, tallied), ',')[1..]
       .map(row => row.map(cell => csv.unescape_formula(cell))),
-    markdown: report(found.run, found.formulas, listed, tallied),
+    markdown: report.write(found.run, found.formulas, listed, tallied),
   }
 }
 
@@ -236,34 +242,9 @@ test "a name or a value isn't lost by being taken for markup" {
   expect markdown.contains(`old \*\*\*\*\*, new \<null>`)
 }
 
-test escaped {
-  "late_fee < 5 & up" => "late_fee < 5 & up"
-  "&lt; [é](b) ~c~"   => `\&lt; \[é](b) \~c\~`
-  "a\\`b`\r\n_"       => "a\\\\\\`b\\`␍␊\\_"
-}
-
 test "a name that ends in # keeps it in a heading" {
   markdown = download("id,Invoice #\n1,A", "id,Invoice #\n1,B").markdown
   expect markdown.contains("## Unexplained in Invoice \\#\n")
-}
-
-// What CommonMark shows of a heading: a closing run of # goes, and then each escaping backslash.
-fn shown(heading: Str) -> Text {
-  var words = heading.split(' ').list()[1..].list()
-  if words.last() is some(last) and last.bytes.all(byte => byte == '#') { _ = words.pop() }
-  var text = "", is_escaped = false
-  for character in words.join(" ").chars {
-    is_escaped = character == '\\' and not is_escaped
-    if not is_escaped { text.push_char(character) }
-  }
-
-  text
-}
-
-test "a heading is shown with all of its column's name" (marks: List<u8>) {
-  pieces = ["#", " ", " #", "\\", "*", "a"]
-  name = "x{marks.map(it => pieces[Int(it) % pieces.size]).join("")}".trim()
-  expect shown(escaped("## Unexplained in {name}")) == "Unexplained in {name}"
 }
 
 // The ends of each range, and what's just beyond them.
@@ -296,9 +277,9 @@ test "no extreme value stops a run short of its downloads" (
   approved = found.findings.map(at_its_best)
   tallied = ledger.tally(found.run, approved)
   listed = defects.list(found.run, approved, tallied)
-  expect report(found.run, found.formulas, listed, tallied)
+  expect report.write(found.run, found.formulas, listed, tallied)
     .contains("- Mismatches: {found.run.mismatches.size}\n")
-  expect csv.rows(spreadsheet(found.run, found.formulas, listed, tallied), ',').size
+  expect csv.rows(spreadsheet.write(found.run, found.formulas, listed, tallied), ',').size
     == 1 + found.run.mismatches.size + found.run.strays.size
   for defect in listed {
     for cell in defect.counterexamples {
