@@ -1,5 +1,5 @@
 // What's kept across a reload, a rerun and a second tab.
-import test_tabs { BrowserTab, becomes_true, css, open_tab, wait }
+import test_tabs { BrowserTab, css, open_tab, wait }
 import ./testing/bills { new_bills, old_bills }
 import ./testing/scenes {
   approve, compare, decide, headline, open_bills, open_second_tab, open_with, queued, reload, rerun,

@@ -1,7 +1,7 @@
 // How a column's kind, its decimal mark and its date order are guessed, and what an odd cell does
 // to that. The examples that are just about dates are in dates.tests.
 import test_tabs
-import ../rules/run { Both, Run, Side }
+import ../rules/run { Both, Side }
 import ../testing/runs { differences, run_of }
 import ../testing/scenes { headline, open_with, queued, rows, set_columns, show }
 

@@ -1,7 +1,7 @@
 import ../casefile { Case }
 import ../results/report
 import ../rules/ledger
-import ../rules/run { Both, Column }
+import ../rules/run { Column }
 import ../testing/bills { new_bills, old_bills }
 import ../testing/runs { analyzed, case_of, lines }
 

@@ -1,7 +1,7 @@
 // How numbers are read, written out or with an exponent.
 import test_tabs
 import ../results/balances
-import ../rules/run { Both, Side }
+import ../rules/run { Side }
 import ../search/analysis { Analysis }
 import ../testing/runs { analyzed, case_of, run_of }
 import ../testing/scenes { headline, open_with, rows, show }

@@ -1,5 +1,5 @@
 // What a tolerance does to the page and to both downloads.
-import test_tabs { BrowserTab, css, open_tab, role, wait }
+import test_tabs { BrowserTab, css, role, wait }
 import ../testing/scenes {
   all_clears, approve, compare, decide, download, grains, headline, open_second_tab, open_with,
   queued, reload, rerun, rows, set_columns, show, start_over, statuses, summary, tabs,

@@ -1,4 +1,4 @@
-import ../casefile { Case, Decisions }
+import ../casefile { Decisions }
 import ../search/analysis { Analysis }
 import ../testing/bills { new_bills, old_bills }
 import ../testing/runs { analyzed, case_of }

@@ -4,7 +4,7 @@ import ../rules/formula { Formula }
 import ../rules/habit { Habit, Method, Shortcut }
 import ../rules/rounding { Mode }
 import ../rules/run { Both, Mismatch, Record, Run, Side }
-import ../rules/slip { Digits, Pivot, Shift, Slip }
+import ../rules/slip { Pivot, Slip }
 
 // These are the pivots of SQL Server, Excel, DB2 and POSIX, and of always writing 19 or 20.
 const usual_pivots: List<Pivot> = [0, 100, 50, 30, 40, 69]

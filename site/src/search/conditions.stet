@@ -1,5 +1,5 @@
 // Searches for short conditions that describe one group of records and not another.
-import ../rules/condition { Clause, Condition }
+import ../rules/condition { Condition }
 import ../rules/run { Run }
 import ./clauses { Counts, Groups }
 import ./index { Index }

@@ -1,4 +1,4 @@
-import test_tabs { BrowserTab, css, open_tab, wait }
+import test_tabs { BrowserTab, css, wait }
 import ../testing/scenes {
   approve, decide, headline, open_second_tab, open_with, press_compare, queued, reload, rerun,
   set_columns, settle,
