@@ -69,6 +69,17 @@ pub fn read_all(
     has_each_column(found, sheets.legacy) and has_each_column(found, sheets.replacement)
   }
 
+  claim if succeeds {
+    every source in result {
+      column = source.column
+      source.is_from(sheets)
+        and column.old_name == sheets.legacy.former_name(column.name)
+        and has_true_role(column, sheets)
+        and admits_guess(column, treatments.get(sheet.name_key(column.name)))
+        and has_tolerance(column, tolerances)
+    }
+  }
+
   names = column_names(sheets)
   surveys = Both.from(side => Survey.of(sheets.on(side)))
   var sources = names.map(
